@@ -1,0 +1,76 @@
+// Points on a grid of tiles, and the eight ways to turn and mirror a drawing.
+
+// x grows to the east, and y to the south, as in a page of text.
+pub data Point { x: Int, y: Int }
+
+pub fn Point.plus(self, other: Point) -> Point { Point { x: @x + other.x, y: @y + other.y } }
+
+pub fn Point.minus(self, other: Point) -> Point { Point { x: @x - other.x, y: @y - other.y } }
+
+pub table Side | dx: Int | dy: Int {
+  north        | 0       | -1
+  east         | 1       | 0
+  south        | 0       | 1
+  west         | -1      | 0
+}
+
+pub table Side.opposite(self) -> Side {
+  :north => :south
+  :east  => :west
+  :south => :north
+  :west  => :east
+}
+
+pub fn Point.step(self, side: Side) -> Point { Point { x: @x + side.dx, y: @y + side.dy } }
+
+// The tiles from left to right and from top to bottom, leaving out right and bottom themselves.
+pub data Area { left: Int, top: Int, right: Int, bottom: Int }
+
+pub fn Area.sized(corner: Point, width: Int, height: Int) -> Area {
+  Area { left: corner.x, top: corner.y, right: corner.x + width, bottom: corner.y + height }
+}
+
+pub fn Area.has(self, point: Point) -> Bool {
+  @left <= point.x < @right and @top <= point.y < @bottom
+}
+
+pub type QuarterTurns = Int where 0 <= it <= 3
+
+// A drawing is first mirrored from left to right, and then turned clockwise.
+pub data Orientation { quarter_turns: QuarterTurns = 0, is_mirrored: Bool = false }
+
+// Returns the width and height that a drawing has once it's been turned.
+pub fn Orientation.size(self, width: Int, height: Int) -> (Int, Int) {
+  if @quarter_turns % 2 == 0 { (width, height) } else { (height, width) }
+}
+
+// Returns where a tile of a drawing ends up, counted from the new top left corner.
+pub fn Orientation.apply(self, point: Point, width: Int, height: Int) -> Point {
+  claim if @quarter_turns == 0 and not @is_mirrored { result == point }
+  claim (0 <= point.x < width and 0 <= point.y < height)
+    == (0 <= result.x < @size(width, height).0 and 0 <= result.y < @size(width, height).1)
+
+  x = if @is_mirrored { width - 1 - point.x } else { point.x }
+  match @quarter_turns {
+    0 => Point { x, y: point.y }
+    1 => Point { x: height - 1 - point.y, y: x }
+    2 => Point { x: width - 1 - x, y: height - 1 - point.y }
+    else => Point { x: point.y, y: width - 1 - x }
+  }
+}
+
+// Turning and mirroring never stretch or fold a room: its tiles stay as far apart as they were.
+pub proof fn keeps_distances(
+  orientation: Orientation,
+  a: Point,
+  b: Point,
+  width: Int,
+  height: Int,
+) {
+  claim steps_between(orientation.apply(a, width, height), orientation.apply(b, width, height))
+    == steps_between(a, b)
+}
+
+spec fn steps_between(a: Point, b: Point) -> Int {
+  max(a.x - b.x, b.x - a.x) + max(a.y - b.y, b.y - a.y)
+}
