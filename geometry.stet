@@ -34,6 +34,38 @@ pub fn Area.has(self, point: Point) -> Bool {
   @left <= point.x < @right and @top <= point.y < @bottom
 }
 
+pub fn Area.is_empty(self) -> Bool { (@left >= @right) | (@top >= @bottom) }
+
+pub fn Area.moved(self, by: Point) -> Area {
+  Area { left: @left + by.x, top: @top + by.y, right: @right + by.x, bottom: @bottom + by.y }
+}
+
+pub fn Area.intersection(self, other: Area) -> Area {
+  Area {
+    left: max(@left, other.left),
+    top: max(@top, other.top),
+    right: min(@right, other.right),
+    bottom: min(@bottom, other.bottom),
+  }
+}
+
+// Returns the smallest area that covers all of these, which is empty if there are none.
+pub fn Area.around<T>(items: [T], area_of: fn(T) -> Area) -> Area {
+  if items.is_empty() { return Area { left: 0, top: 0, right: 0, bottom: 0 } }
+  var bounds = area_of(items[0])
+  for item in items[1..] {
+    area = area_of(item)
+    bounds = Area {
+      left: min(bounds.left, area.left),
+      top: min(bounds.top, area.top),
+      right: max(bounds.right, area.right),
+      bottom: max(bounds.bottom, area.bottom),
+    }
+  }
+
+  bounds
+}
+
 pub type QuarterTurns = Int where 0 <= it <= 3
 
 // A drawing is first mirrored from left to right, and then turned clockwise.

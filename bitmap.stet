@@ -1,0 +1,78 @@
+// Sets of points with one bit for each, which are intersected 64 points at a time. They hold both
+// the tiles of a room and the offsets at which two rooms join.
+
+import ./geometry { Area, Point }
+
+// Each row starts a new word, and its leftmost point is that word's lowest bit. The bits past the
+// end of a row are 0.
+pub type Bitmap { pub readonly area: Area, words_per_row: Size, words: List<u64> }
+
+// A bitmap, by its position in a list, and how far it's moved.
+pub data Layer { bitmap: Size, shift: Point }
+
+// Makes the smallest bitmap that holds these points.
+pub fn Bitmap.of(points: [Point]) -> Bitmap {
+  area = Area.around(points, point => Area.sized(point, 1, 1))
+  words_per_row = (area.right - area.left).ceil_div(64)
+  var words = List.filled(words_per_row * (area.bottom - area.top), u64(0))
+  for point in points {
+    column = point.x - area.left
+    words[(point.y - area.top) * words_per_row + column / 64] |= u64(1) << (column % 64)
+  }
+
+  Bitmap { area, words_per_row, words }
+}
+
+pub fn Bitmap.is_empty(self) -> Bool { @words.is_empty() }
+
+// Whether this shares a point with another bitmap that's been moved by `shift`.
+pub fn Bitmap.meets(self, other: Bitmap, shift: Point) -> Bool {
+  common = @area.intersection(other.area.moved(shift))
+  for x in common.left..common.right by 64 {
+    for y in common.top..common.bottom {
+      if (@window(x, y) & other.window(x - shift.x, y - shift.y)) != 0 { return true }
+    }
+  }
+
+  false
+}
+
+// Adds the points that are in every layer to `found`, and returns how many words it had to scan.
+pub fn intersect(bitmaps: [Bitmap], layers: [Layer], edit found: List<Point>) -> Int {
+  require not layers.is_empty()
+
+  var common = bitmaps[layers[0].bitmap].area.moved(layers[0].shift)
+  for layer in layers[1..] {
+    common = common.intersection(bitmaps[layer.bitmap].area.moved(layer.shift))
+  }
+
+  if common.is_empty() { return 0 }
+  for x in common.left..common.right by 64 {
+    for y in common.top..common.bottom {
+      var bits = u64.max_value()
+      for layer in layers {
+        bits &= bitmaps[layer.bitmap].window(x - layer.shift.x, y - layer.shift.y)
+      }
+
+      while bits != 0 {
+        found.push(Point { x: x + bits.trailing_zeros(), y })
+        bits &= bits - 1
+      }
+    }
+  }
+
+  (common.right - common.left).ceil_div(64) * (common.bottom - common.top) * layers.size
+}
+
+// Returns the 64 points that start at (x, y), which has to be in the area, and run east.
+inline fn Bitmap.window(self, x: Int, y: Int) -> u64 {
+  column = x - @area.left
+  row = y - @area.top
+  if @words_per_row == 1 { return @words[row] >> column }
+
+  word = column / 64
+  skipped = column % 64
+  at = row * @words_per_row + word
+  if skipped == 0 or word + 1 == @words_per_row { return @words[at] >> skipped }
+  (@words[at] >> skipped) | (@words[at + 1] <<% (64 - skipped))
+}
