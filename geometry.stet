@@ -91,6 +91,12 @@ pub fn Orientation.apply(self, point: Point, width: Int, height: Int) -> Point {
   }
 }
 
+// Returns the way that something faces once its drawing has been turned.
+pub fn Orientation.apply_to_side(self, side: Side) -> Side {
+  mirrored = if @is_mirrored and side.dx != 0 { side.opposite() } else { side }
+  Side.all[(Int(mirrored) + @quarter_turns) % 4]
+}
+
 // Turning and mirroring never stretch or fold a room: its tiles stay as far apart as they were.
 pub proof fn keeps_distances(
   orientation: Orientation,

@@ -20,3 +20,10 @@ test "a step is undone by a step to the opposite side" {
   start = Point { x: 4, y: -2 }
   expect start.step(side) != start and start.step(side).step(side.opposite()) == start
 }
+
+test "a side turns with its drawing" (orientation: Orientation) {
+  side = each(Side.all)
+  tile = Point { x: 2, y: 1 }
+  expect orientation.apply(tile.step(side), 5, 3)
+    == orientation.apply(tile, 5, 3).step(orientation.apply_to_side(side))
+}

@@ -3,6 +3,7 @@
 pub module
 
 import ./geometry
+import ./level
 import ./shape
 
 pub type QuarterTurns = geometry.QuarterTurns
@@ -15,3 +16,7 @@ pub type Tile = shape.Tile
 pub type Door = shape.Door
 pub type Shape = shape.Shape
 pub type ShapeError = shape.ShapeError
+
+pub type Level = level.Level
+pub type Room = level.Room
+pub type LevelError = level.LevelError

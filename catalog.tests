@@ -1,0 +1,74 @@
+import random
+import ./bitmap { Layer, intersect }
+import ./level { Room }
+import ./model
+import ./samples { cell, level_of, random_shape }
+import ./shape { Shape }
+
+fn Catalog.offsets(self, from: Int, to: Int) -> Set<Point> {
+  shape = @poses[to].shape
+  bitmap = @join_row(from, shape) + to - @first_pose[shape]
+  var found = List<Point>()
+  _ = intersect(@joins, [Layer { bitmap, shift: Point { x: 0, y: 0 } }], edit found)
+  Set.of(found)
+}
+
+test "two square rooms join on four sides, and share a wall" {
+  catalog = Catalog.new(level_of([Shape.parse(cell)], 2, [(0, 1)]))
+  expect catalog.offsets(0, 0)
+    == Set.of([(4, 0), (-4, 0), (0, 4), (0, -4)].map(((x, y)) => Point { x, y }))
+}
+
+test "orientations that give the same tiles are one pose" {
+  shapes = [cell, "####\n+..+\n####", "#+##\n#..#\n####"].map(
+    drawing => Shape.parse(drawing, may_turn: true, may_mirror: true)
+  )
+  catalog = Catalog.new(level_of(shapes, 0, []))
+  expect [0, 1, 2].map(shape => catalog.pose_count(shape)) == [1, 2, 8]
+}
+
+test "a bitmap has just the offsets that join doors without overlap" (seed: u32) {
+  var rng = random.new(seed)
+  shapes = [random_shape(edit rng), random_shape(edit rng)]
+  if shapes.any(shape => shape.doors.is_empty()) { return }
+
+  // The square room joins itself, so the level is accepted even if the others can't join.
+  level = level_of([shapes[0], shapes[1], Shape.parse(cell)], 2, [(0, 1)])
+  catalog = Catalog.new(level)
+  (from, to) = (rng.below(catalog.poses.size), rng.below(catalog.poses.size))
+  (first, second) = (catalog.poses[from], catalog.poses[to])
+  orientation = second.orientations[rng.below(second.orientations.size)]
+  fixed = model.stamp(level.shapes[first.shape], first.orientations[0], 0, 0)
+  var expected = Set<Point>()
+  for x in -6..=6 {
+    for y in -6..=6 {
+      moved = model.stamp(level.shapes[second.shape], orientation, x, y)
+      if model.join(fixed, moved) { expected.add(Point { x, y }) }
+    }
+  }
+
+  expect catalog.offsets(from, to) == expected
+}
+
+test "a bad connection is refused" {
+  shapes = [Shape.parse(cell)]
+  expect Catalog.new(level_of(shapes, 2, [(0, 1), each((0, 2), (-1, 0))])) fails :unknown_room(1)
+  expect Catalog.new(level_of(shapes, 2, [(1, 1)])) fails :leads_to_itself(0)
+  expect Catalog.new(level_of(shapes, 2, [(0, 1), (1, 0)])) fails :repeated(1)
+}
+
+test "a room with no usable shape is refused" {
+  var level = level_of([Shape.parse(cell)], 6, [(1, 0), (1, 2), (1, 3), (1, 4), (1, 5)])
+  expect Catalog.new(level) fails :too_few_doors(1)
+  level.rooms[1] = Room { shapes: [0, each(-1, 1)] }
+  expect Catalog.new(level) fails :unknown_shape(1)
+  level.rooms[1] = Room { shapes: [] }
+  expect Catalog.new(level) fails :no_shapes(1)
+}
+
+test "doors that all face east can meet only if the shape may be turned or mirrored" {
+  drawing = "###\n#.+\n###"
+  expect Catalog.new(level_of([Shape.parse(drawing)], 2, [(0, 1)])) fails :doors_never_meet(0)
+  catalog = Catalog.new(level_of([Shape.parse(drawing, may_mirror: true)], 2, [(0, 1)]))
+  expect catalog.offsets(0, 1) == Set.of([Point { x: 2, y: 0 }])
+}

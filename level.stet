@@ -1,0 +1,60 @@
+// What the designer asks for: the shapes, the rooms and which room leads to which.
+
+import ./shape { Shape }
+
+// Shapes, rooms and connections are all known by their positions in these lists.
+pub data Level { shapes: List<Shape>, rooms: List<Room>, connections: List<(Int, Int)> }
+
+// A room gets one of these shapes. Any number of rooms can have the same one.
+pub data Room { shapes: List<Int> }
+
+// A mistake in a level, which no seed could get past.
+pub type LevelError =
+  | no_shapes(room: Int)
+  | unknown_shape(room: Int)
+  | too_few_doors(room: Int)
+  | unknown_room(connection: Int)
+  | leads_to_itself(connection: Int)
+  | repeated(connection: Int)
+  | doors_never_meet(connection: Int)
+
+LevelError is Shown {
+  fn text(self) -> Text {
+    match self {
+      :no_shapes(room) => "room {room} has no shapes to choose from"
+      :unknown_shape(room) => "room {room} names a shape that doesn't exist"
+      :too_few_doors(room) => "room {room} has more connections than any of its shapes has doors"
+      :unknown_room(connection) => "connection {connection} names a room that doesn't exist"
+      :leads_to_itself(connection) => "connection {connection} leads from a room to itself"
+      :repeated(connection) => "connection {connection} joins two rooms that are already joined"
+      :doors_never_meet(connection) =>
+        "the rooms of connection {connection} have no doors that meet"
+    }
+  }
+}
+
+// Returns the rooms that each room leads to.
+pub fn Level.neighbors(self) -> List<List<Int>> fails LevelError {
+  var neighbors = List.filled(@rooms.size, List<Int>()), seen = Set<(Int, Int)>()
+  for connection, (a, b) in @connections {
+    if not (0 <= a < @rooms.size and 0 <= b < @rooms.size) { fail :unknown_room(connection) }
+    if a == b { fail :leads_to_itself(connection) }
+    pair = (min(a, b), max(a, b))
+    if seen.has(pair) { fail :repeated(connection) }
+    seen.add(pair)
+    neighbors[a].push(b)
+    neighbors[b].push(a)
+  }
+
+  neighbors
+}
+
+// Returns those of a room's shapes that have a door for each of its connections.
+pub fn Level.usable_shapes(self, room: Int, connection_count: Int) -> List<Int> fails LevelError {
+  shapes = @rooms[room].shapes
+  if shapes.is_empty() { fail :no_shapes(room) }
+  if shapes.any(shape => not (0 <= shape < @shapes.size)) { fail :unknown_shape(room) }
+  usable = Set.of(shapes).keys().filter(shape => @shapes[shape].doors.size >= connection_count)
+  if usable.is_empty() { fail :too_few_doors(room) }
+  usable
+}
