@@ -13,8 +13,8 @@ pub data Layer { bitmap: Size, shift: Point }
 // Makes the smallest bitmap that holds these points.
 pub fn Bitmap.of(points: [Point]) -> Bitmap {
   area = Area.around(points, point => Area.sized(point, 1, 1))
-  words_per_row = (area.right - area.left).ceil_div(64)
-  var words = List.filled(words_per_row * (area.bottom - area.top), u64(0))
+  words_per_row = area.width().ceil_div(64)
+  var words = List.filled(words_per_row * area.height(), u64(0))
   for point in points {
     column = point.x - area.left
     words[(point.y - area.top) * words_per_row + column / 64] |= u64(1) << (column % 64)
@@ -61,7 +61,7 @@ pub fn intersect(bitmaps: [Bitmap], layers: [Layer], edit found: List<Point>) ->
     }
   }
 
-  (common.right - common.left).ceil_div(64) * (common.bottom - common.top) * layers.size
+  common.width().ceil_div(64) * common.height() * layers.size
 }
 
 // Returns the 64 points that start at (x, y), which has to be in the area, and run east.

@@ -34,6 +34,12 @@ pub fn Area.has(self, point: Point) -> Bool {
   @left <= point.x < @right and @top <= point.y < @bottom
 }
 
+pub fn Area.corner(self) -> Point { Point { x: @left, y: @top } }
+
+pub fn Area.width(self) -> Int { @right - @left }
+
+pub fn Area.height(self) -> Int { @bottom - @top }
+
 pub fn Area.is_empty(self) -> Bool { (@left >= @right) | (@top >= @bottom) }
 
 pub fn Area.moved(self, by: Point) -> Area {
@@ -89,6 +95,20 @@ pub fn Orientation.apply(self, point: Point, width: Int, height: Int) -> Point {
     2 => Point { x: width - 1 - x, y: height - 1 - point.y }
     else => Point { x: point.y, y: width - 1 - x }
   }
+}
+
+// Returns the tile of a drawing that ends up at a point. The size is the drawing's own.
+pub fn Orientation.undo(self, point: Point, width: Int, height: Int) -> Point {
+  claim @apply(result, width, height) == point
+
+  (x, y) = match @quarter_turns {
+    0 => (point.x, point.y)
+    1 => (point.y, height - 1 - point.x)
+    2 => (width - 1 - point.x, height - 1 - point.y)
+    else => (width - 1 - point.y, point.x)
+  }
+
+  Point { x: if @is_mirrored { width - 1 - x } else { x }, y }
 }
 
 // Returns the way that something faces once its drawing has been turned.

@@ -2,6 +2,7 @@
 
 pub module
 
+import ./floor
 import ./geometry
 import ./level
 import ./shape
@@ -10,6 +11,7 @@ pub type QuarterTurns = geometry.QuarterTurns
 
 pub type Point = geometry.Point
 pub type Side = geometry.Side
+pub type Area = geometry.Area
 pub type Orientation = geometry.Orientation
 
 pub type Tile = shape.Tile
@@ -20,3 +22,7 @@ pub type ShapeError = shape.ShapeError
 pub type Level = level.Level
 pub type Room = level.Room
 pub type LevelError = level.LevelError
+
+pub type Floor = floor.Floor
+pub type Placement = floor.Placement
+pub type Doorway = floor.Doorway

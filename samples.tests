@@ -1,7 +1,8 @@
 // Shapes and levels that the tests of several modules share.
 
 import random
-import ./geometry { Point }
+import ./floor { Placement }
+import ./geometry { Area, Orientation, Point }
 import ./level { Level, Room }
 import ./shape { Shape }
 
@@ -30,4 +31,9 @@ pub fn random_shape(edit rng: random.Rng) -> Shape {
   }
 
   Shape.from_mask(width, is_floor, doors, rng.below(2) == 0, rng.below(2) == 0)
+}
+
+// A square room that's been placed by hand.
+pub fn cell_at(x: Int, y: Int) -> Placement {
+  Placement { shape: 0, orientation: Orientation {}, area: Area.sized(Point { x, y }, 5, 5) }
 }

@@ -1,0 +1,87 @@
+import ./geometry { Area, Orientation, Side }
+import ./samples { cell, cell_at, level_of }
+
+// Two rooms that are joined, and a third that's on its own.
+fn good() -> (Level, Floor) {
+  floor = Floor {
+    width: 30,
+    height: 30,
+    rooms: [cell_at(10, 10), cell_at(14, 10), cell_at(0, 0)],
+    doorways: [Doorway { at: Point { x: 14, y: 12 }, facing: :east }],
+  }
+
+  (level_of([Shape.parse(cell)], 3, [(0, 1)]), floor)
+}
+
+test "a room can share a wall, and nothing more" {
+  var (level, floor) = good()
+  for x in 0..=25 {
+    for y in 0..=25 {
+      floor.rooms[2] = cell_at(x, y)
+      expect keeps_rules(level, floor) == not (6 < x < 18 and 6 < y < 14)
+    }
+  }
+}
+
+test "a doorway has to be on both rooms' doors, and face the second room" {
+  var (level, floor) = good()
+  for x in 9..20 {
+    for y in 9..16 {
+      for facing in Side.all {
+        floor.doorways[0] = Doorway { at: Point { x, y }, facing }
+        expect keeps_rules(level, floor) == (x == 14 and y == 12 and facing == :east)
+      }
+    }
+  }
+}
+
+test "doors that are a tile apart are refused" {
+  var (level, floor) = good()
+  floor.rooms[1] = each(cell_at(14, 11), cell_at(15, 10))
+  expect not keeps_rules(level, floor)
+}
+
+test "a doorway or a room that's missing or extra is refused" {
+  var (level, floor) = good()
+  match each(0..4) {
+    0 => floor.doorways.clear()
+    1 => floor.doorways.push(floor.doorways[0])
+    2 => floor.rooms.truncate(2)
+    else => floor.rooms.push(cell_at(20, 20))
+  }
+
+  expect not keeps_rules(level, floor)
+}
+
+test "a room needs permission for its orientation" (
+  orientation: Orientation,
+  may_turn: Bool,
+  may_mirror: Bool,
+) {
+  var (level, floor) = good()
+  level.shapes[0] = Shape.parse(cell, may_turn, may_mirror)
+  floor.rooms[2].orientation = orientation
+  is_forbidden =
+    (orientation.quarter_turns > 0 and not may_turn) or (orientation.is_mirrored and not may_mirror)
+  expect keeps_rules(level, floor) == not is_forbidden
+}
+
+test "a room can't have another room's shape" {
+  var (level, floor) = good()
+  level.shapes.push(Shape.parse(cell))
+  floor.rooms[2].shape = 1
+  expect not keeps_rules(level, floor)
+}
+
+test "a room's area has to be its drawing's size, and lie on the floor" {
+  var (level, floor) = good()
+  floor.rooms[2].area = each(
+    Area { left: 0, top: 0, right: 4, bottom: 5 },
+    cell_at(-1, 0).area,
+    cell_at(0, -1).area,
+    cell_at(26, 0).area,
+    cell_at(0, 26).area,
+  )
+
+  expect not keeps_rules(level, floor)
+}
