@@ -44,3 +44,20 @@ pub fn doors_meet_at(a: Stamp, b: Stamp, x: Int, y: Int) -> Bool {
 pub fn join(a: Stamp, b: Stamp) -> Bool {
   a.any(((x, y), _) => doors_meet_at(a, b, x, y)) and not overlap(a, b)
 }
+
+// The rooms that can be reached from one of them.
+pub fn reachable(connections: [(Int, Int)], from: Int) -> Set<Int> {
+  var rooms = Set.of([from])
+  for _ in connections {
+    for (a, b) in connections {
+      if rooms.has(a) or rooms.has(b) { rooms.extend([a, b]) }
+    }
+  }
+
+  rooms
+}
+
+// A connection is on a loop if its rooms can still reach each other without it.
+pub fn is_on_loop(connections: [(Int, Int)], connection: (Int, Int)) -> Bool {
+  reachable(connections.filter(other => other != connection), connection.0).has(connection.1)
+}

@@ -37,3 +37,22 @@ pub fn random_shape(edit rng: random.Rng) -> Shape {
 pub fn cell_at(x: Int, y: Int) -> Placement {
   Placement { shape: 0, orientation: Orientation {}, area: Area.sized(Point { x, y }, 5, 5) }
 }
+
+// The connections of a loop through the rooms from `first` to `last`.
+pub fn ring(first: Int, last: Int) -> List<(Int, Int)> {
+  List.filled_by(
+    last - first + 1,
+    i => (first + i, if first + i == last { first } else { first + i + 1 }),
+  )
+}
+
+// Up to `count` different connections, between any rooms.
+pub fn random_connections(edit rng: random.Rng, room_count: Int, count: Int) -> List<(Int, Int)> {
+  var connections = List<(Int, Int)>()
+  for _ in 0..count {
+    (a, b) = (rng.below(room_count), rng.below(room_count))
+    if a != b and not connections.has((b, a)) { connections.push_unique((a, b)) }
+  }
+
+  connections
+}

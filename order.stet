@@ -1,0 +1,152 @@
+// Decides the order in which rooms are placed. Loops come first, while there's the most space to
+// close them, and the branches that lead to dead ends come last.
+
+import ./graph { Graph }
+
+// One room's turn. Other steps are known by their positions in the wing's list of steps.
+pub data Step {
+  room: Int,
+  // The room's neighbors that come before it and after it, in order. Only the first step of a wing
+  // has no anchors.
+  anchors: List<Int>,
+  followers: List<Int>,
+}
+
+// Returns the steps for each wing.
+pub fn steps_for(graph: Graph) -> List<List<Step>> {
+  room_count = graph.neighbors.size
+  var cluster_sizes = List.filled(room_count, 0)
+  for cluster in graph.cluster { cluster_sizes[cluster] += 1 }
+
+  var order = Order {
+    rooms: [],
+    position: List.filled(room_count, none),
+    visits: List.filled(room_count, none),
+  }
+
+  graph.wings.map(wing => {
+    start = wing.max_by(room => (cluster_sizes[graph.cluster[room]], graph.neighbors[room].size))
+      else panic("a wing has a room")
+    order.rooms.clear()
+    order.add_core(graph, start)
+    order.add_branches(graph)
+    order.steps(graph)
+  })
+}
+
+type Order {
+  // The current wing's rooms that have been given a turn.
+  rooms: List<Int>,
+  position: List<Int?>,
+  // Scratch space for a breadth-first search, which leaves it empty.
+  visits: List<Visit?>,
+}
+
+// A search reached a room in this many hops, on a path that began with its `origin`th room.
+data Visit { origin: Int, hops: Int }
+
+fn Order.has(self, room: Int) -> Bool { @position[room] is not none }
+
+fn Order.add(edit self, room: Int) {
+  @position[room] = @rooms.size
+  @rooms.push(room)
+}
+
+// Adds each cluster of loops in turn, with the rooms that lead from one to the next.
+fn Order.add_core(edit self, graph: Graph, start: Int) {
+  var entrances: List<Int> = [start]
+  while entrances.pop() is some(entrance) {
+    first = @rooms.size
+    @add_cluster(graph, entrance)
+    for room in @rooms[first..] {
+      for next in graph.neighbors[room] {
+        if graph.is_in_core[next] and not @has(next) { entrances.push(next) }
+      }
+    }
+  }
+}
+
+fn Order.add_cluster(edit self, graph: Graph, entrance: Int) {
+  @add(entrance)
+  var edge: List<Int> = [entrance]
+  while @next_on_shortest_loop(graph, edge) is some(next) {
+    @add(next)
+    edge.push(next)
+    edge.retain(room => graph.neighbors[room].any(other => @is_open(graph, room, other)))
+  }
+}
+
+// Whether a connection is on a loop, and leads to a room that hasn't had its turn.
+fn Order.is_open(self, graph: Graph, from: Int, to: Int) -> Bool {
+  graph.is_on_loop(from, to) and not @has(to)
+}
+
+// Finds the shortest path of waiting rooms that leaves the edge of what's been added and comes back
+// to it, and returns the room at one end. This is asked again after each room, so a short loop on
+// the side of a long one is closed at once, and not when the long one has become hard to change.
+fn Order.next_on_shortest_loop(edit self, graph: Graph, edge: [Int]) -> Int? {
+  var queue = List<Int>(), shortest: Visit? = none
+  for room in reverse edge {
+    for next in graph.neighbors[room] {
+      if not @is_open(graph, room, next) { continue }
+      if @visits[next] is some(visit) {
+        shortest = shortest else visit
+      } else {
+        @visits[next] = Visit { origin: queue.size, hops: 1 }
+        queue.push(next)
+      }
+    }
+  }
+
+  var at = 0
+  while at < queue.size {
+    room = queue[at]
+    at += 1
+    here = @visits[room] else panic("a room is visited before it's queued")
+    if shortest is some(path) and path.hops <= 2 * here.hops { break }
+    for next in graph.neighbors[room] {
+      if not @is_open(graph, room, next) { continue }
+      there = @visits[next] else {
+        @visits[next] = Visit { origin: here.origin, hops: here.hops + 1 }
+        queue.push(next)
+        continue
+      }
+
+      if there.origin == here.origin { continue }
+      if shortest is some(path) and path.hops <= here.hops + there.hops { continue }
+
+      // The end that was queued first is the one beside the latest room.
+      shortest = Visit { origin: min(here.origin, there.origin), hops: here.hops + there.hops }
+    }
+  }
+
+  for room in queue { @visits[room] = none }
+
+  shortest.map(path => queue[path.origin])
+}
+
+// Adds the remaining rooms, nearest to the loops first, so that no branch walls in another's root.
+fn Order.add_branches(edit self, graph: Graph) {
+  var at = 0
+  while at < @rooms.size {
+    for next in graph.neighbors[@rooms[at]] {
+      if not @has(next) { @add(next) }
+    }
+
+    at += 1
+  }
+}
+
+fn Order.steps(self, graph: Graph) -> List<Step> {
+  List.filled_by(@rooms.size, index => {
+    room = @rooms[index]
+    others = graph.neighbors[room]
+      .map(other => @position[other] else panic("the wing is complete"))
+      .sorted()
+    Step {
+      room,
+      anchors: others.filter(other => other < index),
+      followers: others.filter(other => other > index),
+    }
+  })
+}

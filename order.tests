@@ -1,0 +1,48 @@
+import random
+import ./model
+import ./samples { level_of, random_connections, ring }
+
+fn graph_of(room_count: Size, connections: [(Int, Int)]) -> Graph {
+  Graph.new(level_of([], room_count, connections).neighbors())
+}
+
+fn rooms_in_order(room_count: Size, connections: [(Int, Int)]) -> List<List<Int>> {
+  steps_for(graph_of(room_count, connections)).map(steps => steps.map(step => step.room))
+}
+
+test "loops come first, then the way to the next loop, and dead ends last" {
+  connections = [(0, 1), (1, 2), (2, 6), (6, 7), (8, 10)] + ring(2, 5) + ring(7, 9)
+  expect rooms_in_order(11, connections) == [[2, 3, 4, 5, 6, 7, 8, 9, 1, 10, 0]]
+}
+
+test "a short loop on the side of a long one is closed as soon as it's reached" {
+  connections = ring(0, 7) + [(2, 8), (8, 3), (0, 9), (0, 10)]
+  expect rooms_in_order(11, connections) == [[0, 1, 2, 3, 8, 4, 5, 6, 7, 9, 10]]
+}
+
+test "the graph knows which connections are on loops" (seed: u32) {
+  var rng = random.new(seed)
+  connections = random_connections(edit rng, 12, rng.below(18))
+  graph = graph_of(12, connections)
+  for (a, b) in connections {
+    expect graph.is_on_loop(a, b) == model.is_on_loop(connections, (a, b))
+  }
+}
+
+test "every room has one turn, after a neighbor, and no dead end comes before a loop" (seed: u32) {
+  var rng = random.new(seed)
+  connections = random_connections(edit rng, 12, rng.below(18))
+  wings = steps_for(graph_of(12, connections))
+  expect wings.flat_map(steps => steps.map(step => step.room)).sorted()
+    == List.filled_by(12, i => i)
+
+  for steps in wings {
+    expect Set.of(steps.map(step => step.room)) == model.reachable(connections, steps[0].room)
+    for index, step in steps {
+      expect step.anchors.is_empty() == (index == 0)
+      if index > 0 and step.anchors.size + step.followers.size == 1 {
+        expect steps[index..].all(later => later.anchors.size == 1)
+      }
+    }
+  }
+}
