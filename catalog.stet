@@ -19,6 +19,9 @@ pub type Catalog {
   // column for each pose of the second.
   pub readonly joins: List<Bitmap>,
   blocks: Map<(Int, Int), Block>,
+
+  // The mean of the rooms' widths and heights.
+  pub readonly room_width: Size,
 }
 
 data Block { start: Int, has_join: Bool }
@@ -34,6 +37,11 @@ pub fn Catalog.new(level: Level) -> Catalog fails LevelError {
     first_pose.push(poses.size)
   }
 
+  widths = choices.map(shapes => {
+    shapes.sum(shape => level.shapes[shape].width + level.shapes[shape].height) / (2 * shapes.size)
+  })
+
+  room_width = if widths.is_empty() { 0 } else { widths.sum() / widths.size }
   var catalog = Catalog {
     neighbors,
     choices: copy choices,
@@ -41,6 +49,7 @@ pub fn Catalog.new(level: Level) -> Catalog fails LevelError {
     first_pose,
     joins: [],
     blocks: Map(),
+    room_width,
   }
 
   for connection, (a, b) in level.connections {
@@ -59,12 +68,11 @@ pub fn Catalog.new(level: Level) -> Catalog fails LevelError {
 
 pub fn Catalog.pose_count(self, shape: Int) -> Int { @first_pose[shape + 1] - @first_pose[shape] }
 
-// Returns the position in `joins` of the offsets from a pose to the first pose of a shape. Those to
-// the shape's other poses follow it.
-pub fn Catalog.join_row(self, pose: Int, shape: Int) -> Int {
-  from = @poses[pose].shape
-  block = @blocks.get((from, shape)) else panic("no connection brings these shapes together")
-  block.start + (pose - @first_pose[from]) * @pose_count(shape)
+// Returns the position in `joins` of the offsets from one pose to another.
+pub fn Catalog.join(self, from: Int, to: Int) -> Int {
+  (first, second) = (@poses[from].shape, @poses[to].shape)
+  block = @blocks.get((first, second)) else panic("no connection brings these shapes together")
+  block.start + (from - @first_pose[first]) * @pose_count(second) + to - @first_pose[second]
 }
 
 // Adds the bitmaps from each of two shapes to the other, unless they're already there, and returns

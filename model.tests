@@ -1,7 +1,9 @@
 // A slow, plain version of the rules, which works on grids of characters. It uses none of the
 // package's geometry, so that a slip there can't hide here too.
 
+import ./floor { Doorway, Floor }
 import ./geometry { Orientation, Point }
+import ./level { Level }
 import ./shape { Shape }
 
 // A room's symbols by (x, y), without the tiles that are outside it.
@@ -60,4 +62,50 @@ pub fn reachable(connections: [(Int, Int)], from: Int) -> Set<Int> {
 // A connection is on a loop if its rooms can still reach each other without it.
 pub fn is_on_loop(connections: [(Int, Int)], connection: (Int, Int)) -> Bool {
   reachable(connections.filter(other => other != connection), connection.0).has(connection.1)
+}
+
+// Expects a floor to keep every rule, as a player would find by walking around it.
+pub fn expect_sound(level: Level, floor: Floor) {
+  expect floor.rooms.size == level.rooms.size and floor.doorways.size == level.connections.size
+  var stamps = List<Stamp>(), owners = Map<(Int, Int), Int>()
+  for index, room in floor.rooms {
+    expect level.rooms[index].shapes.has(room.shape)
+    shape = level.shapes[room.shape]
+    expect shape.may_turn or room.orientation.quarter_turns == 0
+    expect shape.may_mirror or not room.orientation.is_mirrored
+
+    tiles = stamp(shape, room.orientation, room.area.left, room.area.top)
+    expect stamps.all(other => not overlap(tiles, other))
+    for at, symbol in tiles {
+      if symbol == '.' { owners[at] = index }
+    }
+
+    stamps.push(tiles)
+  }
+
+  for index, (a, b) in level.connections {
+    Doorway { at, facing } = floor.doorways[index]
+    expect doors_meet_at(stamps[a], stamps[b], at.x, at.y)
+    expect owners.get((at.x + facing.dx, at.y + facing.dy)) == b
+  }
+
+  // On the map, floor touches only its own room and walls, and a door just two connected rooms.
+  map = floor.draw(level).lines().map(line => copy line.bytes)
+  var opened = List<List<Int>>(), floor_count = 0
+  for y, row in map {
+    for x, symbol in row {
+      if symbol is ' ' | '#' { continue }
+      around = [-1, 0, 1].flat_map(dy => [-1, 0, 1].map(dx => (x + dx, y + dy)))
+      rooms = Set.of(around.filter_map(at => owners.get(at))).keys().sorted()
+      if symbol == '+' {
+        opened.push(rooms)
+      } else {
+        floor_count += 1
+        expect owners.has((x, y)) and rooms.size == 1 and around.all(at => map[at.1][at.0] != ' ')
+      }
+    }
+  }
+
+  expect floor_count == owners.size
+  expect opened.sorted() == level.connections.map(((a, b)) => [a, b].sorted()).sorted()
 }

@@ -72,3 +72,10 @@ pub fn Pose.joining_offsets(self, other: Pose) -> List<Point> {
 
   offsets
 }
+
+// Returns the doors of this pose that meet one of the other's, when that's at `offset`.
+pub fn Pose.doors_meeting(self, other: Pose, offset: Point) -> List<Door> {
+  @doors.filter(door => {
+    other.doors.has(Door { at: door.at.minus(offset), facing: door.facing.opposite() })
+  })
+}

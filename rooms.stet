@@ -5,6 +5,7 @@ pub module
 import ./floor
 import ./geometry
 import ./level
+import ./planner
 import ./shape
 
 pub type QuarterTurns = geometry.QuarterTurns
@@ -26,3 +27,7 @@ pub type LevelError = level.LevelError
 pub type Floor = floor.Floor
 pub type Placement = floor.Placement
 pub type Doorway = floor.Doorway
+
+pub type Planner = planner.Planner
+pub type Stuck = planner.Stuck
+pub const default_effort = planner.default_effort

@@ -1,0 +1,81 @@
+// Turns a level and a seed into a floor.
+
+import random
+import ./board { Spot }
+import ./catalog { Catalog }
+import ./check
+import ./floor { Doorway, Floor, Placement }
+import ./geometry { Area, Point }
+import ./graph { Graph }
+import ./level { Level, LevelError }
+import ./order { Step, steps_for }
+import ./search { Search }
+
+pub const default_effort = 100_000_000
+
+// A level, with all that can be worked out before the seed is known.
+pub type Planner { pub readonly level: Level, catalog: Catalog, wings: List<List<Step>> }
+
+pub data Stuck { room: Int }
+
+// Checks a level, and computes its bitmaps. Keep the planner to make several floors from one level.
+pub fn Planner.new(take level: Level) -> Planner fails LevelError {
+  catalog = Catalog.new(level)
+  wings = steps_for(Graph.new(catalog.neighbors))
+  Planner { level, catalog, wings }
+}
+
+// Finds a floor for the level. The same level and seed always give the same one.
+pub fn Planner.arrange(self, seed: i128, max_effort: Int = default_effort) -> Floor fails Stuck
+    uses nothing {
+  claim if succeeds { check.keeps_rules(@level, result) }
+
+  var spots = List<Spot?>.filled(@level.rooms.size, none), effort = 0, width = 0, height = 0
+  for index, steps in @wings {
+    var search = Search.new(@catalog, steps, random.stream(seed, index + 1), max_effort - effort)
+    found = search.run() else fail Stuck { room: steps[search.obstacle].room }
+    effort += search.effort
+
+    // Wings have no connections between them, so they're set side by side.
+    bounds = Area.around(found, spot => @drawing_area(spot))
+    shift = Point { x: width, y: 0 }.minus(bounds.corner())
+    for step, spot in found {
+      spots[steps[step].room] = Spot { pose: spot.pose, corner: spot.corner.plus(shift) }
+    }
+
+    width += bounds.width()
+    height = max(height, bounds.height())
+  }
+
+  var rng = random.stream(seed, 0)
+  placed = spots.map(spot => spot else panic("every room is in a wing"))
+  rooms = placed.map(spot => @placement(spot, edit rng))
+  doorways = @level.connections.map(((from, to)) => @doorway(placed[from], placed[to], edit rng))
+  floor = Floor { width, height, rooms, doorways }
+  if not check.keeps_rules(@level, floor) {
+    panic("the search returned a floor that breaks a rule")
+  }
+
+  floor
+}
+
+fn Planner.drawing_area(self, spot: Spot) -> Area {
+  pose = @catalog.poses[spot.pose]
+  shape = @level.shapes[pose.shape]
+  (width, height) = pose.orientations[0].size(shape.width, shape.height)
+  Area.sized(spot.corner, width, height)
+}
+
+fn Planner.placement(self, spot: Spot, edit rng: random.Rng) -> Placement {
+  pose = @catalog.poses[spot.pose]
+  orientation = rng.choice(pose.orientations) else panic("a pose has an orientation")
+  Placement { shape: pose.shape, orientation, area: @drawing_area(spot) }
+}
+
+// Picks one of the pairs of doors that meet between two rooms. The others stay shut.
+fn Planner.doorway(self, from: Spot, to: Spot, edit rng: random.Rng) -> Doorway {
+  offset = to.corner.minus(from.corner)
+  doors = @catalog.poses[from.pose].doors_meeting(@catalog.poses[to.pose], offset)
+  door = rng.choice(doors) else panic("connected rooms are placed where their doors meet")
+  Doorway { at: door.at.plus(from.corner), facing: door.facing }
+}

@@ -1,0 +1,40 @@
+import ./model
+import ./samples { cell, level_of, random_connections, random_shape, ring }
+import ./shape { Shape }
+
+test "a loop of square rooms is closed" (seed: u32) {
+  level = level_of([Shape.parse(cell)], 8, ring(0, 5) + [(0, 6), (6, 7)])
+  model.expect_sound(level, Planner.new(level).arrange(seed))
+}
+
+test "a level can have no rooms, one room, or rooms that don't reach each other" {
+  level = each(
+    level_of([], 0, []),
+    level_of([Shape.parse("###\n#.#\n###")], 1, []),
+    level_of([Shape.parse(cell)], 7, ring(0, 3) + [(5, 6)]),
+  )
+
+  model.expect_sound(level, Planner.new(level).arrange(1))
+}
+
+test "any floor that's found keeps the rules" (seed: u32) {
+  var rng = random.new(seed)
+  shapes = List.filled_by(1 + rng.below(4), _ => random_shape(edit rng))
+  room_count = 2 + rng.below(8)
+  level = level_of(shapes, room_count, random_connections(edit rng, room_count, room_count + 1))
+  planner = Planner.new(level) catch :too_few_doors(_) | :doors_never_meet(_) { return }
+  floor = planner.arrange(seed, max_effort: 200_000) catch _ { return }
+  model.expect_sound(level, floor)
+}
+
+test "a seed always gives the same floor, and other seeds give others" {
+  level = level_of([Shape.parse(cell)], 12, ring(0, 7) + [(0, 8), (8, 9), (4, 10), (10, 11)])
+  planner = Planner.new(level)
+  floors = List.filled_by(20, seed => planner.arrange(seed))
+  for seed, floor in reverse floors {
+    expect planner.arrange(seed) == floor
+    expect Planner.new(level).arrange(seed, max_effort: Int.max_value()) == floor
+  }
+
+  expect Set.of(floors.map(floor => floor.draw(level))).size >= 18
+}

@@ -1,0 +1,166 @@
+// Places one wing's rooms in order. A room's candidates are the intersection of the bitmaps of its
+// placed neighbors. When none of them fits, the search takes back some of the rooms that were to
+// blame, and whatever hangs from those, but leaves the rest of the floor alone.
+
+import random
+import ./bitmap { Layer, intersect }
+import ./board { Board, Spot }
+import ./catalog { Catalog }
+import ./geometry { Point }
+import ./order { Step }
+
+pub type Search {
+  catalog: read Catalog,
+  steps: [Step],
+  board: Board,
+  rng: random.Rng,
+
+  // A unit is about one word of a bitmap that's been read.
+  pub readonly effort: Int = 0,
+  max_effort: Int,
+
+  // The steps that aren't on the board. If a step is on it, so are its anchors.
+  waiting: Heap<Int>,
+
+  // The placed steps that have ruled out one of the current step's candidates.
+  blamed: Set<Int> = Set(),
+
+  // The latest step that was found to have nowhere to go.
+  pub readonly obstacle: Int = 0,
+
+  // These are kept only to save allocating them for each room.
+  layers: List<Layer> = [],
+  corners: List<Point> = [],
+}
+
+pub fn Search.new(
+  catalog: Catalog,
+  steps: [Step],
+  take rng: random.Rng,
+  max_effort: Int,
+) -> Search {
+  Search {
+    catalog,
+    steps,
+    board: Board.new(steps.size, catalog.room_width),
+    rng,
+    max_effort,
+    waiting: Heap.of(List.filled_by(steps.size, step => Int(step)), is_earlier),
+  }
+}
+
+fn is_earlier(a: Int, b: Int) -> Bool { a < b }
+
+// Returns each step's spot, or none if the effort ran out first.
+pub fn Search.run(edit self) -> List<Spot>? {
+  while @waiting.pop(is_earlier) is some(step) {
+    @blamed.clear()
+    if @place(step) { continue }
+    @obstacle = max(@obstacle, step)
+    if @effort >= @max_effort { return none }
+    @waiting.push(step, is_earlier)
+    @blame_anchors(step)
+    @back_up()
+  }
+
+  List.filled_by(@steps.size, step => @board.spot(step) else panic("no step is waiting"))
+}
+
+// Tries a step's candidates in a random order, and returns whether one was put on the board.
+fn Search.place(edit self, step: Int) -> Bool {
+  var shapes = copy @catalog.choices[@steps[step].room], corners = List<Point>()
+  @rng.shuffle(edit shapes)
+  for shape in shapes {
+    pose_count = @catalog.pose_count(shape)
+    start = @rng.below(pose_count)
+    for turn in 0..pose_count {
+      pose = @catalog.first_pose[shape] + (start + turn) % pose_count
+      @find_corners(step, pose)
+      swap(edit corners, edit @corners)
+      @rng.shuffle(edit corners)
+      for corner in corners {
+        if @effort >= @max_effort { return false }
+        if @try_spot(step, Spot { pose, corner }) { return true }
+      }
+    }
+  }
+
+  false
+}
+
+// Sets `corners` to the places where a pose joins all of a step's placed anchors.
+fn Search.find_corners(edit self, step: Int, pose: Int) {
+  @corners.clear()
+  @layers.clear()
+  for anchor in @steps[step].anchors {
+    spot = @board.spot(anchor) else continue
+    @layers.push(Layer { bitmap: @catalog.join(spot.pose, pose), shift: spot.corner })
+  }
+
+  if @layers.is_empty() {
+    @corners.push(Point { x: 0, y: 0 })
+  } else {
+    @effort += 8 * @layers.size + intersect(@catalog.joins, @layers, edit @corners) + @corners.size
+  }
+}
+
+// Puts a room at a spot, unless it would overlap another, or leave a neighbor with nowhere to go.
+fn Search.try_spot(edit self, step: Int, spot: Spot) -> Bool {
+  if not @is_clear(spot) { return false }
+  @board.put(@catalog.poses, step, spot)
+  for follower in @steps[step].followers {
+    if @has_a_spot(follower) { continue }
+    @obstacle = max(@obstacle, follower)
+    _ = @board.lift(@catalog.poses, step)
+    @blame_anchors(follower)
+    return false
+  }
+
+  true
+}
+
+fn Search.has_a_spot(edit self, step: Int) -> Bool {
+  for shape in @catalog.choices[@steps[step].room] {
+    for pose in @catalog.first_pose[shape]..@catalog.first_pose[shape + 1] {
+      @find_corners(step, pose)
+      for index in 0..@corners.size {
+        if @is_clear(Spot { pose, corner: @corners[index] }) { return true }
+      }
+    }
+  }
+
+  false
+}
+
+fn Search.is_clear(edit self, spot: Spot) -> Bool {
+  blocker = @board.blocker(@catalog.poses, spot, edit @effort) else return true
+  @blamed.add(blocker)
+  false
+}
+
+fn Search.blame_anchors(edit self, step: Int) { @blamed.extend(@steps[step].anchors) }
+
+// Takes back the latest of the blamed rooms, then the next, and so on. It usually stops after one
+// or two, and now and then goes much further, since the real mistake may be an early one.
+fn Search.back_up(edit self) {
+  var suspects = Heap.of(@blamed.keys(), (a, b) => a > b)
+  var depth = 1
+  while @rng.below(depth + 2) >= 2 and depth < @steps.size { depth += 1 }
+  while depth > 0 and suspects.pop((a, b) => a > b) is some(suspect) {
+    if @board.spot(suspect) is none { continue }
+    @take_back(suspect)
+    depth -= 1
+    for anchor in @steps[suspect].anchors { suspects.push(anchor, (a, b) => a > b) }
+  }
+}
+
+// Lifts a room, and every room that was placed against it, or against those.
+fn Search.take_back(edit self, first: Int) {
+  var steps: List<Int> = [first]
+  while steps.pop() is some(step) {
+    if not @board.lift(@catalog.poses, step) { continue }
+    @effort += 20
+    @waiting.push(step, is_earlier)
+    steps.extend(@steps[step].followers)
+  }
+}
