@@ -10,13 +10,12 @@ import ./graph { Graph }
 import ./level { Level, LevelError }
 import ./order { Step, steps_for }
 import ./search { Search }
+import ./stuck { Stuck }
 
 pub const default_effort = 100_000_000
 
 // A level, with all that can be worked out before the seed is known.
 pub type Planner { pub readonly level: Level, catalog: Catalog, wings: List<List<Step>> }
-
-pub data Stuck { room: Int }
 
 // Checks a level, and computes its bitmaps. Keep the planner to make several floors from one level.
 pub fn Planner.new(take level: Level) -> Planner fails LevelError {
@@ -33,7 +32,7 @@ pub fn Planner.arrange(self, seed: i128, max_effort: Int = default_effort) -> Fl
   var spots = List<Spot?>.filled(@level.rooms.size, none), effort = 0, width = 0, height = 0
   for index, steps in @wings {
     var search = Search.new(@catalog, steps, random.stream(seed, index + 1), max_effort - effort)
-    found = search.run() else fail Stuck { room: steps[search.obstacle].room }
+    found = search.run()
     effort += search.effort
 
     // Wings have no connections between them, so they're set side by side.

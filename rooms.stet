@@ -7,6 +7,7 @@ import ./geometry
 import ./level
 import ./planner
 import ./shape
+import ./stuck
 
 pub type QuarterTurns = geometry.QuarterTurns
 
@@ -29,5 +30,5 @@ pub type Placement = floor.Placement
 pub type Doorway = floor.Doorway
 
 pub type Planner = planner.Planner
-pub type Stuck = planner.Stuck
+pub type Stuck = stuck.Stuck
 pub const default_effort = planner.default_effort

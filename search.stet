@@ -8,6 +8,7 @@ import ./board { Board, Spot }
 import ./catalog { Catalog }
 import ./geometry { Point }
 import ./order { Step }
+import ./stuck { Stuck, explain }
 
 pub type Search {
   catalog: read Catalog,
@@ -25,8 +26,11 @@ pub type Search {
   // The placed steps that have ruled out one of the current step's candidates.
   blamed: Set<Int> = Set(),
 
-  // The latest step that was found to have nowhere to go.
-  pub readonly obstacle: Int = 0,
+  // The latest step that had nowhere to go: the current one, or a follower that it had to suit.
+  unmet: Int = 0,
+
+  // The latest step that has ever failed, and what was unmet then.
+  furthest_failure: (Int, Int) = (0, 0),
 
   // These are kept only to save allocating them for each room.
   layers: List<Layer> = [],
@@ -51,13 +55,14 @@ pub fn Search.new(
 
 fn is_earlier(a: Int, b: Int) -> Bool { a < b }
 
-// Returns each step's spot, or none if the effort ran out first.
-pub fn Search.run(edit self) -> List<Spot>? {
+// Returns each step's spot.
+pub fn Search.run(edit self) -> List<Spot> fails Stuck {
   while @waiting.pop(is_earlier) is some(step) {
     @blamed.clear()
+    @unmet = step
     if @place(step) { continue }
-    @obstacle = max(@obstacle, step)
-    if @effort >= @max_effort { return none }
+    @furthest_failure = max(@furthest_failure, (step, @unmet))
+    if @effort >= @max_effort { fail explain(@steps, @furthest_failure.1) }
     @waiting.push(step, is_earlier)
     @blame_anchors(step)
     @back_up()
@@ -110,7 +115,7 @@ fn Search.try_spot(edit self, step: Int, spot: Spot) -> Bool {
   @board.put(@catalog.poses, step, spot)
   for follower in @steps[step].followers {
     if @has_a_spot(follower) { continue }
-    @obstacle = max(@obstacle, follower)
+    @unmet = max(@unmet, follower)
     _ = @board.lift(@catalog.poses, step)
     @blame_anchors(follower)
     return false
