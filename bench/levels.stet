@@ -1,0 +1,78 @@
+// Graphs of connections for the benchmark. A graph's rooms are numbered from 0, with none skipped.
+
+import random
+
+pub type Connections = List<(Int, Int)>
+
+pub fn ring(room_count: Size) -> Connections {
+  List.filled_by(room_count, room => (room, (room + 1) % room_count))
+}
+
+// Every room is joined to those beside it, above it and below it.
+pub fn grid(width: Size, height: Size) -> Connections {
+  var connections = Connections()
+  for room in 0..width * height {
+    if room % width > 0 { connections.push((room - 1, room)) }
+    if room >= width { connections.push((room - width, room)) }
+  }
+
+  connections
+}
+
+// One long loop, with a loop of four rooms at every fourth room of it.
+pub fn necklace(beads: Size) -> Connections {
+  var connections = ring(4 * beads)
+  for bead in 0..beads {
+    connections.extend([(4 * bead, 4 * beads + bead), (4 * beads + bead, 4 * bead + 2)])
+  }
+
+  connections
+}
+
+// A level as a designer might grow it, by adding a branch, a loop or a detour to a recent room.
+pub fn dungeon(room_count: Size, seed: Int) -> Connections {
+  var rng = random.new(seed), connections = ring(5), exits = List.filled(5, 2)
+  var has_detour = Set<(Int, Int)>()
+  while exits.size < room_count {
+    (a, b) = connections[connections.size - 1 - rng.below(min(connections.size, 12))]
+    kind = rng.below(6)
+    (end, length): (Int?, Int) = match kind {
+      0 => (b, 2 + rng.below(5))
+      1 => (a, 2 + rng.below(4))
+      else => (none, 1 + rng.below(3))
+    }
+
+    if exits[b] + (if end == b { 2 } else { 1 }) > 4 or (end == a and exits[a] == 4) { continue }
+    if exits.size + length > room_count or (end == a and has_detour.has((a, b))) { continue }
+    if end == a { has_detour.add((a, b)) }
+    var from = b
+    for _ in 0..length {
+      connections.push((from, exits.size))
+      exits[from] += 1
+      from = exits.size
+      exits.push(1)
+    }
+
+    if end is some(to) {
+      connections.push((to, from))
+      exits[from] += 1
+      exits[to] += 1
+    }
+  }
+
+  connections
+}
+
+// A tree with no loops, in which each room hangs from any earlier one that has a door to spare.
+pub fn bush(room_count: Size, seed: Int) -> Connections {
+  var rng = random.new(seed), connections = Connections(), exits: List<Int> = [0]
+  while exits.size < room_count {
+    from = rng.below(exits.size)
+    if exits[from] == 3 { continue }
+    connections.push((from, exits.size))
+    exits[from] += 1
+    exits.push(1)
+  }
+
+  connections
+}
