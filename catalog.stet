@@ -20,8 +20,8 @@ pub type Catalog {
   pub readonly joins: List<Bitmap>,
   blocks: Map<(Int, Int), Block>,
 
-  // The mean of the rooms' widths and heights.
-  pub readonly room_width: Size,
+  // For each room, the mean of its shapes' widths and heights.
+  pub readonly widths: List<Int>,
 }
 
 data Block { start: Int, has_join: Bool }
@@ -38,10 +38,10 @@ pub fn Catalog.new(level: Level) -> Catalog fails LevelError {
   }
 
   widths = choices.map(shapes => {
-    shapes.sum(shape => level.shapes[shape].width + level.shapes[shape].height) / (2 * shapes.size)
+    areas = shapes.map(shape => poses[first_pose[shape]].body.area)
+    areas.sum(area => area.width() + area.height()) / (2 * areas.size)
   })
 
-  room_width = if widths.is_empty() { 0 } else { widths.sum() / widths.size }
   var catalog = Catalog {
     neighbors,
     choices: copy choices,
@@ -49,7 +49,7 @@ pub fn Catalog.new(level: Level) -> Catalog fails LevelError {
     first_pose,
     joins: [],
     blocks: Map(),
-    room_width,
+    widths,
   }
 
   for connection, (a, b) in level.connections {

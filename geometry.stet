@@ -7,6 +7,9 @@ pub fn Point.plus(self, other: Point) -> Point { Point { x: @x + other.x, y: @y 
 
 pub fn Point.minus(self, other: Point) -> Point { Point { x: @x - other.x, y: @y - other.y } }
 
+// The distance along rows and columns.
+pub fn Point.distance(self, other: Point) -> Int { (@x - other.x).abs() + (@y - other.y).abs() }
+
 pub table Side | dx: Int | dy: Int {
   north        | 0       | -1
   east         | 1       | 0
@@ -35,6 +38,8 @@ pub fn Area.has(self, point: Point) -> Bool {
 }
 
 pub fn Area.corner(self) -> Point { Point { x: @left, y: @top } }
+
+pub fn Area.middle(self) -> Point { Point { x: (@left + @right) >> 1, y: (@top + @bottom) >> 1 } }
 
 pub fn Area.width(self) -> Int { @right - @left }
 

@@ -10,7 +10,15 @@ pub data Step {
   // has no anchors.
   anchors: List<Int>,
   followers: List<Int>,
+  // The nearest earlier rooms that this one's loops have yet to get back to.
+  goals: List<Goal>,
 }
+
+// There are this many connections between a room and its goal.
+pub data Goal { step: Int, hops: Int }
+
+// More goals than this would slow each step, and the far ones say little.
+const enough_goals = 3
 
 // Returns the steps for each wing.
 pub fn steps_for(graph: Graph) -> List<List<Step>> {
@@ -138,15 +146,42 @@ fn Order.add_branches(edit self, graph: Graph) {
 }
 
 fn Order.steps(self, graph: Graph) -> List<Step> {
-  List.filled_by(@rooms.size, index => {
-    room = @rooms[index]
-    others = graph.neighbors[room]
-      .map(other => @position[other] else panic("the wing is complete"))
-      .sorted()
-    Step {
-      room,
-      anchors: others.filter(other => other < index),
-      followers: others.filter(other => other > index),
-    }
+  links = @rooms.map(room => {
+    graph.neighbors[room].map(other => @position[other] else panic("the wing is complete")).sorted()
   })
+
+  var seen_from = List.filled(@rooms.size, -1)
+  List.filled_by(@rooms.size, step => Step {
+    room: @rooms[step],
+    anchors: links[step].filter(other => other < step),
+    followers: links[step].filter(other => other > step),
+    goals: @goals(graph, links, step, edit seen_from),
+  })
+}
+
+// Searches outward from a step, through the later steps of its cluster, for earlier ones.
+fn Order.goals(
+  self,
+  graph: Graph,
+  links: [List<Int>],
+  start: Int,
+  edit seen_from: [Int],
+) -> List<Goal> {
+  var goals = List<Goal>(), queue: List<Goal> = [Goal { step: start, hops: 0 }], at = 0
+  seen_from[start] = start
+  while at < queue.size and goals.size < enough_goals {
+    Goal { step, hops } = queue[at]
+    at += 1
+    for next in links[step] {
+      // An anchor can be a goal too, if a loop leads back to it.
+      if step == start and next < start { continue }
+      if seen_from[next] == start or not graph.is_on_loop(@rooms[step], @rooms[next]) { continue }
+      seen_from[next] = start
+      reached = Goal { step: next, hops: hops + 1 }
+      if next > start { queue.push(reached) } else { goals.push(reached) }
+    }
+  }
+
+  // With only one room in between, the bitmaps say exactly whether a goal can be reached.
+  goals.filter(goal => goal.hops > 2)
 }

@@ -46,3 +46,9 @@ test "every room has one turn, after a neighbor, and no dead end comes before a 
     }
   }
 }
+
+test "a room's goal is the room that its loop has to get back to" {
+  [steps] = steps_for(graph_of(7, ring(0, 5) + [(0, 6)])) else panic("there's one wing")
+  expect steps.map(step => step.goals.map(goal => (steps[goal.step].room, goal.hops)))
+    == [[], [(0, 5)], [(0, 4)], [(0, 3)], [], [], []]
+}

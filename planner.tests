@@ -1,5 +1,5 @@
 import ./model
-import ./samples { cell, level_of, random_connections, random_shape, ring }
+import ./samples { cell, gallery, level_of, random_connections, random_shape, ring }
 import ./shape { Shape }
 
 test "a loop of square rooms is closed" (seed: u32) {
@@ -37,4 +37,9 @@ test "a seed always gives the same floor, and other seeds give others" {
   }
 
   expect Set.of(floors.map(floor => floor.draw(level))).size >= 18
+}
+
+test "a long loop finds its way back" {
+  level = level_of([Shape.parse(cell), Shape.parse(gallery, may_turn: true)], 60, ring(0, 59))
+  model.expect_sound(level, Planner.new(level).arrange(each(0..5), max_effort: 5_000_000))
 }

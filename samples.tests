@@ -9,6 +9,9 @@ import ./shape { Shape }
 // A square with a door in the middle of each wall. Such rooms can only form a grid.
 pub const cell = "##+##\n#...#\n+...+\n#...#\n##+##"
 
+// A long room with doors that are off center.
+pub const gallery = "##+######\n#.......+\n+.......#\n#####+###"
+
 // A level in which any room can have any shape.
 pub fn level_of(shapes: [Shape], room_count: Size, connections: [(Int, Int)]) -> Level {
   room = Room { shapes: List.filled_by(shapes.size, index => index) }

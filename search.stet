@@ -7,6 +7,7 @@ import ./bitmap { Layer, intersect }
 import ./board { Board, Spot }
 import ./catalog { Catalog }
 import ./geometry { Point }
+import ./guide { Guide }
 import ./order { Step }
 import ./stuck { Stuck, explain }
 
@@ -46,7 +47,7 @@ pub fn Search.new(
   Search {
     catalog,
     steps,
-    board: Board.new(steps.size, catalog.room_width),
+    board: Board.new(steps.size, steps.sum(step => catalog.widths[step.room]) / steps.size),
     rng,
     max_effort,
     waiting: Heap.of(List.filled_by(steps.size, step => Int(step)), is_earlier),
@@ -71,10 +72,14 @@ pub fn Search.run(edit self) -> List<Spot> fails Stuck {
   List.filled_by(@steps.size, step => @board.spot(step) else panic("no step is waiting"))
 }
 
-// Tries a step's candidates in a random order, and returns whether one was put on the board.
+// Tries a step's candidates, and returns whether one was put on the board. Those that suit the
+// guide are tried as they come, in a random order, and then the others, starting with the least
+// strained.
 fn Search.place(edit self, step: Int) -> Bool {
   var shapes = copy @catalog.choices[@steps[step].room], corners = List<Point>()
   @rng.shuffle(edit shapes)
+  guide = Guide.new(@catalog, @board, @steps[step], edit @rng)
+  var strained = List<(Int, Spot)>()
   for shape in shapes {
     pose_count = @catalog.pose_count(shape)
     start = @rng.below(pose_count)
@@ -85,12 +90,20 @@ fn Search.place(edit self, step: Int) -> Bool {
       @rng.shuffle(edit corners)
       for corner in corners {
         if @effort >= @max_effort { return false }
-        if @try_spot(step, Spot { pose, corner }) { return true }
+        spot = Spot { pose, corner }
+        strain = guide.strain(spot.area(@catalog.poses).middle(), edit @rng)
+        @effort += 8
+        if strain > 0 {
+          strained.push((strain, spot))
+        } else if @try_spot(step, spot) {
+          return true
+        }
       }
     }
   }
 
-  false
+  strained.sort_by_int(((strain, _)) => strain)
+  strained.any(((_, spot)) => @effort < @max_effort and @try_spot(step, spot))
 }
 
 // Sets `corners` to the places where a pose joins all of a step's placed anchors.
