@@ -60,15 +60,16 @@ fn Order.add(edit self, room: Int) {
   @rooms.push(room)
 }
 
-// Adds each cluster of loops in turn, with the rooms that lead from one to the next.
+// Adds each cluster of loops, nearest first, with the rooms that lead from one to the next.
 fn Order.add_core(edit self, graph: Graph, start: Int) {
-  var entrances: List<Int> = [start]
-  while entrances.pop() is some(entrance) {
+  var entrances = Deque<Int>()
+  entrances.push_back(start)
+  while entrances.pop_front() is some(entrance) {
     first = @rooms.size
     @add_cluster(graph, entrance)
     for room in @rooms[first..] {
       for next in graph.neighbors[room] {
-        if graph.is_in_core[next] and not @has(next) { entrances.push(next) }
+        if graph.is_in_core[next] and not @has(next) { entrances.push_back(next) }
       }
     }
   }
@@ -94,7 +95,7 @@ fn Order.is_open(self, graph: Graph, from: Int, to: Int) -> Bool {
 // the side of a long one is closed at once, and not when the long one has become hard to change.
 fn Order.next_on_shortest_loop(edit self, graph: Graph, edge: [Int]) -> Int? {
   var queue = List<Int>(), shortest: Visit? = none
-  for room in reverse edge {
+  for room in edge {
     for next in graph.neighbors[room] {
       if not @is_open(graph, room, next) { continue }
       if @visits[next] is some(visit) {
@@ -123,7 +124,8 @@ fn Order.next_on_shortest_loop(edit self, graph: Graph, edge: [Int]) -> Int? {
       if there.origin == here.origin { continue }
       if shortest is some(path) and path.hops <= here.hops + there.hops { continue }
 
-      // The end that was queued first is the one beside the latest room.
+      // The end that was queued first is beside the older room. So a loop grows from each end in
+      // turn, and a mesh grows as a compact patch and not as a strip that might curl.
       shortest = Visit { origin: min(here.origin, there.origin), hops: here.hops + there.hops }
     }
   }

@@ -12,12 +12,12 @@ fn rooms_in_order(room_count: Size, connections: [(Int, Int)]) -> List<List<Int>
 
 test "loops come first, then the way to the next loop, and dead ends last" {
   connections = [(0, 1), (1, 2), (2, 6), (6, 7), (8, 10)] + ring(2, 5) + ring(7, 9)
-  expect rooms_in_order(11, connections) == [[2, 3, 4, 5, 6, 7, 8, 9, 1, 10, 0]]
+  expect rooms_in_order(11, connections) == [[2, 3, 5, 4, 6, 7, 8, 9, 1, 10, 0]]
 }
 
 test "a short loop on the side of a long one is closed as soon as it's reached" {
   connections = ring(0, 7) + [(2, 8), (8, 3), (0, 9), (0, 10)]
-  expect rooms_in_order(11, connections) == [[0, 1, 2, 3, 8, 4, 5, 6, 7, 9, 10]]
+  expect rooms_in_order(11, connections) == [[0, 1, 7, 2, 3, 8, 6, 4, 5, 9, 10]]
 }
 
 test "the graph knows which connections are on loops" (seed: u32) {
@@ -49,6 +49,7 @@ test "every room has one turn, after a neighbor, and no dead end comes before a 
 
 test "a room's goal is the room that its loop has to get back to" {
   [steps] = steps_for(graph_of(7, ring(0, 5) + [(0, 6)])) else panic("there's one wing")
+  expect steps.map(step => step.room) == [0, 1, 5, 2, 4, 3, 6]
   expect steps.map(step => step.goals.map(goal => (steps[goal.step].room, goal.hops)))
-    == [[], [(0, 5)], [(0, 4)], [(0, 3)], [], [], []]
+    == [[], [(0, 5)], [(1, 4)], [(5, 3)], [], [], []]
 }
