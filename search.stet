@@ -1,9 +1,10 @@
 // Places one wing's rooms in order. A room's candidates are the intersection of the bitmaps of its
-// placed neighbors. When none of them fits, the search takes back some of the rooms that were to
-// blame, and whatever hangs from those, but leaves the rest of the floor alone.
+// placed neighbors. When none of them fits, the search takes back a room that was to
+// blame, and whatever hangs from it, but leaves the rest of the floor alone.
 
 import random
 import ./bitmap { Layer, intersect }
+import ./blame { Blame }
 import ./board { Board, Spot }
 import ./catalog { Catalog }
 import ./geometry { Point }
@@ -24,8 +25,7 @@ pub type Search {
   // The steps that aren't on the board. If a step is on it, so are its anchors.
   waiting: Heap<Int>,
 
-  // The placed steps that have ruled out one of the current step's candidates.
-  blamed: Set<Int> = Set(),
+  blame: Blame,
 
   // The latest step that had nowhere to go: the current one, or a follower that it had to suit.
   unmet: Int = 0,
@@ -50,6 +50,7 @@ pub fn Search.new(
     board: Board.new(steps.size, steps.sum(step => catalog.widths[step.room]) / steps.size),
     rng,
     max_effort,
+    blame: Blame.new(steps.size),
     waiting: Heap.of(List.filled_by(steps.size, step => Int(step)), is_earlier),
   }
 }
@@ -59,17 +60,33 @@ fn is_earlier(a: Int, b: Int) -> Bool { a < b }
 // Returns each step's spot.
 pub fn Search.run(edit self) -> List<Spot> fails Stuck {
   while @waiting.pop(is_earlier) is some(step) {
-    @blamed.clear()
-    @unmet = step
-    if @place(step) { continue }
-    @furthest_failure = max(@furthest_failure, (step, @unmet))
-    if @effort >= @max_effort { fail explain(@steps, @furthest_failure.1) }
-    @waiting.push(step, is_earlier)
-    @blame_anchors(step)
-    @back_up()
+    if @insist(step) {
+      @blame.note_progress(@steps.size - @waiting.size)
+    } else {
+      @waiting.push(step, is_earlier)
+    }
   }
 
   List.filled_by(@steps.size, step => @board.spot(step) else panic("no step is waiting"))
+}
+
+// Places a step, taking back rooms until there's space for it, so that those have to find somewhere
+// else. Returns false if one of its own anchors had to go.
+fn Search.insist(edit self, step: Int) -> Bool fails Stuck {
+  while @steps[step].anchors.all(anchor => @board.spot(anchor) is not none) {
+    @blame.clear_suspects()
+    @unmet = step
+    if @place(step) { return true }
+
+    @furthest_failure = max(@furthest_failure, (step, @unmet))
+    if @effort >= @max_effort { fail explain(@steps, @furthest_failure.1) }
+    @blame_anchors(step)
+    if @blame.choose(@steps, @board, edit @rng, edit @effort) is some(culprit) {
+      @take_back(culprit)
+    }
+  }
+
+  false
 }
 
 // Tries a step's candidates, and returns whether one was put on the board. Those that suit the
@@ -152,24 +169,12 @@ fn Search.has_a_spot(edit self, step: Int) -> Bool {
 
 fn Search.is_clear(edit self, spot: Spot) -> Bool {
   blocker = @board.blocker(@catalog.poses, spot, edit @effort) else return true
-  @blamed.add(blocker)
+  @blame.suspect(blocker)
   false
 }
 
-fn Search.blame_anchors(edit self, step: Int) { @blamed.extend(@steps[step].anchors) }
-
-// Takes back the latest of the blamed rooms, then the next, and so on. It usually stops after one
-// or two, and now and then goes much further, since the real mistake may be an early one.
-fn Search.back_up(edit self) {
-  var suspects = Heap.of(@blamed.keys(), (a, b) => a > b)
-  var depth = 1
-  while @rng.below(depth + 2) >= 2 and depth < @steps.size { depth += 1 }
-  while depth > 0 and suspects.pop((a, b) => a > b) is some(suspect) {
-    if @board.spot(suspect) is none { continue }
-    @take_back(suspect)
-    depth -= 1
-    for anchor in @steps[suspect].anchors { suspects.push(anchor, (a, b) => a > b) }
-  }
+fn Search.blame_anchors(edit self, step: Int) {
+  for anchor in @steps[step].anchors { @blame.suspect(anchor) }
 }
 
 // Lifts a room, and every room that was placed against it, or against those.
