@@ -41,7 +41,9 @@ pub fn Bitmap.meets(self, other: Bitmap, shift: Point) -> Bool {
 pub fn intersect(bitmaps: [Bitmap], layers: [Layer], edit found: List<Point>) -> Int {
   require not layers.is_empty()
 
-  var common = bitmaps[layers[0].bitmap].area.moved(layers[0].shift)
+  first = bitmaps[layers[0].bitmap]
+  shift = layers[0].shift
+  var common = first.area.moved(shift)
   for layer in layers[1..] {
     common = common.intersection(bitmaps[layer.bitmap].area.moved(layer.shift))
   }
@@ -49,8 +51,8 @@ pub fn intersect(bitmaps: [Bitmap], layers: [Layer], edit found: List<Point>) ->
   if common.is_empty() { return 0 }
   for x in common.left..common.right by 64 {
     for y in common.top..common.bottom {
-      var bits = u64.max_value()
-      for layer in layers {
+      var bits = first.window(x - shift.x, y - shift.y)
+      for layer in layers[1..] {
         bits &= bitmaps[layer.bitmap].window(x - layer.shift.x, y - layer.shift.y)
       }
 

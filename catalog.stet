@@ -68,11 +68,12 @@ pub fn Catalog.new(level: Level) -> Catalog fails LevelError {
 
 pub fn Catalog.pose_count(self, shape: Int) -> Int { @first_pose[shape + 1] - @first_pose[shape] }
 
-// Returns the position in `joins` of the offsets from one pose to another.
-pub fn Catalog.join(self, from: Int, to: Int) -> Int {
-  (first, second) = (@poses[from].shape, @poses[to].shape)
-  block = @blocks.get((first, second)) else panic("no connection brings these shapes together")
-  block.start + (from - @first_pose[first]) * @pose_count(second) + to - @first_pose[second]
+// Returns the position in `joins` of the offsets from a pose to the first pose of a shape. Those to
+// the shape's other poses follow it.
+pub fn Catalog.join_row(self, pose: Int, shape: Int) -> Int {
+  from = @poses[pose].shape
+  block = @blocks.get((from, shape)) else panic("no connection brings these shapes together")
+  block.start + (pose - @first_pose[from]) * @pose_count(shape)
 }
 
 // Adds the bitmaps from each of two shapes to the other, unless they're already there, and returns

@@ -6,7 +6,8 @@ import ./samples { cell, level_of, random_shape }
 import ./shape { Shape }
 
 fn Catalog.offsets(self, from: Int, to: Int) -> Set<Point> {
-  bitmap = @join(from, to)
+  shape = @poses[to].shape
+  bitmap = @join_row(from, shape) + to - @first_pose[shape]
   var found = List<Point>()
   _ = intersect(@joins, [Layer { bitmap, shift: Point { x: 0, y: 0 } }], edit found)
   Set.of(found)

@@ -3,6 +3,8 @@
 // x grows to the east, and y to the south, as in a page of text.
 pub data Point { x: Int, y: Int }
 
+pub const origin = Point { x: 0, y: 0 }
+
 pub fn Point.plus(self, other: Point) -> Point { Point { x: @x + other.x, y: @y + other.y } }
 
 pub fn Point.minus(self, other: Point) -> Point { Point { x: @x - other.x, y: @y - other.y } }

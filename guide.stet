@@ -5,7 +5,7 @@
 import random
 import ./board { Board }
 import ./catalog { Catalog }
-import ./geometry { Point }
+import ./geometry { Point, origin }
 import ./order { Step }
 
 pub type Guide {
@@ -18,8 +18,6 @@ pub type Guide {
 
 // How far from its goal a room can be, and still leave a likely way back.
 data Tether { goal: Point, length: Int }
-
-const origin = Point { x: 0, y: 0 }
 
 pub fn Guide.new(catalog: Catalog, board: Board, step: Step, edit rng: random.Rng) -> Guide {
   // A level's only floor may be one that the guide dislikes, so now and then it has no opinion.

@@ -7,7 +7,7 @@ import ./bitmap { Layer, intersect }
 import ./blame { Blame }
 import ./board { Board, Spot }
 import ./catalog { Catalog }
-import ./geometry { Point }
+import ./geometry { Point, origin }
 import ./guide { Guide }
 import ./order { Step }
 import ./stuck { Stuck, explain }
@@ -91,31 +91,26 @@ fn Search.insist(edit self, step: Int) -> Bool fails Stuck {
 
 // Tries a step's candidates, and returns whether one was put on the board. Those that suit the
 // guide are tried as they come, in a random order, and then the others, starting with the least
-// strained.
+// strained. Each shape is as likely as another to come first, however many poses or doors it has.
 fn Search.place(edit self, step: Int) -> Bool {
-  var shapes = copy @catalog.choices[@steps[step].room], corners = List<Point>()
-  @rng.shuffle(edit shapes)
   guide = Guide.new(@catalog, @board, @steps[step], edit @rng)
-  var strained = List<(Int, Spot)>()
+  var shapes = copy @catalog.choices[@steps[step].room]
+  var spots = List<Spot>(), strained = List<(Int, Spot)>()
+  @rng.shuffle(edit shapes)
+  @effort += 40 + 2 * shapes.size
   for shape in shapes {
-    pose_count = @catalog.pose_count(shape)
-    start = @rng.below(pose_count)
-    for turn in 0..pose_count {
-      pose = @catalog.first_pose[shape] + (start + turn) % pose_count
-      @find_corners(step, pose)
-      swap(edit corners, edit @corners)
-      @rng.shuffle(edit corners)
-      for corner in corners {
-        if @effort >= @max_effort { return false }
-        spot = Spot { pose, corner }
-        strain = guide.strain(spot.area(@catalog.poses).middle(), edit @rng)
-        @effort += 8
-        if strain > 0 {
-          strained.push((strain, spot))
-        } else if @try_spot(step, spot) {
-          return true
-        }
-      }
+    spots.clear()
+    _ = @any_candidate(step, shape, (edit _, spot) => {
+      spots.push(spot)
+      false
+    })
+
+    @rng.shuffle(edit spots)
+    @effort += 8 * spots.size
+    for spot in spots {
+      if @effort >= @max_effort { return false }
+      strain = guide.strain(spot.area(@catalog.poses).middle(), edit @rng)
+      if strain > 0 { strained.push((strain, spot)) } else if @try_spot(step, spot) { return true }
     }
   }
 
@@ -123,20 +118,38 @@ fn Search.place(edit self, step: Int) -> Bool {
   strained.any(((_, spot)) => @effort < @max_effort and @try_spot(step, spot))
 }
 
-// Sets `corners` to the places where a pose joins all of a step's placed anchors.
-fn Search.find_corners(edit self, step: Int, pose: Int) {
-  @corners.clear()
+// Goes through the spots at which a shape joins all of a step's placed anchors, until one passes a
+// test.
+fn Search.any_candidate(
+  edit self,
+  step: Int,
+  shape: Int,
+  passes: fn(edit Search, Spot) -> Bool,
+) -> Bool {
   @layers.clear()
   for anchor in @steps[step].anchors {
     spot = @board.spot(anchor) else continue
-    @layers.push(Layer { bitmap: @catalog.join(spot.pose, pose), shift: spot.corner })
+    @layers.push(Layer { bitmap: @catalog.join_row(spot.pose, shape), shift: spot.corner })
   }
 
-  if @layers.is_empty() {
-    @corners.push(Point { x: 0, y: 0 })
-  } else {
-    @effort += 8 * @layers.size + intersect(@catalog.joins, @layers, edit @corners) + @corners.size
+  for pose in @catalog.first_pose[shape]..@catalog.first_pose[shape + 1] {
+    @corners.clear()
+    if @layers.is_empty() {
+      @corners.push(origin)
+    } else {
+      @effort += 8 * @layers.size
+        + intersect(@catalog.joins, @layers, edit @corners)
+        + @corners.size
+    }
+
+    for index in 0..@corners.size {
+      if passes(edit self, Spot { pose, corner: @corners[index] }) { return true }
+    }
+
+    for edit layer in @layers { layer.bitmap += 1 }
   }
+
+  false
 }
 
 // Puts a room at a spot, unless it would overlap another, or leave a neighbor with nowhere to go.
@@ -156,12 +169,7 @@ fn Search.try_spot(edit self, step: Int, spot: Spot) -> Bool {
 
 fn Search.has_a_spot(edit self, step: Int) -> Bool {
   for shape in @catalog.choices[@steps[step].room] {
-    for pose in @catalog.first_pose[shape]..@catalog.first_pose[shape + 1] {
-      @find_corners(step, pose)
-      for index in 0..@corners.size {
-        if @is_clear(Spot { pose, corner: @corners[index] }) { return true }
-      }
-    }
+    if @any_candidate(step, shape, (edit search, spot) => search.is_clear(spot)) { return true }
   }
 
   false
