@@ -25,6 +25,10 @@ pub type Blame {
 // A try is worth this many points. Up to two tries' worth is added at random, to break up cycles.
 const try_points = 4
 
+// A failed step tries every candidate, which is as much work as placing several rooms. So this is
+// added to each load. It was chosen with the benchmark.
+const failure_load = 5
+
 pub fn Blame.new(step_count: Size) -> Blame {
   Blame { is_suspect: List.filled(step_count, false), is_counted: List.filled(step_count, false) }
 }
@@ -56,12 +60,13 @@ pub fn Blame.choose(
   var queue = Heap.of(copy @suspects, is_later), chosen: Int? = none, least_cost = Int.max_value()
   while queue.pop(is_later) is some(step) {
     if board.spot(step) is none { continue }
-    too_heavy = least_cost / try_points
+    too_heavy = least_cost / try_points - failure_load
     load = @load(steps, board, step, too_heavy)
     effort += 16 + 4 * load
     if load >= too_heavy { continue }
 
-    cost = load * (try_points * (1 + (@tries.get(step) else 0)) + rng.below(2 * try_points))
+    points = try_points * (1 + (@tries.get(step) else 0)) + rng.below(2 * try_points)
+    cost = (load + failure_load) * points
     if cost < least_cost { (chosen, least_cost) = (step, cost) }
     for anchor in steps[step].anchors {
       if not @is_suspect[anchor] { queue.push(anchor, is_later) }
