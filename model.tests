@@ -109,3 +109,52 @@ pub fn expect_sound(level: Level, floor: Floor) {
   expect floor_count == owners.size
   expect opened.sorted() == level.connections.map(((a, b)) => [a, b].sorted()).sorted()
 }
+
+// Whether the rooms after those in `placed` can be added, by trying every place for each. Each room
+// but the first has to be connected to an earlier one.
+pub fn can_be_finished(level: Level, placed: [Stamp]) -> Bool {
+  room = placed.size
+  if room == level.rooms.size { return true }
+  is_connected = List.filled_by(room, other => {
+    level.connections.has((other, room)) or level.connections.has((room, other))
+  })
+
+  for shape in level.rooms[room].shapes.map(index => level.shapes[index]) {
+    for is_mirrored in [false, true] {
+      for quarter_turns in 0..=3 {
+        if (is_mirrored and not shape.may_mirror) or (quarter_turns > 0 and not shape.may_turn) {
+          continue
+        }
+
+        orientation = Orientation { quarter_turns, is_mirrored }
+        var corners = Set<(Int, Int)>()
+        if is_connected.find(true) is some(parent) {
+          for (x, y) in doors(stamp(shape, orientation, 0, 0)) {
+            corners.extend(doors(placed[parent]).map(door => (door.0 - x, door.1 - y)))
+          }
+        } else {
+          corners.add((0, 0))
+        }
+
+        for (left, top) in corners {
+          tiles = stamp(shape, orientation, left, top)
+          fits = List.filled_by(room, other => other).all(other => {
+            if is_connected[other] {
+              join(tiles, placed[other])
+            } else {
+              not overlap(tiles, placed[other])
+            }
+          })
+
+          if fits and can_be_finished(level, placed + [tiles]) { return true }
+        }
+      }
+    }
+  }
+
+  false
+}
+
+fn doors(tiles: Stamp) -> List<(Int, Int)> {
+  tiles.filter_map((at, symbol) => if symbol == '+' { at } else { none })
+}

@@ -36,7 +36,7 @@ pub fn Planner.arrange(self, seed: i128, max_effort: Int = default_effort) -> Fl
     effort += search.effort
 
     // Wings have no connections between them, so they're set side by side.
-    bounds = Area.around(found, spot => @drawing_area(spot))
+    bounds = Area.around(found, spot => @frame(spot))
     shift = Point { x: width, y: 0 }.minus(bounds.corner())
     for step, spot in found {
       spots[steps[step].room] = Spot { pose: spot.pose, corner: spot.corner.plus(shift) }
@@ -58,17 +58,12 @@ pub fn Planner.arrange(self, seed: i128, max_effort: Int = default_effort) -> Fl
   floor
 }
 
-fn Planner.drawing_area(self, spot: Spot) -> Area {
-  pose = @catalog.poses[spot.pose]
-  shape = @level.shapes[pose.shape]
-  (width, height) = pose.orientations[0].size(shape.width, shape.height)
-  Area.sized(spot.corner, width, height)
-}
+fn Planner.frame(self, spot: Spot) -> Area { @catalog.poses[spot.pose].frame.moved(spot.corner) }
 
 fn Planner.placement(self, spot: Spot, edit rng: random.Rng) -> Placement {
   pose = @catalog.poses[spot.pose]
   orientation = rng.choice(pose.orientations) else panic("a pose has an orientation")
-  Placement { shape: pose.shape, orientation, area: @drawing_area(spot) }
+  Placement { shape: pose.shape, orientation, area: @frame(spot) }
 }
 
 // Picks one of the pairs of doors that meet between two rooms. The others stay shut.

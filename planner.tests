@@ -43,3 +43,10 @@ test "a long loop finds its way back" {
   level = level_of([Shape.parse(cell), Shape.parse(gallery, may_turn: true)], 60, ring(0, 59))
   model.expect_sound(level, Planner.new(level).arrange(each(0..5), max_effort: 5_000_000))
 }
+
+// The room's tiles are the same after some quarter turns, though the drawing's size is not.
+test "a symmetrical room can have a blank margin" {
+  shape = Shape.parse("#+# \n+.+ \n#+# ", may_turn: true, may_mirror: true)
+  level = level_of([shape], 4, ring(0, 3))
+  model.expect_sound(level, Planner.new(level).arrange(each(0..10)))
+}

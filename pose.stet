@@ -1,13 +1,15 @@
 // A shape in one orientation, as bitmaps. Its points count from the corner of the turned drawing.
 
 import ./bitmap { Bitmap }
-import ./geometry { Orientation, Point }
+import ./geometry { Area, Orientation, Point, origin }
 import ./shape { Door, Shape }
 
 pub data Pose {
   shape: Int,
   // A symmetrical shape has several orientations with the same tiles, and they're searched as one.
   orientations: List<Orientation>,
+  // The turned drawing, with any blank margin.
+  frame: Area,
   floor: Bitmap,
   // The floor, the walls and the doors.
   body: Bitmap,
@@ -20,9 +22,11 @@ pub fn poses_of(shape: Shape, index: Int) -> List<Pose> {
   body = shape.points_where(tile => tile != :outside)
   var poses = List<Pose>()
   for orientation in shape.orientations() {
+    (width, height) = orientation.size(shape.width, shape.height)
     pose = Pose {
       shape: index,
       orientations: [orientation],
+      frame: Area.sized(origin, width, height),
       floor: Bitmap.of(floor.map(at => orientation.apply(at, shape.width, shape.height))),
       body: Bitmap.of(body.map(at => orientation.apply(at, shape.width, shape.height))),
       doors: turned_doors(shape, orientation),
@@ -48,7 +52,7 @@ fn turned_doors(shape: Shape, orientation: Orientation) -> List<Door> {
 }
 
 fn Pose.has_same_tiles(self, other: Pose) -> Bool {
-  @doors == other.doors and @floor == other.floor and @body == other.body
+  @frame == other.frame and @doors == other.doors and @floor == other.floor and @body == other.body
 }
 
 // Whether either floor lies on the other room, when that one's corner is at `offset` from this
