@@ -56,29 +56,35 @@ pub fn Blame.choose(
   edit rng: random.Rng,
   edit effort: Int,
 ) -> Int? {
-  // Later steps tend to have smaller loads, and finding one early cuts the other counts short.
-  var queue = Heap.of(copy @suspects, is_later), chosen: Int? = none, least_cost = Int.max_value()
-  while queue.pop(is_later) is some(step) {
-    if board.spot(step) is none { continue }
-    too_heavy = least_cost / try_points - failure_load
-    load = @load(steps, board, step, too_heavy)
-    effort += 16 + 4 * load
-    if load >= too_heavy { continue }
+  // Each step is queued with the least that its load can be, which is more than any follower's.
+  // That rules most of them out with no need to count. The latest come first, since they're the
+  // lightest.
+  var queue = Heap.of(@suspects.map(step => (step, 1)), is_later), previous = -1
+  var chosen: Int? = none, least_cost = Int.max_value()
+  while queue.pop(is_later) is some((step, least_load)) {
+    effort += 16
+    if replace(edit previous, step) == step or board.spot(step) is none { continue }
 
     points = try_points * (1 + (@tries.get(step) else 0)) + rng.below(2 * try_points)
-    cost = (load + failure_load) * points
-    if cost < least_cost { (chosen, least_cost) = (step, cost) }
-    for anchor in steps[step].anchors {
-      if not @is_suspect[anchor] { queue.push(anchor, is_later) }
-      @suspect(anchor)
+    too_heavy = least_cost.ceil_div(points) - failure_load
+    var load = least_load
+    if load < too_heavy {
+      load = @load(steps, board, step, too_heavy)
+      effort += 4 * load
+      if load < too_heavy {
+        (chosen, least_cost) = (step, (load + failure_load) * points)
+      }
     }
+
+    if (load + failure_load) * try_points >= least_cost { continue }
+    for anchor in steps[step].anchors { queue.push((anchor, load + 1), is_later) }
   }
 
   @tries.increment(try chosen)
   chosen
 }
 
-fn is_later(a: Int, b: Int) -> Bool { a > b }
+fn is_later(a: (Int, Int), b: (Int, Int)) -> Bool { a > b }
 
 // Counts a step and the placed steps that hang from it, but stops once there are `limit` or more.
 fn Blame.load(edit self, steps: [Step], board: Board, first: Int, limit: Int) -> Int {
