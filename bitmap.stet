@@ -37,7 +37,7 @@ pub fn Bitmap.meets(self, other: Bitmap, shift: Point) -> Bool {
   false
 }
 
-// Adds the points that are in every layer to `found`, and returns how many words it had to scan.
+// Adds the points that are in every layer to `found`, and returns the effort that it took.
 pub fn intersect(bitmaps: [Bitmap], layers: [Layer], edit found: List<Point>) -> Int {
   require not layers.is_empty()
 
@@ -49,9 +49,14 @@ pub fn intersect(bitmaps: [Bitmap], layers: [Layer], edit found: List<Point>) ->
   }
 
   if common.is_empty() { return 0 }
+
+  // Most words are empty, and passing over one of those is cheap.
+  var effort = common.width().ceil_div(64) * common.height() / 4
   for x in common.left..common.right by 64 {
     for y in common.top..common.bottom {
       var bits = first.window(x - shift.x, y - shift.y)
+      if bits == 0 { continue }
+      effort += layers.size
       for layer in layers[1..] {
         bits &= bitmaps[layer.bitmap].window(x - layer.shift.x, y - layer.shift.y)
       }
@@ -63,7 +68,7 @@ pub fn intersect(bitmaps: [Bitmap], layers: [Layer], edit found: List<Point>) ->
     }
   }
 
-  common.width().ceil_div(64) * common.height() * layers.size
+  effort
 }
 
 // Returns the 64 points that start at (x, y), which has to be in the area, and run east.

@@ -12,6 +12,10 @@ import ./guide { Guide }
 import ./order { Step }
 import ./stuck { Stuck, explain }
 
+// Each refusal means trying all of a follower's poses. After this many, the fault is probably in an
+// earlier room, and the candidates that were skipped get their chance on another try.
+const max_refusals = 32
+
 pub type Search {
   catalog: read Catalog,
   steps: [Step],
@@ -29,6 +33,9 @@ pub type Search {
 
   // The latest step that had nowhere to go: the current one, or a follower that it had to suit.
   unmet: Int = 0,
+
+  // How many of the current step's candidates have left a follower with nowhere to go.
+  refusals: Int = 0,
 
   // The latest step that has ever failed, and what was unmet then.
   furthest_failure: (Int, Int) = (0, 0),
@@ -98,6 +105,7 @@ fn Search.place(edit self, step: Int) -> Bool {
   var spots = List<Spot>(), strained = List<(Int, Spot)>()
   @rng.shuffle(edit shapes)
   @effort += 40 + 2 * shapes.size
+  @refusals = 0
   for shape in shapes {
     spots.clear()
     _ = @any_candidate(step, shape, (edit _, spot) => {
@@ -108,15 +116,17 @@ fn Search.place(edit self, step: Int) -> Bool {
     @rng.shuffle(edit spots)
     @effort += 8 * spots.size
     for spot in spots {
-      if @effort >= @max_effort { return false }
+      if @should_stop() { return false }
       strain = guide.strain(spot.area(@catalog.poses).middle(), edit @rng)
       if strain > 0 { strained.push((strain, spot)) } else if @try_spot(step, spot) { return true }
     }
   }
 
   strained.sort_by_int(((strain, _)) => strain)
-  strained.any(((_, spot)) => @effort < @max_effort and @try_spot(step, spot))
+  strained.any(((_, spot)) => not @should_stop() and @try_spot(step, spot))
 }
+
+fn Search.should_stop(self) -> Bool { @effort >= @max_effort or @refusals >= max_refusals }
 
 // Goes through the spots at which a shape joins all of a step's placed anchors, until one passes a
 // test.
@@ -159,6 +169,7 @@ fn Search.try_spot(edit self, step: Int, spot: Spot) -> Bool {
   for follower in @steps[step].followers {
     if @has_a_spot(follower) { continue }
     @unmet = max(@unmet, follower)
+    @refusals += 1
     _ = @board.lift(@catalog.poses, step)
     @blame_anchors(follower)
     return false
