@@ -1,8 +1,17 @@
 // Graphs of connections for the benchmark. A graph's rooms are numbered from 0, with none skipped.
 
 import random
+import rooms { Level, Room, Shape }
 
 pub type Connections = List<(Int, Int)>
+
+// A level in which any room can have any shape.
+pub fn level_of(shapes: [Shape], connections: Connections) -> Level {
+  last_room =
+    connections.map(((a, b)) => max(a, b)).max() else panic("every graph has a connection")
+  room = Room { shapes: List.filled_by(shapes.size, index => index) }
+  Level { shapes, rooms: List.filled(last_room + 1, room), connections }
+}
 
 pub fn ring(room_count: Size) -> Connections {
   List.filled_by(room_count, room => (room, (room + 1) % room_count))

@@ -1,8 +1,8 @@
 // Times the planner on levels of several kinds and sizes. An argument picks cases by their names.
 
-import rooms { Level, Planner, Room, Shape }
+import rooms { Planner, Shape }
 import ../demo/drawings
-import ./levels { Connections, bush, dungeon, grid, necklace, ring }
+import ./levels { Connections, bush, dungeon, grid, level_of, necklace, ring }
 
 const seed_count = 20
 
@@ -47,18 +47,19 @@ fn cases() -> List<Case> {
     cases.push(Case { name: "{set} necklace 60", shapes, graphs: [necklace(12)] })
   }
 
+  // With only two doors to a room, few loops close.
+  bends: List<Shape> = ["#+###\n#...#\n#...+\n#####", "#######\n+.....#\n#.....+\n#######"].map(
+    drawing => Shape.parse(drawing, may_turn: true, may_mirror: true)
+  )
+  for size in [12, 40] {
+    cases.push(Case { name: "two-door ring {size}", shapes: bends, graphs: [ring(size)] })
+  }
+
   closets: List<Shape> = [Shape.parse(drawings.closet)]
   cases.push(Case { name: "closet ring 60", shapes: closets, graphs: [ring(60)] })
   cases.push(Case { name: "closet grid 20x20", shapes: closets, graphs: [grid(20, 20)] })
   cases.push(Case { name: "closet ring 7 (impossible)", shapes: closets, graphs: [ring(7)] })
   cases
-}
-
-fn level_of(shapes: [Shape], connections: Connections) -> Level {
-  last_room =
-    connections.map(((a, b)) => max(a, b)).max() else panic("every graph has a connection")
-  room = Room { shapes: List.filled_by(shapes.size, index => index) }
-  Level { shapes, rooms: List.filled(last_room + 1, room), connections }
 }
 
 fn milliseconds(time: Duration) -> Text {
