@@ -34,7 +34,7 @@ LevelError is Shown {
 }
 
 // Returns the rooms that each room leads to.
-pub fn Level.neighbors(self) -> List<List<Int>> fails LevelError {
+internal fn Level.neighbors(self) -> List<List<Int>> fails LevelError {
   var neighbors = List.filled(@rooms.size, List<Int>()), seen = Set<(Int, Int)>()
   for connection, (a, b) in @connections {
     if not (0 <= a < @rooms.size and 0 <= b < @rooms.size) { fail :unknown_room(connection) }
@@ -50,7 +50,8 @@ pub fn Level.neighbors(self) -> List<List<Int>> fails LevelError {
 }
 
 // Returns those of a room's shapes that have a door for each of its connections.
-pub fn Level.usable_shapes(self, room: Int, connection_count: Int) -> List<Int> fails LevelError {
+internal fn Level.usable_shapes(self, room: Int, connection_count: Int) -> List<Int>
+    fails LevelError {
   shapes = @rooms[room].shapes
   if shapes.is_empty() { fail :no_shapes(room) }
   if shapes.any(shape => not (0 <= shape < @shapes.size)) { fail :unknown_shape(room) }

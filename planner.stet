@@ -18,7 +18,7 @@ pub const default_effort = 100_000_000
 pub type Planner { pub readonly level: Level, catalog: Catalog, wings: List<List<Step>> }
 
 // Checks a level, and computes its bitmaps. Keep the planner to make several floors from one level.
-pub fn Planner.new(take level: Level) -> Planner fails LevelError {
+pub fn Planner.new(take level: Level) -> Planner fails LevelError uses nothing {
   catalog = Catalog.new(level)
   wings = steps_for(Graph.new(catalog.neighbors))
   Planner { level, catalog, wings }
