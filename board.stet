@@ -82,13 +82,15 @@ pub fn Board.blocker(self, poses: [Pose], spot: Spot, edit effort: Int) -> Int? 
 // The smallest area that holds the room's walls.
 pub fn Spot.area(self, poses: [Pose]) -> Area { poses[@pose].body.area.moved(@corner) }
 
-// Returns the cells that an area touches, before they're wrapped around the grid.
+// Returns the cells that an area touches, before they're wrapped around the grid. A very large room
+// goes around only once, so that it isn't listed twice in a cell.
 fn Board.span(self, area: Area) -> Area {
+  (left, top) = (area.left >> @cell_bits, area.top >> @cell_bits)
   Area {
-    left: area.left >> @cell_bits,
-    top: area.top >> @cell_bits,
-    right: ((area.right - 1) >> @cell_bits) + 1,
-    bottom: ((area.bottom - 1) >> @cell_bits) + 1,
+    left,
+    top,
+    right: min(((area.right - 1) >> @cell_bits) + 1, left + (1 << @grid_bits)),
+    bottom: min(((area.bottom - 1) >> @cell_bits) + 1, top + (1 << @grid_bits)),
   }
 }
 

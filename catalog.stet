@@ -52,7 +52,10 @@ pub fn Catalog.new(level: Level) -> Catalog fails LevelError {
     widths,
   }
 
+  // Many rooms tend to have the same long list of shapes.
+  var done = Set<(List<Int>, List<Int>)>()
   for connection, (a, b) in level.connections {
+    if not done.add((choices[a], choices[b])) { continue }
     var can_join = false
     for first in choices[a] {
       for second in choices[b] {

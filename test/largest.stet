@@ -42,6 +42,7 @@ fn trials() -> List<Trial> {
     Trial { name: "a grid of 10,000 rooms", shapes: closet, connections: grid(100, 100) },
     Trial { name: "a loop of 2,000 rooms", shapes: pair, connections: ring(2000) },
     Trial { name: "100 shapes", shapes: many, connections: grid(5, 5) },
+    Trial { name: "100 shapes and 10,000 rooms", shapes: many, connections: path },
     Trial { name: "rooms 300 tiles wide", shapes: huge, connections: grid(4, 4) },
     Trial { name: "a door on every tile", shapes: porous, connections: grid(4, 4) },
     Trial {
