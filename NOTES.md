@@ -5,6 +5,9 @@
   neighbors may share it, and two doors are aligned when they're the same tile and face each other.
 - **How long is a loading screen?** A limit by the clock would let one seed give different answers
   on different machines. So the search counts its steps, and the caller can change how many it gets.
+  The default is about half a second's worth.
+- **Must a failure mean that there's no floor?** Here it doesn't. Showing that can take far longer
+  than a loading screen, so a failure names the furthest obstacle that the search reached.
 
 ## Rules that must always hold
 1. Every connection that I asked for is a pair of aligned doors.
@@ -13,3 +16,19 @@
 4. A room has one of the shapes that I gave it, turned or mirrored only if I allowed that.
 5. The same seed and inputs always give the same floor.
 6. The search ends during a loading screen, with a floor or with the loop that it couldn't close.
+
+## Other rules
+- A drawing is refused if its floor touches the outside, even at a corner.
+- A door has floor on just one side, and the outside straight ahead.
+- A run of `+` is several places for a door. A doorway is always one tile wide.
+- A drawing's floor may be in several pieces. Whether a player can cross a room is up to its designer.
+- Mirroring is from left to right, and comes before turning. Without `may_turn`, there's no flip
+  from top to bottom.
+- A connection has no direction. One that's repeated, or leads from a room to itself, is refused.
+- A shape with fewer doors than its room has connections is passed over. Listing a shape twice for
+  a room doesn't make it likelier.
+- Parts of a level that have no connection between them are set side by side, from west to east.
+- A loop that's named starts at its lowest room, and goes toward the lower of that room's neighbors.
+- More effort never changes a floor that less effort found.
+- A seed's floor can change with a new version of this package, or with the order of a level's lists.
+- A doorway may cut through a third room's wall, if that piece of wall touches none of its floor.

@@ -12,6 +12,7 @@ import ./order { Step, steps_for }
 import ./search { Search }
 import ./stuck { Stuck }
 
+// A search that uses all of this takes about half a second.
 pub const default_effort = 100_000_000
 
 // A level, with all that can be worked out before the seed is known.
@@ -24,7 +25,8 @@ pub fn Planner.new(take level: Level) -> Planner fails LevelError uses nothing {
   Planner { level, catalog, wings }
 }
 
-// Finds a floor for the level. The same level and seed always give the same one.
+// Finds a floor for the level. The same level and seed always give the same one. `max_effort`
+// decides only when to give up, and never which floor is found.
 pub fn Planner.arrange(self, seed: i128, max_effort: Int = default_effort) -> Floor fails Stuck
     uses nothing {
   claim if succeeds { check.keeps_rules(@level, result) }

@@ -1,6 +1,6 @@
 // Places one wing's rooms in order. A room's candidates are the intersection of the bitmaps of its
-// placed neighbors. When none of them fits, the search takes back a room that was to
-// blame, and whatever hangs from it, but leaves the rest of the floor alone.
+// placed neighbors. When none of them fits, the search takes back a room that was to blame, and
+// whatever hangs from it, but leaves the rest of the floor alone.
 
 import random
 import ./bitmap { Layer, intersect }
@@ -22,7 +22,8 @@ pub type Search {
   board: Board,
   rng: random.Rng,
 
-  // A unit is about one word of a bitmap that's been read.
+  // A unit is a few nanoseconds' work, such as intersecting a word. Each kind of work adds roughly
+  // what it costs, so that the limit follows the time taken but doesn't depend on the machine.
   pub readonly effort: Int = 0,
   max_effort: Int,
 

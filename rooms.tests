@@ -1,0 +1,39 @@
+const hall = """
+  ##+###+##
+  #.......#
+  +.......+
+  #.......#
+  ####+####
+  """
+
+const cell = """
+  ##+##
+  +...+
+  ##+##
+  """
+
+// This also pins the floor for a seed. If a change to the search alters it, players' saved seeds
+// will give other floors too, so say so in the commit.
+test "the example in the README" {
+  shapes: List<Shape> = [Shape.parse(hall), Shape.parse(cell, may_turn: true, may_mirror: true)]
+  (large, any_size) = (Room { shapes: [0] }, Room { shapes: [0, 1] })
+  planner = Planner.new(Level {
+    shapes,
+    rooms: [large, any_size, any_size, any_size, any_size],
+    connections: [(0, 1), (1, 2), (2, 3), (3, 0), (2, 4)],  // A loop of four, and a dead end.
+  })
+
+  floor = planner.arrange(seed: 7)
+  expect floor.draw(planner.level) == """
+      #################
+      #.......#.......#####
+      #.......+.......+...#
+      #.......#.......#####
+    ######+#######+####
+    #.......#.......#
+    #.......+.......#
+    #.......#.......#
+    #################
+
+    """
+}
