@@ -2,7 +2,7 @@
 
 import random
 import ./floor { Placement }
-import ./geometry { Area, Orientation, Point }
+import ./geometry { Area, Orientation, Point, Side }
 import ./level { Level, Room }
 import ./shape { Shape }
 
@@ -58,4 +58,62 @@ pub fn random_connections(edit rng: random.Rng, room_count: Int, count: Int) -> 
   }
 
   connections
+}
+
+// A room of one to three overlapping rectangles, at most `size` tiles across. Some have a blank
+// margin, and some have more wall than their floor needs.
+pub fn blocky_shape(edit rng: random.Rng, size: Int) -> Shape {
+  (width, height) = (rng.between(max(3, size / 2), size), rng.between(3, size))
+  bars = List.filled_by(1 + rng.below(3), _ => {
+    (left, top) =
+      (1 + rng.below(2) * rng.below(width - 2), 1 + rng.below(2) * rng.below(height - 2))
+    right = [width - 1, rng.between(left + 1, width - 1)][rng.below(2)]
+    Area { left, top, right, bottom: rng.between(top + 1, height - 1) }
+  })
+
+  points = List.filled_by(width * height, i => Point { x: i % width, y: i / width })
+  bare = Shape.from_mask(width, points.map(at => bars.any(bar => bar.has(at))), [])
+  var symbols = points.map(at => bare.tile(at).symbol)
+  for _ in 0..rng.below(2) * 3 {
+    at = rng.below(symbols.size)
+    if symbols[at] == ' ' { symbols[at] = '#' }
+  }
+
+  places = bare.points_where(tile => tile == :wall).filter(at => {
+    [inward] = Side.all.filter(side => bare.tile(at.step(side)) == :floor) else return false
+    ahead = at.step(inward.opposite())
+    not (0 <= ahead.x < width and 0 <= ahead.y < height)
+      or symbols[ahead.y * width + ahead.x] == ' '
+  })
+
+  for at in rng.sample(places, rng.between(2, 12)) { symbols[at.y * width + at.x] = '+' }
+
+  var drawing = ""
+  for index, symbol in symbols {
+    drawing.push_char(symbol)
+    if (index + 1) % width == 0 { drawing.push('\n') }
+  }
+
+  Shape.parse(drawing, may_turn: rng.below(4) > 0, may_mirror: rng.below(4) > 0)
+}
+
+// A tree of rooms with a few loops added, and now and then a second wing. Its shapes may be tiny,
+// or wider than a word, or a mixture.
+pub fn random_level(edit rng: random.Rng) -> Level {
+  (least, most) = [(4, 6), (6, 14), (8, 30), (4, 40), (40, 64), (60, 70)][rng.below(6)]
+  shapes = List.filled_by(1 + rng.below(5), _ => blocky_shape(edit rng, rng.between(least, most)))
+  room_count = 2 + rng.below(20)
+  var connections = random_connections(edit rng, room_count, rng.below(4))
+  for room in 1..room_count {
+    earlier = room - 1 - rng.below(min(room, 4))
+    if rng.below(20) > 0 and not connections.has((room, earlier)) {
+      connections.push_unique((earlier, room))
+    }
+  }
+
+  rooms = List.filled_by(room_count, _ => {
+    Room { shapes: List.filled_by(1 + rng.below(8), _ => rng.below(shapes.size)) }
+  })
+
+  Level { shapes, rooms, connections }
 }

@@ -96,7 +96,12 @@ pub fn level(shapes: [Shape], number: Int, seed: Int) -> Level {
   Level { shapes, rooms: plan.rooms, connections: plan.connections }
 }
 
-type Plan { rooms: List<Room> = [], connections: Connections = [], spare_doors: List<Int> = [], latest_loop: Int = 0 }
+type Plan {
+  rooms: List<Room> = [],
+  connections: Connections = [],
+  spare_doors: List<Int> = [],
+  latest_loop: Int = 0,
+}
 
 // Adds a room with a choice of 10 to 30 shapes, which all have this outline if one is given.
 fn Plan.add_room(edit self, only: Outline?, edit rng: random.Rng) -> Int {
@@ -110,7 +115,10 @@ fn Plan.add_room(edit self, only: Outline?, edit rng: random.Rng) -> Int {
 fn Plan.add_loop(edit self, size: Int, only: Outline?, edit rng: random.Rng) {
   // A corridor has no use for a third door, so the way into its loop is a rectangle.
   first = @add_room(only.map(_ => Outline.rectangle), edit rng)
-  if first > 0 { @connect(@room_with_spare_door(@latest_loop, first, edit rng), first) }
+  if first > 0 {
+    @connect(@room_with_spare_door(@latest_loop, first, edit rng), first)
+  }
+
   @latest_loop = first
   for room in first..first + size - 1 { @connect(room, @add_room(only, edit rng)) }
   @connect(first + size - 1, first)

@@ -1,0 +1,7 @@
+#!/bin/sh
+# Plays the benchmark's game at the default effort. The expected digests are those of the planner
+# before it was tuned, so a player's saved seed still gives the same floor.
+set -e
+mkdir -p tmp
+stet build bench/run.stet -o tmp/run >/dev/null
+tmp/run | diff - test/game.expected
