@@ -25,6 +25,12 @@ pub fn Bitmap.of(points: [Point]) -> Bitmap {
 
 pub fn Bitmap.is_empty(self) -> Bool { @words.is_empty() }
 
+// Returns the 64 points that start at (x, y) and run east. x can't be east of the area's left side,
+// or a whole word to the west of it.
+pub fn Bitmap.row(self, x: Int, y: Int) -> u64 {
+  if @area.top <= y < @area.bottom { @window(@area.left, y) <<% (@area.left - x) } else { 0 }
+}
+
 // Whether this shares a point with another bitmap that's been moved by `shift`.
 pub fn Bitmap.meets(self, other: Bitmap, shift: Point) -> Bool {
   common = @area.intersection(other.area.moved(shift))

@@ -104,6 +104,14 @@ pub fn Orientation.apply(self, point: Point, width: Int, height: Int) -> Point {
   }
 }
 
+// Returns where an area of a drawing ends up.
+pub fn Orientation.apply_to_area(self, area: Area, width: Int, height: Int) -> Area {
+  // An area's corners lie between tiles, and there's one more of those each way.
+  a = @apply(area.corner(), width + 1, height + 1)
+  b = @apply(Point { x: area.right, y: area.bottom }, width + 1, height + 1)
+  Area { left: min(a.x, b.x), top: min(a.y, b.y), right: max(a.x, b.x), bottom: max(a.y, b.y) }
+}
+
 // Returns the tile of a drawing that ends up at a point. The size is the drawing's own.
 pub fn Orientation.undo(self, point: Point, width: Int, height: Int) -> Point {
   claim @apply(result, width, height) == point

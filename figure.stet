@@ -1,0 +1,107 @@
+// A pose of a shape that's at most 64 tiles across, as a few rectangles whose sides fit in bytes.
+// Its points count from the corner of its walls, so a drawing's blank margin plays no part.
+
+import ./geometry { Area, Orientation, Point }
+import ./pose { Pose }
+import ./shape { Door }
+
+pub const max_span = 64
+
+// Two rooms are tested block against block. With more blocks than this, their tiles are quicker.
+const max_blocks = 24
+
+// Two rooms overlap just when a block of one meets a block of the other. A rectangle of floor is
+// made a tile longer and wider, so that it meets any floor that it touches, which would lie on its
+// wall. A wall that touches no floor is a block of no size, which meets only floor that covers it.
+pub data Block { left: u8, top: u8, right: u8, bottom: u8 }
+
+pub data Figure {
+  width: Int,
+  height: Int,
+  orientation: Orientation,
+  blocks: List<Block>,
+  doors: List<Door>,
+}
+
+// Takes the pose in which a shape was drawn. Returns none if it's too large or too ragged.
+pub fn Figure.of(drawn: Pose) -> Figure? {
+  area = drawn.body.area
+  if area.width() > max_span or area.height() > max_span { return none }
+
+  floor = List.filled_by(area.height(), y => drawn.floor.row(area.left, area.top + y))
+  var blocks = floor_blocks(floor)
+  for y in 0..floor.size {
+    near = (floor.get(y - 1) else 0) | floor[y] | (floor.get(y + 1) else 0)
+    var spare = drawn.body.row(area.left, area.top + y) & ~(near | (near >> 1) | (near <<% 1))
+    while spare != 0 {
+      x = spare.trailing_zeros()
+      blocks.push(Block.of(Area.sized(Point { x: x + 1, y: y + 1 }, 0, 0)))
+      spare &= spare - 1
+    }
+  }
+
+  if blocks.size > max_blocks { return none }
+  doors = drawn.doors.map(door => Door { at: door.at.minus(area.corner()), facing: door.facing })
+  Figure { width: area.width(), height: area.height(), orientation: Orientation {}, blocks, doors }
+}
+
+// Covers a floor with rectangles that are as large as they can be, and so may cross each other.
+fn floor_blocks(floor: [u64]) -> List<Block> {
+  var blocks = List<Block>(), uncovered = copy floor
+  for y in 0..floor.size {
+    while uncovered[y] != 0 {
+      x = uncovered[y].trailing_zeros()
+      left = (~floor[y] & ((u64(1) << x) - 1)).bit_width()
+      right = x + (~floor[y] >> x).trailing_zeros()
+      run = (u64(1) << right) - (u64(1) << left)
+
+      // The first and last rows are wall, so these loops stop there.
+      var top = y, bottom = y + 1
+      while (floor[top - 1] & run) == run { top -= 1 }
+      while (floor[bottom] & run) == run { bottom += 1 }
+      for edit row in uncovered[top..bottom] { row &= ~run }
+      blocks.push(Block.of(Area { left, top, right: right + 1, bottom: bottom + 1 }))
+    }
+  }
+
+  blocks
+}
+
+// Turns a figure that's as it was drawn.
+pub fn Figure.turned(self, orientation: Orientation) -> Figure {
+  (width, height) = orientation.size(@width, @height)
+  blocks = @blocks.map(block => {
+    Block.of(orientation.apply_to_area(block.area(), @width + 1, @height + 1))
+  })
+
+  doors = @doors.map(door => Door {
+    at: orientation.apply(door.at, @width, @height),
+    facing: orientation.apply_to_side(door.facing),
+  })
+
+  Figure { width, height, orientation, blocks, doors }
+}
+
+// Whether either floor lies on the other room, when that one's corner is at `offset` from this
+// one's.
+pub inline fn Figure.overlaps(self, other: Figure, offset: Point) -> Bool {
+  var is_hit = false
+  for a in @blocks {
+    for b in other.blocks {
+      is_hit |= (Int(a.left) - b.right < offset.x)
+        & (offset.x < Int(a.right) - b.left)
+        & (Int(a.top) - b.bottom < offset.y)
+        & (offset.y < Int(a.bottom) - b.top)
+    }
+  }
+
+  is_hit
+}
+
+pub fn Block.of(area: Area) -> Block {
+  Block { left: u8(area.left), top: u8(area.top), right: u8(area.right), bottom: u8(area.bottom) }
+}
+
+pub fn Block.area(self) -> Area {
+  Area { left: @left, top: @top, right: @right, bottom: @bottom }
+}

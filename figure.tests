@@ -1,0 +1,37 @@
+import random
+import ./model
+import ./pose { poses_of }
+import ./samples { blocky_shape, random_shape }
+import ./shape { Shape }
+
+test "figures overlap just when their tiles do" (seed: u32) {
+  var rng = random.new(seed)
+  shapes = [random_shape(edit rng), blocky_shape(edit rng, 9)]
+  poses = shapes.map(shape => poses_of(shape, 0))
+  figures = poses.map(all => Figure.of(all[0]) else panic("the shape is small"))
+  (a, b) = (rng.below(2), rng.below(2))
+  (first, second) = (poses[a][rng.below(poses[a].size)], poses[b][rng.below(poses[b].size)])
+  (fixed, moved) =
+    (figures[a].turned(first.orientations[0]), figures[b].turned(second.orientations[0]))
+  tiles = model.stamp(shapes[a], fixed.orientation, -first.body.area.left, -first.body.area.top)
+  for x in -9..=9 {
+    for y in -9..=9 {
+      corner = Point { x, y }.minus(second.body.area.corner())
+      others = model.stamp(shapes[b], moved.orientation, corner.x, corner.y)
+      expect fixed.overlaps(moved, Point { x, y }) == model.overlap(tiles, others)
+    }
+  }
+}
+
+fn figure_of(drawing: Str) -> Figure? { Figure.of(poses_of(Shape.parse(drawing), 0)[0]) }
+
+test "a cross is two blocks" {
+  expect figure_of(" ###\n##.##\n#...#\n##.##\n ###")?.blocks.size == 2
+}
+
+test "a shape that's wider than a word, or has a forest of pillars, has no figure" {
+  width = each(64, 65)
+  wall = "#".repeat(width)
+  expect (figure_of("{wall}\n#{".".repeat(width - 2)}#\n{wall}") is none) == (width == 65)
+  expect figure_of("{wall}\n#{".#".repeat(30)}\n{wall}") is none
+}
