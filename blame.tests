@@ -1,8 +1,7 @@
-import ./board { Spot }
 import ./geometry { Point }
 import ./graph { Graph }
 import ./order { steps_for }
-import ./pose { poses_of }
+import ./pose { Spot, poses_of }
 import ./samples { cell, level_of }
 import ./shape { Shape }
 

@@ -1,11 +1,8 @@
 // The rooms that have been placed so far, filed by where they are, so that testing a new one for
 // overlap costs the same however large the floor has grown.
 
-import ./geometry { Area, Point }
-import ./pose { Pose }
-
-// A pose, and where the corner of its drawing is.
-pub data Spot { pose: Int, corner: Point }
+import ./geometry { Area }
+import ./pose { Pose, Spot }
 
 pub type Board {
   // Where each step's room is.
@@ -78,9 +75,6 @@ pub fn Board.blocker(self, poses: [Pose], spot: Spot, edit effort: Int) -> Int? 
 
   none
 }
-
-// The smallest area that holds the room's walls.
-pub fn Spot.area(self, poses: [Pose]) -> Area { poses[@pose].body.area.moved(@corner) }
 
 // Returns the cells that an area touches, before they're wrapped around the grid. A very large room
 // goes around only once, so that it isn't listed twice in a cell.

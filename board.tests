@@ -1,4 +1,5 @@
 import random
+import ./geometry { Point }
 import ./model
 import ./pose { poses_of }
 import ./samples { random_shape }

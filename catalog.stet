@@ -1,8 +1,8 @@
 // All that's worked out from a level before any seed is known: its poses, and for each pair of
 // them that a connection could bring together, a bitmap of the offsets at which they join.
 
-import ./bitmap { Bitmap }
-import ./geometry { Point }
+import ./atlas { Atlas, families_of }
+import ./join_table { JoinTable }
 import ./level { Level, LevelError }
 import ./pose { Pose, poses_of }
 
@@ -15,16 +15,13 @@ pub type Catalog {
   pub readonly poses: List<Pose>,
   pub readonly first_pose: List<Int>,
 
-  // A pair of shapes has a block of bitmaps, with a row for each pose of the first shape and a
-  // column for each pose of the second.
-  pub readonly joins: List<Bitmap>,
-  blocks: Map<(Int, Int), Block>,
+  pub readonly joins: Joins,
 
   // For each room, the mean of its shapes' widths and heights.
   pub readonly widths: List<Int>,
 }
 
-data Block { start: Int, has_join: Bool }
+pub type Joins = packed(Atlas) | loose(JoinTable)
 
 pub fn Catalog.new(level: Level) -> Catalog fails LevelError {
   neighbors = level.neighbors()
@@ -42,70 +39,62 @@ pub fn Catalog.new(level: Level) -> Catalog fails LevelError {
     areas.sum(area => area.width() + area.height()) / (2 * areas.size)
   })
 
-  var catalog = Catalog {
-    neighbors,
-    choices: copy choices,
-    poses,
-    first_pose,
-    joins: [],
-    blocks: Map(),
-    widths,
+  var joins = Joins.loose(JoinTable.new())
+  if families_of(poses, first_pose) is some(families) {
+    joins = :packed(Atlas.new(poses, families, partners(level, choices)))
   }
 
   // Many rooms tend to have the same long list of shapes.
   var done = Set<(List<Int>, List<Int>)>()
   for connection, (a, b) in level.connections {
-    if not done.add((choices[a], choices[b])) { continue }
     var can_join = false
-    for first in choices[a] {
-      for second in choices[b] {
-        if catalog.add_blocks(first, second) { can_join = true }
+    match edit joins {
+      :packed(atlas) => {
+        can_join = choices[a].any(first => choices[b].any(second => atlas.can_join(first, second)))
+      }
+      :loose(table) => {
+        if not done.add((choices[a], choices[b])) { continue }
+        for first in choices[a] {
+          for second in choices[b] {
+            if table.add(poses, first_pose, first, second) { can_join = true }
+          }
+        }
       }
     }
 
     if not can_join { fail :doors_never_meet(connection) }
   }
 
-  catalog
+  Catalog { neighbors, choices, poses, first_pose, joins, widths }
+}
+
+// Returns the shapes that a connection could bring each shape together with.
+fn partners(level: Level, choices: [List<Int>]) -> List<List<Int>> {
+  shape_count = level.shapes.size
+  size = shape_count.ceil_div(64)
+  var sets = List.filled(shape_count * size, u64(0)), others = List.filled(size, u64(0))
+  for (a, b) in level.connections {
+    for (from, to) in [(a, b), (b, a)] {
+      others.fill(0)
+      for shape in choices[to] { others[shape >> 6] |= u64(1) << (shape & 63) }
+      for shape in choices[from] {
+        for i, word in others { sets[shape * size + i] |= word }
+      }
+    }
+  }
+
+  List.filled_by(shape_count, shape => {
+    var shapes = List<Int>()
+    for i, word in sets[shape * size..][..size] {
+      var bits = word
+      while bits != 0 {
+        shapes.push(64 * i + bits.trailing_zeros())
+        bits &= bits - 1
+      }
+    }
+
+    shapes
+  })
 }
 
 pub fn Catalog.pose_count(self, shape: Int) -> Int { @first_pose[shape + 1] - @first_pose[shape] }
-
-// Returns the position in `joins` of the offsets from a pose to the first pose of a shape. Those to
-// the shape's other poses follow it.
-pub fn Catalog.join_row(self, pose: Int, shape: Int) -> Int {
-  from = @poses[pose].shape
-  block = @blocks.get((from, shape)) else panic("no connection brings these shapes together")
-  block.start + (pose - @first_pose[from]) * @pose_count(shape)
-}
-
-// Adds the bitmaps from each of two shapes to the other, unless they're already there, and returns
-// whether the shapes can join at all.
-fn Catalog.add_blocks(edit self, first: Int, second: Int) -> Bool {
-  if @blocks.get((first, second)) is some(block) { return block.has_join }
-
-  (rows, columns) = (@pose_count(first), @pose_count(second))
-  var offsets = List<List<Point>>()
-  for row in 0..rows {
-    for column in 0..columns {
-      pose = @poses[@first_pose[first] + row]
-      offsets.push(pose.joining_offsets(@poses[@first_pose[second] + column]))
-    }
-  }
-
-  has_join = offsets.any(points => not points.is_empty())
-  @blocks[(first, second)] = Block { start: @joins.size, has_join }
-  for points in offsets { @joins.push(Bitmap.of(points)) }
-  if first == second { return has_join }
-
-  // Seen from the second shape, the same offsets point the other way.
-  @blocks[(second, first)] = Block { start: @joins.size, has_join }
-  for column in 0..columns {
-    for row in 0..rows {
-      reversed = offsets[row * columns + column].map(offset => Point { x: -offset.x, y: -offset.y })
-      @joins.push(Bitmap.of(reversed))
-    }
-  }
-
-  has_join
-}

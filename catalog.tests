@@ -1,15 +1,24 @@
 import random
 import ./bitmap { Layer, intersect }
+import ./geometry { Point, origin }
 import ./level { Room }
 import ./model
+import ./pose { Spot }
 import ./samples { cell, level_of, random_shape }
 import ./shape { Shape }
 
 fn Catalog.offsets(self, from: Int, to: Int) -> Set<Point> {
-  shape = @poses[to].shape
-  bitmap = @join_row(from, shape) + to - @first_pose[shape]
-  var found = List<Point>()
-  _ = intersect(@joins, [Layer { bitmap, shift: Point { x: 0, y: 0 } }], edit found)
+  (first, second) = (@poses[from].shape, @poses[to].shape)
+  var table = JoinTable.new(), found = List<Point>()
+  _ = table.add(@poses, @first_pose, first, second)
+  bitmap = table.row(@poses, @first_pose, from, second) + to - @first_pose[second]
+  _ = intersect(table.bitmaps, [Layer { bitmap, shift: origin }], edit found)
+
+  // An atlas has to hold the same offsets as a table does.
+  :packed(atlas) = @joins else panic("the shapes are small")
+  var listed = List<Point>()
+  _ = atlas.intersect([atlas.anchor(Spot { pose: from, corner: origin })], to, edit listed)
+  expect listed == found
   Set.of(found)
 }
 

@@ -84,6 +84,14 @@ pub type QuarterTurns = Int where 0 <= it <= 3
 // A drawing is first mirrored from left to right, and then turned clockwise.
 pub data Orientation { quarter_turns: QuarterTurns = 0, is_mirrored: Bool = false }
 
+internal const orientation_count = 8
+
+internal fn Orientation.index(self) -> Int { 2 * @quarter_turns + Int(@is_mirrored) }
+
+internal fn Orientation.at(index: Int) -> Orientation {
+  Orientation { quarter_turns: index >> 1, is_mirrored: (index & 1) == 1 }
+}
+
 // Returns the width and height that a drawing has once it's been turned.
 pub fn Orientation.size(self, width: Int, height: Int) -> (Int, Int) {
   if @quarter_turns % 2 == 0 { (width, height) } else { (height, width) }
@@ -104,8 +112,23 @@ pub fn Orientation.apply(self, point: Point, width: Int, height: Int) -> Point {
   }
 }
 
+// A drawing's tile at (x, y) is number `base + x * x_step + y * y_step` of a grid, row by row.
+internal data Stride { base: Int, x_step: Int, y_step: Int }
+
+// Returns where a drawing's tiles end up in a grid whose rows are `row_size` long.
+internal inline fn Orientation.stride(self, width: Int, height: Int, row_size: Int) -> Stride {
+  corner = @apply(origin, width, height)
+  across = @apply(Point { x: 1, y: 0 }, width, height).minus(corner)
+  down = @apply(Point { x: 0, y: 1 }, width, height).minus(corner)
+  Stride {
+    base: corner.y * row_size + corner.x,
+    x_step: across.y * row_size + across.x,
+    y_step: down.y * row_size + down.x,
+  }
+}
+
 // Returns where an area of a drawing ends up.
-pub fn Orientation.apply_to_area(self, area: Area, width: Int, height: Int) -> Area {
+internal fn Orientation.apply_to_area(self, area: Area, width: Int, height: Int) -> Area {
   // An area's corners lie between tiles, and there's one more of those each way.
   a = @apply(area.corner(), width + 1, height + 1)
   b = @apply(Point { x: area.right, y: area.bottom }, width + 1, height + 1)

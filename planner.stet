@@ -1,7 +1,6 @@
 // Turns a level and a seed into a floor.
 
 import random
-import ./board { Spot }
 import ./catalog { Catalog }
 import ./check
 import ./floor { Doorway, Floor, Placement }
@@ -9,6 +8,7 @@ import ./geometry { Area, Point }
 import ./graph { Graph }
 import ./level { Level, LevelError }
 import ./order { Step, steps_for }
+import ./pose { Spot }
 import ./search { Search }
 import ./stuck { Stuck }
 

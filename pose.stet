@@ -16,6 +16,12 @@ pub data Pose {
   doors: List<Door>,
 }
 
+// A pose, and where the corner of its drawing is.
+pub data Spot { pose: Int, corner: Point }
+
+// The smallest area that holds the room's walls.
+pub fn Spot.area(self, poses: [Pose]) -> Area { poses[@pose].body.area.moved(@corner) }
+
 // Returns each different pose that a shape is allowed to take.
 pub fn poses_of(shape: Shape, index: Int) -> List<Pose> {
   floor = shape.points_where(tile => tile == :floor)

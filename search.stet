@@ -3,13 +3,15 @@
 // whatever hangs from it, but leaves the rest of the floor alone.
 
 import random
+import ./atlas { Anchor }
 import ./bitmap { Layer, intersect }
 import ./blame { Blame }
-import ./board { Board, Spot }
+import ./board { Board }
 import ./catalog { Catalog }
 import ./geometry { Point, origin }
 import ./guide { Guide }
 import ./order { Step }
+import ./pose { Spot }
 import ./stuck { Stuck, explain }
 
 // Each refusal means trying all of a follower's poses. After this many, the fault is probably in an
@@ -42,6 +44,7 @@ pub type Search {
   furthest_failure: (Int, Int) = (0, 0),
 
   // These are kept only to save allocating them for each room.
+  anchors: List<Anchor> = [],
   layers: List<Layer> = [],
   corners: List<Point> = [],
 }
@@ -137,20 +140,32 @@ fn Search.any_candidate(
   shape: Int,
   passes: fn(edit Search, Spot) -> Bool,
 ) -> Bool {
+  catalog = @catalog
+  @anchors.clear()
   @layers.clear()
   for anchor in @steps[step].anchors {
     spot = @board.spot(anchor) else continue
-    @layers.push(Layer { bitmap: @catalog.join_row(spot.pose, shape), shift: spot.corner })
+    match catalog.joins {
+      :packed(atlas) => @anchors.push(atlas.anchor(spot))
+      :loose(table) => {
+        bitmap = table.row(catalog.poses, catalog.first_pose, spot.pose, shape)
+        @layers.push(Layer { bitmap, shift: spot.corner })
+      }
+    }
   }
 
+  anchor_count = @anchors.size + @layers.size
   for pose in @catalog.first_pose[shape]..@catalog.first_pose[shape + 1] {
     @corners.clear()
-    if @layers.is_empty() {
+    if anchor_count == 0 {
       @corners.push(origin)
     } else {
-      @effort += 8 * @layers.size
-        + intersect(@catalog.joins, @layers, edit @corners)
-        + @corners.size
+      @effort += match catalog.joins {
+        :packed(atlas) => atlas.intersect(@anchors, pose, edit @corners)
+        :loose(table) => intersect(table.bitmaps, @layers, edit @corners)
+      }
+
+      @effort += 8 * anchor_count + @corners.size
     }
 
     for index in 0..@corners.size {

@@ -1,0 +1,163 @@
+// The bitmaps of a level whose shapes all have figures, with a page for each shape.
+
+import parallel
+import ./figure { Figure }
+import ./geometry { Orientation, Point, orientation_count }
+import ./page { Family, Page, Row }
+import ./pose { Pose, Spot }
+
+// Each page has a column number for every shape, so a level with more than this uses a JoinTable.
+const max_shapes = 2048
+
+// With fewer pairs of shapes than this, starting threads would take longer than they save.
+const pairs_worth_sharing = 200
+
+pub type Atlas {
+  pub readonly families: List<Family>,
+  pub readonly pages: List<Page>,
+  poses: List<Member>,
+}
+
+// A pose as one of its shape's.
+data Member { shape: Int, number: Int, margin: Point }
+
+// A placed room, by the corner of its walls.
+pub data Anchor { shape: Int, number: Int, corner: Point }
+
+// Returns each shape's family, or none if the level isn't one that an atlas can hold.
+pub fn families_of(poses: [Pose], first_pose: [Int]) -> List<Family>? {
+  if first_pose.size > max_shapes + 1 { return none }
+
+  var families = List<Family>()
+  for shape in 0..first_pose.size - 1 {
+    own = poses[first_pose[shape]..first_pose[shape + 1]]
+    drawn = try Figure.of(own[0])
+    families.push(Family {
+      figures: List.filled_by(orientation_count, index => drawn.turned(Orientation.at(index))),
+      poses: own.map(pose => pose.orientations[0].index()),
+    })
+  }
+
+  families
+}
+
+// `partners` has the shapes that each shape can be connected to.
+pub fn Atlas.new(poses: [Pose], take families: List<Family>, partners: [List<Int>]) -> Atlas {
+  pages = if partners.sum(shapes => shapes.size) < pairs_worth_sharing {
+    List.filled_by(families.size, shape => Page.new(families, shape, partners[shape]))
+  } else {
+    parallel.filled_by(families.size, shape => Page.new(families, shape, partners[shape]))
+  }
+
+  var members = List<Member>()
+  for shape, family in families {
+    for number in 0..family.poses.size {
+      members.push(Member { shape, number, margin: poses[members.size].body.area.corner() })
+    }
+  }
+
+  Atlas { families, pages, poses: members }
+}
+
+pub fn Atlas.can_join(self, first: Int, second: Int) -> Bool {
+  for number in 0..@families[first].poses.size {
+    if @pages[first].row(number, second).count > 0 { return true }
+  }
+
+  false
+}
+
+pub inline fn Atlas.anchor(self, spot: Spot) -> Anchor {
+  member = @poses[spot.pose]
+  Anchor { shape: member.shape, number: member.number, corner: spot.corner.plus(member.margin) }
+}
+
+pub inline fn Atlas.figure(self, shape: Int, number: Int) -> read Figure {
+  @families[shape].figures[@families[shape].poses[number]]
+}
+
+pub inline fn Atlas.row(self, anchor: Anchor, shape: Int) -> read Row {
+  @pages[anchor.shape].row(anchor.number, shape)
+}
+
+// Returns the corner of a pose's drawing, given its offset from an anchor.
+pub inline fn Atlas.corner(self, anchor: Anchor, pose: Int, offset: Point) -> Point {
+  member = @poses[pose]
+  figure = @figure(member.shape, member.number)
+  last_tile = Point { x: figure.width - 1, y: figure.height - 1 }.plus(member.margin)
+  anchor.corner.plus(offset).minus(last_tile)
+}
+
+// Adds the corners at which a pose joins every anchor to `found`. Their order and the effort that's
+// returned are those of `bitmap.intersect`.
+pub fn Atlas.intersect(self, anchors: [Anchor], pose: Int, edit found: List<Point>) -> Int {
+  Member { shape, number, .. } = @poses[pose]
+  first = anchors[0]
+  row = @row(first, shape)
+  var common = row.area(number)
+  for other in anchors[1..] {
+    area = @row(other, shape).area(number)
+    common = common.intersection(area.moved(other.corner.minus(first.corner)))
+  }
+
+  if common.is_empty() { return 0 }
+
+  count = Int(row.count)
+  bytes = @pages[first.shape].bytes[row.start..][..3 * count]
+  (xs, ys, tags) = (bytes[..count], bytes[count..2 * count], bytes[2 * count..])
+  strip_count = common.width().ceil_div(64)
+  var words = [u64(0); 4], at = tags.partition_point(tag => tag >> 1 < number)
+  start = found.size
+  while at < count and tags[at] >> 1 == number {
+    offset = Point { x: xs[at], y: ys[at] }
+    at += 1
+    strip = (offset.x - common.left) >> 6
+    if not ((0 <= strip)
+        & (strip < strip_count)
+        & (common.top <= offset.y)
+        & (offset.y < common.bottom)) {
+      continue
+    }
+
+    words[2 * strip + (offset.y >> 6)] |= u64(1) << (offset.y & 63)
+    if offset.x < common.right and @joins_others(anchors, shape, number, offset) {
+      found.push(@corner(first, pose, offset))
+    }
+  }
+
+  // The row's strips start at its own left side, which may not be that of the common area.
+  if row.is_wide {
+    left = @corner(first, pose, common.corner()).x
+    found[start..].sort_by(corner => ((corner.x - left) >> 6, corner.y, corner.x))
+  }
+
+  strip_count * common.height() / 4 + anchors.size * words.sum(word => word.count_ones())
+}
+
+// Whether an offset from the first anchor is in the bitmaps of all the others. It has to be in
+// their areas.
+inline fn Atlas.joins_others(
+  self,
+  anchors: [Anchor],
+  shape: Int,
+  number: Int,
+  offset: Point,
+) -> Bool {
+  anchors[1..].all(other => {
+    @has_bit(other, shape, number, offset.plus(anchors[0].corner).minus(other.corner))
+  })
+}
+
+fn Atlas.has_bit(self, anchor: Anchor, shape: Int, number: Int, offset: Point) -> Bool {
+  (near, far) = (@figure(anchor.shape, anchor.number), @figure(shape, number))
+  (width, height) = (near.width + far.width - 1, near.height + far.height - 1)
+  if anchor.shape <= shape {
+    return @pages[anchor.shape].has_bit(
+      near.orientation, shape, far.orientation, offset, width, height,
+    )
+  }
+
+  // Seen from the other shape, the same offsets point the other way.
+  reversed = Point { x: width - 1 - offset.x, y: height - 1 - offset.y }
+  @pages[shape].has_bit(far.orientation, anchor.shape, near.orientation, reversed, width, height)
+}

@@ -1,0 +1,280 @@
+// The bitmaps of the offsets at which one shape joins each shape that it can be connected to.
+//
+// An offset is given as the place of the partner's south-east tile, counted from the anchor's
+// north-west one. So it's from 0 to 126, and the whole bitmap turns just as a drawing does. That
+// lets one bitmap serve all the pairs of poses that differ only by turning both rooms together.
+//
+// A bitmap has about one bit set in a hundred, and the search mostly wants to go through those. So
+// they're also listed for each pair of poses, as bytes that vector instructions can load.
+
+import ./figure { Figure }
+import ./geometry { Area, Orientation, Point, Stride, orientation_count }
+
+// A shape in all eight orientations, by their index, and the indexes of those that are its poses.
+pub data Family { figures: List<Figure>, poses: List<Int> }
+
+// A vector is loaded from the last few bytes of a list, so there are this many more after them.
+pub const lane_count = 64
+
+pub data Page {
+  // The position of each shape among this one's partners.
+  columns: List<u16> = [],
+  partner_count: Int = 0,
+
+  // A row for each pose and partner.
+  rows: List<Row> = [],
+  bytes: List<u8> = [],
+
+  // Where the bitmap starts in `bits`, for each partner and orientation of it. Of two shapes, only
+  // the earlier has their bitmaps.
+  bitmap_starts: List<u32> = [],
+  bits: List<u64> = [],
+}
+
+// The offsets from one pose to each pose of a partner. They're in the order in which `intersect`
+// finds a bitmap's points: by pose, by strip of 64 columns, by y and by x. The page's bytes have
+// all their x's, then their y's, and then their tags.
+pub data Row {
+  start: u32 = 0,
+  count: u32 = 0,
+  // What the search is charged for listing them all.
+  effort: u32 = 0,
+  // Whether any pose's offsets need more than one strip.
+  is_wide: Bool = false,
+  // The smallest area that holds each pose's offsets.
+  lefts: [u8; 8] = [0; 8],
+  tops: [u8; 8] = [0; 8],
+  rights: [u8; 8] = [0; 8],
+  bottoms: [u8; 8] = [0; 8],
+}
+
+// A tag is twice the partner's pose, plus this if the offset is the last of its word of the bitmap.
+pub const ends_word: u8 = 1
+
+pub fn Row.area(self, pose: Int) -> Area {
+  Area { left: @lefts[pose], top: @tops[pose], right: @rights[pose], bottom: @bottoms[pose] }
+}
+
+pub inline fn Page.row(self, pose: Int, partner: Int) -> read Row {
+  @rows[pose * @partner_count + @columns[partner]]
+}
+
+// Looks up an offset from this shape to a later one. The size is the bitmap's, once it's turned.
+pub inline fn Page.has_bit(
+  self,
+  own: Orientation,
+  partner: Int,
+  partners: Orientation,
+  offset: Point,
+  width: Int,
+  height: Int,
+) -> Bool {
+  slot = Int(@columns[partner]) * orientation_count + seen_from[own.index()][partners.index()]
+  (drawn_width, drawn_height) = own.size(width, height)
+  drawn = own.undo(offset, drawn_width, drawn_height)
+  bit = drawn.y * drawn_width + drawn.x
+  ((@bits[@bitmap_starts[slot] + (bit >> 6)] >> (bit & 63)) & 1) != 0
+}
+
+// The offsets of one bitmap, by where they are in a Draft's lists.
+data Run { first: Int = 0, count: Int = 0, area: Area = Area.sized(Point { x: 0, y: 0 }, 0, 0) }
+
+// A page that's being made.
+type Draft {
+  page: Page,
+  // For each partner and orientation of it, the offsets from the shape as it was drawn.
+  runs: List<Run> = [],
+  xs: List<u8> = [],
+  ys: List<u8> = [],
+
+  // These are kept only to save allocating them for each row.
+  keys: List<u16> = [],
+  sorted: List<u32> = [],
+}
+
+pub simd fn Page.new(families: [Family], shape: Int, partners: [Int]) -> Page {
+  if partners.is_empty() { return Page {} }
+
+  own = families[shape]
+  var draft = Draft { page: Page { partner_count: partners.size } }, offset_count = 0
+  draft.page.columns.grow_to(families.size, 0)
+  draft.runs.grow_to(partners.size * orientation_count, Run {})
+  draft.page.bitmap_starts.grow_to(draft.runs.size, 0)
+  var doors = [List<Point>(), List<Point>(), List<Point>(), List<Point>()]
+  for door in own.figures[0].doors { doors[Int(door.facing.opposite())].push(door.at) }
+
+  for column, partner in partners {
+    draft.page.columns[partner] = u16(column)
+    var uses_of = [0; orientation_count]
+    for from in own.poses {
+      for to in families[partner].poses { uses_of[seen_from[from][to]] += 1 }
+    }
+
+    for turn, use_count in uses_of {
+      if use_count == 0 { continue }
+      (slot, start) = (column * orientation_count + turn, draft.page.bits.size)
+      run = draft.add_bitmap(own.figures[0], doors, families[partner].figures[turn])
+      draft.runs[slot] = run
+      draft.page.bitmap_starts[slot] = u32(start)
+      if partner < shape { draft.page.bits.truncate(start) }
+      offset_count += use_count * run.count
+    }
+  }
+
+  draft.xs.grow_by(lane_count, 0)
+  draft.ys.grow_by(lane_count, 0)
+  draft.page.rows.reserve(own.poses.size * partners.size)
+  draft.page.bytes = List.filled(3 * offset_count + lane_count, 0)
+  var start = 0
+  for from in own.poses {
+    for column, partner in partners {
+      start += 3 * draft.add_row(own.figures[from], families[partner], column, start)
+    }
+  }
+
+  take draft.page
+}
+
+// seen_from[a][b] is the orientation that a room in orientation b has when the floor is turned so
+// that a room in orientation a is as it was drawn.
+const seen_from = relative_orientations()
+
+fn relative_orientations() -> [[u8; orientation_count]; orientation_count] {
+  var table = [[u8(0); orientation_count]; orientation_count]
+  probe = Point { x: 1, y: 2 }
+  for a in 0..orientation_count {
+    for b in 0..orientation_count {
+      wanted = Orientation.at(a).undo(Orientation.at(b).apply(probe, 1, 1), 1, 1)
+      while Orientation.at(table[a][b]).apply(probe, 1, 1) != wanted { table[a][b] += 1 }
+    }
+  }
+
+  table
+}
+
+// Sets a bit for each offset at which a door of the partner meets one of the anchor's, with no
+// overlap. The anchor's doors are grouped by the way that a partner's door has to face.
+inline fn Draft.add_bitmap(
+  edit self,
+  anchor: Figure,
+  doors: [List<Point>; 4],
+  partner: Figure,
+) -> Run {
+  (width, height) = (anchor.width + partner.width - 1, anchor.height + partner.height - 1)
+  (start, first) = (@page.bits.size, @xs.size)
+  @page.bits.grow_by((width * height).ceil_div(64), 0)
+  edit bits = @page.bits[start..]
+  var left = width, top = height, right = 0, bottom = 0
+  for door in partner.doors {
+    for at in doors[Int(door.facing)] {
+      corner = at.minus(door.at)
+      (x, y) = (corner.x + partner.width - 1, corner.y + partner.height - 1)
+      (word, bit) = ((y * width + x) >> 6, u64(1) << ((y * width + x) & 63))
+      if (bits[word] & bit) != 0 or anchor.overlaps(partner, corner) { continue }
+      bits[word] |= bit
+      @xs.push(u8(x))
+      @ys.push(u8(y))
+      (left, top, right, bottom) =
+        (min(left, x), min(top, y), max(right, x + 1), max(bottom, y + 1))
+    }
+  }
+
+  Run { first, count: @xs.size - first, area: Area { left, top, right, bottom } }
+}
+
+// Lists the offsets from a pose to each pose of a partner, and returns how many there are.
+inline fn Draft.add_row(
+  edit self,
+  anchor: Figure,
+  partner: Family,
+  column: Int,
+  start: Int,
+) -> Int {
+  var row = Row { start: u32(start) }, count = 0, effort = 0
+  drawn = anchor.orientation.size(anchor.width, anchor.height)
+  for pose, to in partner.poses {
+    effort += 8
+    turn = seen_from[anchor.orientation.index()][to]
+    run = @runs[column * orientation_count + turn]
+    if run.count == 0 { continue }
+
+    (width, height) =
+      (drawn.0 + partner.figures[turn].width - 1, drawn.1 + partner.figures[turn].height - 1)
+    area = anchor.orientation.apply_to_area(run.area, width, height)
+    (row.lefts[pose], row.tops[pose]) = (u8(area.left), u8(area.top))
+    (row.rights[pose], row.bottoms[pose]) = (u8(area.right), u8(area.bottom))
+    row.is_wide |= area.width() > 64
+    effort += area.width().ceil_div(64) * area.height() / 4
+
+    @set_keys(run, anchor.orientation.stride(width, height, 1 << 7), area.left)
+    @sort_keys(run.count, pose, count)
+    count += run.count
+  }
+
+  row.count = u32(count)
+  row.effort = u32(effort + count + @write_sorted(start, count))
+  @page.rows.push(row)
+  count
+}
+
+// Keys are sorted this many at a time.
+const key_lanes = 32
+
+// Turns each offset, and gives it a key that has its strip, and then 7 bits each for y and x.
+inline fn Draft.set_keys(edit self, run: Run, stride: Stride, left: Int) {
+  @keys.grow_to(run.count + key_lanes, 0)
+
+  // A step can be negative, so the sum is worked out modulo 2^16.
+  (base, x_step, y_step) = (u16(stride.base), u16.wrap(stride.x_step), u16.wrap(stride.y_step))
+  second_strip = u16(left + 64)
+  for at in 0..run.count by key_lanes {
+    (xs, ys) = (@xs[run.first + at..][..key_lanes], @ys[run.first + at..][..key_lanes])
+    edit keys = @keys[at..][..key_lanes]
+    for k in 0..key_lanes {
+      key = base +% u16(xs[k]) *% x_step +% u16(ys[k]) *% y_step
+      keys[k] = if (key & 127) >= second_strip { key | (1 << 14) } else { key }
+    }
+  }
+}
+
+// No two keys are equal, so each one's place is the number of smaller ones. Counting those takes no
+// branches, and there are seldom more keys than fit in a vector.
+inline fn Draft.sort_keys(edit self, count: Int, pose: Int, first: Int) {
+  @sorted.grow_to(first + count + lane_count + 1, 0)
+  edit sorted = @sorted[first..]
+  pose_bits = u32(pose << 15)
+  for at in 0..count by key_lanes {
+    keys = @keys[at..][..key_lanes]
+    var ranks = [u16(0); key_lanes]
+    for key in @keys[..count] {
+      for k in 0..key_lanes {
+        ranks[k] = if key < keys[k] { ranks[k] +% 1 } else { ranks[k] }
+      }
+    }
+
+    for k in 0..min(key_lanes, count - at) { sorted[ranks[k]] = pose_bits | keys[k] }
+  }
+}
+
+// Splits the sorted keys into bytes, and returns how many words of the bitmaps they're in.
+inline fn Draft.write_sorted(edit self, start: Int, count: Int) -> Int {
+  if count == 0 { return 0 }
+
+  @sorted[count] = u32.max_value()
+  @write_bytes(start, count, (key, _) => u8.wrap(key & 127))
+  @write_bytes(start + count, count, (key, _) => u8.wrap((key >> 7) & 127))
+  @write_bytes(start + 2 * count, count, (key, next) => {
+    u8.wrap((key >> 14) & 14) | (if key >> 7 != next >> 7 { ends_word } else { 0 })
+  })
+
+  @page.bytes[start + 2 * count..][..count].count(tag => (tag & ends_word) != 0)
+}
+
+// This writes whole vectors, and what's written next replaces the bytes past the end.
+inline fn Draft.write_bytes(edit self, start: Int, count: Int, byte_of: fn(u32, u32) -> u8) {
+  for at in 0..count by lane_count {
+    keys = @sorted[at..][..lane_count + 1]
+    edit bytes = @page.bytes[start + at..][..lane_count]
+    for k in 0..lane_count { bytes[k] = byte_of(keys[k], keys[k + 1]) }
+  }
+}
