@@ -2,7 +2,7 @@
 
 import parallel
 import ./figure { Figure }
-import ./geometry { Orientation, Point, orientation_count }
+import ./geometry { Point }
 import ./page { Family, Page, Row }
 import ./pose { Pose, Spot }
 
@@ -32,10 +32,7 @@ pub fn families_of(poses: [Pose], first_pose: [Int]) -> List<Family>? {
   for shape in 0..first_pose.size - 1 {
     own = poses[first_pose[shape]..first_pose[shape + 1]]
     drawn = try Figure.of(own[0])
-    families.push(Family {
-      figures: List.filled_by(orientation_count, index => drawn.turned(Orientation.at(index))),
-      poses: own.map(pose => pose.orientations[0].index()),
-    })
+    families.push(Family.new(drawn, own.map(pose => pose.orientations[0].index())))
   }
 
   families

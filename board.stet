@@ -11,10 +11,10 @@ pub type Board {
   cells: List<List<Entry>>,
   // The base 2 logarithms of the grid's width in cells, and of a cell's width in tiles.
   grid_bits: Int,
-  cell_bits: Int,
+  pub readonly cell_bits: Int,
 }
 
-data Entry { step: Int, spot: Spot, area: Area }
+pub data Entry { step: Int, spot: Spot, area: Area }
 
 // `room_width` is that of a typical room, and only affects speed.
 pub fn Board.new(step_count: Size, room_width: Size) -> Board {
@@ -76,16 +76,28 @@ pub fn Board.blocker(self, poses: [Pose], spot: Spot, edit effort: Int) -> Int? 
   none
 }
 
-// Returns the cells that an area touches, before they're wrapped around the grid. A very large room
-// goes around only once, so that it isn't listed twice in a cell.
-fn Board.span(self, area: Area) -> Area {
-  (left, top) = (area.left >> @cell_bits, area.top >> @cell_bits)
+pub fn Board.entries(self, x: Int, y: Int) -> [Entry] { @cells[@cell(x, y)] }
+
+// Whether a room this many tiles across can touch more cells than the grid has.
+pub fn Board.can_wrap(self, width: Int) -> Bool {
+  ((width - 2) >> @cell_bits) + 2 > 1 << @grid_bits
+}
+
+// Returns the cells that an area touches, before they're wrapped around the grid.
+pub fn Board.cells_under(self, area: Area) -> Area {
   Area {
-    left,
-    top,
-    right: min(((area.right - 1) >> @cell_bits) + 1, left + (1 << @grid_bits)),
-    bottom: min(((area.bottom - 1) >> @cell_bits) + 1, top + (1 << @grid_bits)),
+    left: area.left >> @cell_bits,
+    top: area.top >> @cell_bits,
+    right: ((area.right - 1) >> @cell_bits) + 1,
+    bottom: ((area.bottom - 1) >> @cell_bits) + 1,
   }
+}
+
+// The cells that a room is listed in. A very large one goes around the grid only once, so that it
+// isn't listed twice in a cell.
+fn Board.span(self, area: Area) -> Area {
+  cells = @cells_under(area)
+  cells.intersection(Area.sized(cells.corner(), 1 << @grid_bits, 1 << @grid_bits))
 }
 
 fn Board.cell(self, x: Int, y: Int) -> Int {

@@ -2,6 +2,7 @@
 // them that a connection could bring together, a bitmap of the offsets at which they join.
 
 import ./atlas { Atlas, families_of }
+import ./geometry { Area, origin }
 import ./join_table { JoinTable }
 import ./level { Level, LevelError }
 import ./pose { Pose, poses_of }
@@ -19,6 +20,10 @@ pub type Catalog {
 
   // For each room, the mean of its shapes' widths and heights.
   pub readonly widths: List<Int>,
+  // For each room, the most tiles across that any of its shapes is, and about how many spots there
+  // are for it on each door of a neighbor.
+  pub readonly reaches: List<Int>,
+  pub readonly spots_per_door: List<Int>,
 }
 
 pub type Joins = packed(Atlas) | loose(JoinTable)
@@ -37,6 +42,21 @@ pub fn Catalog.new(level: Level) -> Catalog fails LevelError {
   widths = choices.map(shapes => {
     areas = shapes.map(shape => poses[first_pose[shape]].body.area)
     areas.sum(area => area.width() + area.height()) / (2 * areas.size)
+  })
+
+  reaches = choices.map(shapes => {
+    area = Area.around(shapes, shape => {
+      body = poses[first_pose[shape]].body.area
+      Area.sized(origin, body.width(), body.height())
+    })
+
+    max(area.width(), area.height())
+  })
+
+  spots_per_door = choices.map(shapes => {
+    shapes.sum(
+      shape => (first_pose[shape + 1] - first_pose[shape]) * level.shapes[shape].doors.size
+    ) / 4
   })
 
   var joins = Joins.loose(JoinTable.new())
@@ -65,7 +85,7 @@ pub fn Catalog.new(level: Level) -> Catalog fails LevelError {
     if not can_join { fail :doors_never_meet(connection) }
   }
 
-  Catalog { neighbors, choices, poses, first_pose, joins, widths }
+  Catalog { neighbors, choices, poses, first_pose, joins, widths, reaches, spots_per_door }
 }
 
 // Returns the shapes that a connection could bring each shape together with.

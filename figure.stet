@@ -1,6 +1,7 @@
 // A pose of a shape that's at most 64 tiles across, as a few rectangles whose sides fit in bytes.
 // Its points count from the corner of its walls, so a drawing's blank margin plays no part.
 
+import arrays
 import ./geometry { Area, Orientation, Point }
 import ./pose { Pose }
 import ./shape { Door }
@@ -15,11 +16,14 @@ const max_blocks = 24
 // wall. A wall that touches no floor is a block of no size, which meets only floor that covers it.
 pub data Block { left: u8, top: u8, right: u8, bottom: u8 }
 
+// Most shapes have one or two blocks, so they're tested two at a time. An odd one is repeated.
+pub type Pair = [Block; 2]
+
 pub data Figure {
   width: Int,
   height: Int,
   orientation: Orientation,
-  blocks: List<Block>,
+  pairs: List<Pair>,
   doors: List<Door>,
 }
 
@@ -42,7 +46,8 @@ pub fn Figure.of(drawn: Pose) -> Figure? {
 
   if blocks.size > max_blocks { return none }
   doors = drawn.doors.map(door => Door { at: door.at.minus(area.corner()), facing: door.facing })
-  Figure { width: area.width(), height: area.height(), orientation: Orientation {}, blocks, doors }
+  pairs = blocks.chunks(2).map(two => [two[0], two[two.size - 1]])
+  Figure { width: area.width(), height: area.height(), orientation: Orientation {}, pairs, doors }
 }
 
 // Covers a floor with rectangles that are as large as they can be, and so may cross each other.
@@ -70,32 +75,38 @@ fn floor_blocks(floor: [u64]) -> List<Block> {
 // Turns a figure that's as it was drawn.
 pub fn Figure.turned(self, orientation: Orientation) -> Figure {
   (width, height) = orientation.size(@width, @height)
-  blocks = @blocks.map(block => {
+  pairs = @pairs.map(pair => arrays.map(pair, block => {
     Block.of(orientation.apply_to_area(block.area(), @width + 1, @height + 1))
-  })
+  }))
 
   doors = @doors.map(door => Door {
     at: orientation.apply(door.at, @width, @height),
     facing: orientation.apply_to_side(door.facing),
   })
 
-  Figure { width, height, orientation, blocks, doors }
+  Figure { width, height, orientation, pairs, doors }
 }
 
 // Whether either floor lies on the other room, when that one's corner is at `offset` from this
 // one's.
 pub inline fn Figure.overlaps(self, other: Figure, offset: Point) -> Bool {
   var is_hit = false
-  for a in @blocks {
-    for b in other.blocks {
-      is_hit |= (Int(a.left) - b.right < offset.x)
-        & (offset.x < Int(a.right) - b.left)
-        & (Int(a.top) - b.bottom < offset.y)
-        & (offset.y < Int(a.bottom) - b.top)
+  for own in @pairs {
+    for others in other.pairs {
+      for a in own {
+        for b in others { is_hit |= a.meets(b, offset) }
+      }
     }
   }
 
   is_hit
+}
+
+inline fn Block.meets(self, other: Block, offset: Point) -> Bool {
+  (Int(@left) - other.right < offset.x)
+    & (offset.x < Int(@right) - other.left)
+    & (Int(@top) - other.bottom < offset.y)
+    & (offset.y < Int(@bottom) - other.top)
 }
 
 pub fn Block.of(area: Area) -> Block {

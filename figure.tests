@@ -25,8 +25,8 @@ test "figures overlap just when their tiles do" (seed: u32) {
 
 fn figure_of(drawing: Str) -> Figure? { Figure.of(poses_of(Shape.parse(drawing), 0)[0]) }
 
-test "a cross is two blocks" {
-  expect figure_of(" ###\n##.##\n#...#\n##.##\n ###")?.blocks.size == 2
+test "a cross is one pair of blocks" {
+  expect figure_of(" ###\n##.##\n#...#\n##.##\n ###")?.pairs.size == 1
 }
 
 test "a shape that's wider than a word, or has a forest of pillars, has no figure" {

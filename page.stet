@@ -11,7 +11,35 @@ import ./figure { Figure }
 import ./geometry { Area, Orientation, Point, Stride, orientation_count }
 
 // A shape in all eight orientations, by their index, and the indexes of those that are its poses.
-pub data Family { figures: List<Figure>, poses: List<Int> }
+pub data Family {
+  figures: List<Figure>,
+  poses: List<Int>,
+
+  // The poses' sizes, and the four sides of each block of each pair, for a vector to look up.
+  widths: ByTag,
+  heights: ByTag,
+  pair_sides: List<[ByTag; 8]>,
+}
+
+pub type ByTag = [u8; 16]
+
+// Takes a shape's figure as it was drawn, and its poses' orientations.
+pub fn Family.new(drawn: Figure, take poses: List<Int>) -> Family {
+  figures = List.filled_by(orientation_count, index => drawn.turned(Orientation.at(index)))
+  var widths = [u8(0); 16], heights = widths
+  var pair_sides = List.filled(drawn.pairs.size, [[u8(0); 16]; 8])
+  for tag in 0..2 * poses.size {
+    figure = figures[poses[tag >> 1]]
+    (widths[tag], heights[tag]) = (u8(figure.width), u8(figure.height))
+    for index, [a, b] in figure.pairs {
+      for i, side in [a.left, a.top, a.right, a.bottom, b.left, b.top, b.right, b.bottom] {
+        pair_sides[index][i][tag] = side
+      }
+    }
+  }
+
+  Family { figures, poses, widths, heights, pair_sides }
+}
 
 // A vector is loaded from the last few bytes of a list, so there are this many more after them.
 pub const lane_count = 64
@@ -58,6 +86,23 @@ pub fn Row.area(self, pose: Int) -> Area {
 pub inline fn Page.row(self, pose: Int, partner: Int) -> read Row {
   @rows[pose * @partner_count + @columns[partner]]
 }
+
+// What the search is charged for listing a row's offsets, as far as the end of one pose's.
+pub inline fn Page.effort_through(self, row: Row, last_pose: Int) -> Int {
+  var effort = 0
+  for pose in 0..=last_pose { effort += scan_effort(row.area(pose)) }
+
+  count = Int(row.count)
+  last_tag = u8(2 * last_pose + ends_word)
+  for tag in @bytes[row.start + 2 * count..][..count] {
+    effort += if tag <= last_tag { 1 + (tag & ends_word) } else { 0 }
+  }
+
+  effort
+}
+
+// The effort of going through one bitmap, apart from its words that have bits set.
+inline fn scan_effort(area: Area) -> Int { 8 + ((area.width() + 63) >> 6) * area.height() / 4 }
 
 // Looks up an offset from this shape to a later one. The size is the bitmap's, once it's turned.
 pub inline fn Page.has_bit(
@@ -193,10 +238,12 @@ inline fn Draft.add_row(
   var row = Row { start: u32(start) }, count = 0, effort = 0
   drawn = anchor.orientation.size(anchor.width, anchor.height)
   for pose, to in partner.poses {
-    effort += 8
     turn = seen_from[anchor.orientation.index()][to]
     run = @runs[column * orientation_count + turn]
-    if run.count == 0 { continue }
+    if run.count == 0 {
+      effort += scan_effort(row.area(pose))
+      continue
+    }
 
     (width, height) =
       (drawn.0 + partner.figures[turn].width - 1, drawn.1 + partner.figures[turn].height - 1)
@@ -204,7 +251,7 @@ inline fn Draft.add_row(
     (row.lefts[pose], row.tops[pose]) = (u8(area.left), u8(area.top))
     (row.rights[pose], row.bottoms[pose]) = (u8(area.right), u8(area.bottom))
     row.is_wide |= area.width() > 64
-    effort += area.width().ceil_div(64) * area.height() / 4
+    effort += scan_effort(area)
 
     @set_keys(run, anchor.orientation.stride(width, height, 1 << 7), area.left)
     @sort_keys(run.count, pose, count)

@@ -3,7 +3,7 @@
 // whatever hangs from it, but leaves the rest of the floor alone.
 
 import random
-import ./atlas { Anchor }
+import ./atlas { Anchor, Atlas }
 import ./bitmap { Layer, intersect }
 import ./blame { Blame }
 import ./board { Board }
@@ -13,10 +13,14 @@ import ./guide { Guide }
 import ./order { Step }
 import ./pose { Spot }
 import ./stuck { Stuck, explain }
+import ./survey { Survey }
 
 // Each refusal means trying all of a follower's poses. After this many, the fault is probably in an
 // earlier room, and the candidates that were skipped get their chance on another try.
 const max_refusals = 32
+
+// A survey takes about as long to make as this many spots take to test one at a time.
+const spots_worth_a_survey = 16
 
 pub type Search {
   catalog: read Catalog,
@@ -44,6 +48,7 @@ pub type Search {
   furthest_failure: (Int, Int) = (0, 0),
 
   // These are kept only to save allocating them for each room.
+  lookahead: Survey,
   anchors: List<Anchor> = [],
   layers: List<Layer> = [],
   corners: List<Point> = [],
@@ -62,6 +67,7 @@ pub fn Search.new(
     rng,
     max_effort,
     blame: Blame.new(steps.size),
+    lookahead: Survey.new(steps.size),
     waiting: Heap.of(List.filled_by(steps.size, step => Int(step)), is_earlier),
   }
 }
@@ -195,11 +201,38 @@ fn Search.try_spot(edit self, step: Int, spot: Spot) -> Bool {
 }
 
 fn Search.has_a_spot(edit self, step: Int) -> Bool {
-  for shape in @catalog.choices[@steps[step].room] {
+  catalog = @catalog
+  room = @steps[step].room
+  if catalog.joins is :packed(atlas)
+      and @anchor_to_survey(atlas, step) is some((placed, anchor))
+      and @lookahead.look_around(atlas, @board, placed, anchor, catalog.reaches[room]) {
+    var rooms: u64 = 0
+    is_found =
+      @lookahead.has_clear_spot(atlas, anchor, catalog.choices[room], edit @effort, edit rooms)
+    @lookahead.each_step(rooms, blocker => @blame.suspect(blocker))
+    return is_found
+  }
+
+  for shape in catalog.choices[room] {
     if @any_candidate(step, shape, (edit search, spot) => search.is_clear(spot)) { return true }
   }
 
   false
+}
+
+// Returns a step's anchor if just one is placed, and it offers enough spots to test them in bulk.
+fn Search.anchor_to_survey(self, atlas: Atlas, step: Int) -> (Int, Anchor)? {
+  var only: (Int, Anchor)? = none
+  for anchor in @steps[step].anchors {
+    spot = @board.spot(anchor) else continue
+    if only is not none { return none }
+    only = (anchor, atlas.anchor(spot))
+  }
+
+  (_, anchor) = try only
+  door_count = atlas.figure(anchor.shape, anchor.number).doors.size
+  spot_count = door_count * @catalog.spots_per_door[@steps[step].room]
+  if spot_count >= spots_worth_a_survey { only } else { none }
 }
 
 fn Search.is_clear(edit self, spot: Spot) -> Bool {
