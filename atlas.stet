@@ -85,6 +85,14 @@ pub inline fn Atlas.corner(self, anchor: Anchor, pose: Int, offset: Point) -> Po
   anchor.corner.plus(offset).minus(last_tile)
 }
 
+// Returns one of the spots in the row from an anchor to a shape, whose poses start at `first_pose`.
+pub fn Atlas.spot(self, anchor: Anchor, shape: Int, first_pose: Int, index: Int) -> Spot {
+  row = @row(anchor, shape)
+  (count, bytes) = (Int(row.count), @pages[anchor.shape].bytes[row.start + index..])
+  pose = first_pose + (bytes[2 * count] >> 1)
+  Spot { pose, corner: @corner(anchor, pose, Point { x: bytes[0], y: bytes[count] }) }
+}
+
 // Adds the corners at which a pose joins every anchor to `found`. Their order and the effort that's
 // returned are those of `bitmap.intersect`.
 pub fn Atlas.intersect(self, anchors: [Anchor], pose: Int, edit found: List<Point>) -> Int {

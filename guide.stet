@@ -7,13 +7,15 @@ import ./board { Board }
 import ./catalog { Catalog }
 import ./geometry { Point, origin }
 import ./order { Step }
+import ./page { lane_count }
+import ./survey { Lanes }
 
 pub type Guide {
   tethers: List<Tether> = [],
   // If no tether is taut, the room should be at least this far from the first room's corner.
   min_radius: Int = 0,
   // Up to this much is added to a strain at random, so that a second try differs from the first.
-  jitter: Int = 0,
+  pub readonly jitter: Int = 0,
 }
 
 // How far from its goal a room can be, and still leave a likely way back.
@@ -46,4 +48,62 @@ pub fn Guide.strain(self, middle: Point, edit rng: random.Rng) -> Int {
   var strain = @tethers.sum(tether => max(0, middle.distance(tether.goal) - tether.length))
   if strain == 0 { strain = max(0, @min_radius - middle.distance(origin)) }
   if strain == 0 { 0 } else { strain + rng.below(@jitter + 1) }
+}
+
+// A guide for a vector of rooms whose middles are bytes, counted from some corner.
+pub type Strains { tethers: List<Pull>, outward: Pull }
+
+// The distance to a point is the distance to (x, y), which is the nearest that fits in bytes, and
+// then a part that's the same for every room. `excess` is that part less the length that's allowed.
+data Pull { x: u8, y: u8, excess: i16 }
+
+// The furthest that two points can be apart, if they fit in bytes.
+const max_distance = 2 * 255
+
+// Returns none if a strain might not fit in 16 bits.
+pub fn Guide.seen_from(self, corner: Point) -> Strains? {
+  var tethers = List<Pull>(), most = 0
+  for tether in @tethers {
+    pull = try pull_to(tether.goal.minus(corner), tether.length)
+    most += max_distance + pull.excess
+    if most > i16.max_value() { return none }
+    tethers.push(pull)
+  }
+
+  // No room can fall short of a radius of 0, however far it is from the first room.
+  if @min_radius == 0 {
+    return Strains { tethers, outward: Pull { x: 0, y: 0, excess: 0 } }
+  }
+
+  Strains { tethers, outward: try pull_to(origin.minus(corner), @min_radius) }
+}
+
+fn pull_to(goal: Point, length: Int) -> Pull? {
+  nearest = Point { x: goal.x.clamp(0, 255), y: goal.y.clamp(0, 255) }
+  excess = nearest.distance(goal) - length
+  if excess > i16.max_value() - max_distance { return none }
+
+  // Below this, a tether is slack for every room. A radius is never that far past its anchor.
+  Pull { x: u8(nearest.x), y: u8(nearest.y), excess: i16(max(excess, -max_distance)) }
+}
+
+// Returns each room's strain, without the part that's added at random.
+pub inline fn Strains.of(self, xs: Lanes, ys: Lanes) -> [u16; lane_count] {
+  var strains = [u16(0); lane_count]
+  for tether in @tethers {
+    for k in 0..lane_count {
+      strains[k] +%= u16.wrap(max(0, tether.stretch(xs[k], ys[k])))
+    }
+  }
+
+  for k in 0..lane_count {
+    inward = u16.wrap(max(0, i16(0) -% @outward.stretch(xs[k], ys[k])))
+    strains[k] = if strains[k] == 0 { inward } else { strains[k] }
+  }
+
+  strains
+}
+
+inline fn Pull.stretch(self, x: u8, y: u8) -> i16 {
+  i16(max(x, @x) -% min(x, @x)) +% i16(max(y, @y) -% min(y, @y)) +% @excess
 }

@@ -9,7 +9,8 @@ import ./blame { Blame }
 import ./board { Board }
 import ./catalog { Catalog }
 import ./geometry { Point, origin }
-import ./guide { Guide }
+import ./guide { Guide, Strains }
+import ./lineup { Lineup }
 import ./order { Step }
 import ./pose { Spot }
 import ./stuck { Stuck, explain }
@@ -48,6 +49,7 @@ pub type Search {
   furthest_failure: (Int, Int) = (0, 0),
 
   // These are kept only to save allocating them for each room.
+  lineup: Lineup,
   lookahead: Survey,
   anchors: List<Anchor> = [],
   layers: List<Layer> = [],
@@ -67,6 +69,7 @@ pub fn Search.new(
     rng,
     max_effort,
     blame: Blame.new(steps.size),
+    lineup: Lineup.new(steps.size),
     lookahead: Survey.new(steps.size),
     waiting: Heap.of(List.filled_by(steps.size, step => Int(step)), is_earlier),
   }
@@ -110,12 +113,27 @@ fn Search.insist(edit self, step: Int) -> Bool fails Stuck {
 // guide are tried as they come, in a random order, and then the others, starting with the least
 // strained. Each shape is as likely as another to come first, however many poses or doors it has.
 fn Search.place(edit self, step: Int) -> Bool {
-  guide = Guide.new(@catalog, @board, @steps[step], edit @rng)
-  var shapes = copy @catalog.choices[@steps[step].room]
-  var spots = List<Spot>(), strained = List<(Int, Spot)>()
+  catalog = @catalog
+  room = @steps[step].room
+  guide = Guide.new(catalog, @board, @steps[step], edit @rng)
+  var shapes = copy catalog.choices[room]
   @rng.shuffle(edit shapes)
   @effort += 40 + 2 * shapes.size
   @refusals = 0
+  if catalog.joins is :packed(atlas)
+      and @anchor_to_survey(atlas, step) is some((placed, anchor))
+      and @lineup.survey.look_around(atlas, @board, placed, anchor, catalog.reaches[room])
+      and guide.seen_from(@lineup.survey.origin) is some(strains) {
+    if @place_in_bulk(atlas, anchor, step, shapes, strains, guide.jitter) { return true }
+    @lineup.survey.each_step(@lineup.suspects(), blocker => @blame.suspect(blocker))
+    return false
+  }
+
+  @place_one_by_one(step, shapes, guide)
+}
+
+fn Search.place_one_by_one(edit self, step: Int, shapes: [Int], guide: Guide) -> Bool {
+  var spots = List<Spot>(), strained = List<(Int, Spot)>()
   for shape in shapes {
     spots.clear()
     _ = @any_candidate(step, shape, (edit _, spot) => {
@@ -134,6 +152,53 @@ fn Search.place(edit self, step: Int) -> Bool {
 
   strained.sort_by_int(((strain, _)) => strain)
   strained.any(((_, spot)) => not @should_stop() and @try_spot(step, spot))
+}
+
+// Does the same as `place_one_by_one`, down to the effort and the random numbers that it uses.
+fn Search.place_in_bulk(
+  edit self,
+  atlas: Atlas,
+  anchor: Anchor,
+  step: Int,
+  shapes: [Int],
+  strains: Strains,
+  jitter: Int,
+) -> Bool {
+  @lineup.clear()
+  for shape in shapes {
+    if @lineup.add(atlas, anchor, shape, strains, edit @rng, edit @effort) == 0 { continue }
+    if @should_stop() { return false }
+    while @lineup.next_easy(jitter, edit @rng, edit @effort) is some(spot) {
+      if @effort - @lineup.effort(spot) >= @max_effort { return false }
+      if @try_lined_up(atlas, anchor, step, spot) { return true }
+      if @should_stop() and @lineup.has_spots_left() { return false }
+    }
+  }
+
+  if @should_stop() { return false }
+
+  // The blocked spots' effort is only added up when it could matter.
+  for rank in 0..@lineup.sort_strained() {
+    spot = @lineup.strained_spot(rank)
+    if @effort + @lineup.strained_effort >= @max_effort {
+      @effort += @lineup.pass_through(rank)
+      if @effort - @lineup.effort(spot) >= @max_effort { return false }
+    }
+
+    is_placed = @try_lined_up(atlas, anchor, step, spot)
+    if is_placed or @refusals >= max_refusals {
+      @effort += @lineup.pass_through(rank)
+      return is_placed
+    }
+  }
+
+  @effort += @lineup.pass_all()
+  false
+}
+
+fn Search.try_lined_up(edit self, atlas: Atlas, anchor: Anchor, step: Int, spot: Int) -> Bool {
+  (shape, index) = @lineup.locate(spot)
+  @try_clear_spot(step, atlas.spot(anchor, shape, @catalog.first_pose[shape], index))
 }
 
 fn Search.should_stop(self) -> Bool { @effort >= @max_effort or @refusals >= max_refusals }
@@ -186,7 +251,10 @@ fn Search.any_candidate(
 
 // Puts a room at a spot, unless it would overlap another, or leave a neighbor with nowhere to go.
 fn Search.try_spot(edit self, step: Int, spot: Spot) -> Bool {
-  if not @is_clear(spot) { return false }
+  @is_clear(spot) and @try_clear_spot(step, spot)
+}
+
+fn Search.try_clear_spot(edit self, step: Int, spot: Spot) -> Bool {
   @board.put(@catalog.poses, step, spot)
   for follower in @steps[step].followers {
     if @has_a_spot(follower) { continue }
