@@ -1,6 +1,7 @@
 // The bitmaps of a level whose shapes all have figures, with a page for each shape.
 
 import parallel
+import ./bridges { Bridges }
 import ./figure { Figure }
 import ./geometry { Point }
 import ./page { Family, Page, Row }
@@ -12,10 +13,15 @@ const max_shapes = 2048
 // With fewer pairs of shapes than this, starting threads would take longer than they save.
 const pairs_worth_sharing = 200
 
+// Rooms with more pairs of doors than this rule out few shapes, and take long to do it.
+const max_door_pairs = 600
+
 pub type Atlas {
   pub readonly families: List<Family>,
   pub readonly pages: List<Page>,
+  pub readonly first_pose: List<Int>,
   poses: List<Member>,
+  bridges: Bridges,
 }
 
 // A pose as one of its shape's.
@@ -46,14 +52,16 @@ pub fn Atlas.new(poses: [Pose], take families: List<Family>, partners: [List<Int
     parallel.filled_by(families.size, shape => Page.new(families, shape, partners[shape]))
   }
 
-  var members = List<Member>()
+  var members = List<Member>(), first_pose = List<Int>()
   for shape, family in families {
+    first_pose.push(members.size)
     for number in 0..family.poses.size {
       members.push(Member { shape, number, margin: poses[members.size].body.area.corner() })
     }
   }
 
-  Atlas { families, pages, poses: members }
+  bridges = Bridges.new(families)
+  Atlas { families, pages, first_pose, poses: members, bridges }
 }
 
 pub fn Atlas.can_join(self, first: Int, second: Int) -> Bool {
@@ -85,12 +93,30 @@ pub inline fn Atlas.corner(self, anchor: Anchor, pose: Int, offset: Point) -> Po
   anchor.corner.plus(offset).minus(last_tile)
 }
 
-// Returns one of the spots in the row from an anchor to a shape, whose poses start at `first_pose`.
-pub fn Atlas.spot(self, anchor: Anchor, shape: Int, first_pose: Int, index: Int) -> Spot {
+// Returns one of the spots in the row from an anchor to a shape.
+pub fn Atlas.spot(self, anchor: Anchor, shape: Int, index: Int) -> Spot {
   row = @row(anchor, shape)
   (count, bytes) = (Int(row.count), @pages[anchor.shape].bytes[row.start + index..])
-  pose = first_pose + (bytes[2 * count] >> 1)
+  pose = @first_pose[shape] + (bytes[2 * count] >> 1)
   Spot { pose, corner: @corner(anchor, pose, Point { x: bytes[0], y: bytes[count] }) }
+}
+
+// Returns a set of shapes, for `may_have`, that has every one which joins both anchors.
+pub fn Atlas.shapes_between(self, first: Anchor, second: Anchor) -> u64 {
+  (a, b) = (@figure(first.shape, first.number), @figure(second.shape, second.number))
+  if a.doors.size * b.doors.size > max_door_pairs { return u64.max_value() }
+  @bridges.between(a, b, second.corner.minus(first.corner))
+}
+
+// Returns the effort of intersecting the bitmaps of a shape's poses, as far as one of them, apart
+// from that of the offsets that are found.
+pub fn Atlas.effort_through(self, anchors: [Anchor], shape: Int, last: Int) -> Int {
+  var effort = 0, corners = List<Point>()
+  for number in 0..=last {
+    effort += 8 * anchors.size + @intersect(anchors, @first_pose[shape] + number, edit corners)
+  }
+
+  effort
 }
 
 // Adds the corners at which a pose joins every anchor to `found`. Their order and the effort that's
@@ -153,7 +179,7 @@ inline fn Atlas.joins_others(
   })
 }
 
-fn Atlas.has_bit(self, anchor: Anchor, shape: Int, number: Int, offset: Point) -> Bool {
+pub fn Atlas.has_bit(self, anchor: Anchor, shape: Int, number: Int, offset: Point) -> Bool {
   (near, far) = (@figure(anchor.shape, anchor.number), @figure(shape, number))
   (width, height) = (near.width + far.width - 1, near.height + far.height - 1)
   if anchor.shape <= shape {

@@ -2,9 +2,8 @@
 // Its points count from the corner of its walls, so a drawing's blank margin plays no part.
 
 import arrays
-import ./geometry { Area, Orientation, Point }
+import ./geometry { Area, Orientation, Point, Side }
 import ./pose { Pose }
-import ./shape { Door }
 
 pub const max_span = 64
 
@@ -19,12 +18,16 @@ pub data Block { left: u8, top: u8, right: u8, bottom: u8 }
 // Most shapes have one or two blocks, so they're tested two at a time. An odd one is repeated.
 pub type Pair = [Block; 2]
 
+pub type Extent = Int where 0 <= it <= max_span
+
+pub data SmallDoor { x: u8, y: u8, facing: Side }
+
 pub data Figure {
-  width: Int,
-  height: Int,
+  width: Extent,
+  height: Extent,
   orientation: Orientation,
   pairs: List<Pair>,
-  doors: List<Door>,
+  doors: List<SmallDoor>,
 }
 
 // Takes the pose in which a shape was drawn. Returns none if it's too large or too ragged.
@@ -45,7 +48,7 @@ pub fn Figure.of(drawn: Pose) -> Figure? {
   }
 
   if blocks.size > max_blocks { return none }
-  doors = drawn.doors.map(door => Door { at: door.at.minus(area.corner()), facing: door.facing })
+  doors = drawn.doors.map(door => SmallDoor.of(door.at.minus(area.corner()), door.facing))
   pairs = blocks.chunks(2).map(two => [two[0], two[two.size - 1]])
   Figure { width: area.width(), height: area.height(), orientation: Orientation {}, pairs, doors }
 }
@@ -79,9 +82,11 @@ pub fn Figure.turned(self, orientation: Orientation) -> Figure {
     Block.of(orientation.apply_to_area(block.area(), @width + 1, @height + 1))
   }))
 
-  doors = @doors.map(door => Door {
-    at: orientation.apply(door.at, @width, @height),
-    facing: orientation.apply_to_side(door.facing),
+  doors = @doors.map(door => {
+    SmallDoor.of(
+      orientation.apply(door.at(), @width, @height),
+      orientation.apply_to_side(door.facing),
+    )
   })
 
   Figure { width, height, orientation, pairs, doors }
@@ -108,6 +113,12 @@ inline fn Block.meets(self, other: Block, offset: Point) -> Bool {
     & (Int(@top) - other.bottom < offset.y)
     & (offset.y < Int(@bottom) - other.top)
 }
+
+fn SmallDoor.of(at: Point, facing: Side) -> SmallDoor {
+  SmallDoor { x: u8(at.x), y: u8(at.y), facing }
+}
+
+pub fn SmallDoor.at(self) -> Point { Point { x: @x, y: @y } }
 
 pub fn Block.of(area: Area) -> Block {
   Block { left: u8(area.left), top: u8(area.top), right: u8(area.right), bottom: u8(area.bottom) }

@@ -84,7 +84,7 @@ pub simd fn Lineup.add(
   var strained_clear: u64 = 0
   for at in 0..count by lane_count {
     wanted = first_lanes(count - at)
-    found = @survey.test(
+    found = @survey.test_apart(
       atlas.families[shape],
       bytes[at..][..lane_count],
       bytes[count + at..][..lane_count],

@@ -69,18 +69,23 @@ pub data Row {
   effort: u32 = 0,
   // Whether any pose's offsets need more than one strip.
   is_wide: Bool = false,
-  // The smallest area that holds each pose's offsets.
-  lefts: [u8; 8] = [0; 8],
-  tops: [u8; 8] = [0; 8],
-  rights: [u8; 8] = [0; 8],
-  bottoms: [u8; 8] = [0; 8],
+  pose_count: u8,
+
+  // The smallest area that holds each pose's offsets. The ends have their bits flipped, so that
+  // `max` intersects two areas on every side.
+  starts: Sides = [255; 16],
+  ends: Sides = [255; 16],
 }
+
+// An x for each of 8 poses, and then a y for each.
+pub type Sides = [u8; 16]
 
 // A tag is twice the partner's pose, plus this if the offset is the last of its word of the bitmap.
 pub const ends_word: u8 = 1
 
 pub fn Row.area(self, pose: Int) -> Area {
-  Area { left: @lefts[pose], top: @tops[pose], right: @rights[pose], bottom: @bottoms[pose] }
+  (left, top) = (@starts[pose], @starts[8 + pose])
+  Area { left, top, right: max(left, ~@ends[pose]), bottom: max(top, ~@ends[8 + pose]) }
 }
 
 pub inline fn Page.row(self, pose: Int, partner: Int) -> read Row {
@@ -146,7 +151,7 @@ pub simd fn Page.new(families: [Family], shape: Int, partners: [Int]) -> Page {
   draft.runs.grow_to(partners.size * orientation_count, Run {})
   draft.page.bitmap_starts.grow_to(draft.runs.size, 0)
   var doors = [List<Point>(), List<Point>(), List<Point>(), List<Point>()]
-  for door in own.figures[0].doors { doors[Int(door.facing.opposite())].push(door.at) }
+  for door in own.figures[0].doors { doors[Int(door.facing.opposite())].push(door.at()) }
 
   for column, partner in partners {
     draft.page.columns[partner] = u16(column)
@@ -212,7 +217,7 @@ inline fn Draft.add_bitmap(
   var left = width, top = height, right = 0, bottom = 0
   for door in partner.doors {
     for at in doors[Int(door.facing)] {
-      corner = at.minus(door.at)
+      corner = at.minus(door.at())
       (x, y) = (corner.x + partner.width - 1, corner.y + partner.height - 1)
       (word, bit) = ((y * width + x) >> 6, u64(1) << ((y * width + x) & 63))
       if (bits[word] & bit) != 0 or anchor.overlaps(partner, corner) { continue }
@@ -235,7 +240,7 @@ inline fn Draft.add_row(
   column: Int,
   start: Int,
 ) -> Int {
-  var row = Row { start: u32(start) }, count = 0, effort = 0
+  var row = Row { start: u32(start), pose_count: u8(partner.poses.size) }, count = 0, effort = 0
   drawn = anchor.orientation.size(anchor.width, anchor.height)
   for pose, to in partner.poses {
     turn = seen_from[anchor.orientation.index()][to]
@@ -248,8 +253,8 @@ inline fn Draft.add_row(
     (width, height) =
       (drawn.0 + partner.figures[turn].width - 1, drawn.1 + partner.figures[turn].height - 1)
     area = anchor.orientation.apply_to_area(run.area, width, height)
-    (row.lefts[pose], row.tops[pose]) = (u8(area.left), u8(area.top))
-    (row.rights[pose], row.bottoms[pose]) = (u8(area.right), u8(area.bottom))
+    (row.starts[pose], row.starts[8 + pose]) = (u8(area.left), u8(area.top))
+    (row.ends[pose], row.ends[8 + pose]) = (~u8(area.right), ~u8(area.bottom))
     row.is_wide |= area.width() > 64
     effort += scan_effort(area)
 

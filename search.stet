@@ -7,12 +7,14 @@ import ./atlas { Anchor, Atlas }
 import ./bitmap { Layer, intersect }
 import ./blame { Blame }
 import ./board { Board }
+import ./bridges { may_have }
 import ./catalog { Catalog }
 import ./geometry { Point, origin }
 import ./guide { Guide, Strains }
 import ./lineup { Lineup }
 import ./order { Step }
 import ./pose { Spot }
+import ./span { Span }
 import ./stuck { Stuck, explain }
 import ./survey { Survey }
 
@@ -54,6 +56,7 @@ pub type Search {
   anchors: List<Anchor> = [],
   layers: List<Layer> = [],
   corners: List<Point> = [],
+  spots: List<Spot> = [],
 }
 
 pub fn Search.new(
@@ -133,13 +136,24 @@ fn Search.place(edit self, step: Int) -> Bool {
 }
 
 fn Search.place_one_by_one(edit self, step: Int, shapes: [Int], guide: Guide) -> Bool {
+  catalog = @catalog
+  var between: (Span, u64)? = none
+  if catalog.joins is :packed(atlas) and @two_anchors(atlas, step) is some((first, second)) {
+    between = (Span.new(first, second), atlas.shapes_between(first, second))
+  }
+
   var spots = List<Spot>(), strained = List<(Int, Spot)>()
   for shape in shapes {
     spots.clear()
-    _ = @any_candidate(step, shape, (edit _, spot) => {
-      spots.push(spot)
-      false
-    })
+    if catalog.joins is :packed(atlas) and between is some((span, likely)) {
+      if may_have(likely, shape) { span.add_spots(atlas, shape, edit spots) }
+      @effort += span.effort(atlas, [shape]) + spots.size
+    } else {
+      _ = @any_candidate(step, shape, (edit _, spot) => {
+        spots.push(spot)
+        false
+      })
+    }
 
     @rng.shuffle(edit spots)
     @effort += 8 * spots.size
@@ -198,7 +212,7 @@ fn Search.place_in_bulk(
 
 fn Search.try_lined_up(edit self, atlas: Atlas, anchor: Anchor, step: Int, spot: Int) -> Bool {
   (shape, index) = @lineup.locate(spot)
-  @try_clear_spot(step, atlas.spot(anchor, shape, @catalog.first_pose[shape], index))
+  @try_clear_spot(step, atlas.spot(anchor, shape, index))
 }
 
 fn Search.should_stop(self) -> Bool { @effort >= @max_effort or @refusals >= max_refusals }
@@ -281,11 +295,56 @@ fn Search.has_a_spot(edit self, step: Int) -> Bool {
     return is_found
   }
 
+  if catalog.joins is :packed(atlas) and @two_anchors(atlas, step) is some((first, second)) {
+    return @has_spot_between(atlas, first, second, catalog.choices[room])
+  }
+
   for shape in catalog.choices[room] {
     if @any_candidate(step, shape, (edit search, spot) => search.is_clear(spot)) { return true }
   }
 
   false
+}
+
+fn Search.has_spot_between(
+  edit self,
+  atlas: Atlas,
+  first: Anchor,
+  second: Anchor,
+  shapes: [Int],
+) -> Bool {
+  likely = atlas.shapes_between(first, second)
+  span = Span.new(first, second)
+  for index, shape in shapes {
+    if not may_have(likely, shape) { continue }
+    @spots.clear()
+    span.add_spots(atlas, shape, edit @spots)
+    for at in 0..@spots.size {
+      spot = @spots[at]
+      if not @is_clear(spot) { continue }
+      @effort += span.effort(atlas, shapes[..index])
+        + atlas.effort_through([first, second], shape, spot.pose - atlas.first_pose[shape])
+        + @spots.count(other => other.pose <= spot.pose)
+      return true
+    }
+
+    @effort += @spots.size
+  }
+
+  @effort += span.effort(atlas, shapes)
+  false
+}
+
+// Returns a step's anchors if just two are placed.
+fn Search.two_anchors(self, atlas: Atlas, step: Int) -> (Anchor, Anchor)? {
+  var first: Spot? = none, second: Spot? = none
+  for anchor in @steps[step].anchors {
+    spot = @board.spot(anchor) else continue
+    if second is not none { return none }
+    if first is none { first = spot } else { second = spot }
+  }
+
+  (atlas.anchor(try first), atlas.anchor(try second))
 }
 
 // Returns a step's anchor if just one is placed, and it offers enough spots to test them in bulk.

@@ -272,6 +272,20 @@ pub inline fn Survey.test(
   Findings { blockers, efforts, middle_xs, middle_ys }
 }
 
+pub simd fn Survey.test_apart(
+  edit self,
+  family: Family,
+  xs: [u8],
+  ys: [u8],
+  tags: [u8],
+  wanted: u64,
+) -> Findings {
+  simd512.enable()
+  hint.no_inline()
+
+  @test(family, xs[..lane_count], ys[..lane_count], tags[..lane_count], wanted)
+}
+
 pub inline fn has_lane(lanes: u64, k: masks.Lane64) -> Bool { ((lanes >> k) & 1) != 0 }
 
 fn Survey.add_up_again(self, lanes: u64, take efforts: [u16; lane_count]) -> [u16; lane_count] {

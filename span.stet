@@ -1,0 +1,134 @@
+// Intersects the bitmaps of two placed rooms, for all of a shape's poses at once. The offsets and
+// the effort are those that `Atlas.intersect` gives one pose at a time.
+
+import masks
+import cpu/simd512
+import ./atlas { Anchor, Atlas }
+import ./geometry { Point }
+import ./page { Row, Sides, ends_word, lane_count }
+import ./pose { Spot }
+import ./survey { first_lanes }
+
+// Two anchors. The offset between them is also split into what's added to a side and what's taken
+// from it, to move the second one's areas to where the first one's are counted from.
+pub type Span { first: Anchor, second: Anchor, offset: Point, added: Sides, taken: Sides }
+
+pub inline fn Span.new(first: Anchor, second: Anchor) -> Span {
+  offset = second.corner.minus(first.corner)
+
+  // An area that moves by more than a byte misses the first anchor's, however far it goes.
+  (right, down) = (u8(offset.x.clamp(0, 255)), u8(offset.y.clamp(0, 255)))
+  (left, up) = (u8((-offset.x).clamp(0, 255)), u8((-offset.y).clamp(0, 255)))
+  var added: Sides = [0; 16], taken: Sides = [0; 16]
+  for k in 0..8 {
+    (added[k], added[8 + k], taken[k], taken[8 + k]) = (right, down, left, up)
+  }
+
+  Span { first, second, offset, added, taken }
+}
+
+// The area that each pose's two bitmaps have in common. An empty one's height is 0.
+data Common { starts: Sides, sizes: Sides, heights: Sides }
+
+inline fn Span.common(self, first: Row, second: Row) -> Common {
+  var starts: Sides = [0; 16], sizes: Sides = [0; 16], heights: Sides = [0; 16]
+  for k in 0..16 {
+    start = second.starts[k].saturating_add(@added[k]).saturating_sub(@taken[k])
+    end = second.ends[k].saturating_add(@taken[k]).saturating_sub(@added[k])
+    starts[k] = max(first.starts[k], start)
+    sizes[k] = (~max(first.ends[k], end)).saturating_sub(starts[k])
+  }
+
+  for k in 0..16 { heights[k] = sizes[k ^ 8] }
+  for k in 0..16 {
+    heights[k] = if sizes[k] > 0 { heights[k] & x_lanes[k] } else { 0 }
+  }
+
+  Common { starts, sizes, heights }
+}
+
+const x_lanes: Sides = [255, 255, 255, 255, 255, 255, 255, 255, 0, 0, 0, 0, 0, 0, 0, 0]
+
+// The lanes whose offsets are in the common area's rows, and not west of it.
+inline fn Common.scanned(self, xs: [u8], ys: [u8], tags: [u8]) -> u64 {
+  (starts, heights) = (@starts, @heights)
+  masks.bitmask_x64(k => {
+    pose = (tags[k] >> 1) & 7
+    (xs[k] >= starts[Int(pose)]) & (ys[k] -% starts[Int((pose | 8) & 15)] < heights[Int(pose)])
+  })
+}
+
+// Returns the effort of intersecting the bitmaps of all these shapes, apart from their offsets.
+pub simd fn Span.effort(self, atlas: Atlas, shapes: [Int]) -> Int {
+  simd512.enable()
+
+  (page, other) = (atlas.pages[@first.shape], atlas.pages[@second.shape])
+  var effort = 0, row_count = [u32(0); 16]
+  for shape in shapes {
+    row = page.row(@first.number, shape)
+    if row.is_wide {
+      effort += atlas.effort_through([@first, @second], shape, row.pose_count - 1)
+      continue
+    }
+
+    common = @common(row, other.row(@second.number, shape))
+    effort += 16 * row.pose_count
+    for k in 0..16 { row_count[k] +%= u32(common.heights[k] >> 2) }
+    if masks.bitmask_x16(k => common.heights[k] > 0) == 0 { continue }
+
+    count = Int(row.count)
+    bytes = page.bytes[row.start..][..3 * count + lane_count]
+    for at in 0..count by lane_count {
+      (xs, ys) = (bytes[at..][..lane_count], bytes[count + at..][..lane_count])
+      tags = bytes[2 * count + at..][..lane_count]
+      words = common.scanned(xs, ys, tags) & masks.bitmask_x64(k => (tags[k] & ends_word) != 0)
+      effort += 2 * (words & first_lanes(count - at)).count_ones()
+    }
+  }
+
+  var sum: u32 = 0
+  for k in 0..16 { sum +%= row_count[k] }
+
+  effort + sum
+}
+
+// Adds the spots at which a shape joins both anchors to `found`.
+pub simd fn Span.add_spots(self, atlas: Atlas, shape: Int, edit found: List<Spot>) {
+  simd512.enable()
+
+  row = atlas.row(@first, shape)
+  first_pose = atlas.first_pose[shape]
+  if row.is_wide {
+    var corners = List<Point>()
+    for pose in first_pose..first_pose + row.pose_count {
+      corners.clear()
+      _ = atlas.intersect([@first, @second], pose, edit corners)
+      for corner in corners { found.push(Spot { pose, corner }) }
+    }
+
+    return
+  }
+
+  common = @common(row, atlas.row(@second, shape))
+  count = Int(row.count)
+  bytes = atlas.pages[@first.shape].bytes[row.start..][..3 * count + lane_count]
+  for at in 0..count by lane_count {
+    (xs, ys) = (bytes[at..][..lane_count], bytes[count + at..][..lane_count])
+    tags = bytes[2 * count + at..][..lane_count]
+    (starts, sizes) = (common.starts, common.sizes)
+    var inside = first_lanes(count - at) & common.scanned(xs, ys, tags) & masks.bitmask_x64(k => {
+      pose = Int((tags[k] >> 1) & 7)
+      xs[k] -% starts[pose] < sizes[pose]
+    })
+
+    while inside != 0 {
+      lane = inside.trailing_zeros()
+      inside &= inside - 1
+      (number, offset) = (Int(tags[lane] >> 1), Point { x: xs[lane], y: ys[lane] })
+      if atlas.has_bit(@second, shape, number, offset.minus(@offset)) {
+        pose = first_pose + number
+        found.push(Spot { pose, corner: atlas.corner(@first, pose, offset) })
+      }
+    }
+  }
+}
