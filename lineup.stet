@@ -2,7 +2,7 @@
 //
 // Nearly all of them are blocked, and trying a blocked one only adds to the effort and names a
 // suspect. So the search is handed just the clear ones, in the order in which it would have reached
-// them, and the blocked ones in between are accounted for together.
+// them, and the blocked ones that came before are tallied at the end.
 
 import masks
 import random
@@ -10,234 +10,185 @@ import cpu/simd512
 import ./atlas { Anchor, Atlas }
 import ./guide { Strains }
 import ./page { lane_count }
+import ./pose { Spot }
 import ./survey { Survey, first_lanes, nobody }
+
+// A tested spot. From the top, it has 16 bits for its strain, 16 for its effort, 24 for its number
+// and 8 for its blocker. Spots are numbered as they're tested, and the numbers wrap around, which
+// they can't do within one shape.
+type Candidate = u64
+
+const number_mask = (1 << 24) - 1
+
+// A candidate is less than this if it suits the guide.
+const one_strain: u64 = 1 << 48
+
+inline fn strain_of(candidate: Candidate) -> Int { Int(candidate >> 48) }
+
+inline fn effort_of(candidate: Candidate) -> u64 { (candidate >> 32) & 0xffff }
+
+inline fn is_clear(candidate: Candidate) -> Bool { (candidate & 63) == nobody }
 
 pub type Lineup {
   pub survey: Survey,
 
-  // The shapes that have been added, and the number of each one's first spot.
-  shapes: List<(Int, Int)> = [],
-  size: Int = 0,
+  // The first `size` are those of the shapes that have been added, shuffled within each shape, and
+  // `starts` has where each shape's begin. After them come any that were tested ahead, and then
+  // room for a vector.
+  candidates: List<Candidate> = [],
+  starts: List<Int> = [],
+  size: Size = 0,
+  tested: Size = 0,
 
-  // For each spot, by its number. These lists only grow, and may be longer than `size`.
-  blockers: List<u8> = [],
-  efforts: List<u16> = [],
-  strains: List<u16> = [],
+  // The candidates take their turns by strain, and then by position. The last to have had one is
+  // the one with this strain that's just before `passed`.
+  strain: Int = 0,
+  passed: Size = 0,
 
-  // The spots' numbers, shuffled within each shape, and how many of them have had their first turn.
-  order: List<u32> = [],
-  passed: Int = 0,
-
-  // What the guide added at random to each strained spot that's been passed.
-  jitters: List<u8> = [],
-
-  // The latest shape's spots that are still to be passed: how many are strained, the effort of the
-  // others, and how many of the others are clear.
-  strained_left: Int = 0,
-  effort_left: Int = 0,
-  clear_left: Int = 0,
-
-  // For the second turn. A strained spot's key is its strain and then its place in `order`, and the
-  // others' keys are 0. The spots whose keys are up to `last_key` have had their turn.
-  has_strained_clear: Bool = false,
-  pub readonly strained_effort: Int = 0,
-  keys: List<u64> = [],
-  clear_keys: List<u64> = [],
-  last_key: u64 = 0,
+  // The strain and the position of each clear candidate that's waiting for its turn, last first.
+  waiting: List<(Int, Int)> = [],
+  has_clear: Bool = false,
 }
 
 pub fn Lineup.new(step_count: Size) -> Lineup { Lineup { survey: Survey.new(step_count) } }
 
 pub fn Lineup.clear(edit self) {
-  @shapes.clear()
-  @jitters.clear()
-  (@size, @passed, @strained_effort) = (0, 0, 0)
-  @has_strained_clear = false
-  @last_key = 0
+  @starts.clear()
+  @waiting.clear()
+  (@size, @tested, @strain, @passed, @has_clear) = (0, 0, 0, 0, false)
 }
 
-// Tests and shuffles a shape's spots, and returns how many there are.
+// Tests and shuffles the spots of the next of these shapes, and returns how many there are.
 pub simd fn Lineup.add(
   edit self,
   atlas: Atlas,
   anchor: Anchor,
-  shape: Int,
+  shapes: [Int],
   guide: Strains,
   edit rng: random.Rng,
   edit effort: Int,
 ) -> Int {
   simd512.enable()
 
-  page = atlas.pages[anchor.shape]
-  row = page.row(anchor.number, shape)
-  (first, count) = (@size, Int(row.count))
-  effort += row.effort + 8 * count
-  @shapes.push((shape, first))
-  @size += count
-  if @order.size < @size + lane_count { @make_room() }
+  row = atlas.row(anchor, shapes[@starts.size])
+  first = @size
+  effort += row.effort + 8 * row.count
+  @starts.push(first)
+  @size += row.count
+  if @candidates.size < @size + lane_count { @candidates.grow_to(2 * (@size + lane_count), 0) }
 
-  bytes = page.bytes[row.start..][..3 * count + lane_count]
-  var strained_count = 0
-  var easy_effort = 0
-  var strained_effort = 0
-  var clear_count = 0
-  var strained_clear: u64 = 0
-  for at in 0..count by lane_count {
-    wanted = first_lanes(count - at)
-    found = @survey.test_apart(
-      atlas.families[shape],
-      bytes[at..][..lane_count],
-      bytes[count + at..][..lane_count],
-      bytes[2 * count + at..][..lane_count],
-      wanted,
-    )
-
+  while @tested < @size {
+    count = @survey.test_next(atlas, anchor, shapes)
+    found = @survey.found
     strains = guide.of(found.middle_xs, found.middle_ys)
-    strained = masks.bitmask_x64(k => strains[k] > 0) & wanted
-    clear = found.clear() & wanted
-    strained_count += strained.count_ones()
-    clear_count += (clear & ~strained).count_ones()
-    strained_clear |= clear & strained
-    easy_effort += found.effort(wanted & ~strained)
-    strained_effort += found.effort(strained)
+    number = u32.wrap(@tested)
+    edit candidates = @candidates[@tested..][..lane_count]
+    for k in 0..lane_count {
+      high = (u32(strains[k]) << 16) | found.efforts[k]
+      low = ((number +% u32(k)) <<% 8) | found.blockers[k]
+      candidates[k] = (u64(high) << 32) | low
+    }
 
-    @blockers[first + at..][..lane_count].copy_from(found.blockers)
-    @efforts[first + at..][..lane_count].copy_from(found.efforts)
-    @strains[first + at..][..lane_count].copy_from(strains)
-    edit order = @order[first + at..][..lane_count]
-    number = u32(first + at)
-    for k in 0..lane_count { order[k] = number +% u32(k) }
+    @has_clear |= found.clear != 0
+    @tested += count
   }
 
-  (@strained_left, @effort_left, @clear_left) = (strained_count, easy_effort, clear_count)
-  @strained_effort += strained_effort
-  @has_strained_clear |= strained_clear != 0
-  rng.shuffle(edit @order[first..@size])
-  count
+  rng.shuffle(edit @candidates[first..@size])
+  row.count
 }
 
-fn Lineup.make_room(edit self) {
-  size = 2 * (@size + lane_count)
-  @blockers.grow_to(size, 0)
-  @efforts.grow_to(size, 0)
-  @strains.grow_to(size, 0)
-  @order.grow_to(size, 0)
-}
+// Passes the latest shape's candidates as far as one that's clear and suits the guide, and returns
+// whether there is one. Each strained one on the way has a random amount added to its strain.
+pub simd fn Lineup.next_easy(edit self, jitter: Int, edit rng: random.Rng) -> Bool {
+  simd512.enable()
 
-// Passes the latest shape's spots as far as one that's clear and suits the guide, and returns it.
-// The effort includes its own.
-pub fn Lineup.next_easy(edit self, jitter: Int, edit rng: random.Rng, edit effort: Int) -> Int? {
-  if @clear_left == 0 {
-    effort += @effort_left
-    @draw_jitters(@strained_left, jitter, edit rng)
-    @passed = @size
-    return none
+  while @passed < @size {
+    count = min(@size - @passed, lane_count)
+    edit next = @candidates[@passed..][..lane_count]
+    var strained = masks.bitmask_x64(k => next[k] >= one_strain) & first_lanes(count)
+    var easy: u64 = 0
+    if @has_clear {
+      easy = masks.bitmask_x64(k => is_clear(next[k])) & ~strained & first_lanes(count)
+    }
+
+    strained &= easy ^ (easy -% 1)
+    while strained != 0 {
+      next[strained.trailing_zeros()] += u64(rng.below(jitter + 1)) << 48
+      strained &= strained - 1
+    }
+
+    @passed += min(count, easy.trailing_zeros() + 1)
+    if easy != 0 { return true }
   }
 
-  var strained_count = 0, easy_effort = 0, at = @passed, spot = @order[at]
-  while not ((@strains[spot] == 0) & (@blockers[spot] == nobody)) {
-    is_strained = Int(@strains[spot] > 0)
-    strained_count += is_strained
-    easy_effort += (1 - is_strained) * @efforts[spot]
-    at += 1
-    spot = @order[at]
-  }
-
-  easy_effort += @efforts[spot]
-  effort += easy_effort
-  @draw_jitters(strained_count, jitter, edit rng)
-  @passed = at + 1
-  @strained_left -= strained_count
-  @effort_left -= easy_effort
-  @clear_left -= 1
-  spot
+  false
 }
 
 pub fn Lineup.has_spots_left(self) -> Bool { @passed < @size }
 
-inline fn Lineup.draw_jitters(edit self, count: Int, jitter: Int, edit rng: random.Rng) {
-  first = @jitters.size
-  @jitters.grow_by(count, 0)
-  for edit drawn in @jitters[first..] { drawn = u8(rng.below(jitter + 1)) }
-}
-
-// Starts the second turn, and returns how many strained spots are clear.
-pub fn Lineup.sort_strained(edit self) -> Int {
-  @clear_keys.clear()
-  if not @has_strained_clear { return 0 }
-
-  @keys.grow_to(@size, 0)
-  @jitters.push(0)
-  var drawn = 0
-  for turn, spot in @order[..@size] {
-    strain = @strains[spot]
-    key = (u64(strain) + @jitters[drawn]) << 32 | u64(turn)
-    @keys[spot] = key *% u64(strain > 0)
-    drawn += Int(strain > 0)
-    if (@blockers[spot] == nobody) & (strain > 0) { @clear_keys.push(key) }
-  }
-
-  @clear_keys.sort()
-  @clear_keys.size
-}
-
-// Returns the clear spot that's this far along in the second turn.
-pub fn Lineup.strained_spot(self, rank: Int) -> Int { @order[u32.wrap(@clear_keys[rank])] }
-
-// Passes the strained spots up to and including a clear one, and returns their effort.
-pub simd fn Lineup.pass_through(edit self, rank: Int) -> Int {
+// Finds the strained candidates that are clear, once all of the shapes have been passed.
+pub simd fn Lineup.sort_strained(edit self) {
   simd512.enable()
 
-  (low, high) = (@last_key, @clear_keys[rank])
-  (keys, efforts) = (@keys[..@size], @efforts[..@size])
-  var sum: u64 = 0
-  for spot in 0..keys.size {
-    sum +%= if (low < keys[spot]) & (keys[spot] <= high) { u64(efforts[spot]) } else { 0 }
+  if not @has_clear { return }
+
+  for at in 0..@size by lane_count {
+    next = @candidates[at..][..lane_count]
+    var lanes =
+      masks.bitmask_x64(k => is_clear(next[k]) & (next[k] >= one_strain)) & first_lanes(@size - at)
+    while lanes != 0 {
+      lane = lanes.trailing_zeros()
+      @waiting.push((strain_of(next[lane]), at + lane))
+      lanes &= lanes - 1
+    }
   }
 
-  @last_key = high
-  @strained_effort -= Int(sum)
-  Int(sum)
+  @waiting.sort_by_int(((strain, _)) => strain)
+  @waiting.reverse()
 }
 
-// Passes the rest of the strained spots, and returns their effort.
-pub fn Lineup.pass_all(edit self) -> Int {
-  @last_key = u64.max_value()
-  replace(edit @strained_effort, 0)
+// Passes the strained candidates as far as one that's clear, and returns whether there is one.
+pub fn Lineup.next_strained(edit self) -> Bool {
+  (strain, position) = @waiting.pop() else {
+    (@strain, @passed) = (u16.max_value(), @size)
+    return false
+  }
+
+  (@strain, @passed) = (strain, position + 1)
+  true
 }
 
-// Returns the set of the survey's rooms that have blocked a spot in its turn.
-pub simd fn Lineup.suspects(self) -> u64 {
+// The spot that `next_easy` or `next_strained` stopped at.
+pub fn Lineup.current(self, atlas: Atlas, anchor: Anchor, shapes: [Int]) -> Spot {
+  shape = @starts.partition_point(start => start < @passed) - 1
+  number = Int(@candidates[@passed - 1] >> 8)
+  atlas.spot(anchor, shapes[shape], (number - @starts[shape]) & number_mask)
+}
+
+pub fn Lineup.most_effort(self) -> Int { @size * @survey.most_effort }
+
+pub fn Lineup.effort_before_current(self) -> Int {
+  @tally().0 - Int(effort_of(@candidates[@passed - 1]))
+}
+
+// Returns the effort of the candidates that have had their turns, and the set of their blockers.
+pub simd fn Lineup.tally(self) -> (Int, u64) {
   simd512.enable()
 
-  if @last_key == u64.max_value() { return @blockers_where(@size, _ => true) }
-  if @last_key > 0 {
-    keys = @keys[..@size]
-    return @blockers_where(keys.size, spot => keys[spot] <= @last_key)
+  var sums = [u64(0); 8], sets = [u64(0); 8]
+  for (first, end, limit) in [(0, @passed, @strain + 1), (@passed, @size, @strain)] {
+    for at in first..end by 8 {
+      next = @candidates[at..][..8]
+      for k in 0..8 {
+        has_had_turn = (strain_of(next[k]) < limit) & (k < end - at)
+        sums[k] +%= if has_had_turn { effort_of(next[k]) } else { 0 }
+        sets[k] |= if has_had_turn { u64(1) << Int(next[k] & 63) } else { 0 }
+      }
+    }
   }
 
-  // The first turn may have ended part of the way through the latest shape.
-  (_, first) = @shapes.last() else return 0
-  strains = @strains[..first]
-  var rooms = @blockers_where(strains.size, spot => strains[spot] == 0)
-  for spot in @order[first..@passed] { rooms |= u64(@strains[spot] == 0) << Int(@blockers[spot]) }
+  var sum: u64 = 0, set: u64 = 0
+  for k in 0..8 { (sum, set) = (sum +% sums[k], set | sets[k]) }
 
-  rooms
-}
-
-inline fn Lineup.blockers_where(self, count: Size, counts: fn(Int) -> Bool) -> u64 {
-  var rooms: u64 = 0
-  for spot, room in @blockers[..count] {
-    rooms |= if counts(spot) { u64(1) << Int(room & 63) } else { 0 }
-  }
-
-  rooms
-}
-
-pub fn Lineup.effort(self, spot: Int) -> Int { @efforts[spot] }
-
-// Returns a spot's shape, and its position in that shape's row.
-pub fn Lineup.locate(self, spot: Int) -> (Int, Int) {
-  (shape, first) = @shapes[@shapes.partition_point(((_, start)) => start <= spot) - 1]
-  (shape, spot - first)
+  (Int(sum), set)
 }

@@ -41,7 +41,7 @@ pub fn Family.new(drawn: Figure, take poses: List<Int>) -> Family {
   Family { figures, poses, widths, heights, pair_sides }
 }
 
-// A vector is loaded from the last few bytes of a list, so there are this many more after them.
+// A vector of bytes can reach past either end of a row, so a page has this many spare on each side.
 pub const lane_count = 64
 
 pub data Page {
@@ -92,14 +92,31 @@ pub inline fn Page.row(self, pose: Int, partner: Int) -> read Row {
   @rows[pose * @partner_count + @columns[partner]]
 }
 
-// What the search is charged for listing a row's offsets, as far as the end of one pose's.
-pub inline fn Page.effort_through(self, row: Row, last_pose: Int) -> Int {
-  var effort = 0
-  for pose in 0..=last_pose { effort += scan_effort(row.area(pose)) }
+// A page is too large for the cache, so a row is asked for this many turns before it's read, and
+// its bytes, which can only be found once it has arrived, this many.
+pub const row_lead = 5
+pub const bytes_lead = 3
 
-  count = Int(row.count)
-  last_tag = u8(2 * last_pose + ends_word)
-  for tag in @bytes[row.start + 2 * count..][..count] {
+pub inline fn Page.prefetch_row(self, pose: Int, partners: [Int], position: Int) {
+  partner = partners.get(position) else return
+  @rows.prefetch(pose * @partner_count + @columns[partner])
+}
+
+pub inline fn Page.prefetch_bytes(self, pose: Int, partners: [Int], position: Int) {
+  row = @row(pose, partners.get(position) else return)
+  for line in 0..6 {
+    @bytes.prefetch(Int(row.start) + min(64 * line, 3 * Int(row.count)))
+  }
+}
+
+// What the search is charged for listing a row's offsets, up to the end of the pose of one of them.
+pub inline fn Page.effort_through(self, row: Row, index: Int) -> Int {
+  tags = @bytes[row.start + 2 * row.count..][..row.count]
+  last_tag = tags[index] | ends_word
+  var effort = 0
+  for pose in 0..=last_tag >> 1 { effort += scan_effort(row.area(pose)) }
+
+  for tag in tags {
     effort += if tag <= last_tag { 1 + (tag & ends_word) } else { 0 }
   }
 
@@ -174,8 +191,8 @@ pub simd fn Page.new(families: [Family], shape: Int, partners: [Int]) -> Page {
   draft.xs.grow_by(lane_count, 0)
   draft.ys.grow_by(lane_count, 0)
   draft.page.rows.reserve(own.poses.size * partners.size)
-  draft.page.bytes = List.filled(3 * offset_count + lane_count, 0)
-  var start = 0
+  draft.page.bytes = List.filled(3 * offset_count + 2 * lane_count, 0)
+  var start = lane_count
   for from in own.poses {
     for column, partner in partners {
       start += 3 * draft.add_row(own.figures[from], families[partner], column, start)

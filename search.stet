@@ -125,11 +125,13 @@ fn Search.place(edit self, step: Int) -> Bool {
   @refusals = 0
   if catalog.joins is :packed(atlas)
       and @anchor_to_survey(atlas, step) is some((placed, anchor))
-      and @lineup.survey.look_around(atlas, @board, placed, anchor, catalog.reaches[room])
+      and @lineup.survey.look_around(atlas, @board, placed, anchor, shapes, catalog.reaches[room])
       and guide.seen_from(@lineup.survey.origin) is some(strains) {
-    if @place_in_bulk(atlas, anchor, step, shapes, strains, guide.jitter) { return true }
-    @lineup.survey.each_step(@lineup.suspects(), blocker => @blame.suspect(blocker))
-    return false
+    is_placed = @place_in_bulk(atlas, anchor, step, shapes, strains, guide.jitter)
+    (effort, rooms) = @lineup.tally()
+    @effort += effort
+    @lineup.survey.each_step(rooms, blocker => @blame.suspect(blocker))
+    return is_placed
   }
 
   @place_one_by_one(step, shapes, guide)
@@ -168,7 +170,8 @@ fn Search.place_one_by_one(edit self, step: Int, shapes: [Int], guide: Guide) ->
   strained.any(((_, spot)) => not @should_stop() and @try_spot(step, spot))
 }
 
-// Does the same as `place_one_by_one`, down to the effort and the random numbers that it uses.
+// Does the same as `place_one_by_one`, down to the random numbers that it uses. The effort of
+// testing the spots is left in the lineup.
 fn Search.place_in_bulk(
   edit self,
   atlas: Atlas,
@@ -179,40 +182,33 @@ fn Search.place_in_bulk(
   jitter: Int,
 ) -> Bool {
   @lineup.clear()
-  for shape in shapes {
-    if @lineup.add(atlas, anchor, shape, strains, edit @rng, edit @effort) == 0 { continue }
+  for _ in shapes {
+    if @lineup.add(atlas, anchor, shapes, strains, edit @rng, edit @effort) == 0 { continue }
     if @should_stop() { return false }
-    while @lineup.next_easy(jitter, edit @rng, edit @effort) is some(spot) {
-      if @effort - @lineup.effort(spot) >= @max_effort { return false }
-      if @try_lined_up(atlas, anchor, step, spot) { return true }
+    while @lineup.next_easy(jitter, edit @rng) {
+      if @is_spent_in_lineup() { return false }
+      if @try_clear_spot(step, @lineup.current(atlas, anchor, shapes)) { return true }
       if @should_stop() and @lineup.has_spots_left() { return false }
     }
   }
 
   if @should_stop() { return false }
 
-  // The blocked spots' effort is only added up when it could matter.
-  for rank in 0..@lineup.sort_strained() {
-    spot = @lineup.strained_spot(rank)
-    if @effort + @lineup.strained_effort >= @max_effort {
-      @effort += @lineup.pass_through(rank)
-      if @effort - @lineup.effort(spot) >= @max_effort { return false }
-    }
-
-    is_placed = @try_lined_up(atlas, anchor, step, spot)
-    if is_placed or @refusals >= max_refusals {
-      @effort += @lineup.pass_through(rank)
-      return is_placed
-    }
+  @lineup.sort_strained()
+  while @lineup.next_strained() {
+    if @is_spent_in_lineup() { return false }
+    if @try_clear_spot(step, @lineup.current(atlas, anchor, shapes)) { return true }
+    if @should_stop() { return false }
   }
 
-  @effort += @lineup.pass_all()
   false
 }
 
-fn Search.try_lined_up(edit self, atlas: Atlas, anchor: Anchor, step: Int, spot: Int) -> Bool {
-  (shape, index) = @lineup.locate(spot)
-  @try_clear_spot(step, atlas.spot(anchor, shape, index))
+// Whether the effort ran out before the turn of the lineup's current spot. The spots that came
+// before it are only added up when they could make the difference.
+fn Search.is_spent_in_lineup(self) -> Bool {
+  @effort + @lineup.most_effort() >= @max_effort
+    and @effort + @lineup.effort_before_current() >= @max_effort
 }
 
 fn Search.should_stop(self) -> Bool { @effort >= @max_effort or @refusals >= max_refusals }
@@ -287,7 +283,14 @@ fn Search.has_a_spot(edit self, step: Int) -> Bool {
   room = @steps[step].room
   if catalog.joins is :packed(atlas)
       and @anchor_to_survey(atlas, step) is some((placed, anchor))
-      and @lookahead.look_around(atlas, @board, placed, anchor, catalog.reaches[room]) {
+      and @lookahead.look_around(
+        atlas,
+        @board,
+        placed,
+        anchor,
+        catalog.choices[room],
+        catalog.reaches[room],
+      ) {
     var rooms: u64 = 0
     is_found =
       @lookahead.has_clear_spot(atlas, anchor, catalog.choices[room], edit @effort, edit rooms)

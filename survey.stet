@@ -9,7 +9,7 @@ import ./atlas { Anchor, Atlas }
 import ./board { Board, Entry }
 import ./figure { Block, Pair, max_span }
 import ./geometry { Area, Point }
-import ./page { Family, lane_count }
+import ./page { bytes_lead, lane_count, row_lead }
 
 pub type Lanes = [u8; lane_count]
 
@@ -43,6 +43,16 @@ pub type Survey {
   // For each step of the wing, its room here, or nobody.
   room_of: List<u8>,
 
+  // The position of the shape whose spots come next, and how many of those have been tested.
+  next_shape: Size = 0,
+  next_spot: Size = 0,
+
+  pub readonly found: Findings = Findings {},
+  // No spot's effort has been more than this.
+  pub readonly most_effort: u16 = 255,
+
+  parts: List<Part> = [],
+
   // What's been found for the current 64 spots: which lie in each column and row, which overlap
   // each room, and the effort of comparing each with each room.
   in_column: [u64; max_cells] = [0; max_cells],
@@ -59,12 +69,17 @@ data Extent { start: u8, end: u8 }
 // A cell's first visit has the effort of opening it.
 data Visit { column: CellNumber, row: CellNumber, room: RoomNumber, effort: u8 }
 
-// What was found for 64 spots. A clear one's blocker is nobody.
+// A shape that has spots in these lanes, unless a later part has them.
+data Part { shape: Int, lanes: u64 }
+
+// What was found for 64 spots. A clear one's blocker is nobody. So is an unused lane's, and its
+// effort is 0.
 pub data Findings {
-  blockers: Lanes,
-  efforts: [u16; lane_count],
-  middle_xs: Lanes,
-  middle_ys: Lanes,
+  clear: u64 = 0,
+  blockers: Lanes = zeros,
+  efforts: [u16; lane_count] = [0; lane_count],
+  middle_xs: Lanes = zeros,
+  middle_ys: Lanes = zeros,
 }
 
 pub fn Survey.new(step_count: Size) -> Survey {
@@ -78,6 +93,7 @@ pub fn Survey.look_around(
   board: Board,
   step: Int,
   anchor: Anchor,
+  shapes: [Int],
   reach: Int,
 ) -> Bool {
   for old_step in @steps { @room_of[old_step] = nobody }
@@ -85,7 +101,11 @@ pub fn Survey.look_around(
   @areas.clear()
   @pairs.clear()
   @visits.clear()
+  (@next_shape, @next_spot) = (0, 0)
   if board.can_wrap(reach) { return false }
+
+  page = atlas.pages[anchor.shape]
+  for position in 0..row_lead { page.prefetch_row(anchor.number, shapes, position) }
 
   figure = atlas.figure(anchor.shape, anchor.number)
   @origin = anchor.corner.minus(Point { x: max_span, y: max_span })
@@ -98,6 +118,8 @@ pub fn Survey.look_around(
   cells = board.cells_under(region)
   set_extents(edit @columns, cells.left, cells.right, board.cell_bits, @origin.x)
   set_extents(edit @rows, cells.top, cells.bottom, board.cell_bits, @origin.y)
+  for position in 0..bytes_lead { page.prefetch_bytes(anchor.number, shapes, position) }
+
   var entry_count = 0
   for y in cells.top..cells.bottom {
     for x in cells.left..cells.right {
@@ -183,27 +205,71 @@ pub inline fn Survey.each_step(self, rooms: u64, visit: fn(Int)) {
   }
 }
 
-// Tests the spots at 64 of a row's offsets. A lane that's not in `wanted` can hold anything.
-pub inline fn Survey.test(
-  edit self,
-  family: Family,
-  xs: [u8],
-  ys: [u8],
-  tags: [u8],
-  wanted: u64,
-) -> Findings {
-  require xs.size == lane_count, ys.size == lane_count, tags.size == lane_count
+// Tests the next 64 of the spots at which these shapes join the anchor, or as many as are left, and
+// returns how many that was. One shape's spots follow another's with no gap, to keep the lanes
+// full.
+pub simd fn Survey.test_next(edit self, atlas: Atlas, anchor: Anchor, shapes: [Int]) -> Int {
+  simd512.enable()
+  hint.no_inline()
 
-  var lefts = zeros, tops = zeros, rights = zeros, bottoms = zeros
-  var middle_xs = zeros, middle_ys = zeros
-  (widths, heights) = (family.widths, family.heights)
-  for k in 0..lane_count {
-    (width, height) = (widths[Int(tags[k] & 15)], heights[Int(tags[k] & 15)])
-    (rights[k], bottoms[k]) = (xs[k] +% (max_span + 1), ys[k] +% (max_span + 1))
-    (lefts[k], tops[k]) = (rights[k] -% width, bottoms[k] -% height)
-    (middle_xs[k], middle_ys[k]) = (lefts[k] +% (width >> 1), tops[k] +% (height >> 1))
+  page = atlas.pages[anchor.shape]
+  var rights = zeros, bottoms = zeros, tags = zeros, widths = zeros, heights = zeros
+  var filled = 0, pair_count = 0
+  @parts.clear()
+  while filled < lane_count and @next_shape < shapes.size {
+    shape = shapes[@next_shape]
+    row = page.row(anchor.number, shape)
+    family = atlas.families[shape]
+    count = Int(row.count)
+
+    // This fills all the remaining lanes, and the next shape replaces those past this one's end.
+    lanes = u64.max_value() <<% filled
+    bytes = page.bytes[row.start + @next_spot - filled..][..2 * count + lane_count]
+    (xs, ys) = (bytes[..lane_count], bytes[count..][..lane_count])
+    (own_tags, own_widths, own_heights) = (bytes[2 * count..], family.widths, family.heights)
+    for k in 0..lane_count {
+      (x, y, tag) = (xs[k] +% (max_span + 1), ys[k] +% (max_span + 1), own_tags[k] & 15)
+      (width, height) = (own_widths[Int(tag)], own_heights[Int(tag)])
+      rights[k] = if has_lane(lanes, k) { x } else { rights[k] }
+      bottoms[k] = if has_lane(lanes, k) { y } else { bottoms[k] }
+      tags[k] = if has_lane(lanes, k) { tag } else { tags[k] }
+      widths[k] = if has_lane(lanes, k) { width } else { widths[k] }
+      heights[k] = if has_lane(lanes, k) { height } else { heights[k] }
+    }
+
+    @parts.push(Part { shape, lanes })
+    pair_count = max(pair_count, family.pair_sides.size)
+    taken = min(count - @next_spot, lane_count - filled)
+    filled += taken
+    @next_spot += taken
+    if @next_spot < count { break }
+
+    (@next_shape, @next_spot) = (@next_shape + 1, 0)
+    page.prefetch_row(anchor.number, shapes, @next_shape + row_lead - 1)
+    page.prefetch_bytes(anchor.number, shapes, @next_shape + bytes_lead - 1)
   }
 
+  var lefts = zeros, tops = zeros
+  for k in 0..lane_count {
+    (lefts[k], tops[k]) = (rights[k] -% widths[k], bottoms[k] -% heights[k])
+    @found.middle_xs[k] = lefts[k] +% (widths[k] >> 1)
+    @found.middle_ys[k] = tops[k] +% (heights[k] >> 1)
+  }
+
+  @compare_areas(lefts, tops, rights, bottoms)
+  for index in 0..pair_count { @compare_blocks(atlas, index, lefts, tops, tags) }
+
+  @visit_cells(first_lanes(filled))
+  filled
+}
+
+inline fn Survey.compare_areas(
+  edit self,
+  lefts: Lanes,
+  tops: Lanes,
+  rights: Lanes,
+  bottoms: Lanes,
+) {
   for i, column in @columns {
     @in_column[i] = masks.bitmask_x64(k => (lefts[k] < column.end) & (column.start < rights[k]))
   }
@@ -221,35 +287,63 @@ pub inline fn Survey.test(
       efforts[k] = if min(width, height) > 1 { height } else { 0 }
     }
   }
+}
 
-  for sides in family.pair_sides {
-    var own = [[u8(0); lane_count]; 8]
+// Compares one pair of each spot's blocks with all of the rooms'. A shape that has run out of pairs
+// repeats its last.
+inline fn Survey.compare_blocks(
+  edit self,
+  atlas: Atlas,
+  index: Int,
+  lefts: Lanes,
+  tops: Lanes,
+  tags: Lanes,
+) {
+  var own = [zeros; 8]
+  for part in @parts {
+    pairs = atlas.families[part.shape].pair_sides
+    sides = pairs[min(index, pairs.size - 1)]
     for side in 0..8 {
       table = sides[side]
       for k in 0..lane_count {
-        own[side][k] = (if side % 2 == 0 { lefts[k] } else { tops[k] }) +% table[Int(tags[k] & 15)]
+        found = table[Int(tags[k] & 15)]
+        own[side][k] = if has_lane(part.lanes, k) { found } else { own[side][k] }
       }
-    }
-
-    for other in @pairs {
-      var hit: u64 = 0
-      for i in 0..2 {
-        block = other.pair[i]
-        for j in 0..2 {
-          hit |= masks.bitmask_x64(
-            k => (own[4 * j][k] < block.right)
-              & (own[4 * j + 1][k] < block.bottom)
-              & (block.left < own[4 * j + 2][k])
-              & (block.top < own[4 * j + 3][k])
-          )
-        }
-      }
-
-      @hits[other.room] |= hit
     }
   }
 
-  var clear = wanted, sums = [u8(0); lane_count], blockers = [nobody; lane_count]
+  for side in 0..8 {
+    for k in 0..lane_count {
+      own[side][k] +%= if side % 2 == 0 { lefts[k] } else { tops[k] }
+    }
+  }
+
+  for other in @pairs {
+    var depths = zeros
+    for i in 0..2 {
+      block = other.pair[i]
+      for j in 0..2 {
+        for k in 0..lane_count {
+          across = min(
+            block.right.saturating_sub(own[4 * j][k]),
+            own[4 * j + 2][k].saturating_sub(block.left),
+          )
+          down = min(
+            block.bottom.saturating_sub(own[4 * j + 1][k]),
+            own[4 * j + 3][k].saturating_sub(block.top),
+          )
+          depths[k] |= min(across, down)
+        }
+      }
+    }
+
+    @hits[other.room] |= masks.bitmask_x64(k => depths[k] != 0)
+  }
+}
+
+// Takes each spot through its cells, until it meets a room that it overlaps.
+inline fn Survey.visit_cells(edit self, wanted: u64) {
+  var clear = wanted, sums = zeros, blockers = [nobody; lane_count]
   for visit in @visits {
     looking = clear & @in_column[visit.column] & @in_row[visit.row]
     blocked = looking & @hits[visit.room]
@@ -262,46 +356,31 @@ pub inline fn Survey.test(
     }
   }
 
-  var efforts = [u16(0); lane_count]
-  for k in 0..lane_count { efforts[k] = sums[k] }
+  (@found.clear, @found.blockers) = (clear, blockers)
+  for k in 0..lane_count { @found.efforts[k] = sums[k] }
 
   // A sum that has reached the top of its byte may be more than that.
   full = masks.bitmask_x64(k => sums[k] == 255)
-  if full != 0 { efforts = @add_up_again(full, efforts) }
-
-  Findings { blockers, efforts, middle_xs, middle_ys }
-}
-
-pub simd fn Survey.test_apart(
-  edit self,
-  family: Family,
-  xs: [u8],
-  ys: [u8],
-  tags: [u8],
-  wanted: u64,
-) -> Findings {
-  simd512.enable()
-  hint.no_inline()
-
-  @test(family, xs[..lane_count], ys[..lane_count], tags[..lane_count], wanted)
+  if full != 0 { @add_up_again(full) }
 }
 
 pub inline fn has_lane(lanes: u64, k: masks.Lane64) -> Bool { ((lanes >> k) & 1) != 0 }
 
-fn Survey.add_up_again(self, lanes: u64, take efforts: [u16; lane_count]) -> [u16; lane_count] {
+fn Survey.add_up_again(edit self, lanes: u64) {
   hint.no_inline()
 
   for k in 0..lane_count {
     if not has_lane(lanes, k) { continue }
-    efforts[k] = 0
+    var sum: u16 = 0
     for visit in @visits {
       if not has_lane(@in_column[visit.column] & @in_row[visit.row], k) { continue }
-      efforts[k] += u16(visit.effort) + @efforts[visit.room][k]
+      sum += u16(visit.effort) + @efforts[visit.room][k]
       if has_lane(@hits[visit.room], k) { break }
     }
-  }
 
-  efforts
+    @found.efforts[k] = sum
+    @most_effort = max(@most_effort, sum)
+  }
 }
 
 // The first `count` lanes, or all of them.
@@ -309,25 +388,19 @@ pub inline fn first_lanes(count: Int) -> u64 {
   if count >= lane_count { u64.max_value() } else { (u64(1) << count) - 1 }
 }
 
-pub inline fn Findings.clear(self) -> u64 { masks.bitmask_x64(k => @blockers[k] == nobody) }
-
-pub inline fn Findings.effort(self, lanes: u64) -> Int {
-  var sum: u32 = 0
+// Adds the effort of these lanes, and the rooms that block them.
+inline fn Findings.tally(self, lanes: u64, edit effort: Int, edit rooms: u64) {
+  var sum: u32 = 0, set: u64 = 0
   for k in 0..lane_count {
     sum +%= if has_lane(lanes, k) { u32(@efforts[k]) } else { 0 }
   }
 
-  sum
-}
-
-// The set of the rooms that block these lanes.
-pub inline fn rooms_in(blockers: Lanes, lanes: u64) -> u64 {
-  var rooms: u64 = 0
   for k in 0..lane_count {
-    rooms |= if has_lane(lanes, k) { u64(1) << Int(blockers[k] & 63) } else { 0 }
+    set |= if has_lane(lanes, k) { u64(1) << Int(@blockers[k] & 63) } else { 0 }
   }
 
-  rooms
+  effort += sum
+  rooms |= set
 }
 
 // Whether a room with one of these shapes can join the anchor anywhere. It goes through the spots
@@ -342,32 +415,31 @@ pub simd fn Survey.has_clear_spot(
 ) -> Bool {
   simd512.enable()
 
+  var passed = 0
+  loop {
+    count = @test_next(atlas, anchor, shapes)
+    clear = @found.clear
+    if clear != 0 {
+      @found.tally(clear ^ (clear - 1), edit effort, edit rooms)
+      passed += clear.trailing_zeros()
+      break
+    }
+
+    @found.tally(u64.max_value(), edit effort, edit rooms)
+    passed += count
+    if @next_shape == shapes.size { break }
+  }
+
   page = atlas.pages[anchor.shape]
   for shape in shapes {
     row = page.row(anchor.number, shape)
-    count = Int(row.count)
-    bytes = page.bytes[row.start..][..3 * count + lane_count]
-    for at in 0..count by lane_count {
-      wanted = first_lanes(count - at)
-      tags = bytes[2 * count + at..][..lane_count]
-      found = @test(
-        atlas.families[shape],
-        bytes[at..][..lane_count],
-        bytes[count + at..][..lane_count],
-        tags,
-        wanted,
-      )
-      clear = found.clear() & wanted
-      tried = wanted & (clear ^ (clear -% 1))
-      effort += found.effort(tried)
-      rooms |= rooms_in(found.blockers, tried)
-      if clear != 0 {
-        effort += page.effort_through(row, tags[clear.trailing_zeros()] >> 1)
-        return true
-      }
+    if passed < row.count {
+      effort += page.effort_through(row, passed)
+      return true
     }
 
     effort += row.effort
+    passed -= row.count
   }
 
   false
