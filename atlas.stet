@@ -1,7 +1,7 @@
 // The bitmaps of a level whose shapes all have figures, with a page for each shape.
 
 import parallel
-import ./bridges { Bridges }
+import ./bridges { Bridges, DoorLanes }
 import ./figure { Figure }
 import ./geometry { Point }
 import ./page { Family, Page, Row }
@@ -13,15 +13,13 @@ const max_shapes = 2048
 // With fewer pairs of shapes than this, starting threads would take longer than they save.
 const pairs_worth_sharing = 200
 
-// Rooms with more pairs of doors than this rule out few shapes, and take long to do it.
-const max_door_pairs = 600
-
 pub type Atlas {
   pub readonly families: List<Family>,
   pub readonly pages: List<Page>,
   pub readonly first_pose: List<Int>,
   poses: List<Member>,
-  bridges: Bridges,
+  pub readonly bridges: Bridges,
+  pub readonly doors: List<DoorLanes?>,
 }
 
 // A pose as one of its shape's.
@@ -61,7 +59,8 @@ pub fn Atlas.new(poses: [Pose], take families: List<Family>, partners: [List<Int
   }
 
   bridges = Bridges.new(families)
-  Atlas { families, pages, first_pose, poses: members, bridges }
+  doors = families.flat_map(family => family.poses.map(turn => DoorLanes.of(family.figures[turn])))
+  Atlas { families, pages, first_pose, poses: members, bridges, doors }
 }
 
 pub fn Atlas.can_join(self, first: Int, second: Int) -> Bool {
@@ -99,13 +98,6 @@ pub fn Atlas.spot(self, anchor: Anchor, shape: Int, index: Int) -> Spot {
   (count, bytes) = (Int(row.count), @pages[anchor.shape].bytes[row.start + index..])
   pose = @first_pose[shape] + (bytes[2 * count] >> 1)
   Spot { pose, corner: @corner(anchor, pose, Point { x: bytes[0], y: bytes[count] }) }
-}
-
-// Returns a set of shapes, for `may_have`, that has every one which joins both anchors.
-pub fn Atlas.shapes_between(self, first: Anchor, second: Anchor) -> u64 {
-  (a, b) = (@figure(first.shape, first.number), @figure(second.shape, second.number))
-  if a.doors.size * b.doors.size > max_door_pairs { return u64.max_value() }
-  @bridges.between(a, b, second.corner.minus(first.corner))
 }
 
 // Returns the effort of intersecting the bitmaps of a shape's poses, as far as one of them, apart

@@ -2,6 +2,7 @@
 // them that a connection could bring together, a bitmap of the offsets at which they join.
 
 import ./atlas { Atlas, families_of }
+import ./bridges { ShapeSet, max_doors, set_of }
 import ./geometry { Area, origin }
 import ./join_table { JoinTable }
 import ./level { Level, LevelError }
@@ -24,6 +25,8 @@ pub type Catalog {
   // are for it on each door of a neighbor.
   pub readonly reaches: List<Int>,
   pub readonly spots_per_door: List<Int>,
+  // For each room, its shapes, unless one has too many doors for an atlas's bridges.
+  pub readonly shape_sets: List<ShapeSet?>,
 }
 
 pub type Joins = packed(Atlas) | loose(JoinTable)
@@ -59,6 +62,13 @@ pub fn Catalog.new(level: Level) -> Catalog fails LevelError {
     ) / 4
   })
 
+  shape_sets = choices.map(shapes => {
+    var set: ShapeSet = 0
+    for shape in shapes { set |= set_of(shape) }
+
+    if shapes.all(shape => level.shapes[shape].doors.size <= max_doors) { set } else { none }
+  })
+
   var joins = Joins.loose(JoinTable.new())
   if families_of(poses, first_pose) is some(families) {
     joins = :packed(Atlas.new(poses, families, partners(level, choices)))
@@ -85,7 +95,17 @@ pub fn Catalog.new(level: Level) -> Catalog fails LevelError {
     if not can_join { fail :doors_never_meet(connection) }
   }
 
-  Catalog { neighbors, choices, poses, first_pose, joins, widths, reaches, spots_per_door }
+  Catalog {
+    neighbors,
+    choices,
+    poses,
+    first_pose,
+    joins,
+    widths,
+    reaches,
+    spots_per_door,
+    shape_sets,
+  }
 }
 
 // Returns the shapes that a connection could bring each shape together with.

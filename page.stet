@@ -8,12 +8,14 @@
 // they're also listed for each pair of poses, as bytes that vector instructions can load.
 
 import ./figure { Figure }
-import ./geometry { Area, Orientation, Point, Stride, orientation_count }
+import ./geometry { Area, Orientation, Point, Stride, orientation_count, origin }
 
 // A shape in all eight orientations, by their index, and the indexes of those that are its poses.
 pub data Family {
   figures: List<Figure>,
   poses: List<Int>,
+  // Each orientation's position in `poses`.
+  numbers: [u8?; orientation_count],
 
   // The poses' sizes, and the four sides of each block of each pair, for a vector to look up.
   widths: ByTag,
@@ -38,7 +40,10 @@ pub fn Family.new(drawn: Figure, take poses: List<Int>) -> Family {
     }
   }
 
-  Family { figures, poses, widths, heights, pair_sides }
+  var numbers: [u8?; orientation_count] = [none; orientation_count]
+  for number, turn in poses { numbers[turn] = u8(number) }
+
+  Family { figures, poses, numbers, widths, heights, pair_sides }
 }
 
 // A vector of bytes can reach past either end of a row, so a page has this many spare on each side.
@@ -137,14 +142,26 @@ pub inline fn Page.has_bit(
   height: Int,
 ) -> Bool {
   slot = Int(@columns[partner]) * orientation_count + seen_from[own.index()][partners.index()]
-  (drawn_width, drawn_height) = own.size(width, height)
-  drawn = own.undo(offset, drawn_width, drawn_height)
-  bit = drawn.y * drawn_width + drawn.x
+  way = ways_back[own.index()]
+  x = offset.x + way.flips_x * (width - 1 - 2 * offset.x)
+  y = offset.y + way.flips_y * (height - 1 - 2 * offset.y)
+  (along_rows, along_columns) = (y * width + x, x * height + y)
+  bit = along_rows + way.swaps * (along_columns - along_rows)
   ((@bits[@bitmap_starts[slot] + (bit >> 6)] >> (bit & 63)) & 1) != 0
 }
 
+// An orientation is undone by flipping the axes and then swapping them. These are 0 or 1, and are
+// multiplied in, because a branch on them would go either way at random.
+data WayBack { flips_x: u8, flips_y: u8, swaps: u8 }
+
+const ways_back: List<WayBack> = List.filled_by(orientation_count, index => {
+  orientation = Orientation.at(index)
+  corner = orientation.apply(origin, 2, 2)
+  WayBack { flips_x: u8(corner.x), flips_y: u8(corner.y), swaps: u8(orientation.quarter_turns % 2) }
+})
+
 // The offsets of one bitmap, by where they are in a Draft's lists.
-data Run { first: Int = 0, count: Int = 0, area: Area = Area.sized(Point { x: 0, y: 0 }, 0, 0) }
+data Run { first: Int = 0, count: Int = 0, area: Area = Area.sized(origin, 0, 0) }
 
 // A page that's being made.
 type Draft {

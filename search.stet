@@ -7,14 +7,14 @@ import ./atlas { Anchor, Atlas }
 import ./bitmap { Layer, intersect }
 import ./blame { Blame }
 import ./board { Board }
-import ./bridges { may_have }
+import ./bridges { set_of }
 import ./catalog { Catalog }
 import ./geometry { Point, origin }
 import ./guide { Guide, Strains }
 import ./lineup { Lineup }
 import ./order { Step }
 import ./pose { Spot }
-import ./span { Span }
+import ./span { Meeting, Span }
 import ./stuck { Stuck, explain }
 import ./survey { Survey }
 
@@ -53,6 +53,8 @@ pub type Search {
   // These are kept only to save allocating them for each room.
   lineup: Lineup,
   lookahead: Survey,
+  meeting: Meeting = Meeting.new(),
+  meeting_ahead: Meeting = Meeting.new(),
   anchors: List<Anchor> = [],
   layers: List<Layer> = [],
   corners: List<Point> = [],
@@ -139,16 +141,19 @@ fn Search.place(edit self, step: Int) -> Bool {
 
 fn Search.place_one_by_one(edit self, step: Int, shapes: [Int], guide: Guide) -> Bool {
   catalog = @catalog
-  var between: (Span, u64)? = none
+  room = @steps[step].room
+  var between: Span? = none
   if catalog.joins is :packed(atlas) and @two_anchors(atlas, step) is some((first, second)) {
-    between = (Span.new(first, second), atlas.shapes_between(first, second))
+    span = Span.new(first, second)
+    @meeting.start(atlas, span, shapes, catalog.shape_sets[room])
+    between = span
   }
 
   var spots = List<Spot>(), strained = List<(Int, Spot)>()
   for shape in shapes {
     spots.clear()
-    if catalog.joins is :packed(atlas) and between is some((span, likely)) {
-      if may_have(likely, shape) { span.add_spots(atlas, shape, edit spots) }
+    if catalog.joins is :packed(atlas) and between is some(span) {
+      @meeting.list(atlas, span, shape, edit spots)
       @effort += span.effort(atlas, [shape]) + spots.size
     } else {
       _ = @any_candidate(step, shape, (edit _, spot) => {
@@ -299,7 +304,7 @@ fn Search.has_a_spot(edit self, step: Int) -> Bool {
   }
 
   if catalog.joins is :packed(atlas) and @two_anchors(atlas, step) is some((first, second)) {
-    return @has_spot_between(atlas, first, second, catalog.choices[room])
+    return @has_spot_between(atlas, first, second, room)
   }
 
   for shape in catalog.choices[room] {
@@ -314,14 +319,17 @@ fn Search.has_spot_between(
   atlas: Atlas,
   first: Anchor,
   second: Anchor,
-  shapes: [Int],
+  room: Int,
 ) -> Bool {
-  likely = atlas.shapes_between(first, second)
+  catalog = @catalog
+  shapes = catalog.choices[room]
   span = Span.new(first, second)
+  @meeting_ahead.start(atlas, span, shapes, catalog.shape_sets[room])
   for index, shape in shapes {
-    if not may_have(likely, shape) { continue }
+    if @meeting_ahead.shapes == 0 { break }
+    if (@meeting_ahead.shapes & set_of(shape)) == 0 { continue }
     @spots.clear()
-    span.add_spots(atlas, shape, edit @spots)
+    @meeting_ahead.list(atlas, span, shape, edit @spots)
     for at in 0..@spots.size {
       spot = @spots[at]
       if not @is_clear(spot) { continue }

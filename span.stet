@@ -4,6 +4,7 @@
 import masks
 import cpu/simd512
 import ./atlas { Anchor, Atlas }
+import ./bridges { Bridge, ShapeSet, max_doors, set_of }
 import ./geometry { Point }
 import ./page { Row, Sides, ends_word, lane_count }
 import ./pose { Spot }
@@ -93,7 +94,7 @@ pub simd fn Span.effort(self, atlas: Atlas, shapes: [Int]) -> Int {
 }
 
 // Adds the spots at which a shape joins both anchors to `found`.
-pub simd fn Span.add_spots(self, atlas: Atlas, shape: Int, edit found: List<Spot>) {
+simd fn Span.add_spots(self, atlas: Atlas, shape: Int, edit found: List<Spot>) {
   simd512.enable()
 
   row = atlas.row(@first, shape)
@@ -130,5 +131,75 @@ pub simd fn Span.add_spots(self, atlas: Atlas, shape: Int, edit found: List<Spot
         found.push(Spot { pose, corner: atlas.corner(@first, pose, offset) })
       }
     }
+  }
+}
+
+// The spots at which a room joins both anchors, for one shape at a time.
+pub type Meeting {
+  // If `is_complete`, every spot is among the proposals. No spot has a shape that's not in the set.
+  is_complete: Bool = false,
+  proposals: List<Proposal> = [],
+  pub readonly shapes: ShapeSet = 0,
+
+  // This is kept only to save allocating it.
+  bridges: List<Bridge> = [],
+}
+
+data Proposal { shape: Int, number: Int, offset: Point, is_in_both: Bool }
+
+pub fn Meeting.new() -> Meeting { Meeting {} }
+
+// `shapes` is the set of the room's choices, or none if one has too many doors for the atlas's
+// bridges.
+pub fn Meeting.start(edit self, atlas: Atlas, span: Span, choices: [Int], shapes: ShapeSet?) {
+  (first, second) = (span.first, span.second)
+  near = atlas.figure(first.shape, first.number)
+  (@is_complete, @shapes) = (false, u64.max_value())
+  wanted = shapes else return
+  doors = atlas.doors[atlas.first_pose[second.shape] + second.number] else return
+  if near.doors.size > max_doors { return }
+
+  (@is_complete, @shapes) = (true, 0)
+  @proposals.clear()
+  @bridges.clear()
+  atlas.bridges.between(near, doors, span.offset, wanted, edit @bridges)
+
+  // Each bit is likely to miss the cache, so they're all read before any branch depends on one.
+  for bridge in @bridges {
+    (shape, family) = (bridge.shape, atlas.families[bridge.shape])
+    number = family.numbers[bridge.orientation] else continue
+    if atlas.families.size > 64 and not choices.has(shape) { continue }
+
+    figure = family.figures[bridge.orientation]
+    last_tile = Point { x: figure.width - 1, y: figure.height - 1 }
+    offset = bridge.door.at().minus(figure.doors[bridge.own_door].at()).plus(last_tile)
+    is_in_both = atlas.has_bit(first, shape, number, offset)
+      & atlas.has_bit(second, shape, number, offset.minus(span.offset))
+    @proposals.push(Proposal { shape, number, offset, is_in_both })
+  }
+
+  for proposal in @proposals {
+    @shapes |= set_of(proposal.shape) *% u64(proposal.is_in_both)
+  }
+}
+
+// Adds a shape's spots to an empty list, in the order of its bitmaps.
+pub fn Meeting.list(self, atlas: Atlas, span: Span, shape: Int, edit found: List<Spot>) {
+  if (@shapes & set_of(shape)) == 0 { return }
+  if not @is_complete or atlas.row(span.first, shape).is_wide {
+    span.add_spots(atlas, shape, edit found)
+    return
+  }
+
+  for proposal in @proposals {
+    if not ((proposal.shape == shape) & proposal.is_in_both) { continue }
+    pose = atlas.first_pose[shape] + proposal.number
+    found.push(Spot { pose, corner: atlas.corner(span.first, pose, proposal.offset) })
+  }
+
+  // A spot is found once for each pair of doors that meets there.
+  if found.size > 1 {
+    found.sort_with((a, b) => (a.pose, a.corner.y, a.corner.x) < (b.pose, b.corner.y, b.corner.x))
+    found.dedup()
   }
 }

@@ -1,0 +1,50 @@
+import random
+import ./bitmap { Layer, intersect }
+import ./catalog { Catalog }
+import ./join_table { JoinTable }
+import ./samples { blocky_shape, cell, level_of }
+import ./shape { Shape }
+
+test "two anchors have the spots and the effort that whole bitmaps give" (seed: u32) {
+  var rng = random.new(seed)
+  shapes = List.filled_by(3, _ => blocky_shape(edit rng, [8, 20, 64][seed % 3]))
+  level = level_of(shapes + [Shape.parse(cell)], 2, [(0, 1)])
+  catalog = Catalog.new(level)
+  :packed(atlas) = catalog.joins else panic("the shapes are small")
+  (poses, first_pose) = (catalog.poses, catalog.first_pose)
+  (a, middle, b) = (rng.below(poses.size), rng.below(poses.size), rng.below(poses.size))
+  shape = poses[middle].shape
+  if [a, middle, b].any(pose => poses[pose].doors.is_empty()) { return }
+
+  var table = JoinTable.new(), meeting = Meeting.new()
+  for pose in [a, b] { _ = table.add(poses, first_pose, poses[pose].shape, shape) }
+  for to_a in poses[middle].joining_offsets(poses[a]).first_items(4) {
+    for to_b in poses[middle].joining_offsets(poses[b]).last_items(4) {
+      // Both anchors are on the board, so they don't overlap.
+      if poses[a].overlaps(poses[b], to_b.minus(to_a)) { continue }
+      anchors = [Spot { pose: a, corner: to_a }, Spot { pose: b, corner: to_b }]
+      var expected = List<Spot>(), effort = 0
+      for pose in first_pose[shape]..first_pose[shape + 1] {
+        var corners = List<Point>()
+        layers = anchors.map(anchor => Layer {
+          bitmap: table.row(poses, first_pose, anchor.pose, shape) + pose - first_pose[shape],
+          shift: anchor.corner,
+        })
+
+        effort += 16 + intersect(table.bitmaps, layers, edit corners)
+        expected.extend(corners.map(corner => Spot { pose, corner }))
+      }
+
+      span = Span.new(atlas.anchor(anchors[0]), atlas.anchor(anchors[1]))
+      expect span.effort(atlas, [shape]) == effort
+
+      // These are with the bridges and without.
+      for set in [catalog.shape_sets[0], none] {
+        var found = List<Spot>()
+        meeting.start(atlas, span, catalog.choices[0], set)
+        meeting.list(atlas, span, shape, edit found)
+        expect found == expected and not found.is_empty()
+      }
+    }
+  }
+}
