@@ -58,6 +58,9 @@ pub data Page {
   rows: List<Row> = [],
   bytes: List<u8> = [],
 
+  // The most effort that intersecting any of the rows with another anchor's can take.
+  most_shared_effort: Int = 0,
+
   // Where the bitmap starts in `bits`, for each partner and orientation of it. Of two shapes, only
   // the earlier has their bitmaps.
   bitmap_starts: List<u32> = [],
@@ -298,7 +301,14 @@ inline fn Draft.add_row(
   }
 
   row.count = u32(count)
-  row.effort = u32(effort + count + @write_sorted(start, count))
+  word_count = @write_sorted(start, count)
+  row.effort = u32(effort + count + word_count)
+
+  // A wide row's strips can start elsewhere in an intersection, and put each offset in its own
+  // word.
+  shared_effort =
+    effort + 8 * partner.poses.size + 2 * (if row.is_wide { count } else { word_count })
+  @page.most_shared_effort = max(@page.most_shared_effort, shared_effort)
   @page.rows.push(row)
   count
 }

@@ -35,7 +35,7 @@ pub fn Planner.arrange(self, seed: i128, max_effort: Int = default_effort) -> Fl
   for index, steps in @wings {
     var search = Search.new(@catalog, steps, random.stream(seed, index + 1), max_effort - effort)
     found = search.run()
-    effort += search.effort
+    if index + 1 < @wings.size { effort += search.total_effort() }
 
     // Wings have no connections between them, so they're set side by side.
     bounds = Area.around(found, spot => @frame(spot))

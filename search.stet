@@ -9,6 +9,7 @@ import ./blame { Blame }
 import ./board { Board }
 import ./bridges { set_of }
 import ./catalog { Catalog }
+import ./debts { Debts }
 import ./geometry { Point, origin }
 import ./guide { Guide, Strains }
 import ./lineup { Lineup }
@@ -33,7 +34,8 @@ pub type Search {
 
   // A unit is a few nanoseconds' work, such as intersecting a word. Each kind of work adds roughly
   // what it costs, so that the limit follows the time taken but doesn't depend on the machine.
-  pub readonly effort: Int = 0,
+  effort: Int = 0,
+  debts: Debts = Debts.new(),
   max_effort: Int,
 
   // The steps that aren't on the board. If a step is on it, so are its anchors.
@@ -104,7 +106,7 @@ fn Search.insist(edit self, step: Int) -> Bool fails Stuck {
     if @place(step) { return true }
 
     @furthest_failure = max(@furthest_failure, (step, @unmet))
-    if @effort >= @max_effort { fail explain(@steps, @furthest_failure.1) }
+    if @is_spent(0) { fail explain(@steps, @furthest_failure.1) }
     @blame_anchors(step)
     if @blame.choose(@steps, @board, edit @rng, edit @effort) is some(culprit) {
       @take_back(culprit)
@@ -211,12 +213,23 @@ fn Search.place_in_bulk(
 
 // Whether the effort ran out before the turn of the lineup's current spot. The spots that came
 // before it are only added up when they could make the difference.
-fn Search.is_spent_in_lineup(self) -> Bool {
-  @effort + @lineup.most_effort() >= @max_effort
-    and @effort + @lineup.effort_before_current() >= @max_effort
+fn Search.is_spent_in_lineup(edit self) -> Bool {
+  @is_spent(@lineup.most_effort()) and @is_spent(@lineup.effort_before_current())
 }
 
-fn Search.should_stop(self) -> Bool { @effort >= @max_effort or @refusals >= max_refusals }
+fn Search.should_stop(edit self) -> Bool { @refusals >= max_refusals or @is_spent(0) }
+
+// Whether the effort, and this much more, has reached the limit.
+inline fn Search.is_spent(edit self, more: Int) -> Bool {
+  if @effort + more + @debts.at_most < @max_effort { return false }
+  @total_effort() + more >= @max_effort
+}
+
+pub fn Search.total_effort(edit self) -> Int {
+  catalog = @catalog
+  if catalog.joins is :packed(atlas) { @effort += @debts.settle(atlas, catalog.choices) }
+  @effort
+}
 
 // Goes through the spots at which a shape joins all of a step's placed anchors, until one passes a
 // test.
@@ -342,7 +355,8 @@ fn Search.has_spot_between(
     @effort += @spots.size
   }
 
-  @effort += span.effort(atlas, shapes)
+  if @debts.is_full() { _ = @total_effort() }
+  @debts.add(atlas, first, second, room, shapes.size)
   false
 }
 

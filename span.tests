@@ -37,6 +37,7 @@ test "two anchors have the spots and the effort that whole bitmaps give" (seed: 
 
       span = Span.new(atlas.anchor(anchors[0]), atlas.anchor(anchors[1]))
       expect span.effort(atlas, [shape]) == effort
+      expect effort <= atlas.pages[poses[a].shape].most_shared_effort
 
       // These are with the bridges and without.
       for set in [catalog.shape_sets[0], none] {

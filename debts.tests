@@ -1,0 +1,26 @@
+import random
+import ./catalog { Catalog }
+import ./pose { Spot }
+import ./samples { blocky_shape, cell, level_of }
+import ./shape { Shape }
+
+test "debts come to what their spans would have cost, and no more than was allowed for" (
+  seed: u32,
+) {
+  var rng = random.new(seed), debts = Debts.new(), expected = 0
+  shapes = List.filled_by(2, _ => blocky_shape(edit rng, 12)).filter(shape => shape.doors.size > 0)
+  catalog = Catalog.new(level_of(shapes + [Shape.parse(cell)], 2, [(0, 1)]))
+  :packed(atlas) = catalog.joins else panic("the shapes are small")
+  for _ in 0..[3, debts_worth_sharing + 1][seed % 2] {
+    reach = [12, 12, 12, 100_000][rng.below(4)]
+    corner = Point { x: rng.between(-reach, reach), y: rng.between(-reach, reach) }
+    first = atlas.anchor(Spot { pose: rng.below(catalog.poses.size), corner: origin })
+    second = atlas.anchor(Spot { pose: rng.below(catalog.poses.size), corner })
+    debts.add(atlas, first, second, 0, catalog.choices[0].size)
+    expected += Span.new(first, second).effort(atlas, catalog.choices[0])
+  }
+
+  expect expected <= debts.at_most
+  expect debts.settle(atlas, catalog.choices) == expected
+  expect debts.at_most == 0 and debts.settle(atlas, catalog.choices) == 0
+}
