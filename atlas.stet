@@ -2,7 +2,7 @@
 
 import parallel
 import ./bridges { Bridges, DoorLanes }
-import ./figure { Figure }
+import ./figure { Figure, Outline }
 import ./geometry { Point }
 import ./page { Family, Page, Row }
 import ./pose { Pose, Spot }
@@ -19,6 +19,7 @@ pub type Atlas {
   pub readonly first_pose: List<Int>,
   poses: List<Member>,
   pub readonly bridges: Bridges,
+  pub readonly outlines: List<Outline>,
   pub readonly doors: List<DoorLanes?>,
 }
 
@@ -60,7 +61,8 @@ pub fn Atlas.new(poses: [Pose], take families: List<Family>, partners: [List<Int
 
   bridges = Bridges.new(families)
   doors = families.flat_map(family => family.poses.map(turn => DoorLanes.of(family.figures[turn])))
-  Atlas { families, pages, first_pose, poses: members, bridges, doors }
+  outlines = families.flat_map(family => family.poses.map(turn => family.figures[turn].outline()))
+  Atlas { families, pages, first_pose, poses: members, bridges, outlines, doors }
 }
 
 pub fn Atlas.can_join(self, first: Int, second: Int) -> Bool {
@@ -78,6 +80,10 @@ pub inline fn Atlas.anchor(self, spot: Spot) -> Anchor {
 
 pub inline fn Atlas.figure(self, shape: Int, number: Int) -> read Figure {
   @families[shape].figures[@families[shape].poses[number]]
+}
+
+pub inline fn Atlas.figure_of(self, pose: Int) -> read Figure {
+  @figure(@poses[pose].shape, @poses[pose].number)
 }
 
 pub inline fn Atlas.row(self, anchor: Anchor, shape: Int) -> read Row {

@@ -1,27 +1,30 @@
 // The rooms that have been placed so far, filed by where they are, so that testing a new one for
 // overlap costs the same however large the floor has grown.
 
-import ./geometry { Area }
+import ./geometry { Area, Point, origin }
 import ./pose { Pose, Spot }
 
 pub type Board {
   // Where each step's room is.
   spots: List<Spot?>,
-  // A square grid that repeats across the plane. A room is listed in each cell that it touches.
-  cells: List<List<Entry>>,
+  // The area of each step's walls, and its pose. These are out of date while it's off the board.
+  pub readonly areas: List<Area>,
+  pub readonly poses: List<Int>,
+  // A square grid that repeats across the plane. A step is listed in each cell that it touches.
+  cells: List<List<Int>>,
   // The base 2 logarithms of the grid's width in cells, and of a cell's width in tiles.
   grid_bits: Int,
   pub readonly cell_bits: Int,
 }
-
-pub data Entry { step: Int, spot: Spot, area: Area }
 
 // `room_width` is that of a typical room, and only affects speed.
 pub fn Board.new(step_count: Size, room_width: Size) -> Board {
   grid_bits = u64(step_count).isqrt().bit_width()
   Board {
     spots: List.filled(step_count, none),
-    cells: List.filled(1 << (2 * grid_bits), List<Entry>()),
+    areas: List.filled(step_count, Area.sized(origin, 0, 0)),
+    poses: List.filled(step_count, 0),
+    cells: List.filled(1 << (2 * grid_bits), List<Int>()),
     grid_bits,
     cell_bits: u64(room_width).bit_width(),
   }
@@ -34,41 +37,50 @@ pub fn Board.put(edit self, poses: [Pose], step: Int, spot: Spot) {
 
   @spots[step] = spot
   area = spot.area(poses)
+  (@areas[step], @poses[step]) = (area, spot.pose)
   span = @span(area)
   for y in span.top..span.bottom {
-    for x in span.left..span.right { @cells[@cell(x, y)].push(Entry { step, spot, area }) }
+    for x in span.left..span.right { @cells[@cell(x, y)].push(step) }
   }
 }
 
 // Takes a room off the board, and returns whether it was there.
-pub fn Board.lift(edit self, poses: [Pose], step: Int) -> Bool {
-  spot = @spots[step].take() else return false
-  span = @span(spot.area(poses))
+pub fn Board.lift(edit self, step: Int) -> Bool {
+  if @spots[step].take() is none { return false }
+  span = @span(@areas[step])
   for y in span.top..span.bottom {
-    for x in span.left..span.right { @cells[@cell(x, y)].retain(entry => entry.step != step) }
+    for x in span.left..span.right {
+      // It's usually the room that was put there last.
+      edit steps = @cells[@cell(x, y)]
+      if steps.last() == step { _ = steps.pop() } else { steps.retain(other => other != step) }
+    }
   }
 
   true
 }
 
 // Returns a room that this spot would overlap, and adds the cost of finding out to `effort`.
-pub fn Board.blocker(self, poses: [Pose], spot: Spot, edit effort: Int) -> Int? {
-  pose = poses[spot.pose]
+// `overlaps` is given a room's pose, and the offset from the corner of the spot's walls to its own.
+pub inline fn Board.blocker(
+  self,
+  poses: [Pose],
+  spot: Spot,
+  edit effort: Int,
+  overlaps: fn(Int, Point) -> Bool,
+) -> Int? {
   area = spot.area(poses)
   span = @span(area)
   for y in span.top..span.bottom {
     for x in span.left..span.right {
-      entries = @cells[@cell(x, y)]
-      effort += 1 + entries.size
-      for entry in entries {
-        common = area.intersection(entry.area)
+      steps = @steps_in(x, y)
+      effort += 1 + steps.size
+      for step in steps {
+        common = area.intersection(@areas[step])
 
         // Floor is never on a room's outer row or column, so sharing only those is harmless.
         if (common.width() <= 1) | (common.height() <= 1) { continue }
         effort += common.width().ceil_div(64) * common.height()
-        if pose.overlaps(poses[entry.spot.pose], entry.spot.corner.minus(spot.corner)) {
-          return entry.step
-        }
+        if overlaps(@poses[step], @areas[step].corner().minus(area.corner())) { return step }
       }
     }
   }
@@ -76,7 +88,7 @@ pub fn Board.blocker(self, poses: [Pose], spot: Spot, edit effort: Int) -> Int? 
   none
 }
 
-pub fn Board.entries(self, x: Int, y: Int) -> [Entry] { @cells[@cell(x, y)] }
+pub fn Board.steps_in(self, x: Int, y: Int) -> [Int] { @cells[@cell(x, y)] }
 
 // Whether a room this many tiles across can touch more cells than the grid has.
 pub fn Board.can_wrap(self, width: Int) -> Bool {

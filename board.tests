@@ -1,22 +1,26 @@
 import random
-import ./geometry { Point }
+import ./catalog { Catalog }
 import ./model
-import ./pose { poses_of }
-import ./samples { random_shape }
+import ./samples { level_of, random_shape }
 
 test "the board finds a room in the way just when there is one" (seed: u32) {
   var rng = random.new(seed)
   shape = random_shape(edit rng)
-  poses = poses_of(shape, 0)
+  catalog = Catalog.new(level_of([shape], 0, []))
+  poses = catalog.poses
   var board = Board.new(6, room_width: rng.below(20)), stamps = Map<Int, model.Stamp>(), effort = 0
   for _ in 0..30 {
     step = rng.below(6)
-    expect board.lift(poses, step) == (stamps.swap_remove(step) is not none)
+    expect board.lift(step) == (stamps.swap_remove(step) is not none)
 
     corner = Point { x: rng.between(-7, 7), y: rng.between(-7, 7) }
     spot = Spot { pose: rng.below(poses.size), corner }
     stamp = model.stamp(shape, poses[spot.pose].orientations[0], corner.x, corner.y)
-    if board.blocker(poses, spot, edit effort) is some(other) {
+    blocker = board.blocker(poses, spot, edit effort, (other, offset) => {
+      catalog.overlaps(spot.pose, other, offset)
+    })
+
+    if blocker is some(other) {
       expect stamps.get(other) is some(in_the_way) and model.overlap(stamp, in_the_way)
     } else {
       expect stamps.all((_, other) => not model.overlap(stamp, other))

@@ -3,7 +3,7 @@
 
 import ./atlas { Atlas, families_of }
 import ./bridges { ShapeSet, max_doors, set_of }
-import ./geometry { Area, origin }
+import ./geometry { Area, Point, origin }
 import ./join_table { JoinTable }
 import ./level { Level, LevelError }
 import ./pose { Pose, poses_of }
@@ -138,3 +138,13 @@ fn partners(level: Level, choices: [List<Int>]) -> List<List<Int>> {
 }
 
 pub fn Catalog.pose_count(self, shape: Int) -> Int { @first_pose[shape + 1] - @first_pose[shape] }
+
+// Whether two poses overlap, when the corner of the second's walls is at `offset` from the first's.
+pub inline fn Catalog.overlaps(self, first: Int, second: Int, offset: Point) -> Bool {
+  if @joins is :packed(atlas) {
+    return atlas.figure_of(first).overlaps(atlas.figure_of(second), offset)
+  }
+
+  (a, b) = (@poses[first], @poses[second])
+  a.overlaps(b, offset.plus(a.body.area.corner()).minus(b.body.area.corner()))
+}

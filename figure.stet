@@ -92,6 +92,32 @@ pub fn Figure.turned(self, orientation: Orientation) -> Figure {
   Figure { width, height, orientation, pairs, doors }
 }
 
+// The sides of a figure's first two blocks, and then those of its whole area, with x and y in turn
+// so that one vector can move them all. The last byte is 1 if it has more blocks.
+pub type Outline = [u8; 16]
+
+pub fn Figure.outline(self) -> Outline {
+  [a, b] = @pairs[0]
+  [
+    a.left,
+    a.top,
+    a.right,
+    a.bottom,
+    b.left,
+    b.top,
+    b.right,
+    b.bottom,
+    0,
+    0,
+    u8(@width),
+    u8(@height),
+    0,
+    0,
+    0,
+    u8(@pairs.size > 1),
+  ]
+}
+
 // Whether either floor lies on the other room, when that one's corner is at `offset` from this
 // one's.
 pub inline fn Figure.overlaps(self, other: Figure, offset: Point) -> Bool {

@@ -128,8 +128,8 @@ fn Search.place(edit self, step: Int) -> Bool {
   @effort += 40 + 2 * shapes.size
   @refusals = 0
   if catalog.joins is :packed(atlas)
-      and @anchor_to_survey(atlas, step) is some((placed, anchor))
-      and @lineup.survey.look_around(atlas, @board, placed, anchor, shapes, catalog.reaches[room])
+      and @anchor_to_survey(atlas, step) is some(anchor)
+      and @lineup.survey.look_around(atlas, @board, anchor, shapes, catalog.reaches[room])
       and guide.seen_from(@lineup.survey.origin) is some(strains) {
     is_placed = @place_in_bulk(atlas, anchor, step, shapes, strains, guide.jitter)
     (effort, rooms) = @lineup.tally()
@@ -288,7 +288,7 @@ fn Search.try_clear_spot(edit self, step: Int, spot: Spot) -> Bool {
     if @has_a_spot(follower) { continue }
     @unmet = max(@unmet, follower)
     @refusals += 1
-    _ = @board.lift(@catalog.poses, step)
+    _ = @board.lift(step)
     @blame_anchors(follower)
     return false
   }
@@ -300,11 +300,10 @@ fn Search.has_a_spot(edit self, step: Int) -> Bool {
   catalog = @catalog
   room = @steps[step].room
   if catalog.joins is :packed(atlas)
-      and @anchor_to_survey(atlas, step) is some((placed, anchor))
+      and @anchor_to_survey(atlas, step) is some(anchor)
       and @lookahead.look_around(
         atlas,
         @board,
-        placed,
         anchor,
         catalog.choices[room],
         catalog.reaches[room],
@@ -373,23 +372,27 @@ fn Search.two_anchors(self, atlas: Atlas, step: Int) -> (Anchor, Anchor)? {
 }
 
 // Returns a step's anchor if just one is placed, and it offers enough spots to test them in bulk.
-fn Search.anchor_to_survey(self, atlas: Atlas, step: Int) -> (Int, Anchor)? {
-  var only: (Int, Anchor)? = none
+fn Search.anchor_to_survey(self, atlas: Atlas, step: Int) -> Anchor? {
+  var only: Spot? = none
   for anchor in @steps[step].anchors {
     spot = @board.spot(anchor) else continue
     if only is not none { return none }
-    only = (anchor, atlas.anchor(spot))
+    only = spot
   }
 
-  (_, anchor) = try only
+  anchor = atlas.anchor(try only)
   door_count = atlas.figure(anchor.shape, anchor.number).doors.size
   spot_count = door_count * @catalog.spots_per_door[@steps[step].room]
-  if spot_count >= spots_worth_a_survey { only } else { none }
+  if spot_count >= spots_worth_a_survey { anchor } else { none }
 }
 
 fn Search.is_clear(edit self, spot: Spot) -> Bool {
-  blocker = @board.blocker(@catalog.poses, spot, edit @effort) else return true
-  @blame.suspect(blocker)
+  catalog = @catalog
+  blocker = @board.blocker(catalog.poses, spot, edit @effort, (other, offset) => {
+    catalog.overlaps(spot.pose, other, offset)
+  })
+
+  @blame.suspect(blocker else return true)
   false
 }
 
@@ -401,7 +404,7 @@ fn Search.blame_anchors(edit self, step: Int) {
 fn Search.take_back(edit self, first: Int) {
   var steps: List<Int> = [first]
   while steps.pop() is some(step) {
-    if not @board.lift(@catalog.poses, step) { continue }
+    if not @board.lift(step) { continue }
     @effort += 20
     @waiting.push(step, is_earlier)
     steps.extend(@steps[step].followers)

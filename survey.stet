@@ -6,8 +6,8 @@ import hint
 import masks
 import cpu/simd512
 import ./atlas { Anchor, Atlas }
-import ./board { Board, Entry }
-import ./figure { Block, Pair, max_span }
+import ./board { Board }
+import ./figure { Block, Outline, Pair, max_span }
 import ./geometry { Area, Point }
 import ./page { bytes_lead, lane_count, row_lead }
 
@@ -29,16 +29,18 @@ pub type Survey {
   // so all that can join it has coordinates that fit in a byte.
   pub readonly origin: Point = Point { x: 0, y: 0 },
 
-  // Each room's step, the area of its walls, and its blocks.
-  steps: List<Int> = [],
-  areas: List<Block> = [],
-  pairs: List<RoomPair> = [],
+  // Each room's step and outline, and any pairs of blocks that aren't in an outline.
+  room_count: RoomNumber = 0,
+  steps: [Int; 64] = [0; 64],
+  outlines: [Outline; 64] = [[0; 16]; 64],
+  more_pairs: List<RoomPair> = [],
 
   // Where the board's columns and rows of cells start and end, and what's in them, in the order in
   // which the board looks.
   columns: List<Extent> = [],
   rows: List<Extent> = [],
-  visits: List<Visit> = [],
+  visits: [Visit; max_entries] = [Visit {}; max_entries],
+  visit_count: Size = 0,
 
   // For each step of the wing, its room here, or nobody.
   room_of: List<u8>,
@@ -67,7 +69,7 @@ data RoomPair { pair: Pair, room: RoomNumber }
 data Extent { start: u8, end: u8 }
 
 // A cell's first visit has the effort of opening it.
-data Visit { column: CellNumber, row: CellNumber, room: RoomNumber, effort: u8 }
+data Visit { column: CellNumber = 0, row: CellNumber = 0, room: RoomNumber = 0, effort: u8 = 0 }
 
 // A shape that has spots in these lanes, unless a later part has them.
 data Part { shape: Int, lanes: u64 }
@@ -87,20 +89,14 @@ pub fn Survey.new(step_count: Size) -> Survey {
 }
 
 // Copies what's within `reach` tiles of a placed room. Returns false if there's too much of it.
-pub fn Survey.look_around(
+pub simd fn Survey.look_around(
   edit self,
   atlas: Atlas,
   board: Board,
-  step: Int,
   anchor: Anchor,
   shapes: [Int],
   reach: Int,
 ) -> Bool {
-  for old_step in @steps { @room_of[old_step] = nobody }
-  @steps.clear()
-  @areas.clear()
-  @pairs.clear()
-  @visits.clear()
   (@next_shape, @next_spot) = (0, 0)
   if board.can_wrap(reach) { return false }
 
@@ -120,40 +116,59 @@ pub fn Survey.look_around(
   set_extents(edit @rows, cells.top, cells.bottom, board.cell_bits, @origin.y)
   for position in 0..bytes_lead { page.prefetch_bytes(anchor.number, shapes, position) }
 
-  var entry_count = 0
-  for y in cells.top..cells.bottom {
-    for x in cells.left..cells.right {
-      entries = board.entries(x, y)
-      entry_count += 1 + entries.size
-      if entry_count > max_entries or entries.size >= 255 { return false }
+  // Sharing only the outer row or column of a spot is harmless.
+  inner = Area {
+    left: region.left + 1,
+    top: region.top + 1,
+    right: region.right - 1,
+    bottom: region.bottom - 1,
+  }
 
-      var visit = Visit {
-        column: u8(x - cells.left),
-        row: u8(y - cells.top),
-        room: nobody,
-        effort: u8(1 + entries.size),
+  if not @list_visits(board, cells, inner) { return false }
+
+  @more_pairs.clear()
+  for room in 0..Int(@room_count) { @copy_room(atlas, board, room) }
+
+  true
+}
+
+// Whether a room is new, or is near enough to matter, is hard to predict. So everything is written
+// as if it were, and only the counts depend on it.
+inline fn Survey.list_visits(edit self, board: Board, cells: Area, region: Area) -> Bool {
+  var entry_count = 0, visit_count = 0, room_count = 0, fits = true
+  for row in 0..cells.height() {
+    for column in 0..cells.width() {
+      steps = board.steps_in(cells.left + column, cells.top + row)
+      entry_count += 1 + steps.size
+      fits &= (entry_count <= max_entries) & (room_count + steps.size < nobody)
+      if not fits { break }
+
+      var visit = Visit { column: u8(column), row: u8(row), effort: u8(1 + steps.size) }
+      for step in steps {
+        area = board.areas[step]
+        is_near = (area.left < region.right)
+          & (region.left < area.right)
+          & (area.top < region.bottom)
+          & (region.top < area.bottom)
+        known = @room_of[step]
+        is_new = is_near & (known == nobody)
+        visit.room = u8(known + Int(is_new) * (room_count - nobody))
+        (@room_of[step], @steps[room_count], @visits[visit_count]) = (visit.room, step, visit)
+        room_count += Int(is_new)
+        visit_count += Int(is_near)
+        visit.effort *= u8(not is_near)
       }
 
-      for entry in entries {
-        if @room_of[entry.step] == nobody {
-          common = region.intersection(entry.area)
-          if (common.width() <= 1) | (common.height() <= 1) { continue }
-          if @steps.size == nobody { return false }
-
-          // The spots all join the anchor, so none can overlap it.
-          @add_room(atlas, entry, has_blocks: entry.step != step)
-        }
-
-        visit.room = @room_of[entry.step]
-        @visits.push(visit)
-        visit.effort = 0
-      }
-
-      if visit.effort > 0 { @visits.push(visit) }
+      // A cell with no room in it that matters still has to be opened.
+      @visits[visit_count] = Visit { ..visit, room: nobody }
+      visit_count += Int(visit.effort > 0)
     }
   }
 
-  true
+  for step in @steps[..room_count] { @room_of[step] = nobody }
+
+  (@room_count, @visit_count) = (u8(room_count), visit_count)
+  fits
 }
 
 inline fn set_extents(
@@ -171,22 +186,34 @@ inline fn set_extents(
   }
 }
 
-inline fn Survey.add_room(edit self, atlas: Atlas, entry: Entry, has_blocks: Bool) {
-  room = u8(@steps.size)
-  @room_of[entry.step] = room
-  @steps.push(entry.step)
-  corner = entry.area.corner().minus(@origin)
-  @areas.push(cropped(Area.sized(corner, entry.area.width(), entry.area.height())))
-  if not has_blocks { return }
+inline fn Survey.copy_room(edit self, atlas: Atlas, board: Board, room: Int) {
+  step = @steps[room]
+  corner = board.areas[step].corner().minus(@origin)
+  outline = atlas.outlines[board.poses[step]]
 
-  placed = atlas.anchor(entry.spot)
-  for pair in atlas.figure(placed.shape, placed.number).pairs {
-    moved = [cropped(pair[0].area().moved(corner)), cropped(pair[1].area().moved(corner))]
-    @pairs.push(RoomPair { pair: moved, room })
+  // A room can start west or north of the origin, but no spot reaches that far.
+  (x, y) = (i16(corner.x), i16(corner.y))
+  edit moved = @outlines[room]
+  for k in 0..16 {
+    moved[k] = u8.wrap(max(0, i16(outline[k]) +% (if k % 2 == 0 { x } else { y })))
+  }
+
+  if outline[15] == 0 { return }
+  for pair in atlas.figure_of(board.poses[step]).pairs[1..] {
+    moved_pair = [cropped(pair[0].area().moved(corner)), cropped(pair[1].area().moved(corner))]
+    @more_pairs.push(RoomPair { pair: moved_pair, room: u8(room) })
   }
 }
 
-// A room can start west or north of the origin, but no spot reaches that far.
+inline fn block_in(outline: Outline, index: Int) -> Block {
+  Block {
+    left: outline[4 * index],
+    top: outline[4 * index + 1],
+    right: outline[4 * index + 2],
+    bottom: outline[4 * index + 3],
+  }
+}
+
 inline fn cropped(area: Area) -> Block {
   Block.of(Area {
     left: max(area.left, 0),
@@ -278,7 +305,8 @@ inline fn Survey.compare_areas(
     @in_row[i] = masks.bitmask_x64(k => (tops[k] < row.end) & (row.start < bottoms[k]))
   }
 
-  for room, area in @areas {
+  for room in 0..Int(@room_count) {
+    area = block_in(@outlines[room], 2)
     @hits[room] = 0
     edit efforts = @efforts[room]
     for k in 0..lane_count {
@@ -318,33 +346,40 @@ inline fn Survey.compare_blocks(
     }
   }
 
-  for other in @pairs {
-    var depths = zeros
-    for i in 0..2 {
-      block = other.pair[i]
-      for j in 0..2 {
-        for k in 0..lane_count {
-          across = min(
-            block.right.saturating_sub(own[4 * j][k]),
-            own[4 * j + 2][k].saturating_sub(block.left),
-          )
-          down = min(
-            block.bottom.saturating_sub(own[4 * j + 1][k]),
-            own[4 * j + 3][k].saturating_sub(block.top),
-          )
-          depths[k] |= min(across, down)
-        }
+  for room in 0..Int(@room_count) {
+    @hits[room] |= lanes_meeting(own, [block_in(@outlines[room], 0), block_in(@outlines[room], 1)])
+  }
+
+  for other in @more_pairs { @hits[other.room] |= lanes_meeting(own, other.pair) }
+}
+
+// `own` has the four sides of two blocks for each lane.
+inline fn lanes_meeting(own: [Lanes; 8], pair: Pair) -> u64 {
+  var depths = zeros
+  for i in 0..2 {
+    block = pair[i]
+    for j in 0..2 {
+      for k in 0..lane_count {
+        across = min(
+          block.right.saturating_sub(own[4 * j][k]),
+          own[4 * j + 2][k].saturating_sub(block.left),
+        )
+        down = min(
+          block.bottom.saturating_sub(own[4 * j + 1][k]),
+          own[4 * j + 3][k].saturating_sub(block.top),
+        )
+        depths[k] |= min(across, down)
       }
     }
-
-    @hits[other.room] |= masks.bitmask_x64(k => depths[k] != 0)
   }
+
+  masks.bitmask_x64(k => depths[k] != 0)
 }
 
 // Takes each spot through its cells, until it meets a room that it overlaps.
 inline fn Survey.visit_cells(edit self, wanted: u64) {
   var clear = wanted, sums = zeros, blockers = [nobody; lane_count]
-  for visit in @visits {
+  for visit in @visits[..@visit_count] {
     looking = clear & @in_column[visit.column] & @in_row[visit.row]
     blocked = looking & @hits[visit.room]
     clear ^= blocked
@@ -372,7 +407,7 @@ fn Survey.add_up_again(edit self, lanes: u64) {
   for k in 0..lane_count {
     if not has_lane(lanes, k) { continue }
     var sum: u16 = 0
-    for visit in @visits {
+    for visit in @visits[..@visit_count] {
       if not has_lane(@in_column[visit.column] & @in_row[visit.row], k) { continue }
       sum += u16(visit.effort) + @efforts[visit.room][k]
       if has_lane(@hits[visit.room], k) { break }
