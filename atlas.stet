@@ -17,17 +17,29 @@ pub type Atlas {
   pub readonly families: List<Family>,
   pub readonly pages: List<Page>,
   pub readonly first_pose: List<Int>,
-  poses: List<Member>,
+  pub readonly poses: List<Member>,
   pub readonly bridges: Bridges,
   pub readonly outlines: List<Outline>,
   pub readonly doors: List<DoorLanes?>,
 }
 
-// A pose as one of its shape's.
-data Member { shape: Int, number: Int, margin: Point }
+// A pose as one of its shape's, with what's most often wanted from its figure. The margin is the
+// corner of its walls in its drawing.
+pub data Member {
+  shape: u16,
+  number: u8,
+  orientation: u8,
+  width: u8,
+  height: u8,
+  door_count: u16,
+  margin: Point,
+}
 
 // A placed room, by the corner of its walls.
-pub data Anchor { shape: Int, number: Int, corner: Point }
+pub data Anchor { pose: Int, shape: Int, number: Int, corner: Point }
+
+// A bit of one page's bitmaps.
+pub data Bit { page: Int, index: Int }
 
 // Returns each shape's family, or none if the level isn't one that an atlas can hold.
 pub fn families_of(poses: [Pose], first_pose: [Int]) -> List<Family>? {
@@ -54,8 +66,17 @@ pub fn Atlas.new(poses: [Pose], take families: List<Family>, partners: [List<Int
   var members = List<Member>(), first_pose = List<Int>()
   for shape, family in families {
     first_pose.push(members.size)
-    for number in 0..family.poses.size {
-      members.push(Member { shape, number, margin: poses[members.size].body.area.corner() })
+    for number, turn in family.poses {
+      figure = family.figures[turn]
+      members.push(Member {
+        shape: u16(shape),
+        number: u8(number),
+        orientation: u8(turn),
+        width: u8(figure.width),
+        height: u8(figure.height),
+        door_count: u16(figure.doors.size),
+        margin: poses[members.size].body.area.corner(),
+      })
     }
   }
 
@@ -74,16 +95,15 @@ pub fn Atlas.can_join(self, first: Int, second: Int) -> Bool {
 }
 
 pub inline fn Atlas.anchor(self, spot: Spot) -> Anchor {
-  member = @poses[spot.pose]
-  Anchor { shape: member.shape, number: member.number, corner: spot.corner.plus(member.margin) }
+  @anchor_at(spot.pose, spot.corner.plus(@poses[spot.pose].margin))
 }
 
-pub inline fn Atlas.figure(self, shape: Int, number: Int) -> read Figure {
-  @families[shape].figures[@families[shape].poses[number]]
+pub inline fn Atlas.anchor_at(self, pose: Int, corner: Point) -> Anchor {
+  Anchor { pose, shape: @poses[pose].shape, number: @poses[pose].number, corner }
 }
 
-pub inline fn Atlas.figure_of(self, pose: Int) -> read Figure {
-  @figure(@poses[pose].shape, @poses[pose].number)
+pub inline fn Atlas.figure(self, pose: Int) -> read Figure {
+  @families[@poses[pose].shape].figures[@poses[pose].orientation]
 }
 
 pub inline fn Atlas.row(self, anchor: Anchor, shape: Int) -> read Row {
@@ -93,10 +113,10 @@ pub inline fn Atlas.row(self, anchor: Anchor, shape: Int) -> read Row {
 // Returns the corner of a pose's drawing, given its offset from an anchor.
 pub inline fn Atlas.corner(self, anchor: Anchor, pose: Int, offset: Point) -> Point {
   member = @poses[pose]
-  figure = @figure(member.shape, member.number)
-  last_tile = Point { x: figure.width - 1, y: figure.height - 1 }.plus(member.margin)
-  anchor.corner.plus(offset).minus(last_tile)
+  anchor.corner.plus(offset).minus(member.last_tile()).minus(member.margin)
 }
+
+pub inline fn Member.last_tile(self) -> Point { Point { x: Int(@width) - 1, y: Int(@height) - 1 } }
 
 // Returns one of the spots in the row from an anchor to a shape.
 pub fn Atlas.spot(self, anchor: Anchor, shape: Int, index: Int) -> Spot {
@@ -120,7 +140,7 @@ pub fn Atlas.effort_through(self, anchors: [Anchor], shape: Int, last: Int) -> I
 // Adds the corners at which a pose joins every anchor to `found`. Their order and the effort that's
 // returned are those of `bitmap.intersect`.
 pub fn Atlas.intersect(self, anchors: [Anchor], pose: Int, edit found: List<Point>) -> Int {
-  Member { shape, number, .. } = @poses[pose]
+  (shape, number) = (Int(@poses[pose].shape), Int(@poses[pose].number))
   first = anchors[0]
   row = @row(first, shape)
   var common = row.area(number)
@@ -149,7 +169,7 @@ pub fn Atlas.intersect(self, anchors: [Anchor], pose: Int, edit found: List<Poin
     }
 
     words[2 * strip + (offset.y >> 6)] |= u64(1) << (offset.y & 63)
-    if offset.x < common.right and @joins_others(anchors, shape, number, offset) {
+    if offset.x < common.right and @joins_others(anchors, pose, offset) {
       found.push(@corner(first, pose, offset))
     }
   }
@@ -165,28 +185,26 @@ pub fn Atlas.intersect(self, anchors: [Anchor], pose: Int, edit found: List<Poin
 
 // Whether an offset from the first anchor is in the bitmaps of all the others. It has to be in
 // their areas.
-inline fn Atlas.joins_others(
-  self,
-  anchors: [Anchor],
-  shape: Int,
-  number: Int,
-  offset: Point,
-) -> Bool {
-  anchors[1..].all(other => {
-    @has_bit(other, shape, number, offset.plus(anchors[0].corner).minus(other.corner))
-  })
+inline fn Atlas.joins_others(self, anchors: [Anchor], pose: Int, offset: Point) -> Bool {
+  anchors[1..].all(
+    other => @has(@bit(other.pose, pose, offset.plus(anchors[0].corner).minus(other.corner)))
+  )
 }
 
-pub fn Atlas.has_bit(self, anchor: Anchor, shape: Int, number: Int, offset: Point) -> Bool {
-  (near, far) = (@figure(anchor.shape, anchor.number), @figure(shape, number))
-  (width, height) = (near.width + far.width - 1, near.height + far.height - 1)
-  if anchor.shape <= shape {
-    return @pages[anchor.shape].has_bit(
-      near.orientation, shape, far.orientation, offset, width, height,
-    )
-  }
+// Finds the bit for an offset from one pose to another.
+pub inline fn Atlas.bit(self, from: Int, to: Int, offset: Point) -> Bit {
+  (earlier, later) = (@poses[min(from, to)], @poses[max(from, to)])
+  (width, height) = (Int(earlier.width) + later.width - 1, Int(earlier.height) + later.height - 1)
 
-  // Seen from the other shape, the same offsets point the other way.
-  reversed = Point { x: width - 1 - offset.x, y: height - 1 - offset.y }
-  @pages[shape].has_bit(far.orientation, anchor.shape, near.orientation, reversed, width, height)
+  // Seen from the other pose, the same offsets point the other way, as if both had half a turn.
+  half_turn = 4 * Int(from > to)
+  (own, partners) = ((earlier.orientation + half_turn) & 7, (later.orientation + half_turn) & 7)
+  index = @pages[earlier.shape].bit(own, later.shape, partners, offset, width, height)
+  Bit { page: earlier.shape, index }
+}
+
+pub inline fn Atlas.prefetch(self, bit: Bit) { @pages[bit.page].bits.prefetch(bit.index >> 6) }
+
+pub inline fn Atlas.has(self, bit: Bit) -> Bool {
+  ((@pages[bit.page].bits[bit.index >> 6] >> (bit.index & 63)) & 1) != 0
 }

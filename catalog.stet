@@ -3,7 +3,7 @@
 
 import ./atlas { Atlas, families_of }
 import ./bridges { ShapeSet, max_doors, set_of }
-import ./geometry { Area, Point, origin }
+import ./geometry { Point }
 import ./join_table { JoinTable }
 import ./level { Level, LevelError }
 import ./pose { Pose, poses_of }
@@ -21,12 +21,18 @@ pub type Catalog {
 
   // For each room, the mean of its shapes' widths and heights.
   pub readonly widths: List<Int>,
-  // For each room, the most tiles across that any of its shapes is, and about how many spots there
-  // are for it on each door of a neighbor.
-  pub readonly reaches: List<Int>,
-  pub readonly spots_per_door: List<Int>,
-  // For each room, its shapes, unless one has too many doors for an atlas's bridges.
-  pub readonly shape_sets: List<ShapeSet?>,
+  pub readonly summaries: List<Summary>,
+}
+
+// A room's choices, taken together.
+pub data Summary {
+  // The most tiles across that any of them is.
+  reach: Int,
+  pose_count: Int,
+  // About how many spots they have on each door of a neighbor.
+  spots_per_door: Int,
+  // This is none if one has too many doors for an atlas's bridges.
+  shape_set: ShapeSet?,
 }
 
 pub type Joins = packed(Atlas) | loose(JoinTable)
@@ -47,28 +53,7 @@ pub fn Catalog.new(level: Level) -> Catalog fails LevelError {
     areas.sum(area => area.width() + area.height()) / (2 * areas.size)
   })
 
-  reaches = choices.map(shapes => {
-    area = Area.around(shapes, shape => {
-      body = poses[first_pose[shape]].body.area
-      Area.sized(origin, body.width(), body.height())
-    })
-
-    max(area.width(), area.height())
-  })
-
-  spots_per_door = choices.map(shapes => {
-    shapes.sum(
-      shape => (first_pose[shape + 1] - first_pose[shape]) * level.shapes[shape].doors.size
-    ) / 4
-  })
-
-  shape_sets = choices.map(shapes => {
-    var set: ShapeSet = 0
-    for shape in shapes { set |= set_of(shape) }
-
-    if shapes.all(shape => level.shapes[shape].doors.size <= max_doors) { set } else { none }
-  })
-
+  summaries = choices.map(shapes => summarize(poses, first_pose, shapes))
   var joins = Joins.loose(JoinTable.new())
   if families_of(poses, first_pose) is some(families) {
     joins = :packed(Atlas.new(poses, families, partners(level, choices)))
@@ -95,17 +80,22 @@ pub fn Catalog.new(level: Level) -> Catalog fails LevelError {
     if not can_join { fail :doors_never_meet(connection) }
   }
 
-  Catalog {
-    neighbors,
-    choices,
-    poses,
-    first_pose,
-    joins,
-    widths,
-    reaches,
-    spots_per_door,
-    shape_sets,
+  Catalog { neighbors, choices, poses, first_pose, joins, widths, summaries }
+}
+
+fn summarize(poses: [Pose], first_pose: [Int], shapes: [Int]) -> Summary {
+  var reach = 0, pose_count = 0, door_count = 0, most_doors = 0, set: ShapeSet = 0
+  for shape in shapes {
+    (drawn, count) = (poses[first_pose[shape]], first_pose[shape + 1] - first_pose[shape])
+    reach = max(reach, max(drawn.body.area.width(), drawn.body.area.height()))
+    pose_count += count
+    door_count += count * drawn.doors.size
+    most_doors = max(most_doors, drawn.doors.size)
+    set |= set_of(shape)
   }
+
+  shape_set = if most_doors <= max_doors { set } else { none }
+  Summary { reach, pose_count, spots_per_door: door_count / 4, shape_set }
 }
 
 // Returns the shapes that a connection could bring each shape together with.
@@ -142,7 +132,7 @@ pub fn Catalog.pose_count(self, shape: Int) -> Int { @first_pose[shape + 1] - @f
 // Whether two poses overlap, when the corner of the second's walls is at `offset` from the first's.
 pub inline fn Catalog.overlaps(self, first: Int, second: Int, offset: Point) -> Bool {
   if @joins is :packed(atlas) {
-    return atlas.figure_of(first).overlaps(atlas.figure_of(second), offset)
+    return atlas.figure(first).overlaps(atlas.figure(second), offset)
   }
 
   (a, b) = (@poses[first], @poses[second])

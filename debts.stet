@@ -18,8 +18,8 @@ const debts_worth_sharing = 1024
 
 pub type Debts { debts: List<Debt> = [], pub readonly at_most: Int = 0 }
 
-// Two anchors, the offset from one to the other, and the room that had to join them.
-data Debt { shapes: [u16; 2], numbers: [u8; 2], x: i16, y: i16, room: Int }
+// Two anchors' poses, the offset from one to the other, and the room that had to join them.
+data Debt { first: u16, second: u16, x: i16, y: i16, room: Int }
 
 pub fn Debts.new() -> Debts { Debts {} }
 
@@ -37,8 +37,8 @@ pub fn Debts.add(
   // Anchors that are more than a byte apart have nothing in common, however far it is.
   offset = second.corner.minus(first.corner)
   @debts.push(Debt {
-    shapes: [u16(first.shape), u16(second.shape)],
-    numbers: [u8(first.number), u8(second.number)],
+    first: u16(first.pose),
+    second: u16(second.pose),
     x: i16(offset.x.clamp(-255, 255)),
     y: i16(offset.y.clamp(-255, 255)),
     room,
@@ -67,7 +67,7 @@ pub fn Debts.settle(edit self, atlas: Atlas, choices: [List<Int>]) -> Int {
 }
 
 fn Debt.effort(self, atlas: Atlas, choices: [List<Int>]) -> Int {
-  first = Anchor { shape: @shapes[0], number: @numbers[0], corner: origin }
-  second = Anchor { shape: @shapes[1], number: @numbers[1], corner: Point { x: @x, y: @y } }
+  first = atlas.anchor_at(@first, origin)
+  second = atlas.anchor_at(@second, Point { x: @x, y: @y })
   Span.new(first, second).effort(atlas, choices[@room])
 }

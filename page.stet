@@ -60,6 +60,7 @@ pub data Page {
 
   // The most effort that intersecting any of the rows with another anchor's can take.
   most_shared_effort: Int = 0,
+  has_wide_row: Bool = false,
 
   // Where the bitmap starts in `bits`, for each partner and orientation of it. Of two shapes, only
   // the earlier has their bitmaps.
@@ -134,23 +135,23 @@ pub inline fn Page.effort_through(self, row: Row, index: Int) -> Int {
 // The effort of going through one bitmap, apart from its words that have bits set.
 inline fn scan_effort(area: Area) -> Int { 8 + ((area.width() + 63) >> 6) * area.height() / 4 }
 
-// Looks up an offset from this shape to a later one. The size is the bitmap's, once it's turned.
-pub inline fn Page.has_bit(
+// Returns the position in `bits` of an offset from this shape to itself or a later one, in these
+// orientations. The size is the bitmap's, once it's turned.
+pub inline fn Page.bit(
   self,
-  own: Orientation,
+  own: Int,
   partner: Int,
-  partners: Orientation,
+  partners: Int,
   offset: Point,
   width: Int,
   height: Int,
-) -> Bool {
-  slot = Int(@columns[partner]) * orientation_count + seen_from[own.index()][partners.index()]
-  way = ways_back[own.index()]
+) -> Int {
+  slot = Int(@columns[partner]) * orientation_count + seen_from[own][partners]
+  way = ways_back[own]
   x = offset.x + way.flips_x * (width - 1 - 2 * offset.x)
   y = offset.y + way.flips_y * (height - 1 - 2 * offset.y)
   (along_rows, along_columns) = (y * width + x, x * height + y)
-  bit = along_rows + way.swaps * (along_columns - along_rows)
-  ((@bits[@bitmap_starts[slot] + (bit >> 6)] >> (bit & 63)) & 1) != 0
+  64 * Int(@bitmap_starts[slot]) + along_rows + way.swaps * (along_columns - along_rows)
 }
 
 // An orientation is undone by flipping the axes and then swapping them. These are 0 or 1, and are
@@ -309,6 +310,7 @@ inline fn Draft.add_row(
   shared_effort =
     effort + 8 * partner.poses.size + 2 * (if row.is_wide { count } else { word_count })
   @page.most_shared_effort = max(@page.most_shared_effort, shared_effort)
+  @page.has_wide_row |= row.is_wide
   @page.rows.push(row)
   count
 }

@@ -15,7 +15,7 @@ import ./guide { Guide, Strains }
 import ./lineup { Lineup }
 import ./order { Step }
 import ./pose { Spot }
-import ./span { Meeting, Span }
+import ./span { Meeting, Span, are_out_of_reach }
 import ./stuck { Stuck, explain }
 import ./survey { Survey }
 
@@ -129,7 +129,7 @@ fn Search.place(edit self, step: Int) -> Bool {
   @refusals = 0
   if catalog.joins is :packed(atlas)
       and @anchor_to_survey(atlas, step) is some(anchor)
-      and @lineup.survey.look_around(atlas, @board, anchor, shapes, catalog.reaches[room])
+      and @lineup.survey.look_around(atlas, @board, anchor, shapes, catalog.summaries[room].reach)
       and guide.seen_from(@lineup.survey.origin) is some(strains) {
     is_placed = @place_in_bulk(atlas, anchor, step, shapes, strains, guide.jitter)
     (effort, rooms) = @lineup.tally()
@@ -147,7 +147,7 @@ fn Search.place_one_by_one(edit self, step: Int, shapes: [Int], guide: Guide) ->
   var between: Span? = none
   if catalog.joins is :packed(atlas) and @two_anchors(atlas, step) is some((first, second)) {
     span = Span.new(first, second)
-    @meeting.start(atlas, span, shapes, catalog.shape_sets[room])
+    @meeting.start(atlas, span, shapes, catalog.summaries[room].shape_set)
     between = span
   }
 
@@ -306,7 +306,7 @@ fn Search.has_a_spot(edit self, step: Int) -> Bool {
         @board,
         anchor,
         catalog.choices[room],
-        catalog.reaches[room],
+        catalog.summaries[room].reach,
       ) {
     var rooms: u64 = 0
     is_found =
@@ -334,9 +334,14 @@ fn Search.has_spot_between(
   room: Int,
 ) -> Bool {
   catalog = @catalog
+  if are_out_of_reach(atlas, first, second, catalog.summaries[room].reach) {
+    @effort += 16 * catalog.summaries[room].pose_count
+    return false
+  }
+
   shapes = catalog.choices[room]
   span = Span.new(first, second)
-  @meeting_ahead.start(atlas, span, shapes, catalog.shape_sets[room])
+  @meeting_ahead.start(atlas, span, shapes, catalog.summaries[room].shape_set)
   for index, shape in shapes {
     if @meeting_ahead.shapes == 0 { break }
     if (@meeting_ahead.shapes & set_of(shape)) == 0 { continue }
@@ -381,8 +386,8 @@ fn Search.anchor_to_survey(self, atlas: Atlas, step: Int) -> Anchor? {
   }
 
   anchor = atlas.anchor(try only)
-  door_count = atlas.figure(anchor.shape, anchor.number).doors.size
-  spot_count = door_count * @catalog.spots_per_door[@steps[step].room]
+  door_count = Int(atlas.poses[anchor.pose].door_count)
+  spot_count = door_count * @catalog.summaries[@steps[step].room].spots_per_door
   if spot_count >= spots_worth_a_survey { anchor } else { none }
 }
 

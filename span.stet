@@ -3,7 +3,7 @@
 
 import masks
 import cpu/simd512
-import ./atlas { Anchor, Atlas }
+import ./atlas { Anchor, Atlas, Bit }
 import ./bridges { Bridge, ShapeSet, max_doors, set_of }
 import ./geometry { Point }
 import ./page { Row, Sides, ends_word, lane_count }
@@ -26,6 +26,17 @@ pub inline fn Span.new(first: Anchor, second: Anchor) -> Span {
   }
 
   Span { first, second, offset, added, taken }
+}
+
+// Whether the anchors are so far apart that no bitmaps of a room this many tiles across even have
+// an area in common.
+pub inline fn are_out_of_reach(atlas: Atlas, first: Anchor, second: Anchor, reach: Int) -> Bool {
+  offset = second.corner.minus(first.corner)
+  (ahead, behind) = (
+    offset.minus(atlas.poses[first.pose].last_tile()),
+    offset.plus(atlas.poses[second.pose].last_tile()),
+  )
+  max(max(ahead.x, ahead.y), -min(behind.x, behind.y)) >= reach
 }
 
 // The area that each pose's two bitmaps have in common. An empty one's height is 0.
@@ -125,9 +136,8 @@ simd fn Span.add_spots(self, atlas: Atlas, shape: Int, edit found: List<Spot>) {
     while inside != 0 {
       lane = inside.trailing_zeros()
       inside &= inside - 1
-      (number, offset) = (Int(tags[lane] >> 1), Point { x: xs[lane], y: ys[lane] })
-      if atlas.has_bit(@second, shape, number, offset.minus(@offset)) {
-        pose = first_pose + number
+      (pose, offset) = (first_pose + (tags[lane] >> 1), Point { x: xs[lane], y: ys[lane] })
+      if atlas.has(atlas.bit(@second.pose, pose, offset.minus(@offset))) {
         found.push(Spot { pose, corner: atlas.corner(@first, pose, offset) })
       }
     }
@@ -136,7 +146,7 @@ simd fn Span.add_spots(self, atlas: Atlas, shape: Int, edit found: List<Spot>) {
 
 // The spots at which a room joins both anchors, for one shape at a time.
 pub type Meeting {
-  // If `is_complete`, every spot is among the proposals. No spot has a shape that's not in the set.
+  // If `is_complete`, these are the spots. No spot has a shape that's not in the set.
   is_complete: Bool = false,
   proposals: List<Proposal> = [],
   pub readonly shapes: ShapeSet = 0,
@@ -145,7 +155,7 @@ pub type Meeting {
   bridges: List<Bridge> = [],
 }
 
-data Proposal { shape: Int, number: Int, offset: Point, is_in_both: Bool }
+data Proposal { pose: Int, offset: Point, bits: [Bit; 2] }
 
 pub fn Meeting.new() -> Meeting { Meeting {} }
 
@@ -153,10 +163,10 @@ pub fn Meeting.new() -> Meeting { Meeting {} }
 // bridges.
 pub fn Meeting.start(edit self, atlas: Atlas, span: Span, choices: [Int], shapes: ShapeSet?) {
   (first, second) = (span.first, span.second)
-  near = atlas.figure(first.shape, first.number)
+  near = atlas.figure(first.pose)
   (@is_complete, @shapes) = (false, u64.max_value())
   wanted = shapes else return
-  doors = atlas.doors[atlas.first_pose[second.shape] + second.number] else return
+  doors = atlas.doors[second.pose] else return
   if near.doors.size > max_doors { return }
 
   (@is_complete, @shapes) = (true, 0)
@@ -164,7 +174,7 @@ pub fn Meeting.start(edit self, atlas: Atlas, span: Span, choices: [Int], shapes
   @bridges.clear()
   atlas.bridges.between(near, doors, span.offset, wanted, edit @bridges)
 
-  // Each bit is likely to miss the cache, so they're all read before any branch depends on one.
+  // Each bit is likely to miss the cache, so they're all asked for before any is read.
   for bridge in @bridges {
     (shape, family) = (bridge.shape, atlas.families[bridge.shape])
     number = family.numbers[bridge.orientation] else continue
@@ -173,33 +183,49 @@ pub fn Meeting.start(edit self, atlas: Atlas, span: Span, choices: [Int], shapes
     figure = family.figures[bridge.orientation]
     last_tile = Point { x: figure.width - 1, y: figure.height - 1 }
     offset = bridge.door.at().minus(figure.doors[bridge.own_door].at()).plus(last_tile)
-    is_in_both = atlas.has_bit(first, shape, number, offset)
-      & atlas.has_bit(second, shape, number, offset.minus(span.offset))
-    @proposals.push(Proposal { shape, number, offset, is_in_both })
+    pose = atlas.first_pose[shape] + number
+    bits = [
+      atlas.bit(first.pose, pose, offset),
+      atlas.bit(second.pose, pose, offset.minus(span.offset)),
+    ]
+    for bit in bits { atlas.prefetch(bit) }
+    @proposals.push(Proposal { pose, offset, bits })
   }
 
-  for proposal in @proposals {
-    @shapes |= set_of(proposal.shape) *% u64(proposal.is_in_both)
+  var count = 0
+  for at in 0..@proposals.size {
+    proposal = @proposals[at]
+    is_in_both = atlas.has(proposal.bits[0]) & atlas.has(proposal.bits[1])
+    @proposals[count] = proposal
+    count += Int(is_in_both)
+    @shapes |= set_of(atlas.poses[proposal.pose].shape) *% u64(is_in_both)
   }
+
+  @proposals.truncate(count)
 }
 
 // Adds a shape's spots to an empty list, in the order of its bitmaps.
 pub fn Meeting.list(self, atlas: Atlas, span: Span, shape: Int, edit found: List<Spot>) {
   if (@shapes & set_of(shape)) == 0 { return }
-  if not @is_complete or atlas.row(span.first, shape).is_wide {
+  if not @is_complete
+      or (atlas.pages[span.first.shape].has_wide_row and atlas.row(span.first, shape).is_wide) {
     span.add_spots(atlas, shape, edit found)
     return
   }
 
+  // A spot is proposed once for each pair of doors that meets there. There are only a few, so each
+  // is put straight into its place.
   for proposal in @proposals {
-    if not ((proposal.shape == shape) & proposal.is_in_both) { continue }
-    pose = atlas.first_pose[shape] + proposal.number
-    found.push(Spot { pose, corner: atlas.corner(span.first, pose, proposal.offset) })
-  }
+    if atlas.poses[proposal.pose].shape != shape { continue }
+    spot = Spot {
+      pose: proposal.pose,
+      corner: atlas.corner(span.first, proposal.pose, proposal.offset),
+    }
 
-  // A spot is found once for each pair of doors that meets there.
-  if found.size > 1 {
-    found.sort_with((a, b) => (a.pose, a.corner.y, a.corner.x) < (b.pose, b.corner.y, b.corner.x))
-    found.dedup()
+    var at = found.size
+    while at > 0 and order_of(spot) < order_of(found[at - 1]) { at -= 1 }
+    if at == 0 or found[at - 1] != spot { found.insert(at, spot) }
   }
 }
+
+inline fn order_of(spot: Spot) -> (Int, Int, Int) { (spot.pose, spot.corner.y, spot.corner.x) }

@@ -40,7 +40,7 @@ test "two anchors have the spots and the effort that whole bitmaps give" (seed: 
       expect effort <= atlas.pages[poses[a].shape].most_shared_effort
 
       // These are with the bridges and without.
-      for set in [catalog.shape_sets[0], none] {
+      for set in [catalog.summaries[0].shape_set, none] {
         var found = List<Spot>()
         meeting.start(atlas, span, catalog.choices[0], set)
         meeting.list(atlas, span, shape, edit found)

@@ -103,12 +103,12 @@ pub simd fn Survey.look_around(
   page = atlas.pages[anchor.shape]
   for position in 0..row_lead { page.prefetch_row(anchor.number, shapes, position) }
 
-  figure = atlas.figure(anchor.shape, anchor.number)
+  member = atlas.poses[anchor.pose]
   @origin = anchor.corner.minus(Point { x: max_span, y: max_span })
   region = Area.sized(
     anchor.corner.minus(Point { x: reach - 1, y: reach - 1 }),
-    figure.width + 2 * (reach - 1),
-    figure.height + 2 * (reach - 1),
+    member.width + 2 * (reach - 1),
+    member.height + 2 * (reach - 1),
   )
 
   cells = board.cells_under(region)
@@ -199,7 +199,7 @@ inline fn Survey.copy_room(edit self, atlas: Atlas, board: Board, room: Int) {
   }
 
   if outline[15] == 0 { return }
-  for pair in atlas.figure_of(board.poses[step]).pairs[1..] {
+  for pair in atlas.figure(board.poses[step]).pairs[1..] {
     moved_pair = [cropped(pair[0].area().moved(corner)), cropped(pair[1].area().moved(corner))]
     @more_pairs.push(RoomPair { pair: moved_pair, room: u8(room) })
   }
