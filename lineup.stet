@@ -11,23 +11,30 @@ import ./atlas { Anchor, Atlas }
 import ./guide { Strains }
 import ./page { lane_count }
 import ./pose { Spot }
-import ./survey { Survey, first_lanes, nobody }
+import ./survey { Lanes, Survey, first_lanes, nobody }
 
 // A tested spot. From the top, it has 16 bits for its strain, 16 for its effort, 24 for its number
-// and 8 for its blocker. Spots are numbered as they're tested, and the numbers wrap around, which
+// and 8 for its kind. Spots are numbered as they're tested, and the numbers wrap around, which
 // they can't do within one shape.
 type Candidate = u64
 
 const number_mask = (1 << 24) - 1
 
-// A candidate is less than this if it suits the guide.
-const one_strain: u64 = 1 << 48
+// A kind is a blocker, plus this if the spot is strained.
+const strained_kind: u8 = 128
 
 inline fn strain_of(candidate: Candidate) -> Int { Int(candidate >> 48) }
 
 inline fn effort_of(candidate: Candidate) -> u64 { (candidate >> 32) & 0xffff }
 
-inline fn is_clear(candidate: Candidate) -> Bool { (candidate & 63) == nobody }
+inline fn kinds_of(candidates: [Candidate]) -> Lanes {
+  require candidates.size == lane_count
+
+  var kinds: Lanes = [0; lane_count]
+  for k in 0..lane_count { kinds[k] = u8.wrap(candidates[k]) }
+
+  kinds
+}
 
 pub type Lineup {
   pub survey: Survey,
@@ -47,7 +54,7 @@ pub type Lineup {
 
   // The strain and the position of each clear candidate that's waiting for its turn, last first.
   waiting: List<(Int, Int)> = [],
-  has_clear: Bool = false,
+  has_strained_clear: Bool = false,
 }
 
 pub fn Lineup.new(step_count: Size) -> Lineup { Lineup { survey: Survey.new(step_count) } }
@@ -55,7 +62,7 @@ pub fn Lineup.new(step_count: Size) -> Lineup { Lineup { survey: Survey.new(step
 pub fn Lineup.clear(edit self) {
   @starts.clear()
   @waiting.clear()
-  (@size, @tested, @strain, @passed, @has_clear) = (0, 0, 0, 0, false)
+  (@size, @tested, @strain, @passed, @has_strained_clear) = (0, 0, 0, 0, false)
 }
 
 // Tests and shuffles the spots of the next of these shapes, and returns how many there are.
@@ -83,13 +90,18 @@ pub simd fn Lineup.add(
     strains = guide.of(found.middle_xs, found.middle_ys)
     number = u32.wrap(@tested)
     edit candidates = @candidates[@tested..][..lane_count]
+    var kinds = copy found.blockers
+    for k in 0..lane_count {
+      kinds[k] |= if strains[k] > 0 { strained_kind } else { 0 }
+    }
+
     for k in 0..lane_count {
       high = (u32(strains[k]) << 16) | found.efforts[k]
-      low = ((number +% u32(k)) <<% 8) | found.blockers[k]
+      low = ((number +% u32(k)) <<% 8) | kinds[k]
       candidates[k] = (u64(high) << 32) | low
     }
 
-    @has_clear |= found.clear != 0
+    @has_strained_clear |= (found.clear & masks.bitmask_x64(k => kinds[k] >= strained_kind)) != 0
     @tested += count
   }
 
@@ -99,21 +111,18 @@ pub simd fn Lineup.add(
 
 // Passes the latest shape's candidates as far as one that's clear and suits the guide, and returns
 // whether there is one. Each strained one on the way has a random amount added to its strain.
-pub simd fn Lineup.next_easy(edit self, jitter: Int, edit rng: random.Rng) -> Bool {
+pub simd fn Lineup.next_easy(edit self, jitter: u8, edit rng: random.Rng) -> Bool {
   simd512.enable()
 
   while @passed < @size {
     count = min(@size - @passed, lane_count)
     edit next = @candidates[@passed..][..lane_count]
-    var strained = masks.bitmask_x64(k => next[k] >= one_strain) & first_lanes(count)
-    var easy: u64 = 0
-    if @has_clear {
-      easy = masks.bitmask_x64(k => is_clear(next[k])) & ~strained & first_lanes(count)
-    }
-
-    strained &= easy ^ (easy -% 1)
+    kinds = kinds_of(next)
+    easy = masks.bitmask_x64(k => kinds[k] == nobody) & first_lanes(count)
+    before_easy = (easy ^ (easy -% 1)) & first_lanes(count)
+    var strained = masks.bitmask_x64(k => kinds[k] >= strained_kind) & before_easy
     while strained != 0 {
-      next[strained.trailing_zeros()] += u64(rng.below(jitter + 1)) << 48
+      next[strained.trailing_zeros()] += u64(rng.below(Int(jitter) + 1)) << 48
       strained &= strained - 1
     }
 
@@ -130,12 +139,13 @@ pub fn Lineup.has_spots_left(self) -> Bool { @passed < @size }
 pub simd fn Lineup.sort_strained(edit self) {
   simd512.enable()
 
-  if not @has_clear { return }
+  if not @has_strained_clear { return }
 
   for at in 0..@size by lane_count {
     next = @candidates[at..][..lane_count]
+    kinds = kinds_of(next)
     var lanes =
-      masks.bitmask_x64(k => is_clear(next[k]) & (next[k] >= one_strain)) & first_lanes(@size - at)
+      masks.bitmask_x64(k => kinds[k] == (nobody | strained_kind)) & first_lanes(@size - at)
     while lanes != 0 {
       lane = lanes.trailing_zeros()
       @waiting.push((strain_of(next[lane]), at + lane))

@@ -131,7 +131,7 @@ fn Search.place(edit self, step: Int) -> Bool {
       and @anchor_to_survey(atlas, step) is some(anchor)
       and @lineup.survey.look_around(atlas, @board, anchor, shapes, catalog.summaries[room].reach)
       and guide.seen_from(@lineup.survey.origin) is some(strains) {
-    is_placed = @place_in_bulk(atlas, anchor, step, shapes, strains, guide.jitter)
+    is_placed = @place_in_bulk(atlas, anchor, step, shapes, strains, u8(guide.jitter))
     (effort, rooms) = @lineup.tally()
     @effort += effort
     @lineup.survey.each_step(rooms, blocker => @blame.suspect(blocker))
@@ -186,7 +186,7 @@ fn Search.place_in_bulk(
   step: Int,
   shapes: [Int],
   strains: Strains,
-  jitter: Int,
+  jitter: u8,
 ) -> Bool {
   @lineup.clear()
   for _ in shapes {

@@ -389,6 +389,8 @@ inline fn Survey.visit_cells(edit self, wanted: u64) {
       sums[k] = if has_lane(looking, k) { sum } else { sums[k] }
       blockers[k] = if has_lane(blocked, k) { visit.room } else { blockers[k] }
     }
+
+    if clear == 0 { break }
   }
 
   (@found.clear, @found.blockers) = (clear, blockers)
