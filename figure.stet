@@ -2,6 +2,7 @@
 // Its points count from the corner of its walls, so a drawing's blank margin plays no part.
 
 import arrays
+import masks
 import ./geometry { Area, Orientation, Point, Side }
 import ./pose { Pose }
 
@@ -48,7 +49,11 @@ pub fn Figure.of(drawn: Pose) -> Figure? {
   }
 
   if blocks.size > max_blocks { return none }
-  doors = drawn.doors.map(door => SmallDoor.of(door.at.minus(area.corner()), door.facing))
+
+  // Loops over pairs of doors are easier to predict when those that face one way are together.
+  doors = drawn.doors
+    .sorted_by(door => Int(door.facing))
+    .map(door => SmallDoor.of(door.at.minus(area.corner()), door.facing))
   pairs = blocks.chunks(2).map(two => [two[0], two[two.size - 1]])
   Figure { width: area.width(), height: area.height(), orientation: Orientation {}, pairs, doors }
 }
@@ -139,6 +144,29 @@ inline fn Block.meets(self, other: Block, offset: Point) -> Bool {
     & (Int(@top) - other.bottom < offset.y)
     & (offset.y < Int(@bottom) - other.top)
 }
+
+// The offsets at which two pairs of blocks meet, for testing many of them. Each of the four ways
+// has a lane for each side, which x, y, -x or -y has to be above.
+pub type Clash { limits: [i16; 16] }
+
+pub inline fn Clash.of(own: Pair, others: Pair) -> Clash {
+  var limits = [i16(0); 16]
+  for way in 0..4 {
+    (a, b) = (own[way >> 1], others[way & 1])
+    (limits[4 * way], limits[4 * way + 1]) = (i16(a.left) - b.right, i16(a.top) - b.bottom)
+    (limits[4 * way + 2], limits[4 * way + 3]) = (i16(b.left) - a.right, i16(b.top) - a.bottom)
+  }
+
+  Clash { limits }
+}
+
+pub inline fn Clash.has(self, x: i16, y: i16) -> Bool {
+  passed = masks.bitmask_x16(k => @limits[k] < (if k % 2 == 0 { x } else { y }) *% signs[k])
+  both_sides = passed & (passed >> 2)
+  (both_sides & (both_sides >> 1) & 0x1111) != 0
+}
+
+const signs: [i16; 16] = [1, 1, -1, -1, 1, 1, -1, -1, 1, 1, -1, -1, 1, 1, -1, -1]
 
 fn SmallDoor.of(at: Point, facing: Side) -> SmallDoor {
   SmallDoor { x: u8(at.x), y: u8(at.y), facing }

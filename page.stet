@@ -7,7 +7,7 @@
 // A bitmap has about one bit set in a hundred, and the search mostly wants to go through those. So
 // they're also listed for each pair of poses, as bytes that vector instructions can load.
 
-import ./figure { Figure }
+import ./figure { Clash, Figure, SmallDoor }
 import ./geometry { Area, Orientation, Point, Stride, orientation_count, origin }
 
 // A shape in all eight orientations, by their index, and the indexes of those that are its poses.
@@ -176,6 +176,9 @@ type Draft {
   ys: List<u8> = [],
 
   // These are kept only to save allocating them for each row.
+  clashes: List<Clash> = [],
+  found_xs: List<u8> = [],
+  found_ys: List<u8> = [],
   keys: List<u16> = [],
   sorted: List<u32> = [],
 }
@@ -188,8 +191,8 @@ pub simd fn Page.new(families: [Family], shape: Int, partners: [Int]) -> Page {
   draft.page.columns.grow_to(families.size, 0)
   draft.runs.grow_to(partners.size * orientation_count, Run {})
   draft.page.bitmap_starts.grow_to(draft.runs.size, 0)
-  var doors = [List<Point>(), List<Point>(), List<Point>(), List<Point>()]
-  for door in own.figures[0].doors { doors[Int(door.facing.opposite())].push(door.at()) }
+  var doors = [List<SmallDoor>(), List<SmallDoor>(), List<SmallDoor>(), List<SmallDoor>()]
+  for door in own.figures[0].doors { doors[Int(door.facing.opposite())].push(door) }
 
   for column, partner in partners {
     draft.page.columns[partner] = u16(column)
@@ -245,29 +248,47 @@ fn relative_orientations() -> [[u8; orientation_count]; orientation_count] {
 inline fn Draft.add_bitmap(
   edit self,
   anchor: Figure,
-  doors: [List<Point>; 4],
+  doors: [List<SmallDoor>; 4],
   partner: Figure,
 ) -> Run {
+  @clashes.clear()
+  for own in anchor.pairs {
+    for others in partner.pairs { @clashes.push(Clash.of(own, others)) }
+  }
+
   (width, height) = (anchor.width + partner.width - 1, anchor.height + partner.height - 1)
-  (start, first) = (@page.bits.size, @xs.size)
-  @page.bits.grow_by((width * height).ceil_div(64), 0)
+  start = @page.bits.size
+  @page.bits.grow_by((width * height + 63) >> 6, 0)
+  @found_xs.grow_to(anchor.doors.size * partner.doors.size, 0)
+  @found_ys.grow_to(@found_xs.size, 0)
   edit bits = @page.bits[start..]
-  var left = width, top = height, right = 0, bottom = 0
+
+  // Whether an offset is new and free of overlap is hard to predict, so there's no branch on it.
+  var count = 0
   for door in partner.doors {
-    for at in doors[Int(door.facing)] {
-      corner = at.minus(door.at())
-      (x, y) = (corner.x + partner.width - 1, corner.y + partner.height - 1)
-      (word, bit) = ((y * width + x) >> 6, u64(1) << ((y * width + x) & 63))
-      if (bits[word] & bit) != 0 or anchor.overlaps(partner, corner) { continue }
-      bits[word] |= bit
-      @xs.push(u8(x))
-      @ys.push(u8(y))
-      (left, top, right, bottom) =
-        (min(left, x), min(top, y), max(right, x + 1), max(bottom, y + 1))
+    for own in doors[Int(door.facing)] {
+      (dx, dy) = (i16(own.x) - door.x, i16(own.y) - door.y)
+      (x, y) = (u8(dx + partner.width - 1), u8(dy + partner.height - 1))
+      bit = y * width + x
+      var is_new = ((bits[bit >> 6] >> (bit & 63)) & 1) == 0
+      for clash in @clashes { is_new &= not clash.has(dx, dy) }
+
+      bits[bit >> 6] |= u64(is_new) << (bit & 63)
+      (@found_xs[count], @found_ys[count]) = (x, y)
+      count += Int(is_new)
     }
   }
 
-  Run { first, count: @xs.size - first, area: Area { left, top, right, bottom } }
+  var left: u8 = 255, top: u8 = 255, right: u8 = 0, bottom: u8 = 0
+  for i in 0..count {
+    (x, y) = (@found_xs[i], @found_ys[i])
+    (left, top, right, bottom) = (min(left, x), min(top, y), max(right, x), max(bottom, y))
+  }
+
+  first = @xs.size
+  @xs.extend(@found_xs[..count])
+  @ys.extend(@found_ys[..count])
+  Run { first, count, area: Area { left, top, right: right + 1, bottom: bottom + 1 } }
 }
 
 // Lists the offsets from a pose to each pose of a partner, and returns how many there are.
