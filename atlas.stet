@@ -1,7 +1,7 @@
 // The bitmaps of a level whose shapes all have figures, with a page for each shape.
 
-import parallel
 import ./bridges { Bridges, DoorLanes }
+import ./draft { pages_of }
 import ./figure { Figure, Outline }
 import ./geometry { Point }
 import ./page { Family, Page, Row }
@@ -9,9 +9,6 @@ import ./pose { Pose, Spot }
 
 // Each page has a column number for every shape, so a level with more than this uses a JoinTable.
 const max_shapes = 2048
-
-// With fewer pairs of shapes than this, starting threads would take longer than they save.
-const pairs_worth_sharing = 200
 
 pub type Atlas {
   pub readonly families: List<Family>,
@@ -57,12 +54,7 @@ pub fn families_of(poses: [Pose], first_pose: [Int]) -> List<Family>? {
 
 // `partners` has the shapes that each shape can be connected to.
 pub fn Atlas.new(poses: [Pose], take families: List<Family>, partners: [List<Int>]) -> Atlas {
-  pages = if partners.sum(shapes => shapes.size) < pairs_worth_sharing {
-    List.filled_by(families.size, shape => Page.new(families, shape, partners[shape]))
-  } else {
-    parallel.filled_by(families.size, shape => Page.new(families, shape, partners[shape]))
-  }
-
+  pages = pages_of(families, partners)
   var members = List<Member>(), first_pose = List<Int>()
   for shape, family in families {
     first_pose.push(members.size)
