@@ -17,7 +17,7 @@ pub type Atlas {
   pub readonly poses: List<Member>,
   pub readonly bridges: Bridges,
   pub readonly outlines: List<Outline>,
-  pub readonly doors: List<DoorLanes?>,
+  pub readonly doors: List<DoorLanes>,
 }
 
 // A pose as one of its shape's, with what's most often wanted from its figure. The margin is the
@@ -28,7 +28,7 @@ pub data Member {
   orientation: u8,
   width: u8,
   height: u8,
-  door_count: u16,
+  door_count: u8,
   margin: Point,
 }
 
@@ -66,7 +66,7 @@ pub fn Atlas.new(poses: [Pose], take families: List<Family>, partners: [List<Int
         orientation: u8(turn),
         width: u8(figure.width),
         height: u8(figure.height),
-        door_count: u16(figure.doors.size),
+        door_count: u8(figure.doors.size),
         margin: poses[members.size].body.area.corner(),
       })
     }
@@ -116,17 +116,6 @@ pub fn Atlas.spot(self, anchor: Anchor, shape: Int, index: Int) -> Spot {
   (count, bytes) = (Int(row.count), @pages[anchor.shape].bytes[row.start + index..])
   pose = @first_pose[shape] + (bytes[2 * count] >> 1)
   Spot { pose, corner: @corner(anchor, pose, Point { x: bytes[0], y: bytes[count] }) }
-}
-
-// Returns the effort of intersecting the bitmaps of a shape's poses, as far as one of them, apart
-// from that of the offsets that are found.
-pub fn Atlas.effort_through(self, anchors: [Anchor], shape: Int, last: Int) -> Int {
-  var effort = 0, corners = List<Point>()
-  for number in 0..=last {
-    effort += 8 * anchors.size + @intersect(anchors, @first_pose[shape] + number, edit corners)
-  }
-
-  effort
 }
 
 // Adds the corners at which a pose joins every anchor to `found`. Their order and the effort that's

@@ -4,12 +4,12 @@
 
 import masks
 import cpu/simd512
-import ./figure { Figure, SmallDoor, max_span }
+import ./figure { Figure, SmallDoor, max_doors, max_span }
 import ./geometry { Orientation, Point, Side }
 import ./page { Family }
 
-// With more doors than this, so many pairs match that it's quicker to go through the bitmaps.
-pub const max_doors = 32
+// With more bridges than this, it's quicker to go through the bitmaps until a spot is found.
+const max_bridges = 64
 
 // There's a slot for each place and facing that a shape's second door can have, once the floor is
 // turned so that its first faces north.
@@ -53,7 +53,6 @@ pub fn Bridges.new(families: [Family]) -> Bridges {
 
 inline fn each_pair(families: [Family], reach: Reach, visit: fn(Int, DoorPair)) {
   for shape, family in families {
-    if family.figures[0].doors.size > max_doors { continue }
     for is_mirrored in [false, true] {
       doors = family.figures[Orientation { is_mirrored }.index()].doors
       for door, first in doors {
@@ -87,9 +86,7 @@ pub type DoorLanes {
   wanted: u32,
 }
 
-// Returns none if the figure has too many doors.
-pub fn DoorLanes.of(figure: Figure) -> DoorLanes? {
-  if figure.doors.size > max_doors { return none }
+pub fn DoorLanes.of(figure: Figure) -> DoorLanes {
   var lanes = DoorLanes {
     xs: [0; max_doors],
     ys: [0; max_doors],
@@ -110,7 +107,7 @@ pub fn DoorLanes.of(figure: Figure) -> DoorLanes? {
 pub data Bridge { shape: Int, orientation: Int, own_door: Int, door: SmallDoor }
 
 // Finds every bridge between two rooms that has one of these shapes, and perhaps some others. The
-// second room is at `offset` from the first, and neither has more than `max_doors`.
+// second room is at `offset` from the first. Returns false if there are too many to list.
 pub simd fn Bridges.between(
   self,
   first: Figure,
@@ -118,18 +115,19 @@ pub simd fn Bridges.between(
   offset: Point,
   shapes: ShapeSet,
   edit found: List<Bridge>,
-) {
+) -> Bool {
   simd512.enable()
 
   if not (-2 * max_span < offset.x < 2 * max_span and -2 * max_span < offset.y < 2 * max_span) {
-    return
+    return true
   }
 
   // Each of the first room's doors is compared with a vector of the second's.
   (reach, center) = (i16(@reach), i16.wrap(middle(@reach)))
   (xs, ys, facings) = (second.xs, second.ys, second.facings)
   wanted = second.wanted
-  var slots = [[u16(0); max_doors]; 2], hits = [(u16(0), u8(0)); 2 * max_doors]
+  var slots = [[u16(0); max_doors]; 2], hit_count = 0
+  var hits = [(u16(0), u8(0)); max_bridges + 2 * max_doors]
   for at in 0..first.doors.size by 2 {
     var near: u64 = 0
     for half in 0..2 {
@@ -150,24 +148,29 @@ pub simd fn Bridges.between(
       near |= u64(lanes & wanted) << (32 * half)
     }
 
-    var hit_count = 0
     if at + 1 == first.doors.size { near &= 0xffff_ffff }
     while near != 0 {
       lane = near.trailing_zeros()
       near &= near - 1
       slot = slots[lane >> 5][lane & 31]
-      hits[hit_count] = (slot, u8(lane >> 5))
+      hits[hit_count] = (slot, u8(at + (lane >> 5)))
       hit_count += Int((@sets[slot] & shapes) != 0)
     }
 
-    for (slot, half) in hits[..hit_count] {
-      door = first.doors[at + half]
-      turns = Int(door.facing.opposite())
-      for pair in @pairs[@starts[slot]..@starts[Int(slot) + 1]] {
-        if (set_of(pair.shape) & shapes) == 0 { continue }
-        orientation = (pair.orientation + 2 * turns) & 7
-        found.push(Bridge { shape: pair.shape, orientation, own_door: pair.door, door })
-      }
-    }
+    if hit_count > max_bridges { return false }
   }
+
+  for (slot, index) in hits[..hit_count] {
+    door = first.doors[index]
+    turns = Int(door.facing.opposite())
+    for pair in @pairs[@starts[slot]..@starts[Int(slot) + 1]] {
+      if (set_of(pair.shape) & shapes) == 0 { continue }
+      orientation = (pair.orientation + 2 * turns) & 7
+      found.push(Bridge { shape: pair.shape, orientation, own_door: pair.door, door })
+    }
+
+    if found.size > max_bridges { return false }
+  }
+
+  true
 }

@@ -2,7 +2,7 @@
 // them that a connection could bring together, a bitmap of the offsets at which they join.
 
 import ./atlas { Atlas, families_of }
-import ./bridges { ShapeSet, max_doors, set_of }
+import ./bridges { ShapeSet, set_of }
 import ./geometry { Point }
 import ./join_table { JoinTable }
 import ./level { Level, LevelError }
@@ -31,8 +31,7 @@ pub data Summary {
   pose_count: Int,
   // About how many spots they have on each door of a neighbor.
   spots_per_door: Int,
-  // This is none if one has too many doors for an atlas's bridges.
-  shape_set: ShapeSet?,
+  shape_set: ShapeSet,
 }
 
 pub type Joins = packed(Atlas) | loose(JoinTable)
@@ -84,17 +83,15 @@ pub fn Catalog.new(level: Level) -> Catalog fails LevelError {
 }
 
 fn summarize(poses: [Pose], first_pose: [Int], shapes: [Int]) -> Summary {
-  var reach = 0, pose_count = 0, door_count = 0, most_doors = 0, set: ShapeSet = 0
+  var reach = 0, pose_count = 0, door_count = 0, shape_set: ShapeSet = 0
   for shape in shapes {
     (drawn, count) = (poses[first_pose[shape]], first_pose[shape + 1] - first_pose[shape])
     reach = max(reach, max(drawn.body.area.width(), drawn.body.area.height()))
     pose_count += count
     door_count += count * drawn.doors.size
-    most_doors = max(most_doors, drawn.doors.size)
-    set |= set_of(shape)
+    shape_set |= set_of(shape)
   }
 
-  shape_set = if most_doors <= max_doors { set } else { none }
   Summary { reach, pose_count, spots_per_door: door_count / 4, shape_set }
 }
 

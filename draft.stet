@@ -69,7 +69,7 @@ fn Draft.new(families: [Family], shape: Int, partners: [Int]) -> Draft {
   own = families[shape]
   var page = Page { partner_count: partners.size, columns: List.filled(families.size, 0) }
   var runs = List.filled(partners.size * orientation_count, Run {}), word_count = 0
-  var likely_count = key_lanes
+  var most_offsets = key_lanes
   page.bitmap_starts.grow_to(runs.size, 0)
   for column, partner in partners {
     page.columns[partner] = u16(column)
@@ -78,9 +78,8 @@ fn Draft.new(families: [Family], shape: Int, partners: [Int]) -> Draft {
       for to in families[partner].poses { turns[seen_from[from][to]].use_count += 1 }
     }
 
-    // Any two doors meet in two orientations, but where there are many, most do so at one offset.
-    door_pairs = own.figures[0].doors.size * families[partner].figures[0].doors.size
-    likely_count += min(2 * door_pairs, 2048)
+    // Any two doors meet in two orientations.
+    most_offsets += 2 * own.figures[0].doors.size * families[partner].figures[0].doors.size
 
     if partner < shape { continue }
     for turn, run in turns {
@@ -94,8 +93,8 @@ fn Draft.new(families: [Family], shape: Int, partners: [Int]) -> Draft {
   page.bits.reserve(word_count)
   page.rows.reserve(own.poses.size * partners.size)
   var draft = Draft { page, runs }
-  draft.xs.reserve(likely_count)
-  draft.ys.reserve(likely_count)
+  draft.xs.reserve(most_offsets)
+  draft.ys.reserve(most_offsets)
   draft
 }
 

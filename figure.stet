@@ -8,6 +8,9 @@ import ./pose { Pose }
 
 pub const max_span = 64
 
+// With more doors than this, a bitmap has so many bits set that it's quicker to use whole words.
+pub const max_doors = 32
+
 // Two rooms are tested block against block. With more blocks than this, their tiles are quicker.
 const max_blocks = 24
 
@@ -31,10 +34,13 @@ pub data Figure {
   doors: List<SmallDoor>,
 }
 
-// Takes the pose in which a shape was drawn. Returns none if it's too large or too ragged.
+// Takes the pose in which a shape was drawn. Returns none if it's too large or too ragged, or has
+// too many doors.
 pub fn Figure.of(drawn: Pose) -> Figure? {
   area = drawn.body.area
-  if area.width() > max_span or area.height() > max_span { return none }
+  if area.width() > max_span or area.height() > max_span or drawn.doors.size > max_doors {
+    return none
+  }
 
   floor = List.filled_by(area.height(), y => drawn.floor.row(area.left, area.top + y))
   var blocks = floor_blocks(floor)

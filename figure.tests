@@ -35,3 +35,9 @@ test "a shape that's wider than a word, or has a forest of pillars, has no figur
   expect (figure_of("{wall}\n#{".".repeat(width - 2)}#\n{wall}") is none) == (width == 65)
   expect figure_of("{wall}\n#{".#".repeat(30)}\n{wall}") is none
 }
+
+test "neither has one with too many doors" {
+  doors = "+".repeat(each(32, 33))
+  expect (figure_of("#{doors}#\n#{".".repeat(doors.size)}#\n{"#".repeat(doors.size + 2)}") is none)
+    == (doors.size == 33)
+}

@@ -351,7 +351,7 @@ fn Search.has_spot_between(
       spot = @spots[at]
       if not @is_clear(spot) { continue }
       @effort += span.effort(atlas, shapes[..index])
-        + atlas.effort_through([first, second], shape, spot.pose - atlas.first_pose[shape])
+        + span.effort(atlas, [shape], last_pose: atlas.poses[spot.pose].number)
         + @spots.count(other => other.pose <= spot.pose)
       return true
     }

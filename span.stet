@@ -4,7 +4,7 @@
 import masks
 import cpu/simd512
 import ./atlas { Anchor, Atlas, Bit }
-import ./bridges { Bridge, ShapeSet, max_doors, set_of }
+import ./bridges { Bridge, ShapeSet, set_of }
 import ./geometry { Point }
 import ./page { Row, Sides, ends_word, lane_count }
 import ./pose { Spot }
@@ -39,10 +39,11 @@ pub inline fn are_out_of_reach(atlas: Atlas, first: Anchor, second: Anchor, reac
   max(max(ahead.x, ahead.y), -min(behind.x, behind.y)) >= reach
 }
 
-// The area that each pose's two bitmaps have in common. An empty one's height is 0.
+// The area that each pose's two bitmaps have in common. The height is 0 if it's empty, or if the
+// pose comes after the last that's wanted.
 data Common { starts: Sides, sizes: Sides, heights: Sides }
 
-inline fn Span.common(self, first: Row, second: Row) -> Common {
+inline fn Span.common(self, first: Row, second: Row, last_pose: u8) -> Common {
   var starts: Sides = [0; 16], sizes: Sides = [0; 16], heights: Sides = [0; 16]
   for k in 0..16 {
     start = second.starts[k].saturating_add(@added[k]).saturating_sub(@taken[k])
@@ -53,13 +54,13 @@ inline fn Span.common(self, first: Row, second: Row) -> Common {
 
   for k in 0..16 { heights[k] = sizes[k ^ 8] }
   for k in 0..16 {
-    heights[k] = if sizes[k] > 0 { heights[k] & x_lanes[k] } else { 0 }
+    heights[k] = if (sizes[k] > 0) & (u8(k) <= last_pose) { heights[k] } else { 0 }
   }
 
   Common { starts, sizes, heights }
 }
 
-const x_lanes: Sides = [255, 255, 255, 255, 255, 255, 255, 255, 0, 0, 0, 0, 0, 0, 0, 0]
+const every_pose: u8 = 7
 
 // The lanes whose offsets are in the common area's rows, and not west of it.
 inline fn Common.scanned(self, xs: [u8], ys: [u8], tags: [u8]) -> u64 {
@@ -70,21 +71,24 @@ inline fn Common.scanned(self, xs: [u8], ys: [u8], tags: [u8]) -> u64 {
   })
 }
 
-// Returns the effort of intersecting the bitmaps of all these shapes, apart from their offsets.
-pub simd fn Span.effort(self, atlas: Atlas, shapes: [Int]) -> Int {
+// Returns the effort of intersecting the bitmaps of all these shapes, as far as one of each
+// shape's poses, apart from that of the offsets that are found.
+pub simd fn Span.effort(self, atlas: Atlas, shapes: [Int], last_pose: u8 = every_pose) -> Int {
   simd512.enable()
 
   (page, other) = (atlas.pages[@first.shape], atlas.pages[@second.shape])
   var effort = 0, row_count = [u32(0); 16]
   for shape in shapes {
     row = page.row(@first.number, shape)
+    pose_count = min(row.pose_count, last_pose + 1)
+    effort += 16 * pose_count
     if row.is_wide {
-      effort += atlas.effort_through([@first, @second], shape, row.pose_count - 1)
+      var ignored = List<Spot>()
+      effort += @intersect_wide(atlas, shape, pose_count, edit ignored)
       continue
     }
 
-    common = @common(row, other.row(@second.number, shape))
-    effort += 16 * row.pose_count
+    common = @common(row, other.row(@second.number, shape), last_pose)
     for k in 0..16 { row_count[k] +%= u32(common.heights[k] >> 2) }
     if masks.bitmask_x16(k => common.heights[k] > 0) == 0 { continue }
 
@@ -111,17 +115,11 @@ simd fn Span.add_spots(self, atlas: Atlas, shape: Int, edit found: List<Spot>) {
   row = atlas.row(@first, shape)
   first_pose = atlas.first_pose[shape]
   if row.is_wide {
-    var corners = List<Point>()
-    for pose in first_pose..first_pose + row.pose_count {
-      corners.clear()
-      _ = atlas.intersect([@first, @second], pose, edit corners)
-      for corner in corners { found.push(Spot { pose, corner }) }
-    }
-
+    _ = @intersect_wide(atlas, shape, row.pose_count, edit found)
     return
   }
 
-  common = @common(row, atlas.row(@second, shape))
+  common = @common(row, atlas.row(@second, shape), every_pose)
   count = Int(row.count)
   bytes = atlas.pages[@first.shape].bytes[row.start..][..3 * count + lane_count]
   for at in 0..count by lane_count {
@@ -144,6 +142,24 @@ simd fn Span.add_spots(self, atlas: Atlas, shape: Int, edit found: List<Spot>) {
   }
 }
 
+// Bitmaps that are wider than a word are intersected one pose at a time. Returns the effort.
+fn Span.intersect_wide(
+  self,
+  atlas: Atlas,
+  shape: Int,
+  pose_count: Int,
+  edit found: List<Spot>,
+) -> Int {
+  var effort = 0, corners = List<Point>()
+  for pose in atlas.first_pose[shape]..atlas.first_pose[shape] + pose_count {
+    corners.clear()
+    effort += atlas.intersect([@first, @second], pose, edit corners)
+    for corner in corners { found.push(Spot { pose, corner }) }
+  }
+
+  effort
+}
+
 // The spots at which a room joins both anchors, for one shape at a time.
 pub type Meeting {
   // If `is_complete`, these are the spots. No spot has a shape that's not in the set.
@@ -159,20 +175,20 @@ data Proposal { pose: Int, offset: Point, bits: [Bit; 2] }
 
 pub fn Meeting.new() -> Meeting { Meeting {} }
 
-// `shapes` is the set of the room's choices, or none if one has too many doors for the atlas's
-// bridges.
-pub fn Meeting.start(edit self, atlas: Atlas, span: Span, choices: [Int], shapes: ShapeSet?) {
+// `shapes` is the set of the room's choices.
+pub fn Meeting.start(edit self, atlas: Atlas, span: Span, choices: [Int], shapes: ShapeSet) {
   (first, second) = (span.first, span.second)
-  near = atlas.figure(first.pose)
-  (@is_complete, @shapes) = (false, u64.max_value())
-  wanted = shapes else return
-  doors = atlas.doors[second.pose] else return
-  if near.doors.size > max_doors { return }
-
-  (@is_complete, @shapes) = (true, 0)
   @proposals.clear()
   @bridges.clear()
-  atlas.bridges.between(near, doors, span.offset, wanted, edit @bridges)
+  @is_complete = atlas.bridges.between(
+    atlas.figure(first.pose),
+    atlas.doors[second.pose],
+    span.offset,
+    shapes,
+    edit @bridges,
+  )
+  @shapes = if @is_complete { 0 } else { shapes }
+  if not @is_complete { return }
 
   // Each bit is likely to miss the cache, so they're all asked for before any is read.
   for bridge in @bridges {

@@ -23,6 +23,7 @@ test "two anchors have the spots and the effort that whole bitmaps give" (seed: 
       // Both anchors are on the board, so they don't overlap.
       if poses[a].overlaps(poses[b], to_b.minus(to_a)) { continue }
       anchors = [Spot { pose: a, corner: to_a }, Spot { pose: b, corner: to_b }]
+      span = Span.new(atlas.anchor(anchors[0]), atlas.anchor(anchors[1]))
       var expected = List<Spot>(), effort = 0
       for pose in first_pose[shape]..first_pose[shape + 1] {
         var corners = List<Point>()
@@ -33,19 +34,17 @@ test "two anchors have the spots and the effort that whole bitmaps give" (seed: 
 
         effort += 16 + intersect(table.bitmaps, layers, edit corners)
         expected.extend(corners.map(corner => Spot { pose, corner }))
+        expect span.effort(atlas, [shape], last_pose: u8(pose - first_pose[shape])) == effort
       }
 
-      span = Span.new(atlas.anchor(anchors[0]), atlas.anchor(anchors[1]))
       expect span.effort(atlas, [shape]) == effort
       expect effort <= atlas.pages[poses[a].shape].most_shared_effort
 
-      // These are with the bridges and without.
-      for set in [catalog.summaries[0].shape_set, none] {
-        var found = List<Spot>()
-        meeting.start(atlas, span, catalog.choices[0], set)
-        meeting.list(atlas, span, shape, edit found)
-        expect found == expected and not found.is_empty()
-      }
+      var listed = List<Spot>(), proposed = List<Spot>()
+      span.add_spots(atlas, shape, edit listed)
+      meeting.start(atlas, span, catalog.choices[0], catalog.summaries[0].shape_set)
+      meeting.list(atlas, span, shape, edit proposed)
+      expect listed == expected and proposed == expected and not expected.is_empty()
     }
   }
 }
