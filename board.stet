@@ -17,7 +17,7 @@ pub type Board {
   pub readonly cell_bits: Int,
 }
 
-// `room_width` is that of a typical room, and only affects speed.
+// `room_width` is that of a typical room, and only affects speed and effort.
 pub fn Board.new(step_count: Size, room_width: Size) -> Board {
   grid_bits = u64(step_count).isqrt().bit_width()
   Board {

@@ -12,7 +12,7 @@ import ./pose { Spot }
 import ./search { Search }
 import ./stuck { Stuck }
 
-// A search that uses all of this takes about half a second.
+// A search that uses all of this takes at most about half a second, and often a tenth of that.
 pub const default_effort = 100_000_000
 
 // A level, with all that can be worked out before the seed is known.

@@ -32,8 +32,9 @@ pub type Search {
   board: Board,
   rng: random.Rng,
 
-  // A unit is a few nanoseconds' work, such as intersecting a word. Each kind of work adds roughly
-  // what it costs, so that the limit follows the time taken but doesn't depend on the machine.
+  // A unit is a few nanoseconds' work for the plain search in plain.tests, such as intersecting a
+  // word, so the limit doesn't depend on the machine. A shortcut is charged just what the plain
+  // search would be, or it could change a seed's answer. The debts are effort too.
   effort: Int = 0,
   debts: Debts = Debts.new(),
   max_effort: Int,
@@ -334,8 +335,10 @@ fn Search.has_spot_between(
   room: Int,
 ) -> Bool {
   catalog = @catalog
+
+  // Each pose is still charged for a look at each anchor's bitmap.
   if are_out_of_reach(atlas, first, second, catalog.summaries[room].reach) {
-    @effort += 16 * catalog.summaries[room].pose_count
+    @effort += 8 * 2 * catalog.summaries[room].pose_count
     return false
   }
 
