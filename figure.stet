@@ -1,7 +1,6 @@
 // A pose of a shape that's at most 64 tiles across, as a few rectangles whose sides fit in bytes.
 // Its points count from the corner of its walls, so a drawing's blank margin plays no part.
 
-import arrays
 import masks
 import ./geometry { Area, Orientation, Point, Side }
 import ./pose { Pose }
@@ -89,10 +88,7 @@ fn floor_blocks(floor: [u64]) -> List<Block> {
 // Turns a figure that's as it was drawn.
 pub fn Figure.turned(self, orientation: Orientation) -> Figure {
   (width, height) = orientation.size(@width, @height)
-  pairs = @pairs.map(pair => arrays.map(pair, block => {
-    Block.of(orientation.apply_to_area(block.area(), @width + 1, @height + 1))
-  }))
-
+  pairs = @pairs.map(([a, b]) => [@turned_block(a, orientation), @turned_block(b, orientation)])
   doors = @doors.map(door => {
     SmallDoor.of(
       orientation.apply(door.at(), @width, @height),
@@ -101,6 +97,10 @@ pub fn Figure.turned(self, orientation: Orientation) -> Figure {
   })
 
   Figure { width, height, orientation, pairs, doors }
+}
+
+fn Figure.turned_block(self, block: Block, orientation: Orientation) -> Block {
+  Block.of(orientation.apply_to_area(block.area(), @width + 1, @height + 1))
 }
 
 // The sides of a figure's first two blocks, and then those of its whole area, with x and y in turn

@@ -1,5 +1,6 @@
 // Intersects the bitmaps of two placed rooms, for all of a shape's poses at once. The offsets and
-// the effort are those that `Atlas.intersect` gives one pose at a time.
+// the effort are those that `Atlas.intersect` gives one pose at a time. Where the atlas's bridges
+// propose only a few offsets, a meeting intersects just those bits.
 
 import masks
 import cpu/simd512

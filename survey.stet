@@ -2,7 +2,6 @@
 // join that room can be tested at once, one in each lane of a vector. For each spot it finds just
 // what `Board.blocker` would: the first room in the way, and the effort of getting to it.
 
-import hint
 import masks
 import cpu/simd512
 import ./atlas { Anchor, Atlas }
@@ -237,7 +236,6 @@ pub inline fn Survey.each_step(self, rooms: u64, visit: fn(Int)) {
 // full.
 pub simd fn Survey.test_next(edit self, atlas: Atlas, anchor: Anchor, shapes: [Int]) -> Int {
   simd512.enable()
-  hint.no_inline()
 
   page = atlas.pages[anchor.shape]
   var rights = zeros, bottoms = zeros, tags = zeros, widths = zeros, heights = zeros
@@ -404,8 +402,6 @@ inline fn Survey.visit_cells(edit self, wanted: u64) {
 pub inline fn has_lane(lanes: u64, k: masks.Lane64) -> Bool { ((lanes >> k) & 1) != 0 }
 
 fn Survey.add_up_again(edit self, lanes: u64) {
-  hint.no_inline()
-
   for k in 0..lane_count {
     if not has_lane(lanes, k) { continue }
     var sum: u16 = 0
