@@ -5,9 +5,12 @@
   neighbors may share it, and two doors are aligned when they're the same tile and face each other.
 - **How long is a loading screen?** A limit by the clock would let one seed give different answers
   on different machines. So the search counts its steps, and the caller can change how many it gets.
-  The default is about half a second's worth.
+  The default is at most about half a second's worth, and often a tenth of that.
 - **Must a failure mean that there's no floor?** Here it doesn't. Showing that can take far longer
   than a loading screen, so a failure names the furthest obstacle that the search reached.
+- **May a faster version give a seed another floor?** Here tuning hasn't, since players may have saved
+  their seeds. So a shortcut is charged the effort of the work that it skips, and a search gives up
+  just where it did. A search that was free to differ could skip much of that work.
 
 ## Rules that must always hold
 1. Every connection that I asked for is a pair of aligned doors.
@@ -30,5 +33,6 @@
 - Parts of a level that have no connection between them are set side by side, from west to east.
 - A loop that's named starts at its lowest room, and goes toward the lower of that room's neighbors.
 - More effort never changes a floor that less effort found.
+- Preparing a large level, or a long search, may use several cores. That never changes the answer.
 - A seed's floor can change with a new version of this package, or with the order of a level's lists.
 - A doorway may cut through a third room's wall, if that piece of wall touches none of its floor.

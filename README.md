@@ -69,22 +69,37 @@ candidates are the intersection of its placed neighbors' bitmaps (search.stet). 
 steered back to their start (guide.stet). When nothing fits, the search takes back the room that's
 cheapest to move, and reaches further back if that keeps failing (blame.stet).
 
+That's done by a faster route, with the same answers, if every shape of the level is at most 64 tiles
+across, has at most 32 doors and is made of at most 24 rectangles, and there are at most 2,048
+shapes. A wall tile that touches no floor counts as a rectangle. Other levels use join_table.stet.
+- Poses that differ only by turning both rooms share a bitmap, and its set bits are also listed as
+  bytes (page.stet, draft.stet, atlas.stet).
+- The spots beside one room are tested 64 at a time (survey.stet, lineup.stet).
+- Two rooms' bitmaps are intersected only at the offsets that a pair of doors proposes
+  (bridges.stet, span.stet). The effort of that is counted only when it could matter (debts.stet).
+
 ## Speed
-These are from bench/main.stet, on one core, with nine shapes that may be turned and mirrored, the
-default effort and 20 seeds. `Planner.new` takes about a millisecond for each.
+bench/run.stet plays a game of 20 levels, with 60 shapes and 80 to 150 rooms in each, and arranges
+each level for 10 seeds. It takes 2.0 s and 12 MB: 4 ms to prepare a level, 7 ms on average to find a
+floor, and 25 ms to give up. That's on four cores with AVX-512. On one core it takes 2.2 s, and with
+only AVX2 about a fifth longer.
+
+These are from bench/main.stet, with nine shapes that may be turned and mirrored, the default effort
+and 20 seeds. `Planner.new` takes under a millisecond for each.
 
 | Level | Floors found | Median | Slowest |
 |-|-:|-:|-:|
-| 30 rooms, crowded with loops and branches | 20 | 0.3 ms | 2 ms |
-| The same with 100 rooms | 20 | 6 ms | 30 ms |
-| The same with 300 rooms | 19 | 50 ms | 390 ms |
-| The same with 1,000 rooms | 2 | 260 ms | 390 ms |
-| One loop of 200 rooms | 20 | 1 ms | 26 ms |
-| A grid of 7 by 7 rooms, with 36 loops | 20 | 3 ms | 17 ms |
+| 30 rooms, crowded with loops and branches | 20 | 0.1 ms | 0.5 ms |
+| The same with 100 rooms | 20 | 1.3 ms | 6 ms |
+| The same with 300 rooms | 19 | 11 ms | 85 ms |
+| The same with 1,000 rooms | 2 | 78 ms | 84 ms |
+| One loop of 200 rooms | 20 | 0.5 ms | 8 ms |
+| A grid of 7 by 7 rooms, with 36 loops | 20 | 1.3 ms | 7 ms |
 
 With the default effort, every search that we timed ended within a second. `max_effort` doesn't
 cover `Planner.new`, which grows with the square of the number of shapes, and of the rooms in one
-cluster of loops. It takes 0.2 s and 80 MB for 100 shapes, and 1 s for a loop of 10,000 rooms.
+cluster of loops. It takes 10 ms for 100 shapes on the faster route, and about ten times that off
+it, and half a second for a loop of 10,000 rooms.
 
 ## What's proved and what's tested
 **Proved**
@@ -104,4 +119,6 @@ a panic, and not a broken floor. The check itself is only tested.
 - The loop that's named is one of the level's, and in hand-made cases it's the impossible one.
 - The same seed and level give the same floor. The compiler also makes sure that the planner reads
   no clock or outside randomness.
+- The planner gives the same floor or failure as the plain one in plain.tests, for the same level,
+  seed and effort. The benchmark's game still has the answers that it had before it was tuned.
 - The search ends in time, on levels of up to 10,000 rooms (test/largest.stet).
