@@ -121,4 +121,4 @@ a panic, and not a broken floor. The check itself is only tested.
   no clock or outside randomness.
 - The planner gives the same floor or failure as the plain one in plain.tests, for the same level,
   seed and effort. The benchmark's game still has the answers that it had before it was tuned.
-- The search ends in time, on levels of up to 10,000 rooms (test/largest.stet).
+- The search ends in time, on levels of up to 10,000 rooms (test/in_time.stet).

@@ -1,11 +1,14 @@
 // The bitmaps of a level whose shapes all have figures, with a page for each shape.
 
+import masks
+import cpu/simd512
 import ./bridges { Bridges, DoorLanes }
 import ./draft { pages_of }
 import ./figure { Figure, Outline }
-import ./geometry { Point }
-import ./page { Family, Page, Row }
+import ./geometry { Area, Point, Stride }
+import ./page { Family, Page, Row, ends_word, lane_count }
 import ./pose { Pose, Spot }
+import ./survey { first_lanes }
 
 // Each page has a column number for every shape, so a level with more than this uses a JoinTable.
 const max_shapes = 2048
@@ -120,56 +123,118 @@ pub fn Atlas.spot(self, anchor: Anchor, shape: Int, index: Int) -> Spot {
 
 // Adds the corners at which a pose joins every anchor to `found`. Their order and the effort that's
 // returned are those of `bitmap.intersect`.
-pub fn Atlas.intersect(self, anchors: [Anchor], pose: Int, edit found: List<Point>) -> Int {
-  (shape, number) = (Int(@poses[pose].shape), Int(@poses[pose].number))
-  first = anchors[0]
-  row = @row(first, shape)
-  var common = row.area(number)
-  for other in anchors[1..] {
-    area = @row(other, shape).area(number)
-    common = common.intersection(area.moved(other.corner.minus(first.corner)))
-  }
+pub simd fn Atlas.intersect(self, anchors: [Anchor], pose: Int, edit found: List<Point>) -> Int {
+  simd512.enable()
 
+  common = @common_area(anchors, pose)
   if common.is_empty() { return 0 }
 
-  count = Int(row.count)
-  bytes = @pages[first.shape].bytes[row.start..][..3 * count]
-  (xs, ys, tags) = (bytes[..count], bytes[count..2 * count], bytes[2 * count..])
-  strip_count = common.width().ceil_div(64)
-  var words = [u64(0); 4], at = tags.partition_point(tag => tag >> 1 < number)
+  // The effort is by the word, and a word can hold 64 offsets. So each has to be ruled out cheaply.
+  (first, second) = (anchors[0], anchors[min(1, anchors.size - 1)])
+  (page, stride) = @stride(second.pose, pose, first.corner.minus(second.corner))
+  bits = @pages[page].bits[..]
   start = found.size
-  while at < count and tags[at] >> 1 == number {
-    offset = Point { x: xs[at], y: ys[at] }
-    at += 1
-    strip = (offset.x - common.left) >> 6
-    if not ((0 <= strip)
-        & (strip < strip_count)
-        & (common.top <= offset.y)
-        & (offset.y < common.bottom)) {
-      continue
+  effort = @scan(anchors, pose, common, (x, y) => {
+    index = stride.base + x * stride.x_step + y * stride.y_step
+    if ((bits[index >> 6] >> (index & 63)) & 1) != 0
+        and @joins_rest(anchors, pose, Point { x, y }) {
+      found.push(@corner(first, pose, Point { x, y }))
     }
-
-    words[2 * strip + (offset.y >> 6)] |= u64(1) << (offset.y & 63)
-    if offset.x < common.right and @joins_others(anchors, pose, offset) {
-      found.push(@corner(first, pose, offset))
-    }
-  }
+  })
 
   // The row's strips start at its own left side, which may not be that of the common area.
-  if row.is_wide {
+  if found.size > start + 1 and @row(first, @poses[pose].shape).is_wide {
     left = @corner(first, pose, common.corner()).x
     found[start..].sort_by(corner => ((corner.x - left) >> 6, corner.y, corner.x))
   }
 
-  strip_count * common.height() / 4 + anchors.size * words.sum(word => word.count_ones())
+  effort
 }
 
-// Whether an offset from the first anchor is in the bitmaps of all the others. It has to be in
-// their areas.
-inline fn Atlas.joins_others(self, anchors: [Anchor], pose: Int, offset: Point) -> Bool {
-  anchors[1..].all(
+// Returns just the effort that `intersect` would.
+pub simd fn Atlas.intersection_effort(self, anchors: [Anchor], pose: Int) -> Int {
+  simd512.enable()
+
+  common = @common_area(anchors, pose)
+  if common.is_empty() {
+    0
+  } else {
+    @scan(anchors, pose, common, (_, _) => {})
+  }
+}
+
+// The area that all of the anchors' bitmaps cover, in offsets from the first.
+inline fn Atlas.common_area(self, anchors: [Anchor], pose: Int) -> Area {
+  (shape, number) = (Int(@poses[pose].shape), Int(@poses[pose].number))
+  var common = @row(anchors[0], shape).area(number)
+  for other in anchors[1..] {
+    area = @row(other, shape).area(number)
+    common = common.intersection(area.moved(other.corner.minus(anchors[0].corner)))
+  }
+
+  common
+}
+
+// Visits each of the first anchor's offsets that's in the common area, and returns the effort.
+inline fn Atlas.scan(self, anchors: [Anchor], pose: Int, common: Area, visit: fn(u8, u8)) -> Int {
+  row = @row(anchors[0], @poses[pose].shape)
+  (count, number) = (Int(row.count), @poses[pose].number)
+  bytes = @pages[anchors[0].shape].bytes[row.start..][..3 * count + lane_count]
+  strip_count = common.width().ceil_div(64)
+  (left, top) = (u8(common.left), u8(common.top))
+  (width, height, strips_width) = (u8(common.width()), u8(common.height()), u8(64 * strip_count))
+
+  var words = [u64(0); 4], word_count = 0
+  first = if number == 0 {
+    0
+  } else {
+    bytes[2 * count..][..count].partition_point(tag => tag >> 1 < number)
+  }
+
+  for at in first..count by lane_count {
+    (xs, ys) = (bytes[at..][..lane_count], bytes[count + at..][..lane_count])
+    tags = bytes[2 * count + at..][..lane_count]
+    own = masks.bitmask_x64(k => tags[k] >> 1 == number) & first_lanes(count - at)
+    var scanned =
+      own & masks.bitmask_x64(k => (xs[k] -% left < strips_width) & (ys[k] -% top < height))
+    var inside = scanned & masks.bitmask_x64(k => xs[k] -% left < width)
+    while inside != 0 {
+      visit(xs[inside.trailing_zeros()], ys[inside.trailing_zeros()])
+      inside &= inside - 1
+    }
+
+    // A wide row's words aren't those of the common area, so they have to be told apart again.
+    if row.is_wide {
+      while scanned != 0 {
+        (x, y) = (xs[scanned.trailing_zeros()], ys[scanned.trailing_zeros()])
+        words[(2 * ((x - left) >> 6) + (y >> 6)) & 3] |= u64(1) << (y & 63)
+        scanned &= scanned - 1
+      }
+    } else {
+      word_count += (scanned & masks.bitmask_x64(k => (tags[k] & ends_word) != 0)).count_ones()
+    }
+
+    if own != u64.max_value() { break }
+  }
+
+  word_count += words.sum(word => word.count_ones())
+  strip_count * common.height() / 4 + anchors.size * word_count
+}
+
+// Whether an offset from the first anchor is in the bitmaps of all those after the second. It has
+// to be in their areas.
+inline fn Atlas.joins_rest(self, anchors: [Anchor], pose: Int, offset: Point) -> Bool {
+  anchors[min(2, anchors.size)..].all(
     other => @has(@bit(other.pose, pose, offset.plus(anchors[0].corner).minus(other.corner)))
   )
+}
+
+// Returns the page that has the bits from one pose to another, and where they are in it, for
+// offsets that are counted from `start`.
+inline fn Atlas.stride(self, from: Int, to: Int, start: Point) -> (Int, Stride) {
+  Bit { page, index: base } = @bit(from, to, start)
+  (east, south) = (@bit(from, to, start.step(:east)), @bit(from, to, start.step(:south)))
+  (page, Stride { base, x_step: east.index - base, y_step: south.index - base })
 }
 
 // Finds the bit for an offset from one pose to another.

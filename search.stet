@@ -148,7 +148,7 @@ fn Search.place_one_by_one(edit self, step: Int, shapes: [Int], guide: Guide) ->
   var between: Span? = none
   if catalog.joins is :packed(atlas) and @two_anchors(atlas, step) is some((first, second)) {
     span = Span.new(first, second)
-    @meeting.start(atlas, span, shapes, catalog.summaries[room].shape_set)
+    @meeting.start(atlas, span, shapes, catalog.summaries[room])
     between = span
   }
 
@@ -344,7 +344,7 @@ fn Search.has_spot_between(
 
   shapes = catalog.choices[room]
   span = Span.new(first, second)
-  @meeting_ahead.start(atlas, span, shapes, catalog.summaries[room].shape_set)
+  @meeting_ahead.start(atlas, span, shapes, catalog.summaries[room])
   for index, shape in shapes {
     if @meeting_ahead.shapes == 0 { break }
     if (@meeting_ahead.shapes & set_of(shape)) == 0 { continue }

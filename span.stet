@@ -6,6 +6,7 @@ import masks
 import cpu/simd512
 import ./atlas { Anchor, Atlas, Bit }
 import ./bridges { Bridge, ShapeSet, set_of }
+import ./catalog { Summary }
 import ./geometry { Point }
 import ./page { Row, Sides, ends_word, lane_count }
 import ./pose { Spot }
@@ -84,8 +85,10 @@ pub simd fn Span.effort(self, atlas: Atlas, shapes: [Int], last_pose: u8 = every
     pose_count = min(row.pose_count, last_pose + 1)
     effort += 16 * pose_count
     if row.is_wide {
-      var ignored = List<Spot>()
-      effort += @intersect_wide(atlas, shape, pose_count, edit ignored)
+      for pose in atlas.first_pose[shape]..atlas.first_pose[shape] + pose_count {
+        effort += atlas.intersection_effort([@first, @second], pose)
+      }
+
       continue
     }
 
@@ -110,55 +113,13 @@ pub simd fn Span.effort(self, atlas: Atlas, shapes: [Int], last_pose: u8 = every
 }
 
 // Adds the spots at which a shape joins both anchors to `found`.
-simd fn Span.add_spots(self, atlas: Atlas, shape: Int, edit found: List<Spot>) {
-  simd512.enable()
-
-  row = atlas.row(@first, shape)
-  first_pose = atlas.first_pose[shape]
-  if row.is_wide {
-    _ = @intersect_wide(atlas, shape, row.pose_count, edit found)
-    return
-  }
-
-  common = @common(row, atlas.row(@second, shape), every_pose)
-  count = Int(row.count)
-  bytes = atlas.pages[@first.shape].bytes[row.start..][..3 * count + lane_count]
-  for at in 0..count by lane_count {
-    (xs, ys) = (bytes[at..][..lane_count], bytes[count + at..][..lane_count])
-    tags = bytes[2 * count + at..][..lane_count]
-    (starts, sizes) = (common.starts, common.sizes)
-    var inside = first_lanes(count - at) & common.scanned(xs, ys, tags) & masks.bitmask_x64(k => {
-      pose = Int((tags[k] >> 1) & 7)
-      xs[k] -% starts[pose] < sizes[pose]
-    })
-
-    while inside != 0 {
-      lane = inside.trailing_zeros()
-      inside &= inside - 1
-      (pose, offset) = (first_pose + (tags[lane] >> 1), Point { x: xs[lane], y: ys[lane] })
-      if atlas.has(atlas.bit(@second.pose, pose, offset.minus(@offset))) {
-        found.push(Spot { pose, corner: atlas.corner(@first, pose, offset) })
-      }
-    }
-  }
-}
-
-// Bitmaps that are wider than a word are intersected one pose at a time. Returns the effort.
-fn Span.intersect_wide(
-  self,
-  atlas: Atlas,
-  shape: Int,
-  pose_count: Int,
-  edit found: List<Spot>,
-) -> Int {
-  var effort = 0, corners = List<Point>()
-  for pose in atlas.first_pose[shape]..atlas.first_pose[shape] + pose_count {
+fn Span.add_spots(self, atlas: Atlas, shape: Int, edit found: List<Spot>) {
+  var corners = List<Point>()
+  for pose in atlas.first_pose[shape]..atlas.first_pose[shape] + atlas.families[shape].poses.size {
     corners.clear()
-    effort += atlas.intersect([@first, @second], pose, edit corners)
+    _ = atlas.intersect([@first, @second], pose, edit corners)
     for corner in corners { found.push(Spot { pose, corner }) }
   }
-
-  effort
 }
 
 // The spots at which a room joins both anchors, for one shape at a time.
@@ -176,18 +137,25 @@ data Proposal { pose: Int, offset: Point, bits: [Bit; 2] }
 
 pub fn Meeting.new() -> Meeting { Meeting {} }
 
-// `shapes` is the set of the room's choices.
-pub fn Meeting.start(edit self, atlas: Atlas, span: Span, choices: [Int], shapes: ShapeSet) {
-  (first, second) = (span.first, span.second)
+// Looking for bridges takes time for each pair of the anchors' doors, but the effort that's charged
+// may be as little as 16 for each pose of the room. With more pairs than this to a pose, the limit
+// on effort would no longer be a limit on time.
+const max_door_pairs_per_pose = 16
+
+// `summary` is that of the room's choices.
+pub fn Meeting.start(edit self, atlas: Atlas, span: Span, choices: [Int], summary: Summary) {
+  (first, second, shapes) = (span.first, span.second, summary.shape_set)
   @proposals.clear()
   @bridges.clear()
-  @is_complete = atlas.bridges.between(
-    atlas.figure(first.pose),
-    atlas.doors[second.pose],
-    span.offset,
-    shapes,
-    edit @bridges,
-  )
+  door_pairs = Int(atlas.poses[first.pose].door_count) * atlas.poses[second.pose].door_count
+  @is_complete = door_pairs <= max_door_pairs_per_pose * summary.pose_count
+    and atlas.bridges.between(
+      atlas.figure(first.pose),
+      atlas.doors[second.pose],
+      span.offset,
+      shapes,
+      edit @bridges,
+    )
   @shapes = if @is_complete { 0 } else { shapes }
   if not @is_complete { return }
 

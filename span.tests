@@ -42,7 +42,7 @@ test "two anchors have the spots and the effort that whole bitmaps give" (seed: 
 
       var listed = List<Spot>(), proposed = List<Spot>()
       span.add_spots(atlas, shape, edit listed)
-      meeting.start(atlas, span, catalog.choices[0], catalog.summaries[0].shape_set)
+      meeting.start(atlas, span, catalog.choices[0], catalog.summaries[0])
       meeting.list(atlas, span, shape, edit proposed)
       expect listed == expected and proposed == expected and not expected.is_empty()
     }

@@ -1,0 +1,43 @@
+// Shapes that make the planner work hard, for the tests that time it and that try its limits.
+
+import random
+import rooms { Area, Point, Shape, Side }
+
+// A corridor that runs from west to east, with up to 16 doors on each long wall.
+pub fn corridor(width: Size, height: Size, door_spacing: Int = 1, is_free: Bool = false) -> Shape {
+  doors = ("+" + "#".repeat(door_spacing - 1)).repeat(16).first_bytes(width - 2)
+  wall = "#{doors.pad_end(width - 2, '#')}#\n"
+  inside = "#{".".repeat(width - 2)}#\n".repeat(height - 2)
+  Shape.parse(wall + inside + wall, may_turn: is_free, may_mirror: is_free)
+}
+
+// A floor of overlapping bars, at most `size` tiles across. It has fewer doors than were asked for
+// only if there's no place for more.
+pub fn ragged(
+  edit rng: random.Rng,
+  size: Int,
+  bar_count: Size,
+  door_count: Size,
+  is_free: Bool = true,
+) -> Shape {
+  least = max(3, size * 2 / 3)
+  (width, height) = (rng.between(least, size), rng.between(least, size))
+  bars = List.filled_by(bar_count, _ => {
+    (left, top) = (rng.between(1, width - 2), rng.between(1, height - 2))
+    right = min(width - 1, left + 1 + rng.below(size / 2))
+    Area { left, top, right, bottom: min(height - 1, top + 1 + rng.below(size / 2)) }
+  })
+
+  points = List.filled_by(width * height, i => Point { x: i % width, y: i / width })
+  is_floor = points.map(at => bars.any(bar => bar.has(at)))
+  doors = rng.sample(door_places(Shape.from_mask(width, is_floor, [])), door_count)
+  Shape.from_mask(width, is_floor, doors, may_turn: is_free, may_mirror: is_free)
+}
+
+// Returns the tiles of a shape's wall that could be doors.
+pub fn door_places(shape: Shape) -> List<Point> {
+  shape.points_where(tile => tile == :wall).filter(at => {
+    [inward] = Side.all.filter(side => shape.tile(at.step(side)) == :floor) else return false
+    shape.tile(at.step(inward.opposite())) == :outside
+  })
+}

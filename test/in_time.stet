@@ -1,0 +1,170 @@
+// Runs levels that are large or awkward in each way through a built program, and prints how long
+// each takes. Every floor passes the package's own check, and each part has to end in time.
+
+import random
+import rooms { Planner, Point, Shape, default_effort }
+import ../bench/levels { Connections, grid, level_of, ring }
+import ../bench/shapes { corridor, ragged }
+import ../demo/drawings
+
+// A search that gives up should take about half a second. Twice that is more than noise.
+const search_limit = 1s
+
+data Trial {
+  name: Text,
+  shapes: List<Shape>,
+  connections: Connections,
+  is_possible: Bool = true,
+  preparing_limit: Duration = 200ms,
+}
+
+// A rectangle with a door on every `spacing`th tile of each wall.
+fn rectangle(width: Size, height: Size, spacing: Int) -> Shape {
+  var is_floor = List<Bool>(), doors = List<Point>()
+  for y in 0..height {
+    for x in 0..width {
+      (is_between_sides, is_between_ends) = (0 < x < width - 1, 0 < y < height - 1)
+      is_floor.push(is_between_sides and is_between_ends)
+      along = if is_between_sides { x } else { y }
+      if is_between_sides != is_between_ends and along % spacing == 1 % spacing {
+        doors.push(Point { x, y })
+      }
+    }
+  }
+
+  Shape.from_mask(width, is_floor, doors, may_turn: true, may_mirror: true)
+}
+
+// Three rooms that each lead to the same three others can't be drawn without a crossing.
+fn crossing() -> Connections { List.filled_by(9, i => (i / 3, 3 + i % 3)) }
+
+// Five rooms that all lead to each other can't either, and they have loops of three.
+fn tangle() -> Connections {
+  [(0, 1), (0, 2), (0, 3), (0, 4), (1, 2), (1, 3), (1, 4), (2, 3), (2, 4), (3, 4)]
+}
+
+fn large_trials() -> List<Trial> {
+  closet: List<Shape> = [Shape.parse(drawings.closet)]
+  pair = [drawings.chamber, drawings.elbow].map(drawing => Shape.parse(drawing, may_turn: true))
+  many = List.filled_by(100, i => rectangle(6 + i % 10, 6 + i / 10, 4))
+  huge: List<Shape> = [rectangle(300, 200, 16), rectangle(150, 150, 16), rectangle(6, 6, 2)]
+  porous: List<Shape> = [rectangle(40, 30, 1), rectangle(20, 20, 1)]
+  path = List.filled_by(9_999, room => (room, room + 1))
+  [
+    Trial { name: "a path of 10,000 rooms", shapes: pair, connections: path },
+    Trial { name: "a grid of 10,000 rooms", shapes: closet, connections: grid(100, 100) },
+    Trial { name: "a loop of 2,000 rooms", shapes: pair, connections: ring(2000) },
+    Trial { name: "100 shapes", shapes: many, connections: grid(5, 5) },
+    Trial { name: "100 shapes and 10,000 rooms", shapes: many, connections: path },
+    Trial { name: "rooms 300 tiles wide", shapes: huge, connections: grid(4, 4) },
+    Trial { name: "a door on every tile", shapes: porous, connections: grid(4, 4) },
+    Trial {
+      name: "an odd loop of 10,001 rooms",
+      shapes: closet,
+      connections: ring(10_001),
+      is_possible: false,
+      preparing_limit: 1.5s,
+    },
+    Trial {
+      name: "a crossing, with 100 shapes",
+      shapes: many,
+      connections: crossing(),
+      is_possible: false,
+    },
+    Trial {
+      name: "a crossing, with wide rooms",
+      shapes: huge,
+      connections: crossing(),
+      is_possible: false,
+    },
+    Trial {
+      name: "a crossing, with many doors",
+      shapes: porous,
+      connections: crossing(),
+      is_possible: false,
+    },
+  ]
+}
+
+fn ragged_shapes(count: Size, size: Int, bars: Size, doors: Size, is_free: Bool) -> List<Shape> {
+  var rng = random.new(size + doors)
+  List.filled_by(count, _ => ragged(edit rng, size, bars, doors, is_free))
+}
+
+fn impossible(name: Str, shapes: [Shape], connections: Connections) -> Trial {
+  Trial { name, shapes, connections, is_possible: false }
+}
+
+// The faster route is charged the plain search's effort, whatever it really does. These are the
+// levels on which it does the most for the least charge.
+fn awkward_trials() -> List<Trial> {
+  [
+    impossible("three corridors of 18 by 3", [corridor(18, 3)], ring(3)),
+    impossible("three corridors of 10 by 3", [corridor(10, 3)], ring(3)),
+    impossible("three of 12 corridors", List.filled_by(12, i => corridor(18, 3 + i)), ring(3)),
+    impossible("three corridors of 62 by 3", [corridor(62, 3, door_spacing: 4)], ring(3)),
+    impossible("a crossing of corridors", [corridor(18, 3)], crossing()),
+    impossible("a tangle, with 32 doors", ragged_shapes(1, 27, 14, 32, is_free: false), tangle()),
+    impossible(
+      "a crossing, with 32 doors",
+      ragged_shapes(8, 60, 16, 32, is_free: true),
+      crossing(),
+    ),
+  ]
+}
+
+// How long a fixed job takes on the machine that the limits were chosen on.
+const usual_sorting_time = 20ms
+
+// Returns how many times slower than that machine this one is just now, or 1 if it's no slower.
+fn slowness() -> F64 {
+  var rng = random.new(1)
+  var numbers = List.filled_by(1_000_000, _ => rng.next())
+  start = Clock.monotonic()
+  numbers.sort_with((a, b) => a < b)
+  time = Clock.monotonic() - start
+  if not numbers.is_sorted() { panic("sorting puts numbers in order") }
+  max(1.0, time.float_seconds() / usual_sorting_time.float_seconds())
+}
+
+// Returns whether the level was prepared and searched in time.
+fn is_in_time(trial: Trial) -> Bool {
+  level = level_of(trial.shapes, trial.connections)
+
+  // The default is meant for a few hundred rooms of an ordinary size.
+  max_effort = if trial.is_possible { 20 * default_effort } else { default_effort }
+  slowness_before = slowness()
+  start = Clock.monotonic()
+  planner = Planner.new(level)
+  prepared = Clock.monotonic()
+  is_found = {
+    _ = planner.arrange(1, max_effort)
+    true
+  } catch _ {
+    false
+  }
+
+  (preparing, searching) = (prepared - start, Clock.monotonic() - prepared)
+  if is_found != trial.is_possible { panic("{trial.name}: the wrong outcome") }
+
+  scale = max(slowness_before, slowness())
+  Console.print(
+    "{trial.name}: prepared in {preparing}, searched in {searching} (slowness {scale.to_fixed(1)})"
+  )
+
+  preparing.float_seconds() <= scale * trial.preparing_limit.float_seconds()
+    and searching.float_seconds() <= scale * search_limit.float_seconds()
+}
+
+fn main() -> u8 {
+  var status: u8 = 0
+  for trial in large_trials() + awkward_trials() {
+    // A busy machine can spoil one run, but slow code is slow every time.
+    if not (is_in_time(trial) or is_in_time(trial) or is_in_time(trial)) {
+      Log.line("{trial.name}: too slow")
+      status = 1
+    }
+  }
+
+  status
+}
