@@ -70,8 +70,8 @@ steered back to their start (guide.stet). When nothing fits, the search takes ba
 cheapest to move, and reaches further back if that keeps failing (blame.stet).
 
 That's done by a faster route, with the same answers, if every shape of the level is at most 64 tiles
-across, has at most 32 doors and is made of at most 24 rectangles, and there are at most 2,048
-shapes. A wall tile that touches no floor counts as a rectangle. Other levels use join_table.stet.
+across and has at most 32 doors, and there are at most 2,048 shapes. Other levels use
+join_table.stet.
 - Poses that differ only by turning both rooms share a bitmap, and its set bits are also listed as
   bytes (page.stet, draft.stet, atlas.stet).
 - The spots beside one room are tested 64 at a time (survey.stet, lineup.stet).

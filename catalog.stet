@@ -32,6 +32,8 @@ pub data Summary {
   // About how many spots they have on each door of a neighbor.
   spots_per_door: Int,
   shape_set: ShapeSet,
+  // The most pairs of blocks that any of them has, or 0 if there's no atlas.
+  most_pairs: Int,
 }
 
 pub type Joins = packed(Atlas) | loose(JoinTable)
@@ -52,11 +54,12 @@ pub fn Catalog.new(level: Level) -> Catalog fails LevelError {
     areas.sum(area => area.width() + area.height()) / (2 * areas.size)
   })
 
-  summaries = choices.map(shapes => summarize(poses, first_pose, shapes))
   var joins = Joins.loose(JoinTable.new())
   if families_of(poses, first_pose) is some(families) {
     joins = :packed(Atlas.new(poses, families, partners(level, choices)))
   }
+
+  summaries = choices.map(shapes => summarize(poses, first_pose, joins, shapes))
 
   // Many rooms tend to have the same long list of shapes.
   var done = Set<(List<Int>, List<Int>)>()
@@ -82,17 +85,20 @@ pub fn Catalog.new(level: Level) -> Catalog fails LevelError {
   Catalog { neighbors, choices, poses, first_pose, joins, widths, summaries }
 }
 
-fn summarize(poses: [Pose], first_pose: [Int], shapes: [Int]) -> Summary {
-  var reach = 0, pose_count = 0, door_count = 0, shape_set: ShapeSet = 0
+fn summarize(poses: [Pose], first_pose: [Int], joins: Joins, shapes: [Int]) -> Summary {
+  var reach = 0, pose_count = 0, door_count = 0, most_pairs = 0, shape_set: ShapeSet = 0
   for shape in shapes {
     (drawn, count) = (poses[first_pose[shape]], first_pose[shape + 1] - first_pose[shape])
     reach = max(reach, max(drawn.body.area.width(), drawn.body.area.height()))
     pose_count += count
     door_count += count * drawn.doors.size
     shape_set |= set_of(shape)
+    if joins is :packed(atlas) {
+      most_pairs = max(most_pairs, atlas.families[shape].pair_sides.size)
+    }
   }
 
-  Summary { reach, pose_count, spots_per_door: door_count / 4, shape_set }
+  Summary { reach, pose_count, spots_per_door: door_count / 4, shape_set, most_pairs }
 }
 
 // Returns the shapes that a connection could bring each shape together with.

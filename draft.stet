@@ -1,11 +1,14 @@
 // Makes the pages of an atlas: first each shape's bitmaps, and then the rows that list them.
 
 import ./figure { Block, Clash, Figure, SmallDoor }
-import ./geometry { Stride, orientation_count }
+import ./geometry { Point, Stride, orientation_count }
 import ./page { Family, Page, Row, ends_word, lane_count, scan_effort, seen_from }
 
 // With fewer pairs of shapes than this, waking other threads would take longer than they save.
 const pairs_worth_sharing = 200
+
+// With more clashes than this between two shapes, it's quicker to test their rows for overlap.
+const max_clashes = 12
 
 // `partners` has the shapes that each shape can be connected to.
 pub fn pages_of(families: [Family], partners: [List<Int>]) -> List<Page> {
@@ -146,11 +149,36 @@ inline fn Scratch.find_offsets(
   doors: [List<SmallDoor>; 4],
   partner: Figure,
 ) -> Int {
-  @clashes.clear()
-  for own in anchor.pairs {
-    for others in partner.pairs { @clashes.push(Clash.of(own, others)) }
+  if anchor.pairs.size * partner.pairs.size > max_clashes {
+    return @find_clear(anchor, doors, partner, (x, y) => anchor.rows_overlap(partner, Point {
+      x,
+      y,
+    }))
   }
 
+  var clashes = replace(edit @clashes, [])
+  clashes.clear()
+  for own in anchor.pairs {
+    for others in partner.pairs { clashes.push(Clash.of(own, others)) }
+  }
+
+  count = @find_clear(anchor, doors, partner, (x, y) => {
+    var is_hit = false
+    for clash in clashes { is_hit |= clash.has(x, y) }
+    is_hit
+  })
+
+  @clashes = clashes
+  count
+}
+
+inline fn Scratch.find_clear(
+  edit self,
+  anchor: Figure,
+  doors: [List<SmallDoor>; 4],
+  partner: Figure,
+  overlaps: fn(i16, i16) -> Bool,
+) -> Int {
   width = anchor.width + partner.width - 1
   @bits.clear()
   @bits.grow_to(words_for(anchor, partner), 0)
@@ -165,9 +193,7 @@ inline fn Scratch.find_offsets(
       (dx, dy) = (i16(own.x) - door.x, i16(own.y) - door.y)
       (x, y) = (u8(dx + partner.width - 1), u8(dy + partner.height - 1))
       bit = y * width + x
-      var is_new = ((bits[bit >> 6] >> (bit & 63)) & 1) == 0
-      for clash in @clashes { is_new &= not clash.has(dx, dy) }
-
+      is_new = (((bits[bit >> 6] >> (bit & 63)) & 1) == 0) & (not overlaps(dx, dy))
       bits[bit >> 6] |= u64(is_new) << (bit & 63)
       (@xs[count], @ys[count]) = (x, y)
       count += Int(is_new)

@@ -1,5 +1,6 @@
-// A pose of a shape that's at most 64 tiles across, as a few rectangles whose sides fit in bytes.
-// Its points count from the corner of its walls, so a drawing's blank margin plays no part.
+// A pose of a shape that's at most 64 tiles across, as rectangles whose sides fit in bytes, and as
+// a word for each row. Its points count from the corner of its walls, so a drawing's blank margin
+// plays no part.
 
 import masks
 import ./geometry { Area, Orientation, Point, Side }
@@ -10,8 +11,8 @@ pub const max_span = 64
 // With more doors than this, a bitmap has so many bits set that it's quicker to use whole words.
 pub const max_doors = 32
 
-// Two rooms are tested block against block. With more blocks than this, their tiles are quicker.
-const max_blocks = 24
+// Two rooms are tested pair against pair. With more tests than this, their rows are quicker.
+const max_pair_tests = 2
 
 // Two rooms overlap just when a block of one meets a block of the other. A rectangle of floor is
 // made a tile longer and wider, so that it meets any floor that it touches, which would lie on its
@@ -25,16 +26,20 @@ pub type Extent = Int where 0 <= it <= max_span
 
 pub data SmallDoor { x: u8, y: u8, facing: Side }
 
+// One row's floor, and its floor and walls. The westmost tile is the lowest bit.
+pub data Tiles { floor: u64, body: u64 }
+
 pub data Figure {
   width: Extent,
   height: Extent,
   orientation: Orientation,
   pairs: List<Pair>,
+  rows: List<Tiles>,
   doors: List<SmallDoor>,
 }
 
-// Takes the pose in which a shape was drawn. Returns none if it's too large or too ragged, or has
-// too many doors.
+// Takes the pose in which a shape was drawn. Returns none if it's too large, or has too many
+// doors.
 pub fn Figure.of(drawn: Pose) -> Figure? {
   area = drawn.body.area
   if area.width() > max_span or area.height() > max_span or drawn.doors.size > max_doors {
@@ -53,14 +58,37 @@ pub fn Figure.of(drawn: Pose) -> Figure? {
     }
   }
 
-  if blocks.size > max_blocks { return none }
-
   // Loops over pairs of doors are easier to predict when those that face one way are together.
   doors = drawn.doors
     .sorted_by(door => Int(door.facing))
     .map(door => SmallDoor.of(door.at.minus(area.corner()), door.facing))
   pairs = blocks.chunks(2).map(two => [two[0], two[two.size - 1]])
-  Figure { width: area.width(), height: area.height(), orientation: Orientation {}, pairs, doors }
+  Figure.new(area.width(), area.height(), Orientation {}, pairs, doors)
+}
+
+fn Figure.new(
+  width: Extent,
+  height: Extent,
+  orientation: Orientation,
+  take pairs: List<Pair>,
+  take doors: List<SmallDoor>,
+) -> Figure {
+  var rows = List.filled(height, Tiles { floor: 0, body: 0 })
+  for pair in pairs {
+    for block in pair {
+      Area { left, top, right, bottom } = block.area()
+      for edit row in rows[top - 1..bottom] { row.body |= columns(left - 1, right) }
+      if top == bottom { continue }
+      for edit row in rows[top..bottom - 1] { row.floor |= columns(left, right - 1) }
+    }
+  }
+
+  Figure { width, height, orientation, pairs, rows, doors }
+}
+
+// The bits from `left` up to `right`, of which there has to be at least one.
+inline fn columns(left: Int, right: Int) -> u64 {
+  (u64.max_value() >> (64 - (right - left))) << left
 }
 
 // Covers a floor with rectangles that are as large as they can be, and so may cross each other.
@@ -96,7 +124,7 @@ pub fn Figure.turned(self, orientation: Orientation) -> Figure {
     )
   })
 
-  Figure { width, height, orientation, pairs, doors }
+  Figure.new(width, height, orientation, pairs, doors)
 }
 
 fn Figure.turned_block(self, block: Block, orientation: Orientation) -> Block {
@@ -132,6 +160,8 @@ pub fn Figure.outline(self) -> Outline {
 // Whether either floor lies on the other room, when that one's corner is at `offset` from this
 // one's.
 pub inline fn Figure.overlaps(self, other: Figure, offset: Point) -> Bool {
+  if @pairs.size * other.pairs.size > max_pair_tests { return @rows_overlap(other, offset) }
+
   var is_hit = false
   for own in @pairs {
     for others in other.pairs {
@@ -142,6 +172,22 @@ pub inline fn Figure.overlaps(self, other: Figure, offset: Point) -> Bool {
   }
 
   is_hit
+}
+
+// The same, in a time that doesn't depend on how many blocks there are.
+pub inline fn Figure.rows_overlap(self, other: Figure, offset: Point) -> Bool {
+  (top, bottom) = (max(0, offset.y), min(@rows.size, offset.y + other.rows.size))
+  if top >= bottom or not (-max_span < offset.x < max_span) { return false }
+
+  (own_skip, other_skip) = (max(offset.x, 0), max(-offset.x, 0))
+  others = other.rows[top - offset.y..][..bottom - top]
+  var hits: u64 = 0
+  for y, own in @rows[top..bottom] {
+    hits |= ((own.floor >> own_skip) & (others[y].body >> other_skip))
+      | ((own.body >> own_skip) & (others[y].floor >> other_skip))
+  }
+
+  hits != 0
 }
 
 inline fn Block.meets(self, other: Block, offset: Point) -> Bool {

@@ -18,7 +18,9 @@ test "figures overlap just when their tiles do" (seed: u32) {
     for y in -9..=9 {
       corner = Point { x, y }.minus(second.body.area.corner())
       others = model.stamp(shapes[b], moved.orientation, corner.x, corner.y)
-      expect fixed.overlaps(moved, Point { x, y }) == model.overlap(tiles, others)
+      expected = model.overlap(tiles, others)
+      expect fixed.overlaps(moved, Point { x, y }) == expected
+      expect fixed.rows_overlap(moved, Point { x, y }) == expected
     }
   }
 }
@@ -29,15 +31,19 @@ test "a cross is one pair of blocks" {
   expect figure_of(" ###\n##.##\n#...#\n##.##\n ###")?.pairs.size == 1
 }
 
-test "a shape that's wider than a word, or has a forest of pillars, has no figure" {
+test "a shape that's wider than a word has no figure" {
   width = each(64, 65)
   wall = "#".repeat(width)
   expect (figure_of("{wall}\n#{".".repeat(width - 2)}#\n{wall}") is none) == (width == 65)
-  expect figure_of("{wall}\n#{".#".repeat(30)}\n{wall}") is none
 }
 
 test "neither has one with too many doors" {
   doors = "+".repeat(each(32, 33))
   expect (figure_of("#{doors}#\n#{".".repeat(doors.size)}#\n{"#".repeat(doors.size + 2)}") is none)
     == (doors.size == 33)
+}
+
+test "a forest of pillars has one, with a block for each piece of floor" {
+  wall = "#".repeat(61)
+  expect figure_of("{wall}\n#{".#".repeat(30)}\n{wall}")?.pairs.size == 15
 }

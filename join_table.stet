@@ -1,5 +1,5 @@
-// A bitmap for each pair of poses, for a level whose shapes are too large, too ragged or too full
-// of doors for an atlas.
+// A bitmap for each pair of poses, for a level whose shapes are too large or too full of doors for
+// an atlas.
 
 import ./bitmap { Bitmap }
 import ./geometry { Point }

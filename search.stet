@@ -130,7 +130,7 @@ fn Search.place(edit self, step: Int) -> Bool {
   @refusals = 0
   if catalog.joins is :packed(atlas)
       and @anchor_to_survey(atlas, step) is some(anchor)
-      and @lineup.survey.look_around(atlas, @board, anchor, shapes, catalog.summaries[room].reach)
+      and @lineup.survey.look_around(atlas, @board, anchor, shapes, catalog.summaries[room])
       and guide.seen_from(@lineup.survey.origin) is some(strains) {
     is_placed = @place_in_bulk(atlas, anchor, step, shapes, strains, u8(guide.jitter))
     (effort, rooms) = @lineup.tally()
@@ -307,7 +307,7 @@ fn Search.has_a_spot(edit self, step: Int) -> Bool {
         @board,
         anchor,
         catalog.choices[room],
-        catalog.summaries[room].reach,
+        catalog.summaries[room],
       ) {
     var rooms: u64 = 0
     is_found =

@@ -6,6 +6,7 @@ import masks
 import cpu/simd512
 import ./atlas { Anchor, Atlas }
 import ./board { Board }
+import ./catalog { Summary }
 import ./figure { Block, Outline, Pair, max_span }
 import ./geometry { Area, Point }
 import ./page { bytes_lead, lane_count, row_lead }
@@ -19,6 +20,10 @@ pub const nobody: u8 = 63
 
 // With more cells and entries than this, a spot's effort might not fit in 16 bits.
 const max_entries = 512
+
+// Each pair of a spot's blocks is compared with each pair of every room's, and no effort is charged
+// for that. With more of those tests than this, it's quicker to take the spots one at a time.
+const max_pair_tests = 64
 
 // The survey is at most this many cells across, since a cell is at least 4 tiles.
 const max_cells = 64
@@ -87,17 +92,19 @@ pub fn Survey.new(step_count: Size) -> Survey {
   Survey { room_of: List.filled(step_count, nobody) }
 }
 
-// Copies what's within `reach` tiles of a placed room. Returns false if there's too much of it.
+// Copies what these shapes could reach from a placed room. Returns false if there's too much of it.
 pub simd fn Survey.look_around(
   edit self,
   atlas: Atlas,
   board: Board,
   anchor: Anchor,
   shapes: [Int],
-  reach: Int,
+  summary: Summary,
 ) -> Bool {
   (@next_shape, @next_spot) = (0, 0)
+  Summary { reach, most_pairs, .. } = summary
   if board.can_wrap(reach) { return false }
+  if most_pairs * atlas.families[anchor.shape].pair_sides.size > max_pair_tests { return false }
 
   page = atlas.pages[anchor.shape]
   for position in 0..row_lead { page.prefetch_row(anchor.number, shapes, position) }
@@ -126,7 +133,10 @@ pub simd fn Survey.look_around(
   if not @list_visits(board, cells, inner) { return false }
 
   @more_pairs.clear()
-  for room in 0..Int(@room_count) { @copy_room(atlas, board, room) }
+  for room in 0..Int(@room_count) {
+    @copy_room(atlas, board, room)
+    if most_pairs * (@room_count + @more_pairs.size) > max_pair_tests { return false }
+  }
 
   true
 }

@@ -11,7 +11,7 @@ fn expect_same_as_board(catalog: Catalog, board: Board, step_count: Size) -> Int
   anchor = atlas.anchor(board.spot(0) else panic("the anchor is placed"))
   shapes = catalog.choices[0]
   var survey = Survey.new(step_count), lane = 0, count = 0, greatest = 0
-  if not survey.look_around(atlas, board, anchor, shapes, catalog.summaries[0].reach) { return 0 }
+  if not survey.look_around(atlas, board, anchor, shapes, catalog.summaries[0]) { return 0 }
 
   for shape in shapes {
     for index in 0..Int(atlas.row(anchor, shape).count) {

@@ -35,6 +35,13 @@ fn rectangle(width: Size, height: Size, spacing: Int) -> Shape {
   Shape.from_mask(width, is_floor, doors, may_turn: true, may_mirror: true)
 }
 
+// A hall of 27 by 27 with a pillar on every other tile, which takes over 300 rectangles to cover.
+fn forest() -> Shape {
+  points = List.filled_by(27 * 27, i => Point { x: i % 27, y: i / 27 })
+  is_floor = points.map(at => 0 < at.x < 26 and 0 < at.y < 26 and (at.x + at.y) % 2 == 0)
+  Shape.from_mask(27, is_floor, [Point { x: 0, y: 1 }, Point { x: 26, y: 1 }], may_turn: true)
+}
+
 // Three rooms that each lead to the same three others can't be drawn without a crossing.
 fn crossing() -> Connections { List.filled_by(9, i => (i / 3, 3 + i % 3)) }
 
@@ -49,6 +56,11 @@ fn large_trials() -> List<Trial> {
   many = List.filled_by(100, i => rectangle(6 + i % 10, 6 + i / 10, 4))
   huge: List<Shape> = [rectangle(300, 200, 16), rectangle(150, 150, 16), rectangle(6, 6, 2)]
   porous: List<Shape> = [rectangle(40, 30, 1), rectangle(20, 20, 1)]
+  var rng = random.new(1)
+  caves = List.filled_by(200, i => ragged(edit rng, 27, 10 + i / 4, rng.between(8, 24)))
+
+  // One shape with over 32 doors takes the whole level off the faster route.
+  slow_caves = caves[..50] + [rectangle(20, 20, 1)]
   path = List.filled_by(9_999, room => (room, room + 1))
   [
     Trial { name: "a path of 10,000 rooms", shapes: pair, connections: path },
@@ -56,6 +68,18 @@ fn large_trials() -> List<Trial> {
     Trial { name: "a loop of 2,000 rooms", shapes: pair, connections: ring(2000) },
     Trial { name: "100 shapes", shapes: many, connections: grid(5, 5) },
     Trial { name: "100 shapes and 10,000 rooms", shapes: many, connections: path },
+    Trial {
+      name: "200 ragged shapes",
+      shapes: caves + [forest()],
+      connections: ring(4),
+      preparing_limit: 1s,
+    },
+    Trial {
+      name: "50 of them, on the slower route",
+      shapes: slow_caves,
+      connections: ring(4),
+      preparing_limit: 1s,
+    },
     Trial { name: "rooms 300 tiles wide", shapes: huge, connections: grid(4, 4) },
     Trial { name: "a door on every tile", shapes: porous, connections: grid(4, 4) },
     Trial {
@@ -104,6 +128,12 @@ fn awkward_trials() -> List<Trial> {
     impossible("three of 12 corridors", List.filled_by(12, i => corridor(18, 3 + i)), ring(3)),
     impossible("three corridors of 62 by 3", [corridor(62, 3, door_spacing: 4)], ring(3)),
     impossible("a crossing of corridors", [corridor(18, 3)], crossing()),
+    impossible("a crossing of caves", ragged_shapes(1, 60, 16, 4, is_free: true), crossing()),
+    impossible(
+      "a tangle of very ragged caves",
+      ragged_shapes(8, 64, 200, 8, is_free: true),
+      tangle(),
+    ),
     impossible("a tangle, with 32 doors", ragged_shapes(1, 27, 14, 32, is_free: false), tangle()),
     impossible(
       "a crossing, with 32 doors",
