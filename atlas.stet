@@ -195,23 +195,26 @@ inline fn Atlas.scan(self, anchors: [Anchor], pose: Int, common: Area, visit: fn
     (xs, ys) = (bytes[at..][..lane_count], bytes[count + at..][..lane_count])
     tags = bytes[2 * count + at..][..lane_count]
     own = masks.bitmask_x64(k => tags[k] >> 1 == number) & first_lanes(count - at)
-    var scanned =
-      own & masks.bitmask_x64(k => (xs[k] -% left < strips_width) & (ys[k] -% top < height))
+    scanned = own & masks.bitmask_x64(k => (xs[k] -% left < strips_width) & (ys[k] -% top < height))
     var inside = scanned & masks.bitmask_x64(k => xs[k] -% left < width)
     while inside != 0 {
       visit(xs[inside.trailing_zeros()], ys[inside.trailing_zeros()])
       inside &= inside - 1
     }
 
-    // A wide row's words aren't those of the common area, so they have to be told apart again.
-    if row.is_wide {
-      while scanned != 0 {
-        (x, y) = (xs[scanned.trailing_zeros()], ys[scanned.trailing_zeros()])
-        words[(2 * ((x - left) >> 6) + (y >> 6)) & 3] |= u64(1) << (y & 63)
-        scanned &= scanned - 1
-      }
+    last_of_word = scanned & masks.bitmask_x64(k => (tags[k] & ends_word) != 0)
+    if not row.is_wide {
+      word_count += last_of_word.count_ones()
     } else {
-      word_count += (scanned & masks.bitmask_x64(k => (tags[k] & ends_word) != 0)).count_ones()
+      // A wide row's words aren't those of the common area, so they have to be told apart again. Of
+      // a run of offsets that are in one word of both, it's enough to look at the last.
+      west = scanned & masks.bitmask_x64(k => xs[k] -% left < 64)
+      var lanes = last_of_word | (west & ~(west >> 1)) | (scanned & ~(scanned >> 1))
+      while lanes != 0 {
+        (x, y) = (xs[lanes.trailing_zeros()], ys[lanes.trailing_zeros()])
+        words[(2 * ((x - left) >> 6) + (y >> 6)) & 3] |= u64(1) << (y & 63)
+        lanes &= lanes - 1
+      }
     }
 
     if own != u64.max_value() { break }

@@ -107,7 +107,8 @@ pub fn DoorLanes.of(figure: Figure) -> DoorLanes {
 pub data Bridge { shape: Int, orientation: Int, own_door: Int, door: SmallDoor }
 
 // Finds every bridge between two rooms that has one of these shapes, and perhaps some others. The
-// second room is at `offset` from the first. Returns false if there are too many to list.
+// second room is at `offset` from the first. Returns false if there are too many to list. It adds
+// the number of pairs of doors that it looked at to `work`.
 pub simd fn Bridges.between(
   self,
   first: Figure,
@@ -115,12 +116,15 @@ pub simd fn Bridges.between(
   offset: Point,
   shapes: ShapeSet,
   edit found: List<Bridge>,
+  edit work: Int,
 ) -> Bool {
   simd512.enable()
 
   if not (-2 * max_span < offset.x < 2 * max_span and -2 * max_span < offset.y < 2 * max_span) {
     return true
   }
+
+  work += first.doors.size * second.wanted.count_ones()
 
   // Each of the first room's doors is compared with a vector of the second's.
   (reach, center) = (i16(@reach), i16.wrap(middle(@reach)))
@@ -163,7 +167,9 @@ pub simd fn Bridges.between(
   for (slot, index) in hits[..hit_count] {
     door = first.doors[index]
     turns = Int(door.facing.opposite())
-    for pair in @pairs[@starts[slot]..@starts[Int(slot) + 1]] {
+    pairs = @pairs[@starts[slot]..@starts[Int(slot) + 1]]
+    work += pairs.size
+    for pair in pairs {
       if (set_of(pair.shape) & shapes) == 0 { continue }
       orientation = (pair.orientation + 2 * turns) & 7
       found.push(Bridge { shape: pair.shape, orientation, own_door: pair.door, door })

@@ -148,7 +148,7 @@ fn Search.place_one_by_one(edit self, step: Int, shapes: [Int], guide: Guide) ->
   var between: Span? = none
   if catalog.joins is :packed(atlas) and @two_anchors(atlas, step) is some((first, second)) {
     span = Span.new(first, second)
-    @meeting.start(atlas, span, shapes, catalog.summaries[room])
+    @meeting.start(atlas, span, shapes, catalog.summaries[room], @can_afford_shortcut())
     between = span
   }
 
@@ -224,6 +224,14 @@ fn Search.should_stop(edit self) -> Bool { @refusals >= max_refusals or @is_spen
 inline fn Search.is_spent(edit self, more: Int) -> Bool {
   if @effort + more + @debts.at_most < @max_effort { return false }
   @total_effort() + more >= @max_effort
+}
+
+// A shortcut does its work up front, but is charged only as far as the plain search would have
+// looked, which may be one spot. So shortcuts are passed over while their work is ahead of the
+// effort. That keeps the limit on effort a limit on time, and never changes an answer.
+inline fn Search.can_afford_shortcut(self) -> Bool {
+  work = @meeting.work + @meeting_ahead.work + @lookahead.work + @lineup.survey.work
+  work <= @effort + @debts.at_most
 }
 
 pub fn Search.total_effort(edit self) -> Int {
@@ -344,7 +352,7 @@ fn Search.has_spot_between(
 
   shapes = catalog.choices[room]
   span = Span.new(first, second)
-  @meeting_ahead.start(atlas, span, shapes, catalog.summaries[room])
+  @meeting_ahead.start(atlas, span, shapes, catalog.summaries[room], @can_afford_shortcut())
   for index, shape in shapes {
     if @meeting_ahead.shapes == 0 { break }
     if (@meeting_ahead.shapes & set_of(shape)) == 0 { continue }
@@ -391,7 +399,7 @@ fn Search.anchor_to_survey(self, atlas: Atlas, step: Int) -> Anchor? {
   anchor = atlas.anchor(try only)
   door_count = Int(atlas.poses[anchor.pose].door_count)
   spot_count = door_count * @catalog.summaries[@steps[step].room].spots_per_door
-  if spot_count >= spots_worth_a_survey { anchor } else { none }
+  if spot_count >= spots_worth_a_survey and @can_afford_shortcut() { anchor } else { none }
 }
 
 fn Search.is_clear(edit self, spot: Spot) -> Bool {

@@ -129,6 +129,9 @@ pub type Meeting {
   proposals: List<Proposal> = [],
   pub readonly shapes: ShapeSet = 0,
 
+  // About how many nanoseconds have gone into looking for bridges.
+  pub readonly work: Int = 0,
+
   // This is kept only to save allocating it.
   bridges: List<Bridge> = [],
 }
@@ -137,24 +140,32 @@ data Proposal { pose: Int, offset: Point, bits: [Bit; 2] }
 
 pub fn Meeting.new() -> Meeting { Meeting {} }
 
-// Looking for bridges takes time for each pair of the anchors' doors, but the effort that's charged
-// may be as little as 16 for each pose of the room. With more pairs than this to a pose, the limit
-// on effort would no longer be a limit on time.
+// With more pairs of the anchors' doors than this for each pose of the room, it's quicker to go
+// through the room's bitmaps than to look for bridges.
 const max_door_pairs_per_pose = 16
 
-// `summary` is that of the room's choices.
-pub fn Meeting.start(edit self, atlas: Atlas, span: Span, choices: [Int], summary: Summary) {
+// `summary` is that of the room's choices. The spots are the same with or without bridges.
+pub fn Meeting.start(
+  edit self,
+  atlas: Atlas,
+  span: Span,
+  choices: [Int],
+  summary: Summary,
+  may_use_bridges: Bool,
+) {
   (first, second, shapes) = (span.first, span.second, summary.shape_set)
   @proposals.clear()
   @bridges.clear()
   door_pairs = Int(atlas.poses[first.pose].door_count) * atlas.poses[second.pose].door_count
-  @is_complete = door_pairs <= max_door_pairs_per_pose * summary.pose_count
+  @is_complete = may_use_bridges
+    and door_pairs <= max_door_pairs_per_pose * summary.pose_count
     and atlas.bridges.between(
       atlas.figure(first.pose),
       atlas.doors[second.pose],
       span.offset,
       shapes,
       edit @bridges,
+      edit @work,
     )
   @shapes = if @is_complete { 0 } else { shapes }
   if not @is_complete { return }

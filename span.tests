@@ -40,11 +40,12 @@ test "two anchors have the spots and the effort that whole bitmaps give" (seed: 
       expect span.effort(atlas, [shape]) == effort
       expect effort <= atlas.pages[poses[a].shape].most_shared_effort
 
-      var listed = List<Spot>(), proposed = List<Spot>()
-      span.add_spots(atlas, shape, edit listed)
-      meeting.start(atlas, span, catalog.choices[0], catalog.summaries[0])
-      meeting.list(atlas, span, shape, edit proposed)
-      expect listed == expected and proposed == expected and not expected.is_empty()
+      for may_use_bridges in [false, true] {
+        var listed = List<Spot>()
+        meeting.start(atlas, span, catalog.choices[0], catalog.summaries[0], may_use_bridges)
+        meeting.list(atlas, span, shape, edit listed)
+        expect listed == expected and not expected.is_empty()
+      }
     }
   }
 }

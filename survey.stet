@@ -25,6 +25,9 @@ const max_entries = 512
 // for that. With more of those tests than this, it's quicker to take the spots one at a time.
 const max_pair_tests = 64
 
+// About how many nanoseconds one of those tests takes.
+const pair_work = 8
+
 // The survey is at most this many cells across, since a cell is at least 4 tiles.
 const max_cells = 64
 
@@ -56,6 +59,9 @@ pub type Survey {
   pub readonly found: Findings = Findings {},
   // No spot's effort has been more than this.
   pub readonly most_effort: u16 = 255,
+
+  // About how many nanoseconds have gone into copying and comparing blocks, past each first pair.
+  pub readonly work: Int = 0,
 
   parts: List<Part> = [],
 
@@ -135,10 +141,11 @@ pub simd fn Survey.look_around(
   @more_pairs.clear()
   for room in 0..Int(@room_count) {
     @copy_room(atlas, board, room)
-    if most_pairs * (@room_count + @more_pairs.size) > max_pair_tests { return false }
+    if most_pairs * (@room_count + @more_pairs.size) > max_pair_tests { break }
   }
 
-  true
+  @work += pair_work * @more_pairs.size
+  most_pairs * (@room_count + @more_pairs.size) <= max_pair_tests
 }
 
 // Whether a room is new, or is near enough to matter, is hard to predict. So everything is written
@@ -293,6 +300,7 @@ pub simd fn Survey.test_next(edit self, atlas: Atlas, anchor: Anchor, shapes: [I
 
   @compare_areas(lefts, tops, rights, bottoms)
   for index in 0..pair_count { @compare_blocks(atlas, index, lefts, tops, tags) }
+  @work += pair_work * (pair_count * (@room_count + @more_pairs.size) - @room_count)
 
   @visit_cells(first_lanes(filled))
   filled

@@ -2,7 +2,7 @@
 // each takes. Every floor passes the package's own check, and each part has to end in time.
 
 import random
-import rooms { Planner, Point, Shape, default_effort }
+import rooms { Planner, Point, Room, Shape, default_effort }
 import ../bench/levels { Connections, grid, level_of, ring }
 import ../bench/shapes { corridor, ragged }
 import ../demo/drawings
@@ -14,6 +14,8 @@ data Trial {
   name: Text,
   shapes: List<Shape>,
   connections: Connections,
+  // The choices of the first few rooms. The others can have any shape.
+  first_rooms: List<Room> = [],
   is_possible: Bool = true,
   preparing_limit: Duration = 200ms,
 }
@@ -64,6 +66,7 @@ fn large_trials() -> List<Trial> {
   path = List.filled_by(9_999, room => (room, room + 1))
   [
     Trial { name: "a path of 10,000 rooms", shapes: pair, connections: path },
+    Trial { name: "a shaft of 10,000 rooms", shapes: [corridor(3, 3)], connections: path },
     Trial { name: "a grid of 10,000 rooms", shapes: closet, connections: grid(100, 100) },
     Trial { name: "a loop of 2,000 rooms", shapes: pair, connections: ring(2000) },
     Trial { name: "100 shapes", shapes: many, connections: grid(5, 5) },
@@ -119,6 +122,16 @@ fn impossible(name: Str, shapes: [Shape], connections: Connections) -> Trial {
   Trial { name, shapes, connections, is_possible: false }
 }
 
+// A room with many shapes has to join two with many doors, and its first shape often does.
+fn corridors_and_closets() -> Trial {
+  shapes = ragged_shapes(70, 6, 50, 16, is_free: false) + [corridor(18, 3)]
+  (closets, corridors) = (Room { shapes: List.filled_by(70, i => i) }, Room { shapes: [70] })
+  Trial {
+    ..impossible("a tangle of corridors and closets", shapes, tangle()),
+    first_rooms: [closets, corridors, corridors, closets, closets],
+  }
+}
+
 // The faster route is charged the plain search's effort, whatever it really does. These are the
 // levels on which it does the most for the least charge.
 fn awkward_trials() -> List<Trial> {
@@ -127,6 +140,7 @@ fn awkward_trials() -> List<Trial> {
     impossible("three corridors of 10 by 3", [corridor(10, 3)], ring(3)),
     impossible("three of 12 corridors", List.filled_by(12, i => corridor(18, 3 + i)), ring(3)),
     impossible("three corridors of 62 by 3", [corridor(62, 3, door_spacing: 4)], ring(3)),
+    corridors_and_closets(),
     impossible("a crossing of corridors", [corridor(18, 3)], crossing()),
     impossible("a crossing of caves", ragged_shapes(1, 60, 16, 4, is_free: true), crossing()),
     impossible(
@@ -159,7 +173,8 @@ fn slowness() -> F64 {
 
 // Returns whether the level was prepared and searched in time.
 fn is_in_time(trial: Trial) -> Bool {
-  level = level_of(trial.shapes, trial.connections)
+  var level = level_of(trial.shapes, trial.connections)
+  for index, room in trial.first_rooms { level.rooms[index] = room }
 
   // The default is meant for a few hundred rooms of an ordinary size.
   max_effort = if trial.is_possible { 20 * default_effort } else { default_effort }
