@@ -15,11 +15,47 @@ pub data Door { at: Point, facing: Side }
 pub type Shape {
   pub readonly width: Size,
   pub readonly height: Size,
-  tiles: List<Tile>,
+  drawing: Drawing,
   // In reading order.
   pub readonly doors: List<Door>,
   pub readonly may_turn: Bool,
   pub readonly may_mirror: Bool,
+}
+  claim @width == @drawing.width and @height == @drawing.height
+  // No floor touches the outside, even at a corner.
+  claim @drawing.is_walled_in()
+  // Each door that's listed leads straight from the floor to the outside.
+  claim every door in @doors { @drawing.is_way_out(door) }
+
+// A shape's tiles, row by row, before they've been checked.
+type Drawing { width: Size, height: Size, tiles: List<Tile> }
+
+spec fn Drawing.at(self, x: Int, y: Int) -> Tile {
+  if 0 <= x < @width and 0 <= y < @height {
+    @tiles.get(y * @width + x) else :outside
+  } else {
+    :outside
+  }
+}
+
+// What was drawn at (x, y).
+internal spec fn Shape.drawn_at(self, x: Int, y: Int) -> Tile { @drawing.at(x, y) }
+
+spec fn Drawing.is_near(self, x: Int, y: Int, tile: Tile) -> Bool {
+  any near_y in y - 1..y + 2 {
+    any near_x in x - 1..x + 2 { @at(near_x, near_y) == tile }
+  }
+}
+
+spec fn Drawing.is_walled_in(self) -> Bool {
+  every y in 0..@height {
+    every x in 0..@width { @at(x, y) != :floor or not @is_near(x, y, :outside) }
+  }
+}
+
+spec fn Drawing.is_way_out(self, door: Door) -> Bool {
+  (x, y, dx, dy) = (door.at.x, door.at.y, door.facing.dx, door.facing.dy)
+  @at(x, y) == :door and @at(x - dx, y - dy) == :floor and @at(x + dx, y + dy) == :outside
 }
 
 pub type ShapeError =
@@ -59,9 +95,7 @@ pub fn Shape.parse(drawing: Str, may_turn: Bool = false, may_mirror: Bool = fals
     }
   }
 
-  var shape = Shape { width, height: lines.size, tiles, doors: [], may_turn, may_mirror }
-  shape.doors = shape.checked_doors()
-  shape
+  Shape.checked(Drawing { width, height: lines.size, tiles }, may_turn, may_mirror)
 }
 
 // Makes a shape from a mask of its floor, row by row. Every other tile that touches the floor
@@ -80,36 +114,29 @@ pub fn Shape.from_mask(
   if is_floor.is_empty() { fail :no_floor }
   if width == 0 or is_floor.size % width != 0 { fail :ragged_mask }
   tiles = is_floor.map(is_set => if is_set { Tile.floor } else { Tile.outside })
-  var shape = Shape { width, height: tiles.size / width, tiles, doors: [], may_turn, may_mirror }
-  for at in shape.points_where(tile => tile == :outside) {
-    if shape.touches(at, :floor) { shape.tiles[at.y * width + at.x] = :wall }
+  var drawing = Drawing { width, height: tiles.size / width, tiles }
+  for at in drawing.points_where(tile => tile == :outside) {
+    if drawing.touches(at, :floor) { drawing.tiles[at.y * width + at.x] = :wall }
   }
 
   for at in doors {
-    if shape.tile(at) is :floor | :outside { fail :misplaced_door(at) }
-    shape.tiles[at.y * width + at.x] = :door
+    if drawing.tile(at) is :floor | :outside { fail :misplaced_door(at) }
+    drawing.tiles[at.y * width + at.x] = :door
   }
 
-  shape.doors = shape.checked_doors()
-  shape
+  Shape.checked(drawing, may_turn, may_mirror)
 }
 
 // Returns the tile at a point of the drawing. Everything beyond the drawing is outside.
 pub fn Shape.tile(self, at: Point) -> Tile {
-  area = Area { left: 0, top: 0, right: @width, bottom: @height }
-  if area.has(at) { @tiles[at.y * @width + at.x] } else { :outside }
+  claim result == @drawn_at(at.x, at.y)
+
+  @drawing.tile(at)
 }
 
 // Returns the points of the drawing whose tiles pass a test, in reading order.
 pub fn Shape.points_where(self, matches: fn(Tile) -> Bool) -> List<Point> {
-  var points = List<Point>()
-  for y in 0..@height {
-    for x in 0..@width {
-      if matches(@tiles[y * @width + x]) { points.push(Point { x, y }) }
-    }
-  }
-
-  points
+  @drawing.points_where(matches)
 }
 
 // Returns the orientations that the designer has allowed, starting with the one that was drawn.
@@ -136,32 +163,92 @@ pub fn Shape.orientations(self) -> List<Orientation> {
 }
 
 // Checks that the floor is walled in, and finds which way each door faces.
-fn Shape.checked_doors(self) -> List<Door> fails ShapeError {
-  floor = @points_where(tile => tile == :floor)
-  if floor.is_empty() { fail :no_floor }
-
-  // Another room's floor could lie in a gap, even a diagonal one, and let a player slip through.
-  if floor.first_where(at => @touches(at, :outside)) is some(at) { fail :gap_in_wall(at) }
-
-  var doors = List<Door>()
-  for at in @points_where(tile => tile == :door) {
-    [inward] = Side.all.filter(side => @tile(at.step(side)) == :floor) else fail :misplaced_door(at)
-
-    facing = inward.opposite()
-    if @tile(at.step(facing)) != :outside { fail :misplaced_door(at) }
-    doors.push(Door { at, facing })
+fn Shape.checked(take drawing: Drawing, may_turn: Bool, may_mirror: Bool) -> Shape
+    fails ShapeError {
+  claim if succeeds {
+    result.drawing == drawing and result.may_turn == may_turn and result.may_mirror == may_mirror
   }
 
-  doors
+  if not drawing.tiles.has(:floor) { fail :no_floor }
+
+  // Another room's floor could lie in a gap, even a diagonal one, and let a player slip through.
+  if drawing.first_gap() is some(at) { fail :gap_in_wall(at) }
+
+  var doors = List<Door>()
+  for at in drawing.points_where(tile => tile == :door) {
+    invariant every door in doors { drawing.is_way_out(door) }
+
+    doors.push(drawing.door_at(at) else fail :misplaced_door(at))
+  }
+
+  Shape { width: drawing.width, height: drawing.height, drawing, doors, may_turn, may_mirror }
+}
+
+// Returns the first tile of floor that touches the outside.
+fn Drawing.first_gap(self) -> Point? {
+  claim (result is none) == @is_walled_in()
+
+  for y in 0..@height {
+    invariant every row in 0..y {
+      every x in 0..@width { @at(x, row) != :floor or not @is_near(x, row, :outside) }
+    }
+
+    for x in 0..@width {
+      invariant every column in 0..x {
+        @at(column, y) != :floor or not @is_near(column, y, :outside)
+      }
+
+      at = Point { x, y }
+      if @tile(at) == :floor and @touches(at, :outside) { return at }
+    }
+  }
+
+  none
+}
+
+// Returns none unless there's a door here, with floor on just one side and the outside ahead.
+fn Drawing.door_at(self, at: Point) -> Door? {
+  claim if result is some(door) { @is_way_out(door) }
+
+  if @tile(at) != :door { return none }
+  [inward] = Side.all.filter(side => @tile(at.step(side)) == :floor) else return none
+  facing = inward.opposite()
+  if @tile(at.step(facing)) == :outside { Door { at, facing } } else { none }
+}
+
+fn Drawing.tile(self, at: Point) -> Tile {
+  claim result == @at(at.x, at.y)
+
+  area = Area { left: 0, top: 0, right: @width, bottom: @height }
+  if area.has(at) { @tiles[at.y * @width + at.x] } else { :outside }
+}
+
+fn Drawing.points_where(self, matches: fn(Tile) -> Bool) -> List<Point> {
+  var points = List<Point>()
+  for y in 0..@height {
+    for x in 0..@width {
+      if matches(@tiles[y * @width + x]) { points.push(Point { x, y }) }
+    }
+  }
+
+  points
 }
 
 // Whether a point or any of the eight around it has this tile.
-fn Shape.touches(self, at: Point, tile: Tile) -> Bool {
-  for y in at.y - 1..=at.y + 1 {
-    for x in at.x - 1..=at.x + 1 {
+fn Drawing.touches(self, at: Point, tile: Tile) -> Bool {
+  claim result == @is_near(at.x, at.y, tile)
+
+  for y in at.y - 1..at.y + 2 {
+    for x in at.x - 1..at.x + 2 {
       if @tile(Point { x, y }) == tile { return true }
     }
   }
 
   false
+}
+
+// The rule that a shape's type keeps, for one tile of floor and one that touches it.
+internal proof fn floor_is_walled_in(shape: Shape, x: Int, y: Int, near_x: Int, near_y: Int) {
+  require shape.drawn_at(x, y) == :floor, x - 1 <= near_x <= x + 1, y - 1 <= near_y <= y + 1
+  claim shape.drawn_at(near_x, near_y) != :outside
 }

@@ -1,3 +1,6 @@
+import random
+import ./samples { blocky_shape }
+
 test "a door faces away from the floor" {
   shape = Shape.parse("#+##\n+..+\n##+#")
   expect shape.width == 4 and shape.height == 3
@@ -56,4 +59,56 @@ test "no drawing makes the reader panic" (rows: List<List<Tile>>, noise: Text) {
   drawing = rows.map(row => row.map(tile => "{tile.symbol}").join("")).join("\n")
   _ = Shape.parse(drawing) catch _ { return }
   _ = Shape.parse(drawing + noise) catch _ { return }
+}
+
+// The rules for a drawing, from the notes. Returns its doors, or none if it should be refused.
+fn doors_of(rows: [List<Char>]) -> List<Door>? {
+  var doors = List<Door>()
+  for y, row in rows {
+    for x, symbol in row {
+      around = [-1, 0, 1].flat_map(dy => [-1, 0, 1].map(dx => symbol_at(rows, x + dx, y + dy)))
+      if symbol == '.' and around.has(' ') { return none }
+      if symbol != '+' { continue }
+
+      // Each side, with what's ahead and what's behind.
+      ways = [(Side.north, 1, 7), (Side.east, 5, 3), (Side.south, 7, 1), (Side.west, 3, 5)]
+      [(facing, ahead, _)] = ways.filter(((_, _, behind)) => around[behind] == '.') else return none
+      if around[ahead] != ' ' { return none }
+      doors.push(Door { at: Point { x, y }, facing })
+    }
+  }
+
+  if rows.any(row => row.has('.')) { doors } else { none }
+}
+
+fn symbol_at(rows: [List<Char>], x: Int, y: Int) -> Char { rows.get(y)?.get(x) else ' ' }
+
+// The proofs show that a bad drawing is refused, but not that a good one is read as it was drawn.
+test "a drawing with any one tile changed is read as it's drawn, or refused by the rules" (
+  seed: u32,
+) {
+  var rng = random.new(seed)
+  start = blocky_shape(edit rng, 7)
+  var rows = List.filled_by(
+    start.height,
+    y => List.filled_by(start.width, x => start.tile(Point { x, y }).symbol),
+  )
+  for at in start.points_where(_ => true) {
+    for tile in Tile.all {
+      rows[at.y][at.x] = tile.symbol
+      shape = Shape.parse(
+        rows.map(row => row.map(symbol => "{symbol}").join("")).join("\n")
+      ) catch _ {
+        expect doors_of(rows) is none
+        continue
+      }
+
+      expect doors_of(rows) == shape.doors
+      expect shape.width == start.width and shape.height == start.height
+      expect shape.points_where(_ => true).map(point => shape.tile(point).symbol)
+        == rows.flat_map(row => copy row)
+    }
+
+    rows[at.y][at.x] = start.tile(at).symbol
+  }
 }
