@@ -3,40 +3,51 @@
 
 import ./floor { Doorway, Floor, Placement }
 import ./geometry { Point }
-import ./level { Level, Room }
-import ./shape { Shape }
+import ./level { Level }
+import ./rules
 
 pub fn keeps_rules(level: Level, floor: Floor) -> Bool {
+  claim result == rules.are_kept(level, floor)
+
   if floor.rooms.size != level.rooms.size { return false }
   if floor.doorways.size != level.connections.size { return false }
-  for index, room in level.rooms {
-    placement = floor.rooms[index]
-    if not (is_permitted(level, room, placement) and is_inside(floor, placement)) { return false }
+  for room in 0..floor.rooms.size {
+    invariant every earlier in 0..room { rules.is_permitted(level, floor, earlier) }
+
+    if not is_permitted(level, floor, room) { return false }
   }
 
-  for index, (from, to) in level.connections {
-    doorway = floor.doorways[index]
-    way_back = Doorway { at: doorway.at, facing: doorway.facing.opposite() }
-    if not leads_out_of(level, floor.rooms[from], doorway) { return false }
-    if not leads_out_of(level, floor.rooms[to], way_back) { return false }
+  for connection in 0..floor.doorways.size {
+    invariant every earlier in 0..connection { rules.is_joined(level, floor, earlier) }
+
+    if not is_joined(level, floor, connection) { return false }
   }
 
   not any_overlap(level, floor.rooms)
 }
 
-fn is_permitted(level: Level, room: Room, placement: Placement) -> Bool {
-  if not room.shapes.has(placement.shape) { return false }
-  shape = level.shapes[placement.shape]
-  orientation = placement.orientation
+fn is_permitted(level: Level, floor: Floor, room: Int) -> Bool {
+  claim result == rules.is_permitted(level, floor, room)
+
+  Placement { shape: number, orientation, area } = floor.rooms[room]
+  if not level.rooms[room].shapes.has(number) { return false }
+  shape = level.shapes[number]
   (shape.may_turn or orientation.quarter_turns == 0)
     and (shape.may_mirror or not orientation.is_mirrored)
-    and orientation.size(shape.width, shape.height)
-      == (placement.area.width(), placement.area.height())
+    and orientation.size(shape.width, shape.height) == (area.width(), area.height())
+    and area.left >= 0
+    and area.top >= 0
+    and area.right <= floor.width
+    and area.bottom <= floor.height
 }
 
-fn is_inside(floor: Floor, placement: Placement) -> Bool {
-  area = placement.area
-  area.left >= 0 and area.top >= 0 and area.right <= floor.width and area.bottom <= floor.height
+fn is_joined(level: Level, floor: Floor, connection: Int) -> Bool {
+  claim result == rules.is_joined(level, floor, connection)
+
+  (from, to) = level.connections[connection]
+  doorway = floor.doorways[connection]
+  way_back = Doorway { at: doorway.at, facing: doorway.facing.opposite() }
+  leads_out_of(level, floor.rooms[from], doorway) and leads_out_of(level, floor.rooms[to], way_back)
 }
 
 fn leads_out_of(level: Level, room: Placement, doorway: Doorway) -> Bool {
@@ -47,25 +58,46 @@ fn leads_out_of(level: Level, room: Placement, doorway: Doorway) -> Bool {
 
 // Sweeps from west to east, so that a room is compared only with those that share a column with it.
 fn any_overlap(level: Level, rooms: [Placement]) -> Bool {
+  claim result == not rules.are_apart(level, rooms)
+
   sorted = rooms.sorted_by(room => room.area.left)
+  prove rules.are_apart(level, sorted) == rules.are_apart(level, rooms)
   for index, a in sorted {
-    for b in sorted[index + 1..] {
+    invariant every j in 0..sorted.size {
+      every i in 0..min(j, index) { not rules.overlap(level, sorted[i], sorted[j]) }
+    }
+
+    for later in index + 1..sorted.size {
+      invariant every j in index + 1..later { not rules.overlap(level, a, sorted[j]) }
+
+      b = sorted[later]
       if b.area.left >= a.area.right { break }
-      if overlap(a, level.shapes[a.shape], b, level.shapes[b.shape]) { return true }
+      if overlap(level, a, b) { return true }
     }
   }
 
   false
 }
 
-fn overlap(a: Placement, a_shape: Shape, b: Placement, b_shape: Shape) -> Bool {
+inline fn overlap(level: Level, a: Placement, b: Placement) -> Bool {
+  claim result == rules.overlap(level, a, b)
+
+  (a_shape, b_shape) = (level.shapes[a.shape], level.shapes[b.shape])
   common = a.area.intersection(b.area)
   for y in common.top..common.bottom {
+    invariant every row in common.top..y { not rules.overlap_in_row(level, a, b, row) }
+
     for x in common.left..common.right {
+      invariant every column in common.left..x { not rules.clash(level, a, b, column, y) }
+
       a_tile = a.tile(a_shape, Point { x, y })
       b_tile = b.tile(b_shape, Point { x, y })
       is_shared = a_tile != :outside and b_tile != :outside
-      if is_shared and (a_tile == :floor or b_tile == :floor) { return true }
+      if is_shared and (a_tile == :floor or b_tile == :floor) {
+        prove rules.clash(level, a, b, x, y)
+        prove rules.overlap_in_row(level, a, b, y)
+        return true
+      }
     }
   }
 

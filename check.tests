@@ -1,5 +1,6 @@
 import ./geometry { Area, Orientation, Side }
 import ./samples { cell, cell_at, level_of }
+import ./shape { Shape }
 
 // Two rooms that are joined, and a third that's on its own.
 fn good() -> (Level, Floor) {

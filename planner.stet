@@ -9,6 +9,7 @@ import ./graph { Graph }
 import ./level { Level, LevelError }
 import ./order { Step, steps_for }
 import ./pose { Spot }
+import ./rules
 import ./search { Search }
 import ./stuck { Stuck }
 
@@ -29,7 +30,7 @@ pub fn Planner.new(take level: Level) -> Planner fails LevelError uses nothing {
 // decides only when to give up, and never which floor is found.
 pub fn Planner.arrange(self, seed: i128, max_effort: Int = default_effort) -> Floor fails Stuck
     uses nothing {
-  claim if succeeds { check.keeps_rules(@level, result) }
+  claim if succeeds { rules.are_kept(@level, result) }
 
   var spots = List<Spot?>.filled(@level.rooms.size, none), effort = 0, width = 0, height = 0
   for index, steps in @wings {

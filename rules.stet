@@ -1,0 +1,119 @@
+// Rules 1 to 4 of NOTES.md, as the proofs state them. Nothing here runs, or calls the code that it
+// judges.
+
+import ./floor { Floor, Placement }
+import ./level { Level }
+import ./shape { Tile }
+
+pub spec fn are_kept(level: Level, floor: Floor) -> Bool {
+  is_complete(level, floor)
+    and (every room in 0..floor.rooms.size { is_permitted(level, floor, room) })
+    and (every connection in 0..floor.doorways.size { is_joined(level, floor, connection) })
+    and are_apart(level, floor.rooms)
+}
+
+// There's a place for each room, and a doorway for each connection and for nothing else.
+pub spec fn is_complete(level: Level, floor: Floor) -> Bool {
+  floor.rooms.size == level.rooms.size and floor.doorways.size == level.connections.size
+}
+
+// A room has one of its own shapes, turned or mirrored only if that's allowed, and all of its
+// drawing is on the map.
+pub spec fn is_permitted(level: Level, floor: Floor, room: Int) -> Bool {
+  Placement { shape: number, orientation, area } = floor.rooms.get(room) else return false
+  shape = level.shapes.get(number) else return false
+  is_sideways = orientation.quarter_turns == 1 or orientation.quarter_turns == 3
+  (level.rooms.get(room) is some(wanted) and wanted.shapes.has(number))
+    and (shape.may_turn or orientation.quarter_turns == 0)
+    and (shape.may_mirror or not orientation.is_mirrored)
+    and area.right - area.left == (if is_sideways { shape.height } else { shape.width })
+    and area.bottom - area.top == (if is_sideways { shape.width } else { shape.height })
+    and 0 <= area.left
+    and area.right <= floor.width
+    and 0 <= area.top
+    and area.bottom <= floor.height
+}
+
+// Both rooms of a connection have a door on its doorway. The first one's floor is just behind it,
+// and the second one's is just ahead.
+pub spec fn is_joined(level: Level, floor: Floor, connection: Int) -> Bool {
+  (from, to) = level.connections.get(connection) else return false
+  doorway = floor.doorways.get(connection) else return false
+  first = floor.rooms.get(from) else return false
+  second = floor.rooms.get(to) else return false
+  (x, y, dx, dy) = (doorway.at.x, doorway.at.y, doorway.facing.dx, doorway.facing.dy)
+  tile_of(level, first, x, y) == :door
+    and tile_of(level, second, x, y) == :door
+    and tile_of(level, first, x - dx, y - dy) == :floor
+    and tile_of(level, second, x + dx, y + dy) == :floor
+}
+
+// No room's floor lies on another room's floor, wall or door.
+pub spec fn are_apart(level: Level, rooms: [Placement]) -> Bool {
+  every j in 0..rooms.size {
+    every i in 0..j { not overlap(level, rooms[i], rooms[j]) }
+  }
+}
+
+// A room has nothing beyond its area, so only the tiles in both areas are compared. The lemma
+// `floor_is_its_own` shows that this is enough.
+pub spec fn overlap(level: Level, a: Placement, b: Placement) -> Bool {
+  any y in max(a.area.top, b.area.top)..min(a.area.bottom, b.area.bottom) {
+    overlap_in_row(level, a, b, y)
+  }
+}
+
+pub spec fn overlap_in_row(level: Level, a: Placement, b: Placement, y: Int) -> Bool {
+  any x in max(a.area.left, b.area.left)..min(a.area.right, b.area.right) {
+    clash(level, a, b, x, y)
+  }
+}
+
+pub spec fn clash(level: Level, a: Placement, b: Placement, x: Int, y: Int) -> Bool {
+  (tile_of(level, a, x, y) == :floor and tile_of(level, b, x, y) != :outside)
+    or (tile_of(level, b, x, y) == :floor and tile_of(level, a, x, y) != :outside)
+}
+
+// What a room has at a point of the map. Its drawing is mirrored from left to right, then turned
+// clockwise, and then moved to the corner of its area.
+pub spec fn tile_of(level: Level, room: Placement, x: Int, y: Int) -> Tile {
+  shape = level.shapes.get(room.shape) else return :outside
+  (east, south) = (x - room.area.left, y - room.area.top)
+  (last_column, last_row) = (shape.width - 1, shape.height - 1)
+  (column, row) = match room.orientation.quarter_turns {
+    0 => (east, south)
+    1 => (south, last_row - east)
+    2 => (last_column - east, last_row - south)
+    else => (last_column - south, east)
+  }
+
+  shape.drawn_at(if room.orientation.is_mirrored { last_column - column } else { column }, row)
+}
+
+// Rule 3: where one room has floor, no other room has anything.
+pub proof fn floor_is_its_own(level: Level, floor: Floor, room: Int, other: Int, x: Int, y: Int) {
+  require are_kept(level, floor)
+  require 0 <= room < floor.rooms.size, 0 <= other < floor.rooms.size, other != room
+  require tile_of(level, floor.rooms[room], x, y) == :floor
+  claim tile_of(level, floor.rooms[other], x, y) == :outside
+
+  stays_in_area(level, floor, room, x, y)
+  stays_in_area(level, floor, other, x, y)
+  (a, b) = (floor.rooms[min(room, other)], floor.rooms[max(room, other)])
+  prove not overlap(level, a, b)
+  if tile_of(level, floor.rooms[other], x, y) != :outside {
+    prove clash(level, a, b, x, y)
+    prove overlap_in_row(level, a, b, y)
+  }
+}
+
+// All of a room lies in its area, and so on the map.
+pub proof fn stays_in_area(level: Level, floor: Floor, room: Int, x: Int, y: Int) {
+  require 0 <= room < floor.rooms.size, is_permitted(level, floor, room)
+
+  spec area = floor.rooms[room].area
+  claim if tile_of(level, floor.rooms[room], x, y) != :outside {
+    0 <= area.left <= x < area.right <= floor.width
+      and 0 <= area.top <= y < area.bottom <= floor.height
+  }
+}
