@@ -2,6 +2,8 @@
 
 import ./geometry { Area, Orientation, Point, Side }
 import ./level { Level }
+import ./map_rules
+import ./rules
 import ./shape { Shape, Tile }
 
 // The rooms and the doorways are in the order of the level's rooms and connections. Every room's
@@ -16,6 +18,13 @@ pub data Doorway { at: Point, facing: Side }
 
 // Returns where a point of the room's drawing, such as a chest's, lies on the floor.
 pub fn Placement.locate(self, drawn: Point) -> Point {
+  claim every shape: Shape {
+    if @orientation.size(shape.width, shape.height)
+        == (@area.right - @area.left, @area.bottom - @area.top) {
+      rules.drawn_point(shape, self, result.x, result.y) == (drawn.x, drawn.y)
+    }
+  }
+
   (width, height) = @orientation.size(@area.width(), @area.height())
   @orientation.apply(drawn, width, height).plus(@area.corner())
 }
@@ -28,18 +37,122 @@ pub fn Placement.tile(self, shape: Shape, at: Point) -> Tile {
 // Returns the floor's tiles, row by row, given the level that it was made from. Only a doorway is a
 // `:door`, and every other door has become wall.
 pub fn Floor.tiles(self, level: Level) -> List<Tile> {
-  var tiles = List.filled(@width * @height, Tile.outside)
-  for room in @rooms {
-    shape = level.shapes[room.shape]
-    for drawn in shape.points_where(tile => tile != :outside) {
-      at = room.locate(drawn)
-      tiles[at.y * @width + at.x] = if shape.tile(drawn) == :floor { :floor } else { :wall }
+  claim result.size == @width * @height
+  claim if rules.are_kept(level, self) {
+    every y in 0..@height {
+      every x in 0..@width {
+        result[y * @width + x] == map_rules.tile_on_map(level, self, x, y)
+      }
     }
   }
 
-  for doorway in @doorways { tiles[doorway.at.y * @width + doorway.at.x] = :door }
+  var tiles = List.filled(@width * @height, Tile.outside)
+  spec is_kept = rules.are_kept(level, self)
+  for index, room in @rooms {
+    invariant tiles.size == @width * @height
+    invariant if is_kept {
+      every y in 0..@height {
+        every x in 0..@width {
+          tile_in(tiles, @width, x, y) == map_rules.tile_of_rooms(level, @rooms, index, x, y)
+        }
+      }
+    }
+
+    prove if is_kept {
+      every y in 0..@height {
+        every x in 0..@width {
+          room.area.has(Point { x, y }) or rules.tile_of(level, room, x, y) == :outside
+        }
+      }
+    }
+
+    @add_room(level, room, edit tiles)
+  }
+
+  for index, doorway in @doorways {
+    invariant tiles.size == @width * @height
+    invariant if is_kept {
+      every y in 0..@height {
+        every x in 0..@width {
+          tile_in(tiles, @width, x, y)
+            == if map_rules.has_doorway(self, index, x, y) {
+              :door
+            } else {
+              map_rules.tile_of_rooms(level, @rooms, @rooms.size, x, y)
+            }
+        }
+      }
+    }
+
+    @set_tile(edit tiles, doorway.at.x, doorway.at.y, :door)
+  }
 
   tiles
+}
+
+// Writes a room's floor and walls on the map.
+fn Floor.add_room(self, level: Level, room: Placement, edit tiles: [Tile]) {
+  claim @has_room_up_to(level, room, old tiles, tiles, room.area.left, room.area.bottom)
+
+  shape = level.shapes[room.shape]
+  for y in room.area.top..room.area.bottom {
+    invariant @has_room_up_to(level, room, old tiles, tiles, room.area.left, y)
+
+    for x in room.area.left..room.area.right {
+      invariant @has_room_up_to(level, room, old tiles, tiles, x, y)
+
+      tile = room.tile(shape, Point { x, y })
+      if tile != :outside {
+        @set_tile(edit tiles, x, y, if tile == :floor { :floor } else { :wall })
+      }
+    }
+  }
+}
+
+// Whether the only change is that a room has been written, as far as this column of this row.
+spec fn Floor.has_room_up_to(
+  self,
+  level: Level,
+  room: Placement,
+  before: [Tile],
+  after: [Tile],
+  column: Int,
+  row: Int,
+) -> Bool {
+  every y in 0..@height {
+    every x in 0..@width {
+      tile_in(after, @width, x, y)
+        == if room.area.has(Point { x, y }) and (y < row or (y == row and x < column)) {
+          covered(tile_in(before, @width, x, y), rules.tile_of(level, room, x, y))
+        } else {
+          tile_in(before, @width, x, y)
+        }
+    }
+  }
+}
+
+spec fn covered(under: Tile, tile: Tile) -> Tile {
+  match tile {
+    :outside => under
+    :floor => :floor
+    :wall | :door => :wall
+  }
+}
+
+inline fn Floor.set_tile(self, edit tiles: [Tile], column: Int, row: Int, tile: Tile) {
+  require 0 <= column < @width and 0 <= row < @height
+  claim every y in 0..@height {
+    every x in 0..@width {
+      tile_in(tiles, @width, x, y)
+        == if x == column and y == row { tile } else { tile_in(old tiles, @width, x, y) }
+    }
+  }
+
+  tiles[row * @width + column] = tile
+}
+
+spec fn tile_in(tiles: [Tile], width: Int, x: Int, y: Int) -> Tile {
+  tiles.get(y * width + x) else :outside
 }
 
 // Draws the floor in the symbols that `Shape.parse` reads.

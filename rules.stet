@@ -3,7 +3,7 @@
 
 import ./floor { Floor, Placement }
 import ./level { Level }
-import ./shape { Tile }
+import ./shape { Shape, Tile }
 
 pub spec fn are_kept(level: Level, floor: Floor) -> Bool {
   is_complete(level, floor)
@@ -74,10 +74,16 @@ pub spec fn clash(level: Level, a: Placement, b: Placement, x: Int, y: Int) -> B
     or (tile_of(level, b, x, y) == :floor and tile_of(level, a, x, y) != :outside)
 }
 
-// What a room has at a point of the map. Its drawing is mirrored from left to right, then turned
-// clockwise, and then moved to the corner of its area.
+// What a room has at a point of the map.
 pub spec fn tile_of(level: Level, room: Placement, x: Int, y: Int) -> Tile {
   shape = level.shapes.get(room.shape) else return :outside
+  (column, row) = drawn_point(shape, room, x, y)
+  shape.drawn_at(column, row)
+}
+
+// The column and row of a room's drawing that lie at a point of the map. The drawing is mirrored
+// from left to right, then turned clockwise, and then moved to the corner of the room's area.
+pub spec fn drawn_point(shape: Shape, room: Placement, x: Int, y: Int) -> (Int, Int) {
   (east, south) = (x - room.area.left, y - room.area.top)
   (last_column, last_row) = (shape.width - 1, shape.height - 1)
   (column, row) = match room.orientation.quarter_turns {
@@ -87,7 +93,7 @@ pub spec fn tile_of(level: Level, room: Placement, x: Int, y: Int) -> Tile {
     else => (last_column - south, east)
   }
 
-  shape.drawn_at(if room.orientation.is_mirrored { last_column - column } else { column }, row)
+  (if room.orientation.is_mirrored { last_column - column } else { column }, row)
 }
 
 // Rule 3: where one room has floor, no other room has anything.
