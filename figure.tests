@@ -1,4 +1,5 @@
 import random
+import ./bench/extremes { extreme_shape }
 import ./model
 import ./pose { poses_of }
 import ./samples { blocky_shape, random_shape }
@@ -46,4 +47,38 @@ test "neither has one with too many doors" {
 test "a forest of pillars has one, with a block for each piece of floor" {
   wall = "#".repeat(61)
   expect figure_of("{wall}\n#{".#".repeat(30)}\n{wall}")?.pairs.size == 15
+}
+
+fn extreme_figure(edit rng: random.Rng) -> (Pose, Figure) {
+  poses = poses_of(extreme_shape(edit rng, [10, 30, 64][rng.below(3)]), 0)
+  drawn = Figure.of(poses[0]) else panic("the shape is within the limits")
+  pose = poses[rng.below(poses.size)]
+  (pose, drawn.turned(pose.orientations[0]))
+}
+
+test "figures at the limits overlap just when their poses do" (seed: u32) {
+  set_time_limit(120s)
+  var rng = random.new(seed)
+  (first, fixed) = extreme_figure(edit rng)
+  (second, moved) = extreme_figure(edit rng)
+
+  // Most offsets overlap by a long way, so each is followed outward until the rooms are clear.
+  for _ in 0..40 {
+    var offset = Point {
+      x: rng.between(-moved.width, fixed.width),
+      y: rng.between(-moved.height, fixed.height),
+    }
+
+    side = Side.all[rng.below(4)]
+    loop {
+      expected = first.overlaps(
+        second,
+        offset.plus(first.body.area.corner()).minus(second.body.area.corner()),
+      )
+      expect fixed.overlaps(moved, offset) == expected
+        and fixed.rows_overlap(moved, offset) == expected
+      if not expected { break }
+      offset = offset.step(side)
+    }
+  }
 }

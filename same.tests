@@ -1,11 +1,14 @@
 // Tuning mustn't change an answer, so these compare the planner with the plain one.
 
 import random
+import ./bench/extremes { extreme_level }
 import ./bench/game
+import ./bench/shapes { corridor }
+import ./catalog { Catalog }
 import ./level { Level }
 import ./plain
 import ./planner { Planner }
-import ./samples { blocky_shape, cell, level_of, random_level, ring }
+import ./samples { blocky_shape, cell, gallery, level_of, random_level, ring }
 import ./shape { Shape }
 
 fn expect_same(level: Level, seed: Int, max_effort: Int) {
@@ -59,6 +62,31 @@ test "so does a mesh, in which a room can have to meet three others" (seed: u32)
   expect_same(level_of(shapes, 4, ring(0, 3) + [(0, 2), (1, 3)]), seed, 100_000)
 }
 
+test "so does a level at the limits of the faster route" (seed: u32) {
+  set_time_limit(120s)
+  var rng = random.new(seed)
+  level = extreme_level(edit rng, max_shapes: 3, max_rooms: 16)
+  expect_same(level, seed, 100_000)
+  catalog = Catalog.new(level) catch _ { return }
+  expect catalog.joins is :packed(_)
+}
+
+test "so does a level just inside each limit, and one just past it" {
+  set_time_limit(120s)
+  wall = "#" + "+".repeat(16) + "#\n"
+  (shape, is_inside) = each(
+    (corridor(64, 64, door_spacing: 4, is_free: true), true),
+    (corridor(65, 64, door_spacing: 4, is_free: true), false),
+    (corridor(64, 65, door_spacing: 4, is_free: true), false),
+    (Shape.parse("{wall}#{".".repeat(16)}#\n{wall}", may_turn: true), true),
+    (Shape.parse("{wall}+{".".repeat(16)}#\n{wall}", may_turn: true), false),
+  )
+
+  level = level_of([shape], 7, ring(0, 3) + [(2, 4), (4, 5), (5, 3), (0, 6)])
+  expect (Catalog.new(level).joins is :packed(_)) == is_inside
+  expect_same(level, 1, 200_000)
+}
+
 test "so does a level of the game that's timed" {
   set_time_limit(120s)
   expect_same(game.level(game.library(1), each(2, 13), 1), 0, 1_000_000)
@@ -85,4 +113,29 @@ test "so does a level with too many shapes for an atlas" {
   var level = level_of([Shape.parse(cell)], 4, ring(0, 3))
   level.shapes.grow_to(2049, Shape.parse(cell))
   expect_same(level, 1, 100_000)
+}
+
+test "so does one with as many as an atlas holds, which uses the last of them" {
+  set_time_limit(120s)
+  var level = level_of([Shape.parse(cell)], 6, ring(0, 3) + [(2, 4), (4, 5), (5, 3)])
+  level.shapes.grow_to(2046, Shape.parse(cell))
+  level.shapes.extend([corridor(6, 5), Shape.parse(gallery, may_turn: true)])
+  for edit room in level.rooms { room.shapes = [2047, 63, 2046] }
+  expect Catalog.new(level).joins is :packed(_)
+  expect_same(level, 1, 100_000)
+}
+
+// A set of shapes can't tell shape 64 from shape 0.
+test "so does one with a shape that no room has, 64 after one that they all do" {
+  var level = level_of([Shape.parse(cell)], 6, ring(0, 3) + [(2, 4), (4, 5), (5, 3)])
+  level.shapes.grow_to(65, Shape.parse(cell))
+  expect_same(level, 1, 100_000)
+}
+
+test "so does a loop of corridors, whose doors match in too many ways to list" {
+  set_time_limit(120s)
+  (shape_count, max_effort) = each((1, 2_000_000), (70, 300_000))
+  shapes = List.filled_by(shape_count, i => corridor(18, 3 + i % 3))
+  expect_same(level_of(shapes, 3, ring(0, 2)), 1, max_effort)
+  expect_same(level_of(shapes, 4, ring(0, 3)), 1, max_effort)
 }

@@ -1,4 +1,5 @@
 import random
+import ./bench/extremes { extreme_shapes }
 import ./bitmap { Layer, intersect }
 import ./catalog { Catalog }
 import ./join_table { JoinTable }
@@ -7,7 +8,19 @@ import ./shape { Shape }
 
 test "two anchors have the spots and the effort that whole bitmaps give" (seed: u32) {
   var rng = random.new(seed)
-  shapes = List.filled_by(3, _ => blocky_shape(edit rng, [8, 20, 64][seed % 3]))
+  expect_same_as_bitmaps(
+    List.filled_by(3, _ => blocky_shape(edit rng, [8, 20, 64][seed % 3])),
+    edit rng,
+  )
+}
+
+test "they do at the limits of an atlas too" (seed: u32) {
+  set_time_limit(120s)
+  var rng = random.new(seed)
+  expect_same_as_bitmaps(extreme_shapes(edit rng, 3), edit rng)
+}
+
+fn expect_same_as_bitmaps(shapes: [Shape], edit rng: random.Rng) {
   level = level_of(shapes + [Shape.parse(cell)], 2, [(0, 1)])
   catalog = Catalog.new(level)
   :packed(atlas) = catalog.joins else panic("the shapes are small")

@@ -1,4 +1,5 @@
 import random
+import ./bench/extremes { extreme_shape }
 import ./catalog { Catalog }
 import ./pose { Spot }
 import ./samples { blocky_shape, cell, level_of }
@@ -38,7 +39,24 @@ fn expect_same_as_board(catalog: Catalog, board: Board, step_count: Size) -> Int
 test "a survey finds what the board does for each spot" (seed: u32) {
   var rng = random.new(seed)
   size = [6, 20, 64][seed % 3]
-  shapes = List.filled_by(3, _ => blocky_shape(edit rng, size))
+  _ = survey_at_random(List.filled_by(3, _ => blocky_shape(edit rng, size)), size, edit rng)
+}
+
+// A survey may be refused, so this also makes sure that many aren't.
+test "so does a survey of shapes with many doors and blocks" {
+  set_time_limit(120s)
+  var rng = random.new(1), survey_count = 0
+  for size in [8, 16, 32, 64] {
+    for _ in 0..10 {
+      shapes = List.filled_by(2, _ => extreme_shape(edit rng, size))
+      if survey_at_random(shapes, size, edit rng) > 0 { survey_count += 1 }
+    }
+  }
+
+  expect survey_count >= 15
+}
+
+fn survey_at_random(shapes: [Shape], size: Int, edit rng: random.Rng) -> Int {
   catalog = Catalog.new(level_of(shapes + [Shape.parse(cell)], 2, [(0, 1)]))
   var board = Board.new(20, room_width: rng.between(3, size))
   for step in 0..20 {
@@ -52,7 +70,7 @@ test "a survey finds what the board does for each spot" (seed: u32) {
     board.put(catalog.poses, step, Spot { pose, corner })
   }
 
-  _ = expect_same_as_board(catalog, board, 20)
+  expect_same_as_board(catalog, board, 20)
 }
 
 // A narrow room with a stub of wall in its far corner, so that its area is mostly empty.

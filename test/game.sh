@@ -5,3 +5,7 @@ set -e
 mkdir -p tmp
 stet build bench/run.stet -o tmp/run >/dev/null
 tmp/run | diff - test/game.expected
+
+# The vector code has a version for each kind of processor, and a seed mustn't depend on which.
+stet build bench/run.stet --no-avx512 -o tmp/run >/dev/null
+tmp/run | diff - test/game.expected
