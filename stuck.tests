@@ -1,6 +1,10 @@
 import random
-import ./level { Room }
-import ./planner { Planner }
+import ./bench/game
+import ./bench/levels { dungeon, grid }
+import ./demo/drawings
+import ./level { Level, Room }
+import ./model
+import ./planner { Planner, default_effort }
 import ./samples { cell, level_of, random_connections, ring }
 import ./shape { Shape }
 
@@ -28,6 +32,106 @@ test "the loop that can't be closed is the one that's named" {
 
   in_another_wing = ring(0, 3) + ring(4, 6)
   expect failure(7, in_another_wing, seed) == :open_loop([4, 5, 6])
+}
+
+// Gives the rooms other numbers and the connections another order, so that neither hints at the
+// answer. Returns each room's new number.
+fn shuffle(edit level: Level, edit rng: random.Rng) -> List<Int> {
+  var numbers = List.filled_by(level.rooms.size, room => Int(room))
+  rng.shuffle(edit numbers)
+  rooms = copy level.rooms
+  for room, number in numbers { level.rooms[number] = rooms[room] }
+  level.connections = level.connections.map(((a, b)) => (numbers[a], numbers[b]))
+  rng.shuffle(edit level.connections)
+  numbers
+}
+
+// Returns the loop that a search names, and expects it to be one of the level's, in the right
+// order.
+fn named_loop(level: Level, seed: Int, max_effort: Int) -> List<Int> {
+  _ = Planner.new(level).arrange(seed, max_effort) catch :open_loop(rooms) {
+    expect rooms.size >= 3 and Set.of(rooms).size == rooms.size
+    expect rooms[0] == rooms.min() and rooms[1] < rooms[rooms.size - 1]
+    for index, room in rooms {
+      next = rooms[(index + 1) % rooms.size]
+      expect level.connections.has((room, next)) or level.connections.has((next, room))
+    }
+
+    return rooms
+  }
+
+  panic("a floor was found for an impossible level")
+}
+
+fn exits(connections: [(Int, Int)], room: Int) -> Int {
+  connections.count(((a, b)) => a == room or b == room)
+}
+
+test "an odd loop of squares is named, in a dungeon of up to 90 rooms of seven shapes" {
+  set_time_limit(120s)
+
+  // The last of these is slow to reach its loop.
+  seed = (List.filled_by(24, i => Int(i)) + [3_585_548_261])[each(0..25)]
+  var rng = random.new(seed)
+  shapes = [
+    drawings.closet,
+    drawings.chamber,
+    drawings.gallery,
+    drawings.elbow,
+    drawings.chapel,
+    drawings.rotunda,
+    drawings.great_hall,
+  ].map(drawing => Shape.parse(drawing, may_turn: true, may_mirror: true))
+  room_count = rng.between(20, 75)
+  var connections = dungeon(room_count, seed)
+  (a, b) = rng.choice(
+    connections.filter(((a, b)) => exits(connections, a) <= 2 and exits(connections, b) <= 3)
+  ) else return
+
+  // The loop hangs from the dungeon, or shares a room with it, or shares a connection.
+  shared_count = rng.below(3)
+  var trap = copy [a, b][..shared_count]
+  added_count = [3, 5, 9, 15][rng.below(4)] - shared_count
+  trap.extend(List.filled_by(added_count, i => room_count + i))
+  if shared_count == 0 { connections.push((a, trap[0])) }
+  for i, room in trap { connections.push_unique((room, trap[(i + 1) % trap.size])) }
+
+  var level = level_of(shapes, room_count + added_count, connections)
+  for room in trap { level.rooms[room].shapes = [0] }
+  numbers = shuffle(edit level, edit rng)
+
+  // With a tenth of this effort, one search in 140 gives up before it has reached the loop.
+  expect named_loop(level, seed, 20_000_000).sorted() == trap.map(room => numbers[room]).sorted()
+}
+
+test "in a mesh with one room too many, the loop that's named is odd, and goes through it" (
+  seed: u32,
+) {
+  set_time_limit(120s)
+  var rng = random.new(seed)
+  (width, height) = (rng.between(3, 8), rng.between(3, 8))
+  var connections = grid(width, height).filter(_ => rng.below(8) > 0)
+  (a, b) = rng.choice(connections.filter(pair => model.is_on_loop(connections, pair))) else return
+  extra = width * height
+  connections.retain(pair => pair != (a, b))
+  connections.extend([(a, extra), (extra, b)])
+
+  var level = level_of([Shape.parse(cell)], extra + 1, connections)
+  numbers = shuffle(edit level, edit rng)
+  rooms = named_loop(level, seed, 1_000_000)
+  expect rooms.size % 2 == 1 and rooms.has(numbers[extra])
+}
+
+// In level 6 it's five rectangles whose doors lie on a checkerboard, and in level 13 it's corridors
+// that never turn back. No other room has a choice of only one kind of shape.
+test "the impossible loop is named in a game's level, of 60 shapes and 80 to 150 rooms" {
+  set_time_limit(120s)
+  (number, size) = each((6, 5), (13, 6))
+  seed = each(1, 2, 3)
+  level = game.level(game.library(seed), number, seed)
+  rooms = named_loop(level, seed, default_effort)
+  expect rooms.size == size
+  expect rooms.all(room => Set.of(level.rooms[room].shapes.map(shape => shape % 5)).size == 1)
 }
 
 test "a dead end that can't fit is named, and not the loop beside it" {
@@ -59,4 +163,5 @@ test "a loop that's named is one that was asked for" (seed: u32) {
 
 test "the message names the rooms" {
   expect "{Stuck.open_loop([1, 4, 2])}" == "couldn't close the loop through rooms [1, 4, 2]"
+  expect "{Stuck.no_space(3)}" == "couldn't find space for room 3"
 }
