@@ -164,14 +164,33 @@ pub inline fn Figure.overlaps(self, other: Figure, offset: Point) -> Bool {
 
   var is_hit = false
   for own in @pairs {
-    for others in other.pairs {
-      for a in own {
-        for b in others { is_hit |= a.meets(b, offset) }
-      }
-    }
+    for others in other.pairs { is_hit |= either_meets(own, others, offset) }
   }
 
   is_hit
+}
+
+inline fn either_meets(own: Pair, others: Pair, offset: Point) -> Bool {
+  claim result == pairs_meet(own, others, offset.x, offset.y)
+
+  own[0].meets(others[0], offset)
+    | own[0].meets(others[1], offset)
+    | own[1].meets(others[0], offset)
+    | own[1].meets(others[1], offset)
+}
+
+// Whether a block of one pair meets a block of another that's been moved by (x, y). There are three
+// ways to test that, for one offset, for many, and for a vector of spots. Each is proved to be
+// this.
+pub spec fn pairs_meet(own: Pair, others: Pair, x: Int, y: Int) -> Bool {
+  blocks_meet(own[0], others[0], x, y)
+    or blocks_meet(own[0], others[1], x, y)
+    or blocks_meet(own[1], others[0], x, y)
+    or blocks_meet(own[1], others[1], x, y)
+}
+
+pub spec fn blocks_meet(a: Block, b: Block, x: Int, y: Int) -> Bool {
+  a.left < b.right + x and b.left + x < a.right and a.top < b.bottom + y and b.top + y < a.bottom
 }
 
 // The same, in a time that doesn't depend on how many blocks there are.
@@ -216,6 +235,12 @@ pub inline fn Clash.has(self, x: i16, y: i16) -> Bool {
   passed = masks.bitmask_x16(k => @limits[k] < (if k % 2 == 0 { x } else { y }) *% signs[k])
   both_sides = passed & (passed >> 2)
   (both_sides & (both_sides >> 1) & 0x1111) != 0
+}
+
+// An offset between two figures that touch is less than `max_span` each way.
+pub proof fn clash_has_just_the_meetings(own: Pair, others: Pair, x: i16, y: i16) {
+  require -max_span <= x <= max_span, -max_span <= y <= max_span
+  claim Clash.of(own, others).has(x, y) == pairs_meet(own, others, x, y)
 }
 
 const signs: [i16; 16] = [1, 1, -1, -1, 1, 1, -1, -1, 1, 1, -1, -1, 1, 1, -1, -1]

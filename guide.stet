@@ -79,12 +79,29 @@ pub fn Guide.seen_from(self, corner: Point) -> Strains? {
 }
 
 fn pull_to(goal: Point, length: Int) -> Pull? {
+  // For every room that fits in bytes, a pull gives the real distance less the length, or else both
+  // show that the tether is slack.
+  claim if result is some(pull) {
+    every x: u8 {
+      every y: u8 {
+        pull.stretch(x, y) == overshoot(goal, length, x, y)
+          or (pull.excess == -max_distance
+            and pull.stretch(x, y) <= 0
+            and overshoot(goal, length, x, y) <= 0)
+      }
+    }
+  }
+
   nearest = Point { x: goal.x.clamp(0, 255), y: goal.y.clamp(0, 255) }
   excess = nearest.distance(goal) - length
   if excess > i16.max_value() - max_distance { return none }
 
   // Below this, a tether is slack for every room. A radius is never that far past its anchor.
   Pull { x: u8(nearest.x), y: u8(nearest.y), excess: i16(max(excess, -max_distance)) }
+}
+
+spec fn overshoot(goal: Point, length: Int, x: Int, y: Int) -> Int {
+  max(x - goal.x, goal.x - x) + max(y - goal.y, goal.y - y) - length
 }
 
 // Returns each room's strain, without the part that's added at random.

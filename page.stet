@@ -146,6 +146,14 @@ pub inline fn Page.bit(
   width: Int,
   height: Int,
 ) -> Int {
+  // It's the bit of the bitmap as it was drawn, row by row, that turning brings to this offset.
+  spec drawn = Orientation.at(own).size(width, height)
+  spec at = Orientation.at(own).undo(offset, drawn.0, drawn.1)
+  claim result
+    == 64 * @bitmap_starts[@columns[partner] * orientation_count + seen_from[own][partners]]
+      + at.y * drawn.0
+      + at.x
+
   slot = Int(@columns[partner]) * orientation_count + seen_from[own][partners]
   way = ways_back[own]
   x = offset.x + way.flips_x * (width - 1 - 2 * offset.x)

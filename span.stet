@@ -7,7 +7,7 @@ import cpu/simd512
 import ./atlas { Anchor, Atlas, Bit }
 import ./bridges { Bridge, ShapeSet, set_of }
 import ./catalog { Summary }
-import ./geometry { Point }
+import ./geometry { Area, Point }
 import ./page { Row, Sides, ends_word, lane_count }
 import ./pose { Spot }
 import ./survey { first_lanes }
@@ -15,6 +15,10 @@ import ./survey { first_lanes }
 // Two anchors. The offset between them is also split into what's added to a side and what's taken
 // from it, to move the second one's areas to where the first one's are counted from.
 pub type Span { first: Anchor, second: Anchor, offset: Point, added: Sides, taken: Sides }
+  claim every k in 0..16 {
+    @added[k] == min(255, max(0, if k < 8 { @offset.x } else { @offset.y }))
+      and @taken[k] == min(255, max(0, if k < 8 { -@offset.x } else { -@offset.y }))
+  }
 
 pub inline fn Span.new(first: Anchor, second: Anchor) -> Span {
   offset = second.corner.minus(first.corner)
@@ -33,6 +37,16 @@ pub inline fn Span.new(first: Anchor, second: Anchor) -> Span {
 // Whether the anchors are so far apart that no bitmaps of a room this many tiles across even have
 // an area in common.
 pub inline fn are_out_of_reach(atlas: Atlas, first: Anchor, second: Anchor, reach: Int) -> Bool {
+  // No room of that size can share a tile with both of them, so none can join both.
+  claim every room: Area {
+    if room.right - room.left <= reach
+        and room.bottom - room.top <= reach
+        and shares_a_tile(atlas, first, room)
+        and shares_a_tile(atlas, second, room) {
+      not result
+    }
+  }
+
   offset = second.corner.minus(first.corner)
   (ahead, behind) = (
     offset.minus(atlas.poses[first.pose].last_tile()),
@@ -41,25 +55,72 @@ pub inline fn are_out_of_reach(atlas: Atlas, first: Anchor, second: Anchor, reac
   max(max(ahead.x, ahead.y), -min(behind.x, behind.y)) >= reach
 }
 
+spec fn shares_a_tile(atlas: Atlas, anchor: Anchor, room: Area) -> Bool {
+  member = atlas.poses.get(anchor.pose) else return false
+  room.left < anchor.corner.x + member.width
+    and anchor.corner.x < room.right
+    and room.top < anchor.corner.y + member.height
+    and anchor.corner.y < room.bottom
+}
+
 // The area that each pose's two bitmaps have in common. The height is 0 if it's empty, or if the
 // pose comes after the last that's wanted.
 data Common { starts: Sides, sizes: Sides, heights: Sides }
 
 inline fn Span.common(self, first: Row, second: Row, last_pose: u8) -> Common {
+  // The bytes give just what exact arithmetic would, however far apart the anchors are.
+  claim every k in 0..16 {
+    result.sizes[k] == @size_of(first, second, k)
+      and (result.sizes[k] == 0 or result.starts[k] == @start_of(first, second, k))
+  }
+
+  claim every pose in 0..8 {
+    result.heights[pose]
+      == if result.sizes[pose] > 0 and pose <= last_pose { result.sizes[8 + pose] } else { 0 }
+  }
+
   var starts: Sides = [0; 16], sizes: Sides = [0; 16], heights: Sides = [0; 16]
   for k in 0..16 {
+    invariant every i in 0..k {
+      sizes[i] == @size_of(first, second, i)
+        and (sizes[i] == 0 or starts[i] == @start_of(first, second, i))
+    }
+
     start = second.starts[k].saturating_add(@added[k]).saturating_sub(@taken[k])
     end = second.ends[k].saturating_add(@taken[k]).saturating_sub(@added[k])
     starts[k] = max(first.starts[k], start)
     sizes[k] = (~max(first.ends[k], end)).saturating_sub(starts[k])
   }
 
-  for k in 0..16 { heights[k] = sizes[k ^ 8] }
   for k in 0..16 {
+    invariant every i in 0..min(k, 8) { heights[i] == sizes[8 + i] }
+
+    heights[k] = sizes[k ^ 8]
+  }
+
+  for k in 0..16 {
+    invariant every i in 0..8 {
+      heights[i] == if i >= k or (sizes[i] > 0 and i <= last_pose) { sizes[8 + i] } else { 0 }
+    }
+
     heights[k] = if (sizes[k] > 0) & (u8(k) <= last_pose) { heights[k] } else { 0 }
   }
 
   Common { starts, sizes, heights }
+}
+
+// Where the two bitmaps' areas both start, and how far they both go on, for a side of a pose.
+spec fn Span.start_of(self, first: Row, second: Row, k: Int) -> Int {
+  require 0 <= k < 16
+
+  max(first.starts[k], second.starts[k] + (if k < 8 { @offset.x } else { @offset.y }))
+}
+
+spec fn Span.size_of(self, first: Row, second: Row, k: Int) -> Int {
+  require 0 <= k < 16
+
+  end = min(255 - first.ends[k], 255 - second.ends[k] + (if k < 8 { @offset.x } else { @offset.y }))
+  max(0, end - @start_of(first, second, k))
 }
 
 const every_pose: u8 = 7

@@ -7,7 +7,7 @@ import cpu/simd512
 import ./atlas { Anchor, Atlas }
 import ./board { Board }
 import ./catalog { Summary }
-import ./figure { Block, Outline, Pair, max_span }
+import ./figure { Block, Outline, Pair, blocks_meet, max_span, pairs_meet }
 import ./geometry { Area, Point }
 import ./page { bytes_lead, lane_count, row_lead }
 
@@ -371,11 +371,26 @@ inline fn Survey.compare_blocks(
 
 // `own` has the four sides of two blocks for each lane.
 inline fn lanes_meeting(own: [Lanes; 8], pair: Pair) -> u64 {
+  claim every k in 0..lane_count {
+    has_bit(result, k)
+      == pairs_meet(pair, [block_in_lane(own, 0, k), block_in_lane(own, 1, k)], 0, 0)
+  }
+
   var depths = zeros
   for i in 0..2 {
+    invariant every lane in 0..lane_count { (depths[lane] != 0) == has_met(own, pair, lane, 2 * i) }
+
     block = pair[i]
     for j in 0..2 {
+      invariant every lane in 0..lane_count {
+        (depths[lane] != 0) == has_met(own, pair, lane, 2 * i + j)
+      }
+
       for k in 0..lane_count {
+        invariant every lane in 0..lane_count {
+          (depths[lane] != 0) == has_met(own, pair, lane, 2 * i + j + Int(lane < k))
+        }
+
         across = min(
           block.right.saturating_sub(own[4 * j][k]),
           own[4 * j + 2][k].saturating_sub(block.left),
@@ -390,6 +405,28 @@ inline fn lanes_meeting(own: [Lanes; 8], pair: Pair) -> u64 {
   }
 
   masks.bitmask_x64(k => depths[k] != 0)
+}
+
+// Whether a lane's blocks meet the pair's in one of the first `count` of the four ways.
+spec fn has_met(own: [Lanes; 8], pair: Pair, k: Int, count: Int) -> Bool {
+  require 0 <= k < lane_count
+
+  (a, b) = (block_in_lane(own, 0, k), block_in_lane(own, 1, k))
+  (count > 0 and blocks_meet(pair[0], a, 0, 0))
+    or (count > 1 and blocks_meet(pair[0], b, 0, 0))
+    or (count > 2 and blocks_meet(pair[1], a, 0, 0))
+    or (count > 3 and blocks_meet(pair[1], b, 0, 0))
+}
+
+spec fn block_in_lane(own: [Lanes; 8], block: Int, k: Int) -> Block {
+  require 0 <= block < 2, 0 <= k < lane_count
+
+  Block {
+    left: own[4 * block][k],
+    top: own[4 * block + 1][k],
+    right: own[4 * block + 2][k],
+    bottom: own[4 * block + 3][k],
+  }
 }
 
 // Takes each spot through its cells, until it meets a room that it overlaps.
@@ -436,6 +473,8 @@ fn Survey.add_up_again(edit self, lanes: u64) {
 
 // The first `count` lanes, or all of them.
 pub inline fn first_lanes(count: Int) -> u64 {
+  claim every k in 0..lane_count { has_bit(result, k) == (k < count) }
+
   if count >= lane_count { u64.max_value() } else { (u64(1) << count) - 1 }
 }
 
