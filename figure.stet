@@ -195,18 +195,52 @@ pub spec fn blocks_meet(a: Block, b: Block, x: Int, y: Int) -> Bool {
 
 // The same, in a time that doesn't depend on how many blocks there are.
 pub inline fn Figure.rows_overlap(self, other: Figure, offset: Point) -> Bool {
+  claim result == any y in max(0, offset.y)..min(@rows.size, offset.y + other.rows.size) {
+    tiles_clash(@rows[y], other.rows[y - offset.y], offset.x)
+  }
+
   (top, bottom) = (max(0, offset.y), min(@rows.size, offset.y + other.rows.size))
   if top >= bottom or not (-max_span < offset.x < max_span) { return false }
 
-  (own_skip, other_skip) = (max(offset.x, 0), max(-offset.x, 0))
   others = other.rows[top - offset.y..][..bottom - top]
   var hits: u64 = 0
   for y, own in @rows[top..bottom] {
-    hits |= ((own.floor >> own_skip) & (others[y].body >> other_skip))
-      | ((own.body >> own_skip) & (others[y].floor >> other_skip))
+    invariant (hits != 0) == any row in top..top + y {
+      tiles_clash(@rows[row], other.rows[row - offset.y], offset.x)
+    }
+
+    hits |= own.clashes(others[y], offset.x)
   }
 
   hits != 0
+}
+
+// Returns a bit for each tile at which either row's floor lies on the other row's room.
+inline fn Tiles.clashes(self, other: Tiles, shift: Int) -> u64 {
+  require -max_span < shift < max_span
+  claim (result != 0) == tiles_clash(self, other, shift)
+
+  (own_skip, other_skip) = (max(shift, 0), max(-shift, 0))
+  found = ((@floor >> own_skip) & (other.body >> other_skip))
+    | ((@body >> own_skip) & (other.floor >> other_skip))
+  prove every x in 0..64 {
+    clash_at(self, other, shift, x) == has_bit(found, x - own_skip)
+  }
+
+  prove if found != 0 {
+    clash_at(self, other, shift, found.trailing_zeros() + own_skip)
+  }
+
+  found
+}
+
+spec fn tiles_clash(own: Tiles, other: Tiles, shift: Int) -> Bool {
+  any x in 0..64 { clash_at(own, other, shift, x) }
+}
+
+spec fn clash_at(own: Tiles, other: Tiles, shift: Int, x: Int) -> Bool {
+  (has_bit(own.floor, x) and has_bit(other.body, x - shift))
+    or (has_bit(own.body, x) and has_bit(other.floor, x - shift))
 }
 
 inline fn Block.meets(self, other: Block, offset: Point) -> Bool {
