@@ -1,3 +1,4 @@
+import ./bench/extremes { extreme_level }
 import ./model
 import ./samples { cell, gallery, level_of, random_connections, random_shape, ring }
 import ./shape { Shape }
@@ -49,4 +50,41 @@ test "a symmetrical room can have a blank margin" {
   shape = Shape.parse("#+# \n+.+ \n#+# ", may_turn: true, may_mirror: true)
   level = level_of([shape], 4, ring(0, 3))
   model.expect_sound(level, Planner.new(level).arrange(each(0..10)))
+}
+
+test "parts that don't reach each other are set side by side, from west to east" {
+  level = level_of([Shape.parse(cell)], 7, ring(0, 3) + [(5, 6)])
+  floor = Planner.new(level).arrange(each(0..5))
+  parts = [floor.rooms[..4], floor.rooms[4..5], floor.rooms[5..]]
+  [west, middle, east] =
+    parts.map(rooms => Area.around(rooms, room => room.area)) else panic("there are three parts")
+  expect west.left == 0
+    and middle.left == west.right
+    and east.left == middle.right
+    and east.right == floor.width
+}
+
+test "a shape that's listed twice, or has too few doors, makes no difference" {
+  shapes = [Shape.parse(cell), Shape.parse(gallery, may_turn: true), Shape.parse("###\n+.#\n###")]
+  var level = level_of(shapes, 4, ring(0, 3))
+  for edit room in level.rooms { room.shapes = [0, 1] }
+  seed = each(0..5)
+  floor = Planner.new(level).arrange(seed)
+  for edit room in level.rooms { room.shapes = [0, 2, 1, 1, 0, 1] }
+  expect Planner.new(level).arrange(seed) == floor
+}
+
+// The model reads the drawn map, which no proof covers.
+test "a floor of large, ragged rooms with many doors keeps the rules too" {
+  set_time_limit(120s)
+  var found_count = 0
+  for seed in 0..20 {
+    var rng = random.new(seed)
+    level = extreme_level(edit rng, max_shapes: 3, max_rooms: 12)
+    floor = Planner.new(level).arrange(seed, max_effort: 200_000) catch _ { continue }
+    model.expect_sound(level, floor)
+    found_count += 1
+  }
+
+  expect found_count >= 8
 }
