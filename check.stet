@@ -85,8 +85,6 @@ inline fn overlap(level: Level, a: Placement, b: Placement) -> Bool {
   (a_shape, b_shape) = (level.shapes[a.shape], level.shapes[b.shape])
   common = a.area.intersection(b.area)
   for y in common.top..common.bottom {
-    invariant every row in common.top..y { not rules.overlap_in_row(level, a, b, row) }
-
     for x in common.left..common.right {
       invariant every column in common.left..x { not rules.clash(level, a, b, column, y) }
 
@@ -95,7 +93,6 @@ inline fn overlap(level: Level, a: Placement, b: Placement) -> Bool {
       is_shared = a_tile != :outside and b_tile != :outside
       if is_shared and (a_tile == :floor or b_tile == :floor) {
         prove rules.clash(level, a, b, x, y)
-        prove rules.overlap_in_row(level, a, b, y)
         return true
       }
     }

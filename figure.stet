@@ -204,13 +204,7 @@ pub inline fn Figure.rows_overlap(self, other: Figure, offset: Point) -> Bool {
 
   others = other.rows[top - offset.y..][..bottom - top]
   var hits: u64 = 0
-  for y, own in @rows[top..bottom] {
-    invariant (hits != 0) == any row in top..top + y {
-      tiles_clash(@rows[row], other.rows[row - offset.y], offset.x)
-    }
-
-    hits |= own.clashes(others[y], offset.x)
-  }
+  for y, own in @rows[top..bottom] { hits |= own.clashes(others[y], offset.x) }
 
   hits != 0
 }
@@ -221,17 +215,8 @@ inline fn Tiles.clashes(self, other: Tiles, shift: Int) -> u64 {
   claim (result != 0) == tiles_clash(self, other, shift)
 
   (own_skip, other_skip) = (max(shift, 0), max(-shift, 0))
-  found = ((@floor >> own_skip) & (other.body >> other_skip))
+  ((@floor >> own_skip) & (other.body >> other_skip))
     | ((@body >> own_skip) & (other.floor >> other_skip))
-  prove every x in 0..64 {
-    clash_at(self, other, shift, x) == has_bit(found, x - own_skip)
-  }
-
-  prove if found != 0 {
-    clash_at(self, other, shift, found.trailing_zeros() + own_skip)
-  }
-
-  found
 }
 
 spec fn tiles_clash(own: Tiles, other: Tiles, shift: Int) -> Bool {

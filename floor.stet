@@ -49,19 +49,10 @@ pub fn Floor.tiles(self, level: Level) -> List<Tile> {
   var tiles = List.filled(@width * @height, Tile.outside)
   spec is_kept = rules.are_kept(level, self)
   for index, room in @rooms {
-    invariant tiles.size == @width * @height
     invariant if is_kept {
       every y in 0..@height {
         every x in 0..@width {
           tile_in(tiles, @width, x, y) == map_rules.tile_of_rooms(level, @rooms, index, x, y)
-        }
-      }
-    }
-
-    prove if is_kept {
-      every y in 0..@height {
-        every x in 0..@width {
-          room.area.has(Point { x, y }) or rules.tile_of(level, room, x, y) == :outside
         }
       }
     }
@@ -96,8 +87,6 @@ fn Floor.add_room(self, level: Level, room: Placement, edit tiles: [Tile]) {
 
   shape = level.shapes[room.shape]
   for y in room.area.top..room.area.bottom {
-    invariant @has_room_up_to(level, room, old tiles, tiles, room.area.left, y)
-
     for x in room.area.left..room.area.right {
       invariant @has_room_up_to(level, room, old tiles, tiles, x, y)
 

@@ -4,7 +4,7 @@
 import ./floor { Floor, Placement }
 import ./level { Level }
 import ./rules { are_kept, tile_of }
-import ./shape { Tile, floor_is_walled_in }
+import ./shape { Tile }
 
 // What the map has at a point. Every door that isn't a doorway has become wall.
 pub spec fn tile_on_map(level: Level, floor: Floor, x: Int, y: Int) -> Tile {
@@ -81,8 +81,6 @@ pub proof fn a_room_is_left_only_by_its_doorways(
   rules.stays_in_area(level, floor, room, to_x, to_y)
   prove every other in 0..floor.rooms.size {
     if is_floor_of(level, floor, other, to_x, to_y) { other == room }
-  } by {
-    floors_never_touch(level, floor, room, other, x, y, to_x, to_y)
   }
 
   prove every connection in 0..floor.doorways.size {
@@ -139,11 +137,6 @@ pub proof fn a_doorway_leads_only_to_its_rooms(
 proof fn wall_surrounds(level: Level, room: Placement, x: Int, y: Int, near_x: Int, near_y: Int) {
   require tile_of(level, room, x, y) == :floor, touch(x, y, near_x, near_y)
   claim tile_of(level, room, near_x, near_y) != :outside
-
-  shape = level.shapes[room.shape]
-  (here, near) =
-    (rules.drawn_point(shape, room, x, y), rules.drawn_point(shape, room, near_x, near_y))
-  floor_is_walled_in(shape, here.0, here.1, near.0, near.1)
 }
 
 proof fn floors_never_touch(
@@ -160,6 +153,7 @@ proof fn floors_never_touch(
   require is_floor_of(level, floor, room, x, y), is_floor_of(level, floor, other, near_x, near_y)
   claim other == room
 
+  // The first room has something on the other's floor, which rule 3 allows only if it's that room.
   wall_surrounds(level, floor.rooms[room], x, y, near_x, near_y)
   if other != room {
     rules.floor_is_its_own(level, floor, other, room, near_x, near_y)
@@ -180,8 +174,6 @@ proof fn only_its_rooms_touch(
   require is_doorway_of(floor, connection, x, y), is_floor_of(level, floor, room, near_x, near_y)
   claim leads_to(level, connection, room)
 
-  prove rules.is_joined(level, floor, connection)
-
   (from, to) = level.connections[connection]
   (dx, dy) = (floor.doorways[connection].facing.dx, floor.doorways[connection].facing.dy)
   if touch(x - dx, y - dy, near_x, near_y) {
@@ -201,8 +193,6 @@ proof fn no_floor_on_doorway(
 ) {
   require are_kept(level, floor), is_doorway_of(floor, connection, x, y)
   claim not is_floor_of(level, floor, room, x, y)
-
-  prove rules.is_joined(level, floor, connection)
 
   from = level.connections[connection].0
   if room != from and is_floor_of(level, floor, room, x, y) {

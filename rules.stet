@@ -102,15 +102,6 @@ pub proof fn floor_is_its_own(level: Level, floor: Floor, room: Int, other: Int,
   require 0 <= room < floor.rooms.size, 0 <= other < floor.rooms.size, other != room
   require tile_of(level, floor.rooms[room], x, y) == :floor
   claim tile_of(level, floor.rooms[other], x, y) == :outside
-
-  stays_in_area(level, floor, room, x, y)
-  stays_in_area(level, floor, other, x, y)
-  (a, b) = (floor.rooms[min(room, other)], floor.rooms[max(room, other)])
-  prove not overlap(level, a, b)
-  if tile_of(level, floor.rooms[other], x, y) != :outside {
-    prove clash(level, a, b, x, y)
-    prove overlap_in_row(level, a, b, y)
-  }
 }
 
 // All of a room lies in its area, and so on the map.

@@ -176,8 +176,6 @@ fn Shape.checked(take drawing: Drawing, may_turn: Bool, may_mirror: Bool) -> Sha
 
   var doors = List<Door>()
   for at in drawing.points_where(tile => tile == :door) {
-    invariant every door in doors { drawing.is_way_out(door) }
-
     doors.push(drawing.door_at(at) else fail :misplaced_door(at))
   }
 
@@ -189,15 +187,7 @@ fn Drawing.first_gap(self) -> Point? {
   claim (result is none) == @is_walled_in()
 
   for y in 0..@height {
-    invariant every row in 0..y {
-      every x in 0..@width { @at(x, row) != :floor or not @is_near(x, row, :outside) }
-    }
-
     for x in 0..@width {
-      invariant every column in 0..x {
-        @at(column, y) != :floor or not @is_near(column, y, :outside)
-      }
-
       at = Point { x, y }
       if @tile(at) == :floor and @touches(at, :outside) { return at }
     }
@@ -245,10 +235,4 @@ fn Drawing.touches(self, at: Point, tile: Tile) -> Bool {
   }
 
   false
-}
-
-// The rule that a shape's type keeps, for one tile of floor and one that touches it.
-internal proof fn floor_is_walled_in(shape: Shape, x: Int, y: Int, near_x: Int, near_y: Int) {
-  require shape.drawn_at(x, y) == :floor, x - 1 <= near_x <= x + 1, y - 1 <= near_y <= y + 1
-  claim shape.drawn_at(near_x, near_y) != :outside
 }

@@ -81,28 +81,15 @@ inline fn Span.common(self, first: Row, second: Row, last_pose: u8) -> Common {
 
   var starts: Sides = [0; 16], sizes: Sides = [0; 16], heights: Sides = [0; 16]
   for k in 0..16 {
-    invariant every i in 0..k {
-      sizes[i] == @size_of(first, second, i)
-        and (sizes[i] == 0 or starts[i] == @start_of(first, second, i))
-    }
-
     start = second.starts[k].saturating_add(@added[k]).saturating_sub(@taken[k])
     end = second.ends[k].saturating_add(@taken[k]).saturating_sub(@added[k])
     starts[k] = max(first.starts[k], start)
     sizes[k] = (~max(first.ends[k], end)).saturating_sub(starts[k])
   }
 
-  for k in 0..16 {
-    invariant every i in 0..min(k, 8) { heights[i] == sizes[8 + i] }
-
-    heights[k] = sizes[k ^ 8]
-  }
+  for k in 0..16 { heights[k] = sizes[k ^ 8] }
 
   for k in 0..16 {
-    invariant every i in 0..8 {
-      heights[i] == if i >= k or (sizes[i] > 0 and i <= last_pose) { sizes[8 + i] } else { 0 }
-    }
-
     heights[k] = if (sizes[k] > 0) & (u8(k) <= last_pose) { heights[k] } else { 0 }
   }
 

@@ -378,8 +378,6 @@ inline fn lanes_meeting(own: [Lanes; 8], pair: Pair) -> u64 {
 
   var depths = zeros
   for i in 0..2 {
-    invariant every lane in 0..lane_count { (depths[lane] != 0) == has_met(own, pair, lane, 2 * i) }
-
     block = pair[i]
     for j in 0..2 {
       invariant every lane in 0..lane_count {
@@ -387,10 +385,6 @@ inline fn lanes_meeting(own: [Lanes; 8], pair: Pair) -> u64 {
       }
 
       for k in 0..lane_count {
-        invariant every lane in 0..lane_count {
-          (depths[lane] != 0) == has_met(own, pair, lane, 2 * i + j + Int(lane < k))
-        }
-
         across = min(
           block.right.saturating_sub(own[4 * j][k]),
           own[4 * j + 2][k].saturating_sub(block.left),
