@@ -21,9 +21,9 @@ pub const nobody: u8 = 63
 // With more cells and entries than this, a spot's effort might not fit in 16 bits.
 const max_entries = 512
 
-// Each pair of a spot's blocks is compared with each pair of every room's, and no effort is charged
-// for that. With more of those tests than this, it's quicker to take the spots one at a time.
-const max_pair_tests = 64
+// Each pair of a spot's blocks is compared with each pair of every room's. With more of those tests
+// than this, it's quicker to take the spots one at a time.
+const max_pair_tests = 1024
 
 // About how many nanoseconds one of those tests takes.
 const pair_work = 8
