@@ -6,11 +6,14 @@
 - **How long is a loading screen?** A limit by the clock would let one seed give different answers
   on different machines. So the search counts its steps, and the caller can change how many it gets.
   The default is at most about half a second's worth, and often a tenth of that.
+- **Should a level be refused if it would take too long to prepare?** Here it isn't, since the spec
+  allows only a floor or a loop as the answer, and levels that work today would stop working. The
+  time doesn't depend on the seed, so a designer meets it at once. README.md has some sizes.
 - **Must a failure mean that there's no floor?** Here it doesn't. Showing that can take far longer
   than a loading screen, so a failure names the furthest obstacle that the search reached.
-- **May a faster version give a seed another floor?** Here tuning hasn't, since players may have saved
-  their seeds. So a shortcut is charged the effort of the work that it skips, and a search gives up
-  just where it did. A search that was free to differ could skip much of that work.
+- **May a faster version give a seed another floor?** Here tuning hasn't, since players may have
+  saved their seeds. So a shortcut is charged the effort of the work that it skips, and a search
+  gives up just where it did. A search that was free to differ could skip much of that work.
 
 ## Rules that must always hold
 1. Every connection that I asked for is a pair of aligned doors.
@@ -24,7 +27,8 @@
 - A drawing is refused if its floor touches the outside, even at a corner.
 - A door has floor on just one side, and the outside straight ahead.
 - A run of `+` is several places for a door. A doorway is always one tile wide.
-- A drawing's floor may be in several pieces. Whether a player can cross a room is up to its designer.
+- A drawing's floor may be in several pieces. Whether a player can cross a room is up to its
+  designer.
 - Mirroring is from left to right, and comes before turning. Without `may_turn`, there's no flip
   from top to bottom.
 - A connection has no direction. One that's repeated, or leads from a room to itself, is refused.
@@ -34,5 +38,7 @@
 - A loop that's named starts at its lowest room, and goes toward the lower of that room's neighbors.
 - More effort never changes a floor that less effort found.
 - Preparing a large level, or a long search, may use several cores. That never changes the answer.
-- A seed's floor can change with a new version of this package, or with the order of a level's lists.
+- A seed's floor can change with a new version of this package, or with the order of a level's
+  lists.
+- Two doorways of one room may touch at a corner, so a diagonal step can go from one to the other.
 - A doorway may cut through a third room's wall, if that piece of wall touches none of its floor.

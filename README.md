@@ -60,7 +60,8 @@ demo/main.stet is a larger example. Build it with `stet build demo/main.stet -o 
 | `floor.tiles(level)`, `floor.draw(level)` | The whole map, as tiles or as text. Doors that weren't used are wall. |
 
 A failure means that the effort ran out, and not that there's no floor. Another seed or more effort
-may find one, and more doors or shapes help most.
+may find one, and more doors or shapes help most. If the effort runs out before the search has
+reached an impossible loop, it names the obstacle that it had got to instead.
 
 ## How it works
 For each pair of shapes, in each permitted orientation, a bitmap holds the offsets at which their
@@ -69,20 +70,22 @@ candidates are the intersection of its placed neighbors' bitmaps (search.stet). 
 steered back to their start (guide.stet). When nothing fits, the search takes back the room that's
 cheapest to move, and reaches further back if that keeps failing (blame.stet).
 
-That's done by a faster route, with the same answers, if every shape of the level is at most 64 tiles
-across and has at most 32 doors, and there are at most 2,048 shapes. Other levels use
+That's done by a faster route, with the same answers, if every shape of the level is at most 64
+tiles across and has at most 32 doors, and there are at most 2,048 shapes. Other levels use
 join_table.stet.
 - Poses that differ only by turning both rooms share a bitmap, and its set bits are also listed as
   bytes (page.stet, draft.stet, atlas.stet).
 - The spots beside one room are tested 64 at a time (survey.stet, lineup.stet).
 - Two rooms' bitmaps are intersected only at the offsets that a pair of doors proposes
   (bridges.stet, span.stet). The effort of that is counted only when it could matter (debts.stet).
+- These shortcuts can do more work than they're charged effort for, so the search counts that work,
+  and does without them while it's ahead of the effort (search.stet).
 
 ## Speed
 bench/run.stet plays a game of 20 levels, with 60 shapes and 80 to 150 rooms in each, and arranges
-each level for 10 seeds. It takes 2.0 s and 12 MB: 4 ms to prepare a level, 7 ms on average to find a
-floor, and 25 ms to give up. That's on four cores with AVX-512. On one core it takes 2.2 s, and with
-only AVX2 about a fifth longer.
+each level for 10 seeds. It takes 2.0 s and 12 MB: 4 ms to prepare a level, 7 ms on average to find
+a floor, and 25 ms to give up. That's on four cores with AVX-512. On one core it takes 2.2 s, and
+with only AVX2 about a fifth longer.
 
 These are from bench/main.stet, with nine shapes that may be turned and mirrored, the default effort
 and 20 seeds. `Planner.new` takes under a millisecond for each.
@@ -96,29 +99,74 @@ and 20 seeds. `Planner.new` takes under a millisecond for each.
 | One loop of 200 rooms | 20 | 0.5 ms | 8 ms |
 | A grid of 7 by 7 rooms, with 36 loops | 20 | 1.3 ms | 7 ms |
 
-With the default effort, every search that we timed ended within a second. `max_effort` doesn't
-cover `Planner.new`, which grows with the square of the number of shapes, and of the rooms in one
-cluster of loops. It takes 10 ms for 100 shapes on the faster route, and about ten times that off
-it, and half a second for a loop of 10,000 rooms.
+With the default effort, the slowest searches that we could find gave up after about 0.6 s. They had
+long rows of doors. The check of a finished floor isn't counted as effort, and grows with the square
+of the rooms that share a column: 0.15 s for a shaft of 10,000.
+
+**Nothing limits `Planner.new`,** so time it for a level with many shapes. It doesn't depend on the
+seed. Its time and memory grow with the square of the number of shapes that can be neighbors, and of
+their doors. These shapes may be turned and mirrored, and any can be next to any other:
+
+| Shapes | On the faster route | With one shape that's past its limits |
+|-|-:|-:|
+| 100 ragged ones, up to 27 tiles across, with 8 to 24 doors | 0.05 s, 85 MB | 0.7 s, 270 MB |
+| 200 of those | 0.17 s, 320 MB | 3 s, 1 GB |
+| 400 of those | 0.8 s, 1.3 GB | |
+| 200 that are up to 64 tiles across, with 32 doors | 0.6 s, 1 GB | |
+
+On one core, the faster route takes over three times as long as that. Preparing also grows with the
+square of the rooms in one cluster of loops, and takes half a second for a loop of 10,000.
 
 ## What's proved and what's tested
-**Proved**
-- The orientations that a shape offers are exactly those that you permitted.
-- Turning or mirroring a drawing keeps its tiles inside it, and as far apart as they were.
-- A floor is never returned unless it has passed the check below.
+The proofs are about calls that return. None shows that a call ends, or doesn't panic.
 
-**Checked on every call,** against the drawn tiles and not the bitmaps. A bug in the search would be
-a panic, and not a broken floor. The check itself is only tested.
-- Each connection has one doorway, on a door of both its rooms, and there are no other doorways.
-- No room's floor lies on another room's floor or wall.
-- Each room has one of its own shapes, in a permitted orientation.
+**Proved of every floor that `arrange` returns** (rules.stet)
+- Each connection has one doorway, and there are no others. It's on a door of both rooms, with the
+  first one's floor just behind it and the second one's just ahead.
+- No room's floor lies on another room's floor, wall or door.
+- Each room has one of its own shapes, turned or mirrored only if you allowed that, and is on the
+  map.
+
+These hold because they're **checked on every call**, against the drawn tiles (check.stet). The
+check is proved to pass only the floors that keep those rules, and to reject none that do. The
+search isn't proved: a bug in it would be a panic, and not a broken floor. That it never panics is
+only tested.
+
+**Proved of the map that `floor.tiles` gives** for such a floor (map_rules.stet)
+- It has just the rooms' floors and walls, and the doorways. Every other door is wall.
+- A step from a room's floor, even a diagonal one, meets a wall, more of that room's floor, or one
+  of that room's own doorways.
+- A step from a doorway meets a wall, the floor of one of its two rooms, or another doorway of one
+  of them. So there's no other way from room to room, and no way outside.
+
+**Proved of shapes**
+- No shape has floor that touches the outside, even at a corner, and each door that it lists leads
+  straight from the floor to the outside.
+- A shape has the permissions that you gave it, and offers exactly the orientations that they allow.
+- Turning or mirroring a drawing keeps its tiles inside it, and as far apart as they were. `locate`
+  finds a drawn point where the rules above take it to be.
+
+**Proved of parts of the faster route.** What feeds these, and how they're put together, is only
+tested.
+- Its three tests of rectangles for overlap agree, and its test by rows finds just the tiles that
+  clash.
+- Its arithmetic in bytes gives the exact area that two bitmaps share, and the exact distance by
+  which a room overshoots its loop's way back.
+- It finds the right bit within a turned bitmap, and calls two rooms too far apart only if no room
+  of the size could touch both.
 
 **Only tested**
-- The bitmaps and the finished map agree with a plain model, and the map has no other openings.
+- A good drawing or mask is accepted and read as it's drawn, and `floor.draw` prints the map's
+  tiles.
+- The bitmaps agree with a plain model.
 - The search finds a floor for a small level whenever trying every place does.
-- The loop that's named is one of the level's, and in hand-made cases it's the impossible one.
-- The same seed and level give the same floor. The compiler also makes sure that the planner reads
-  no clock or outside randomness.
+- The loop that's named is one of the level's. It's an impossible one in dungeons and meshes that
+  were made to have one, with up to 150 rooms and 60 shapes.
+- The same seed and level give the same floor, with or without AVX-512. The compiler also makes sure
+  that the planner reads no clock or outside randomness.
 - The planner gives the same floor or failure as the plain one in plain.tests, for the same level,
-  seed and effort. The benchmark's game still has the answers that it had before it was tuned.
-- The search ends in time, on levels of up to 10,000 rooms (test/in_time.stet).
+  seed and effort, up to the faster route's limits and just past them. test/both_routes.stet
+  compares longer searches, and the benchmark's game still has the answers that it had before it was
+  tuned.
+- A search ends within a second, and 200 ragged shapes are prepared within one. test/in_time.stet
+  times the slowest kinds of level that we know of, and allows for a slower machine.
