@@ -165,8 +165,8 @@ tested.
 - The same seed and level give the same floor, with or without AVX-512. The compiler also makes sure
   that the planner reads no clock or outside randomness.
 - The planner gives the same floor or failure as the plain one in plain.tests, for the same level,
-  seed and effort, up to the faster route's limits and just past them. test/both_routes.stet
+  seed and effort, up to the faster route's limits and just past them. test/both_routes.sh
   compares longer searches, and the benchmark's game still has the answers that it had before it was
   tuned.
-- A search ends within a second, and 200 ragged shapes are prepared within one. test/in_time.stet
+- A search ends within a second, and 200 ragged shapes are prepared within one. test/in_time.sh
   times the slowest kinds of level that we know of, and allows for a slower machine.

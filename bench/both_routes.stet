@@ -3,8 +3,8 @@
 
 import random
 import rooms { Floor, Planner, Stuck }
-import ../bench/extremes { extreme_level }
-import ../bench/shapes { corridor }
+import ./extremes { extreme_level }
+import ./shapes { corridor }
 
 const level_count = 300
 const max_effort = 3_000_000

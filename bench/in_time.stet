@@ -3,8 +3,8 @@
 
 import random
 import rooms { Planner, Point, Room, Shape, default_effort }
-import ../bench/levels { Connections, grid, level_of, ring }
-import ../bench/shapes { corridor, ragged }
+import ./levels { Connections, grid, level_of, ring }
+import ./shapes { corridor, ragged }
 import ../demo/drawings
 
 // A search that gives up should take about half a second. Twice that is more than noise.
