@@ -67,13 +67,9 @@ fn exits(connections: [(Int, Int)], room: Int) -> Int {
   connections.count(((a, b)) => a == room or b == room)
 }
 
-test "an odd loop of squares is named, in a dungeon of up to 90 rooms of seven shapes" {
-  set_time_limit(120s)
-
-  // The last of these is slow to reach its loop.
-  seed = (List.filled_by(24, i => Int(i)) + [3_585_548_261])[each(0..25)]
-  var rng = random.new(seed)
-  shapes = [
+// The first is a square with a door in the middle of each wall.
+fn seven_shapes() -> List<Shape> {
+  [
     drawings.closet,
     drawings.chamber,
     drawings.gallery,
@@ -82,6 +78,15 @@ test "an odd loop of squares is named, in a dungeon of up to 90 rooms of seven s
     drawings.rotunda,
     drawings.great_hall,
   ].map(drawing => Shape.parse(drawing, may_turn: true, may_mirror: true))
+}
+
+test "an odd loop of squares is named, in a dungeon of up to 90 rooms of seven shapes" {
+  set_time_limit(120s)
+
+  // The last of these is slow to reach its loop.
+  seed = (List.filled_by(24, i => Int(i)) + [3_585_548_261])[each(0..25)]
+  var rng = random.new(seed)
+  shapes = seven_shapes()
   room_count = rng.between(20, 75)
   var connections = dungeon(room_count, seed)
   (a, b) = rng.choice(
@@ -140,6 +145,27 @@ test "a dead end that can't fit is named, and not the loop beside it" {
   var level = level_of(shapes, 6, ring(0, 3) + [(0, 4), (0, 5)])
   level.rooms = [0, 0, 0, 0, 1, 1].map(shape => Room { shapes: [shape] })
   expect Planner.new(level).arrange(each(0..10), max_effort: 100_000) fails :no_space(5)
+}
+
+test "an impossible loop is named, and not a dead end on it that has space" {
+  shapes = [drawings.closet, drawings.chamber, drawings.passage, drawings.vault].map(
+    drawing => Shape.parse(drawing)
+  )
+  rooms = [0, 0, 0, 0, 0, 1, 2, 3].map(shape => Room { shapes: [shape] })
+  dead_ends = [(1, 5), (3, 6), (4, 7)]
+  level = Level { shapes, rooms, connections: ring(0, 4) + dead_ends }
+  expect Planner.new(level).arrange(each(0..3), 10_000_000) fails :open_loop([0, 1, 2, 3, 4])
+
+  // With one more square in the loop, there's a floor.
+  even = ring(0, 4)[..4] + [(4, 8), (8, 0)] + dead_ends
+  mended = Level { shapes, rooms: rooms + [rooms[0]], connections: even }
+  model.expect_sound(mended, Planner.new(mended).arrange(0))
+}
+
+test "an impossible loop is named, and not a loop beside it that was never tried" {
+  var level = level_of(seven_shapes(), 4, ring(0, 3) + [(0, 2), (1, 3)])
+  for room in [0, 1, 3] { level.rooms[room].shapes = [0] }
+  expect Planner.new(level).arrange(each(0..3), 1_000_000) fails :open_loop([0, 1, 3])
 }
 
 test "with no effort to spend, the search gives up" {
