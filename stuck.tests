@@ -2,8 +2,10 @@ import random
 import ./bench/game
 import ./bench/levels { dungeon, grid }
 import ./demo/drawings
+import ./graph { Graph }
 import ./level { Level, Room }
 import ./model
+import ./order { steps_for }
 import ./planner { Planner, default_effort }
 import ./samples { cell, level_of, random_connections, ring }
 import ./shape { Shape }
@@ -54,13 +56,17 @@ fn named_loop(level: Level, seed: Int, max_effort: Int) -> List<Int> {
     expect rooms[0] == rooms.min() and rooms[1] < rooms[rooms.size - 1]
     for index, room in rooms {
       next = rooms[(index + 1) % rooms.size]
-      expect level.connections.has((room, next)) or level.connections.has((next, room))
+      expect are_joined(level, room, next)
     }
 
     return rooms
   }
 
   panic("a floor was found for an impossible level")
+}
+
+fn are_joined(level: Level, a: Int, b: Int) -> Bool {
+  level.connections.has((a, b)) or level.connections.has((b, a))
 }
 
 fn exits(connections: [(Int, Int)], room: Int) -> Int {
@@ -166,6 +172,61 @@ test "an impossible loop is named, and not a loop beside it that was never tried
   var level = level_of(seven_shapes(), 4, ring(0, 3) + [(0, 2), (1, 3)])
   for room in [0, 1, 3] { level.rooms[room].shapes = [0] }
   expect Planner.new(level).arrange(each(0..3), 1_000_000) fails :open_loop([0, 1, 3])
+}
+
+// The first `size` rooms are an odd loop of squares. Each of the others is a dead end that can't be
+// turned, or else joins two or three earlier rooms, and so makes more loops.
+fn crowded_trap(size: Size, edit rng: random.Rng) -> Level {
+  dead_ends = [drawings.vault, drawings.passage].map(drawing => Shape.parse(drawing))
+  square = Room { shapes: [0] }
+  var level = Level {
+    shapes: seven_shapes() + dead_ends,
+    rooms: List.filled(size, square),
+    connections: ring(0, size - 1),
+  }
+
+  most_exits = if size == 3 { 3 } else { [1, 1, 1, 3][rng.below(4)] }
+  for room in size..size + rng.between(1, 3) {
+    exit_count = rng.between(1, most_exits)
+    for other in rng.sample(List.filled_by(size, i => Int(i)), exit_count) {
+      level.connections.push((other, room))
+    }
+
+    shapes: List<Int> = if exit_count == 1 { [rng.between(7, 8)] } else { [1, 2, 3, 4, 5, 6] }
+    level.rooms.push(Room { shapes })
+  }
+
+  level
+}
+
+// A search gets as far as the impossible loop's last room, and no further. So that's the room that
+// it's stuck on, and it has learned nothing about any that it would have placed afterward.
+test "whatever surrounds an impossible loop, no room that lies beyond it is blamed" {
+  set_time_limit(120s)
+  var checked_count = 0
+  for seed in 0..400 {
+    var rng = random.new(seed)
+    size = [3, 5, 5, 7][rng.below(4)]
+    var level = crowded_trap(size, edit rng)
+    trap = copy shuffle(edit level, edit rng)[..size]
+    turns = steps_for(Graph.new(level.neighbors()))[0].map(step => step.room)
+    last = turns.last_where(room => trap.has(room)) else panic("each room has a turn")
+    reached = turns.find_last_where(room => trap.has(room) and are_joined(level, room, last))
+      else panic("the last room has two neighbors on the loop")
+
+    // The level counts only if the loop's last connection is all that's wrong with it.
+    var opened = copy level
+    closing = [last, turns[reached]]
+    opened.connections.retain(((a, b)) => not (closing.has(a) and closing.has(b)))
+    _ = Planner.new(level) catch :too_few_doors(_) | :doors_never_meet(_) { continue }
+    _ = Planner.new(opened).arrange(seed, 100_000) catch _ { continue }
+
+    named = named_loop(level, seed, 1_000_000)
+    expect named.filter(room => not turns[..=reached].has(room)) == [last]
+    checked_count += 1
+  }
+
+  expect checked_count >= 250
 }
 
 test "with no effort to spend, the search gives up" {
