@@ -161,12 +161,13 @@ tested.
 - The bitmaps agree with a plain model.
 - The search finds a floor for a small level whenever trying every place does.
 - The loop that's named is one of the level's. It's an impossible one in dungeons and meshes that
-  were made to have one, with up to 150 rooms and 60 shapes.
+  were made to have one, with up to 150 rooms and 60 shapes. No room that would have been placed
+  after an impossible loop is blamed for it.
 - The same seed and level give the same floor, with or without AVX-512. The compiler also makes sure
   that the planner reads no clock or outside randomness.
 - The planner gives the same floor or failure as the plain one in plain.tests, for the same level,
   seed and effort, up to the faster route's limits and just past them. test/both_routes.sh
-  compares longer searches, and the benchmark's game still has the answers that it had before it was
+  compares longer searches, and the benchmark's game still has the floors that it had before it was
   tuned.
 - A search ends within a second, and 200 ragged shapes are prepared within one. test/in_time.sh
   times the slowest kinds of level that we know of, and allows for a slower machine.

@@ -209,8 +209,14 @@ fn Search.insist(edit self, step: Int) -> Bool fails Stuck {
     @unmet = step
     if @place(step) { return true }
 
-    @furthest_failure = max(@furthest_failure, (step, @unmet))
-    if @effort >= @max_effort { fail explain(@steps, @furthest_failure.1) }
+    if @waiting.unordered().all(other => other > step) {
+      @furthest_failure = max(@furthest_failure, (step, @unmet))
+    }
+
+    if @effort >= @max_effort {
+      fail explain(@steps, @furthest_failure.0, @furthest_failure.1)
+    }
+
     @blame_anchors(step)
     if @blame.choose(@steps, @board, edit @rng, edit @effort) is some(culprit) {
       @take_back(culprit)

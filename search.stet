@@ -50,7 +50,7 @@ pub type Search {
   // How many of the current step's candidates have left a follower with nowhere to go.
   refusals: Int = 0,
 
-  // The latest step that has ever failed, and what was unmet then.
+  // The latest step that has failed with every earlier one on the board, and what was unmet then.
   furthest_failure: (Int, Int) = (0, 0),
 
   // These are kept only to save allocating them for each room.
@@ -106,8 +106,14 @@ fn Search.insist(edit self, step: Int) -> Bool fails Stuck {
     @unmet = step
     if @place(step) { return true }
 
-    @furthest_failure = max(@furthest_failure, (step, @unmet))
-    if @is_spent(0) { fail explain(@steps, @furthest_failure.1) }
+    // While an earlier room is off the board, no follower has to join it. So a candidate can get
+    // past the real obstacle, and be refused for a later follower that's not at fault.
+    is_ahead = @waiting.peek() is some(earliest) and earliest < step
+    if not is_ahead { @furthest_failure = max(@furthest_failure, (step, @unmet)) }
+    if @is_spent(0) {
+      fail explain(@steps, @furthest_failure.0, @furthest_failure.1)
+    }
+
     @blame_anchors(step)
     if @blame.choose(@steps, @board, edit @rng, edit @effort) is some(culprit) {
       @take_back(culprit)

@@ -18,22 +18,23 @@ Stuck is Shown {
   }
 }
 
-// Explains a step that had nowhere to go.
-pub fn explain(steps: [Step], obstacle: Int) -> Stuck {
-  rooms = (loop_through(steps, obstacle) else return :no_space(steps[obstacle].room)).map(
-    step => steps[step].room
-  )
+// Explains a step that had nowhere to go once the search had reached some step, which is the same
+// one or one of its anchors.
+pub fn explain(steps: [Step], reached: Int, obstacle: Int) -> Stuck {
+  path = loop_through(steps, reached, obstacle) else return :no_space(steps[obstacle].room)
+  rooms = path.map(step => steps[step].room)
   lowest = rooms.find_min_by(room => room) else panic("a loop has rooms")
   var ordered = rooms[lowest..] + rooms[..lowest]
   if ordered[ordered.size - 1] < ordered[1] { ordered[1..].reverse() }
   :open_loop(ordered)
 }
 
-// Returns the shortest loop that has the connection from a step to its latest anchor. If the step
-// would have closed a loop, it's one of those, and not one that the search had yet to start.
-fn loop_through(steps: [Step], start: Int) -> List<Int>? {
-  end = steps[start].anchors.last() else steps[start].followers.first() else return none
-  last_allowed = if steps[start].anchors.size >= 2 { start } else { steps.size }
+// Returns the shortest loop that has the connection from a step to its latest placed anchor. If the
+// step would have closed a loop, it's one of those, and not one that the search had yet to reach.
+fn loop_through(steps: [Step], reached: Int, start: Int) -> List<Int>? {
+  placed = steps[start].anchors.filter(anchor => anchor <= reached)
+  end = placed.last() else steps[start].followers.first() else return none
+  last_allowed = if placed.size >= 2 { reached } else { steps.size }
   var came_from = Map.of_pairs([(start, start)]), queue: List<Int> = [start], at = 0
   while not came_from.has(end) {
     step = try queue.get(at)

@@ -1,6 +1,6 @@
 level 0: 9 floors, 5b17aae2042c16ed couldn't find space for room 112
 level 1: 10 floors, 3f53466b54092753 
-level 2: 9 floors, 69a9b2efe81beec8 couldn't find space for room 106
+level 2: 9 floors, 69a9b2efe81beec8 couldn't find space for room 105
 level 3: 10 floors, 28f86b6214322516 
 level 4: 10 floors, b6177252f1181f6b 
 level 5: 1 floors, 09bb4a48f090e737 couldn't find space for room 103; couldn't find space for room 130; couldn't find space for room 106; couldn't find space for room 117; couldn't find space for room 86; couldn't find space for room 141
