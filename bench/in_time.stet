@@ -3,7 +3,7 @@
 
 import random
 import rooms { Planner, Point, Room, Shape, default_effort }
-import ./levels { Connections, grid, level_of, ring }
+import ./levels { Connections, dungeon, grid, level_of, ring }
 import ./shapes { corridor, ragged }
 import ../demo/drawings
 
@@ -44,6 +44,19 @@ fn forest() -> Shape {
   Shape.from_mask(27, is_floor, [Point { x: 0, y: 1 }, Point { x: 26, y: 1 }], may_turn: true)
 }
 
+// The same room, in the middle of a square sheet that's otherwise blank.
+fn on_sheet(shape: Shape, size: Size) -> Shape {
+  corner = Point { x: (size - shape.width) / 2, y: (size - shape.height) / 2 }
+  points = List.filled_by(size * size, i => Point { x: i % size, y: i / size })
+  is_floor = points.map(at => shape.tile(at.minus(corner)) == :floor)
+  doors = shape.doors.map(door => door.at.plus(corner))
+  Shape.from_mask(size, is_floor, doors, shape.may_turn, shape.may_mirror)
+}
+
+fn path(room_count: Size) -> Connections {
+  List.filled_by(room_count - 1, room => (room, room + 1))
+}
+
 // Three rooms that each lead to the same three others can't be drawn without a crossing.
 fn crossing() -> Connections { List.filled_by(9, i => (i / 3, 3 + i % 3)) }
 
@@ -63,14 +76,18 @@ fn large_trials() -> List<Trial> {
 
   // One shape with over 32 doors takes the whole level off the faster route.
   slow_caves = caves[..50] + [rectangle(20, 20, 1)]
-  path = List.filled_by(9_999, room => (room, room + 1))
   [
-    Trial { name: "a path of 10,000 rooms", shapes: pair, connections: path },
-    Trial { name: "a shaft of 10,000 rooms", shapes: [corridor(3, 3)], connections: path },
+    Trial { name: "a path of 10,000 rooms", shapes: pair, connections: path(10_000) },
+    Trial { name: "a shaft of 50,000 rooms", shapes: [corridor(3, 3)], connections: path(50_000) },
+    Trial {
+      name: "150 rooms that were drawn on large sheets",
+      shapes: pair.map(shape => on_sheet(shape, 400)),
+      connections: dungeon(150, 1),
+    },
     Trial { name: "a grid of 10,000 rooms", shapes: closet, connections: grid(100, 100) },
     Trial { name: "a loop of 2,000 rooms", shapes: pair, connections: ring(2000) },
     Trial { name: "100 shapes", shapes: many, connections: grid(5, 5) },
-    Trial { name: "100 shapes and 10,000 rooms", shapes: many, connections: path },
+    Trial { name: "100 shapes and 10,000 rooms", shapes: many, connections: path(10_000) },
     Trial {
       name: "200 ragged shapes",
       shapes: caves + [forest()],
