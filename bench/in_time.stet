@@ -174,6 +174,35 @@ fn awkward_trials() -> List<Trial> {
   ]
 }
 
+// A corridor that runs along two sides of a square. Its doors make a row of them nest.
+fn bend(size: Size) -> Shape {
+  points = List.filled_by(size * size, i => Point { x: i % size, y: i / size })
+  is_floor = points.map(at => min(at.x, at.y) == 1 and max(at.x, at.y) < size - 1)
+  Shape.from_mask(size, is_floor, [Point { x: 0, y: 4 }, Point { x: 2, y: 6 }])
+}
+
+// No effort is counted once the last room has been placed. So what's left has to take a time that's
+// in proportion to the drawings, however they lie. These chains are easy to find. They run
+// south, east or aslant, and their drawings are apart or piled up.
+fn easy_trials() -> List<Trial> {
+  var trials = List<Trial>()
+  for (size, room_count) in [(8, 60_000), (40, 10_000), (400, 300)] {
+    for (name, shape) in [
+      ("shaft", on_sheet(corridor(3, 3), size)),
+      ("row", on_sheet(Shape.parse("###\n+.+\n###"), size)),
+      ("nest", bend(size)),
+    ] {
+      trials.push(Trial {
+        name: "a {name} of {room_count} drawings that are {size} tiles across",
+        shapes: [shape],
+        connections: path(room_count),
+      })
+    }
+  }
+
+  trials
+}
+
 // How long a fixed job takes on the machine that the limits were chosen on.
 const usual_sorting_time = 20ms
 
@@ -220,7 +249,7 @@ fn is_in_time(trial: Trial) -> Bool {
 
 fn main() -> u8 {
   var status: u8 = 0
-  for trial in large_trials() + awkward_trials() {
+  for trial in large_trials() + awkward_trials() + easy_trials() {
     // A busy machine can spoil one run, but slow code is slow every time.
     if not (is_in_time(trial) or is_in_time(trial) or is_in_time(trial)) {
       Log.line("{trial.name}: too slow")
