@@ -100,8 +100,8 @@ and 20 seeds. `Planner.new` takes under a millisecond for each.
 | A grid of 7 by 7 rooms, with 36 loops | 20 | 1.3 ms | 7 ms |
 
 With the default effort, the slowest searches that we could find gave up after about 0.6 s. They had
-long rows of doors. The check of a finished floor isn't counted as effort, and grows with the square
-of the rooms that share a column: 0.15 s for a shaft of 10,000.
+long rows of doors. The check of a finished floor isn't counted as effort. It takes a nanosecond or
+two for each tile of each room's drawing, blank ones included.
 
 **Nothing limits `Planner.new`,** so time it for a level with many shapes. It doesn't depend on the
 seed. Its time and memory grow with the square of the number of shapes that can be neighbors, and of

@@ -1,10 +1,11 @@
 // The check that every floor has to pass before it's returned. It reads the designer's own tiles
 // and none of the bitmaps, so a mistake in the search can't hide from it.
 
+import ./canvas { Canvas }
 import ./floor { Doorway, Floor, Placement }
-import ./geometry { Point }
 import ./level { Level }
 import ./rules
+import ./shape { Tile }
 
 pub fn keeps_rules(level: Level, floor: Floor) -> Bool {
   claim result == rules.are_kept(level, floor)
@@ -56,47 +57,34 @@ fn leads_out_of(level: Level, room: Placement, doorway: Doorway) -> Bool {
     and room.tile(shape, doorway.at.step(doorway.facing.opposite())) == :floor
 }
 
-// Sweeps from west to east, so that a room is compared only with those that share a column with it.
 fn any_overlap(level: Level, rooms: [Placement]) -> Bool {
   claim result == not rules.are_apart(level, rooms)
 
-  sorted = rooms.sorted_by(room => room.area.left)
-  prove rules.are_apart(level, sorted) == rules.are_apart(level, rooms)
-  for index, a in sorted {
-    invariant every j in 0..sorted.size {
-      every i in 0..min(j, index) { not rules.overlap(level, sorted[i], sorted[j]) }
+  var canvas = Canvas.new()
+  for index, room in rooms {
+    invariant every j in 0..index {
+      every i in 0..j { not rules.overlap(level, rooms[i], rooms[j]) }
     }
 
-    for later in index + 1..sorted.size {
-      invariant every j in index + 1..later { not rules.overlap(level, a, sorted[j]) }
-
-      b = sorted[later]
-      if b.area.left >= a.area.right { break }
-      if overlap(level, a, b) { return true }
+    invariant every y: Int {
+      every x: Int {
+        (canvas.at(x, y) == :floor)
+            == (any i in 0..index { tile_in_area(level, rooms[i], x, y) == :floor })
+          and (canvas.at(x, y) != :outside)
+            == (any i in 0..index { tile_in_area(level, rooms[i], x, y) != :outside })
+      }
     }
+
+    if not canvas.draw(level, room) { return true }
   }
 
   false
 }
 
-inline fn overlap(level: Level, a: Placement, b: Placement) -> Bool {
-  claim result == rules.overlap(level, a, b)
-
-  (a_shape, b_shape) = (level.shapes[a.shape], level.shapes[b.shape])
-  common = a.area.intersection(b.area)
-  for y in common.top..common.bottom {
-    for x in common.left..common.right {
-      invariant every column in common.left..x { not rules.clash(level, a, b, column, y) }
-
-      a_tile = a.tile(a_shape, Point { x, y })
-      b_tile = b.tile(b_shape, Point { x, y })
-      is_shared = a_tile != :outside and b_tile != :outside
-      if is_shared and (a_tile == :floor or b_tile == :floor) {
-        prove rules.clash(level, a, b, x, y)
-        return true
-      }
-    }
+spec fn tile_in_area(level: Level, room: Placement, x: Int, y: Int) -> Tile {
+  if room.area.left <= x < room.area.right and room.area.top <= y < room.area.bottom {
+    rules.tile_of(level, room, x, y)
+  } else {
+    :outside
   }
-
-  false
 }

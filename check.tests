@@ -1,4 +1,4 @@
-import ./geometry { Area, Orientation, Side }
+import ./geometry { Area, Orientation, Point, Side }
 import ./samples { cell, cell_at, level_of }
 import ./shape { Shape }
 

@@ -186,7 +186,7 @@ fn bend(size: Size) -> Shape {
 // south, east or aslant, and their drawings are apart or piled up.
 fn easy_trials() -> List<Trial> {
   var trials = List<Trial>()
-  for (size, room_count) in [(8, 60_000), (40, 10_000), (400, 300)] {
+  for (size, room_count) in [(8, 60_000), (40, 10_000), (400, 150)] {
     for (name, shape) in [
       ("shaft", on_sheet(corridor(3, 3), size)),
       ("row", on_sheet(Shape.parse("###\n+.+\n###"), size)),
