@@ -21,6 +21,9 @@ pub type Planner { pub readonly level: Level, catalog: Catalog, wings: List<List
 
 // Checks a level, and computes its bitmaps. Keep the planner to make several floors from one level.
 pub fn Planner.new(take level: Level) -> Planner fails LevelError uses nothing {
+  // `arrange` keeps the rules of the planner's level, so that has to be the one that was given.
+  claim if succeeds { identical(result.level, level) }
+
   catalog = Catalog.new(level)
   wings = steps_for(Graph.new(catalog.neighbors))
   Planner { level, catalog, wings }
