@@ -1,6 +1,15 @@
 # Notes
 
 ## Open questions about the spec
+- **If the stuck room is on several loops, which should be named?** Here it's the shortest that the
+  room would have closed, though that one may be fine by itself and another impossible. That
+  happened in 1 of 6 small levels that had an impossible loop with rooms bridging it. Trying each
+  loop alone would tell them apart, but would make a failure take longer.
+- **Should a blank margin around a drawing make no difference to the search?** Here it does, since
+  rooms are steered away from the corner of the first drawing, and not from its walls. A crowded
+  level of 300 rooms gets a floor for 77 seeds in 100 if they're drawn in the middle of sheets of
+  128 by 128, and for all 100 if they're cropped. Measuring from the walls gives 98, but changes the
+  floors that players' saved seeds give for such levels.
 - **How thick is a wall?** The spec says only that interiors never overlap. Here a wall is a tile,
   neighbors may share it, and two doors are aligned when they're the same tile and face each other.
 - **How long is a loading screen?** A limit by the clock would let one seed give different answers
@@ -8,7 +17,8 @@
   The default is at most about half a second's worth, and often a tenth of that.
 - **Should a level be refused if it would take too long to prepare?** Here it isn't, since the spec
   allows only a floor or a loop as the answer, and levels that work today would stop working. The
-  time doesn't depend on the seed, so a designer meets it at once. README.md has some sizes.
+  time doesn't depend on the seed, so a designer meets it at once. README.md has some sizes. The
+  likeliest way to meet it is a large library with one room that's over 64 tiles across.
 - **Must a failure mean that there's no floor?** Here it doesn't. Showing that can take far longer
   than a loading screen, so a failure names the furthest obstacle that the search reached.
 - **May a faster version give a seed another floor?** Here tuning hasn't, since players may have

@@ -61,7 +61,11 @@ demo/main.stet is a larger example. Build it with `stet build demo/main.stet -o 
 
 A failure means that the effort ran out, and not that there's no floor. Another seed or more effort
 may find one, and more doors or shapes help most. If the effort runs out before the search has
-reached an impossible loop, it names the obstacle that it had got to instead.
+reached an impossible loop, it names the obstacle that it had got to instead. Where loops share
+rooms, it names the shortest one that it was closing, so look at the others through those rooms too.
+
+Crop your drawings. A wide blank margin counts as part of a room's area, and makes a large level
+likelier to fail.
 
 ## How it works
 For each pair of shapes, in each permitted orientation, a bitmap holds the offsets at which their
@@ -71,8 +75,8 @@ steered back to their start (guide.stet). When nothing fits, the search takes ba
 cheapest to move, and reaches further back if that keeps failing (blame.stet).
 
 That's done by a faster route, with the same answers, if every shape of the level is at most 64
-tiles across and has at most 32 doors, and there are at most 2,048 shapes. Other levels use
-join_table.stet.
+tiles across and has at most 32 doors, and there are at most 2,048 shapes. That includes shapes
+that no room has. Other levels use join_table.stet.
 - Poses that differ only by turning both rooms share a bitmap, and its set bits are also listed as
   bytes (page.stet, draft.stet, atlas.stet).
 - The spots beside one room are tested 64 at a time (survey.stet, lineup.stet).
@@ -102,6 +106,10 @@ and 20 seeds. `Planner.new` takes under a millisecond for each.
 With the default effort, the slowest searches that we could find gave up after about 0.6 s. They had
 long rows of doors. The check of a finished floor isn't counted as effort. It takes a nanosecond or
 two for each tile of each room's drawing, blank ones included.
+
+The default effort suits a few hundred rooms of an ordinary size. Rooms that are hundreds of tiles
+across can use it up in 10 ms, so give those more. `floor.tiles` covers the floor's whole rectangle,
+which for a path of 10,000 rooms can be a billion tiles.
 
 **Nothing limits `Planner.new`,** so time it for a level with many shapes. It doesn't depend on the
 seed. Its time and memory grow with the square of the number of shapes that can be neighbors, and of
@@ -161,8 +169,8 @@ tested.
 - The bitmaps agree with a plain model.
 - The search finds a floor for a small level whenever trying every place does.
 - The loop that's named is one of the level's. It's an impossible one in dungeons and meshes that
-  were made to have one, with up to 150 rooms and 60 shapes. No room that would have been placed
-  after an impossible loop is blamed for it.
+  were made to have one, with up to 150 rooms and 60 shapes. Where other rooms bridge that loop, the
+  test is only that no room beyond it is blamed.
 - The same seed and level give the same floor, with or without AVX-512. The compiler also makes sure
   that the planner reads no clock or outside randomness.
 - The planner gives the same floor or failure as the plain one in plain.tests, for the same level,
