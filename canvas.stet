@@ -50,6 +50,7 @@ pub fn Canvas.draw(edit self, level: Level, room: Placement) -> Bool {
 
     var x = room.area.left
     while x < room.area.right {
+      // The row has been drawn as far as x.
       invariant room.area.left <= x
       invariant @has_room_up_to(old self, level, room, x, y)
 

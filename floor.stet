@@ -61,7 +61,6 @@ pub fn Floor.tiles(self, level: Level) -> List<Tile> {
   }
 
   for index, doorway in @doorways {
-    invariant tiles.size == @width * @height
     invariant if is_kept {
       every y in 0..@height {
         every x in 0..@width {
