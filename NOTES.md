@@ -10,20 +10,6 @@
   level of 300 rooms gets a floor for 77 seeds in 100 if they're drawn in the middle of sheets of
   128 by 128, and for all 100 if they're cropped. Measuring from the walls gives 98, but changes the
   floors that players' saved seeds give for such levels.
-- **How thick is a wall?** The spec says only that interiors never overlap. Here a wall is a tile,
-  neighbors may share it, and two doors are aligned when they're the same tile and face each other.
-- **How long is a loading screen?** A limit by the clock would let one seed give different answers
-  on different machines. So the search counts its steps, and the caller can change how many it gets.
-  The default is at most about half a second's worth, and often a tenth of that.
-- **Should a level be refused if it would take too long to prepare?** Here it isn't, since the spec
-  allows only a floor or a loop as the answer, and levels that work today would stop working. The
-  time doesn't depend on the seed, so a designer meets it at once. README.md has some sizes. The
-  likeliest way to meet it is a large library with one room that's over 64 tiles across.
-- **Must a failure mean that there's no floor?** Here it doesn't. Showing that can take far longer
-  than a loading screen, so a failure names the furthest obstacle that the search reached.
-- **May a faster version give a seed another floor?** Here tuning hasn't, since players may have
-  saved their seeds. So a shortcut is charged the effort of the work that it skips, and a search
-  gives up just where it did. A search that was free to differ could skip much of that work.
 
 ## Rules that must always hold
 1. Every connection that I asked for is a pair of aligned doors.
@@ -34,6 +20,14 @@
 6. The search ends during a loading screen, with a floor or with the loop that it couldn't close.
 
 ## Other rules
+- A wall is one tile thick, and neighbors may share it. Two doors are aligned when they're the same
+  tile and face each other.
+- Effort is counted in steps, and never by the clock, so a seed's answer doesn't depend on the
+  machine.
+- No level is refused for being slow to prepare.
+- A failure isn't a proof that there's no floor.
+- A speed-up leaves each seed its floor. So a shortcut is charged the effort of the work that it
+  skips, and a search gives up just where it would have without it.
 - A drawing is refused if its floor touches the outside, even at a corner.
 - A door has floor on just one side, and the outside straight ahead.
 - A run of `+` is several places for a door. A doorway is always one tile wide.
@@ -48,7 +42,6 @@
 - A loop that's named starts at its lowest room, and goes toward the lower of that room's neighbors.
 - More effort never changes a floor that less effort found.
 - Preparing a large level, or a long search, may use several cores. That never changes the answer.
-- A seed's floor can change with a new version of this package, or with the order of a level's
-  lists.
+- A seed's floor can change with the order of a level's lists.
 - Two doorways of one room may touch at a corner, so a diagonal step can go from one to the other.
 - A doorway may cut through a third room's wall, if that piece of wall touches none of its floor.
