@@ -1,6 +1,7 @@
 // Shapes and levels that the tests of several modules share.
 
 import random
+import ./demo/drawings
 import ./floor { Placement }
 import ./geometry { Area, Orientation, Point, Side }
 import ./level { Level, Room }
@@ -116,4 +117,31 @@ pub fn random_level(edit rng: random.Rng) -> Level {
   })
 
   Level { shapes, rooms, connections }
+}
+
+// The demo's nine shapes, which may be turned and mirrored. The first is the closet, which is the
+// same as `cell`.
+pub fn demo_shapes() -> List<Shape> {
+  [
+    drawings.closet,
+    drawings.chamber,
+    drawings.gallery,
+    drawings.elbow,
+    drawings.chapel,
+    drawings.rotunda,
+    drawings.great_hall,
+    drawings.passage,
+    drawings.vault,
+  ].map(drawing => Shape.parse(drawing, may_turn: true, may_mirror: true))
+}
+
+// Draws the part of a shape that's in an area, which may reach past its drawing.
+pub fn redrawn(shape: Shape, area: Area) -> Shape {
+  var drawing = ""
+  for y in area.top..area.bottom {
+    for x in area.left..area.right { drawing.push_char(shape.tile(Point { x, y }).symbol) }
+    drawing.push('\n')
+  }
+
+  Shape.parse(drawing, shape.may_turn, shape.may_mirror)
 }

@@ -1,0 +1,75 @@
+// Blank rows and columns around a drawing make no difference to how the rooms fit together.
+
+import ./floor { Floor }
+import ./geometry { Area, Point, origin }
+import ./level { Level }
+import ./planner { Planner }
+import ./samples { demo_shapes, level_of, redrawn, ring }
+import ./shape { Shape }
+
+// The same room, in the middle of a square sheet.
+fn on_sheet(shape: Shape, size: Size) -> Shape {
+  corner = Point { x: (shape.width - size) / 2, y: (shape.height - size) / 2 }
+  redrawn(shape, Area.sized(corner, size, size))
+}
+
+// Where each of a room's tiles is on the map.
+fn tiles_of(level: Level, floor: Floor, room: Int) -> List<Point> {
+  placement = floor.rooms[room]
+  level.shapes[placement.shape]
+    .points_where(tile => tile != :outside)
+    .map(at => placement.locate(at))
+}
+
+// Expects a floor to be another one, moved as a whole.
+fn expect_moved(level: Level, floor: Floor, cropped: Level, expected: Floor) {
+  shift = tiles_of(level, floor, 0)[0].minus(tiles_of(cropped, expected, 0)[0])
+  for index, room in expected.rooms {
+    expect floor.rooms[index].shape == room.shape
+    expect floor.rooms[index].orientation == room.orientation
+    expect tiles_of(level, floor, index)
+      == tiles_of(cropped, expected, index).map(at => at.plus(shift))
+  }
+
+  for index, doorway in expected.doorways {
+    expect floor.doorways[index].at == doorway.at.plus(shift)
+    expect floor.doorways[index].facing == doorway.facing
+  }
+}
+
+test "a tree of 90 rooms gets the same floors when they're drawn on large sheets" {
+  set_time_limit(120s)
+  connections = List.filled_by(89, i => (i + 1, i / 2))
+  size = each(32, 64)
+  cropped = level_of(demo_shapes(), 90, connections)
+  level = level_of(demo_shapes().map(shape => on_sheet(shape, size)), 90, connections)
+  (planner, cropped_planner) = (Planner.new(level), Planner.new(cropped))
+  for seed in 0..30 {
+    expect_moved(level, planner.arrange(seed), cropped, cropped_planner.arrange(seed))
+  }
+}
+
+test "a room's area and its points are those of the drawing as it was given" {
+  closet = demo_shapes()[0]
+  cropped = level_of([closet], 4, ring(0, 3))
+  level =
+    level_of([redrawn(closet, Area { left: -3, top: -1, right: 5, bottom: 5 })], 4, ring(0, 3))
+  seed = each(0..20)
+  floor = Planner.new(level).arrange(seed)
+  expect_moved(level, floor, cropped, Planner.new(cropped).arrange(seed))
+
+  map = Area.sized(origin, floor.width, floor.height)
+  for index, room in floor.rooms {
+    is_sideways = room.orientation.quarter_turns % 2 == 1
+    expect (room.area.width(), room.area.height()) == if is_sideways { (6, 8) } else { (8, 6) }
+    expect room.area.intersection(map) == room.area
+    walls = Area.around(tiles_of(level, floor, index), at => Area.sized(at, 1, 1))
+    expect room.locate(Point { x: 5, y: 3 }) == walls.middle()
+  }
+}
+
+test "an impossible loop is named when its rooms are drawn on large sheets" {
+  set_time_limit(120s)
+  level = level_of([on_sheet(demo_shapes()[0], 128)], 5, ring(0, 4))
+  expect Planner.new(level).arrange(each(0..3)) fails :open_loop([0, 1, 2, 3, 4])
+}
