@@ -1,10 +1,12 @@
 // Blank rows and columns around a drawing make no difference to how the rooms fit together.
 
+import random
 import ./floor { Floor }
 import ./geometry { Area, Point, origin }
+import ./graph { Graph }
 import ./level { Level }
 import ./planner { Planner }
-import ./samples { demo_shapes, level_of, redrawn, ring }
+import ./samples { demo_shapes, level_of, random_level, redrawn, ring }
 import ./shape { Shape }
 
 // The same room, in the middle of a square sheet.
@@ -21,18 +23,23 @@ fn tiles_of(level: Level, floor: Floor, room: Int) -> List<Point> {
     .map(at => placement.locate(at))
 }
 
-// Expects a floor to be another one, moved as a whole.
+// Expects a floor to be another one, with each of its unconnected parts moved as a whole.
 fn expect_moved(level: Level, floor: Floor, cropped: Level, expected: Floor) {
-  shift = tiles_of(level, floor, 0)[0].minus(tiles_of(cropped, expected, 0)[0])
+  var shifts = List.filled(level.rooms.size, origin)
+  for wing in Graph.new(level.neighbors()).wings {
+    shift = tiles_of(level, floor, wing[0])[0].minus(tiles_of(cropped, expected, wing[0])[0])
+    for room in wing { shifts[room] = shift }
+  }
+
   for index, room in expected.rooms {
     expect floor.rooms[index].shape == room.shape
     expect floor.rooms[index].orientation == room.orientation
     expect tiles_of(level, floor, index)
-      == tiles_of(cropped, expected, index).map(at => at.plus(shift))
+      == tiles_of(cropped, expected, index).map(at => at.plus(shifts[index]))
   }
 
   for index, doorway in expected.doorways {
-    expect floor.doorways[index].at == doorway.at.plus(shift)
+    expect floor.doorways[index].at == doorway.at.plus(shifts[level.connections[index].0])
     expect floor.doorways[index].facing == doorway.facing
   }
 }
@@ -72,4 +79,57 @@ test "an impossible loop is named when its rooms are drawn on large sheets" {
   set_time_limit(120s)
   level = level_of([on_sheet(demo_shapes()[0], 128)], 5, ring(0, 4))
   expect Planner.new(level).arrange(each(0..3)) fails :open_loop([0, 1, 2, 3, 4])
+}
+
+fn walls_of(shape: Shape) -> Area {
+  Area.around(shape.points_where(tile => tile != :outside), at => Area.sized(at, 1, 1))
+}
+
+// Each side has no margin, a narrow one or a wide one.
+fn with_any_margin(shape: Shape, edit rng: random.Rng) -> Shape {
+  Area { left, top, right, bottom } = walls_of(shape)
+  [west, north, east, south] =
+    List.filled_by(4, _ => rng.below([1, 4, 70][rng.below(3)])) else panic("there are four sides")
+  redrawn(shape, Area {
+    left: left - west,
+    top: top - north,
+    right: right + east,
+    bottom: bottom + south,
+  })
+}
+
+test "with any margins, seed and effort, a level gets what its cropped drawings do" (seed: u32) {
+  set_time_limit(120s)
+  var rng = random.new(seed)
+  var cropped = random_level(edit rng)
+
+  // Random shapes are seldom symmetrical, and the demo's often are.
+  if rng.below(2) == 0 {
+    cropped.shapes = rng.sample(demo_shapes(), cropped.shapes.size)
+  }
+
+  cropped.shapes = cropped.shapes.map(shape => redrawn(shape, walls_of(shape)))
+  level = Level { ..cropped, shapes: cropped.shapes.map(shape => with_any_margin(shape, edit rng)) }
+  cropped_planner = Planner.new(cropped) catch mistake {
+    _ = Planner.new(level) catch found {
+      expect found == mistake
+      return
+    }
+
+    panic("a level with a mistake was accepted: {mistake}")
+  }
+
+  planner = Planner.new(level)
+  for max_effort in [rng.below(3000), rng.below(30_000), 300_000] {
+    expected = cropped_planner.arrange(seed, max_effort) catch stuck {
+      _ = planner.arrange(seed, max_effort) catch found {
+        expect found == stuck
+        continue
+      }
+
+      panic("a floor was found where the search with cropped drawings {stuck}")
+    }
+
+    expect_moved(level, planner.arrange(seed, max_effort), cropped, expected)
+  }
 }
