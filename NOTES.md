@@ -5,11 +5,6 @@
   room would have closed, though that one may be fine by itself and another impossible. That
   happened in 1 of 6 small levels that had an impossible loop with rooms bridging it. Trying each
   loop alone would tell them apart, but would make a failure take longer.
-- **Should a blank margin around a drawing make no difference to the search?** Here it does, since
-  rooms are steered away from the corner of the first drawing, and not from its walls. A crowded
-  level of 300 rooms gets a floor for 77 seeds in 100 if they're drawn in the middle of sheets of
-  128 by 128, and for all 100 if they're cropped. Measuring from the walls gives 98, but changes the
-  floors that players' saved seeds give for such levels.
 
 ## Rules that must always hold
 1. Every connection that I asked for is a pair of aligned doors.
@@ -18,6 +13,7 @@
 4. A room has one of the shapes that I gave it, turned or mirrored only if I allowed that.
 5. The same seed and inputs always give the same floor.
 6. The search ends during a loading screen, with a floor or with the loop that it couldn't close.
+7. A blank margin never changes how the rooms fit together, or which failure I get.
 
 ## Other rules
 - A wall is one tile thick, and neighbors may share it. Two doors are aligned when they're the same
@@ -39,6 +35,7 @@
 - A shape with fewer doors than its room has connections is passed over. Listing a shape twice for
   a room doesn't make it likelier.
 - Parts of a level that have no connection between them are set side by side, from west to east.
+  Their blank margins are kept apart too.
 - A loop that's named starts at its lowest room, and goes toward the lower of that room's neighbors.
 - More effort never changes a floor that less effort found.
 - Preparing a large level, or a long search, may use several cores. That never changes the answer.

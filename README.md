@@ -64,8 +64,9 @@ may find one, and more doors or shapes help most. If the effort runs out before 
 reached an impossible loop, it names the obstacle that it had got to instead. Where loops share
 rooms, it names the shortest one that it was closing, so look at the others through those rooms too.
 
-Crop your drawings. A wide blank margin counts as part of a room's area, and makes a large level
-likelier to fail.
+Blank rows and columns around a drawing or a mask make no difference to how the rooms fit together,
+or to a failure. A room's area and `locate` refer to the drawing as you gave it, so a margin only
+adds blank space around the map, and between parts that aren't connected.
 
 ## How it works
 For each pair of shapes, in each permitted orientation, a bitmap holds the offsets at which their
@@ -171,6 +172,7 @@ tested.
 - The loop that's named is one of the level's. It's an impossible one in dungeons and meshes that
   were made to have one, with up to 150 rooms and 60 shapes. Where other rooms bridge that loop, the
   test is only that no room beyond it is blamed.
+- A level with blank margins gets the floor or the failure that its cropped drawings do.
 - The same seed and level give the same floor, with or without AVX-512. The compiler also makes sure
   that the planner reads no clock or outside randomness.
 - The planner gives the same floor or failure as the plain one in plain.tests, for the same level,

@@ -23,19 +23,10 @@ pub type Atlas {
   pub readonly doors: List<DoorLanes>,
 }
 
-// A pose as one of its shape's, with what's most often wanted from its figure. The margin is the
-// corner of its walls in its drawing.
-pub data Member {
-  shape: u16,
-  number: u8,
-  orientation: u8,
-  width: u8,
-  height: u8,
-  door_count: u8,
-  margin: Point,
-}
+// A pose as one of its shape's, with what's most often wanted from its figure.
+pub data Member { shape: u16, number: u8, orientation: u8, width: u8, height: u8, door_count: u8 }
 
-// A placed room, by the corner of its walls.
+// A placed room.
 pub data Anchor { pose: Int, shape: Int, number: Int, corner: Point }
 
 // A bit of one page's bitmaps.
@@ -56,7 +47,7 @@ pub fn families_of(poses: [Pose], first_pose: [Int]) -> List<Family>? {
 }
 
 // `partners` has the shapes that each shape can be connected to.
-pub fn Atlas.new(poses: [Pose], take families: List<Family>, partners: [List<Int>]) -> Atlas {
+pub fn Atlas.new(take families: List<Family>, partners: [List<Int>]) -> Atlas {
   pages = pages_of(families, partners)
   var members = List<Member>(), first_pose = List<Int>()
   for shape, family in families {
@@ -70,7 +61,6 @@ pub fn Atlas.new(poses: [Pose], take families: List<Family>, partners: [List<Int
         width: u8(figure.width),
         height: u8(figure.height),
         door_count: u8(figure.doors.size),
-        margin: poses[members.size].body.area.corner(),
       })
     }
   }
@@ -90,10 +80,7 @@ pub fn Atlas.can_join(self, first: Int, second: Int) -> Bool {
 }
 
 pub inline fn Atlas.anchor(self, spot: Spot) -> Anchor {
-  @anchor_at(spot.pose, spot.corner.plus(@poses[spot.pose].margin))
-}
-
-pub inline fn Atlas.anchor_at(self, pose: Int, corner: Point) -> Anchor {
+  Spot { pose, corner } = spot
   Anchor { pose, shape: @poses[pose].shape, number: @poses[pose].number, corner }
 }
 
@@ -105,10 +92,9 @@ pub inline fn Atlas.row(self, anchor: Anchor, shape: Int) -> read Row {
   @pages[anchor.shape].row(anchor.number, shape)
 }
 
-// Returns the corner of a pose's drawing, given its offset from an anchor.
+// Returns a pose's corner, given its offset from an anchor.
 pub inline fn Atlas.corner(self, anchor: Anchor, pose: Int, offset: Point) -> Point {
-  member = @poses[pose]
-  anchor.corner.plus(offset).minus(member.last_tile()).minus(member.margin)
+  anchor.corner.plus(offset).minus(@poses[pose].last_tile())
 }
 
 pub inline fn Member.last_tile(self) -> Point { Point { x: Int(@width) - 1, y: Int(@height) - 1 } }

@@ -1,7 +1,7 @@
 import random
 import ./catalog { Catalog }
 import ./model
-import ./samples { level_of, random_shape }
+import ./samples { level_of, random_shape, without_margin }
 
 test "the board finds a room in the way just when there is one" (seed: u32) {
   var rng = random.new(seed)
@@ -15,7 +15,7 @@ test "the board finds a room in the way just when there is one" (seed: u32) {
 
     corner = Point { x: rng.between(-7, 7), y: rng.between(-7, 7) }
     spot = Spot { pose: rng.below(poses.size), corner }
-    stamp = model.stamp(shape, poses[spot.pose].orientations[0], corner.x, corner.y)
+    stamp = model.stamp(without_margin(shape), poses[spot.pose].orientations[0], corner.x, corner.y)
     blocker = board.blocker(poses, spot, edit effort, (other, offset) => {
       catalog.overlaps(spot.pose, other, offset)
     })

@@ -56,7 +56,7 @@ pub fn Catalog.new(level: Level) -> Catalog fails LevelError {
 
   var joins = Joins.loose(JoinTable.new())
   if families_of(poses, first_pose) is some(families) {
-    joins = :packed(Atlas.new(poses, families, partners(level, choices)))
+    joins = :packed(Atlas.new(families, partners(level, choices)))
   }
 
   summaries = choices.map(shapes => summarize(poses, first_pose, joins, shapes))
@@ -132,12 +132,11 @@ fn partners(level: Level, choices: [List<Int>]) -> List<List<Int>> {
 
 pub fn Catalog.pose_count(self, shape: Int) -> Int { @first_pose[shape + 1] - @first_pose[shape] }
 
-// Whether two poses overlap, when the corner of the second's walls is at `offset` from the first's.
+// Whether two poses overlap, when the second's corner is at `offset` from the first's.
 pub inline fn Catalog.overlaps(self, first: Int, second: Int, offset: Point) -> Bool {
   if @joins is :packed(atlas) {
     return atlas.figure(first).overlaps(atlas.figure(second), offset)
   }
 
-  (a, b) = (@poses[first], @poses[second])
-  a.overlaps(b, offset.plus(a.body.area.corner()).minus(b.body.area.corner()))
+  @poses[first].overlaps(@poses[second], offset)
 }

@@ -4,7 +4,7 @@ import ./geometry { Point, origin }
 import ./level { Room }
 import ./model
 import ./pose { Spot }
-import ./samples { cell, level_of, random_shape }
+import ./samples { cell, level_of, random_shape, without_margin }
 import ./shape { Shape }
 
 fn Catalog.offsets(self, from: Int, to: Int) -> Set<Point> {
@@ -47,11 +47,12 @@ test "a bitmap has just the offsets that join doors without overlap" (seed: u32)
   (from, to) = (rng.below(catalog.poses.size), rng.below(catalog.poses.size))
   (first, second) = (catalog.poses[from], catalog.poses[to])
   orientation = second.orientations[rng.below(second.orientations.size)]
-  fixed = model.stamp(level.shapes[first.shape], first.orientations[0], 0, 0)
+  fixed = model.stamp(without_margin(level.shapes[first.shape]), first.orientations[0], 0, 0)
+  partner = without_margin(level.shapes[second.shape])
   var expected = Set<Point>()
   for x in -6..=6 {
     for y in -6..=6 {
-      moved = model.stamp(level.shapes[second.shape], orientation, x, y)
+      moved = model.stamp(partner, orientation, x, y)
       if model.join(fixed, moved) { expected.add(Point { x, y }) }
     }
   }

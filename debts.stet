@@ -8,6 +8,7 @@
 import parallel
 import ./atlas { Anchor, Atlas }
 import ./geometry { Point, origin }
+import ./pose { Spot }
 import ./span { Span }
 
 // Past this many, the debts are settled anyway, to bound their memory.
@@ -67,7 +68,7 @@ pub fn Debts.settle(edit self, atlas: Atlas, choices: [List<Int>]) -> Int {
 }
 
 fn Debt.effort(self, atlas: Atlas, choices: [List<Int>]) -> Int {
-  first = atlas.anchor_at(@first, origin)
-  second = atlas.anchor_at(@second, Point { x: @x, y: @y })
+  first = atlas.anchor(Spot { pose: @first, corner: origin })
+  second = atlas.anchor(Spot { pose: @second, corner: Point { x: @x, y: @y } })
   Span.new(first, second).effort(atlas, choices[@room])
 }

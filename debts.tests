@@ -1,6 +1,5 @@
 import random
 import ./catalog { Catalog }
-import ./pose { Spot }
 import ./samples { blocky_shape, cell, level_of }
 import ./shape { Shape }
 

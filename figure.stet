@@ -1,6 +1,5 @@
 // A pose of a shape that's at most 64 tiles across, as rectangles whose sides fit in bytes, and as
-// a word for each row. Its points count from the corner of its walls, so a drawing's blank margin
-// plays no part.
+// a word for each row.
 
 import masks
 import ./geometry { Area, Orientation, Point, Side }
@@ -46,11 +45,11 @@ pub fn Figure.of(drawn: Pose) -> Figure? {
     return none
   }
 
-  floor = List.filled_by(area.height(), y => drawn.floor.row(area.left, area.top + y))
+  floor = List.filled_by(area.height(), y => drawn.floor.row(0, y))
   var blocks = floor_blocks(floor)
   for y in 0..floor.size {
     near = (floor.get(y - 1) else 0) | floor[y] | (floor.get(y + 1) else 0)
-    var spare = drawn.body.row(area.left, area.top + y) & ~(near | (near >> 1) | (near <<% 1))
+    var spare = drawn.body.row(0, y) & ~(near | (near >> 1) | (near <<% 1))
     while spare != 0 {
       x = spare.trailing_zeros()
       blocks.push(Block.of(Area.sized(Point { x: x + 1, y: y + 1 }, 0, 0)))
@@ -59,9 +58,8 @@ pub fn Figure.of(drawn: Pose) -> Figure? {
   }
 
   // Loops over pairs of doors are easier to predict when those that face one way are together.
-  doors = drawn.doors
-    .sorted_by(door => Int(door.facing))
-    .map(door => SmallDoor.of(door.at.minus(area.corner()), door.facing))
+  doors =
+    drawn.doors.sorted_by(door => Int(door.facing)).map(door => SmallDoor.of(door.at, door.facing))
   pairs = blocks.chunks(2).map(two => [two[0], two[two.size - 1]])
   Figure.new(area.width(), area.height(), Orientation {}, pairs, doors)
 }

@@ -2,7 +2,7 @@ import random
 import ./bench/extremes { extreme_shape }
 import ./model
 import ./pose { poses_of }
-import ./samples { blocky_shape, random_shape }
+import ./samples { blocky_shape, random_shape, without_margin }
 import ./shape { Shape }
 
 test "figures overlap just when their tiles do" (seed: u32) {
@@ -14,11 +14,11 @@ test "figures overlap just when their tiles do" (seed: u32) {
   (first, second) = (poses[a][rng.below(poses[a].size)], poses[b][rng.below(poses[b].size)])
   (fixed, moved) =
     (figures[a].turned(first.orientations[0]), figures[b].turned(second.orientations[0]))
-  tiles = model.stamp(shapes[a], fixed.orientation, -first.body.area.left, -first.body.area.top)
+  cropped = shapes.map(without_margin)
+  tiles = model.stamp(cropped[a], fixed.orientation, 0, 0)
   for x in -9..=9 {
     for y in -9..=9 {
-      corner = Point { x, y }.minus(second.body.area.corner())
-      others = model.stamp(shapes[b], moved.orientation, corner.x, corner.y)
+      others = model.stamp(cropped[b], moved.orientation, x, y)
       expected = model.overlap(tiles, others)
       expect fixed.overlaps(moved, Point { x, y }) == expected
       expect fixed.rows_overlap(moved, Point { x, y }) == expected
@@ -71,10 +71,7 @@ test "figures at the limits overlap just when their poses do" (seed: u32) {
 
     side = Side.all[rng.below(4)]
     loop {
-      expected = first.overlaps(
-        second,
-        offset.plus(first.body.area.corner()).minus(second.body.area.corner()),
-      )
+      expected = first.overlaps(second, offset)
       expect fixed.overlaps(moved, offset) == expected
         and fixed.rows_overlap(moved, offset) == expected
       if not expected { break }

@@ -6,7 +6,7 @@ import ./geometry { Area, Point, origin }
 import ./graph { Graph }
 import ./level { Level }
 import ./planner { Planner }
-import ./samples { demo_shapes, level_of, random_level, redrawn, ring }
+import ./samples { demo_shapes, level_of, random_level, redrawn, ring, walls_of, without_margin }
 import ./shape { Shape }
 
 // The same room, in the middle of a square sheet.
@@ -15,27 +15,26 @@ fn on_sheet(shape: Shape, size: Size) -> Shape {
   redrawn(shape, Area.sized(corner, size, size))
 }
 
-// Where each of a room's tiles is on the map.
-fn tiles_of(level: Level, floor: Floor, room: Int) -> List<Point> {
-  placement = floor.rooms[room]
-  level.shapes[placement.shape]
-    .points_where(tile => tile != :outside)
-    .map(at => placement.locate(at))
+// Where each room's tiles are on the map.
+fn tiles_of(level: Level, floor: Floor) -> List<List<Point>> {
+  bodies = level.shapes.map(shape => shape.points_where(tile => tile != :outside))
+  floor.rooms.map(room => bodies[room.shape].map(at => room.locate(at)))
 }
 
 // Expects a floor to be another one, with each of its unconnected parts moved as a whole.
 fn expect_moved(level: Level, floor: Floor, cropped: Level, expected: Floor) {
+  (tiles, cropped_tiles) = (tiles_of(level, floor), tiles_of(cropped, expected))
   var shifts = List.filled(level.rooms.size, origin)
   for wing in Graph.new(level.neighbors()).wings {
-    shift = tiles_of(level, floor, wing[0])[0].minus(tiles_of(cropped, expected, wing[0])[0])
-    for room in wing { shifts[room] = shift }
+    for room in wing {
+      shifts[room] = tiles[wing[0]][0].minus(cropped_tiles[wing[0]][0])
+    }
   }
 
   for index, room in expected.rooms {
     expect floor.rooms[index].shape == room.shape
     expect floor.rooms[index].orientation == room.orientation
-    expect tiles_of(level, floor, index)
-      == tiles_of(cropped, expected, index).map(at => at.plus(shifts[index]))
+    expect tiles[index] == cropped_tiles[index].map(at => at.plus(shifts[index]))
   }
 
   for index, doorway in expected.doorways {
@@ -50,10 +49,8 @@ test "a tree of 90 rooms gets the same floors when they're drawn on large sheets
   size = each(32, 64)
   cropped = level_of(demo_shapes(), 90, connections)
   level = level_of(demo_shapes().map(shape => on_sheet(shape, size)), 90, connections)
-  (planner, cropped_planner) = (Planner.new(level), Planner.new(cropped))
-  for seed in 0..30 {
-    expect_moved(level, planner.arrange(seed), cropped, cropped_planner.arrange(seed))
-  }
+  seed = each(0..30)
+  expect_moved(level, Planner.new(level).arrange(seed), cropped, Planner.new(cropped).arrange(seed))
 }
 
 test "a room's area and its points are those of the drawing as it was given" {
@@ -70,7 +67,7 @@ test "a room's area and its points are those of the drawing as it was given" {
     is_sideways = room.orientation.quarter_turns % 2 == 1
     expect (room.area.width(), room.area.height()) == if is_sideways { (6, 8) } else { (8, 6) }
     expect room.area.intersection(map) == room.area
-    walls = Area.around(tiles_of(level, floor, index), at => Area.sized(at, 1, 1))
+    walls = Area.around(tiles_of(level, floor)[index], at => Area.sized(at, 1, 1))
     expect room.locate(Point { x: 5, y: 3 }) == walls.middle()
   }
 }
@@ -79,10 +76,6 @@ test "an impossible loop is named when its rooms are drawn on large sheets" {
   set_time_limit(120s)
   level = level_of([on_sheet(demo_shapes()[0], 128)], 5, ring(0, 4))
   expect Planner.new(level).arrange(each(0..3)) fails :open_loop([0, 1, 2, 3, 4])
-}
-
-fn walls_of(shape: Shape) -> Area {
-  Area.around(shape.points_where(tile => tile != :outside), at => Area.sized(at, 1, 1))
 }
 
 // Each side has no margin, a narrow one or a wide one.
@@ -108,7 +101,7 @@ test "with any margins, seed and effort, a level gets what its cropped drawings 
     cropped.shapes = rng.sample(demo_shapes(), cropped.shapes.size)
   }
 
-  cropped.shapes = cropped.shapes.map(shape => redrawn(shape, walls_of(shape)))
+  cropped.shapes = cropped.shapes.map(without_margin)
   level = Level { ..cropped, shapes: cropped.shapes.map(shape => with_any_margin(shape, edit rng)) }
   cropped_planner = Planner.new(cropped) catch mistake {
     _ = Planner.new(level) catch found {

@@ -9,6 +9,7 @@ import ./graph { Graph }
 import ./level { Level, LevelError }
 import ./order { Step, steps_for }
 import ./pose { Pose, poses_of }
+import ./samples { without_margin }
 import ./stuck { Stuck, explain }
 
 pub type Planner { level: Level, catalog: Catalog, wings: List<List<Step>> }
@@ -21,35 +22,44 @@ pub fn Planner.new(take level: Level) -> Planner fails LevelError {
 
 // Returns the floor, and the effort that it took.
 pub fn Planner.arrange(self, seed: i128, max_effort: Int) -> (Floor, Int) fails Stuck {
-  var spots = List<Spot?>.filled(@level.rooms.size, none), effort = 0, width = 0, height = 0
+  var spots = List<Spot?>.filled(@level.rooms.size, none), effort = 0
   for index, steps in @wings {
     var search = Search.new(@catalog, steps, random.stream(seed, index + 1), max_effort - effort)
-    found = search.run()
+    for step, spot in search.run() { spots[steps[step].room] = spot }
     effort += search.effort
+  }
 
-    bounds = Area.around(found, spot => @frame(spot))
+  var rng = random.stream(seed, 0), width = 0, height = 0
+  var placed = spots.map(spot => spot else panic("every room is in a wing"))
+  var rooms = placed.map(spot => @placement(spot, edit rng))
+  for steps in @wings {
+    bounds = Area.around(steps, step => rooms[step.room].area)
     shift = Point { x: width, y: 0 }.minus(bounds.corner())
-    for step, spot in found {
-      spots[steps[step].room] = Spot { pose: spot.pose, corner: spot.corner.plus(shift) }
+    for step in steps {
+      rooms[step.room].area = rooms[step.room].area.moved(shift)
+      placed[step.room].corner = placed[step.room].corner.plus(shift)
     }
 
     width += bounds.width()
     height = max(height, bounds.height())
   }
 
-  var rng = random.stream(seed, 0)
-  placed = spots.map(spot => spot else panic("every room is in a wing"))
-  rooms = placed.map(spot => @placement(spot, edit rng))
   doorways = @level.connections.map(((from, to)) => @doorway(placed[from], placed[to], edit rng))
   (Floor { width, height, rooms, doorways }, effort)
 }
 
-fn Planner.frame(self, spot: Spot) -> Area { @catalog.poses[spot.pose].frame.moved(spot.corner) }
-
+// The search has only the cropped drawings. This lays the whole one where its walls match.
 fn Planner.placement(self, spot: Spot, edit rng: random.Rng) -> Placement {
   pose = @catalog.poses[spot.pose]
   orientation = rng.choice(pose.orientations) else panic("a pose has an orientation")
-  Placement { shape: pose.shape, orientation, area: @frame(spot) }
+  shape = @level.shapes[pose.shape]
+  walls = Area.around(shape.points_where(tile => tile != :outside), at => {
+    Area.sized(orientation.apply(at, shape.width, shape.height), 1, 1)
+  })
+
+  (width, height) = orientation.size(shape.width, shape.height)
+  area = Area.sized(spot.corner.minus(walls.corner()), width, height)
+  Placement { shape: pose.shape, orientation, area }
 }
 
 fn Planner.doorway(self, from: Spot, to: Spot, edit rng: random.Rng) -> Doorway {
@@ -81,7 +91,7 @@ fn Catalog.new(level: Level) -> Catalog fails LevelError {
 
   var poses = List<Pose>(), first_pose: List<Int> = [0]
   for index, shape in level.shapes {
-    poses.append(poses_of(shape, index))
+    poses.append(poses_of(without_margin(shape), index))
     first_pose.push(poses.size)
   }
 

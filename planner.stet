@@ -35,26 +35,30 @@ pub fn Planner.arrange(self, seed: i128, max_effort: Int = default_effort) -> Fl
     uses nothing {
   claim if succeeds { rules.are_kept(@level, result) }
 
-  var spots = List<Spot?>.filled(@level.rooms.size, none), effort = 0, width = 0, height = 0
+  var spots = List<Spot?>.filled(@level.rooms.size, none), effort = 0
   for index, steps in @wings {
     var search = Search.new(@catalog, steps, random.stream(seed, index + 1), max_effort - effort)
-    found = search.run()
+    for step, spot in search.run() { spots[steps[step].room] = spot }
     if index + 1 < @wings.size { effort += search.total_effort() }
+  }
 
-    // Wings have no connections between them, so they're set side by side.
-    bounds = Area.around(found, spot => @frame(spot))
+  var rng = random.stream(seed, 0), width = 0, height = 0
+  var placed = spots.map(spot => spot else panic("every room is in a wing"))
+  var rooms = placed.map(spot => @placement(spot, edit rng))
+
+  // Wings have no connections between them, so they're set side by side.
+  for steps in @wings {
+    bounds = Area.around(steps, step => rooms[step.room].area)
     shift = Point { x: width, y: 0 }.minus(bounds.corner())
-    for step, spot in found {
-      spots[steps[step].room] = Spot { pose: spot.pose, corner: spot.corner.plus(shift) }
+    for step in steps {
+      rooms[step.room].area = rooms[step.room].area.moved(shift)
+      placed[step.room].corner = placed[step.room].corner.plus(shift)
     }
 
     width += bounds.width()
     height = max(height, bounds.height())
   }
 
-  var rng = random.stream(seed, 0)
-  placed = spots.map(spot => spot else panic("every room is in a wing"))
-  rooms = placed.map(spot => @placement(spot, edit rng))
   doorways = @level.connections.map(((from, to)) => @doorway(placed[from], placed[to], edit rng))
   floor = Floor { width, height, rooms, doorways }
   if not check.keeps_rules(@level, floor) {
@@ -64,12 +68,10 @@ pub fn Planner.arrange(self, seed: i128, max_effort: Int = default_effort) -> Fl
   floor
 }
 
-fn Planner.frame(self, spot: Spot) -> Area { @catalog.poses[spot.pose].frame.moved(spot.corner) }
-
 fn Planner.placement(self, spot: Spot, edit rng: random.Rng) -> Placement {
   pose = @catalog.poses[spot.pose]
   orientation = rng.choice(pose.orientations) else panic("a pose has an orientation")
-  Placement { shape: pose.shape, orientation, area: @frame(spot) }
+  Placement { shape: pose.shape, orientation, area: pose.frame(orientation).moved(spot.corner) }
 }
 
 // Picks one of the pairs of doors that meet between two rooms. The others stay shut.

@@ -1,22 +1,23 @@
-// A shape in one orientation, as bitmaps. Its points count from the corner of the turned drawing.
+// A shape in one orientation, as bitmaps. Its points count from the corner of its walls, so the
+// search never sees a drawing's blank margin.
 
 import ./bitmap { Bitmap }
-import ./geometry { Area, Orientation, Point, origin }
+import ./geometry { Area, Orientation, Point }
 import ./shape { Door, Shape }
 
 pub data Pose {
   shape: Int,
   // A symmetrical shape has several orientations with the same tiles, and they're searched as one.
   orientations: List<Orientation>,
-  // The turned drawing, with any blank margin.
-  frame: Area,
+  // The whole drawing, with any blank margin, before it's turned.
+  sheet: Area,
   floor: Bitmap,
   // The floor, the walls and the doors.
   body: Bitmap,
   doors: List<Door>,
 }
 
-// A pose, and where the corner of its drawing is.
+// A pose, and where the corner of its walls is.
 pub data Spot { pose: Int, corner: Point }
 
 // The smallest area that holds the room's walls.
@@ -26,16 +27,17 @@ pub fn Spot.area(self, poses: [Pose]) -> Area { poses[@pose].body.area.moved(@co
 pub fn poses_of(shape: Shape, index: Int) -> List<Pose> {
   floor = shape.points_where(tile => tile == :floor)
   body = shape.points_where(tile => tile != :outside)
+  walls = Area.around(body, at => Area.sized(at, 1, 1))
+  sheet = Area.sized(Point { x: -walls.left, y: -walls.top }, shape.width, shape.height)
   var poses = List<Pose>()
   for orientation in shape.orientations() {
-    (width, height) = orientation.size(shape.width, shape.height)
     pose = Pose {
       shape: index,
       orientations: [orientation],
-      frame: Area.sized(origin, width, height),
-      floor: Bitmap.of(floor.map(at => orientation.apply(at, shape.width, shape.height))),
-      body: Bitmap.of(body.map(at => orientation.apply(at, shape.width, shape.height))),
-      doors: turned_doors(shape, orientation),
+      sheet,
+      floor: Bitmap.of(floor.map(at => turned(at, walls, orientation))),
+      body: Bitmap.of(body.map(at => turned(at, walls, orientation))),
+      doors: turned_doors(shape, walls, orientation),
     }
 
     if edit poses.first_where(other => other.has_same_tiles(pose)) is some(twin) {
@@ -48,9 +50,14 @@ pub fn poses_of(shape: Shape, index: Int) -> List<Pose> {
   poses
 }
 
-fn turned_doors(shape: Shape, orientation: Orientation) -> List<Door> {
+// Returns where a point of a drawing ends up, once that's been cropped to its walls and turned.
+fn turned(at: Point, walls: Area, orientation: Orientation) -> Point {
+  orientation.apply(at.minus(walls.corner()), walls.width(), walls.height())
+}
+
+fn turned_doors(shape: Shape, walls: Area, orientation: Orientation) -> List<Door> {
   doors = shape.doors.map(door => Door {
-    at: orientation.apply(door.at, shape.width, shape.height),
+    at: turned(door.at, walls, orientation),
     facing: orientation.apply_to_side(door.facing),
   })
 
@@ -58,7 +65,13 @@ fn turned_doors(shape: Shape, orientation: Orientation) -> List<Door> {
 }
 
 fn Pose.has_same_tiles(self, other: Pose) -> Bool {
-  @frame == other.frame and @doors == other.doors and @floor == other.floor and @body == other.body
+  @doors == other.doors and @floor == other.floor and @body == other.body
+}
+
+// Returns where the whole drawing lies, in one of the pose's orientations.
+pub fn Pose.frame(self, orientation: Orientation) -> Area {
+  (width, height) = orientation.size(@body.area.width(), @body.area.height())
+  orientation.apply_to_area(@sheet, width, height)
 }
 
 // Whether either floor lies on the other room, when that one's corner is at `offset` from this

@@ -135,6 +135,13 @@ pub fn demo_shapes() -> List<Shape> {
   ].map(drawing => Shape.parse(drawing, may_turn: true, may_mirror: true))
 }
 
+// The smallest area of a drawing that holds its walls.
+pub fn walls_of(shape: Shape) -> Area {
+  Area.around(shape.points_where(tile => tile != :outside), at => Area.sized(at, 1, 1))
+}
+
+pub fn without_margin(shape: Shape) -> Shape { redrawn(shape, walls_of(shape)) }
+
 // Draws the part of a shape that's in an area, which may reach past its drawing.
 pub fn redrawn(shape: Shape, area: Area) -> Shape {
   var drawing = ""
@@ -143,5 +150,7 @@ pub fn redrawn(shape: Shape, area: Area) -> Shape {
     drawing.push('\n')
   }
 
-  Shape.parse(drawing, shape.may_turn, shape.may_mirror)
+  Shape.parse(drawing, shape.may_turn, shape.may_mirror) catch _ {
+    panic("the area holds the walls")
+  }
 }
