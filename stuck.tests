@@ -7,7 +7,7 @@ import ./level { Level, Room }
 import ./model
 import ./order { steps_for }
 import ./planner { Planner, default_effort }
-import ./samples { cell, level_of, random_connections, ring }
+import ./samples { cell, demo_shapes, level_of, random_connections, ring }
 import ./shape { Shape }
 
 fn failure(
@@ -227,6 +227,31 @@ test "whatever surrounds an impossible loop, no room that lies beyond it is blam
   }
 
   expect checked_count >= 250
+}
+
+// A loop of closets, and a gallery that joins its rooms 0 and 3.
+fn bridged_closets(connections: [(Int, Int)]) -> Level {
+  var level = level_of(demo_shapes(), connections.size + 1, connections + [(9, 0), (9, 3)])
+  for edit room in level.rooms { room.shapes = [0] }
+  level.rooms[9].shapes = [2]
+  level
+}
+
+test "an impossible loop is named, and not a shorter one that closes by itself" {
+  set_time_limit(120s)
+  seed = each(0..10)
+  expect Planner.new(bridged_closets(ring(0, 8))).arrange(seed) fails :open_loop([
+    0, 1, 2, 3, 4, 5, 6, 7, 8,
+  ])
+
+  mended = bridged_closets(ring(0, 8).filter(pair => pair != (5, 6)) + [(5, 10), (10, 6)])
+  model.expect_sound(mended, Planner.new(mended).arrange(seed))
+}
+
+test "if each loop closes by itself, the one that the search was closing is named" {
+  set_time_limit(120s)
+  level = level_of(demo_shapes()[..1], 5, [(0, 2), (0, 3), (0, 4), (1, 2), (1, 3), (1, 4)])
+  expect Planner.new(level).arrange(each(0..10)) fails :open_loop([0, 2, 1, 4])
 }
 
 test "with no effort to spend, the search gives up" {
