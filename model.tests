@@ -64,6 +64,18 @@ pub fn is_on_loop(connections: [(Int, Int)], connection: (Int, Int)) -> Bool {
   reachable(connections.filter(other => other != connection), connection.0).has(connection.1)
 }
 
+// Every loop that starts with a path of rooms. One that has only a room is gone around both ways.
+pub fn loops_from(connections: [(Int, Int)], path: [Int]) -> List<List<Int>> {
+  var loops = List<List<Int>>()
+  for (a, b) in connections + connections.map(((a, b)) => (b, a)) {
+    if a != path[path.size - 1] { continue }
+    if b == path[0] and path.size >= 3 { loops.push(copy path) }
+    if not path.has(b) { loops.append(loops_from(connections, path + [b])) }
+  }
+
+  loops
+}
+
 // Expects a floor to keep every rule, as a player would find by walking around it.
 pub fn expect_sound(level: Level, floor: Floor) {
   expect floor.rooms.size == level.rooms.size and floor.doorways.size == level.connections.size

@@ -200,7 +200,23 @@ fn crowded_trap(size: Size, edit rng: random.Rng) -> Level {
 }
 
 // A search gets as far as the impossible loop's last room, and no further. So that's the room that
-// it's stuck on, and it has learned nothing about any that it would have placed afterward.
+// it's stuck on. Returns it and the rooms that the search reaches, or none unless the loop's last
+// connection is all that's wrong with the level.
+fn stuck_room(level: Level, trap: [Int], seed: Int) -> (Int, List<Int>)? {
+  turns = steps_for(Graph.new(level.neighbors()))[0].map(step => step.room)
+  last = turns.last_where(room => trap.has(room)) else panic("each room has a turn")
+  reached = turns.find_last_where(room => trap.has(room) and are_joined(level, room, last))
+    else panic("the last room has two neighbors on the loop")
+
+  var opened = copy level
+  closing = [last, turns[reached]]
+  opened.connections.retain(((a, b)) => not (closing.has(a) and closing.has(b)))
+  _ = Planner.new(level) catch :too_few_doors(_) | :doors_never_meet(_) { return none }
+  _ = Planner.new(opened).arrange(seed, 100_000) catch _ { return none }
+  (last, copy turns[..=reached])
+}
+
+// The search has learned nothing about any room that it would have placed afterward.
 test "whatever surrounds an impossible loop, no room that lies beyond it is blamed" {
   set_time_limit(120s)
   var checked_count = 0
@@ -209,24 +225,66 @@ test "whatever surrounds an impossible loop, no room that lies beyond it is blam
     size = [3, 5, 5, 7][rng.below(4)]
     var level = crowded_trap(size, edit rng)
     trap = copy shuffle(edit level, edit rng)[..size]
-    turns = steps_for(Graph.new(level.neighbors()))[0].map(step => step.room)
-    last = turns.last_where(room => trap.has(room)) else panic("each room has a turn")
-    reached = turns.find_last_where(room => trap.has(room) and are_joined(level, room, last))
-      else panic("the last room has two neighbors on the loop")
-
-    // The level counts only if the loop's last connection is all that's wrong with it.
-    var opened = copy level
-    closing = [last, turns[reached]]
-    opened.connections.retain(((a, b)) => not (closing.has(a) and closing.has(b)))
-    _ = Planner.new(level) catch :too_few_doors(_) | :doors_never_meet(_) { continue }
-    _ = Planner.new(opened).arrange(seed, 100_000) catch _ { continue }
-
+    (last, reached) = stuck_room(level, trap, seed) else continue
     named = named_loop(level, seed, 1_000_000)
-    expect named.filter(room => not turns[..=reached].has(room)) == [last]
+    expect named.filter(room => not reached.has(room)) == [last]
     checked_count += 1
   }
 
   expect checked_count >= 250
+}
+
+// The first `size` rooms are an odd loop of squares, and a few paths of other rooms bridge it.
+fn bridged_trap(size: Size, edit rng: random.Rng) -> Level {
+  var level = level_of(seven_shapes(), size, ring(0, size - 1))
+  for edit room in level.rooms { room.shapes = [0] }
+  for _ in 0..rng.between(1, 3) {
+    var from = rng.below(size)
+    to = (from + rng.between(1, size - 1)) % size
+    for _ in 0..rng.between(1, 3) {
+      level.connections.push((from, level.rooms.size))
+      from = level.rooms.size
+      level.rooms.push(Room { shapes: rng.sample([1, 2, 3, 4, 5, 6], rng.between(1, 6)) })
+    }
+
+    level.connections.push((from, to))
+  }
+
+  level
+}
+
+// Whether there's a floor for a level that has only this loop of another's rooms.
+fn closes_alone(level: Level, rooms: [Int], seed: Int, max_effort: Int) -> Bool {
+  alone = Level {
+    shapes: level.shapes,
+    rooms: rooms.map(room => level.rooms[room]),
+    connections: ring(0, rooms.size - 1),
+  }
+
+  _ = Planner.new(alone).arrange(seed, max_effort) catch _ { return false }
+  true
+}
+
+test "the loop that's named is the shortest through the stuck room that doesn't close alone" {
+  set_time_limit(120s)
+  var checked_count = 0
+  batch = each(0..4)
+  for seed in 50 * batch..50 * (batch + 1) {
+    var rng = random.new(seed)
+    size = [5, 7, 9, 11][rng.below(4)]
+    var level = bridged_trap(size, edit rng)
+    trap = copy shuffle(edit level, edit rng)[..size]
+    (last, _) = stuck_room(level, trap, seed) else continue
+    named = named_loop(level, seed, 4_000_000)
+    expect named.has(last) and not closes_alone(level, named, seed, 1_000_000)
+    for rooms in model.loops_from(level.connections, [last]) {
+      expect rooms.size >= named.size or closes_alone(level, rooms, seed, 1_000_000)
+    }
+
+    checked_count += 1
+  }
+
+  expect checked_count >= 15
 }
 
 // A loop of closets, and a gallery that joins its rooms 0 and 3.
