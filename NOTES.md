@@ -1,10 +1,9 @@
 # Notes
 
 ## Open questions about the spec
-- **If the stuck room is on several loops, which should be named?** Here it's the shortest that the
-  room would have closed, though that one may be fine by itself and another impossible. That
-  happened in 1 of 6 small levels that had an impossible loop with rooms bridging it. Trying each
-  loop alone would tell them apart, but would make a failure take longer.
+- **When a loop is tried alone, should its rooms get back the shapes that have too few doors for
+  their other connections?** Here they don't. The level can't use those shapes, so a loop that closes
+  only with one of them is still the one to mend.
 
 ## Rules that must always hold
 1. Every connection that I asked for is a pair of aligned doors.
@@ -13,6 +12,7 @@
 4. A room has one of the shapes that I gave it, turned or mirrored only if I allowed that.
 5. The same seed and inputs always give the same floor.
 6. The search ends during a loading screen, with a floor or with the loop that it couldn't close.
+   With the default effort that's within a second, including the time to explain a failure.
 7. A blank margin never changes how the rooms fit together, or which failure I get.
 
 ## Other rules
@@ -36,6 +36,10 @@
   a room doesn't make it likelier.
 - Parts of a level that have no connection between them are set side by side, from west to east.
   Their blank margins are kept apart too.
+- If two loops of one size both fail alone, and the search was closing one of them, that one is named.
+- A room that had no space has its loops tried too, if it's on several. So that failure can become
+  a loop.
+- Trying loops alone never gives a floor, and is never done for a search that succeeds.
 - A loop that's named starts at its lowest room, and goes toward the lower of that room's neighbors.
 - More effort never changes a floor that less effort found.
 - Preparing a large level, or a long search, may use several cores. That never changes the answer.

@@ -61,8 +61,16 @@ demo/main.stet is a larger example. Build it with `stet build demo/main.stet -o 
 
 A failure means that the effort ran out, and not that there's no floor. Another seed or more effort
 may find one, and more doors or shapes help most. If the effort runs out before the search has
-reached an impossible loop, it names the obstacle that it had got to instead. Where loops share
-rooms, it names the shortest one that it was closing, so look at the others through those rooms too.
+reached an impossible loop, it names the obstacle that it had got to instead.
+
+Where several loops run through the room that the search is stuck on, it tries each of them alone,
+shortest first, and names the first that fails again. If none does, it names the one that it was
+closing. That takes up to a quarter more effort than you allowed, and isn't always right:
+- A loop that's only hard to close can be named. Its trial had at least an eighth of your effort.
+- No more loops are tried once an eighth has gone on those that close. So a long loop in a mesh
+  may never be reached. At the default effort, no loop of more than about 3,400 rooms is tried.
+- Only loops through that one room are tried, and only one at a time. If each closes but they can't
+  close together, the one that's named closes by itself.
 
 Blank rows and columns around a drawing or a mask make no difference to how the rooms fit together,
 or to a failure. A room's area and `locate` refer to the drawing as you gave it, so a margin only
@@ -170,8 +178,8 @@ tested.
 - The bitmaps agree with a plain model.
 - The search finds a floor for a small level whenever trying every place does.
 - The loop that's named is one of the level's. It's an impossible one in dungeons and meshes that
-  were made to have one, with up to 150 rooms and 60 shapes. Where other rooms bridge that loop, the
-  test is only that no room beyond it is blamed.
+  were made to have one, with up to 150 rooms and 60 shapes. Where other rooms bridge that loop, in
+  levels of up to 20 rooms, it's the shortest through the stuck room that fails alone.
 - A level with blank margins gets the floor or the failure that its cropped drawings do.
 - The same seed and level give the same floor, with or without AVX-512. The compiler also makes sure
   that the planner reads no clock or outside randomness.

@@ -10,7 +10,7 @@ import ./level { Level, LevelError }
 import ./order { Step, steps_for }
 import ./pose { Pose, poses_of }
 import ./samples { without_margin }
-import ./stuck { Stuck, explain }
+import ./stuck { Stuck, explain, second_opinion }
 
 pub type Planner { level: Level, catalog: Catalog, wings: List<List<Step>> }
 
@@ -25,7 +25,16 @@ pub fn Planner.arrange(self, seed: i128, max_effort: Int) -> (Floor, Int) fails 
   var spots = List<Spot?>.filled(@level.rooms.size, none), effort = 0
   for index, steps in @wings {
     var search = Search.new(@catalog, steps, random.stream(seed, index + 1), max_effort - effort)
-    for step, spot in search.run() { spots[steps[step].room] = spot }
+    found = search.run() catch stuck {
+      room = steps[search.furthest_failure.1].room
+      fail second_opinion(@catalog.neighbors, room, stuck, max_effort, (alone, limit) => {
+        var trial = Search.new(@catalog, alone, random.stream(seed, 1), limit)
+        _ = trial.run() catch _ { return none }
+        trial.effort
+      })
+    }
+
+    for step, spot in found { spots[steps[step].room] = spot }
     effort += search.effort
   }
 

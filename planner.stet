@@ -11,7 +11,7 @@ import ./order { Step, steps_for }
 import ./pose { Spot }
 import ./rules
 import ./search { Search }
-import ./stuck { Stuck }
+import ./stuck { Stuck, second_opinion }
 
 // A search that uses all of this takes at most about half a second, and often a tenth of that.
 pub const default_effort = 100_000_000
@@ -38,7 +38,11 @@ pub fn Planner.arrange(self, seed: i128, max_effort: Int = default_effort) -> Fl
   var spots = List<Spot?>.filled(@level.rooms.size, none), effort = 0
   for index, steps in @wings {
     var search = Search.new(@catalog, steps, random.stream(seed, index + 1), max_effort - effort)
-    for step, spot in search.run() { spots[steps[step].room] = spot }
+    found = search.run() catch stuck {
+      fail @reconsider(stuck, search.stuck_room(), seed, max_effort)
+    }
+
+    for step, spot in found { spots[steps[step].room] = spot }
     if index + 1 < @wings.size { effort += search.total_effort() }
   }
 
@@ -66,6 +70,14 @@ pub fn Planner.arrange(self, seed: i128, max_effort: Int = default_effort) -> Fl
   }
 
   floor
+}
+
+fn Planner.reconsider(self, stuck: Stuck, room: Int, seed: i128, max_effort: Int) -> Stuck {
+  second_opinion(@catalog.neighbors, room, stuck, max_effort, (steps, effort) => {
+    var search = Search.new(@catalog, steps, random.stream(seed, 1), effort)
+    _ = search.run() catch _ { return none }
+    search.total_effort()
+  })
 }
 
 fn Planner.placement(self, spot: Spot, edit rng: random.Rng) -> Placement {

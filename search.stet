@@ -98,6 +98,9 @@ pub fn Search.run(edit self) -> List<Spot> fails Stuck {
   List.filled_by(@steps.size, step => @board.spot(step) else panic("no step is waiting"))
 }
 
+// The room that a search that has failed was stuck on.
+pub fn Search.stuck_room(self) -> Int { @steps[@furthest_failure.1].room }
+
 // Places a step, taking back rooms until there's space for it, so that those have to find somewhere
 // else. Returns false if one of its own anchors had to go.
 fn Search.insist(edit self, step: Int) -> Bool fails Stuck {

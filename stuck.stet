@@ -1,6 +1,8 @@
 // Tells the designer what the search couldn't do.
 
-import ./order { Step }
+import ./graph { Graph }
+import ./loops { Loops }
+import ./order { Step, steps_for }
 
 // The effort ran out. That doesn't show that there's no floor, so another seed may find one.
 pub type Stuck =
@@ -22,11 +24,14 @@ Stuck is Shown {
 // one or one of its anchors.
 pub fn explain(steps: [Step], reached: Int, obstacle: Int) -> Stuck {
   path = loop_through(steps, reached, obstacle) else return :no_space(steps[obstacle].room)
-  rooms = path.map(step => steps[step].room)
+  :open_loop(in_named_order(path.map(step => steps[step].room)))
+}
+
+fn in_named_order(rooms: [Int]) -> List<Int> {
   lowest = rooms.find_min_by(room => room) else panic("a loop has rooms")
   var ordered = rooms[lowest..] + rooms[..lowest]
   if ordered[ordered.size - 1] < ordered[1] { ordered[1..].reverse() }
-  :open_loop(ordered)
+  ordered
 }
 
 // Returns the shortest loop that has the connection from a step to its latest placed anchor. If the
@@ -53,4 +58,51 @@ fn loop_through(steps: [Step], reached: Int, start: Int) -> List<Int>? {
   }
 
   path
+}
+
+// Where several loops run through the room that a search was stuck on, the one that it was closing
+// may not be at fault. This returns the shortest that also fails alone, or else the search's own
+// answer. `try_alone` runs a search with some effort, and returns what it used if it found a floor.
+pub fn second_opinion(
+  neighbors: [List<Int>],
+  room: Int,
+  answer: Stuck,
+  max_effort: Int,
+  try_alone: fn([Step], Int) -> Int?,
+) -> Stuck {
+  // A trial may use all that's left, since the first to fail is the last. With little left, a good
+  // loop would fail too, so no trial starts with less than half.
+  allowance = max_effort / 4
+  var loops = Loops.through(neighbors, room, allowance / 2), effort = 0
+  var next = loops.next()
+  if loops.is_empty() { return answer }
+
+  var favorite: List<Int>? = if answer is :open_loop(rooms) { rooms } else { none }
+  while next is some(listed) {
+    // Of the loops of one size, the search's own goes first.
+    var trials = List<List<Int>>()
+    if favorite?.size == listed.size and favorite.take() is some(rooms) { trials.push(rooms) }
+    if answer != :open_loop(in_named_order(listed)) { trials.push(in_named_order(listed)) }
+
+    for rooms in trials {
+      effort += effort_to_start(rooms.size)
+      left = allowance - loops.effort - effort
+      if left < allowance / 2 { return answer }
+      effort += try_alone(steps_alone(rooms), left) else return :open_loop(rooms)
+    }
+
+    next = loops.next()
+  }
+
+  answer
+}
+
+// Putting a loop's rooms in order takes a time that grows with the square of their number.
+fn effort_to_start(room_count: Int) -> Int { 1000 + room_count * (200 + room_count) }
+
+// The steps for a level that has only this loop.
+fn steps_alone(rooms: [Int]) -> List<Step> {
+  size = rooms.size
+  ring = List.filled_by(size, i => [(i + size - 1) % size, (i + 1) % size].sorted())
+  steps_for(Graph.new(ring))[0].map(step => Step { ..step, room: rooms[step.room] })
 }

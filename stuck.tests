@@ -275,8 +275,10 @@ test "the loop that's named is the shortest through the stuck room that doesn't 
     var level = bridged_trap(size, edit rng)
     trap = copy shuffle(edit level, edit rng)[..size]
     (last, _) = stuck_room(level, trap, seed) else continue
+
+    // Each loop that's tried gets between an eighth and a quarter of the effort.
     named = named_loop(level, seed, 4_000_000)
-    expect named.has(last) and not closes_alone(level, named, seed, 1_000_000)
+    expect named.has(last) and not closes_alone(level, named, seed, 500_000)
     for rooms in model.loops_from(level.connections, [last]) {
       expect rooms.size >= named.size or closes_alone(level, rooms, seed, 1_000_000)
     }
@@ -310,6 +312,47 @@ test "if each loop closes by itself, the one that the search was closing is name
   set_time_limit(120s)
   level = level_of(demo_shapes()[..1], 5, [(0, 2), (0, 3), (0, 4), (1, 2), (1, 3), (1, 4)])
   expect Planner.new(level).arrange(each(0..10)) fails :open_loop([0, 2, 1, 4])
+}
+
+// Returns the second opinion on room 0, if only these loops fail alone, and the others close at
+// once.
+fn opinion(connections: [(Int, Int)], answer: Stuck, impossible: [List<Int>]) -> Stuck {
+  second_opinion(
+    level_of([], 9, connections).neighbors(),
+    0,
+    answer,
+    default_effort,
+    (steps, _) => {
+      if impossible.has(steps.map(step => step.room).sorted()) { none } else { 0 }
+    },
+  )
+}
+
+test "of two loops of one size that fail alone, the one that the search was closing is named" {
+  answer = Stuck.open_loop([0, each(1, 3), 2].sorted())
+  expect opinion(ring(0, 3) + [(0, 2)], answer, [[0, 1, 2], [0, 2, 3]]) == answer
+}
+
+test "a room that had no space has its loops tried too, if it's on several" {
+  (one, two) = (ring(0, 2) + [(0, 3)], ring(0, 2) + [(0, 3), (1, 4), (4, 5), (5, 0)])
+  expect opinion(one, :no_space(0), [[0, 1, 2]]) == :no_space(0)
+  expect opinion(two, :no_space(0), [[0, 1, 4, 5]]) == :open_loop([0, 1, 4, 5])
+  expect opinion(two, :no_space(0), []) == :no_space(0)
+}
+
+test "the trials get at most a quarter of the effort, and each gets at least an eighth" (
+  seed: u32,
+) {
+  var rng = random.new(seed), used = 0
+  (neighbors, max_effort) = (level_of([], 36, grid(6, 6)).neighbors(), 8 * rng.below(200_000))
+  answer = second_opinion(neighbors, 14, :no_space(14), max_effort, (_, limit) => {
+    expect limit >= max_effort / 8 and used + limit <= max_effort / 4
+    effort = rng.below(limit / 10 + 1)
+    used += effort
+    effort
+  })
+
+  expect answer == :no_space(14)
 }
 
 test "with no effort to spend, the search gives up" {

@@ -174,6 +174,24 @@ fn awkward_trials() -> List<Trial> {
   ]
 }
 
+// A failure is explained by trying loops alone. In these there are a great many that close, or very
+// long ones, or a first one that's as slow as any to give up on.
+fn explaining_trials() -> List<Trial> {
+  closet: List<Shape> = [Shape.parse(drawings.closet)]
+  mesh = grid(12, 12).filter(pair => pair != (0, 1) and pair != (11, 23))
+  [
+    impossible("a mesh with a crossing", closet, mesh + [(0, 143), (11, 132)]),
+    impossible(
+      "a mesh of 100 shapes with a crossing",
+      ragged_shapes(100, 20, 8, 16, is_free: true),
+      mesh + [(0, 143), (11, 132)],
+    ),
+    impossible("an odd loop of 2,001 rooms, with a bridge", closet, ring(2001) + [(0, 999)]),
+    impossible("two loops of three corridors", [corridor(10, 3)], ring(4) + [(0, 2)]),
+    impossible("a tangle of corridors", [corridor(10, 3)], tangle()),
+  ]
+}
+
 // A corridor that runs along two sides of a square. Its doors make a row of them nest.
 fn bend(size: Size) -> Shape {
   points = List.filled_by(size * size, i => Point { x: i % size, y: i / size })
@@ -249,7 +267,7 @@ fn is_in_time(trial: Trial) -> Bool {
 
 fn main() -> u8 {
   var status: u8 = 0
-  for trial in large_trials() + awkward_trials() + easy_trials() {
+  for trial in large_trials() + awkward_trials() + explaining_trials() + easy_trials() {
     // A busy machine can spoil one run, but slow code is slow every time.
     if not (is_in_time(trial) or is_in_time(trial) or is_in_time(trial)) {
       Log.line("{trial.name}: too slow")
