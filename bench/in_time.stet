@@ -3,8 +3,8 @@
 
 import random
 import rooms { Planner, Point, Room, Shape, default_effort }
-import ./levels { Connections, dungeon, grid, level_of, ring }
-import ./shapes { corridor, ragged }
+import ./levels { Connections, dungeon, grid, level_of, path, ring }
+import ./shapes { corridor, ragged, rectangle }
 import ../demo/drawings
 
 // A search that gives up should take about half a second. Twice that is more than noise.
@@ -18,23 +18,6 @@ data Trial {
   first_rooms: List<Room> = [],
   is_possible: Bool = true,
   preparing_limit: Duration = 200ms,
-}
-
-// A rectangle with a door on every `spacing`th tile of each wall.
-fn rectangle(width: Size, height: Size, spacing: Int) -> Shape {
-  var is_floor = List<Bool>(), doors = List<Point>()
-  for y in 0..height {
-    for x in 0..width {
-      (is_between_sides, is_between_ends) = (0 < x < width - 1, 0 < y < height - 1)
-      is_floor.push(is_between_sides and is_between_ends)
-      along = if is_between_sides { x } else { y }
-      if is_between_sides != is_between_ends and along % spacing == 1 % spacing {
-        doors.push(Point { x, y })
-      }
-    }
-  }
-
-  Shape.from_mask(width, is_floor, doors, may_turn: true, may_mirror: true)
 }
 
 // A hall of 27 by 27 with a pillar on every other tile, which takes over 300 rectangles to cover.
@@ -51,10 +34,6 @@ fn on_sheet(shape: Shape, size: Size) -> Shape {
   is_floor = points.map(at => shape.tile(at.minus(corner)) == :floor)
   doors = shape.doors.map(door => door.at.plus(corner))
   Shape.from_mask(size, is_floor, doors, shape.may_turn, shape.may_mirror)
-}
-
-fn path(room_count: Size) -> Connections {
-  List.filled_by(room_count - 1, room => (room, room + 1))
 }
 
 // Three rooms that each lead to the same three others can't be drawn without a crossing.

@@ -13,6 +13,10 @@ pub fn level_of(shapes: [Shape], connections: Connections) -> Level {
   Level { shapes, rooms: List.filled(last_room + 1, room), connections }
 }
 
+pub fn path(room_count: Size) -> Connections {
+  List.filled_by(room_count - 1, room => (room, room + 1))
+}
+
 pub fn ring(room_count: Size) -> Connections {
   List.filled_by(room_count, room => (room, (room + 1) % room_count))
 }

@@ -1,24 +1,11 @@
 // Times a game's run: 20 levels, each prepared afresh and arranged for 10 seeds. It prints a digest
 // of each level's answers, so that two builds can be compared. A number picks another game.
 
-import rooms { Floor, Planner }
+import rooms { Planner }
+import ./digest { mix_floor }
 import ./game
 
 const seeds_per_level = 10
-
-fn mix(digest: u64, number: Int) -> u64 { (digest ^ u64.wrap(number)) *% 0x100_0000_01b3 }
-
-fn mix_floor(start: u64, floor: Floor) -> u64 {
-  var digest = start
-  for room in floor.rooms {
-    turn = 2 * room.orientation.quarter_turns + Int(room.orientation.is_mirrored)
-    for number in [room.shape, turn, room.area.left, room.area.top] { digest = mix(digest, number) }
-  }
-
-  for doorway in floor.doorways { digest = mix(mix(digest, doorway.at.x), doorway.at.y) }
-
-  digest
-}
 
 fn main() {
   game_seed = Env.args().first()?.to_int() else 1

@@ -11,6 +11,23 @@ pub fn corridor(width: Size, height: Size, door_spacing: Int = 1, is_free: Bool 
   Shape.parse(wall + inside + wall, may_turn: is_free, may_mirror: is_free)
 }
 
+// A rectangle with a door on every `spacing`th tile of each wall.
+pub fn rectangle(width: Size, height: Size, spacing: Int) -> Shape {
+  var is_floor = List<Bool>(), doors = List<Point>()
+  for y in 0..height {
+    for x in 0..width {
+      (is_between_sides, is_between_ends) = (0 < x < width - 1, 0 < y < height - 1)
+      is_floor.push(is_between_sides and is_between_ends)
+      along = if is_between_sides { x } else { y }
+      if is_between_sides != is_between_ends and along % spacing == 1 % spacing {
+        doors.push(Point { x, y })
+      }
+    }
+  }
+
+  Shape.from_mask(width, is_floor, doors, may_turn: true, may_mirror: true)
+}
+
 // A floor of overlapping bars, at most `size` tiles across. It has fewer doors than were asked for
 // only if there's no place for more.
 pub fn ragged(
