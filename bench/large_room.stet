@@ -10,10 +10,10 @@ import ./shapes { ragged, rectangle }
 
 const room_count = 60
 
-// Which rooms have the extra shape.
-type Use = last_room | no_room
+// Which rooms have the extra shape. The others can have any of the library's.
+type Use = no_room | last_room | middle_room | every_room
 
-data Trial { name: Text, shape: Shape, use: Use }
+data Trial { name: Text, shapes: List<Shape>, use: Use }
 
 // How many times the library's own time and memory a level may take.
 table Use.limit(self) -> F64 {
@@ -33,20 +33,39 @@ fn hall() -> Shape {
   Shape.from_mask(70, is_floor, doors, may_turn: true, may_mirror: true)
 }
 
+// Those that no room has come first, since their limit is the lowest.
 fn trials() -> List<Trial> {
-  [
-    Trial { name: "a hall", shape: hall(), use: :no_room },
-    Trial { name: "a hall", shape: hall(), use: :last_room },
-    Trial { name: "40 doors", shape: rectangle(12, 12, 1), use: :last_room },
+  var rng = random.new(2)
+  var trials: List<Trial> = [
+    Trial { name: "a field", shapes: [rectangle(1000, 999, 16)], use: :no_room },
+    Trial { name: "3,000 more", shapes: List.filled(3000, rectangle(9, 8, 4)), use: :no_room },
   ]
+
+  // Each is too wide, too tall or too full of doors, and the ragged ones have all eight poses.
+  extras = [
+    ("a hall", hall()),
+    ("40 doors", rectangle(12, 12, 1)),
+    ("a tower", rectangle(9, 65, 8)),
+    ("a hall with 172 doors", rectangle(70, 20, 1)),
+    ("a cavern", ragged(edit rng, 110, 40, 24)),
+    ("a cave with 60 doors", ragged(edit rng, 40, 20, 60)),
+  ]
+
+  for use in Use.all {
+    for (name, shape) in extras { trials.push(Trial { name, shapes: [shape], use }) }
+  }
+
+  trials
 }
 
 fn Trial.added_to(self, library: Level) -> Level {
   var level = copy library
   extra = level.shapes.size
-  level.shapes.push(@shape)
+  level.shapes.extend(@shapes)
   match @use {
     :last_room => level.rooms[room_count - 1] = Room { shapes: [extra] }
+    :middle_room => level.rooms[room_count / 2] = Room { shapes: [extra] }
+    :every_room => for edit room in level.rooms { room.shapes.push(extra) }
     :no_room => {}
   }
 
@@ -79,9 +98,8 @@ fn main() -> u8 {
   plain = library()
   Console.print("the library: {digest_of(plain)}")
 
-  // The peak never falls, so once a level has taken too much, the later ones seem to as well.
+  // The peak never falls, so the first level that takes too much ends the run.
   usual_memory = peak_memory()
-  var status: u8 = 0
   for trial in trials() {
     var usual_seconds = seconds_to_prepare(plain)
     level = trial.added_to(plain)
@@ -97,8 +115,8 @@ fn main() -> u8 {
 
     (time, memory) = (seconds / usual_seconds, peak_memory() / usual_memory)
     Log.line("{trial.name}, in {trial.use}: time {time.to_fixed(2)}, memory {memory.to_fixed(2)}")
-    if max(time, memory) > trial.use.limit() { status = 1 }
+    if max(time, memory) > trial.use.limit() { return 1 }
   }
 
-  status
+  0
 }
