@@ -83,9 +83,10 @@ candidates are the intersection of its placed neighbors' bitmaps (search.stet). 
 steered back to their start (guide.stet). When nothing fits, the search takes back the room that's
 cheapest to move, and reaches further back if that keeps failing (blame.stet).
 
-That's done by a faster route, with the same answers, if every shape of the level is at most 64
-tiles across and has at most 32 doors, and there are at most 2,048 shapes. That includes shapes
-that no room has. Other levels use join_table.stet.
+Only the shapes that some room can have are prepared. Those that are at most 64 tiles across and
+have at most 32 doors take a faster route, with the same answers, up to 2,048 of them. A pair that
+has any other shape uses join_table.stet, and the search does without the shortcuts below where it
+meets one.
 - Poses that differ only by turning both rooms share a bitmap, and its set bits are also listed as
   bytes (page.stet, draft.stet, atlas.stet).
 - The spots beside one room are tested 64 at a time (survey.stet, lineup.stet).
@@ -112,9 +113,10 @@ and 20 seeds. `Planner.new` takes under a millisecond for each.
 | One loop of 200 rooms | 20 | 0.5 ms | 8 ms |
 | A grid of 7 by 7 rooms, with 36 loops | 20 | 1.3 ms | 7 ms |
 
-With the default effort, the slowest searches that we could find gave up after about 0.6 s. They had
-long rows of doors. The check of a finished floor isn't counted as effort. It takes a nanosecond or
-two for each tile of each room's drawing, blank ones included.
+With the default effort, the slowest searches that we could find gave up after 0.6 to 0.85 s,
+including the loops that they tried alone. They had long rows of doors, or 200 shapes with 32 doors
+each and one large room. The check of a finished floor isn't counted as effort. It takes a
+nanosecond or two for each tile of each room's drawing, blank ones included.
 
 The default effort suits a few hundred rooms of an ordinary size. Rooms that are hundreds of tiles
 across can use it up in 10 ms, so give those more. `floor.tiles` covers the floor's whole rectangle,
@@ -124,15 +126,20 @@ which for a path of 10,000 rooms can be a billion tiles.
 seed. Its time and memory grow with the square of the number of shapes that can be neighbors, and of
 their doors. These shapes may be turned and mirrored, and any can be next to any other:
 
-| Shapes | On the faster route | With one shape that's past its limits |
+| Shapes | Time | Memory |
 |-|-:|-:|
-| 100 ragged ones, up to 27 tiles across, with 8 to 24 doors | 0.05 s, 85 MB | 0.7 s, 270 MB |
-| 200 of those | 0.17 s, 320 MB | 3 s, 1 GB |
-| 400 of those | 0.8 s, 1.3 GB | |
-| 200 that are up to 64 tiles across, with 32 doors | 0.6 s, 1 GB | |
+| 100 ragged ones, up to 27 tiles across, with 8 to 24 doors | 0.05 s | 85 MB |
+| 200 of those | 0.17 s | 230 to 320 MB |
+| 400 of those | 0.8 s | 1.3 GB |
+| 200 that are up to 64 tiles across, with 32 doors | 0.6 s | 1 GB |
+| 200 that are up to 27 tiles across, with 40 doors, and so off the faster route | 3 s | 1.1 GB |
 
-On one core, the faster route takes over three times as long as that. Preparing also grows with the
-square of the rooms in one cluster of loops, and takes half a second for a loop of 10,000.
+A shape that's off the faster route costs only its own pairs. Beside 200 ragged shapes, a hall of 70
+by 20 or a room with 40 doors adds under a tenth to the time and the memory. A huge one adds more:
+at 300 by 200, the memory is a little over double. A shape that no room has adds nothing.
+
+On one core, preparing takes over three times as long as that. It also grows with the square of the
+rooms in one cluster of loops, and takes half a second for a loop of 10,000.
 
 ## What's proved and what's tested
 The proofs are about calls that return. None shows that a call ends, or doesn't panic.
@@ -184,8 +191,10 @@ tested.
 - The same seed and level give the same floor, with or without AVX-512. The compiler also makes sure
   that the planner reads no clock or outside randomness.
 - The planner gives the same floor or failure as the plain one in plain.tests, for the same level,
-  seed and effort, up to the faster route's limits and just past them. test/both_routes.sh
+  seed and effort, on either side of the faster route's limits or on both. test/both_routes.sh
   compares longer searches, and the benchmark's game still has the floors that it had before it was
   tuned.
 - A search ends within a second, and 200 ragged shapes are prepared within one. test/in_time.sh
   times the slowest kinds of level that we know of, and allows for a slower machine.
+- One shape that's off the faster route at most doubles the time and the memory of preparing 200
+  ragged ones. test/large_room.sh tries shapes of up to 110 tiles across.

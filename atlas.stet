@@ -1,17 +1,19 @@
-// The bitmaps of a level whose shapes all have figures, with a page for each shape.
+// The bitmaps between shapes that have figures, with a page for each shape. These are the first of
+// a catalog's shapes, so they and their poses have the same numbers here as there.
 
 import masks
 import cpu/simd512
+import ./bitmap { Bitmap, Layer, common_area_of, each_common_point, intersect_effort }
 import ./bridges { Bridges, DoorLanes }
 import ./draft { pages_of }
 import ./figure { Figure, Outline }
-import ./geometry { Area, Point, Stride }
+import ./geometry { Area, Point, Stride, origin }
 import ./page { Family, Page, Row, ends_word, lane_count }
 import ./pose { Pose, Spot }
 import ./survey { first_lanes }
 
-// Each page has a column number for every shape, so a level with more than this uses a JoinTable.
-const max_shapes = 2048
+// Each page has a column number for every shape, so any past this many go in the JoinTable.
+pub const max_shapes = 2048
 
 pub type Atlas {
   pub readonly families: List<Family>,
@@ -32,22 +34,13 @@ pub data Anchor { pose: Int, shape: Int, number: Int, corner: Point }
 // A bit of one page's bitmaps.
 pub data Bit { page: Int, index: Int }
 
-// Returns each shape's family, or none if the level isn't one that an atlas can hold.
-pub fn families_of(poses: [Pose], first_pose: [Int]) -> List<Family>? {
-  if first_pose.size > max_shapes + 1 { return none }
+// `partners` has the shapes that each of the atlas's shapes can be connected to.
+pub fn Atlas.new(poses: [Pose], starts: [Int], partners: [List<Int>]) -> Atlas {
+  families = List.filled_by(partners.size, shape => {
+    own = poses[starts[shape]..starts[shape + 1]]
+    Family.new(Figure.of(own[0]), own.map(pose => pose.orientations[0].index()))
+  })
 
-  var families = List<Family>()
-  for shape in 0..first_pose.size - 1 {
-    own = poses[first_pose[shape]..first_pose[shape + 1]]
-    drawn = try Figure.of(own[0])
-    families.push(Family.new(drawn, own.map(pose => pose.orientations[0].index())))
-  }
-
-  families
-}
-
-// `partners` has the shapes that each shape can be connected to.
-pub fn Atlas.new(take families: List<Family>, partners: [List<Int>]) -> Atlas {
   pages = pages_of(families, partners)
   var members = List<Member>(), first_pose = List<Int>()
   for shape, family in families {
@@ -70,6 +63,10 @@ pub fn Atlas.new(take families: List<Family>, partners: [List<Int>]) -> Atlas {
   outlines = families.flat_map(family => family.poses.map(turn => family.figures[turn].outline()))
   Atlas { families, pages, first_pose, poses: members, bridges, outlines, doors }
 }
+
+pub inline fn Atlas.has_shape(self, shape: Int) -> Bool { shape < @families.size }
+
+pub inline fn Atlas.has_pose(self, pose: Int) -> Bool { pose < @poses.size }
 
 pub fn Atlas.can_join(self, first: Int, second: Int) -> Bool {
   for number in 0..@families[first].poses.size {
@@ -120,10 +117,10 @@ pub simd fn Atlas.intersect(self, anchors: [Anchor], pose: Int, edit found: List
   (page, stride) = @stride(second.pose, pose, first.corner.minus(second.corner))
   bits = @pages[page].bits[..]
   start = found.size
-  effort = @scan(anchors, pose, common, (x, y) => {
+  word_count = @scan(anchors, pose, common, (x, y) => {
     index = stride.base + x * stride.x_step + y * stride.y_step
     if ((bits[index >> 6] >> (index & 63)) & 1) != 0
-        and @joins_rest(anchors, pose, Point { x, y }) {
+        and @joins_from(2, anchors, pose, Point { x, y }) {
       found.push(@corner(first, pose, Point { x, y }))
     }
   })
@@ -134,7 +131,47 @@ pub simd fn Atlas.intersect(self, anchors: [Anchor], pose: Int, edit found: List
     found[start..].sort_by(corner => ((corner.x - left) >> 6, corner.y, corner.x))
   }
 
-  effort
+  intersect_effort(common, anchors.size, word_count)
+}
+
+// The same, for a pose that also has to join some rooms that aren't in the atlas, whose bitmaps are
+// the layers. The effort depends on whether the first of all the rooms is one of those.
+pub simd fn Atlas.intersect_with(
+  self,
+  anchors: [Anchor],
+  bitmaps: [Bitmap],
+  layers: [Layer],
+  is_layer_first: Bool,
+  pose: Int,
+  edit found: List<Point>,
+) -> Int {
+  simd512.enable()
+
+  to_offset = origin.minus(@corner(anchors[0], pose, origin))
+  common =
+    common_area_of(bitmaps, layers).moved(to_offset).intersection(@common_area(anchors, pose))
+  if common.is_empty() { return 0 }
+
+  (page, stride) = @stride(anchors[0].pose, pose, to_offset)
+  bits = @pages[page].bits[..]
+  var word_count = each_common_point(
+    bitmaps,
+    layers,
+    common.moved(origin.minus(to_offset)),
+    corner => {
+      index = stride.base + corner.x * stride.x_step + corner.y * stride.y_step
+      if ((bits[index >> 6] >> (index & 63)) & 1) != 0
+          and @joins_from(1, anchors, pose, corner.plus(to_offset)) {
+        found.push(corner)
+      }
+    },
+  )
+
+  if not is_layer_first {
+    word_count = @scan(anchors, pose, common, (_, _) => {})
+  }
+
+  intersect_effort(common, anchors.size + layers.size, word_count)
 }
 
 // Returns just the effort that `intersect` would.
@@ -145,7 +182,7 @@ pub simd fn Atlas.intersection_effort(self, anchors: [Anchor], pose: Int) -> Int
   if common.is_empty() {
     0
   } else {
-    @scan(anchors, pose, common, (_, _) => {})
+    intersect_effort(common, anchors.size, @scan(anchors, pose, common, (_, _) => {}))
   }
 }
 
@@ -161,7 +198,7 @@ inline fn Atlas.common_area(self, anchors: [Anchor], pose: Int) -> Area {
   common
 }
 
-// Visits each of the first anchor's offsets that's in the common area, and returns the effort.
+// Visits each of the first anchor's offsets that's in the common area, and counts their words.
 inline fn Atlas.scan(self, anchors: [Anchor], pose: Int, common: Area, visit: fn(u8, u8)) -> Int {
   row = @row(anchors[0], @poses[pose].shape)
   (count, number) = (Int(row.count), @poses[pose].number)
@@ -206,14 +243,13 @@ inline fn Atlas.scan(self, anchors: [Anchor], pose: Int, common: Area, visit: fn
     if own != u64.max_value() { break }
   }
 
-  word_count += words.sum(word => word.count_ones())
-  strip_count * common.height() / 4 + anchors.size * word_count
+  word_count + words.sum(word => word.count_ones())
 }
 
-// Whether an offset from the first anchor is in the bitmaps of all those after the second. It has
-// to be in their areas.
-inline fn Atlas.joins_rest(self, anchors: [Anchor], pose: Int, offset: Point) -> Bool {
-  anchors[min(2, anchors.size)..].all(
+// Whether an offset from the first anchor is in the bitmaps of all those from some position on. It
+// has to be in their areas.
+inline fn Atlas.joins_from(self, first: Int, anchors: [Anchor], pose: Int, offset: Point) -> Bool {
+  anchors[min(first, anchors.size)..].all(
     other => @has(@bit(other.pose, pose, offset.plus(anchors[0].corner).minus(other.corner)))
   )
 }

@@ -1,8 +1,7 @@
 import random
 import ./bench/extremes { extreme_shapes }
-import ./bitmap { Layer, intersect }
+import ./bitmap { intersect }
 import ./catalog { Catalog }
-import ./geometry { origin }
 import ./join_table { JoinTable }
 import ./samples { cell, level_of }
 import ./shape { Shape }
@@ -21,7 +20,7 @@ test "an atlas has a bit for just the offsets that join two poses" (seed: u32) {
   set_time_limit(120s)
   var rng = random.new(seed)
   catalog = catalog_at_limits(edit rng)
-  :packed(atlas) = catalog.joins else panic("the shapes are within the limits")
+  atlas = catalog.atlas
   choices = poses_with_doors(catalog)
   (from, to) = (choices[rng.below(choices.size)], choices[rng.below(choices.size)])
   expected = Set.of(catalog.poses[from].joining_offsets(catalog.poses[to]))
@@ -42,7 +41,7 @@ test "one to four anchors give the corners, the order and the effort that bitmap
   set_time_limit(120s)
   var rng = random.new(seed), table = JoinTable.new()
   catalog = catalog_at_limits(edit rng)
-  :packed(atlas) = catalog.joins else panic("the shapes are within the limits")
+  atlas = catalog.atlas
   (poses, first_pose, choices) = (catalog.poses, catalog.first_pose, poses_with_doors(catalog))
   for _ in 0..8 {
     pose = choices[rng.below(choices.size)]
@@ -52,7 +51,7 @@ test "one to four anchors give the corners, the order and the effort that bitmap
       // Each anchor joins the pose at the origin, or just misses it.
       joined = rng.choice(poses[pose].joining_offsets(poses[other])) else continue
       corner = joined.plus(Point { x: rng.below(4) / 3, y: 0 })
-      _ = table.add(poses, first_pose, poses[other].shape, shape)
+      table.add(poses, first_pose, poses[other].shape, [shape])
       bitmap = table.row(poses, first_pose, other, shape) + pose - first_pose[shape]
       layers.push(Layer { bitmap, shift: corner })
       anchors.push(atlas.anchor(Spot { pose: other, corner }))
@@ -61,6 +60,19 @@ test "one to four anchors give the corners, the order and the effort that bitmap
       effort = intersect(table.bitmaps, layers, edit expected)
       expect atlas.intersect(anchors, pose, edit found) == effort and found == expected
       expect atlas.intersection_effort(anchors, pose) == effort
+
+      // So do any of them, with the others as layers.
+      for split in 1..anchors.size {
+        for (own, others, is_layer_first) in [
+          (anchors[..split], layers[split..], false),
+          (anchors[split..], layers[..split], true),
+        ] {
+          found.clear()
+          expect atlas.intersect_with(own, table.bitmaps, others, is_layer_first, pose, edit found)
+            == effort
+          expect found == expected
+        }
+      }
     }
   }
 }

@@ -47,34 +47,58 @@ pub fn Bitmap.meets(self, other: Bitmap, shift: Point) -> Bool {
 pub fn intersect(bitmaps: [Bitmap], layers: [Layer], edit found: List<Point>) -> Int {
   require not layers.is_empty()
 
-  first = bitmaps[layers[0].bitmap]
-  shift = layers[0].shift
-  var common = first.area.moved(shift)
+  common = common_area_of(bitmaps, layers)
+  if common.is_empty() { return 0 }
+
+  word_count = each_common_point(bitmaps, layers, common, point => found.push(point))
+  intersect_effort(common, layers.size, word_count)
+}
+
+// The area that every layer covers.
+pub inline fn common_area_of(bitmaps: [Bitmap], layers: [Layer]) -> Area {
+  var common = bitmaps[layers[0].bitmap].area.moved(layers[0].shift)
   for layer in layers[1..] {
     common = common.intersection(bitmaps[layer.bitmap].area.moved(layer.shift))
   }
 
-  if common.is_empty() { return 0 }
+  common
+}
 
-  // Most words are empty, and passing over one of those is cheap.
-  var effort = common.width().ceil_div(64) * common.height() / 4
+// Visits the points that are in every layer, and in an area that they all cover. Returns how many
+// of the first layer's words had a bit set.
+pub inline fn each_common_point(
+  bitmaps: [Bitmap],
+  layers: [Layer],
+  common: Area,
+  visit: fn(Point),
+) -> Int {
+  first = bitmaps[layers[0].bitmap]
+  shift = layers[0].shift
+  var word_count = 0
   for x in common.left..common.right by 64 {
+    inside = u64.max_value() >> max(0, x + 64 - common.right)
     for y in common.top..common.bottom {
       var bits = first.window(x - shift.x, y - shift.y)
       if bits == 0 { continue }
-      effort += layers.size
+      word_count += 1
+      bits &= inside
       for layer in layers[1..] {
         bits &= bitmaps[layer.bitmap].window(x - layer.shift.x, y - layer.shift.y)
       }
 
       while bits != 0 {
-        found.push(Point { x: x + bits.trailing_zeros(), y })
+        visit(Point { x: x + bits.trailing_zeros(), y })
         bits &= bits - 1
       }
     }
   }
 
-  effort
+  word_count
+}
+
+// Most words are empty, and passing over one of those is cheap.
+pub inline fn intersect_effort(common: Area, layer_count: Int, word_count: Int) -> Int {
+  common.width().ceil_div(64) * common.height() / 4 + layer_count * word_count
 }
 
 // Returns the 64 points that start at (x, y), which has to be in the area, and run east.

@@ -6,7 +6,7 @@ import ./samples { level_of, random_shape, without_margin }
 test "the board finds a room in the way just when there is one" (seed: u32) {
   var rng = random.new(seed)
   shape = random_shape(edit rng)
-  catalog = Catalog.new(level_of([shape], 0, []))
+  catalog = Catalog.new(level_of([shape], 1, []))
   poses = catalog.poses
   var board = Board.new(6, room_width: rng.below(20)), stamps = Map<Int, model.Stamp>(), effort = 0
   for _ in 0..30 {

@@ -10,12 +10,12 @@ import ./shape { Shape }
 fn Catalog.offsets(self, from: Int, to: Int) -> Set<Point> {
   (first, second) = (@poses[from].shape, @poses[to].shape)
   var table = JoinTable.new(), found = List<Point>()
-  _ = table.add(@poses, @first_pose, first, second)
+  table.add(@poses, @first_pose, first, [second])
   bitmap = table.row(@poses, @first_pose, from, second) + to - @first_pose[second]
   _ = intersect(table.bitmaps, [Layer { bitmap, shift: origin }], edit found)
 
   // An atlas has to hold the same offsets as a table does.
-  :packed(atlas) = @joins else panic("the shapes are small")
+  atlas = @atlas
   var listed = List<Point>()
   _ = atlas.intersect([atlas.anchor(Spot { pose: from, corner: origin })], to, edit listed)
   expect listed == found
@@ -32,7 +32,7 @@ test "orientations that give the same tiles are one pose" {
   shapes = [cell, "####\n+..+\n####", "#+##\n#..#\n####"].map(
     drawing => Shape.parse(drawing, may_turn: true, may_mirror: true)
   )
-  catalog = Catalog.new(level_of(shapes, 0, []))
+  catalog = Catalog.new(level_of(shapes, 1, []))
   expect [0, 1, 2].map(shape => catalog.pose_count(shape)) == [1, 2, 8]
 }
 
@@ -58,6 +58,15 @@ test "a bitmap has just the offsets that join doors without overlap" (seed: u32)
   }
 
   expect catalog.offsets(from, to) == expected
+}
+
+test "a shape that no room can have isn't prepared" {
+  shapes = [cell, "###\n#.#\n###", cell, cell].map(drawing => Shape.parse(drawing))
+  var level = level_of(shapes, 2, [(0, 1)])
+  level.rooms = [Room { shapes: [3, 1, 2] }, Room { shapes: [3] }]
+  catalog = Catalog.new(level)
+  expect catalog.level_shapes == [2, 3] and catalog.choices == [[1, 0], [1]]
+  expect catalog.poses.size == 2
 }
 
 test "a bad connection is refused" {

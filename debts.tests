@@ -9,7 +9,7 @@ test "debts come to what their spans would have cost, and no more than was allow
   var rng = random.new(seed), debts = Debts.new(), expected = 0
   shapes = List.filled_by(2, _ => blocky_shape(edit rng, 12)).filter(shape => shape.doors.size > 0)
   catalog = Catalog.new(level_of(shapes + [Shape.parse(cell)], 2, [(0, 1)]))
-  :packed(atlas) = catalog.joins else panic("the shapes are small")
+  atlas = catalog.atlas
   for _ in 0..[3, debts_worth_sharing + 1][seed % 2] {
     reach = [12, 12, 12, 100_000][rng.below(4)]
     corner = Point { x: rng.between(-reach, reach), y: rng.between(-reach, reach) }

@@ -4,6 +4,7 @@
 import masks
 import ./geometry { Area, Orientation, Point, Side }
 import ./pose { Pose }
+import ./shape { Shape }
 
 pub const max_span = 64
 
@@ -37,14 +38,14 @@ pub data Figure {
   doors: List<SmallDoor>,
 }
 
-// Takes the pose in which a shape was drawn. Returns none if it's too large, or has too many
-// doors.
-pub fn Figure.of(drawn: Pose) -> Figure? {
-  area = drawn.body.area
-  if area.width() > max_span or area.height() > max_span or drawn.doors.size > max_doors {
-    return none
-  }
+pub fn has_figure(shape: Shape) -> Bool {
+  walls = shape.walls()
+  max(walls.width(), walls.height()) <= max_span and shape.doors.size <= max_doors
+}
 
+// Takes the pose in which a shape that has a figure was drawn.
+pub fn Figure.of(drawn: Pose) -> Figure {
+  area = drawn.body.area
   floor = List.filled_by(area.height(), y => drawn.floor.row(0, y))
   var blocks = floor_blocks(floor)
   for y in 0..floor.size {

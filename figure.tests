@@ -3,13 +3,12 @@ import ./bench/extremes { extreme_shape }
 import ./model
 import ./pose { poses_of }
 import ./samples { blocky_shape, random_shape, without_margin }
-import ./shape { Shape }
 
 test "figures overlap just when their tiles do" (seed: u32) {
   var rng = random.new(seed)
   shapes = [random_shape(edit rng), blocky_shape(edit rng, 9)]
   poses = shapes.map(shape => poses_of(shape, 0))
-  figures = poses.map(all => Figure.of(all[0]) else panic("the shape is small"))
+  figures = poses.map(all => Figure.of(all[0]))
   (a, b) = (rng.below(2), rng.below(2))
   (first, second) = (poses[a][rng.below(poses[a].size)], poses[b][rng.below(poses[b].size)])
   (fixed, moved) =
@@ -26,7 +25,10 @@ test "figures overlap just when their tiles do" (seed: u32) {
   }
 }
 
-fn figure_of(drawing: Str) -> Figure? { Figure.of(poses_of(Shape.parse(drawing), 0)[0]) }
+fn figure_of(drawing: Str) -> Figure? {
+  shape = Shape.parse(drawing)
+  if has_figure(shape) { Figure.of(poses_of(shape, 0)[0]) } else { none }
+}
 
 test "a cross is one pair of blocks" {
   expect figure_of(" ###\n##.##\n#...#\n##.##\n ###")?.pairs.size == 1
@@ -51,7 +53,7 @@ test "a forest of pillars has one, with a block for each piece of floor" {
 
 fn extreme_figure(edit rng: random.Rng) -> (Pose, Figure) {
   poses = poses_of(extreme_shape(edit rng, [10, 30, 64][rng.below(3)]), 0)
-  drawn = Figure.of(poses[0]) else panic("the shape is within the limits")
+  drawn = Figure.of(poses[0])
   pose = poses[rng.below(poses.size)]
   (pose, drawn.turned(pose.orientations[0]))
 }

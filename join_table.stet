@@ -1,9 +1,13 @@
-// A bitmap for each pair of poses, for a level whose shapes are too large or too full of doors for
-// an atlas.
+// A bitmap for each pair of poses, where one of the shapes is too large or too full of doors for
+// the atlas.
 
+import parallel
 import ./bitmap { Bitmap }
 import ./geometry { Point }
 import ./pose { Pose }
+
+// With fewer partners than this, waking other threads would take longer than they save.
+const partners_worth_sharing = 16
 
 // A pair of shapes has a block of bitmaps, with a row for each pose of the first shape and a column
 // for each pose of the second.
@@ -20,38 +24,53 @@ pub fn JoinTable.new() -> JoinTable { JoinTable {} }
 // to the shape's other poses follow it.
 pub fn JoinTable.row(self, poses: [Pose], first_pose: [Int], pose: Int, shape: Int) -> Int {
   from = poses[pose].shape
-  block = @blocks.get((from, shape)) else panic("no connection brings these shapes together")
-  block.start + (pose - first_pose[from]) * (first_pose[shape + 1] - first_pose[shape])
+  @block(from, shape).start
+    + (pose - first_pose[from]) * (first_pose[shape + 1] - first_pose[shape])
 }
 
-// Adds the bitmaps from each of two shapes to the other, unless they're already there, and returns
-// whether the shapes can join at all.
-pub fn JoinTable.add(edit self, poses: [Pose], first_pose: [Int], first: Int, second: Int) -> Bool {
-  if @blocks.get((first, second)) is some(block) { return block.has_join }
+pub fn JoinTable.can_join(self, first: Int, second: Int) -> Bool { @block(first, second).has_join }
 
-  (rows, columns) =
-    (first_pose[first + 1] - first_pose[first], first_pose[second + 1] - first_pose[second])
-  var offsets = List<List<Point>>()
-  for row in 0..rows {
-    for column in 0..columns {
-      pose = poses[first_pose[first] + row]
-      offsets.push(pose.joining_offsets(poses[first_pose[second] + column]))
+fn JoinTable.block(self, from: Int, to: Int) -> Block {
+  @blocks.get((from, to)) else panic("no connection brings these shapes together")
+}
+
+// Adds the bitmaps from a shape to each of some others and back, unless they're already there.
+pub fn JoinTable.add(edit self, poses: [Pose], first_pose: [Int], shape: Int, partners: [Int]) {
+  missing = partners.filter(partner => not @blocks.has((shape, partner)))
+  pairs = if missing.size < partners_worth_sharing {
+    missing.map(partner => Pair.new(poses, first_pose, shape, partner))
+  } else {
+    parallel.map(missing, partner => Pair.new(poses, first_pose, shape, partner))
+  }
+
+  for pair in take pairs {
+    Pair { partner, there, back, has_join } = take pair
+    @blocks[(shape, partner)] = Block { start: @bitmaps.size, has_join }
+    @bitmaps.append(there)
+    if partner == shape { continue }
+    @blocks[(partner, shape)] = Block { start: @bitmaps.size, has_join }
+    @bitmaps.append(back)
+  }
+}
+
+// The bitmaps from a shape to a partner, and back.
+data Pair { partner: Int, there: List<Bitmap>, back: List<Bitmap>, has_join: Bool }
+
+fn Pair.new(poses: [Pose], first_pose: [Int], shape: Int, partner: Int) -> Pair {
+  rows = poses[first_pose[shape]..first_pose[shape + 1]]
+  columns = poses[first_pose[partner]..first_pose[partner + 1]]
+  offsets = rows.flat_map(row => columns.map(column => row.joining_offsets(column)))
+
+  // Seen from the partner, the same offsets point the other way.
+  var back = List<Bitmap>()
+  for column in 0..columns.size {
+    for row in 0..rows.size {
+      reversed =
+        offsets[row * columns.size + column].map(offset => Point { x: -offset.x, y: -offset.y })
+      back.push(Bitmap.of(reversed))
     }
   }
 
-  has_join = offsets.any(points => not points.is_empty())
-  @blocks[(first, second)] = Block { start: @bitmaps.size, has_join }
-  for points in offsets { @bitmaps.push(Bitmap.of(points)) }
-  if first == second { return has_join }
-
-  // Seen from the second shape, the same offsets point the other way.
-  @blocks[(second, first)] = Block { start: @bitmaps.size, has_join }
-  for column in 0..columns {
-    for row in 0..rows {
-      reversed = offsets[row * columns + column].map(offset => Point { x: -offset.x, y: -offset.y })
-      @bitmaps.push(Bitmap.of(reversed))
-    }
-  }
-
-  has_join
+  there = offsets.map(points => Bitmap.of(points))
+  Pair { partner, there, back, has_join: there.any(bitmap => not bitmap.is_empty()) }
 }

@@ -13,7 +13,7 @@ import ./rules
 import ./search { Search }
 import ./stuck { Stuck, second_opinion }
 
-// A search that uses all of this takes at most about half a second, and often a tenth of that.
+// A search that uses all of this takes under a second, and often a tenth of that.
 pub const default_effort = 100_000_000
 
 // A level, with all that can be worked out before the seed is known.
@@ -30,7 +30,8 @@ pub fn Planner.new(take level: Level) -> Planner fails LevelError uses nothing {
 }
 
 // Finds a floor for the level. The same level and seed always give the same one. `max_effort`
-// decides only when to give up, and never which floor is found.
+// decides only when to give up, and never which floor is found. Explaining a failure may take a
+// quarter more.
 pub fn Planner.arrange(self, seed: i128, max_effort: Int = default_effort) -> Floor fails Stuck
     uses nothing {
   claim if succeeds { rules.are_kept(@level, result) }
@@ -83,7 +84,11 @@ fn Planner.reconsider(self, stuck: Stuck, room: Int, seed: i128, max_effort: Int
 fn Planner.placement(self, spot: Spot, edit rng: random.Rng) -> Placement {
   pose = @catalog.poses[spot.pose]
   orientation = rng.choice(pose.orientations) else panic("a pose has an orientation")
-  Placement { shape: pose.shape, orientation, area: pose.frame(orientation).moved(spot.corner) }
+  Placement {
+    shape: @catalog.level_shapes[pose.shape],
+    orientation,
+    area: pose.frame(orientation).moved(spot.corner),
+  }
 }
 
 // Picks one of the pairs of doors that meet between two rooms. The others stay shut.

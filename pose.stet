@@ -6,6 +6,7 @@ import ./geometry { Area, Orientation, Point }
 import ./shape { Door, Shape }
 
 pub data Pose {
+  // The shape's number in the catalog.
   shape: Int,
   // A symmetrical shape has several orientations with the same tiles, and they're searched as one.
   orientations: List<Orientation>,
@@ -27,7 +28,7 @@ pub fn Spot.area(self, poses: [Pose]) -> Area { poses[@pose].body.area.moved(@co
 pub fn poses_of(shape: Shape, index: Int) -> List<Pose> {
   floor = shape.points_where(tile => tile == :floor)
   body = shape.points_where(tile => tile != :outside)
-  walls = Area.around(body, at => Area.sized(at, 1, 1))
+  walls = shape.walls()
   sheet = Area.sized(Point { x: -walls.left, y: -walls.top }, shape.width, shape.height)
   var poses = List<Pose>()
   for orientation in shape.orientations() {

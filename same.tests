@@ -1,11 +1,11 @@
 // Tuning mustn't change an answer, so these compare the planner with the plain one.
 
 import random
-import ./bench/extremes { extreme_level }
+import ./bench/extremes { extreme_level, mixed_level }
 import ./bench/game
 import ./bench/shapes { corridor }
 import ./catalog { Catalog }
-import ./level { Level }
+import ./level { Level, Room }
 import ./plain
 import ./planner { Planner }
 import ./samples { blocky_shape, cell, gallery, level_of, random_level, ring }
@@ -46,6 +46,10 @@ fn expect_same_answer(model: plain.Planner, planner: Planner, seed: Int, max_eff
   effort
 }
 
+fn is_all_in_atlas(catalog: Catalog) -> Bool {
+  catalog.summaries.all(summary => summary.is_in_atlas)
+}
+
 test "a generated level gets the plain planner's answer" (seed: u32) {
   set_time_limit(120s)
   var rng = random.new(seed)
@@ -68,7 +72,7 @@ test "so does a level at the limits of the faster route" (seed: u32) {
   level = extreme_level(edit rng, max_shapes: 3, max_rooms: 16)
   expect_same(level, seed, 100_000)
   catalog = Catalog.new(level) catch _ { return }
-  expect catalog.joins is :packed(_)
+  expect is_all_in_atlas(catalog)
 }
 
 test "so does a level just inside each limit, and one just past it" {
@@ -83,8 +87,14 @@ test "so does a level just inside each limit, and one just past it" {
   )
 
   level = level_of([shape], 7, ring(0, 3) + [(2, 4), (4, 5), (5, 3), (0, 6)])
-  expect (Catalog.new(level).joins is :packed(_)) == is_inside
+  expect is_all_in_atlas(Catalog.new(level)) == is_inside
   expect_same(level, 1, 200_000)
+}
+
+test "so does a level with shapes on both sides of the limits" (seed: u32) {
+  set_time_limit(120s)
+  var rng = random.new(seed)
+  expect_same(mixed_level(edit rng, max_shapes: 3, max_rooms: 12), seed, 100_000)
 }
 
 test "so does a level of the game that's timed" {
@@ -109,10 +119,21 @@ test "so does a level with more shapes than a word has bits, whose doors line up
   expect_same(level, each(0..3), 200_000)
 }
 
+// Gives a room of its own the shapes that the others don't have, so that they're all in the
+// catalog.
+fn with_every_shape_used(take level: Level) -> Level {
+  var more = level
+  more.rooms.push(Room { shapes: List.filled_by(more.shapes.size, shape => Int(shape)) })
+  more
+}
+
 test "so does a level with too many shapes for an atlas" {
+  set_time_limit(120s)
   var level = level_of([Shape.parse(cell)], 4, ring(0, 3))
   level.shapes.grow_to(2049, Shape.parse(cell))
   expect_same(level, 1, 100_000)
+  for edit room in level.rooms { room.shapes = [2048, 0] }
+  expect_same(with_every_shape_used(level), 1, 100_000)
 }
 
 test "so does one with as many as an atlas holds, which uses the last of them" {
@@ -121,15 +142,17 @@ test "so does one with as many as an atlas holds, which uses the last of them" {
   level.shapes.grow_to(2046, Shape.parse(cell))
   level.shapes.extend([corridor(6, 5), Shape.parse(gallery, may_turn: true)])
   for edit room in level.rooms { room.shapes = [2047, 63, 2046] }
-  expect Catalog.new(level).joins is :packed(_)
+  level = with_every_shape_used(level)
+  expect is_all_in_atlas(Catalog.new(level))
   expect_same(level, 1, 100_000)
 }
 
 // A set of shapes can't tell shape 64 from shape 0.
-test "so does one with a shape that no room has, 64 after one that they all do" {
+test "so does one with a shape that no room of a loop has, 64 after one that they all do" {
   var level = level_of([Shape.parse(cell)], 6, ring(0, 3) + [(2, 4), (4, 5), (5, 3)])
   level.shapes.grow_to(65, Shape.parse(cell))
   expect_same(level, 1, 100_000)
+  expect_same(with_every_shape_used(level), 1, 100_000)
 }
 
 test "so does a loop of corridors, whose doors match in too many ways to list" {

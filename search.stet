@@ -137,8 +137,8 @@ fn Search.place(edit self, step: Int) -> Bool {
   @rng.shuffle(edit shapes)
   @effort += 40 + 2 * shapes.size
   @refusals = 0
-  if catalog.joins is :packed(atlas)
-      and @anchor_to_survey(atlas, step) is some(anchor)
+  atlas = catalog.atlas
+  if @anchor_to_survey(atlas, step) is some(anchor)
       and @lineup.survey.look_around(atlas, @board, anchor, shapes, catalog.summaries[room])
       and guide.seen_from(@lineup.survey.origin) is some(strains) {
     is_placed = @place_in_bulk(atlas, anchor, step, shapes, strains, u8(guide.jitter))
@@ -154,8 +154,9 @@ fn Search.place(edit self, step: Int) -> Bool {
 fn Search.place_one_by_one(edit self, step: Int, shapes: [Int], guide: Guide) -> Bool {
   catalog = @catalog
   room = @steps[step].room
+  atlas = catalog.atlas
   var between: Span? = none
-  if catalog.joins is :packed(atlas) and @two_anchors(atlas, step) is some((first, second)) {
+  if @two_anchors(atlas, step) is some((first, second)) {
     span = Span.new(first, second)
     @meeting.start(atlas, span, shapes, catalog.summaries[room], @can_afford_shortcut())
     between = span
@@ -164,7 +165,7 @@ fn Search.place_one_by_one(edit self, step: Int, shapes: [Int], guide: Guide) ->
   var spots = List<Spot>(), strained = List<(Int, Spot)>()
   for shape in shapes {
     spots.clear()
-    if catalog.joins is :packed(atlas) and between is some(span) {
+    if between is some(span) {
       @meeting.list(atlas, span, shape, edit spots)
       @effort += span.effort(atlas, [shape]) + spots.size
     } else {
@@ -245,7 +246,7 @@ inline fn Search.can_afford_shortcut(self) -> Bool {
 
 pub fn Search.total_effort(edit self) -> Int {
   catalog = @catalog
-  if catalog.joins is :packed(atlas) { @effort += @debts.settle(atlas, catalog.choices) }
+  @effort += @debts.settle(catalog.atlas, catalog.choices)
   @effort
 }
 
@@ -260,14 +261,16 @@ fn Search.any_candidate(
   catalog = @catalog
   @anchors.clear()
   @layers.clear()
+  (atlas, table) = (catalog.atlas, catalog.table)
+  var is_layer_first = false
   for anchor in @steps[step].anchors {
     spot = @board.spot(anchor) else continue
-    match catalog.joins {
-      :packed(atlas) => @anchors.push(atlas.anchor(spot))
-      :loose(table) => {
-        bitmap = table.row(catalog.poses, catalog.first_pose, spot.pose, shape)
-        @layers.push(Layer { bitmap, shift: spot.corner })
-      }
+    if atlas.has_pose(spot.pose) and atlas.has_shape(shape) {
+      @anchors.push(atlas.anchor(spot))
+    } else {
+      is_layer_first |= @anchors.is_empty()
+      bitmap = table.row(catalog.poses, catalog.first_pose, spot.pose, shape)
+      @layers.push(Layer { bitmap, shift: spot.corner })
     }
   }
 
@@ -277,9 +280,12 @@ fn Search.any_candidate(
     if anchor_count == 0 {
       @corners.push(origin)
     } else {
-      @effort += match catalog.joins {
-        :packed(atlas) => atlas.intersect(@anchors, pose, edit @corners)
-        :loose(table) => intersect(table.bitmaps, @layers, edit @corners)
+      @effort += if @layers.is_empty() {
+        atlas.intersect(@anchors, pose, edit @corners)
+      } else if @anchors.is_empty() {
+        intersect(table.bitmaps, @layers, edit @corners)
+      } else {
+        atlas.intersect_with(@anchors, table.bitmaps, @layers, is_layer_first, pose, edit @corners)
       }
 
       @effort += 8 * anchor_count + @corners.size
@@ -317,8 +323,8 @@ fn Search.try_clear_spot(edit self, step: Int, spot: Spot) -> Bool {
 fn Search.has_a_spot(edit self, step: Int) -> Bool {
   catalog = @catalog
   room = @steps[step].room
-  if catalog.joins is :packed(atlas)
-      and @anchor_to_survey(atlas, step) is some(anchor)
+  atlas = catalog.atlas
+  if @anchor_to_survey(atlas, step) is some(anchor)
       and @lookahead.look_around(
         atlas,
         @board,
@@ -333,7 +339,7 @@ fn Search.has_a_spot(edit self, step: Int) -> Bool {
     return is_found
   }
 
-  if catalog.joins is :packed(atlas) and @two_anchors(atlas, step) is some((first, second)) {
+  if @two_anchors(atlas, step) is some((first, second)) {
     return @has_spot_between(atlas, first, second, room)
   }
 
@@ -384,30 +390,35 @@ fn Search.has_spot_between(
   false
 }
 
-// Returns a step's anchors if just two are placed.
+// Returns a step's anchors if just two are placed, and the atlas has them and all of its shapes.
 fn Search.two_anchors(self, atlas: Atlas, step: Int) -> (Anchor, Anchor)? {
+  if not @catalog.summaries[@steps[step].room].is_in_atlas { return none }
+
   var first: Spot? = none, second: Spot? = none
   for anchor in @steps[step].anchors {
     spot = @board.spot(anchor) else continue
-    if second is not none { return none }
+    if second is not none or not atlas.has_pose(spot.pose) { return none }
     if first is none { first = spot } else { second = spot }
   }
 
   (atlas.anchor(try first), atlas.anchor(try second))
 }
 
-// Returns a step's anchor if just one is placed, and it offers enough spots to test them in bulk.
+// The same if just one is placed, and it offers enough spots to test them in bulk.
 fn Search.anchor_to_survey(self, atlas: Atlas, step: Int) -> Anchor? {
+  summary = @catalog.summaries[@steps[step].room]
+  if not summary.is_in_atlas { return none }
+
   var only: Spot? = none
   for anchor in @steps[step].anchors {
     spot = @board.spot(anchor) else continue
-    if only is not none { return none }
+    if only is not none or not atlas.has_pose(spot.pose) { return none }
     only = spot
   }
 
   anchor = atlas.anchor(try only)
   door_count = Int(atlas.poses[anchor.pose].door_count)
-  spot_count = door_count * @catalog.summaries[@steps[step].room].spots_per_door
+  spot_count = door_count * summary.spots_per_door
   if spot_count >= spots_worth_a_survey and @can_afford_shortcut() { anchor } else { none }
 }
 

@@ -139,6 +139,11 @@ pub fn Shape.points_where(self, matches: fn(Tile) -> Bool) -> List<Point> {
   @drawing.points_where(matches)
 }
 
+// Returns the smallest area of the drawing that holds its walls. The rest is a blank margin.
+internal fn Shape.walls(self) -> Area {
+  Area.around(@points_where(tile => tile != :outside), at => Area.sized(at, 1, 1))
+}
+
 // Returns the orientations that the designer has allowed, starting with the one that was drawn.
 pub fn Shape.orientations(self) -> List<Orientation> {
   claim every orientation: Orientation {

@@ -23,14 +23,14 @@ test "they do at the limits of an atlas too" (seed: u32) {
 fn expect_same_as_bitmaps(shapes: [Shape], edit rng: random.Rng) {
   level = level_of(shapes + [Shape.parse(cell)], 2, [(0, 1)])
   catalog = Catalog.new(level)
-  :packed(atlas) = catalog.joins else panic("the shapes are small")
+  atlas = catalog.atlas
   (poses, first_pose) = (catalog.poses, catalog.first_pose)
   (a, middle, b) = (rng.below(poses.size), rng.below(poses.size), rng.below(poses.size))
   shape = poses[middle].shape
   if [a, middle, b].any(pose => poses[pose].doors.is_empty()) { return }
 
   var table = JoinTable.new(), meeting = Meeting.new()
-  for pose in [a, b] { _ = table.add(poses, first_pose, poses[pose].shape, shape) }
+  for pose in [a, b] { table.add(poses, first_pose, poses[pose].shape, [shape]) }
   for to_a in poses[middle].joining_offsets(poses[a]).first_items(4) {
     for to_b in poses[middle].joining_offsets(poses[b]).last_items(4) {
       // Both anchors are on the board, so they don't overlap.

@@ -28,6 +28,9 @@ const max_pair_tests = 1024
 // About how many nanoseconds one of those tests takes.
 const pair_work = 8
 
+// About how many nanoseconds go into a survey before it's listed anything.
+const refusal_work = 50
+
 // The survey is at most this many cells across, since a cell is at least 4 tiles.
 const max_cells = 64
 
@@ -98,7 +101,8 @@ pub fn Survey.new(step_count: Size) -> Survey {
   Survey { room_of: List.filled(step_count, nobody) }
 }
 
-// Copies what these shapes could reach from a placed room. Returns false if there's too much of it.
+// Copies what these shapes could reach from a placed room. Returns false if there's too much of it,
+// or it has a room that isn't in the atlas.
 pub simd fn Survey.look_around(
   edit self,
   atlas: Atlas,
@@ -140,6 +144,11 @@ pub simd fn Survey.look_around(
 
   @more_pairs.clear()
   for room in 0..Int(@room_count) {
+    if not atlas.has_pose(board.poses[@steps[room]]) {
+      @work += refusal_work + pair_work * (@visit_count + @more_pairs.size)
+      return false
+    }
+
     @copy_room(atlas, board, room)
     if most_pairs * (@room_count + @more_pairs.size) > max_pair_tests { break }
   }

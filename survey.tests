@@ -8,7 +8,7 @@ import ./shape { Shape }
 // Surveys the spots around step 0, and expects each to have the blocker and the effort that the
 // board gives it. Returns the greatest effort.
 fn expect_same_as_board(catalog: Catalog, board: Board, step_count: Size) -> Int {
-  :packed(atlas) = catalog.joins else panic("the shapes are small")
+  atlas = catalog.atlas
   anchor = atlas.anchor(board.spot(0) else panic("the anchor is placed"))
   shapes = catalog.choices[0]
   var survey = Survey.new(step_count), lane = 0, count = 0, greatest = 0

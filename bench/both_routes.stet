@@ -1,26 +1,50 @@
-// Compares the faster route with the join table, in a built program. That has the processor's real
-// vector code, and time for longer searches than same.tests does. A number picks other levels.
+// Compares the faster route with the join table, and with a mixture of the two, in a built program.
+// That has the processor's real vector code, and time for longer searches than same.tests does. A
+// number picks other levels.
 
 import random
-import rooms { Floor, Planner, Stuck }
-import ./extremes { extreme_level }
+import rooms { Floor, Level, LevelError, Planner, Room, Stuck }
+import ./extremes { extreme_level, mixed_level }
 import ./shapes { corridor }
 
-const level_count = 300
+const level_count = 450
 const max_effort = 3_000_000
 
 type Answer = found(Floor) | stuck(Stuck)
 
-fn answer(planner: Planner, seed: Int, effort: Int) -> Answer {
-  :found(planner.arrange(seed, effort) catch stuck { return :stuck(stuck) })
+// The faster route has room for this many shapes, and takes them in the level's order.
+const atlas_size = 2048
+
+// A level's planner, when its own shapes come after this many fillers.
+data Route { planner: Planner, skipped: Size }
+
+// Adds a room that's joined to nothing and has enough shapes to fill the atlas, so that those of
+// the level's own that come too late go in the join table.
+fn Route.new(level: Level, skipped: Size) -> Route {
+  fillers = List.filled(atlas_size, corridor(3, 3))
+  var rooms = level.rooms.map(room => Room { shapes: room.shapes.map(shape => shape + skipped) })
+  rooms.push(Room {
+    shapes: List.filled_by(atlas_size, i => if i < skipped { i } else { i + level.shapes.size }),
+  })
+
+  shapes = fillers[..skipped] + level.shapes + fillers[skipped..]
+  Route { planner: Planner.new(Level { shapes, rooms, connections: level.connections }), skipped }
+}
+
+fn answer(route: Route, seed: Int, effort: Int) -> Answer {
+  var floor = route.planner.arrange(seed, effort) catch stuck { return :stuck(stuck) }
+  _ = floor.rooms.pop()
+  for edit room in floor.rooms { room.shape -= route.skipped }
+
+  :found(floor)
 }
 
 // Returns the least effort that finds a floor, given that `max_effort` does.
-fn least_effort(planner: Planner, seed: Int) -> Int {
+fn least_effort(route: Route, seed: Int) -> Int {
   var too_little = 0, enough = max_effort
   while enough - too_little > 1 {
     middle = (too_little + enough) / 2
-    if answer(planner, seed, middle) is :found(_) { enough = middle } else { too_little = middle }
+    if answer(route, seed, middle) is :found(_) { enough = middle } else { too_little = middle }
   }
 
   enough
@@ -31,13 +55,18 @@ fn main() -> u8 {
   var found_count = 0, stuck_count = 0
   for seed in first..first + level_count {
     var rng = random.new(seed)
-    var level =
-      extreme_level(edit rng, max_shapes: if seed % 20 == 0 { 80 } else { 6 }, max_rooms: 80)
-    fast = Planner.new(level) catch :too_few_doors(_) | :doors_never_meet(_) { continue }
+    max_shapes = if seed % 20 == 0 { 80 } else { 6 }
+    level = if seed % 3 == 2 {
+      mixed_level(edit rng, max_shapes, max_rooms: 80)
+    } else {
+      extreme_level(edit rng, max_shapes, max_rooms: 80)
+    }
 
-    // No room has this shape, but it's too wide for an atlas.
-    level.shapes.push(corridor(65, 3))
-    plain = Planner.new(level)
+    fast = Route.new(level, 0) catch LevelError.too_few_doors(_) | LevelError.doors_never_meet(_) {
+      continue
+    }
+
+    others = [Route.new(level, atlas_size), Route.new(level, atlas_size - level.shapes.size / 2)]
 
     var efforts: List<Int> = [max_effort]
     if answer(fast, seed, max_effort) is :found(_) {
@@ -49,7 +78,9 @@ fn main() -> u8 {
       stuck_count += 1
     }
 
-    if efforts.any(effort => answer(fast, seed, effort) != answer(plain, seed, effort)) {
+    if efforts.any(
+      effort => others.any(other => answer(other, seed, effort) != answer(fast, seed, effort))
+    ) {
       Log.line("the routes differ on level {seed}")
       return 1
     }

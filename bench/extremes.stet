@@ -3,7 +3,7 @@
 import random
 import rooms { Level, Point, Room, Shape }
 import ./levels { Connections, bush, dungeon, grid, level_of, necklace, ring }
-import ./shapes { corridor, door_places, ragged }
+import ./shapes { corridor, door_places, ragged, rectangle }
 
 // Half of these have all 32 doors, if there's a place for so many.
 pub fn extreme_shape(edit rng: random.Rng, size: Int) -> Shape {
@@ -51,6 +51,34 @@ pub fn extreme_level(edit rng: random.Rng, max_shapes: Int, max_rooms: Int) -> L
   var level = level_of(extreme_shapes(edit rng, max_shapes), connections)
   if rng.below(2) == 0 {
     for edit room in level.rooms { room = Room { shapes: rng.sample(room.shapes, 2) } }
+  }
+
+  level
+}
+
+// A shape that's too large for the faster route, or has too many doors.
+pub fn oversized_shape(edit rng: random.Rng) -> Shape {
+  match rng.below(4) {
+    0 => rectangle(rng.between(11, 16), rng.between(11, 16), 1)
+    1 => rectangle(rng.between(65, 140), rng.between(3, 20), [1, 4, 16][rng.below(3)])
+    2 => pillared(edit rng, rng.between(65, 70), rng.between(4, 32), is_free: true)
+    else => pillared(edit rng, rng.between(14, 40), 40, is_free: rng.below(2) == 0)
+  }
+}
+
+// The same kind of level, with one or two of those shapes. Some rooms have one as their only shape,
+// and some as one more choice.
+pub fn mixed_level(edit rng: random.Rng, max_shapes: Int, max_rooms: Int) -> Level {
+  var level = extreme_level(edit rng, max_shapes, max_rooms)
+  for _ in 0..rng.between(1, 2) {
+    extra = level.shapes.size
+    level.shapes.push(oversized_shape(edit rng))
+    rarity = [2, 4, level.rooms.size][rng.below(3)]
+    for edit room in level.rooms {
+      if rng.below(rarity) > 0 { continue }
+      if rng.below(2) == 0 { room.shapes.clear() }
+      room.shapes.push(extra)
+    }
   }
 
   level

@@ -7,7 +7,7 @@ import ./levels { Connections, dungeon, grid, level_of, path, ring }
 import ./shapes { corridor, ragged, rectangle }
 import ../demo/drawings
 
-// A search that gives up should take about half a second. Twice that is more than noise.
+// The limit that NOTES.md gives. A search that gives up should take about half of it.
 const search_limit = 1s
 
 data Trial {
@@ -53,8 +53,8 @@ fn large_trials() -> List<Trial> {
   var rng = random.new(1)
   caves = List.filled_by(200, i => ragged(edit rng, 27, 10 + i / 4, rng.between(8, 24)))
 
-  // One shape with over 32 doors takes the whole level off the faster route.
-  slow_caves = caves[..50] + [rectangle(20, 20, 1)]
+  // A shape with over 32 doors is off the faster route.
+  slow_caves = List.filled_by(25, _ => ragged(edit rng, 27, 20, 40))
   [
     Trial { name: "a path of 10,000 rooms", shapes: pair, connections: path(10_000) },
     Trial { name: "a shaft of 50,000 rooms", shapes: [corridor(3, 3)], connections: path(50_000) },
@@ -74,7 +74,7 @@ fn large_trials() -> List<Trial> {
       preparing_limit: 1s,
     },
     Trial {
-      name: "50 of them, on the slower route",
+      name: "25 with more doors, on the slower route",
       shapes: slow_caves,
       connections: ring(4),
       preparing_limit: 1s,
@@ -148,6 +148,39 @@ fn awkward_trials() -> List<Trial> {
     impossible(
       "a crossing, with 32 doors",
       ragged_shapes(8, 60, 16, 32, is_free: true),
+      crossing(),
+    ),
+  ]
+}
+
+// Room 1 has a shape that's off the faster route, so the rooms beside it have to join both kinds.
+fn with_one_large_room(
+  name: Str,
+  shapes: [Shape],
+  large: Shape,
+  connections: Connections,
+) -> Trial {
+  small = Room { shapes: List.filled_by(shapes.size, i => i) }
+  var first_rooms = List.filled(level_of(shapes, connections).rooms.size, small)
+  first_rooms[1] = Room { shapes: [shapes.size] }
+  Trial { ..impossible(name, shapes + [large], connections), first_rooms, preparing_limit: 1s }
+}
+
+fn mixed_trials() -> List<Trial> {
+  corridors = List.filled_by(60, i => corridor(6 + i % 13, 3 + i % 3))
+  caves = ragged_shapes(60, 14, 14, 32, is_free: true)
+  [
+    with_one_large_room(
+      "a tangle of corridors, and 56 doors",
+      corridors,
+      rectangle(16, 16, 1),
+      tangle(),
+    ),
+    with_one_large_room("a tangle of caves, and a hall", caves, rectangle(69, 69, 32), tangle()),
+    with_one_large_room(
+      "a crossing of caves, and 244 doors",
+      caves,
+      rectangle(118, 8, 1),
       crossing(),
     ),
   ]
@@ -246,7 +279,11 @@ fn is_in_time(trial: Trial) -> Bool {
 
 fn main() -> u8 {
   var status: u8 = 0
-  for trial in large_trials() + awkward_trials() + explaining_trials() + easy_trials() {
+  for trial in large_trials()
+      + awkward_trials()
+      + mixed_trials()
+      + explaining_trials()
+      + easy_trials() {
     // A busy machine can spoil one run, but slow code is slow every time.
     if not (is_in_time(trial) or is_in_time(trial) or is_in_time(trial)) {
       Log.line("{trial.name}: too slow")

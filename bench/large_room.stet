@@ -98,9 +98,13 @@ fn main() -> u8 {
   plain = library()
   Console.print("the library: {digest_of(plain)}")
 
-  // The peak never falls, so the first level that takes too much ends the run.
+  // The peak never falls, so the first level that takes too much ends the run. It also creeps up
+  // over a process's first few planners, whatever their levels.
+  all = trials()
+  for _ in 0..5 { _ = seconds_to_prepare(plain) }
+
   usual_memory = peak_memory()
-  for trial in trials() {
+  for trial in all {
     var usual_seconds = seconds_to_prepare(plain)
     level = trial.added_to(plain)
     Console.print("{trial.name}, in {trial.use}: {digest_of(level)}")
