@@ -1,9 +1,10 @@
 # Notes
 
 ## Open questions about the spec
-- **When a loop is tried alone, should its rooms get back the shapes that have too few doors for
-  their other connections?** Here they don't. The level can't use those shapes, so a loop that
-  closes only with one of them is still the one to mend.
+- **Is a level refused if the only shapes whose doors meet are too large for its site?** Here it
+  isn't. The drawings are good, so the search says that there was no space.
+- **May a pin give a point for a shape that its room doesn't list?** Here it may, and that point is
+  never looked at. So one table of each drawing's stairs can serve every pin.
 
 ## Rules that must always hold
 1. Every connection that I asked for is a pair of aligned doors.
@@ -11,9 +12,14 @@
 3. No room's floor lies on another room's floor or wall.
 4. A room has one of the shapes that I gave it, turned or mirrored only if I allowed that.
 5. The same seed and inputs always give the same floor.
-6. The search ends during a loading screen, with a floor or with the loop that it couldn't close.
-   With the default effort that's within a second, including the time to explain a failure.
+6. The search ends during a loading screen, with a floor, the loop that it couldn't close or the
+   room that had no space. With the default effort that's within a second, including the time to
+   explain a failure.
 7. A blank margin never changes how the rooms fit together, or which failure I get.
+8. On a site, nothing of any room is off the site or on a blocked tile, and every pinned point is
+   on its tile.
+9. A level with no site gets the floor or failure that it did before there were sites, from each
+   seed and effort, and as fast.
 
 ## Other rules
 - A wall is one tile thick, and neighbors may share it. Two doors are aligned when they're the same
@@ -36,12 +42,23 @@
 - A connection has no direction. One that's repeated, or leads from a room to itself, is refused.
 - A shape with fewer doors than its room has connections is passed over. Listing a shape twice for
   a room doesn't make it likelier.
-- Parts of a level that have no connection between them are set side by side, from west to east.
-  Their blank margins are kept apart too.
+- With no site, parts of a level that have no connection between them are set side by side, from
+  west to east. Their blank margins are kept apart too. On a site they may lie anywhere, and share
+  walls.
+- A floor on a site has exactly the site's size. Only what's drawn has to be on open tiles, so a
+  room's area may reach past the edge.
+- A shape that has no place on the site, given its room's pin, is passed over. A room that's left
+  with none is refused, and so is one that's pinned to a tile that's blocked or off the site.
+- A tile may be listed as blocked more than once.
+- A pin needs a point for each shape that its room lists, even one that's passed over.
+- On a site, a loop is named only if it also fails alone, without the site or the pins. Otherwise
+  there was no space for the room that the search was stuck on.
+- A loop that's tried alone doesn't get back the shapes that have too few doors for its rooms' other
+  connections. It does get back those that had no place on the site.
 - If two loops of one size both fail alone, and the search was closing one of them, that one is
   named.
-- A room that had no space has its loops tried too, if it's on several. So that failure can become
-  a loop.
+- A room that had no space has its loops tried too, if it's on several or the level has a site. So
+  that failure can become a loop.
 - Trying loops alone never gives a floor, and is never done for a search that succeeds.
 - A loop that's named starts at its lowest room, and goes toward the lower of that room's neighbors.
 - More effort never changes a floor that less effort found.
