@@ -16,7 +16,7 @@ pub type Catalog {
 
   // For each room, the rooms that it leads to, and the shapes that have enough doors for that.
   pub readonly neighbors: List<List<Int>>,
-  pub readonly choices: List<List<Int>>,
+  pub readonly menu: Menu,
 
   // A shape's poses start at first_pose[shape], and end where the next shape's start.
   pub readonly poses: List<Pose>,
@@ -25,10 +25,14 @@ pub type Catalog {
   // A pair's bitmaps are in the atlas if both of its shapes are, and otherwise in the table.
   pub readonly atlas: Atlas,
   pub readonly table: JoinTable,
+}
 
+// The shapes that a search may give each room.
+pub data Menu {
+  choices: List<List<Int>>,
   // For each room, the mean of its shapes' widths and heights.
-  pub readonly widths: List<Int>,
-  pub readonly summaries: List<Summary>,
+  widths: List<Int>,
+  summaries: List<Summary>,
 }
 
 // A room's choices, taken together.
@@ -61,27 +65,22 @@ pub fn Catalog.new(level: Level) -> Catalog fails LevelError {
     for edit shape in shapes { shape = numbers[shape] }
   }
 
-  widths = choices.map(shapes => {
-    areas = shapes.map(shape => poses[first_pose[shape]].body.area)
-    areas.sum(area => area.width() + area.height()) / (2 * areas.size)
-  })
-
   atlas = Atlas.new(poses, first_pose, partners(level, choices, atlas_size))
-  summaries = choices.map(shapes => summarize(poses, first_pose, atlas, shapes))
+  menu = Menu.new(poses, first_pose, atlas, choices)
 
   // Many rooms tend to have the same long list of shapes.
   var table = JoinTable.new(), done = Set<(List<Int>, List<Int>)>()
   for connection, (a, b) in level.connections {
-    if not (summaries[a].is_in_atlas and summaries[b].is_in_atlas) {
-      if not done.add((choices[a], choices[b])) { continue }
+    if not (menu.summaries[a].is_in_atlas and menu.summaries[b].is_in_atlas) {
+      if not done.add((menu.choices[a], menu.choices[b])) { continue }
       for (from, to) in [(a, b), (b, a)] {
-        for shape in choices[from] {
-          if not atlas.has_shape(shape) { table.add(poses, first_pose, shape, choices[to]) }
+        for shape in menu.choices[from] {
+          if not atlas.has_shape(shape) { table.add(poses, first_pose, shape, menu.choices[to]) }
         }
       }
     }
 
-    can_join = choices[a].any(first => choices[b].any(second => {
+    can_join = menu.choices[a].any(first => menu.choices[b].any(second => {
       if atlas.has_shape(max(first, second)) {
         atlas.can_join(first, second)
       } else {
@@ -92,7 +91,22 @@ pub fn Catalog.new(level: Level) -> Catalog fails LevelError {
     if not can_join { fail :doors_never_meet(connection) }
   }
 
-  Catalog { level_shapes, neighbors, choices, poses, first_pose, atlas, table, widths, summaries }
+  Catalog { level_shapes, neighbors, menu, poses, first_pose, atlas, table }
+}
+
+pub fn Menu.new(
+  poses: [Pose],
+  first_pose: [Int],
+  atlas: Atlas,
+  take choices: List<List<Int>>,
+) -> Menu {
+  widths = choices.map(shapes => {
+    areas = shapes.map(shape => poses[first_pose[shape]].body.area)
+    areas.sum(area => area.width() + area.height()) / (2 * areas.size)
+  })
+
+  summaries = choices.map(shapes => summarize(poses, first_pose, atlas, shapes))
+  Menu { choices, widths, summaries }
 }
 
 // Returns the shapes that any room can have, with those for the atlas first, and how many that is.

@@ -65,7 +65,7 @@ test "a shape that no room can have isn't prepared" {
   var level = level_of(shapes, 2, [(0, 1)])
   level.rooms = [Room { shapes: [3, 1, 2] }, Room { shapes: [3] }]
   catalog = Catalog.new(level)
-  expect catalog.level_shapes == [2, 3] and catalog.choices == [[1, 0], [1]]
+  expect catalog.level_shapes == [2, 3] and catalog.menu.choices == [[1, 0], [1]]
   expect catalog.poses.size == 2
 }
 

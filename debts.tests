@@ -15,11 +15,11 @@ test "debts come to what their spans would have cost, and no more than was allow
     corner = Point { x: rng.between(-reach, reach), y: rng.between(-reach, reach) }
     first = atlas.anchor(Spot { pose: rng.below(catalog.poses.size), corner: origin })
     second = atlas.anchor(Spot { pose: rng.below(catalog.poses.size), corner })
-    debts.add(atlas, first, second, 0, catalog.choices[0].size)
-    expected += Span.new(first, second).effort(atlas, catalog.choices[0])
+    debts.add(atlas, first, second, 0, catalog.menu.choices[0].size)
+    expected += Span.new(first, second).effort(atlas, catalog.menu.choices[0])
   }
 
   expect expected <= debts.at_most
-  expect debts.settle(atlas, catalog.choices) == expected
-  expect debts.at_most == 0 and debts.settle(atlas, catalog.choices) == 0
+  expect debts.settle(atlas, catalog.menu.choices) == expected
+  expect debts.at_most == 0 and debts.settle(atlas, catalog.menu.choices) == 0
 }

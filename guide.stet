@@ -4,10 +4,10 @@
 
 import random
 import ./board { Board }
-import ./catalog { Catalog }
 import ./geometry { Point, origin }
 import ./order { Step }
 import ./page { lane_count }
+import ./pose { Pose }
 import ./survey { Lanes }
 
 pub type Guide {
@@ -21,23 +21,29 @@ pub type Guide {
 // How far from its goal a room can be, and still leave a likely way back.
 data Tether { goal: Point, length: Int }
 
-pub fn Guide.new(catalog: Catalog, board: Board, step: Step, edit rng: random.Rng) -> Guide {
+// `width` is that of a typical shape for the step's room.
+pub fn Guide.new(
+  poses: [Pose],
+  board: Board,
+  step: Step,
+  width: Int,
+  edit rng: random.Rng,
+) -> Guide {
   // A level's only floor may be one that the guide dislikes, so now and then it has no opinion.
   if rng.below(8) == 0 { return Guide {} }
 
   // How far a room can advance a loop depends on where its doors are, so a range of strides is
   // tried.
-  width = catalog.widths[step.room]
   percent = rng.between(40, 100)
   var guide = Guide { jitter: width }
   for goal in step.goals {
     spot = board.spot(goal.step) else continue
     length = goal.hops * width * percent / 100
-    guide.tethers.push(Tether { goal: spot.area(catalog.poses).middle(), length })
+    guide.tethers.push(Tether { goal: spot.area(poses).middle(), length })
   }
 
   if step.anchors is [anchor] and board.spot(anchor) is some(spot) {
-    guide.min_radius = spot.area(catalog.poses).middle().distance(origin)
+    guide.min_radius = spot.area(poses).middle().distance(origin)
   }
 
   guide

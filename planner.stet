@@ -38,7 +38,13 @@ pub fn Planner.arrange(self, seed: i128, max_effort: Int = default_effort) -> Fl
 
   var spots = List<Spot?>.filled(@level.rooms.size, none), effort = 0
   for index, steps in @wings {
-    var search = Search.new(@catalog, steps, random.stream(seed, index + 1), max_effort - effort)
+    var search = Search.new(
+      @catalog,
+      @catalog.menu,
+      steps,
+      random.stream(seed, index + 1),
+      max_effort - effort,
+    )
     found = search.run() catch stuck {
       fail @reconsider(stuck, search.stuck_room(), seed, max_effort)
     }
@@ -75,7 +81,7 @@ pub fn Planner.arrange(self, seed: i128, max_effort: Int = default_effort) -> Fl
 
 fn Planner.reconsider(self, stuck: Stuck, room: Int, seed: i128, max_effort: Int) -> Stuck {
   second_opinion(@catalog.neighbors, room, stuck, max_effort, (steps, effort) => {
-    var search = Search.new(@catalog, steps, random.stream(seed, 1), effort)
+    var search = Search.new(@catalog, @catalog.menu, steps, random.stream(seed, 1), effort)
     _ = search.run() catch _ { return none }
     search.total_effort()
   })

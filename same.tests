@@ -47,7 +47,7 @@ fn expect_same_answer(model: plain.Planner, planner: Planner, seed: Int, max_eff
 }
 
 fn is_all_in_atlas(catalog: Catalog) -> Bool {
-  catalog.summaries.all(summary => summary.is_in_atlas)
+  catalog.menu.summaries.all(summary => summary.is_in_atlas)
 }
 
 test "a generated level gets the plain planner's answer" (seed: u32) {

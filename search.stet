@@ -8,7 +8,7 @@ import ./bitmap { Layer, intersect }
 import ./blame { Blame }
 import ./board { Board }
 import ./bridges { set_of }
-import ./catalog { Catalog }
+import ./catalog { Catalog, Menu }
 import ./debts { Debts }
 import ./geometry { Point, origin }
 import ./guide { Guide, Strains }
@@ -28,6 +28,7 @@ const spots_worth_a_survey = 16
 
 pub type Search {
   catalog: read Catalog,
+  menu: read Menu,
   steps: [Step],
   board: Board,
   rng: random.Rng,
@@ -66,14 +67,16 @@ pub type Search {
 
 pub fn Search.new(
   catalog: Catalog,
+  menu: Menu,
   steps: [Step],
   take rng: random.Rng,
   max_effort: Int,
 ) -> Search {
   Search {
     catalog,
+    menu,
     steps,
-    board: Board.new(steps.size, steps.sum(step => catalog.widths[step.room]) / steps.size),
+    board: Board.new(steps.size, steps.sum(step => menu.widths[step.room]) / steps.size),
     rng,
     max_effort,
     blame: Blame.new(steps.size),
@@ -130,16 +133,16 @@ fn Search.insist(edit self, step: Int) -> Bool fails Stuck {
 // guide are tried as they come, in a random order, and then the others, starting with the least
 // strained. Each shape is as likely as another to come first, however many poses or doors it has.
 fn Search.place(edit self, step: Int) -> Bool {
-  catalog = @catalog
+  (catalog, menu) = (@catalog, @menu)
   room = @steps[step].room
-  guide = Guide.new(catalog, @board, @steps[step], edit @rng)
-  var shapes = copy catalog.choices[room]
+  guide = Guide.new(catalog.poses, @board, @steps[step], menu.widths[room], edit @rng)
+  var shapes = copy menu.choices[room]
   @rng.shuffle(edit shapes)
   @effort += 40 + 2 * shapes.size
   @refusals = 0
   atlas = catalog.atlas
   if @anchor_to_survey(atlas, step) is some(anchor)
-      and @lineup.survey.look_around(atlas, @board, anchor, shapes, catalog.summaries[room])
+      and @lineup.survey.look_around(atlas, @board, anchor, shapes, menu.summaries[room])
       and guide.seen_from(@lineup.survey.origin) is some(strains) {
     is_placed = @place_in_bulk(atlas, anchor, step, shapes, strains, u8(guide.jitter))
     (effort, rooms) = @lineup.tally()
@@ -152,13 +155,13 @@ fn Search.place(edit self, step: Int) -> Bool {
 }
 
 fn Search.place_one_by_one(edit self, step: Int, shapes: [Int], guide: Guide) -> Bool {
-  catalog = @catalog
+  (catalog, menu) = (@catalog, @menu)
   room = @steps[step].room
   atlas = catalog.atlas
   var between: Span? = none
   if @two_anchors(atlas, step) is some((first, second)) {
     span = Span.new(first, second)
-    @meeting.start(atlas, span, shapes, catalog.summaries[room], @can_afford_shortcut())
+    @meeting.start(atlas, span, shapes, menu.summaries[room], @can_afford_shortcut())
     between = span
   }
 
@@ -245,8 +248,8 @@ inline fn Search.can_afford_shortcut(self) -> Bool {
 }
 
 pub fn Search.total_effort(edit self) -> Int {
-  catalog = @catalog
-  @effort += @debts.settle(catalog.atlas, catalog.choices)
+  (catalog, menu) = (@catalog, @menu)
+  @effort += @debts.settle(catalog.atlas, menu.choices)
   @effort
 }
 
@@ -321,20 +324,14 @@ fn Search.try_clear_spot(edit self, step: Int, spot: Spot) -> Bool {
 }
 
 fn Search.has_a_spot(edit self, step: Int) -> Bool {
-  catalog = @catalog
+  (catalog, menu) = (@catalog, @menu)
   room = @steps[step].room
   atlas = catalog.atlas
   if @anchor_to_survey(atlas, step) is some(anchor)
-      and @lookahead.look_around(
-        atlas,
-        @board,
-        anchor,
-        catalog.choices[room],
-        catalog.summaries[room],
-      ) {
+      and @lookahead.look_around(atlas, @board, anchor, menu.choices[room], menu.summaries[room]) {
     var rooms: u64 = 0
     is_found =
-      @lookahead.has_clear_spot(atlas, anchor, catalog.choices[room], edit @effort, edit rooms)
+      @lookahead.has_clear_spot(atlas, anchor, menu.choices[room], edit @effort, edit rooms)
     @lookahead.each_step(rooms, blocker => @blame.suspect(blocker))
     return is_found
   }
@@ -343,7 +340,7 @@ fn Search.has_a_spot(edit self, step: Int) -> Bool {
     return @has_spot_between(atlas, first, second, room)
   }
 
-  for shape in catalog.choices[room] {
+  for shape in menu.choices[room] {
     if @any_candidate(step, shape, (edit search, spot) => search.is_clear(spot)) { return true }
   }
 
@@ -357,17 +354,17 @@ fn Search.has_spot_between(
   second: Anchor,
   room: Int,
 ) -> Bool {
-  catalog = @catalog
+  menu = @menu
 
   // Each pose is still charged for a look at each anchor's bitmap.
-  if are_out_of_reach(atlas, first, second, catalog.summaries[room].reach) {
-    @effort += 8 * 2 * catalog.summaries[room].pose_count
+  if are_out_of_reach(atlas, first, second, menu.summaries[room].reach) {
+    @effort += 8 * 2 * menu.summaries[room].pose_count
     return false
   }
 
-  shapes = catalog.choices[room]
+  shapes = menu.choices[room]
   span = Span.new(first, second)
-  @meeting_ahead.start(atlas, span, shapes, catalog.summaries[room], @can_afford_shortcut())
+  @meeting_ahead.start(atlas, span, shapes, menu.summaries[room], @can_afford_shortcut())
   for index, shape in shapes {
     if @meeting_ahead.shapes == 0 { break }
     if (@meeting_ahead.shapes & set_of(shape)) == 0 { continue }
@@ -392,7 +389,7 @@ fn Search.has_spot_between(
 
 // Returns a step's anchors if just two are placed, and the atlas has them and all of its shapes.
 fn Search.two_anchors(self, atlas: Atlas, step: Int) -> (Anchor, Anchor)? {
-  if not @catalog.summaries[@steps[step].room].is_in_atlas { return none }
+  if not @menu.summaries[@steps[step].room].is_in_atlas { return none }
 
   var first: Spot? = none, second: Spot? = none
   for anchor in @steps[step].anchors {
@@ -406,7 +403,7 @@ fn Search.two_anchors(self, atlas: Atlas, step: Int) -> (Anchor, Anchor)? {
 
 // The same if just one is placed, and it offers enough spots to test them in bulk.
 fn Search.anchor_to_survey(self, atlas: Atlas, step: Int) -> Anchor? {
-  summary = @catalog.summaries[@steps[step].room]
+  summary = @menu.summaries[@steps[step].room]
   if not summary.is_in_atlas { return none }
 
   var only: Spot? = none

@@ -55,7 +55,13 @@ fn expect_same_as_bitmaps(shapes: [Shape], edit rng: random.Rng) {
 
       for may_use_bridges in [false, true] {
         var listed = List<Spot>()
-        meeting.start(atlas, span, catalog.choices[0], catalog.summaries[0], may_use_bridges)
+        meeting.start(
+          atlas,
+          span,
+          catalog.menu.choices[0],
+          catalog.menu.summaries[0],
+          may_use_bridges,
+        )
         meeting.list(atlas, span, shape, edit listed)
         expect listed == expected and not expected.is_empty()
       }

@@ -10,9 +10,9 @@ import ./shape { Shape }
 fn expect_same_as_board(catalog: Catalog, board: Board, step_count: Size) -> Int {
   atlas = catalog.atlas
   anchor = atlas.anchor(board.spot(0) else panic("the anchor is placed"))
-  shapes = catalog.choices[0]
+  shapes = catalog.menu.choices[0]
   var survey = Survey.new(step_count), lane = 0, count = 0, greatest = 0
-  if not survey.look_around(atlas, board, anchor, shapes, catalog.summaries[0]) { return 0 }
+  if not survey.look_around(atlas, board, anchor, shapes, catalog.menu.summaries[0]) { return 0 }
 
   for shape in shapes {
     for index in 0..Int(atlas.row(anchor, shape).count) {
@@ -61,7 +61,7 @@ fn survey_at_random(shapes: [Shape], size: Int, edit rng: random.Rng) -> Int {
   var board = Board.new(20, room_width: rng.between(3, size))
   for step in 0..20 {
     pose = if step == 0 {
-      catalog.first_pose[catalog.choices[0][0]]
+      catalog.first_pose[catalog.menu.choices[0][0]]
     } else {
       rng.below(catalog.poses.size)
     }
