@@ -31,6 +31,12 @@ pub fn Bitmap.row(self, x: Int, y: Int) -> u64 {
   if @area.top <= y < @area.bottom { @window(@area.left, y) <<% (@area.left - x) } else { 0 }
 }
 
+// The same, from any point at all.
+pub inline fn Bitmap.word_at(self, x: Int, y: Int) -> u64 {
+  if not (@area.top <= y < @area.bottom and @area.left - 64 < x < @area.right) { return 0 }
+  if x < @area.left { @row(x, y) } else { @window(x, y) }
+}
+
 // Whether this shares a point with another bitmap that's been moved by `shift`.
 pub fn Bitmap.meets(self, other: Bitmap, shift: Point) -> Bool {
   common = @area.intersection(other.area.moved(shift))

@@ -1,0 +1,111 @@
+// The open tiles of a site, and where a pose can lie on them.
+
+import ./bitmap { Bitmap }
+import ./geometry { Area, Point, origin }
+import ./pose { Pose }
+
+pub type Terrain { pub readonly area: Area, blocked: Bitmap }
+
+pub fn Terrain.new(width: Int, height: Int, blocked: [Point]) -> Terrain {
+  Terrain { area: Area.sized(origin, width, height), blocked: Bitmap.of(blocked) }
+}
+
+// Whether all of a pose is on open tiles. It adds the cost of finding out to `effort`.
+pub fn Terrain.holds(self, pose: Pose, corner: Point, edit effort: Int) -> Bool {
+  area = pose.body.area.moved(corner)
+  effort += 2
+  if area.intersection(@area) != area { return false }
+  common = area.intersection(@blocked.area)
+  if common.is_empty() { return true }
+  effort += common.width().ceil_div(64) * common.height()
+  not @blocked.meets(pose.body, corner)
+}
+
+// Where a pose can lie. A bitmap of that could take half a megabyte, so the corners that keep the
+// pose on the site are cut into patches of up to 64 by 64. This has only which of those have a
+// place, and their rows are worked out again when they're wanted.
+pub type Places { runs: List<Run>, corners: Area, patches: List<u16> = [] }
+
+// Up to 64 of a pose's tiles, from west to east.
+data Run { start: Point, length: Int }
+
+pub fn Places.new(terrain: Terrain, pose: Pose) -> Places {
+  corners = Area.sized(
+    origin,
+    terrain.area.width() - pose.body.area.width() + 1,
+    terrain.area.height() - pose.body.area.height() + 1,
+  )
+
+  var places = Places { runs: runs_of(pose.body), corners }
+  if corners.is_empty() { return places }
+  for number in 0..corners.width().ceil_div(64) * corners.height().ceil_div(64) {
+    patch = places.patch(number)
+    for y in patch.top..patch.bottom {
+      if places.row(terrain, patch, y) == 0 { continue }
+      places.patches.push(u16(number))
+      break
+    }
+  }
+
+  places
+}
+
+pub fn Places.is_empty(self) -> Bool { @patches.is_empty() }
+
+fn runs_of(body: Bitmap) -> List<Run> {
+  var runs = List<Run>()
+  for y in body.area.top..body.area.bottom {
+    for x in body.area.left..body.area.right by 64 {
+      var bits = body.word_at(x, y)
+      while bits != 0 {
+        skipped = bits.trailing_zeros()
+        length = (~(bits >> skipped)).trailing_zeros()
+        runs.push(Run { start: Point { x: x + skipped, y }, length })
+        bits &= bits +% (u64(1) << skipped)
+      }
+    }
+  }
+
+  runs
+}
+
+// The patches are all of about one size, so that no corner is much likelier than another.
+fn Places.patch(self, number: Int) -> Area {
+  (width, height) = (@corners.width(), @corners.height())
+  (columns, rows) = (width.ceil_div(64), height.ceil_div(64))
+  (column, row) = (number % columns, number / columns)
+  Area {
+    left: column * width / columns,
+    top: row * height / rows,
+    right: (column + 1) * width / columns,
+    bottom: (row + 1) * height / rows,
+  }
+}
+
+// Returns a bit for each corner in one row of a patch at which the pose is on open tiles.
+fn Places.row(self, terrain: Terrain, patch: Area, y: Int) -> u64 {
+  var bits = u64.max_value() >> (64 - patch.width())
+  for run in @runs {
+    bits &= ~terrain.blocked_starts(Point { x: patch.left, y }.plus(run.start), run.length)
+    if bits == 0 { break }
+  }
+
+  bits
+}
+
+// Returns a bit for each of 64 tiles, from `first` to the east, at which a run this long can't
+// start.
+fn Terrain.blocked_starts(self, first: Point, length: Int) -> u64 {
+  var near = @blocked.word_at(first.x, first.y), far = @blocked.word_at(first.x + 64, first.y)
+
+  // Each bit stands for this many tiles, which doubles with each pass.
+  var covered = 1
+  while covered < length and (near | far) != 0 {
+    step = min(covered, length - covered)
+    near |= (near >> step) | (far <<% (64 - step))
+    far |= far >> step
+    covered += step
+  }
+
+  near
+}
