@@ -28,6 +28,13 @@ pub spec fn Canvas.at(self, x: Int, y: Int) -> Tile {
   strip[x.floor_mod(strip_size)]
 }
 
+pub fn Canvas.is_blank(self, point: Point) -> Bool {
+  claim result == (@at(point.x, point.y) == :outside)
+
+  strip = @strips.get((point.x.floor_div(strip_size), point.y)) else return true
+  strip[point.x.floor_mod(strip_size)] == :outside
+}
+
 pub spec fn collide(a: Tile, b: Tile) -> Bool {
   (a == :floor and b != :outside) or (b == :floor and a != :outside)
 }

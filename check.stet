@@ -3,8 +3,9 @@
 
 import ./canvas { Canvas }
 import ./floor { Doorway, Floor, Placement }
+import ./geometry { Point }
 import ./level { Level }
-import ./rules
+import ./rules { tile_in_area }
 import ./shape { Tile }
 
 pub fn keeps_rules(level: Level, floor: Floor) -> Bool {
@@ -24,7 +25,11 @@ pub fn keeps_rules(level: Level, floor: Floor) -> Bool {
     if not is_joined(level, floor, connection) { return false }
   }
 
-  not any_overlap(level, floor.rooms)
+  canvas = canvas_of(level, floor.rooms) else return false
+  site = level.site else return true
+  (floor.width, floor.height) == (site.width, site.height)
+    and floor.rooms.all(room => is_within(level, room, site.width, site.height))
+    and site.blocked.all(at => canvas.is_blank(at))
 }
 
 fn is_permitted(level: Level, floor: Floor, room: Int) -> Bool {
@@ -36,10 +41,25 @@ fn is_permitted(level: Level, floor: Floor, room: Int) -> Bool {
   (shape.may_turn or orientation.quarter_turns == 0)
     and (shape.may_mirror or not orientation.is_mirrored)
     and orientation.size(shape.width, shape.height) == (area.width(), area.height())
-    and area.left >= 0
-    and area.top >= 0
-    and area.right <= floor.width
-    and area.bottom <= floor.height
+    and (level.site is not none
+      or (area.left >= 0
+        and area.top >= 0
+        and area.right <= floor.width
+        and area.bottom <= floor.height))
+}
+
+fn is_within(level: Level, room: Placement, width: Int, height: Int) -> Bool {
+  claim result == rules.is_within(level, room, width, height)
+
+  shape = level.shapes[room.shape]
+  for y in room.area.top..room.area.bottom {
+    for x in room.area.left..room.area.right {
+      if 0 <= x < width and 0 <= y < height { continue }
+      if room.tile(shape, Point { x, y }) != :outside { return false }
+    }
+  }
+
+  true
 }
 
 fn is_joined(level: Level, floor: Floor, connection: Int) -> Bool {
@@ -57,8 +77,17 @@ fn leads_out_of(level: Level, room: Placement, doorway: Doorway) -> Bool {
     and room.tile(shape, doorway.at.step(doorway.facing.opposite())) == :floor
 }
 
-fn any_overlap(level: Level, rooms: [Placement]) -> Bool {
-  claim result == not rules.are_apart(level, rooms)
+// Draws the rooms, and returns none if any overlap.
+fn canvas_of(level: Level, rooms: [Placement]) -> Canvas? {
+  claim (result is not none) == rules.are_apart(level, rooms)
+  claim if result is some(drawn) {
+    every y: Int {
+      every x: Int {
+        (drawn.at(x, y) != :outside)
+          == (any i in 0..rooms.size { tile_in_area(level, rooms[i], x, y) != :outside })
+      }
+    }
+  }
 
   var canvas = Canvas.new()
   for index, room in rooms {
@@ -75,16 +104,8 @@ fn any_overlap(level: Level, rooms: [Placement]) -> Bool {
       }
     }
 
-    if not canvas.draw(level, room) { return true }
+    if not canvas.draw(level, room) { return none }
   }
 
-  false
-}
-
-spec fn tile_in_area(level: Level, room: Placement, x: Int, y: Int) -> Tile {
-  if room.area.left <= x < room.area.right and room.area.top <= y < room.area.bottom {
-    rules.tile_of(level, room, x, y)
-  } else {
-    :outside
-  }
+  canvas
 }

@@ -1,5 +1,5 @@
 import ./geometry { Area, Orientation, Point, Side }
-import ./samples { cell, cell_at, level_of }
+import ./samples { cell, cell_at, level_of, on_site, redrawn }
 import ./shape { Shape }
 
 // Two rooms that are joined, and a third that's on its own.
@@ -85,4 +85,22 @@ test "a room's area has to be its drawing's size, and lie on the floor" {
   )
 
   expect not keeps_rules(level, floor)
+}
+
+test "on a site, the floor has to be the site's size" {
+  (level, floor) = good()
+  (width, height) = (each(29, 30, 31), each(29, 30, 31))
+  expect keeps_rules(on_site(level, width, height), floor) == (width == 30 and height == 30)
+}
+
+test "a blank margin can be off the site or on a blocked tile, and nothing else can" {
+  shape = redrawn(Shape.parse(cell), Area { left: -2, top: -2, right: 7, bottom: 7 })
+  level = on_site(level_of([shape], 1, []), 12, 12, [Point { x: 6, y: 5 }])
+  for x in -4..12 {
+    for y in -4..12 {
+      room = Placement { ..cell_at(0, 0), area: Area.sized(Point { x: x - 2, y: y - 2 }, 9, 9) }
+      expect keeps_rules(level, Floor { width: 12, height: 12, rooms: [room], doorways: [] })
+        == (0 <= x <= 7 and 0 <= y <= 7 and not (2 <= x <= 6 and 1 <= y <= 5))
+    }
+  }
 }

@@ -7,7 +7,7 @@ import ./rules
 import ./shape { Shape, Tile }
 
 // The rooms and the doorways are in the order of the level's rooms and connections. Every room's
-// area lies between (0, 0) and (width, height).
+// area lies between (0, 0) and (width, height), except that on a site its blank tiles needn't.
 pub data Floor { width: Size, height: Size, rooms: List<Placement>, doorways: List<Doorway> }
 
 // The area is that of the shape's whole drawing, once it's been turned.

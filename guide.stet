@@ -14,6 +14,7 @@ pub type Guide {
   tethers: List<Tether> = [],
   // If no tether is taut, the room should be at least this far from the first room's corner.
   min_radius: Int = 0,
+  center: Point = origin,
   // Up to this much is added to a strain at random, so that a second try differs from the first.
   pub readonly jitter: Int = 0,
 }
@@ -43,7 +44,8 @@ pub fn Guide.new(
   }
 
   if step.anchors is [anchor] and board.spot(anchor) is some(spot) {
-    guide.min_radius = spot.area(poses).middle().distance(origin)
+    guide.center = board.areas[step.root].corner()
+    guide.min_radius = spot.area(poses).middle().distance(guide.center)
   }
 
   guide
@@ -52,7 +54,7 @@ pub fn Guide.new(
 // Returns 0 if the guide is content with a room whose middle is here, and more the worse it is.
 pub fn Guide.strain(self, middle: Point, edit rng: random.Rng) -> Int {
   var strain = @tethers.sum(tether => max(0, middle.distance(tether.goal) - tether.length))
-  if strain == 0 { strain = max(0, @min_radius - middle.distance(origin)) }
+  if strain == 0 { strain = max(0, @min_radius - middle.distance(@center)) }
   if strain == 0 { 0 } else { strain + rng.below(@jitter + 1) }
 }
 
@@ -81,7 +83,7 @@ pub fn Guide.seen_from(self, corner: Point) -> Strains? {
     return Strains { tethers, outward: Pull { x: 0, y: 0, excess: 0 } }
   }
 
-  Strains { tethers, outward: try pull_to(origin.minus(corner), @min_radius) }
+  Strains { tethers, outward: try pull_to(@center.minus(corner), @min_radius) }
 }
 
 fn pull_to(goal: Point, length: Int) -> Pull? {

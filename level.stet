@@ -1,9 +1,16 @@
 // What the designer asks for: the shapes, the rooms and which room leads to which.
 
+import ./geometry { Point }
 import ./shape { Shape }
+import ./site { Site, max_site_size }
 
 // Shapes, rooms and connections are all known by their positions in these lists.
-pub data Level { shapes: List<Shape>, rooms: List<Room>, connections: List<(Int, Int)> }
+pub data Level {
+  shapes: List<Shape>,
+  rooms: List<Room>,
+  connections: List<(Int, Int)>,
+  site: Site? = none,
+}
 
 // A room gets one of these shapes. Any number of rooms can have the same one.
 pub data Room { shapes: List<Int> }
@@ -17,6 +24,9 @@ pub type LevelError =
   | leads_to_itself(connection: Int)
   | repeated(connection: Int)
   | doors_never_meet(connection: Int)
+  | site_size_out_of_range
+  | blocked_off_site(at: Point)
+  | no_place(room: Int)
 
 LevelError is Shown {
   fn text(self) -> Text {
@@ -29,6 +39,9 @@ LevelError is Shown {
       :repeated(connection) => "connection {connection} joins two rooms that are already joined"
       :doors_never_meet(connection) =>
         "the rooms of connection {connection} have no doors that meet"
+      :site_size_out_of_range => "the site has to be from 1 to {max_site_size} tiles each way"
+      :blocked_off_site(at) => "the blocked tile at ({at.x}, {at.y}) is off the site"
+      :no_place(room) => "room {room} has no place on the site, even alone"
     }
   }
 }
@@ -58,4 +71,13 @@ internal fn Level.usable_shapes(self, room: Int, connection_count: Int) -> List<
   usable = Set.of(shapes).keys().filter(shape => @shapes[shape].doors.size >= connection_count)
   if usable.is_empty() { fail :too_few_doors(room) }
   usable
+}
+
+internal fn Level.check_site(self) fails LevelError {
+  site = @site else return
+  if not (1 <= site.width <= max_site_size and 1 <= site.height <= max_site_size) {
+    fail :site_size_out_of_range
+  }
+
+  if site.blocked.first_where(at => not site.has(at)) is some(at) { fail :blocked_off_site(at) }
 }

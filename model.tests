@@ -95,6 +95,16 @@ pub fn expect_sound(level: Level, floor: Floor) {
     stamps.push(tiles)
   }
 
+  if level.site is some(site) {
+    expect floor.width == site.width and floor.height == site.height
+    blocked = Set.of(site.blocked.map(at => (at.x, at.y)))
+    for tiles in stamps {
+      for (x, y), _ in tiles {
+        expect 0 <= x < site.width and 0 <= y < site.height and not blocked.has((x, y))
+      }
+    }
+  }
+
   for index, (a, b) in level.connections {
     Doorway { at, facing } = floor.doorways[index]
     expect doors_meet_at(stamps[a], stamps[b], at.x, at.y)

@@ -10,6 +10,8 @@ pub data Step {
   // has no anchors.
   anchors: List<Int>,
   followers: List<Int>,
+  // The step with no anchors that this one hangs from, which may be itself.
+  root: Int,
   // The nearest earlier rooms that this one's loops have yet to get back to.
   goals: List<Goal>,
 }
@@ -22,30 +24,29 @@ const enough_goals = 3
 
 // Returns the steps for each wing.
 pub fn steps_for(graph: Graph) -> List<List<Step>> {
-  room_count = graph.neighbors.size
-  var cluster_sizes = List.filled(room_count, 0)
-  for cluster in graph.cluster { cluster_sizes[cluster] += 1 }
-
-  var order = Order {
-    rooms: [],
-    position: List.filled(room_count, none),
-    visits: List.filled(room_count, none),
-  }
-
+  var order = Order.new(graph)
   graph.wings.map(wing => {
-    start = wing.max_by(room => (cluster_sizes[graph.cluster[room]], graph.neighbors[room].size))
-      else panic("a wing has a room")
     order.rooms.clear()
-    order.add_core(graph, start)
-    order.add_branches(graph)
+    order.add_wing(graph, wing)
     order.steps(graph)
   })
 }
 
+// Wings that share a site can be in each other's way, so they're searched as one, largest first.
+pub fn steps_on_site(graph: Graph) -> List<List<Step>> {
+  if graph.wings.is_empty() { return [] }
+
+  var order = Order.new(graph)
+  for wing in graph.wings.sorted_by(rooms => -rooms.size) { order.add_wing(graph, wing) }
+
+  [order.steps(graph)]
+}
+
 type Order {
-  // The current wing's rooms that have been given a turn.
+  // The rooms that have been given a turn in the current search.
   rooms: List<Int>,
   position: List<Int?>,
+  cluster_sizes: List<Int>,
   // Scratch space for a breadth-first search, which leaves it empty.
   visits: List<Visit?>,
 }
@@ -53,11 +54,32 @@ type Order {
 // A search reached a room in this many hops, on a path that began with its `origin`th room.
 data Visit { origin: Int, hops: Int }
 
+fn Order.new(graph: Graph) -> Order {
+  room_count = graph.neighbors.size
+  var cluster_sizes = List.filled(room_count, 0)
+  for cluster in graph.cluster { cluster_sizes[cluster] += 1 }
+
+  Order {
+    rooms: [],
+    position: List.filled(room_count, none),
+    cluster_sizes,
+    visits: List.filled(room_count, none),
+  }
+}
+
 fn Order.has(self, room: Int) -> Bool { @position[room] is not none }
 
 fn Order.add(edit self, room: Int) {
   @position[room] = @rooms.size
   @rooms.push(room)
+}
+
+fn Order.add_wing(edit self, graph: Graph, wing: [Int]) {
+  start = wing.max_by(room => (@cluster_sizes[graph.cluster[room]], graph.neighbors[room].size))
+    else panic("a wing has a room")
+  first = @rooms.size
+  @add_core(graph, start)
+  @add_branches(graph, first)
 }
 
 // Adds each cluster of loops, nearest first, with the rooms that lead from one to the next.
@@ -136,8 +158,8 @@ fn Order.next_on_shortest_loop(edit self, graph: Graph, edge: [Int]) -> Int? {
 }
 
 // Adds the remaining rooms, nearest to the loops first, so that no branch walls in another's root.
-fn Order.add_branches(edit self, graph: Graph) {
-  var at = 0
+fn Order.add_branches(edit self, graph: Graph, first: Int) {
+  var at = first
   while at < @rooms.size {
     for next in graph.neighbors[@rooms[at]] {
       if not @has(next) { @add(next) }
@@ -152,11 +174,17 @@ fn Order.steps(self, graph: Graph) -> List<Step> {
     graph.neighbors[room].map(other => @position[other] else panic("the wing is complete")).sorted()
   })
 
+  var roots = List<Int>()
+  for step, others in links {
+    roots.push(if others.first() is some(anchor) and anchor < step { roots[anchor] } else { step })
+  }
+
   var seen_from = List.filled(@rooms.size, -1)
   List.filled_by(@rooms.size, step => Step {
     room: @rooms[step],
     anchors: links[step].filter(other => other < step),
     followers: links[step].filter(other => other > step),
+    root: roots[step],
     goals: @goals(graph, links, step, edit seen_from),
   })
 }

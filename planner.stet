@@ -7,7 +7,8 @@ import ./floor { Doorway, Floor, Placement }
 import ./geometry { Area, Point }
 import ./graph { Graph }
 import ./level { Level, LevelError }
-import ./order { Step, steps_for }
+import ./order { Step, steps_for, steps_on_site }
+import ./plot { Plot }
 import ./pose { Spot }
 import ./rules
 import ./search { Search }
@@ -17,7 +18,12 @@ import ./stuck { Stuck, second_opinion }
 pub const default_effort = 100_000_000
 
 // A level, with all that can be worked out before the seed is known.
-pub type Planner { pub readonly level: Level, catalog: Catalog, wings: List<List<Step>> }
+pub type Planner {
+  pub readonly level: Level,
+  catalog: Catalog,
+  plot: Plot?,
+  wings: List<List<Step>>,
+}
 
 // Checks a level, and computes its bitmaps. Keep the planner to make several floors from one level.
 pub fn Planner.new(take level: Level) -> Planner fails LevelError uses nothing {
@@ -25,8 +31,11 @@ pub fn Planner.new(take level: Level) -> Planner fails LevelError uses nothing {
   claim if succeeds { identical(result.level, level) }
 
   catalog = Catalog.new(level)
-  wings = steps_for(Graph.new(catalog.neighbors))
-  Planner { level, catalog, wings }
+  level.check_site()
+  plot: Plot? = if level.site is some(site) { Plot.new(site, catalog) } else { none }
+  graph = Graph.new(catalog.neighbors)
+  wings = if plot is none { steps_for(graph) } else { steps_on_site(graph) }
+  Planner { level, catalog, plot, wings }
 }
 
 // Finds a floor for the level. The same level and seed always give the same one. `max_effort`
@@ -38,13 +47,8 @@ pub fn Planner.arrange(self, seed: i128, max_effort: Int = default_effort) -> Fl
 
   var spots = List<Spot?>.filled(@level.rooms.size, none), effort = 0
   for index, steps in @wings {
-    var search = Search.new(
-      @catalog,
-      @catalog.menu,
-      steps,
-      random.stream(seed, index + 1),
-      max_effort - effort,
-    )
+    var search =
+      Search.new(@catalog, @plot, steps, random.stream(seed, index + 1), max_effort - effort)
     found = search.run() catch stuck {
       fail @reconsider(stuck, search.stuck_room(), seed, max_effort)
     }
@@ -53,11 +57,28 @@ pub fn Planner.arrange(self, seed: i128, max_effort: Int = default_effort) -> Fl
     if index + 1 < @wings.size { effort += search.total_effort() }
   }
 
-  var rng = random.stream(seed, 0), width = 0, height = 0
+  var rng = random.stream(seed, 0)
   var placed = spots.map(spot => spot else panic("every room is in a wing"))
   var rooms = placed.map(spot => @placement(spot, edit rng))
+  (width, height) = if @level.site is some(site) {
+    (site.width, site.height)
+  } else {
+    @set_side_by_side(edit rooms, edit placed)
+  }
 
-  // Wings have no connections between them, so they're set side by side.
+  doorways = @level.connections.map(((from, to)) => @doorway(placed[from], placed[to], edit rng))
+  floor = Floor { width, height, rooms, doorways }
+  if not check.keeps_rules(@level, floor) {
+    panic("the search returned a floor that breaks a rule")
+  }
+
+  floor
+}
+
+// Wings have no connections between them, so with no site they're set from west to east. Returns
+// the floor's width and height.
+fn Planner.set_side_by_side(self, edit rooms: [Placement], edit placed: [Spot]) -> (Int, Int) {
+  var width = 0, height = 0
   for steps in @wings {
     bounds = Area.around(steps, step => rooms[step.room].area)
     shift = Point { x: width, y: 0 }.minus(bounds.corner())
@@ -70,18 +91,12 @@ pub fn Planner.arrange(self, seed: i128, max_effort: Int = default_effort) -> Fl
     height = max(height, bounds.height())
   }
 
-  doorways = @level.connections.map(((from, to)) => @doorway(placed[from], placed[to], edit rng))
-  floor = Floor { width, height, rooms, doorways }
-  if not check.keeps_rules(@level, floor) {
-    panic("the search returned a floor that breaks a rule")
-  }
-
-  floor
+  (width, height)
 }
 
 fn Planner.reconsider(self, stuck: Stuck, room: Int, seed: i128, max_effort: Int) -> Stuck {
   second_opinion(@catalog.neighbors, room, stuck, max_effort, (steps, effort) => {
-    var search = Search.new(@catalog, @catalog.menu, steps, random.stream(seed, 1), effort)
+    var search = Search.new(@catalog, none, steps, random.stream(seed, 1), effort)
     _ = search.run() catch _ { return none }
     search.total_effort()
   })

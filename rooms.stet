@@ -11,6 +11,7 @@ import ./geometry
 import ./level
 import ./planner
 import ./shape
+import ./site
 import ./stuck
 
 // What the designer draws and asks for.
@@ -19,6 +20,7 @@ pub type Tile = shape.Tile
 pub type Door = shape.Door
 pub type Level = level.Level
 pub type Room = level.Room
+pub type Site = site.Site
 
 // The search, and what it returns.
 pub type Planner = planner.Planner

@@ -1,5 +1,5 @@
-// Rules 1 to 4 of NOTES.md, as the proofs state them. Nothing here runs, or calls the code that it
-// judges.
+// Rules 1 to 4 and 8 of NOTES.md, as the proofs state them. Nothing here runs, or calls the code
+// that it judges.
 
 import ./floor { Floor, Placement }
 import ./level { Level }
@@ -10,6 +10,7 @@ pub spec fn are_kept(level: Level, floor: Floor) -> Bool {
     and (every room in 0..floor.rooms.size { is_permitted(level, floor, room) })
     and (every connection in 0..floor.doorways.size { is_joined(level, floor, connection) })
     and are_apart(level, floor.rooms)
+    and fits_site(level, floor)
 }
 
 // There's a place for each room, and a doorway for each connection and for nothing else.
@@ -17,8 +18,8 @@ pub spec fn is_complete(level: Level, floor: Floor) -> Bool {
   floor.rooms.size == level.rooms.size and floor.doorways.size == level.connections.size
 }
 
-// A room has one of its own shapes, turned or mirrored only if that's allowed, and all of its
-// drawing is on the map.
+// A room has one of its own shapes, turned or mirrored only if that's allowed. All of its
+// drawing is on the map, except that on a site its blank tiles needn't be.
 pub spec fn is_permitted(level: Level, floor: Floor, room: Int) -> Bool {
   Placement { shape: number, orientation, area } = floor.rooms.get(room) else return false
   shape = level.shapes.get(number) else return false
@@ -28,10 +29,38 @@ pub spec fn is_permitted(level: Level, floor: Floor, room: Int) -> Bool {
     and (shape.may_mirror or not orientation.is_mirrored)
     and area.right - area.left == (if is_sideways { shape.height } else { shape.width })
     and area.bottom - area.top == (if is_sideways { shape.width } else { shape.height })
-    and 0 <= area.left
-    and area.right <= floor.width
-    and 0 <= area.top
-    and area.bottom <= floor.height
+    and (level.site is not none
+      or (0 <= area.left
+        and area.right <= floor.width
+        and 0 <= area.top
+        and area.bottom <= floor.height))
+}
+
+// A floor has just its site's size, and no room has anything off the site or on a blocked tile.
+pub spec fn fits_site(level: Level, floor: Floor) -> Bool {
+  site = level.site else return true
+  floor.width == site.width
+    and floor.height == site.height
+    and (every room in floor.rooms { is_within(level, room, site.width, site.height) })
+    and (every at in site.blocked {
+      every i in 0..floor.rooms.size { tile_in_area(level, floor.rooms[i], at.x, at.y) == :outside }
+    })
+}
+
+pub spec fn is_within(level: Level, room: Placement, width: Int, height: Int) -> Bool {
+  every y in room.area.top..room.area.bottom {
+    every x in room.area.left..room.area.right {
+      tile_of(level, room, x, y) == :outside or (0 <= x < width and 0 <= y < height)
+    }
+  }
+}
+
+pub spec fn tile_in_area(level: Level, room: Placement, x: Int, y: Int) -> Tile {
+  if room.area.left <= x < room.area.right and room.area.top <= y < room.area.bottom {
+    tile_of(level, room, x, y)
+  } else {
+    :outside
+  }
 }
 
 // Both rooms of a connection have a door on its doorway. The first one's floor is just behind it,
@@ -104,13 +133,32 @@ pub proof fn floor_is_its_own(level: Level, floor: Floor, room: Int, other: Int,
   claim tile_of(level, floor.rooms[other], x, y) == :outside
 }
 
-// All of a room lies in its area, and so on the map.
+// Rule 8: wherever a room has anything, the site has an open tile.
+pub proof fn stays_on_open_tiles(level: Level, floor: Floor, room: Int, x: Int, y: Int) {
+  require are_kept(level, floor), 0 <= room < floor.rooms.size
+  require tile_of(level, floor.rooms[room], x, y) != :outside
+  claim if level.site is some(site) {
+    0 <= x < site.width
+      and 0 <= y < site.height
+      and every at in site.blocked { at.x != x or at.y != y }
+  }
+}
+
+// All of a room lies in its area, and on the map.
 pub proof fn stays_in_area(level: Level, floor: Floor, room: Int, x: Int, y: Int) {
-  require 0 <= room < floor.rooms.size, is_permitted(level, floor, room)
+  require 0 <= room < floor.rooms.size, is_permitted(level, floor, room), fits_site(level, floor)
 
   spec area = floor.rooms[room].area
   claim if tile_of(level, floor.rooms[room], x, y) != :outside {
-    0 <= area.left <= x < area.right <= floor.width
-      and 0 <= area.top <= y < area.bottom <= floor.height
+    area.left <= x < area.right
+      and area.top <= y < area.bottom
+      and 0 <= x < floor.width
+      and 0 <= y < floor.height
   }
+
+  claim level.site is not none
+    or (0 <= area.left
+      and area.right <= floor.width
+      and 0 <= area.top
+      and area.bottom <= floor.height)
 }

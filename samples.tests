@@ -6,6 +6,7 @@ import ./floor { Placement }
 import ./geometry { Area, Orientation, Point, Side }
 import ./level { Level, Room }
 import ./shape { Shape }
+import ./site { Site }
 
 // A square with a door in the middle of each wall. Such rooms can only form a grid.
 pub const cell = "##+##\n#...#\n+...+\n#...#\n##+##"
@@ -153,4 +154,27 @@ pub fn redrawn(shape: Shape, area: Area) -> Shape {
   Shape.parse(drawing, shape.may_turn, shape.may_mirror) catch _ {
     panic("the area holds the walls")
   }
+}
+
+pub fn on_site(level: Level, width: Int, height: Int, blocked: [Point] = []) -> Level {
+  Level { ..level, site: Site { width, height, blocked } }
+}
+
+pub fn rectangle(left: Int, top: Int, width: Size, height: Size) -> List<Point> {
+  List.filled_by(width * height, i => Point { x: left + i % width, y: top + i / width })
+}
+
+// A site that's anything from too small for a level to roomy, with a few rocks and ponds.
+pub fn random_site(edit rng: random.Rng, level: Level) -> Site {
+  size = level.shapes.map(shape => walls_of(shape).width()).max() else panic("there's a shape")
+  most = size * (2 + level.rooms.size.isqrt())
+  (width, height) = (rng.between(size, most), rng.between(size, most))
+  var blocked = List<Point>()
+  for _ in 0..rng.below(6) {
+    blocked.append(
+      rectangle(rng.below(width), rng.below(height), 1 + rng.below(size), 1 + rng.below(2))
+    )
+  }
+
+  Site { width, height, blocked: blocked.filter(at => at.x < width and at.y < height) }
 }

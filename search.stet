@@ -1,6 +1,7 @@
-// Places one wing's rooms in order. A room's candidates are the intersection of the bitmaps of its
-// placed neighbors. When none of them fits, the search takes back a room that was to blame, and
-// whatever hangs from it, but leaves the rest of the floor alone.
+// Places the rooms of one wing, or of a whole site, in order. A room's candidates are the
+// intersection of the bitmaps of its placed neighbors. When none of them fits, the search takes
+// back a room that was to blame, and whatever hangs from it, but leaves the rest of the floor
+// alone.
 
 import random
 import ./atlas { Anchor, Atlas }
@@ -14,6 +15,7 @@ import ./geometry { Point, origin }
 import ./guide { Guide, Strains }
 import ./lineup { Lineup }
 import ./order { Step }
+import ./plot { Plot }
 import ./pose { Spot }
 import ./span { Meeting, Span, are_out_of_reach }
 import ./stuck { Stuck, explain }
@@ -28,6 +30,7 @@ const spots_worth_a_survey = 16
 
 pub type Search {
   catalog: read Catalog,
+  plot: read Plot?,
   menu: read Menu,
   steps: [Step],
   board: Board,
@@ -67,13 +70,15 @@ pub type Search {
 
 pub fn Search.new(
   catalog: Catalog,
-  menu: Menu,
+  plot: read Plot?,
   steps: [Step],
   take rng: random.Rng,
   max_effort: Int,
 ) -> Search {
+  menu = if plot is some(site) { site.menu } else { catalog.menu }
   Search {
     catalog,
+    plot,
     menu,
     steps,
     board: Board.new(steps.size, steps.sum(step => menu.widths[step.room]) / steps.size),
@@ -261,7 +266,7 @@ fn Search.any_candidate(
   shape: Int,
   passes: fn(edit Search, Spot) -> Bool,
 ) -> Bool {
-  catalog = @catalog
+  (catalog, plot) = (@catalog, @plot)
   @anchors.clear()
   @layers.clear()
   (atlas, table) = (catalog.atlas, catalog.table)
@@ -281,7 +286,11 @@ fn Search.any_candidate(
   for pose in @catalog.first_pose[shape]..@catalog.first_pose[shape + 1] {
     @corners.clear()
     if anchor_count == 0 {
-      @corners.push(origin)
+      if plot is some(site) {
+        site.add_starts(pose, edit @rng, edit @effort, edit @corners)
+      } else {
+        @corners.push(origin)
+      }
     } else {
       @effort += if @layers.is_empty() {
         atlas.intersect(@anchors, pose, edit @corners)
@@ -401,10 +410,11 @@ fn Search.two_anchors(self, atlas: Atlas, step: Int) -> (Anchor, Anchor)? {
   (atlas.anchor(try first), atlas.anchor(try second))
 }
 
-// The same if just one is placed, and it offers enough spots to test them in bulk.
+// The same if just one is placed, and it offers enough spots to test them in bulk. A survey knows
+// only of rooms, so it's no use on a site.
 fn Search.anchor_to_survey(self, atlas: Atlas, step: Int) -> Anchor? {
   summary = @menu.summaries[@steps[step].room]
-  if not summary.is_in_atlas { return none }
+  if not summary.is_in_atlas or @plot is not none { return none }
 
   var only: Spot? = none
   for anchor in @steps[step].anchors {
@@ -420,7 +430,14 @@ fn Search.anchor_to_survey(self, atlas: Atlas, step: Int) -> Anchor? {
 }
 
 fn Search.is_clear(edit self, spot: Spot) -> Bool {
-  catalog = @catalog
+  (catalog, plot) = (@catalog, @plot)
+
+  // The site comes first, so that no room is blamed for a spot that's no use anyway.
+  if plot is some(site)
+      and not site.terrain.holds(catalog.poses[spot.pose], spot.corner, edit @effort) {
+    return false
+  }
+
   blocker = @board.blocker(catalog.poses, spot, edit @effort, (other, offset) => {
     catalog.overlaps(spot.pose, other, offset)
   })

@@ -1,10 +1,11 @@
 // The open tiles of a site, and where a pose can lie on them.
 
+import random
 import ./bitmap { Bitmap }
 import ./geometry { Area, Point, origin }
 import ./pose { Pose }
 
-pub type Terrain { pub readonly area: Area, blocked: Bitmap }
+pub type Terrain { area: Area, blocked: Bitmap }
 
 pub fn Terrain.new(width: Int, height: Int, blocked: [Point]) -> Terrain {
   Terrain { area: Area.sized(origin, width, height), blocked: Bitmap.of(blocked) }
@@ -51,6 +52,33 @@ pub fn Places.new(terrain: Terrain, pose: Pose) -> Places {
 }
 
 pub fn Places.is_empty(self) -> Bool { @patches.is_empty() }
+
+// With more, a wing's first room is slower to place. With fewer, it pushes others out of the way
+// when there's space elsewhere.
+const sample_rows = 4
+
+// Adds the places in a few rows of one patch, which is at least one unless there are none at all.
+pub fn Places.add_sample(
+  self,
+  terrain: Terrain,
+  edit rng: random.Rng,
+  edit effort: Int,
+  edit corners: List<Point>,
+) {
+  patch = @patch(rng.choice(@patches) else return)
+  var rows = List.filled_by(patch.height(), row => patch.top + row), wanted = sample_rows
+  effort += 40
+  while wanted > 0 and not rows.is_empty() {
+    y = rows.swap_remove(rng.below(rows.size))
+    var bits = @row(terrain, patch, y)
+    effort += 8 * @runs.size
+    wanted -= Int(bits != 0)
+    while bits != 0 {
+      corners.push(Point { x: patch.left + bits.trailing_zeros(), y })
+      bits &= bits - 1
+    }
+  }
+}
 
 fn runs_of(body: Bitmap) -> List<Run> {
   var runs = List<Run>()
