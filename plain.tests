@@ -27,7 +27,7 @@ pub fn Planner.arrange(self, seed: i128, max_effort: Int) -> (Floor, Int) fails 
     var search = Search.new(@catalog, steps, random.stream(seed, index + 1), max_effort - effort)
     found = search.run() catch stuck {
       room = steps[search.furthest_failure.1].room
-      fail second_opinion(@catalog.neighbors, room, stuck, max_effort, (alone, limit) => {
+      fail second_opinion(@catalog.neighbors, room, stuck, false, max_effort, (alone, limit) => {
         var trial = Search.new(@catalog, alone, random.stream(seed, 1), limit)
         _ = trial.run() catch _ { return none }
         trial.effort

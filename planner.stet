@@ -94,12 +94,20 @@ fn Planner.set_side_by_side(self, edit rooms: [Placement], edit placed: [Spot]) 
   (width, height)
 }
 
+// A loop is tried alone with no site, and so gets back the shapes that had no place there.
 fn Planner.reconsider(self, stuck: Stuck, room: Int, seed: i128, max_effort: Int) -> Stuck {
-  second_opinion(@catalog.neighbors, room, stuck, max_effort, (steps, effort) => {
-    var search = Search.new(@catalog, none, steps, random.stream(seed, 1), effort)
-    _ = search.run() catch _ { return none }
-    search.total_effort()
-  })
+  second_opinion(
+    @catalog.neighbors,
+    room,
+    stuck,
+    @plot is not none,
+    max_effort,
+    (steps, effort) => {
+      var search = Search.new(@catalog, none, steps, random.stream(seed, 1), effort)
+      _ = search.run() catch _ { return none }
+      search.total_effort()
+    },
+  )
 }
 
 fn Planner.placement(self, spot: Spot, edit rng: random.Rng) -> Placement {

@@ -8,7 +8,8 @@ import ./order { Step, steps_for }
 pub type Stuck =
   // The rooms of the loop in order, starting with the lowest. The last leads back to the first.
   | open_loop(rooms: List<Int>)
-  // There was no space for this room beside the one that leads to it, and no loop joins the two.
+  // There was no space for this room beside the one that leads to it, and no loop joins the two. On
+  // a site it can be any room, if no loop through it was found to fail alone.
   | no_space(room: Int)
 
 Stuck is Shown {
@@ -62,11 +63,14 @@ fn loop_through(steps: [Step], reached: Int, start: Int) -> List<Int>? {
 
 // Where several loops run through the room that a search was stuck on, the one that it was closing
 // may not be at fault. This returns the shortest that also fails alone, or else the search's own
-// answer. `try_alone` runs a search with some effort, and returns what it used if it found a floor.
+// answer. A site can stop any loop from closing, so there even a room's only loop is tried, and
+// none is named unless it fails. `try_alone` runs a search with some effort, and returns what it
+// used if it found a floor.
 pub fn second_opinion(
   neighbors: [List<Int>],
   room: Int,
   answer: Stuck,
+  is_on_site: Bool,
   max_effort: Int,
   try_alone: fn([Step], Int) -> Int?,
 ) -> Stuck {
@@ -75,8 +79,9 @@ pub fn second_opinion(
   allowance = max_effort / 4
   var loops = Loops.through(neighbors, room, allowance / 2), effort = 0
   var next = loops.next()
-  if loops.is_empty() { return answer }
+  if loops.is_empty() and not is_on_site { return answer }
 
+  fallback = if is_on_site { Stuck.no_space(room) } else { answer }
   var favorite: List<Int>? = if answer is :open_loop(rooms) { rooms } else { none }
   while next is some(listed) {
     // Of the loops of one size, the search's own goes first.
@@ -87,14 +92,14 @@ pub fn second_opinion(
     for rooms in trials {
       effort += effort_to_start(rooms.size)
       left = allowance - loops.effort - effort
-      if left < allowance / 2 { return answer }
+      if left < allowance / 2 { return fallback }
       effort += try_alone(steps_alone(rooms), left) else return :open_loop(rooms)
     }
 
     next = loops.next()
   }
 
-  answer
+  fallback
 }
 
 // Putting a loop's rooms in order takes a time that grows with the square of their number.

@@ -7,7 +7,7 @@ import ./level { Level, Room }
 import ./model
 import ./order { steps_for }
 import ./planner { Planner, default_effort }
-import ./samples { cell, demo_shapes, level_of, random_connections, ring }
+import ./samples { cell, demo_shapes, level_of, on_site, random_connections, ring }
 import ./shape { Shape }
 
 fn failure(
@@ -316,11 +316,17 @@ test "if each loop closes by itself, the one that the search was closing is name
 
 // Returns the second opinion on room 0, if only these loops fail alone, and the others close at
 // once.
-fn opinion(connections: [(Int, Int)], answer: Stuck, impossible: [List<Int>]) -> Stuck {
+fn opinion(
+  connections: [(Int, Int)],
+  answer: Stuck,
+  impossible: [List<Int>],
+  is_on_site: Bool = false,
+) -> Stuck {
   second_opinion(
     level_of([], 9, connections).neighbors(),
     0,
     answer,
+    is_on_site,
     default_effort,
     (steps, _) => {
       if impossible.has(steps.map(step => step.room).sorted()) { none } else { 0 }
@@ -340,12 +346,57 @@ test "a room that had no space has its loops tried too, if it's on several" {
   expect opinion(two, :no_space(0), []) == :no_space(0)
 }
 
+test "on a site, even a room's only loop is tried, and is named only if it fails" {
+  connections = each(ring(0, 2), ring(0, 2) + [(0, 3), (3, 4), (4, 0)])
+  answer = each(Stuck.open_loop([0, 1, 2]), Stuck.no_space(0))
+  expect opinion(connections, answer, [], is_on_site: true) == :no_space(0)
+  expect opinion(connections, answer, [[0, 1, 2]], is_on_site: true) == :open_loop([0, 1, 2])
+}
+
+test "a good loop isn't named when the site is too small for it" {
+  set_time_limit(120s)
+  level = on_site(level_of(demo_shapes()[..1], 4, ring(0, 3)), 8, 14)
+  expect Planner.new(level).arrange(each(0..3)) fails :no_space(_)
+}
+
+test "an impossible loop is named on a site too" {
+  set_time_limit(120s)
+  level = on_site(level_of(demo_shapes()[..1], 5, ring(0, 4)), 60, 60)
+  expect Planner.new(level).arrange(each(0..3)) fails :open_loop([0, 1, 2, 3, 4])
+}
+
+test "a loop isn't named if it closes with a shape that's too large for the site" {
+  // Two closets that are side by side can both join this.
+  long = Shape.parse("##+###+{"#".repeat(23)}\n#{".".repeat(28)}#\n{"#".repeat(30)}")
+  var level = level_of([Shape.parse(cell), long], 3, ring(0, 2))
+  for edit room in level.rooms[..2] { room.shapes = [0] }
+  seed = each(0..5)
+  model.expect_sound(level, Planner.new(level).arrange(seed))
+  expect Planner.new(on_site(level, 20, 20)).arrange(seed, 1_000_000) fails :no_space(_)
+}
+
+test "a loop that's tried alone doesn't get back a shape that has too few doors" {
+  // This would close the loop, but has no door for the dead end.
+  two_doors = Shape.parse("##+###+##\n#.......#\n#########")
+  var level = level_of([Shape.parse(cell), two_doors], 4, ring(0, 2) + [(2, 3)])
+  for room in [0, 1, 3] { level.rooms[room].shapes = [0] }
+  seed = each(0..5)
+  expect closes_alone(level, [0, 1, 2], seed, 100_000)
+  expect Planner.new(on_site(level, 30, 30)).arrange(seed, 1_000_000) fails :open_loop([0, 1, 2])
+}
+
+test "on a site, no loop is named when there's no effort to try it with" {
+  level = on_site(level_of([Shape.parse(cell)], 3, ring(0, 2)), 30, 30)
+  expect Planner.new(level).arrange(1, each(5000, 0, -1, Int.min_value())) fails :no_space(_)
+}
+
 test "the trials get at most a quarter of the effort, and each gets at least an eighth" (
   seed: u32,
+  is_on_site: Bool,
 ) {
   var rng = random.new(seed), used = 0
   (neighbors, max_effort) = (level_of([], 36, grid(6, 6)).neighbors(), 8 * rng.below(200_000))
-  answer = second_opinion(neighbors, 14, :no_space(14), max_effort, (_, limit) => {
+  answer = second_opinion(neighbors, 14, :no_space(14), is_on_site, max_effort, (_, limit) => {
     expect limit >= max_effort / 8 and used + limit <= max_effort / 4
     effort = rng.below(limit / 10 + 1)
     used += effort
