@@ -1,24 +1,29 @@
 // Finds the loops in the graph of connections, which is given as each room's neighbors.
+//
+// Rooms that are pinned to a site are taken as one room. A path from one to another has to end at a
+// given place, just as a loop does, so it counts as one.
 
 pub data Graph {
   neighbors: List<List<Int>>,
   // Two rooms are in the same cluster if no one connection is the only way between them. So a
   // connection is on a loop just when its rooms are. A cluster is known by one of its rooms.
   cluster: List<Int>,
-  // Whether a room is on a loop, or on the way from one loop to another.
+  // Whether a room is on a loop, or on the way to one from another or from a pin.
   is_in_core: List<Bool>,
-  // The sets of rooms that can reach each other. Most levels have one.
+  pinned: List<Int>,
+  // The sets of rooms that can reach each other. Most levels have one. The first has any that are
+  // pinned.
   wings: List<List<Int>>,
 }
 
-pub fn Graph.new(neighbors: [List<Int>]) -> Graph {
-  // Each wing is a breadth-first tree, whose root is its own parent.
+pub fn Graph.new(neighbors: [List<Int>], pinned: [Int] = []) -> Graph {
+  // Each wing is a breadth-first tree, whose roots are their own parents.
   var parent = List.filled(neighbors.size, -1), depth = List.filled(neighbors.size, 0)
   var wings = List<List<Int>>()
-  for root in 0..neighbors.size {
-    if parent[root] >= 0 { continue }
-    parent[root] = root
-    var wing: List<Int> = [root], at = 0
+  for first in pinned.first_items(1) + List.filled_by(neighbors.size, room => Int(room)) {
+    if parent[first] >= 0 { continue }
+    var wing: List<Int> = if first == pinned.first() { copy pinned } else { [first] }, at = 0
+    for root in wing { parent[root] = root }
     while at < wing.size {
       room = wing[at]
       at += 1
@@ -39,7 +44,7 @@ pub fn Graph.new(neighbors: [List<Int>]) -> Graph {
     for other in others {
       if other < room or parent[room] == other or parent[other] == room { continue }
       var a = room, b = other
-      while a != b {
+      while a != b and depth[a] + depth[b] > 0 {
         if depth[a] < depth[b] { swap(edit a, edit b) }
         loops_with_parent[a] = true
         a = parent[a]
@@ -48,18 +53,21 @@ pub fn Graph.new(neighbors: [List<Int>]) -> Graph {
   }
 
   var cluster = List.filled_by(neighbors.size, room => room)
+  for room in pinned { cluster[room] = cluster[pinned[0]] }
   for wing in wings {
     for room in wing {
       if loops_with_parent[room] { cluster[room] = cluster[parent[room]] }
     }
   }
 
-  Graph { neighbors, cluster, is_in_core: core_of(neighbors), wings }
+  Graph { neighbors, cluster, is_in_core: core_of(neighbors, pinned), pinned, wings }
 }
 
-// The core is what's left when dead ends have been removed until there are none.
-fn core_of(neighbors: [List<Int>]) -> List<Bool> {
+// The core is what's left when dead ends have been removed until there are none. A pinned room
+// is never removed, so the way from it to a loop is in the core.
+fn core_of(neighbors: [List<Int>], pinned: [Int]) -> List<Bool> {
   var exits = neighbors.map(others => Int(others.size))
+  for room in pinned { exits[room] += 2 }
   var dead_ends = List.filled_by(neighbors.size, room => room).filter(room => exits[room] == 1)
   while dead_ends.pop() is some(room) {
     for other in neighbors[room] {
@@ -72,3 +80,5 @@ fn core_of(neighbors: [List<Int>]) -> List<Bool> {
 }
 
 pub fn Graph.is_on_loop(self, a: Int, b: Int) -> Bool { @cluster[a] == @cluster[b] }
+
+pub fn Graph.is_pinned(self, wing: [Int]) -> Bool { wing[0] == @pinned.first() }

@@ -6,8 +6,8 @@ import ./graph { Graph }
 // One room's turn. Other steps are known by their positions in the wing's list of steps.
 pub data Step {
   room: Int,
-  // The room's neighbors that come before it and after it, in order. Only the first step of a wing
-  // has no anchors.
+  // The room's neighbors that come before it and after it, in order. Only the first step of a wing,
+  // or a pinned room's, can have no anchors.
   anchors: List<Int>,
   followers: List<Int>,
   // The step with no anchors that this one hangs from, which may be itself.
@@ -32,12 +32,15 @@ pub fn steps_for(graph: Graph) -> List<List<Step>> {
   })
 }
 
-// Wings that share a site can be in each other's way, so they're searched as one, largest first.
+// Wings that share a site can be in each other's way, so they're searched as one. The pinned rooms'
+// wing has the least choice of where to go, so it comes first, and then the largest.
 pub fn steps_on_site(graph: Graph) -> List<List<Step>> {
   if graph.wings.is_empty() { return [] }
 
   var order = Order.new(graph)
-  for wing in graph.wings.sorted_by(rooms => -rooms.size) { order.add_wing(graph, wing) }
+  for wing in graph.wings.sorted_by(rooms => (not graph.is_pinned(rooms), -rooms.size)) {
+    order.add_wing(graph, wing)
+  }
 
   [order.steps(graph)]
 }
@@ -78,28 +81,26 @@ fn Order.add_wing(edit self, graph: Graph, wing: [Int]) {
   start = wing.max_by(room => (@cluster_sizes[graph.cluster[room]], graph.neighbors[room].size))
     else panic("a wing has a room")
   first = @rooms.size
-  @add_core(graph, start)
+  if graph.is_pinned(wing) { @add_core(graph, graph.pinned) } else { @add_core(graph, [start]) }
   @add_branches(graph, first)
 }
 
 // Adds each cluster of loops, nearest first, with the rooms that lead from one to the next.
-fn Order.add_core(edit self, graph: Graph, start: Int) {
-  var entrances = Deque<Int>()
-  entrances.push_back(start)
-  while entrances.pop_front() is some(entrance) {
-    first = @rooms.size
-    @add_cluster(graph, entrance)
-    for room in @rooms[first..] {
-      for next in graph.neighbors[room] {
-        if graph.is_in_core[next] and not @has(next) { entrances.push_back(next) }
-      }
+fn Order.add_core(edit self, graph: Graph, starts: [Int]) {
+  var at = @rooms.size
+  @add_cluster(graph, starts)
+  while at < @rooms.size {
+    for next in graph.neighbors[@rooms[at]] {
+      if graph.is_in_core[next] and not @has(next) { @add_cluster(graph, [next]) }
     }
+
+    at += 1
   }
 }
 
-fn Order.add_cluster(edit self, graph: Graph, entrance: Int) {
-  @add(entrance)
-  var edge: List<Int> = [entrance]
+fn Order.add_cluster(edit self, graph: Graph, entrances: [Int]) {
+  for room in entrances { @add(room) }
+  var edge = copy entrances
   while @next_on_shortest_loop(graph, edge) is some(next) {
     @add(next)
     edge.push(next)

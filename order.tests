@@ -20,6 +20,51 @@ test "a short loop on the side of a long one is closed as soon as it's reached" 
   expect rooms_in_order(11, connections) == [[0, 1, 7, 2, 3, 8, 6, 4, 5, 9, 10]]
 }
 
+// The rooms, and the rooms that are each one's goals.
+fn order_with_pins(
+  room_count: Size,
+  connections: [(Int, Int)],
+  pinned: [Int],
+) -> (List<Int>, List<List<Int>>) {
+  graph = Graph.new(level_of([], room_count, connections).neighbors(), pinned)
+  [steps] = steps_on_site(graph) else panic("a site has one search")
+  (steps.map(step => step.room), steps.map(step => step.goals.map(goal => steps[goal.step].room)))
+}
+
+test "on a site, the pinned rooms come first, and then the largest wing" {
+  expect order_with_pins(8, [(1, 2), (3, 4), (4, 5), (6, 7)], [7, 0]).0 == [7, 0, 6, 4, 3, 5, 1, 2]
+}
+
+test "the way from one pin to another is steered like a loop, and comes before a dead end" {
+  (rooms, goals) = order_with_pins(7, [(0, 6)] + ring(0, 5)[..5], [0, 5])
+  expect rooms == [0, 5, 1, 4, 2, 3, 6]
+  expect goals == [[], [0], [5], [1], [], [], []]
+}
+
+test "the way from a pin to a loop comes before a dead end" {
+  expect order_with_pins(6, [(0, 1), (0, 2), (2, 3)] + ring(3, 5), [0]).0 == [0, 2, 3, 4, 5, 1]
+}
+
+test "with any pins, each room has one turn, and only a pin or a wing's first has no anchor" (
+  seed: u32,
+) {
+  var rng = random.new(seed)
+  connections = random_connections(edit rng, 12, rng.below(18))
+  all = List.filled_by(12, room => Int(room))
+  pinned = rng.sample(all, rng.below(6))
+  [steps] = steps_on_site(Graph.new(level_of([], 12, connections).neighbors(), pinned))
+    else panic("a site has one search")
+  rooms = steps.map(step => step.room)
+  expect rooms.sorted() == all and rooms[..pinned.size] == pinned
+  for index, step in steps {
+    wing = model.reachable(connections, step.room)
+    expect steps[step.root].anchors.is_empty() and wing.has(steps[step.root].room)
+    if index >= pinned.size {
+      expect step.anchors.is_empty() == not rooms[..index].any(room => wing.has(room))
+    }
+  }
+}
+
 test "the graph knows which connections are on loops" (seed: u32) {
   var rng = random.new(seed)
   connections = random_connections(edit rng, 12, rng.below(18))
