@@ -6,7 +6,7 @@ import ./floor { Doorway, Floor, Placement }
 import ./geometry { Point }
 import ./level { Level }
 import ./rules { tile_in_area }
-import ./shape { Tile }
+import ./site { Pin }
 
 pub fn keeps_rules(level: Level, floor: Floor) -> Bool {
   claim result == rules.are_kept(level, floor)
@@ -25,6 +25,7 @@ pub fn keeps_rules(level: Level, floor: Floor) -> Bool {
     if not is_joined(level, floor, connection) { return false }
   }
 
+  if not level.pins.all(pin => is_pinned(level, floor, pin)) { return false }
   canvas = canvas_of(level, floor.rooms) else return false
   site = level.site else return true
   (floor.width, floor.height) == (site.width, site.height)
@@ -60,6 +61,15 @@ fn is_within(level: Level, room: Placement, width: Int, height: Int) -> Bool {
   }
 
   true
+}
+
+fn is_pinned(level: Level, floor: Floor, pin: Pin) -> Bool {
+  claim result == rules.is_pinned(level, floor, pin)
+
+  room = floor.rooms.get(pin.room) else return false
+  shape = level.shapes[room.shape]
+  drawn = room.orientation.undo(pin.at.minus(room.area.corner()), shape.width, shape.height)
+  pin.points.get(room.shape) == drawn
 }
 
 fn is_joined(level: Level, floor: Floor, connection: Int) -> Bool {

@@ -1,5 +1,6 @@
 import ./geometry { Area, Orientation, Point, Side }
-import ./samples { cell, cell_at, level_of, on_site, redrawn }
+import ./model
+import ./samples { cell, cell_at, level_of, on_site, pin_of, redrawn }
 import ./shape { Shape }
 
 // Two rooms that are joined, and a third that's on its own.
@@ -102,5 +103,18 @@ test "a blank margin can be off the site or on a blocked tile, and nothing else 
       expect keeps_rules(level, Floor { width: 12, height: 12, rooms: [room], doorways: [] })
         == (0 <= x <= 7 and 0 <= y <= 7 and not (2 <= x <= 6 and 1 <= y <= 5))
     }
+  }
+}
+
+test "a pinned point has to be on its tile" (orientation: Orientation) {
+  var (level, floor) = good()
+  level = on_site(level, 30, 30)
+  level.shapes[0] = Shape.parse(cell, may_turn: true, may_mirror: true)
+  floor.rooms[2].orientation = orientation
+  point = Point { x: 2, y: 1 }
+  for at in level.shapes[0].points_where(_ => true) {
+    level.pins = [pin_of(2, at, [point])]
+    expect keeps_rules(level, floor)
+      == ((at.x, at.y) == model.whereabouts(level.shapes[0], orientation, point))
   }
 }

@@ -2,7 +2,7 @@
 
 import ./geometry { Point }
 import ./shape { Shape }
-import ./site { Site, max_site_size }
+import ./site { Pin, Site, max_site_size }
 
 // Shapes, rooms and connections are all known by their positions in these lists.
 pub data Level {
@@ -10,6 +10,7 @@ pub data Level {
   rooms: List<Room>,
   connections: List<(Int, Int)>,
   site: Site? = none,
+  pins: List<Pin> = [],
 }
 
 // A room gets one of these shapes. Any number of rooms can have the same one.
@@ -26,6 +27,11 @@ pub type LevelError =
   | doors_never_meet(connection: Int)
   | site_size_out_of_range
   | blocked_off_site(at: Point)
+  | pin_without_site(room: Int)
+  | pin_for_unknown_room(room: Int)
+  | pinned_twice(room: Int)
+  | pin_lacks_point(room: Int)
+  | pin_not_on_floor(room: Int)
   | no_place(room: Int)
 
 LevelError is Shown {
@@ -41,6 +47,11 @@ LevelError is Shown {
         "the rooms of connection {connection} have no doors that meet"
       :site_size_out_of_range => "the site has to be from 1 to {max_site_size} tiles each way"
       :blocked_off_site(at) => "the blocked tile at ({at.x}, {at.y}) is off the site"
+      :pin_without_site(room) => "room {room} has a pin, but the level has no site"
+      :pin_for_unknown_room(room) => "a pin names room {room}, which doesn't exist"
+      :pinned_twice(room) => "room {room} has more than one pin"
+      :pin_lacks_point(room) => "room {room}'s pin has no point for one of its shapes"
+      :pin_not_on_floor(room) => "room {room}'s pin has a point that isn't floor"
       :no_place(room) => "room {room} has no place on the site, even alone"
     }
   }
@@ -80,4 +91,18 @@ internal fn Level.check_site(self) fails LevelError {
   }
 
   if site.blocked.first_where(at => not site.has(at)) is some(at) { fail :blocked_off_site(at) }
+}
+
+// The rooms' shapes have to have been checked first.
+internal fn Level.check_pins(self) fails LevelError {
+  var pinned = Set<Int>()
+  for pin in @pins {
+    if @site is none { fail :pin_without_site(pin.room) }
+    room = @rooms.get(pin.room) else fail :pin_for_unknown_room(pin.room)
+    if not pinned.add(pin.room) { fail :pinned_twice(pin.room) }
+    for shape in room.shapes {
+      point = pin.points.get(shape) else fail :pin_lacks_point(pin.room)
+      if @shapes[shape].tile(point) != :floor { fail :pin_not_on_floor(pin.room) }
+    }
+  }
 }

@@ -1,13 +1,17 @@
 // Blank rows and columns around a drawing make no difference to how the rooms fit together.
 
 import random
+import ./bench/castle
 import ./floor { Floor }
 import ./geometry { Area, Point, origin }
 import ./graph { Graph }
 import ./level { Level }
-import ./planner { Planner }
-import ./samples { demo_shapes, level_of, random_level, redrawn, ring, walls_of, without_margin }
-import ./shape { Shape }
+import ./planner { Planner, default_effort }
+import ./samples {
+  demo_shapes, level_of, random_level, redrawn, ring, settle, walls_of, without_margin,
+}
+import ./shape { Shape, Tile }
+import ./stuck { Stuck }
 
 // The same room, in the middle of a square sheet.
 fn on_sheet(shape: Shape, size: Size) -> Shape {
@@ -124,5 +128,59 @@ test "with any margins, seed and effort, a level gets what its cropped drawings 
     }
 
     expect_moved(level, planner.arrange(seed, max_effort), cropped, expected)
+  }
+}
+
+// The level with other margins, and with its pins' points moved to match.
+fn with_shapes(level: Level, shapes: [Shape]) -> Level {
+  var other = Level { ..level, shapes }
+  for edit pin in other.pins {
+    for shape, point in copy pin.points {
+      shift = walls_of(shapes[shape]).corner().minus(walls_of(level.shapes[shape]).corner())
+      pin.points[shape] = point.plus(shift)
+    }
+  }
+
+  other
+}
+
+type Answer = map(List<Tile>) | stuck(Stuck)
+
+fn answer(planner: Planner, seed: Int, max_effort: Int = default_effort) -> Answer {
+  floor = planner.arrange(seed, max_effort) catch stuck { return :stuck(stuck) }
+  :map(floor.tiles(planner.level))
+}
+
+test "the castle by the lake gets the same maps when it's drawn on large sheets" {
+  set_time_limit(120s)
+  level = castle.by_the_lake()
+  on_sheets = with_shapes(level, level.shapes.map(shape => on_sheet(shape, 32)))
+  (planner, expected) = (Planner.new(on_sheets), Planner.new(level))
+  batch = each(0..4)
+  for seed in 25 * batch..25 * (batch + 1) {
+    expect answer(planner, seed) == answer(expected, seed)
+  }
+}
+
+test "on a site, no margin changes the map, the failure or the mistake" (seed: u32) {
+  set_time_limit(120s)
+  var rng = random.new(seed)
+  var drawn = random_level(edit rng)
+  if rng.below(2) == 0 { drawn.shapes = rng.sample(demo_shapes(), drawn.shapes.size) }
+
+  cropped = settle(Level { ..drawn, shapes: drawn.shapes.map(without_margin) }, edit rng)
+  level = with_shapes(cropped, cropped.shapes.map(shape => with_any_margin(shape, edit rng)))
+  expected = Planner.new(cropped) catch mistake {
+    _ = Planner.new(level) catch found {
+      expect found == mistake
+      return
+    }
+
+    panic("a level with a mistake was accepted: {mistake}")
+  }
+
+  planner = Planner.new(level)
+  for max_effort in [rng.below(30_000), 300_000] {
+    expect answer(planner, seed, max_effort) == answer(expected, seed, max_effort)
   }
 }

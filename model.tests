@@ -9,20 +9,32 @@ import ./shape { Shape }
 // A room's symbols by (x, y), without the tiles that are outside it.
 pub type Stamp = Map<(Int, Int), Char>
 
-pub fn stamp(shape: Shape, orientation: Orientation, left: Int, top: Int) -> Stamp {
-  var rows = List.filled_by(shape.height, y => {
-    List.filled_by(shape.width, x => shape.tile(Point { x, y }).symbol)
-  })
-
+// Returns a drawing's points, row by row, once it's been mirrored and turned.
+fn turned_rows(shape: Shape, orientation: Orientation) -> List<List<Point>> {
+  var rows = List.filled_by(shape.height, y => List.filled_by(shape.width, x => Point { x, y }))
   if orientation.is_mirrored { rows = rows.map(row => row.reversed()) }
   for _ in 0..orientation.quarter_turns {
     // A clockwise turn reads each column from the bottom up.
     rows = List.filled_by(rows[0].size, x => rows.reversed().map(row => row[x]))
   }
 
+  rows
+}
+
+// Returns the column and row at which a point of a drawing ends up.
+pub fn whereabouts(shape: Shape, orientation: Orientation, point: Point) -> (Int, Int) {
+  for y, row in turned_rows(shape, orientation) {
+    if row.find(point) is some(x) { return (x, y) }
+  }
+
+  panic("the point is in the drawing")
+}
+
+pub fn stamp(shape: Shape, orientation: Orientation, left: Int, top: Int) -> Stamp {
   var tiles = Stamp()
-  for y, row in rows {
-    for x, symbol in row {
+  for y, row in turned_rows(shape, orientation) {
+    for x, point in row {
+      symbol = shape.tile(point).symbol
       if symbol != ' ' { tiles[(left + x, top + y)] = symbol }
     }
   }
@@ -103,6 +115,13 @@ pub fn expect_sound(level: Level, floor: Floor) {
         expect 0 <= x < site.width and 0 <= y < site.height and not blocked.has((x, y))
       }
     }
+  }
+
+  for pin in level.pins {
+    room = floor.rooms[pin.room]
+    point = pin.points.get(room.shape) else panic("a pin has a point for each shape")
+    (x, y) = whereabouts(level.shapes[room.shape], room.orientation, point)
+    expect pin.at == Point { x: room.area.left + x, y: room.area.top + y }
   }
 
   for index, (a, b) in level.connections {

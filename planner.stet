@@ -32,8 +32,9 @@ pub fn Planner.new(take level: Level) -> Planner fails LevelError uses nothing {
 
   catalog = Catalog.new(level)
   level.check_site()
-  plot: Plot? = if level.site is some(site) { Plot.new(site, catalog) } else { none }
-  graph = Graph.new(catalog.neighbors)
+  level.check_pins()
+  plot: Plot? = if level.site is some(site) { Plot.new(site, level.pins, catalog) } else { none }
+  graph = Graph.new(catalog.neighbors, level.pins.map(pin => pin.room))
   wings = if plot is none { steps_for(graph) } else { steps_on_site(graph) }
   Planner { level, catalog, plot, wings }
 }
@@ -59,7 +60,7 @@ pub fn Planner.arrange(self, seed: i128, max_effort: Int = default_effort) -> Fl
 
   var rng = random.stream(seed, 0)
   var placed = spots.map(spot => spot else panic("every room is in a wing"))
-  var rooms = placed.map(spot => @placement(spot, edit rng))
+  var rooms = List.filled_by(placed.size, room => @placement(room, placed[room], edit rng))
   (width, height) = if @level.site is some(site) {
     (site.width, site.height)
   } else {
@@ -110,9 +111,15 @@ fn Planner.reconsider(self, stuck: Stuck, room: Int, seed: i128, max_effort: Int
   )
 }
 
-fn Planner.placement(self, spot: Spot, edit rng: random.Rng) -> Placement {
+fn Planner.placement(self, room: Int, spot: Spot, edit rng: random.Rng) -> Placement {
   pose = @catalog.poses[spot.pose]
-  orientation = rng.choice(pose.orientations) else panic("a pose has an orientation")
+  chosen = if @plot is some(plot) and plot.pinned_orientations(room, spot) is some(allowed) {
+    rng.choice(allowed)
+  } else {
+    rng.choice(pose.orientations)
+  }
+
+  orientation = chosen else panic("a spot has an orientation")
   Placement {
     shape: @catalog.level_shapes[pose.shape],
     orientation,

@@ -75,6 +75,12 @@ pub fn Pose.frame(self, orientation: Orientation) -> Area {
   orientation.apply_to_area(@sheet, width, height)
 }
 
+// Returns where a point of the whole drawing lies, in one of the pose's orientations.
+pub fn Pose.locate(self, drawn: Point, orientation: Orientation) -> Point {
+  (width, height) = orientation.size(@body.area.width(), @body.area.height())
+  orientation.apply(drawn.plus(@sheet.corner()), width, height)
+}
+
 // Whether either floor lies on the other room, when that one's corner is at `offset` from this
 // one's. Walls can be shared.
 pub fn Pose.overlaps(self, other: Pose, offset: Point) -> Bool {

@@ -21,6 +21,7 @@ pub type Door = shape.Door
 pub type Level = level.Level
 pub type Room = level.Room
 pub type Site = site.Site
+pub type Pin = site.Pin
 
 // The search, and what it returns.
 pub type Planner = planner.Planner

@@ -4,6 +4,7 @@
 import ./floor { Floor, Placement }
 import ./level { Level }
 import ./shape { Shape, Tile }
+import ./site { Pin }
 
 pub spec fn are_kept(level: Level, floor: Floor) -> Bool {
   is_complete(level, floor)
@@ -11,6 +12,7 @@ pub spec fn are_kept(level: Level, floor: Floor) -> Bool {
     and (every connection in 0..floor.doorways.size { is_joined(level, floor, connection) })
     and are_apart(level, floor.rooms)
     and fits_site(level, floor)
+    and (every pin in level.pins { is_pinned(level, floor, pin) })
 }
 
 // There's a place for each room, and a doorway for each connection and for nothing else.
@@ -53,6 +55,15 @@ pub spec fn is_within(level: Level, room: Placement, width: Int, height: Int) ->
       tile_of(level, room, x, y) == :outside or (0 <= x < width and 0 <= y < height)
     }
   }
+}
+
+// The point of the room's drawing that lies on a pin's tile is the one that the pin gives for that
+// shape.
+pub spec fn is_pinned(level: Level, floor: Floor, pin: Pin) -> Bool {
+  room = floor.rooms.get(pin.room) else return false
+  shape = level.shapes.get(room.shape) else return false
+  point = pin.points.get(room.shape) else return false
+  drawn_point(shape, room, pin.at.x, pin.at.y) == (point.x, point.y)
 }
 
 pub spec fn tile_in_area(level: Level, room: Placement, x: Int, y: Int) -> Tile {
@@ -142,6 +153,14 @@ pub proof fn stays_on_open_tiles(level: Level, floor: Floor, room: Int, x: Int, 
       and 0 <= y < site.height
       and every at in site.blocked { at.x != x or at.y != y }
   }
+}
+
+// And `locate` finds each pinned point on its tile.
+pub proof fn pin_is_located(level: Level, floor: Floor, pin: Pin) {
+  require are_kept(level, floor), level.pins.has(pin)
+  claim floor.rooms.get(pin.room) is some(room)
+    and pin.points.get(room.shape) is some(point)
+    and room.locate(point) == pin.at
 }
 
 // All of a room lies in its area, and on the map.

@@ -2,11 +2,12 @@
 
 import random
 import ./demo/drawings
-import ./floor { Placement }
+import ./floor { Floor, Placement }
 import ./geometry { Area, Orientation, Point, Side }
 import ./level { Level, Room }
+import ./planner { Planner }
 import ./shape { Shape }
-import ./site { Site }
+import ./site { Pin, Site }
 
 // A square with a door in the middle of each wall. Such rooms can only form a grid.
 pub const cell = "##+##\n#...#\n+...+\n#...#\n##+##"
@@ -177,4 +178,31 @@ pub fn random_site(edit rng: random.Rng, level: Level) -> Site {
   }
 
   Site { width, height, blocked: blocked.filter(at => at.x < width and at.y < height) }
+}
+
+// A pin with a point for each of the level's first shapes.
+pub fn pin_of(room: Int, at: Point, points: [Point]) -> Pin {
+  Pin { room, at, points: Map.of_pairs(List.filled_by(points.size, i => (Int(i), points[i]))) }
+}
+
+// Gives a level a site and a few pins. Pins that were anywhere could seldom be met, so if a floor
+// is quickly found without them, most are where that has their points.
+pub fn settle(level: Level, edit rng: random.Rng) -> Level {
+  site = random_site(edit rng, level)
+  var settled = Level { ..level, site }
+  floor: Floor? = Planner.new(settled).arrange(-1, 100_000) catch _ { none }
+  for room in rng.sample(List.filled_by(level.rooms.size, i => Int(i)), rng.below(4)) {
+    points = level.shapes.map(shape => {
+      rng.choice(shape.points_where(tile => tile == :floor)) else panic("a shape has floor")
+    })
+
+    var at = Point { x: rng.below(site.width), y: rng.below(site.height) }
+    if floor is some(found) and rng.below(8) > 0 {
+      at = found.rooms[room].locate(points[found.rooms[room].shape])
+    }
+
+    settled.pins.push(pin_of(room, at, points))
+  }
+
+  settled
 }

@@ -287,7 +287,7 @@ fn Search.any_candidate(
     @corners.clear()
     if anchor_count == 0 {
       if plot is some(site) {
-        site.add_starts(pose, edit @rng, edit @effort, edit @corners)
+        site.add_starts(@steps[step].room, pose, edit @rng, edit @effort, edit @corners)
       } else {
         @corners.push(origin)
       }
@@ -315,7 +315,7 @@ fn Search.any_candidate(
 
 // Puts a room at a spot, unless it would overlap another, or leave a neighbor with nowhere to go.
 fn Search.try_spot(edit self, step: Int, spot: Spot) -> Bool {
-  @is_clear(spot) and @try_clear_spot(step, spot)
+  @is_clear(@steps[step].room, spot) and @try_clear_spot(step, spot)
 }
 
 fn Search.try_clear_spot(edit self, step: Int, spot: Spot) -> Bool {
@@ -350,7 +350,9 @@ fn Search.has_a_spot(edit self, step: Int) -> Bool {
   }
 
   for shape in menu.choices[room] {
-    if @any_candidate(step, shape, (edit search, spot) => search.is_clear(spot)) { return true }
+    if @any_candidate(step, shape, (edit search, spot) => search.is_clear(room, spot)) {
+      return true
+    }
   }
 
   false
@@ -381,7 +383,7 @@ fn Search.has_spot_between(
     @meeting_ahead.list(atlas, span, shape, edit @spots)
     for at in 0..@spots.size {
       spot = @spots[at]
-      if not @is_clear(spot) { continue }
+      if not @is_clear(room, spot) { continue }
       @effort += span.effort(atlas, shapes[..index])
         + span.effort(atlas, [shape], last_pose: atlas.poses[spot.pose].number)
         + @spots.count(other => other.pose <= spot.pose)
@@ -429,12 +431,11 @@ fn Search.anchor_to_survey(self, atlas: Atlas, step: Int) -> Anchor? {
   if spot_count >= spots_worth_a_survey and @can_afford_shortcut() { anchor } else { none }
 }
 
-fn Search.is_clear(edit self, spot: Spot) -> Bool {
+fn Search.is_clear(edit self, room: Int, spot: Spot) -> Bool {
   (catalog, plot) = (@catalog, @plot)
 
   // The site comes first, so that no room is blamed for a spot that's no use anyway.
-  if plot is some(site)
-      and not site.terrain.holds(catalog.poses[spot.pose], spot.corner, edit @effort) {
+  if plot is some(site) and not site.allows(catalog.poses, room, spot, edit @effort) {
     return false
   }
 

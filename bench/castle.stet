@@ -1,6 +1,6 @@
 // A castle of 18 rooms with three loops, which is tried on sites of many sizes.
 
-import rooms { Level, Room, Shape }
+import rooms { Level, Pin, Point, Room, Shape, Site }
 import ../demo/drawings
 
 pub const great_hall = 7
@@ -35,4 +35,19 @@ pub fn level() -> Level {
   ]
   connections = walks.flat_map(walk => List.filled_by(walk.size - 1, i => (walk[i], walk[i + 1])))
   Level { shapes: shapes(), rooms, connections }
+}
+
+// The castle beside a lake, with stairs in the great hall and in one vault.
+pub fn by_the_lake() -> Level {
+  lake = List.filled_by(100, i => Point { x: 25 + i % 10, y: 15 + i / 10 })
+  hall_stairs = Map.of_pairs([(great_hall, Point { x: 7, y: 4 })])
+  vault_stairs = Map.of_pairs([(vault, Point { x: 3, y: 2 })])
+  Level {
+    ..level(),
+    site: Site { width: 60, height: 40, blocked: lake },
+    pins: [
+      Pin { room: 0, at: Point { x: 14, y: 20 }, points: hall_stairs },
+      Pin { room: 15, at: Point { x: 42, y: 8 }, points: vault_stairs },
+    ],
+  }
 }
