@@ -5,6 +5,7 @@ import ./floor { Doorway, Floor }
 import ./geometry { Orientation, Point }
 import ./level { Level }
 import ./shape { Shape }
+import ./site { Site }
 
 // A room's symbols by (x, y), without the tiles that are outside it.
 pub type Stamp = Map<(Int, Int), Char>
@@ -109,12 +110,7 @@ pub fn expect_sound(level: Level, floor: Floor) {
 
   if level.site is some(site) {
     expect floor.width == site.width and floor.height == site.height
-    blocked = Set.of(site.blocked.map(at => (at.x, at.y)))
-    for tiles in stamps {
-      for (x, y), _ in tiles {
-        expect 0 <= x < site.width and 0 <= y < site.height and not blocked.has((x, y))
-      }
-    }
+    expect stamps.all(tiles => is_on_open_tiles(site, tiles))
   }
 
   for pin in level.pins {
@@ -151,8 +147,8 @@ pub fn expect_sound(level: Level, floor: Floor) {
   expect opened.sorted() == level.connections.map(((a, b)) => [a, b].sorted()).sorted()
 }
 
-// Whether the rooms after those in `placed` can be added, by trying every place for each. Each room
-// but the first has to be connected to an earlier one.
+// Whether the rooms after those in `placed` can be added, by trying every place for each. With no
+// site, each room but the first has to be connected to an earlier one.
 pub fn can_be_finished(level: Level, placed: [Stamp]) -> Bool {
   room = placed.size
   if room == level.rooms.size { return true }
@@ -160,7 +156,8 @@ pub fn can_be_finished(level: Level, placed: [Stamp]) -> Bool {
     level.connections.has((other, room)) or level.connections.has((room, other))
   })
 
-  for shape in level.rooms[room].shapes.map(index => level.shapes[index]) {
+  for number in level.rooms[room].shapes {
+    shape = level.shapes[number]
     for is_mirrored in [false, true] {
       for quarter_turns in 0..=3 {
         if (is_mirrored and not shape.may_mirror) or (quarter_turns > 0 and not shape.may_turn) {
@@ -173,12 +170,24 @@ pub fn can_be_finished(level: Level, placed: [Stamp]) -> Bool {
           for (x, y) in doors(stamp(shape, orientation, 0, 0)) {
             corners.extend(doors(placed[parent]).map(door => (door.0 - x, door.1 - y)))
           }
+        } else if level.site is some(site) {
+          reach = max(shape.width, shape.height)
+          for top in -reach..site.height {
+            for left in -reach..site.width { corners.add((left, top)) }
+          }
         } else {
           corners.add((0, 0))
         }
 
+        if level.pins.first_where(pin => pin.room == room) is some(pin) {
+          point = pin.points.get(number) else panic("a pin has a point for each shape")
+          (x, y) = whereabouts(shape, orientation, point)
+          corners.retain(corner => corner == (pin.at.x - x, pin.at.y - y))
+        }
+
         for (left, top) in corners {
           tiles = stamp(shape, orientation, left, top)
+          if level.site is some(site) and not is_on_open_tiles(site, tiles) { continue }
           fits = List.filled_by(room, other => other).all(other => {
             if is_connected[other] {
               join(tiles, placed[other])
@@ -194,6 +203,11 @@ pub fn can_be_finished(level: Level, placed: [Stamp]) -> Bool {
   }
 
   false
+}
+
+fn is_on_open_tiles(site: Site, tiles: Stamp) -> Bool {
+  tiles.all(((x, y), _) => 0 <= x < site.width and 0 <= y < site.height)
+    and not site.blocked.any(at => tiles.has((at.x, at.y)))
 }
 
 fn doors(tiles: Stamp) -> List<(Int, Int)> {

@@ -4,34 +4,48 @@
 import random
 import ./bitmap { Bitmap, Layer, intersect }
 import ./floor { Doorway, Floor, Placement }
-import ./geometry { Area, Point, origin }
+import ./geometry { Area, Orientation, Point, origin }
 import ./graph { Graph }
 import ./level { Level, LevelError }
-import ./order { Step, steps_for }
+import ./order { Step, steps_for, steps_on_site }
 import ./pose { Pose, poses_of }
 import ./samples { without_margin }
+import ./site { Pin }
 import ./stuck { Stuck, explain, second_opinion }
+import ./terrain { Places, Terrain }
 
-pub type Planner { level: Level, catalog: Catalog, wings: List<List<Step>> }
+pub type Planner { level: Level, catalog: Catalog, plot: Plot?, wings: List<List<Step>> }
 
 pub fn Planner.new(take level: Level) -> Planner fails LevelError {
   catalog = Catalog.new(level)
-  wings = steps_for(Graph.new(catalog.neighbors))
-  Planner { level, catalog, wings }
+  level.check_site()
+  level.check_pins()
+  plot = Plot.new(level, catalog)
+  graph = Graph.new(catalog.neighbors, level.pins.map(pin => pin.room))
+  wings = if plot is none { steps_for(graph) } else { steps_on_site(graph) }
+  Planner { level, catalog, plot, wings }
 }
 
 // Returns the floor, and the effort that it took.
 pub fn Planner.arrange(self, seed: i128, max_effort: Int) -> (Floor, Int) fails Stuck {
   var spots = List<Spot?>.filled(@level.rooms.size, none), effort = 0
   for index, steps in @wings {
-    var search = Search.new(@catalog, steps, random.stream(seed, index + 1), max_effort - effort)
+    var search =
+      Search.new(@catalog, @plot, steps, random.stream(seed, index + 1), max_effort - effort)
     found = search.run() catch stuck {
       room = steps[search.furthest_failure.1].room
-      fail second_opinion(@catalog.neighbors, room, stuck, false, max_effort, (alone, limit) => {
-        var trial = Search.new(@catalog, alone, random.stream(seed, 1), limit)
-        _ = trial.run() catch _ { return none }
-        trial.effort
-      })
+      fail second_opinion(
+        @catalog.neighbors,
+        room,
+        stuck,
+        @plot is not none,
+        max_effort,
+        (alone, limit) => {
+          var trial = Search.new(@catalog, none, alone, random.stream(seed, 1), limit)
+          _ = trial.run() catch _ { return none }
+          trial.effort
+        },
+      )
     }
 
     for step, spot in found { spots[steps[step].room] = spot }
@@ -40,8 +54,9 @@ pub fn Planner.arrange(self, seed: i128, max_effort: Int) -> (Floor, Int) fails 
 
   var rng = random.stream(seed, 0), width = 0, height = 0
   var placed = spots.map(spot => spot else panic("every room is in a wing"))
-  var rooms = placed.map(spot => @placement(spot, edit rng))
+  var rooms = List.filled_by(placed.size, room => @placement(room, placed[room], edit rng))
   for steps in @wings {
+    if @plot is not none { break }
     bounds = Area.around(steps, step => rooms[step.room].area)
     shift = Point { x: width, y: 0 }.minus(bounds.corner())
     for step in steps {
@@ -53,23 +68,79 @@ pub fn Planner.arrange(self, seed: i128, max_effort: Int) -> (Floor, Int) fails 
     height = max(height, bounds.height())
   }
 
+  if @level.site is some(site) { (width, height) = (site.width, site.height) }
+
   doorways = @level.connections.map(((from, to)) => @doorway(placed[from], placed[to], edit rng))
   (Floor { width, height, rooms, doorways }, effort)
 }
 
-// The search has only the cropped drawings. This lays the whole one where its walls match.
-fn Planner.placement(self, spot: Spot, edit rng: random.Rng) -> Placement {
+fn Planner.placement(self, room: Int, spot: Spot, edit rng: random.Rng) -> Placement {
   pose = @catalog.poses[spot.pose]
-  orientation = rng.choice(pose.orientations) else panic("a pose has an orientation")
-  shape = @level.shapes[pose.shape]
+  orientations = pose.orientations.filter(orientation => {
+    pin = @level.pins.first_where(pin => pin.room == room) else return true
+    pinned_point(@level, pin, pose, orientation).plus(spot.corner) == pin.at
+  })
+
+  orientation = rng.choice(orientations) else panic("a pose has an orientation")
+  laid(@level, pose, orientation, spot.corner)
+}
+
+// The search has only the cropped drawings. This lays the whole one where its walls match.
+fn laid(level: Level, pose: Pose, orientation: Orientation, corner: Point) -> Placement {
+  shape = level.shapes[pose.shape]
   walls = Area.around(shape.points_where(tile => tile != :outside), at => {
     Area.sized(orientation.apply(at, shape.width, shape.height), 1, 1)
   })
 
   (width, height) = orientation.size(shape.width, shape.height)
-  area = Area.sized(spot.corner.minus(walls.corner()), width, height)
+  area = Area.sized(corner.minus(walls.corner()), width, height)
   Placement { shape: pose.shape, orientation, area }
 }
+
+// Where a pin's point is, from the corner of the walls.
+fn pinned_point(level: Level, pin: Pin, pose: Pose, orientation: Orientation) -> Point {
+  point = pin.points.get(pose.shape) else panic("the pin has been checked")
+  laid(level, pose, orientation, origin).locate(point)
+}
+
+// `pinned` has every spot at which a pinned room is on open tiles, with its point on its tile.
+type Plot {
+  terrain: Terrain,
+  places: List<Places>,
+  pinned: Map<Int, List<Spot>>,
+  choices: List<List<Int>> = [],
+}
+
+fn Plot.new(level: Level, catalog: Catalog) -> Plot? fails LevelError {
+  site = try level.site
+  terrain = Terrain.new(site.width, site.height, site.blocked)
+  places = catalog.poses.map(pose => Places.new(terrain, pose))
+  var plot = Plot { terrain, places, pinned: Map() }, effort = 0
+  for pin in level.pins {
+    edit spots = plot.pinned.get_or_insert(pin.room, [])
+    for number, pose in catalog.poses {
+      if not catalog.choices[pin.room].has(pose.shape) { continue }
+      for orientation in pose.orientations {
+        corner = pin.at.minus(pinned_point(level, pin, pose, orientation))
+        if plot.terrain.holds(pose, corner, edit effort) {
+          spots.push_unique(Spot { pose: number, corner })
+        }
+      }
+    }
+  }
+
+  for room, shapes in catalog.choices {
+    poses = plot.pinned.get(room).map(spots => spots.map(spot => spot.pose))
+      else range_of(catalog.poses.size).filter(pose => not plot.places[pose].is_empty())
+    fitting = shapes.filter(shape => poses.any(pose => catalog.poses[pose].shape == shape))
+    if fitting.is_empty() { fail :no_place(room) }
+    plot.choices.push(fitting)
+  }
+
+  plot
+}
+
+fn range_of(size: Size) -> List<Int> { List.filled_by(size, i => Int(i)) }
 
 fn Planner.doorway(self, from: Spot, to: Spot, edit rng: random.Rng) -> Doorway {
   offset = to.corner.minus(from.corner)
@@ -87,8 +158,6 @@ type Catalog {
 
   joins: List<Bitmap>,
   blocks: Map<(Int, Int), Block>,
-
-  widths: List<Int>,
 }
 
 data Block { start: Int, has_join: Bool }
@@ -104,11 +173,6 @@ fn Catalog.new(level: Level) -> Catalog fails LevelError {
     first_pose.push(poses.size)
   }
 
-  widths = choices.map(shapes => {
-    areas = shapes.map(shape => poses[first_pose[shape]].body.area)
-    areas.sum(area => area.width() + area.height()) / (2 * areas.size)
-  })
-
   var catalog = Catalog {
     neighbors,
     choices: copy choices,
@@ -116,7 +180,6 @@ fn Catalog.new(level: Level) -> Catalog fails LevelError {
     first_pose,
     joins: [],
     blocks: Map(),
-    widths,
   }
 
   var done = Set<(List<Int>, List<Int>)>()
@@ -175,6 +238,9 @@ const max_refusals = 32
 
 type Search {
   catalog: read Catalog,
+  plot: read Plot?,
+  choices: [List<Int>],
+  widths: List<Int>,
   steps: [Step],
   board: Board,
   rng: random.Rng,
@@ -196,11 +262,26 @@ type Search {
   corners: List<Point> = [],
 }
 
-fn Search.new(catalog: Catalog, steps: [Step], take rng: random.Rng, max_effort: Int) -> Search {
+fn Search.new(
+  catalog: Catalog,
+  plot: read Plot?,
+  steps: [Step],
+  take rng: random.Rng,
+  max_effort: Int,
+) -> Search {
+  choices = if plot is some(site) { site.choices[..] } else { catalog.choices[..] }
+  widths = choices.map(shapes => {
+    areas = shapes.map(shape => catalog.poses[catalog.first_pose[shape]].body.area)
+    areas.sum(area => area.width() + area.height()) / (2 * areas.size)
+  })
+
   Search {
     catalog,
+    plot,
+    choices,
+    widths: copy widths,
     steps,
-    board: Board.new(steps.size, steps.sum(step => catalog.widths[step.room]) / steps.size),
+    board: Board.new(steps.size, steps.sum(step => widths[step.room]) / steps.size),
     rng,
     max_effort,
     blame: Blame.new(steps.size),
@@ -246,8 +327,8 @@ fn Search.insist(edit self, step: Int) -> Bool fails Stuck {
 }
 
 fn Search.place(edit self, step: Int) -> Bool {
-  guide = Guide.new(@catalog, @board, @steps[step], edit @rng)
-  var shapes = copy @catalog.choices[@steps[step].room]
+  guide = Guide.new(@catalog, @board, @steps[step], @widths[@steps[step].room], edit @rng)
+  var shapes = copy @choices[@steps[step].room]
   var spots = List<Spot>(), strained = List<(Int, Spot)>()
   @rng.shuffle(edit shapes)
   @effort += 40 + 2 * shapes.size
@@ -289,7 +370,7 @@ fn Search.any_candidate(
   for pose in @catalog.first_pose[shape]..@catalog.first_pose[shape + 1] {
     @corners.clear()
     if @layers.is_empty() {
-      @corners.push(origin)
+      @add_starts(@steps[step].room, pose)
     } else {
       @effort += 8 * @layers.size
         + intersect(@catalog.joins, @layers, edit @corners)
@@ -306,8 +387,23 @@ fn Search.any_candidate(
   false
 }
 
+fn Search.add_starts(edit self, room: Int, pose: Int) {
+  site = @plot
+  plot = site else {
+    @corners.push(origin)
+    return
+  }
+
+  if plot.pinned.get(room) is some(spots) {
+    @effort += 8
+    @corners.extend(spots.filter(spot => spot.pose == pose).map(spot => spot.corner))
+  } else {
+    plot.places[pose].add_sample(plot.terrain, edit @rng, edit @effort, edit @corners)
+  }
+}
+
 fn Search.try_spot(edit self, step: Int, spot: Spot) -> Bool {
-  if not @is_clear(spot) { return false }
+  if not @is_clear(step, spot) { return false }
   @board.put(@catalog.poses, step, spot)
   for follower in @steps[step].followers {
     if @has_a_spot(follower) { continue }
@@ -322,14 +418,26 @@ fn Search.try_spot(edit self, step: Int, spot: Spot) -> Bool {
 }
 
 fn Search.has_a_spot(edit self, step: Int) -> Bool {
-  for shape in @catalog.choices[@steps[step].room] {
-    if @any_candidate(step, shape, (edit search, spot) => search.is_clear(spot)) { return true }
+  for shape in @choices[@steps[step].room] {
+    if @any_candidate(step, shape, (edit search, spot) => search.is_clear(step, spot)) {
+      return true
+    }
   }
 
   false
 }
 
-fn Search.is_clear(edit self, spot: Spot) -> Bool {
+fn Search.is_clear(edit self, step: Int, spot: Spot) -> Bool {
+  site = @plot
+  if site is some(plot) {
+    if plot.pinned.get(@steps[step].room) is some(spots) {
+      @effort += 8
+      if not spots.has(spot) { return false }
+    } else if not plot.terrain.holds(@catalog.poses[spot.pose], spot.corner, edit @effort) {
+      return false
+    }
+  }
+
   blocker = @board.blocker(@catalog.poses, spot, edit @effort) else return true
   @blame.suspect(blocker)
   false
@@ -349,14 +457,24 @@ fn Search.take_back(edit self, first: Int) {
   }
 }
 
-type Guide { tethers: List<Tether> = [], min_radius: Int = 0, jitter: Int = 0 }
+type Guide {
+  tethers: List<Tether> = [],
+  min_radius: Int = 0,
+  center: Point = origin,
+  jitter: Int = 0,
+}
 
 data Tether { goal: Point, length: Int }
 
-fn Guide.new(catalog: Catalog, board: Board, step: Step, edit rng: random.Rng) -> Guide {
+fn Guide.new(
+  catalog: Catalog,
+  board: Board,
+  step: Step,
+  width: Int,
+  edit rng: random.Rng,
+) -> Guide {
   if rng.below(8) == 0 { return Guide {} }
 
-  width = catalog.widths[step.room]
   percent = rng.between(40, 100)
   var guide = Guide { jitter: width }
   for goal in step.goals {
@@ -366,7 +484,8 @@ fn Guide.new(catalog: Catalog, board: Board, step: Step, edit rng: random.Rng) -
   }
 
   if step.anchors is [anchor] and board.spot(anchor) is some(spot) {
-    guide.min_radius = spot.area(catalog.poses).middle().distance(origin)
+    guide.center = board.spot(step.root)?.corner else panic("a placed room's anchors are placed")
+    guide.min_radius = spot.area(catalog.poses).middle().distance(guide.center)
   }
 
   guide
@@ -374,7 +493,7 @@ fn Guide.new(catalog: Catalog, board: Board, step: Step, edit rng: random.Rng) -
 
 fn Guide.strain(self, middle: Point, edit rng: random.Rng) -> Int {
   var strain = @tethers.sum(tether => max(0, middle.distance(tether.goal) - tether.length))
-  if strain == 0 { strain = max(0, @min_radius - middle.distance(origin)) }
+  if strain == 0 { strain = max(0, @min_radius - middle.distance(@center)) }
   if strain == 0 { 0 } else { strain + rng.below(@jitter + 1) }
 }
 

@@ -1,6 +1,7 @@
 // Tuning mustn't change an answer, so these compare the planner with the plain one.
 
 import random
+import ./bench/castle
 import ./bench/extremes { extreme_level, mixed_level }
 import ./bench/game
 import ./bench/shapes { corridor }
@@ -8,7 +9,7 @@ import ./catalog { Catalog }
 import ./level { Level, Room }
 import ./plain
 import ./planner { Planner }
-import ./samples { blocky_shape, cell, gallery, level_of, random_level, ring }
+import ./samples { blocky_shape, cell, gallery, level_of, random_level, ring, settle }
 import ./shape { Shape }
 
 fn expect_same(level: Level, seed: Int, max_effort: Int) {
@@ -95,6 +96,18 @@ test "so does a level with shapes on both sides of the limits" (seed: u32) {
   set_time_limit(120s)
   var rng = random.new(seed)
   expect_same(mixed_level(edit rng, max_shapes: 3, max_rooms: 12), seed, 100_000)
+}
+
+test "so does a level with a site and pins" (seed: u32) {
+  set_time_limit(120s)
+  var rng = random.new(seed)
+  level = if rng.below(4) > 0 { random_level(edit rng) } else { mixed_level(edit rng, 3, 12) }
+  expect_same(settle(level, edit rng), seed, 100_000)
+}
+
+test "so does the castle by the lake" {
+  set_time_limit(120s)
+  expect_same(castle.by_the_lake(), each(0..4), 5_000_000)
 }
 
 test "so does a level of the game that's timed" {
