@@ -100,6 +100,29 @@ test "a shape that fits, but has too few doors, doesn't give a room a place" {
   expect Planner.new(on_site(level_of(shapes, 3, [(0, 1), (1, 2)]), 20, 4)) fails :no_place(1)
 }
 
+fn tree_on_site(size: Int) -> Level {
+  on_site(level_of(demo_shapes(), 90, List.filled_by(89, i => (i + 1, i / 2))), size, size)
+}
+
+test "a tree of 90 rooms fits the largest site" {
+  set_time_limit(120s)
+  planner = Planner.new(tree_on_site(2048))
+  var found_count = 0
+  for seed in 0..30 {
+    floor = planner.arrange(seed) catch _ { continue }
+    expect (floor.width, floor.height) == (2048, 2048)
+    if seed == 0 { model.expect_sound(planner.level, floor) }
+    found_count += 1
+  }
+
+  expect found_count >= 28
+}
+
+test "it has no space on a site of 20 by 20" {
+  set_time_limit(120s)
+  expect Planner.new(tree_on_site(20)).arrange(each(0..3)) fails :no_space(_)
+}
+
 test "the one open pocket of a large site is found" {
   set_time_limit(120s)
   blocked = rectangle(0, 0, 200, 150).filter(at => not (125 <= at.x < 134 and 60 <= at.y < 69))

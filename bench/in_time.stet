@@ -2,7 +2,8 @@
 // each takes. Every floor passes the package's own check, and each part has to end in time.
 
 import random
-import rooms { Planner, Point, Room, Shape, default_effort }
+import rooms { Pin, Planner, Point, Room, Shape, Site, default_effort }
+import ./castle
 import ./levels { Connections, dungeon, grid, level_of, path, ring }
 import ./shapes { corridor, ragged, rectangle }
 import ../demo/drawings
@@ -16,6 +17,9 @@ data Trial {
   connections: Connections,
   // The choices of the first few rooms. The others can have any shape.
   first_rooms: List<Room> = [],
+  site: Site? = none,
+  pins: List<Pin> = [],
+  seed: Int = 1,
   is_possible: Bool = true,
   preparing_limit: Duration = 200ms,
 }
@@ -204,6 +208,141 @@ fn explaining_trials() -> List<Trial> {
   ]
 }
 
+fn site_where(size: Size, is_blocked: fn(Int, Int) -> Bool) -> Site {
+  points = List.filled_by(size * size, i => Point { x: i % size, y: i / size })
+  Site { width: size, height: size, blocked: points.filter(at => is_blocked(at.x, at.y)) }
+}
+
+// Pins each drawing's first tile of floor.
+fn pin(shapes: [Shape], room: Int, x: Int, y: Int) -> Pin {
+  var points = Map<Int, Point>()
+  for index, shape in shapes {
+    points[index] = shape.points_where(tile => tile == :floor)[0]
+  }
+
+  Pin { room, at: Point { x, y }, points }
+}
+
+// Only the first and last rooms are joined, so nearly all have to find a place by themselves.
+fn scattered(room_count: Size) -> Connections { [(0, room_count - 1)] }
+
+// On a site, every spot is tested one at a time, and even a level's only loop is tried alone.
+fn site_trials() -> List<Trial> {
+  (nine, closet) = (castle.shapes(), copy castle.shapes()[..1])
+  caves = ragged_shapes(200, 27, 20, 16, is_free: true)
+  corridors = List.filled_by(60, i => corridor(6 + i % 13, 3 + i % 3))
+  open = Site { width: 2048, height: 2048 }
+  rocky = site_where(2048, (x, y) => x % 89 == 0 and y % 89 == 0)
+  pocket = site_where(2048, (x, y) => not (1500 <= x < 1560 and 900 <= y < 960))
+  small = Site { width: 40, height: 40 }
+  [
+    Trial { name: "10,000 rooms apart", shapes: nine, connections: scattered(10_000), site: rocky },
+    Trial {
+      name: "a loop in a pocket",
+      shapes: nine,
+      connections: ring(8),
+      site: pocket,
+      preparing_limit: 500ms,
+    },
+    Trial {
+      name: "rooms 300 tiles wide, on a site",
+      shapes: [rectangle(300, 200, 16)],
+      connections: grid(4, 4),
+      site: open,
+    },
+    Trial {
+      name: "200 ragged shapes among rocks",
+      shapes: caves,
+      connections: ring(4),
+      site: rocky,
+      preparing_limit: 1.5s,
+    },
+    Trial {
+      name: "a path of 400 rooms, with 40 pins",
+      shapes: nine,
+      connections: path(400),
+      site: open,
+      pins: List.filled_by(40, i => pin(nine, 10 * i, 20 + 50 * i, 1000)),
+    },
+    Trial {
+      ..impossible("300 rooms in a pocket", nine, path(300)),
+      site: pocket,
+      preparing_limit: 500ms,
+    },
+    Trial {
+      ..impossible("50,000 closets on a small site", closet, scattered(50_000)),
+      site: small,
+    },
+    Trial {
+      ..impossible("40 caves on a small site", caves, scattered(40)),
+      site: small,
+      preparing_limit: 1s,
+    },
+    Trial {
+      ..impossible(
+        "huge rooms among rocks",
+        [corridor(80, 80, 4, true), rectangle(300, 80, 16)],
+        scattered(600),
+      ),
+      site: rocky,
+      preparing_limit: 500ms,
+    },
+    Trial {
+      ..impossible("a site for one room", closet, scattered(3)),
+      site: Site { width: 5, height: 5 },
+    },
+    Trial {
+      ..impossible("two pins on one tile", closet, [(1, 2)]),
+      site: small,
+      pins: [pin(closet, 0, 9, 9), pin(closet, 1, 9, 9)],
+    },
+    Trial {
+      ..impossible("two pins on one tile, with 200 shapes", caves, [(1, 2)]),
+      site: open,
+      pins: [pin(caves, 0, 99, 99), pin(caves, 1, 99, 99)],
+      preparing_limit: 1s,
+    },
+    Trial {
+      ..impossible("pins that are too far apart, with 200 shapes", caves, path(2)),
+      site: open,
+      pins: [pin(caves, 0, 99, 99), pin(caves, 1, 999, 99)],
+      preparing_limit: 1s,
+    },
+    Trial {
+      ..impossible("a path between pins that are too far apart", nine, path(50)),
+      site: rocky,
+      pins: [pin(nine, 0, 40, 40), pin(nine, 49, 2000, 2000)],
+    },
+    Trial { ..impossible("three corridors among rocks", [corridor(10, 3)], ring(3)), site: rocky },
+    Trial {
+      ..with_one_large_room(
+        "corridors and 56 doors among rocks",
+        corridors,
+        rectangle(16, 16, 1),
+        tangle(),
+      ),
+      site: rocky,
+    },
+  ]
+}
+
+// A tree of 90 rooms, on the largest site and on one that's far too small.
+fn tree_trials() -> List<Trial> {
+  tree = Trial {
+    name: "",
+    shapes: castle.shapes(),
+    connections: List.filled_by(89, i => (i + 1, i / 2)),
+  }
+
+  [2048, 20].flat_map(size => List.filled_by(5, seed => Trial {
+    ..tree,
+    name: "90 rooms on a site of {size} by {size}, with seed {seed}",
+    site: Site { width: size, height: size },
+    seed,
+    is_possible: size == 2048,
+  }))
+}
+
 // A corridor that runs along two sides of a square. Its doors make a row of them nest.
 fn bend(size: Size) -> Shape {
   points = List.filled_by(size * size, i => Point { x: i % size, y: i / size })
@@ -251,6 +390,7 @@ fn slowness() -> F64 {
 fn is_in_time(trial: Trial) -> Bool {
   var level = level_of(trial.shapes, trial.connections)
   for index, room in trial.first_rooms { level.rooms[index] = room }
+  (level.site, level.pins) = (trial.site, trial.pins)
 
   // The default is meant for a few hundred rooms of an ordinary size.
   max_effort = if trial.is_possible { 20 * default_effort } else { default_effort }
@@ -259,7 +399,7 @@ fn is_in_time(trial: Trial) -> Bool {
   planner = Planner.new(level)
   prepared = Clock.monotonic()
   is_found = {
-    _ = planner.arrange(1, max_effort)
+    _ = planner.arrange(trial.seed, max_effort)
     true
   } catch _ {
     false
@@ -283,6 +423,8 @@ fn main() -> u8 {
       + awkward_trials()
       + mixed_trials()
       + explaining_trials()
+      + site_trials()
+      + tree_trials()
       + easy_trials() {
     // A busy machine can spoil one run, but slow code is slow every time.
     if not (is_in_time(trial) or is_in_time(trial) or is_in_time(trial)) {
