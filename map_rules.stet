@@ -2,6 +2,7 @@
 // that was asked for. Nothing here runs.
 
 import ./floor { Floor, Placement }
+import ./geometry { Point }
 import ./level { Level }
 import ./rules { are_kept, tile_of }
 import ./shape { Tile }
@@ -131,6 +132,12 @@ pub proof fn a_doorway_leads_only_to_its_rooms(
   } else {
     a_room_is_left_only_by_its_doorways(level, floor, to, x + dx, y + dy, to_x, to_y)
   }
+}
+
+// The map has nothing on a site's blocked tiles.
+pub proof fn a_blocked_tile_is_outside(level: Level, floor: Floor, at: Point) {
+  require are_kept(level, floor), level.site is some(site) and site.blocked.has(at)
+  claim tile_on_map(level, floor, at.x, at.y) == :outside
 }
 
 // However a room is turned, its floor is still walled in.
