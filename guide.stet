@@ -12,7 +12,8 @@ import ./survey { Lanes }
 
 pub type Guide {
   tethers: List<Tether> = [],
-  // If no tether is taut, the room should be at least this far from the first room's corner.
+  // If no tether is taut, the room should be at least this far from the center, which is the corner
+  // of the first room that it hangs from.
   min_radius: Int = 0,
   center: Point = origin,
   // Up to this much is added to a strain at random, so that a second try differs from the first.
