@@ -54,7 +54,7 @@ demo/main.stet is a larger example. Build it with `stet build demo/main.stet -o 
 | `Shape.parse(drawing, may_turn, may_mirror)` | Reads a drawing: `.` is floor, `#` is wall, a space is outside, and `+` is a place where a door may be opened. Both permissions are off by default. |
 | `Shape.from_mask(width, is_floor, doors, …)` | The same from a mask of the floor, with a margin of one tile for the walls. |
 | `Planner.new(level)` | Checks the level and computes its bitmaps. Keep it to make several floors. It fails with a `LevelError` for a mistake such as a room with too few doors. |
-| `planner.arrange(seed, max_effort)` | Returns a `Floor`, or fails with `:open_loop(rooms)`. If the trouble is on no loop, it fails with `:no_space(room)`. |
+| `planner.arrange(seed, max_effort)` | Returns a `Floor`, or fails with `:open_loop(rooms)`. If the trouble is on no loop, or is the site, it fails with `:no_space(room)`. |
 | `floor.rooms[i]` | Room i's shape, orientation and area. Its `locate(point)` says where a point of the drawing, such as a chest's, ended up. |
 | `floor.doorways[i]` | The tile and direction of connection i's doorway. |
 | `floor.tiles(level)`, `floor.draw(level)` | The whole map, as tiles or as text. Doors that weren't used are wall. |
@@ -73,8 +73,80 @@ closing. That takes up to a quarter more effort than you allowed, and isn't alwa
   close together, the one that's named closes by itself.
 
 Blank rows and columns around a drawing or a mask make no difference to how the rooms fit together,
-or to a failure. A room's area and `locate` refer to the drawing as you gave it, so a margin only
-adds blank space around the map, and between parts that aren't connected.
+or to a failure. A room's area and `locate` refer to the drawing as you gave it, so with no site a
+margin only adds blank space around the map, and between parts that aren't connected.
+
+## Fitting your map
+A level may have a site of up to 2,048 tiles each way, with any tiles blocked. On a site, a room may
+have a pin, which puts a point of its floor on a given tile. This is the level above, with a lake in
+the top left corner, and the stairs in room 4 pinned to (2, 7). It also imports `Pin`, `Point` and
+`Site`.
+
+```stet
+lake = List.filled_by(18, i => Point { x: i % 6, y: i / 6 })
+
+// Where the stairs are in the drawing of each shape that the room lists.
+stairs = Map.of_pairs([(0, Point { x: 4, y: 2 }), (1, Point { x: 2, y: 1 })])
+planner = Planner.new(Level {
+  shapes,
+  rooms: [large, any_size, any_size, any_size, any_size],
+  connections: [(0, 1), (1, 2), (2, 3), (3, 0), (2, 4)],
+  site: Site { width: 24, height: 10, blocked: lake },
+  pins: [Pin { room: 4, at: Point { x: 2, y: 7 }, points: stairs }],
+})
+```
+```text
+
+      #################
+      #.......#.......#
+      #.......+.......#
+      #.......#.......#
+    ######+#######+####
+#####.......#.......#
+#...+.......+.......#
+#####.......#.......#
+    #################
+```
+- The floor has just the site's size, and counts from its top left tile. Blocked tiles are outside.
+- Only what's drawn has to be on open tiles. A drawing's blank corners and margins may lie over
+  blocked ones or hang off the site, so a room's area can reach past the edge.
+- Parts that aren't connected may lie anywhere on the site, and share walls.
+- A shape that has no place is passed over. `Planner.new` refuses a room that has no place even
+  alone, with `:no_place(room)`, and has other errors for a bad site or pin.
+
+Seeds start to fail once the rooms have to cover about three fifths of the open tiles, or four
+fifths for a small level. These are from bench/sites.stet, with the demo's shapes, the default
+effort and 100 seeds. The castle has 18 rooms and three loops.
+
+| Level | Site | Floors found | Open tiles covered | Median |
+|-|-|-:|-:|-:|
+| The castle | 80 by 25 | 100 | 41% | 0.8 ms |
+| The castle | 80 by 18 | 100 | 55% | 1.9 ms |
+| The castle | 80 by 13 | 100 | 69% | 4.9 ms |
+| The castle | 36 by 36 | 100 | 61% | 1.1 ms |
+| The castle | 30 by 30 | 100 | 78% | 12 ms |
+| The castle | 27 by 27 | 86 | 83% | 112 ms |
+| The castle | 25 by 25 | 4 | 86% | 372 ms |
+| The castle, with a lake and two pins | 60 by 40 | 100 | 36% | 14 ms |
+| 100 rooms | 120 by 120 | 100 | 34% | 14 ms |
+| 100 rooms | 90 by 90 | 99 | 56% | 39 ms |
+| 100 rooms | 80 by 80 | 84 | 66% | 122 ms |
+| 100 rooms | 75 by 75 | 44 | 72% | 342 ms |
+| 100 rooms | 70 by 70 | 17 | 76% | 366 ms |
+
+Pins make floors rarer too. A path between two is steered in a straight line, so it may not be found
+if it has to be stretched to nearly its full length, or go a long way around a lake. With every
+other room of 40 to 60 pinned, about half of the seeds fail.
+
+On a site, a loop is named only if it also fails when it's tried alone, without the site or the
+pins, and with the shapes that didn't fit. That uses the same extra quarter of effort, and has the
+limits above. Any other failure is `:no_space`, for the room that the search was stuck on. So:
+- A loop that's only hard to close can still be named.
+- An impossible loop gives `:no_space` if the site stops the search before it gets there, or if the
+  loop is never tried. So do loops that each close, but can't close together. If a much larger site
+  doesn't help, try the level with none.
+- The room that's named needn't be at fault. A pin or a large room elsewhere may have taken its
+  space.
 
 ## How it works
 For each pair of shapes, in each permitted orientation, a bitmap holds the offsets at which their
@@ -83,13 +155,17 @@ candidates are the intersection of its placed neighbors' bitmaps (search.stet). 
 steered back to their start (guide.stet). When nothing fits, the search takes back the room that's
 cheapest to move, and reaches further back if that keeps failing (blame.stet).
 
+On a site, each spot is also tested against a bitmap of the blocked tiles (terrain.stet) and against
+its room's pin (plot.stet). Pinned rooms are placed first, and a path between two of them is treated
+as a loop (graph.stet). A part with no pin starts from a random place where its first room fits.
+
 Only the shapes that some room can have are prepared. Those that are at most 64 tiles across and
 have at most 32 doors take a faster route, with the same answers, up to 2,048 of them. A pair that
 has any other shape uses join_table.stet, and the search does without the shortcuts below where it
 meets one.
 - Poses that differ only by turning both rooms share a bitmap, and its set bits are also listed as
   bytes (page.stet, draft.stet, atlas.stet).
-- The spots beside one room are tested 64 at a time (survey.stet, lineup.stet).
+- With no site, the spots beside one room are tested 64 at a time (survey.stet, lineup.stet).
 - Two rooms' bitmaps are intersected only at the offsets that a pair of doors proposes
   (bridges.stet, span.stet). The effort of that is counted only when it could matter (debts.stet).
 - These shortcuts can do more work than they're charged effort for, so the search counts that work,
@@ -113,10 +189,11 @@ and 20 seeds. `Planner.new` takes under a millisecond for each.
 | One loop of 200 rooms | 20 | 0.5 ms | 8 ms |
 | A grid of 7 by 7 rooms, with 36 loops | 20 | 1.3 ms | 7 ms |
 
-With the default effort, the slowest searches that we could find gave up after 0.6 to 0.85 s,
-including the loops that they tried alone. They had long rows of doors, or 200 shapes with 32 doors
-each and one large room. The check of a finished floor isn't counted as effort. It takes a
-nanosecond or two for each tile of each room's drawing, blank ones included.
+With the default effort, the slowest searches that we could find gave up after 0.6 to 0.95 s, on a
+site or not, including the loops that they tried alone. They had long rows of doors, or 200 shapes
+with 32 doors each and one large room. The check of a finished floor isn't counted as effort. It
+takes a nanosecond or two for each tile of each room's drawing, blank ones included, and 10 to 15 ns
+for each blocked tile of a site.
 
 The default effort suits a few hundred rooms of an ordinary size. Rooms that are hundreds of tiles
 across can use it up in 10 ms, so give those more. `floor.tiles` covers the floor's whole rectangle,
@@ -138,6 +215,10 @@ A shape that's off the faster route costs only its own pairs. Beside 200 ragged 
 by 20 or a room with 40 doors adds under a tenth to the time and the memory. A huge one adds more:
 at 300 by 200, the memory is a little over double. A shape that no room has adds nothing.
 
+A site adds the time to find where each shape fits. That's under a millisecond for the castle's. At
+2,048 by 2,048 it's up to 0.1 s for nine shapes, and for 200 it's from 0.1 s if the site is mostly
+open to 2 s if they fit nowhere on it.
+
 On one core, preparing takes over three times as long as that. It also grows with the square of the
 rooms in one cluster of loops, and takes half a second for a loop of 10,000.
 
@@ -148,8 +229,10 @@ The proofs are about calls that return. None shows that a call ends, or doesn't 
 - Each connection has one doorway, and there are no others. It's on a door of both rooms, with the
   first one's floor just behind it and the second one's just ahead.
 - No room's floor lies on another room's floor, wall or door.
-- Each room has one of its own shapes, turned or mirrored only if you allowed that, and is on the
-  map.
+- Each room has one of its own shapes, turned or mirrored only if you allowed that, and all
+  that's drawn of it is on the map. With no site, so is its blank margin.
+- On a site, the floor has just the site's size, and no room has anything on a blocked tile. Each
+  pinned point is on its tile, and `locate` finds it there.
 
 These hold because they're **checked on every call**, against the drawn tiles (check.stet). The
 check is proved to pass only the floors that keep those rules, and to reject none that do. The
@@ -157,7 +240,8 @@ search isn't proved: a bug in it would be a panic, and not a broken floor. That 
 only tested.
 
 **Proved of the map that `floor.tiles` gives** for such a floor (map_rules.stet)
-- It has just the rooms' floors and walls, and the doorways. Every other door is wall.
+- It has just the rooms' floors and walls, and the doorways. Every other door is wall, and every
+  blocked tile is outside.
 - A step from a room's floor, even a diagonal one, meets a wall, more of that room's floor, or one
   of that room's own doorways.
 - A step from a doorway meets a wall, the floor of one of its two rooms, or another doorway of one
@@ -183,17 +267,22 @@ tested.
 - A good drawing or mask is accepted and read as it's drawn, and `floor.draw` prints the map's
   tiles.
 - The bitmaps agree with a plain model.
-- The search finds a floor for a small level whenever trying every place does.
+- The search finds a floor for a small level whenever trying every place does, on a site or not.
+- A bad site or pin is refused, and a room is refused just when trying every place finds none for
+  it alone.
 - The loop that's named is one of the level's. It's an impossible one in dungeons and meshes that
   were made to have one, with up to 150 rooms and 60 shapes. Where other rooms bridge that loop, in
   levels of up to 20 rooms, it's the shortest through the stuck room that fails alone.
+- On a site, a loop that closes alone isn't named, and an impossible one is if there's room to
+  reach it.
 - A level with blank margins gets the floor or the failure that its cropped drawings do.
 - The same seed and level give the same floor, with or without AVX-512. The compiler also makes sure
   that the planner reads no clock or outside randomness.
 - The planner gives the same floor or failure as the plain one in plain.tests, for the same level,
   seed and effort, on either side of the faster route's limits or on both. test/both_routes.sh
   compares longer searches, and the benchmark's game still has the floors that it had before it was
-  tuned.
+  tuned, and before there were sites. Both planners use terrain.stet, which is compared with a plain
+  model.
 - A search ends within a second, and 200 ragged shapes are prepared within one. test/in_time.sh
   times the slowest kinds of level that we know of, and allows for a slower machine.
 - One shape that's off the faster route at most doubles the time and the memory of preparing 200

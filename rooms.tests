@@ -37,3 +37,32 @@ test "the example in the README" {
 
     """
 }
+
+test "the example of a site in the README" {
+  shapes: List<Shape> = [Shape.parse(hall), Shape.parse(cell, may_turn: true, may_mirror: true)]
+  (large, any_size) = (Room { shapes: [0] }, Room { shapes: [0, 1] })
+  lake = List.filled_by(18, i => Point { x: i % 6, y: i / 6 })
+  stairs = Map.of_pairs([(0, Point { x: 4, y: 2 }), (1, Point { x: 2, y: 1 })])
+  planner = Planner.new(Level {
+    shapes,
+    rooms: [large, any_size, any_size, any_size, any_size],
+    connections: [(0, 1), (1, 2), (2, 3), (3, 0), (2, 4)],
+    site: Site { width: 24, height: 10, blocked: lake },
+    pins: [Pin { room: 4, at: Point { x: 2, y: 7 }, points: stairs }],
+  })
+
+  floor = planner.arrange(seed: 7)
+  expect floor.draw(planner.level) == """
+
+          #################
+          #.......#.......#
+          #.......+.......#
+          #.......#.......#
+        ######+#######+####
+    #####.......#.......#
+    #...+.......+.......#
+    #####.......#.......#
+        #################
+
+    """
+}
