@@ -1,10 +1,12 @@
 # Notes
 
 ## Open questions about the spec
-- **Is a level refused if the only shapes whose doors meet are too large for its site?** Here it
-  isn't. The drawings are good, so the search says that there was no space.
-- **May a pin give a point for a shape that its room doesn't list?** Here it may, and that point is
-  never looked at. So one table of each drawing's stairs can serve every pin.
+- **May the front door have another room's floor, or a doorway, straight ahead of it?** Here it may
+  not. The ticket passes over only a door with a wall or a blocked tile ahead. But rooms share
+  walls, so a spare door can face a neighbor's floor, and opening it would break rule 2.
+- **Does the player have to be able to walk to the front door from the edge of the map?** Here they
+  don't. Only the tile straight ahead is looked at, as the ticket says, so the door can open on a
+  courtyard that rooms or blocked tiles close in.
 
 ## Rules that must always hold
 1. Every connection that I asked for is a pair of aligned doors.
@@ -19,7 +21,12 @@
 8. On a site, nothing of any room is off the site or on a blocked tile, and every pinned point is
    on its tile.
 9. A level with no site gets the floor or failure that it did before there were sites, from each
-   seed and effort, and as fast.
+   seed and effort, and as fast, apart from any front door.
+10. The front door is one of the entrance's own drawn doors, and is never a connection's doorway.
+11. Naming an entrance never moves a room or a doorway, or changes a failure. At most one tile of
+    the map differs.
+12. A level with no entrance gets the floor or failure that it did before there were entrances, and
+    has no front door.
 
 ## Other rules
 - A wall is one tile thick, and neighbors may share it. Two doors are aligned when they're the same
@@ -49,8 +56,17 @@
   room's area may reach past the edge.
 - A shape that has no place on the site, given its room's pin, is passed over. A room that's left
   with none is refused, and so is one that's pinned to a tile that's blocked or off the site.
+- A level isn't refused because the only shapes whose doors meet are too large for its site. The
+  search says that there was no space.
 - A tile may be listed as blocked more than once.
-- A pin needs a point for each shape that its room lists, even one that's passed over.
+- A pin needs a point for each shape that its room lists, even one that's passed over. It may give
+  points for other shapes, and those are never looked at.
+- An entrance that isn't one of the level's rooms is refused, after any other mistake.
+- The front door is the entrance's door that's furthest south, and then furthest west, of those that
+  have nothing of any room and no blocked tile straight ahead. The edge of the map is no obstacle.
+  If there's no such door, the floor has no front door.
+- With no site, a blank margin can change the front door, since it can put space between the
+  entrance and a part that isn't connected to it.
 - On a site, a loop is named only if it also fails alone, without the site or the pins. Otherwise
   there was no space for the room that the search was stuck on.
 - A loop that's tried alone doesn't get back the shapes that have too few doors for its rooms' other
@@ -66,4 +82,6 @@
 - A seed's floor can change with the order of a level's lists, or with a new version that mends a
   fault in the search.
 - Two doorways of one room may touch at a corner, so a diagonal step can go from one to the other.
-- A doorway may cut through a third room's wall, if that piece of wall touches none of its floor.
+  So may a doorway of the entrance and the front door.
+- A doorway or the front door may cut through another room's wall, if that piece of wall touches
+  none of its floor.
