@@ -11,6 +11,8 @@ pub data Level {
   connections: List<(Int, Int)>,
   site: Site? = none,
   pins: List<Pin> = [],
+  // The room that gets the front door.
+  entrance: Int? = none,
 }
 
 // A room gets one of these shapes. Any number of rooms can have the same one.
@@ -33,6 +35,7 @@ pub type LevelError =
   | pin_lacks_point(room: Int)
   | pin_not_on_floor(room: Int)
   | no_place(room: Int)
+  | unknown_entrance(room: Int)
 
 LevelError is Shown {
   fn text(self) -> Text {
@@ -53,6 +56,7 @@ LevelError is Shown {
       :pin_lacks_point(room) => "room {room}'s pin has no point for one of its shapes"
       :pin_not_on_floor(room) => "room {room}'s pin has a point that isn't floor"
       :no_place(room) => "room {room} has no place on the site, even alone"
+      :unknown_entrance(room) => "the entrance is room {room}, which doesn't exist"
     }
   }
 }
@@ -105,4 +109,8 @@ internal fn Level.check_pins(self) fails LevelError {
       if @shapes[shape].tile(point) != :floor { fail :pin_not_on_floor(pin.room) }
     }
   }
+}
+
+internal fn Level.check_entrance(self) fails LevelError {
+  if @entrance is some(room) and not (0 <= room < @rooms.size) { fail :unknown_entrance(room) }
 }

@@ -21,6 +21,7 @@ pub fn Planner.new(take level: Level) -> Planner fails LevelError {
   level.check_site()
   level.check_pins()
   plot = Plot.new(level, catalog)
+  if level.entrance is some(room) and level.rooms.get(room) is none { fail :unknown_entrance(room) }
   graph = Graph.new(catalog.neighbors, level.pins.map(pin => pin.room))
   wings = if plot is none { steps_for(graph) } else { steps_on_site(graph) }
   Planner { level, catalog, plot, wings }

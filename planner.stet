@@ -34,6 +34,9 @@ pub fn Planner.new(take level: Level) -> Planner fails LevelError uses nothing {
   level.check_site()
   level.check_pins()
   plot: Plot? = if level.site is some(site) { Plot.new(site, level.pins, catalog) } else { none }
+
+  // This is the last check, since naming an entrance mustn't change a failure.
+  level.check_entrance()
   graph = Graph.new(catalog.neighbors, level.pins.map(pin => pin.room))
   wings = if plot is none { steps_for(graph) } else { steps_on_site(graph) }
   Planner { level, catalog, plot, wings }
