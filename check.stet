@@ -6,6 +6,7 @@ import ./floor { Doorway, Floor, Placement }
 import ./geometry { Point }
 import ./level { Level }
 import ./rules { tile_in_area }
+import ./shape { Door }
 import ./site { Pin }
 
 pub fn keeps_rules(level: Level, floor: Floor) -> Bool {
@@ -27,6 +28,10 @@ pub fn keeps_rules(level: Level, floor: Floor) -> Bool {
 
   if not level.pins.all(pin => is_pinned(level, floor, pin)) { return false }
   canvas = canvas_of(level, floor.rooms) else return false
+  if floor.front_door is some(door) and not can_be_front_door(level, floor.rooms, canvas, door) {
+    return false
+  }
+
   site = level.site else return true
   (floor.width, floor.height) == (site.width, site.height)
     and floor.rooms.all(room => is_within(level, room, site.width, site.height))
@@ -85,6 +90,15 @@ fn leads_out_of(level: Level, room: Placement, doorway: Doorway) -> Bool {
   shape = level.shapes[room.shape]
   room.tile(shape, doorway.at) == :door
     and room.tile(shape, doorway.at.step(doorway.facing.opposite())) == :floor
+}
+
+fn can_be_front_door(level: Level, rooms: [Placement], canvas: Canvas, door: Door) -> Bool {
+  entrance = level.entrance else return false
+  room = rooms.get(entrance) else return false
+  ahead = door.at.step(door.facing)
+  leads_out_of(level, room, Doorway { at: door.at, facing: door.facing })
+    and canvas.is_blank(ahead)
+    and not (level.site is some(site) and site.blocked.has(ahead))
 }
 
 // Draws the rooms, and returns none if any overlap.

@@ -118,3 +118,33 @@ test "a pinned point has to be on its tile" (orientation: Orientation) {
       == ((at.x, at.y) == model.whereabouts(level.shapes[0], orientation, point))
   }
 }
+
+// Every place and direction for a front door that the check passes.
+fn front_doors_passed(level: Level, floor: Floor) -> List<(Int, Int, Side)> {
+  var passed = List<(Int, Int, Side)>()
+  for y in -1..20 {
+    for x in -1..20 {
+      for facing in Side.all {
+        front_door = Door { at: Point { x, y }, facing }
+        if keeps_rules(level, Floor { ..floor, front_door }) { passed.push((x, y, facing)) }
+      }
+    }
+  }
+
+  passed
+}
+
+test "a front door has to be a spare door of the entrance, and face away from it" {
+  var (level, floor) = good()
+  level.entrance = 0
+  expect front_doors_passed(level, floor) == [(12, 10, :north), (10, 12, :west), (12, 14, :south)]
+  level.entrance = each(none, -1, 3)
+  expect front_doors_passed(level, floor) == []
+}
+
+test "a front door can't face a blocked tile, or another room's wall, door or floor" {
+  var (level, floor) = good()
+  level = Level { ..on_site(level, 30, 30, [Point { x: 12, y: 9 }]), entrance: 0 }
+  floor.rooms[2] = each(cell_at(9, 15), cell_at(10, 15), cell_at(10, 14))
+  expect front_doors_passed(level, floor) == [(10, 12, :west)]
+}

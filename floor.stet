@@ -4,11 +4,18 @@ import ./geometry { Area, Orientation, Point, Side }
 import ./level { Level }
 import ./map_rules
 import ./rules
-import ./shape { Shape, Tile }
+import ./shape { Door, Shape, Tile }
 
 // The rooms and the doorways are in the order of the level's rooms and connections. Every room's
 // area lies between (0, 0) and (width, height), except that on a site its blank tiles needn't.
-pub data Floor { width: Size, height: Size, rooms: List<Placement>, doorways: List<Doorway> }
+pub data Floor {
+  width: Size,
+  height: Size,
+  rooms: List<Placement>,
+  doorways: List<Doorway>,
+  // This is none if the level has no entrance, or that room has no door to spare.
+  front_door: Door? = none,
+}
 
 // The area is that of the shape's whole drawing, once it's been turned.
 pub data Placement { shape: Int, orientation: Orientation, area: Area }
@@ -34,8 +41,8 @@ pub fn Placement.tile(self, shape: Shape, at: Point) -> Tile {
   shape.tile(@orientation.undo(at.minus(@area.corner()), shape.width, shape.height))
 }
 
-// Returns the floor's tiles, row by row, given the level that it was made from. Only a doorway is a
-// `:door`, and every other door has become wall.
+// Returns the floor's tiles, row by row, given the level that it was made from. Only a doorway or
+// the front door is a `:door`, and every other door has become wall.
 pub fn Floor.tiles(self, level: Level) -> List<Tile> {
   claim result.size == @width * @height
   claim if rules.are_kept(level, self) {
@@ -76,6 +83,8 @@ pub fn Floor.tiles(self, level: Level) -> List<Tile> {
 
     @set_tile(edit tiles, doorway.at.x, doorway.at.y, :door)
   }
+
+  if @front_door is some(door) { @set_tile(edit tiles, door.at.x, door.at.y, :door) }
 
   tiles
 }

@@ -23,6 +23,14 @@ test "doors that meet by chance stay shut" {
     """
 }
 
+test "the front door is drawn as a door" {
+  level = Level { ..level_of([Shape.parse(cell)], 1, []), entrance: 0 }
+  front_door = Door { at: Point { x: 4, y: 2 }, facing: :east }
+  floor = Floor { width: 5, height: 5, rooms: [cell_at(0, 0)], doorways: [], front_door }
+  expect floor.tiles(level)[2 * 5 + 4] == :door
+  expect floor.draw(level) == "#####\n#...#\n#...+\n#...#\n#####\n"
+}
+
 test "a drawn point is found where its tile is" (orientation: Orientation) {
   shape = Shape.parse("###\n#.###\n#...+\n#####")
   (width, height) = orientation.size(5, 4)

@@ -7,9 +7,9 @@ import ./level { Level }
 import ./rules { are_kept, tile_of }
 import ./shape { Tile }
 
-// What the map has at a point. Every door that isn't a doorway has become wall.
+// What the map has at a point. Every door but the doorways and the front door has become wall.
 pub spec fn tile_on_map(level: Level, floor: Floor, x: Int, y: Int) -> Tile {
-  if has_doorway(floor, floor.doorways.size, x, y) {
+  if has_doorway(floor, floor.doorways.size, x, y) or is_front_door(floor, x, y) {
     :door
   } else {
     tile_of_rooms(level, floor.rooms, floor.rooms.size, x, y)
@@ -21,6 +21,10 @@ pub spec fn has_doorway(floor: Floor, count: Int, x: Int, y: Int) -> Bool {
   any i in 0..min(count, floor.doorways.size) {
     floor.doorways[i].at.x == x and floor.doorways[i].at.y == y
   }
+}
+
+spec fn is_front_door(floor: Floor, x: Int, y: Int) -> Bool {
+  floor.front_door is some(door) and door.at.x == x and door.at.y == y
 }
 
 // What the first `count` rooms put here.

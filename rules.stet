@@ -1,7 +1,8 @@
-// Rules 1 to 4 and 8 of NOTES.md, as the proofs state them. Nothing here runs, or calls the code
-// that it judges.
+// Rules 1 to 4, 8 and 10 of NOTES.md, as the proofs state them. Nothing here runs, or calls the
+// code that it judges.
 
 import ./floor { Floor, Placement }
+import ./geometry { Side }
 import ./level { Level }
 import ./shape { Shape, Tile }
 import ./site { Pin }
@@ -13,6 +14,9 @@ pub spec fn are_kept(level: Level, floor: Floor) -> Bool {
     and are_apart(level, floor.rooms)
     and fits_site(level, floor)
     and (every pin in level.pins { is_pinned(level, floor, pin) })
+    and (if floor.front_door is some(door) {
+      can_be_front_door(level, floor.rooms, door.at.x, door.at.y, door.facing)
+    })
 }
 
 // There's a place for each room, and a doorway for each connection and for nothing else.
@@ -86,6 +90,28 @@ pub spec fn is_joined(level: Level, floor: Floor, connection: Int) -> Bool {
     and tile_of(level, second, x, y) == :door
     and tile_of(level, first, x - dx, y - dy) == :floor
     and tile_of(level, second, x + dx, y + dy) == :floor
+}
+
+// The entrance has a door here, with its floor just behind and nothing just ahead. A doorway has
+// floor ahead, so this isn't one.
+pub spec fn can_be_front_door(
+  level: Level,
+  rooms: [Placement],
+  x: Int,
+  y: Int,
+  facing: Side,
+) -> Bool {
+  entrance = level.entrance else return false
+  room = rooms.get(entrance) else return false
+  tile_in_area(level, room, x, y) == :door
+    and tile_of(level, room, x - facing.dx, y - facing.dy) == :floor
+    and not is_obstacle(level, rooms, x + facing.dx, y + facing.dy)
+}
+
+// Whether a room has anything on a tile, or it's blocked. A tile that's off the map is neither.
+pub spec fn is_obstacle(level: Level, rooms: [Placement], x: Int, y: Int) -> Bool {
+  (any i in 0..rooms.size { tile_in_area(level, rooms[i], x, y) != :outside })
+    or (level.site is some(site) and any at in site.blocked { at.x == x and at.y == y })
 }
 
 // No room's floor lies on another room's floor, wall or door.
