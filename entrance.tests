@@ -1,12 +1,87 @@
-import ./level { Level }
+import ./demo/drawings
+import ./floor { Floor }
+import ./level { Room }
 import ./planner { Planner }
-import ./samples { demo_shapes, level_of, on_site, ring }
+import ./samples { demo_shapes, level_of, on_site, pin_of, redrawn, ring }
+import ./shape { Shape }
 
 fn closets(count: Size, connections: [(Int, Int)]) -> Level {
   level_of(demo_shapes()[..1], count, connections)
 }
 
 fn entered_by(level: Level, room: Int) -> Level { Level { ..level, entrance: room } }
+
+// Closets on a site, with the middles of the first few pinned to these tiles.
+fn pinned(level: Level, width: Int, height: Int, middles: [(Int, Int)]) -> Level {
+  pins = List.filled_by(middles.size, room => {
+    pin_of(room, Point { x: middles[room].0, y: middles[room].1 }, [Point { x: 2, y: 2 }])
+  })
+
+  Level { ..on_site(level, width, height), pins }
+}
+
+fn floor_of(level: Level, seed: Int) -> Floor { Planner.new(level).arrange(seed) }
+
+fn door_at(x: Int, y: Int, facing: Side) -> Door { Door { at: Point { x, y }, facing } }
+
+test "a closet's front door is in its south wall, and without an entrance it's sealed" {
+  (level, seed) = (closets(1, []), each(0..10))
+  floor = floor_of(entered_by(level, 0), seed)
+  expect floor.front_door == door_at(2, 4, :south)
+  expect floor.draw(entered_by(level, 0)) == "#####\n#...#\n#...#\n#...#\n##+##\n"
+  expect floor.doorways == []
+
+  sealed = floor_of(level, seed)
+  expect sealed.front_door is none
+  expect sealed.draw(level) == "#####\n#...#\n#...#\n#...#\n#####\n"
+}
+
+test "of the doors that are furthest south, the front door is the one furthest west" {
+  level = entered_by(level_of([Shape.parse(drawings.great_hall)], 1, []), 0)
+  expect floor_of(level, each(0..10)).front_door == door_at(3, 8, :south)
+}
+
+test "a vault's one door is its front door, however it's turned" {
+  vault = Shape.parse(drawings.vault, may_turn: true, may_mirror: each(false, true))
+  floor = floor_of(entered_by(level_of([vault], 1, []), 0), each(0..10))
+  door = floor.front_door else panic("the door is spare")
+  expect door.at == floor.rooms[0].locate(Point { x: 3, y: 4 })
+  expect door.at.step(door.facing.opposite()) == floor.rooms[0].locate(Point { x: 3, y: 3 })
+}
+
+test "a door that a connection uses is passed over, and the site's edge is no obstacle" {
+  (entrance, expected) = each((1, door_at(2, 8, :south)), (0, door_at(0, 2, :west)))
+  floor = floor_of(entered_by(pinned(closets(2, [(0, 1)]), 5, 9, [(2, 2)]), entrance), each(0..10))
+  expect floor.doorways.map(doorway => doorway.at) == [Point { x: 2, y: 4 }]
+  expect floor.front_door == expected
+}
+
+test "a blank margin is no obstacle, and a blocked tile under it is" {
+  closet = redrawn(demo_shapes()[0], Area { left: -2, top: -2, right: 7, bottom: 7 })
+  (level, seed) = (entered_by(level_of([closet], 1, []), 0), each(0..10))
+  expect floor_of(level, seed).front_door == door_at(4, 6, :south)
+  expect floor_of(on_site(level, 5, 6, [Point { x: 2, y: 5 }]), seed).front_door
+    == door_at(0, 2, :west)
+}
+
+test "a door with a wall straight ahead is passed over" {
+  level = entered_by(pinned(closets(2, []), 5, 10, [(2, 2), (2, 7)]), 0)
+  expect floor_of(level, each(0..10)).front_door == door_at(0, 2, :west)
+}
+
+test "so is one in a shared wall, which would lead to a room that it isn't connected to" {
+  level = entered_by(pinned(closets(2, []), 6, 9, [(2, 2), (each(2, 3), 6)]), 0)
+  expect floor_of(level, each(0..10)).front_door == door_at(0, 2, :west)
+}
+
+test "an entrance with no door to spare still gets its floor" {
+  shapes = [Shape.parse(drawings.vault, may_turn: true, may_mirror: true), demo_shapes()[0]]
+  rooms = [Room { shapes: [0] }, Room { shapes: [1] }]
+  (level, seed) = (Level { shapes, rooms, connections: [(0, 1)] }, each(0..10))
+  floor = floor_of(entered_by(level, 0), seed)
+  expect floor.front_door is none
+  expect floor.draw(entered_by(level, 0)) == floor_of(level, seed).draw(level)
+}
 
 test "an entrance has to be one of the level's rooms" {
   level = closets(5, ring(0, 4))

@@ -3,6 +3,7 @@
 import random
 import ./catalog { Catalog }
 import ./check
+import ./entrance { front_door_of }
 import ./floor { Doorway, Floor, Placement }
 import ./geometry { Area, Point }
 import ./graph { Graph }
@@ -71,7 +72,8 @@ pub fn Planner.arrange(self, seed: i128, max_effort: Int = default_effort) -> Fl
   }
 
   doorways = @level.connections.map(((from, to)) => @doorway(placed[from], placed[to], edit rng))
-  floor = Floor { width, height, rooms, doorways }
+  front_door = front_door_of(@level, rooms)
+  floor = Floor { width, height, rooms, doorways, front_door }
   if not check.keeps_rules(@level, floor) {
     panic("the search returned a floor that breaks a rule")
   }
