@@ -1,8 +1,11 @@
+import random
+import ./bench/castle
 import ./demo/drawings
 import ./floor { Floor }
 import ./level { Room }
+import ./model
 import ./planner { Planner }
-import ./samples { demo_shapes, level_of, on_site, pin_of, redrawn, ring }
+import ./samples { demo_shapes, level_of, on_site, pin_of, random_level, redrawn, ring, settle }
 import ./shape { Shape }
 
 fn closets(count: Size, connections: [(Int, Int)]) -> Level {
@@ -74,6 +77,15 @@ test "so is one in a shared wall, which would lead to a room that it isn't conne
   expect floor_of(level, each(0..10)).front_door == door_at(0, 2, :west)
 }
 
+test "so is one that faces the doorway between two other rooms" {
+  shapes = [demo_shapes()[0], Shape.parse("###\n+.+\n###")]
+  var level = entered_by(pinned(level_of(shapes, 3, [(1, 2)]), 5, 7, [(2, 2)]), 0)
+  level.rooms = [Room { shapes: [0] }, Room { shapes: [1] }, Room { shapes: [1] }]
+  floor = floor_of(level, each(0..10))
+  expect floor.doorways[0].at == Point { x: 2, y: 5 }
+  expect floor.front_door == door_at(0, 2, :west)
+}
+
 test "an entrance with no door to spare still gets its floor" {
   shapes = [Shape.parse(drawings.vault, may_turn: true, may_mirror: true), demo_shapes()[0]]
   rooms = [Room { shapes: [0] }, Room { shapes: [1] }]
@@ -100,4 +112,59 @@ test "an impossible loop is named when one of its rooms is the entrance" {
   set_time_limit(120s)
   planner = Planner.new(entered_by(closets(5, ring(0, 4)), 0))
   expect planner.arrange(each(0..10)) fails :open_loop([0, 1, 2, 3, 4])
+}
+
+// Expects an entrance to change nothing of a level's floor but the front door.
+fn expect_only_front_door(level: Level, sealed: Floor, entered: Level, floor: Floor) {
+  model.expect_sound(entered, floor)
+  expect Floor { ..floor, front_door: none } == sealed
+
+  var tiles = sealed.tiles(level)
+  if floor.front_door is some(door) {
+    expect replace(edit tiles[door.at.y * floor.width + door.at.x], :door) == :wall
+  }
+
+  expect floor.tiles(entered) == tiles
+}
+
+// Rooms that are packed this closely have many doors that face each other's walls and floors.
+test "any room of a crowded castle can be its entrance" {
+  set_time_limit(120s)
+  level = each(on_site(castle.level(), 36, 36), castle.by_the_lake())
+  seed = each(0..3)
+  sealed = floor_of(level, seed)
+  for room in 0..level.rooms.size {
+    entered = entered_by(level, room)
+    expect_only_front_door(level, sealed, entered, floor_of(entered, seed))
+  }
+}
+
+test "an entrance changes no room, doorway, failure or mistake of any level" (seed: u32) {
+  set_time_limit(120s)
+  var rng = random.new(seed)
+  var level = random_level(edit rng)
+  if rng.below(2) == 0 { level.shapes = rng.sample(demo_shapes(), level.shapes.size) }
+  if rng.below(2) == 0 { level = settle(level, edit rng) }
+
+  entered = entered_by(level, rng.below(level.rooms.size))
+  sealed_planner = Planner.new(level) catch mistake {
+    _ = Planner.new(entered) catch found {
+      expect found == mistake
+      return
+    }
+
+    panic("a level with a mistake was accepted: {mistake}")
+  }
+
+  planner = Planner.new(entered)
+  sealed = sealed_planner.arrange(seed, 100_000) catch stuck {
+    _ = planner.arrange(seed, 100_000) catch found {
+      expect found == stuck
+      return
+    }
+
+    panic("a floor was found where the search with no entrance {stuck}")
+  }
+
+  expect_only_front_door(level, sealed, entered, planner.arrange(seed, 100_000))
 }

@@ -2,9 +2,9 @@
 // package's geometry, so that a slip there can't hide here too.
 
 import ./floor { Doorway, Floor }
-import ./geometry { Orientation, Point }
+import ./geometry { Orientation, Point, Side }
 import ./level { Level }
-import ./shape { Shape }
+import ./shape { Door, Shape }
 import ./site { Site }
 
 // A room's symbols by (x, y), without the tiles that are outside it.
@@ -89,6 +89,29 @@ pub fn loops_from(connections: [(Int, Int)], path: [Int]) -> List<List<Int>> {
   loops
 }
 
+// The front door that a floor's rooms and doorways call for.
+pub fn front_door(level: Level, floor: Floor) -> Door? {
+  entrance = try level.entrance
+  stamps = floor.rooms.map(room => {
+    stamp(level.shapes[room.shape], room.orientation, room.area.left, room.area.top)
+  })
+
+  var spare = List<Door>()
+  for (x, y) in doors(stamps[entrance]) {
+    if floor.doorways.any(doorway => doorway.at == Point { x, y }) { continue }
+    facing = Side.all.first_where(side => stamps[entrance].get((x - side.dx, y - side.dy)) == '.')
+      else panic("a door has floor behind it")
+    ahead = Point { x: x + facing.dx, y: y + facing.dy }
+    if level.site is some(site) and site.blocked.has(ahead) { continue }
+
+    // This is a wall, or else a floor or a doorway, to which there mustn't be another way.
+    if stamps.any(tiles => tiles.has((ahead.x, ahead.y))) { continue }
+    spare.push(Door { at: Point { x, y }, facing })
+  }
+
+  spare.min_by(door => (-door.at.y, door.at.x))
+}
+
 // Expects a floor to keep every rule, as a player would find by walking around it.
 pub fn expect_sound(level: Level, floor: Floor) {
   expect floor.rooms.size == level.rooms.size and floor.doorways.size == level.connections.size
@@ -126,7 +149,10 @@ pub fn expect_sound(level: Level, floor: Floor) {
     expect owners.get((at.x + facing.dx, at.y + facing.dy)) == b
   }
 
-  // On the map, floor touches only its own room and walls, and a door just two connected rooms.
+  expect floor.front_door == front_door(level, floor)
+
+  // On the map, floor touches only its own room and walls, and a door just two connected rooms. The
+  // front door touches only the entrance.
   map = floor.draw(level).lines().map(line => copy line.bytes)
   var opened = List<List<Int>>(), floor_count = 0
   for y, row in map {
@@ -144,7 +170,9 @@ pub fn expect_sound(level: Level, floor: Floor) {
   }
 
   expect floor_count == owners.size
-  expect opened.sorted() == level.connections.map(((a, b)) => [a, b].sorted()).sorted()
+  var asked_for = level.connections.map(((a, b)) => [a, b].sorted())
+  if floor.front_door is not none and level.entrance is some(room) { asked_for.push([room]) }
+  expect opened.sorted() == asked_for.sorted()
 }
 
 // Whether the rooms after those in `placed` can be added, by trying every place for each. With no

@@ -7,6 +7,7 @@ import ./floor { Doorway, Floor, Placement }
 import ./geometry { Area, Orientation, Point, origin }
 import ./graph { Graph }
 import ./level { Level, LevelError }
+import ./model
 import ./order { Step, steps_for, steps_on_site }
 import ./pose { Pose, poses_of }
 import ./samples { without_margin }
@@ -72,7 +73,8 @@ pub fn Planner.arrange(self, seed: i128, max_effort: Int) -> (Floor, Int) fails 
   if @level.site is some(site) { (width, height) = (site.width, site.height) }
 
   doorways = @level.connections.map(((from, to)) => @doorway(placed[from], placed[to], edit rng))
-  (Floor { width, height, rooms, doorways }, effort)
+  sealed = Floor { width, height, rooms, doorways }
+  (Floor { ..sealed, front_door: model.front_door(@level, sealed) }, effort)
 }
 
 fn Planner.placement(self, room: Int, spot: Spot, edit rng: random.Rng) -> Placement {

@@ -105,6 +105,13 @@ test "so does a level with a site and pins" (seed: u32) {
   expect_same(settle(level, edit rng), seed, 100_000)
 }
 
+test "so does a level with an entrance, which may not be one of its rooms" (seed: u32) {
+  set_time_limit(120s)
+  var rng = random.new(seed)
+  level = random_level(edit rng)
+  expect_same(Level { ..level, entrance: rng.between(-1, level.rooms.size) }, seed, 100_000)
+}
+
 test "so does the castle by the lake" {
   set_time_limit(120s)
   expect_same(castle.by_the_lake(), each(0..4), 5_000_000)
