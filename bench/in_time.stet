@@ -19,6 +19,7 @@ data Trial {
   first_rooms: List<Room> = [],
   site: Site? = none,
   pins: List<Pin> = [],
+  entrance: Int? = none,
   seed: Int = 1,
   is_possible: Bool = true,
   preparing_limit: Duration = 200ms,
@@ -372,6 +373,25 @@ fn easy_trials() -> List<Trial> {
   trials
 }
 
+// Choosing the front door isn't counted as effort either. The hall has 4,000 doors, and each faces
+// one of four million blocked tiles.
+fn entrance_trials() -> List<Trial> {
+  closet = Room { shapes: [1] }
+  walled_in = Trial {
+    name: "an entrance whose doors are all blocked",
+    shapes: [rectangle(2000, 3, 1), Shape.parse(drawings.closet)],
+    connections: [(1, 2)],
+    first_rooms: [Room { shapes: [0] }, closet, closet],
+    site: site_where(2048, (x, y) => not ((1 <= x <= 2000 and 1 <= y <= 3) or min(x, y) > 2000)),
+    entrance: 0,
+    preparing_limit: 500ms,
+  }
+
+  [walled_in] + easy_trials().map(trial => {
+    Trial { ..trial, name: "{trial.name}, with an entrance", entrance: trial.connections.size / 2 }
+  })
+}
+
 // How long a fixed job takes on the machine that the limits were chosen on.
 const usual_sorting_time = 20ms
 
@@ -390,7 +410,7 @@ fn slowness() -> F64 {
 fn is_in_time(trial: Trial) -> Bool {
   var level = level_of(trial.shapes, trial.connections)
   for index, room in trial.first_rooms { level.rooms[index] = room }
-  (level.site, level.pins) = (trial.site, trial.pins)
+  (level.site, level.pins, level.entrance) = (trial.site, trial.pins, trial.entrance)
 
   // The default is meant for a few hundred rooms of an ordinary size.
   max_effort = if trial.is_possible { 20 * default_effort } else { default_effort }
@@ -425,7 +445,8 @@ fn main() -> u8 {
       + explaining_trials()
       + site_trials()
       + tree_trials()
-      + easy_trials() {
+      + easy_trials()
+      + entrance_trials() {
     // A busy machine can spoil one run, but slow code is slow every time.
     if not (is_in_time(trial) or is_in_time(trial) or is_in_time(trial)) {
       Log.line("{trial.name}: too slow")
