@@ -49,6 +49,9 @@ pub fn Planner.new(take level: Level) -> Planner fails LevelError uses nothing {
 pub fn Planner.arrange(self, seed: i128, max_effort: Int = default_effort) -> Floor fails Stuck
     uses nothing {
   claim if succeeds { rules.are_kept(@level, result) }
+  claim if succeeds {
+    rules.is_right_front_door(@level, result.rooms, result.front_door)
+  }
 
   var spots = List<Spot?>.filled(@level.rooms.size, none), effort = 0
   for index, steps in @wings {

@@ -4,7 +4,7 @@
 import ./floor { Floor, Placement }
 import ./geometry { Side }
 import ./level { Level }
-import ./shape { Shape, Tile }
+import ./shape { Door, Shape, Tile }
 import ./site { Pin }
 
 pub spec fn are_kept(level: Level, floor: Floor) -> Bool {
@@ -106,6 +106,23 @@ pub spec fn can_be_front_door(
   tile_in_area(level, room, x, y) == :door
     and tile_of(level, room, x - facing.dx, y - facing.dy) == :floor
     and not is_obstacle(level, rooms, x + facing.dx, y + facing.dy)
+}
+
+// Of the doors that can be the front door, this is the furthest south, and then the furthest west.
+// It's none only if there's no such door.
+pub spec fn is_right_front_door(level: Level, rooms: [Placement], chosen: Door?) -> Bool {
+  (if chosen is some(door) {
+    can_be_front_door(level, rooms, door.at.x, door.at.y, door.facing)
+  })
+    and every y: Int {
+      every x: Int {
+        every facing: Side {
+          if can_be_front_door(level, rooms, x, y, facing) {
+            chosen is some(door) and (y < door.at.y or (y == door.at.y and door.at.x <= x))
+          }
+        }
+      }
+    }
 }
 
 // Whether a room has anything on a tile, or it's blocked. A tile that's off the map is neither.
