@@ -5,7 +5,7 @@ import ./floor { Floor, Placement }
 import ./geometry { Point }
 import ./level { Level }
 import ./rules { are_kept, tile_of }
-import ./shape { Tile }
+import ./shape { Door, Tile }
 
 // What the map has at a point. Every door but the doorways and the front door has become wall.
 pub spec fn tile_on_map(level: Level, floor: Floor, x: Int, y: Int) -> Tile {
@@ -60,7 +60,7 @@ spec fn leads_to(level: Level, connection: Int, room: Int) -> Bool {
 }
 
 // A step in any direction from a room's floor stays on the map. It meets a wall, more of the same
-// room's floor, or the doorway of one of the room's own connections.
+// room's floor, the doorway of one of the room's own connections, or its own front door.
 pub proof fn a_room_is_left_only_by_its_doorways(
   level: Level,
   floor: Floor,
@@ -80,6 +80,12 @@ pub proof fn a_room_is_left_only_by_its_doorways(
 
   claim every connection in 0..floor.doorways.size {
     if is_doorway_of(floor, connection, to_x, to_y) { leads_to(level, connection, room) }
+  }
+
+  claim if is_front_door(floor, to_x, to_y) { level.entrance == room }
+
+  if is_front_door(floor, to_x, to_y) {
+    only_the_entrance_touches(level, floor, room, to_x, to_y, x, y)
   }
 
   wall_surrounds(level, floor.rooms[room], x, y, to_x, to_y)
@@ -102,7 +108,7 @@ pub proof fn a_room_is_left_only_by_its_doorways(
 }
 
 // A step in any direction from a doorway stays on the map too. It meets a wall, the floor of one of
-// the doorway's two rooms, or another doorway of one of them.
+// the doorway's two rooms, or another doorway or the front door of one of them.
 pub proof fn a_doorway_leads_only_to_its_rooms(
   level: Level,
   floor: Floor,
@@ -126,6 +132,10 @@ pub proof fn a_doorway_leads_only_to_its_rooms(
     }
   }
 
+  claim if is_front_door(floor, to_x, to_y) {
+    level.entrance is some(entrance) and leads_to(level, connection, entrance)
+  }
+
   // Every tile that touches a doorway also touches the floor behind it or the floor ahead of it.
   prove rules.is_joined(level, floor, connection)
 
@@ -136,6 +146,20 @@ pub proof fn a_doorway_leads_only_to_its_rooms(
   } else {
     a_room_is_left_only_by_its_doorways(level, floor, to, x + dx, y + dy, to_x, to_y)
   }
+}
+
+// Rule 10: the front door is on the map, where the entrance has a drawn door and no connection has
+// its doorway. It leads from the entrance's floor to the outside.
+pub proof fn the_front_door_leads_outside(level: Level, floor: Floor, door: Door) {
+  require are_kept(level, floor), floor.front_door == door
+
+  spec (x, y, dx, dy) = (door.at.x, door.at.y, door.facing.dx, door.facing.dy)
+  claim 0 <= x < floor.width and 0 <= y < floor.height
+  claim level.entrance is some(entrance)
+    and is_floor_of(level, floor, entrance, x - dx, y - dy)
+    and tile_of(level, floor.rooms[entrance], x, y) == :door
+  claim not has_doorway(floor, floor.doorways.size, x, y)
+  claim tile_on_map(level, floor, x + dx, y + dy) == :outside
 }
 
 // The map has nothing on a site's blocked tiles.
@@ -191,6 +215,31 @@ proof fn only_its_rooms_touch(
     floors_never_touch(level, floor, from, room, x - dx, y - dy, near_x, near_y)
   } else {
     floors_never_touch(level, floor, to, room, x + dx, y + dy, near_x, near_y)
+  }
+}
+
+proof fn only_the_entrance_touches(
+  level: Level,
+  floor: Floor,
+  room: Int,
+  x: Int,
+  y: Int,
+  near_x: Int,
+  near_y: Int,
+) {
+  require are_kept(level, floor), touch(x, y, near_x, near_y)
+  require is_front_door(floor, x, y), is_floor_of(level, floor, room, near_x, near_y)
+  claim level.entrance == room
+
+  // Floor that touched the tile ahead would have its wall there. So this touches the floor behind.
+  if floor.front_door is some(door) and level.entrance is some(entrance) {
+    (dx, dy) = (door.facing.dx, door.facing.dy)
+    if touch(x + dx, y + dy, near_x, near_y) {
+      wall_surrounds(level, floor.rooms[room], near_x, near_y, x + dx, y + dy)
+      rules.stays_in_area(level, floor, room, x + dx, y + dy)
+    } else {
+      floors_never_touch(level, floor, entrance, room, x - dx, y - dy, near_x, near_y)
+    }
   }
 }
 
