@@ -60,7 +60,6 @@ fn Obstacles.new(level: Level, rooms: [Placement], area: Area) -> Obstacles {
   }
 
   for index, room in rooms {
-    invariant obstacles.area == area
     invariant every y in area.top..area.bottom {
       every x in area.left..area.right {
         obstacles.at(x, y) == any i in 0..index { tile_in_area(level, rooms[i], x, y) != :outside }
@@ -73,7 +72,6 @@ fn Obstacles.new(level: Level, rooms: [Placement], area: Area) -> Obstacles {
   if level.site is some(site) {
     spec before = obstacles
     for index, at in site.blocked {
-      invariant obstacles.area == area
       invariant every y in area.top..area.bottom {
         every x in area.left..area.right {
           obstacles.at(x, y)
