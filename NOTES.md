@@ -6,7 +6,8 @@
   walls, so a spare door can face a neighbor's floor, and opening it would break rule 2.
 - **Does the player have to be able to walk to the front door from the edge of the map?** Here they
   don't. Only the tile straight ahead is looked at, as the ticket says, so the door can open on a
-  courtyard that rooms or blocked tiles close in.
+  courtyard that rooms or blocked tiles close in. With the castle's great hall as the entrance,
+  about a third of the seeds do that.
 
 ## Rules that must always hold
 1. Every connection that I asked for is a pair of aligned doors.

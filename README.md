@@ -57,6 +57,7 @@ demo/main.stet is a larger example. Build it with `stet build demo/main.stet -o 
 | `planner.arrange(seed, max_effort)` | Returns a `Floor`, or fails with `:open_loop(rooms)`. If the trouble is on no loop, or is the site, it fails with `:no_space(room)`. |
 | `floor.rooms[i]` | Room i's shape, orientation and area. Its `locate(point)` says where a point of the drawing, such as a chest's, ended up. |
 | `floor.doorways[i]` | The tile and direction of connection i's doorway. |
+| `floor.front_door` | The front door's tile and direction, or none. |
 | `floor.tiles(level)`, `floor.draw(level)` | The whole map, as tiles or as text. Doors that weren't used are wall. |
 
 A failure means that the effort ran out, and not that there's no floor. Another seed or more effort
@@ -74,7 +75,45 @@ closing. That takes up to a quarter more effort than you allowed, and isn't alwa
 
 Blank rows and columns around a drawing or a mask make no difference to how the rooms fit together,
 or to a failure. A room's area and `locate` refer to the drawing as you gave it, so with no site a
-margin only adds blank space around the map, and between parts that aren't connected.
+margin only adds blank space around the map, and between parts that aren't connected. That
+space can free a door to be the front door.
+
+## A front door
+A level may name one room as its entrance, and each floor then opens one of that room's doors to the
+outside. This is the level above, entered by room 0.
+
+```stet
+planner = Planner.new(Level {
+  shapes,
+  rooms: [large, any_size, any_size, any_size, any_size],
+  connections: [(0, 1), (1, 2), (2, 3), (3, 0), (2, 4)],
+  entrance: 0,
+})
+```
+```text
+  #################
+  #.......#.......#####
+  #.......+.......+...#
+  #.......#.......#####
+######+#######+####
+#.......#.......#
+#.......+.......#
+#.......#.......#
+####+############
+```
+Here `floor.front_door` is at (4, 8), and faces south, away from the room. It isn't one of
+`floor.doorways`. Naming an entrance changes nothing else about a floor or a failure.
+`Planner.new` refuses one that isn't a room, with `:unknown_entrance(room)`.
+
+A door is passed over if a connection uses it, or if a wall or a blocked tile is straight ahead. So
+is one that faces another room's floor or doorway, since it would be a way between rooms. The edge
+of the map is no obstacle. Of the rest, the front door is the furthest south, and then the furthest
+west.
+- **If the room has no door to spare, you still get the floor,** and `floor.front_door` is none. The
+  search doesn't try to keep a door free.
+- **The front door can open on a closed courtyard,** such as the inside of a loop, since only the
+  tile straight ahead is looked at. In the castle of bench/castle.stet, it does for about a third
+  of the seeds if the entrance is the great hall, which is on two loops.
 
 ## Fitting your map
 A level may have a site of up to 2,048 tiles each way, with any tiles blocked. On a site, a room may
@@ -159,6 +198,8 @@ On a site, each spot is also tested against a bitmap of the blocked tiles (terra
 its room's pin (plot.stet). Pinned rooms are placed first, and a path between two of them is treated
 as a loop (graph.stet). A part with no pin starts from a random place where its first room fits.
 
+The front door is chosen last, from the rooms as they lie (entrance.stet).
+
 Only the shapes that some room can have are prepared. Those that are at most 64 tiles across and
 have at most 32 doors take a faster route, with the same answers, up to 2,048 of them. A pair that
 has any other shape uses join_table.stet, and the search does without the shortcuts below where it
@@ -193,7 +234,8 @@ With the default effort, the slowest searches that we could find gave up after 0
 site or not, including the loops that they tried alone. They had long rows of doors, or 200 shapes
 with 32 doors each and one large room. The check of a finished floor isn't counted as effort. It
 takes a nanosecond or two for each tile of each room's drawing, blank ones included, and 10 to 15 ns
-for each blocked tile of a site.
+for each blocked tile of a site. Nor is choosing a front door, which added at most 25 ms to the
+largest levels that we tried.
 
 The default effort suits a few hundred rooms of an ordinary size. Rooms that are hundreds of tiles
 across can use it up in 10 ms, so give those more. `floor.tiles` covers the floor's whole rectangle,
@@ -233,19 +275,26 @@ The proofs are about calls that return. None shows that a call ends, or doesn't 
   that's drawn of it is on the map. With no site, so is its blank margin.
 - On a site, the floor has just the site's size, and no room has anything on a blocked tile. Each
   pinned point is on its tile, and `locate` finds it there.
+- A floor has a front door only if its level has an entrance. It's one of that room's drawn doors,
+  and never a doorway. The room's floor is just behind it, and the tile ahead has no room and isn't
+  blocked.
 
 These hold because they're **checked on every call**, against the drawn tiles (check.stet). The
 check is proved to pass only the floors that keep those rules, and to reject none that do. The
 search isn't proved: a bug in it would be a panic, and not a broken floor. That it never panics is
 only tested.
 
+The choice of the front door is proved directly (entrance.stet). No other such door is further
+south, or as far south and further west, and there's no front door only if there's no such door.
+
 **Proved of the map that `floor.tiles` gives** for such a floor (map_rules.stet)
-- It has just the rooms' floors and walls, and the doorways. Every other door is wall, and every
-  blocked tile is outside.
+- It has just the rooms' floors and walls, the doorways and any front door. Every other door is
+  wall, and every blocked tile is outside.
 - A step from a room's floor, even a diagonal one, meets a wall, more of that room's floor, or one
-  of that room's own doorways.
-- A step from a doorway meets a wall, the floor of one of its two rooms, or another doorway of one
-  of them. So there's no other way from room to room, and no way outside.
+  of that room's own doorways. From the entrance, it may also meet the front door.
+- A step from a doorway meets a wall, the floor of one of its two rooms, or another doorway or the
+  front door of one of them. So there's no other way from room to room, and no way outside but the
+  front door.
 
 **Proved of shapes**
 - No shape has floor that touches the outside, even at a corner, and each door that it lists leads
@@ -275,6 +324,8 @@ tested.
   levels of up to 20 rooms, it's the shortest through the stuck room that fails alone.
 - On a site, a loop that closes alone isn't named, and an impossible one is if there's room to
   reach it.
+- A bad entrance is refused. A good one changes no room, doorway or failure, and no tile of the map
+  but the front door's.
 - A level with blank margins gets the floor or the failure that its cropped drawings do.
 - The same seed and level give the same floor, with or without AVX-512. The compiler also makes sure
   that the planner reads no clock or outside randomness.

@@ -66,3 +66,29 @@ test "the example of a site in the README" {
 
     """
 }
+
+test "the example of an entrance in the README" {
+  shapes: List<Shape> = [Shape.parse(hall), Shape.parse(cell, may_turn: true, may_mirror: true)]
+  (large, any_size) = (Room { shapes: [0] }, Room { shapes: [0, 1] })
+  planner = Planner.new(Level {
+    shapes,
+    rooms: [large, any_size, any_size, any_size, any_size],
+    connections: [(0, 1), (1, 2), (2, 3), (3, 0), (2, 4)],
+    entrance: 0,
+  })
+
+  floor = planner.arrange(seed: 7)
+  expect floor.front_door == Door { at: Point { x: 4, y: 8 }, facing: :south }
+  expect floor.draw(planner.level) == """
+      #################
+      #.......#.......#####
+      #.......+.......+...#
+      #.......#.......#####
+    ######+#######+####
+    #.......#.......#
+    #.......+.......#
+    #.......#.......#
+    ####+############
+
+    """
+}
