@@ -265,11 +265,16 @@ On one core, preparing takes over three times as long as that. It also grows wit
 rooms in one cluster of loops, and takes half a second for a loop of 10,000.
 
 ## What's proved and what's tested
-The proofs are about calls that return. None shows that a call ends, or doesn't panic.
+The proofs say that any floor you get keeps the rules below. They don't say:
+- That you'll get a floor, that a failure names the right loop or room, or that a call ends without
+  a panic. Those are only tested.
+- That a shape is what you drew. The proofs start from the `Shape`, and reading it is only tested.
+- That a player can walk everywhere. A room's floor may be in pieces, and the front door may open on
+  a closed courtyard.
 
 **Proved of every floor that `arrange` returns** (rules.stet)
-- Each connection has one doorway, and there are no others. It's on a door of both rooms, with the
-  first one's floor just behind it and the second one's just ahead.
+- Each connection has one doorway, and there are no other doorways. It's on a door of both rooms,
+  with the first room's floor just behind it and the second's just ahead.
 - No room's floor lies on another room's floor, wall or door.
 - Each room has one of its own shapes, turned or mirrored only if you allowed that, and all
   that's drawn of it is on the map. With no site, so is its blank margin.
@@ -279,38 +284,36 @@ The proofs are about calls that return. None shows that a call ends, or doesn't 
   and never a doorway. The room's floor is just behind it, and the tile ahead has no room and isn't
   blocked.
 
-These hold because they're **checked on every call**, against the drawn tiles (check.stet). The
-check is proved to pass only the floors that keep those rules, and to reject none that do. The
-search isn't proved: a bug in it would be a panic, and not a broken floor. That it never panics is
-only tested.
+These hold because they're **checked on every call** (check.stet), and the check is proved to pass
+exactly the floors that keep them. The search isn't proved, but a bug in it can't give you a floor
+that breaks one. It would panic instead.
 
-The choice of the front door is proved directly (entrance.stet). No other such door is further
-south, or as far south and further west, and there's no front door only if there's no such door.
+The choice of the front door is proved directly (entrance.stet). Of the entrance's doors that have
+no room and no blocked tile just ahead, it's the furthest south, and then the furthest west. If
+there's any such door, the floor has a front door.
 
 **Proved of the map that `floor.tiles` gives** for such a floor (map_rules.stet)
 - It has just the rooms' floors and walls, the doorways and any front door. Every other door is
   wall, and every blocked tile is outside.
 - A step from a room's floor, even a diagonal one, meets a wall, more of that room's floor, or one
   of that room's own doorways. From the entrance, it may also meet the front door.
-- A step from a doorway meets a wall, the floor of one of its two rooms, or another doorway or the
-  front door of one of them. So there's no other way from room to room, and no way outside but the
-  front door.
+- A step from a doorway meets a wall, the floor of one of its two rooms, or another open door of
+  one of those rooms.
+
+So the doorways are the only ways between rooms, and the front door is the only way outside. But
+**a player who can step diagonally may be able to skip a room.** If it has open doors on both sides
+of a corner, one step leads from one to the other, without touching its floor.
 
 **Proved of shapes**
-- No shape has floor that touches the outside, even at a corner, and each door that it lists leads
-  straight from the floor to the outside.
+- No shape has floor that touches the outside, even at a corner. Each of its `doors` leads straight
+  from the floor to the outside.
 - A shape has the permissions that you gave it, and offers exactly the orientations that they allow.
 - Turning or mirroring a drawing keeps its tiles inside it, and as far apart as they were. `locate`
-  finds a drawn point where the rules above take it to be.
+  finds where a drawn point lies on the map.
 
-**Proved of parts of the faster route.** What feeds these, and how they're put together, is only
-tested.
-- Its three tests of rectangles for overlap agree, and its test by rows finds just the tiles that
-  clash.
-- Its arithmetic in bytes gives the exact area that two bitmaps share, and the exact distance by
-  which a room overshoots its loop's way back.
-- It finds the right bit within a turned bitmap, and calls two rooms too far apart only if no room
-  of the size could touch both.
+**Proved of the faster route:** only some of its arithmetic, such as its tests for overlap
+(figure.stet, survey.stet) and the sums that it does in bytes (span.stet, guide.stet, page.stet).
+That it gives the same answers as the slower route is only tested.
 
 **Only tested**
 - A good drawing or mask is accepted and read as it's drawn, and `floor.draw` prints the map's
