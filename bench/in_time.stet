@@ -2,8 +2,9 @@
 // each takes. Every floor passes the package's own check, and each part has to end in time.
 
 import random
-import rooms { Pin, Planner, Point, Room, Shape, Site, default_effort }
+import rooms { Floor, Level, Pin, Planner, Point, Room, Shape, Site, default_effort }
 import ./castle
+import ./digest { mix_floor }
 import ./levels { Connections, dungeon, grid, level_of, path, ring }
 import ./shapes { corridor, ragged, rectangle }
 import ../demo/drawings
@@ -22,7 +23,16 @@ data Trial {
   entrance: Int? = none,
   seed: Int = 1,
   is_possible: Bool = true,
+  // That of the floor which this seed has always had.
+  digest: u64? = none,
   preparing_limit: Duration = 200ms,
+}
+
+fn Trial.level(self) -> Level {
+  var level = level_of(@shapes, @connections, min_rooms: @first_rooms.size)
+  for index, room in @first_rooms { level.rooms[index] = room }
+  (level.site, level.pins, level.entrance) = (@site, @pins, @entrance)
+  level
 }
 
 // A hall of 27 by 27 with a pillar on every other tile, which takes over 300 rectangles to cover.
@@ -392,6 +402,27 @@ fn entrance_trials() -> List<Trial> {
   })
 }
 
+// The sheets have 300 million tiles in all, and hardly any are drawn on.
+fn sheet_trials() -> List<Trial> {
+  shapes = castle.shapes().map(shape => on_sheet(shape, 1024))
+  first_rooms = List.filled(300, Room { shapes: List.filled_by(shapes.size, i => i) })
+  floors: List<(Connections, Int, u64)> = [
+    ([], 0, 0xef48_ec4f_6175_4e68),
+    ([], 1, 0xd279_ac17_c66f_c0c6),
+    (path(300), 0, 0x94dc_9644_8538_3687),
+    (path(300), 1, 0x447b_c116_f23d_7348),
+  ]
+
+  floors.map(((connections, seed, digest)) => Trial {
+    name: "300 rooms on sheets of 1,024, with {connections.size} connections and seed {seed}",
+    shapes,
+    connections,
+    first_rooms,
+    seed,
+    digest,
+  })
+}
+
 // How long a fixed job takes on the machine that the limits were chosen on.
 const usual_sorting_time = 20ms
 
@@ -408,9 +439,7 @@ fn slowness() -> F64 {
 
 // Returns whether the level was prepared and searched in time.
 fn is_in_time(trial: Trial) -> Bool {
-  var level = level_of(trial.shapes, trial.connections)
-  for index, room in trial.first_rooms { level.rooms[index] = room }
-  (level.site, level.pins, level.entrance) = (trial.site, trial.pins, trial.entrance)
+  level = trial.level()
 
   // The default is meant for a few hundred rooms of an ordinary size.
   max_effort = if trial.is_possible { 20 * default_effort } else { default_effort }
@@ -418,15 +447,12 @@ fn is_in_time(trial: Trial) -> Bool {
   start = Clock.monotonic()
   planner = Planner.new(level)
   prepared = Clock.monotonic()
-  is_found = {
-    _ = planner.arrange(trial.seed, max_effort)
-    true
-  } catch _ {
-    false
-  }
-
+  floor: Floor? = planner.arrange(trial.seed, max_effort) catch _ { none }
   (preparing, searching) = (prepared - start, Clock.monotonic() - prepared)
-  if is_found != trial.is_possible { panic("{trial.name}: the wrong outcome") }
+  if (floor is not none) != trial.is_possible { panic("{trial.name}: the wrong outcome") }
+  if trial.digest is some(digest) and floor.map(found => mix_floor(0, found)) != digest {
+    panic("{trial.name}: the floor has changed")
+  }
 
   scale = max(slowness_before, slowness())
   Console.print(
@@ -446,7 +472,8 @@ fn main() -> u8 {
       + site_trials()
       + tree_trials()
       + easy_trials()
-      + entrance_trials() {
+      + entrance_trials()
+      + sheet_trials() {
     // A busy machine can spoil one run, but slow code is slow every time.
     if not (is_in_time(trial) or is_in_time(trial) or is_in_time(trial)) {
       Log.line("{trial.name}: too slow")

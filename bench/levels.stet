@@ -6,11 +6,10 @@ import rooms { Level, Room, Shape }
 pub type Connections = List<(Int, Int)>
 
 // A level in which any room can have any shape.
-pub fn level_of(shapes: [Shape], connections: Connections) -> Level {
-  last_room =
-    connections.map(((a, b)) => max(a, b)).max() else panic("every graph has a connection")
+pub fn level_of(shapes: [Shape], connections: Connections, min_rooms: Size = 0) -> Level {
+  joined = connections.map(((a, b)) => max(a, b) + 1).max() else 0
   room = Room { shapes: List.filled_by(shapes.size, index => index) }
-  Level { shapes, rooms: List.filled(last_room + 1, room), connections }
+  Level { shapes, rooms: List.filled(max(joined, min_rooms), room), connections }
 }
 
 pub fn path(room_count: Size) -> Connections {
