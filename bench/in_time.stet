@@ -6,7 +6,7 @@ import rooms { Floor, Level, Pin, Planner, Point, Room, Shape, Site, default_eff
 import ./castle
 import ./digest { mix_floor }
 import ./levels { Connections, dungeon, grid, level_of, path, ring }
-import ./shapes { corridor, ragged, rectangle }
+import ./shapes { corridor, on_sheet, ragged, rectangle }
 import ../demo/drawings
 
 // The limit that NOTES.md gives. A search that gives up should take about half of it.
@@ -40,15 +40,6 @@ fn forest() -> Shape {
   points = List.filled_by(27 * 27, i => Point { x: i % 27, y: i / 27 })
   is_floor = points.map(at => 0 < at.x < 26 and 0 < at.y < 26 and (at.x + at.y) % 2 == 0)
   Shape.from_mask(27, is_floor, [Point { x: 0, y: 1 }, Point { x: 26, y: 1 }], may_turn: true)
-}
-
-// The same room, in the middle of a square sheet that's otherwise blank.
-fn on_sheet(shape: Shape, size: Size) -> Shape {
-  corner = Point { x: (size - shape.width) / 2, y: (size - shape.height) / 2 }
-  points = List.filled_by(size * size, i => Point { x: i % size, y: i / size })
-  is_floor = points.map(at => shape.tile(at.minus(corner)) == :floor)
-  doors = shape.doors.map(door => door.at.plus(corner))
-  Shape.from_mask(size, is_floor, doors, shape.may_turn, shape.may_mirror)
 }
 
 // Three rooms that each lead to the same three others can't be drawn without a crossing.

@@ -58,3 +58,17 @@ pub fn door_places(shape: Shape) -> List<Point> {
     shape.tile(at.step(inward.opposite())) == :outside
   })
 }
+
+// The same room, in the middle of a square sheet that's otherwise blank.
+pub fn on_sheet(shape: Shape, size: Size) -> Shape {
+  corner = Point { x: (size - shape.width) / 2, y: (size - shape.height) / 2 }
+  on_sheet_at(shape, size, size, corner)
+}
+
+// The same, anywhere on any sheet.
+pub fn on_sheet_at(shape: Shape, width: Size, height: Size, corner: Point) -> Shape {
+  points = List.filled_by(width * height, i => Point { x: i % width, y: i / width })
+  is_floor = points.map(at => shape.tile(at.minus(corner)) == :floor)
+  doors = shape.doors.map(door => door.at.plus(corner))
+  Shape.from_mask(width, is_floor, doors, shape.may_turn, shape.may_mirror)
+}
