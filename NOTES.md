@@ -18,7 +18,8 @@
 6. The search ends during a loading screen, with a floor, the loop that it couldn't close or the
    room that had no space. With the default effort that's within a second, including the time to
    explain a failure.
-7. A blank margin never changes how the rooms fit together, or which failure I get.
+7. A blank margin never changes how the rooms fit together, or which failure I get, and doesn't slow
+   `arrange`.
 8. On a site, nothing of any room is off the site or on a blocked tile, and every pinned point is
    on its tile.
 9. A level with no site gets the floor or failure that it did before there were sites, from each

@@ -233,9 +233,9 @@ and 20 seeds. `Planner.new` takes under a millisecond for each.
 With the default effort, the slowest searches that we could find gave up after 0.6 to 0.95 s, on a
 site or not, including the loops that they tried alone. They had long rows of doors, or 200 shapes
 with 32 doors each and one large room. The check of a finished floor isn't counted as effort. It
-takes a nanosecond or two for each tile of each room's drawing, blank ones included, and 10 to 15 ns
-for each blocked tile of a site. Nor is choosing a front door, which added at most 25 ms to the
-largest levels that we tried.
+takes a few nanoseconds for each tile of the rectangle around each room's walls, and 10 to 15 ns for
+each blocked tile of a site. A blank margin takes no time. Nor is choosing a front door counted,
+which added at most 25 ms to the largest levels that we tried.
 
 The default effort suits a few hundred rooms of an ordinary size. Rooms that are hundreds of tiles
 across can use it up in 10 ms, so give those more. `floor.tiles` covers the floor's whole rectangle,
@@ -329,7 +329,8 @@ That it gives the same answers as the slower route is only tested.
   reach it.
 - A bad entrance is refused. A good one changes no room, doorway or failure, and no tile of the map
   but the front door's.
-- A level with blank margins gets the floor or the failure that its cropped drawings do.
+- A level with blank margins gets the floor or the failure that its cropped drawings do, and as
+  quickly (test/margins.sh).
 - The same seed and level give the same floor, with or without AVX-512. The compiler also makes sure
   that the planner reads no clock or outside randomness.
 - The planner gives the same floor or failure as the plain one in plain.tests, for the same level,

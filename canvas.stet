@@ -1,5 +1,5 @@
 // What the rooms so far have put on each tile of the map. The check draws the rooms on it one at a
-// time, so its work is in proportion to their drawings, however many of those lie in one place.
+// time, so its work is in proportion to their sizes, however many of them lie in one place.
 
 import ./floor { Placement }
 import ./geometry { Point }
@@ -8,7 +8,7 @@ import ./rules { tile_of }
 import ./shape { Tile }
 
 // A long, winding floor leaves most of its map blank. So each row is cut into strips, and only
-// those that a room's area touches are kept, by their number in the row and their y.
+// those that a room's walls span are kept, by their number in the row and their y.
 pub type Canvas { strips: Map<(Int, Int), Strip> }
 
 const strip_size = 32
@@ -52,16 +52,17 @@ pub fn Canvas.draw(edit self, level: Level, room: Placement) -> Bool {
     @has_room_up_to(old self, level, room, room.area.left, room.area.bottom)
   }
 
-  for y in room.area.top..room.area.bottom {
+  walls = room.walls(level.shapes[room.shape])
+  for y in walls.top..walls.bottom {
     invariant @has_room_up_to(old self, level, room, room.area.left, y)
 
-    var x = room.area.left
-    while x < room.area.right {
+    var x = walls.left
+    while x < walls.right {
       // The row has been drawn as far as x.
-      invariant room.area.left <= x
+      invariant walls.left <= x
       invariant @has_room_up_to(old self, level, room, x, y)
 
-      end = min(room.area.right, (x.floor_div(strip_size) + 1) * strip_size)
+      end = min(walls.right, (x.floor_div(strip_size) + 1) * strip_size)
       if not @draw_strip(level, room, x, end, y) { return false }
       x = end
     }

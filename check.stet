@@ -58,8 +58,9 @@ fn is_within(level: Level, room: Placement, width: Int, height: Int) -> Bool {
   claim result == rules.is_within(level, room, width, height)
 
   shape = level.shapes[room.shape]
-  for y in room.area.top..room.area.bottom {
-    for x in room.area.left..room.area.right {
+  walls = room.walls(shape)
+  for y in walls.top..walls.bottom {
+    for x in walls.left..walls.right {
       if 0 <= x < width and 0 <= y < height { continue }
       if room.tile(shape, Point { x, y }) != :outside { return false }
     }

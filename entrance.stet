@@ -14,7 +14,7 @@ pub fn front_door_of(level: Level, rooms: [Placement]) -> Door? {
 
   room = rooms[try level.entrance]
   shape = level.shapes[room.shape]
-  Area { left, top, right, bottom } = room.area
+  Area { left, top, right, bottom } = room.walls(shape)
   near = Area { left: left - 1, top: top - 1, right: right + 1, bottom: bottom + 1 }
   obstacles = Obstacles.new(level, rooms, near)
   for y in reverse top..bottom {
@@ -91,7 +91,7 @@ fn Obstacles.add_room(edit self, level: Level, room: Placement) {
   claim @has_room_up_to(old self, level, room, @area.left, @area.bottom)
 
   shape = level.shapes[room.shape]
-  common = room.area.intersection(@area)
+  common = room.walls(shape).intersection(@area)
   for y in common.top..common.bottom {
     for x in common.left..common.right {
       invariant @has_room_up_to(old self, level, room, x, y)

@@ -41,6 +41,22 @@ pub fn Placement.tile(self, shape: Shape, at: Point) -> Tile {
   shape.tile(@orientation.undo(at.minus(@area.corner()), shape.width, shape.height))
 }
 
+// Returns the part of the room's area that's within its blank margin. A margin can be thousands of
+// times the size of the room, so a loop over a room's tiles should cover only this.
+internal fn Placement.walls(self, shape: Shape) -> Area {
+  claim @area.left <= result.left and result.right <= @area.right
+  claim @area.top <= result.top and result.bottom <= @area.bottom
+  claim every y in @area.top..@area.bottom {
+    every x in @area.left..@area.right {
+      (column, row) = rules.drawn_point(shape, self, x, y)
+      shape.drawn_at(column, row) == :outside or result.has(Point { x, y })
+    }
+  }
+
+  turned = @orientation.apply_to_area(shape.walls(), shape.width, shape.height)
+  turned.moved(@area.corner()).intersection(@area)
+}
+
 // Returns the floor's tiles, row by row, given the level that it was made from. Only a doorway or
 // the front door is a `:door`, and every other door has become wall.
 pub fn Floor.tiles(self, level: Level) -> List<Tile> {
@@ -94,8 +110,9 @@ fn Floor.add_room(self, level: Level, room: Placement, edit tiles: [Tile]) {
   claim @has_room_up_to(level, room, old tiles, tiles, room.area.left, room.area.bottom)
 
   shape = level.shapes[room.shape]
-  for y in room.area.top..room.area.bottom {
-    for x in room.area.left..room.area.right {
+  walls = room.walls(shape)
+  for y in walls.top..walls.bottom {
+    for x in walls.left..walls.right {
       invariant @has_room_up_to(level, room, old tiles, tiles, x, y)
 
       tile = room.tile(shape, Point { x, y })

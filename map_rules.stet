@@ -160,6 +160,23 @@ pub proof fn the_front_door_leads_outside(level: Level, floor: Floor, door: Door
     and tile_of(level, floor.rooms[entrance], x, y) == :door
   claim not has_doorway(floor, floor.doorways.size, x, y)
   claim tile_on_map(level, floor, x + dx, y + dy) == :outside
+
+  // A doorway has floor on two sides, and one of those would have its wall on the tile ahead.
+  prove every i in 0..floor.doorways.size { not is_doorway_of(floor, i, x, y) } by {
+    prove rules.is_joined(level, floor, i)
+
+    (from, to) = level.connections[i]
+    (east, south) = (floor.doorways[i].facing.dx, floor.doorways[i].facing.dy)
+    if is_doorway_of(floor, i, x, y) {
+      if touch(x - east, y - south, x + dx, y + dy) {
+        wall_surrounds(level, floor.rooms[from], x - east, y - south, x + dx, y + dy)
+        rules.stays_in_area(level, floor, from, x + dx, y + dy)
+      } else {
+        wall_surrounds(level, floor.rooms[to], x + east, y + south, x + dx, y + dy)
+        rules.stays_in_area(level, floor, to, x + dx, y + dy)
+      }
+    }
+  }
 }
 
 // The map has nothing on a site's blocked tiles.

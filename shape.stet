@@ -16,6 +16,7 @@ pub type Shape {
   pub readonly width: Size,
   pub readonly height: Size,
   drawing: Drawing,
+  walls: Area,
   // In reading order.
   pub readonly doors: List<Door>,
   pub readonly may_turn: Bool,
@@ -24,6 +25,7 @@ pub type Shape {
   claim @width == @drawing.width and @height == @drawing.height
   // No floor touches the outside, even at a corner.
   claim @drawing.is_walled_in()
+  claim @drawing.is_blank_outside(@walls)
   // Each door that's listed leads straight from the floor to the outside.
   claim every door in @doors { @drawing.is_way_out(door) }
 
@@ -50,6 +52,14 @@ spec fn Drawing.is_near(self, x: Int, y: Int, tile: Tile) -> Bool {
 spec fn Drawing.is_walled_in(self) -> Bool {
   every y in 0..@height {
     every x in 0..@width { @at(x, y) != :floor or not @is_near(x, y, :outside) }
+  }
+}
+
+spec fn Drawing.is_blank_outside(self, area: Area) -> Bool {
+  every y in 0..@height {
+    every x in 0..@width {
+      @at(x, y) == :outside or (area.left <= x < area.right and area.top <= y < area.bottom)
+    }
   }
 }
 
@@ -140,9 +150,7 @@ pub fn Shape.points_where(self, matches: fn(Tile) -> Bool) -> List<Point> {
 }
 
 // Returns the smallest area of the drawing that holds its walls. The rest is a blank margin.
-internal fn Shape.walls(self) -> Area {
-  Area.around(@points_where(tile => tile != :outside), at => Area.sized(at, 1, 1))
-}
+internal fn Shape.walls(self) -> Area { @walls }
 
 // Returns the orientations that the designer has allowed, starting with the one that was drawn.
 pub fn Shape.orientations(self) -> List<Orientation> {
@@ -184,7 +192,22 @@ fn Shape.checked(take drawing: Drawing, may_turn: Bool, may_mirror: Bool) -> Sha
     doors.push(drawing.door_at(at) else fail :misplaced_door(at))
   }
 
-  Shape { width: drawing.width, height: drawing.height, drawing, doors, may_turn, may_mirror }
+  (width, height, walls) = (drawing.width, drawing.height, drawing.walls())
+  Shape { width, height, drawing, walls, doors, may_turn, may_mirror }
+}
+
+fn Drawing.walls(self) -> Area {
+  claim @is_blank_outside(result)
+
+  var left: Int = @width, top: Int = @height, right = 0, bottom = 0
+  for y in 0..@height {
+    for x in 0..@width {
+      if @tile(Point { x, y }) == :outside { continue }
+      (left, top, right, bottom) = (min(left, x), min(top, y), max(right, x + 1), y + 1)
+    }
+  }
+
+  Area { left, top, right, bottom }
 }
 
 // Returns the first tile of floor that touches the outside.
