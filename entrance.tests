@@ -5,7 +5,9 @@ import ./floor { Floor }
 import ./level { Room }
 import ./model
 import ./planner { Planner }
-import ./samples { demo_shapes, level_of, on_site, pin_of, random_level, redrawn, ring, settle }
+import ./samples {
+  demo_shapes, level_of, on_site, pin_of, random_level, rectangle, redrawn, ring, settle,
+}
 import ./shape { Shape }
 
 fn closets(count: Size, connections: [(Int, Int)]) -> Level {
@@ -93,6 +95,49 @@ test "an entrance with no door to spare still gets its floor" {
   floor = floor_of(entered_by(level, 0), seed)
   expect floor.front_door is none
   expect floor.draw(entered_by(level, 0)) == floor_of(level, seed).draw(level)
+}
+
+test "the castle's front door doesn't open on a closed courtyard" {
+  set_time_limit(120s)
+  planner = Planner.new(entered_by(castle.level(), 0))
+  expect planner.arrange(0).front_door == door_at(2, 18, :west)
+
+  seeds = List.filled_by(200, seed => Int(seed))
+  expect seeds.filter(seed => planner.arrange(seed).front_door is none)
+    == [1, 14, 64, 124, 156, 175, 180]
+}
+
+test "a door to a room's own courtyard is passed over" {
+  cloister = Shape.parse("""
+    ####+####
+    #.......#
+    #.##+##.#
+    #.#   #.#
+    #.#####.#
+    #.......#
+    #########
+    """)
+  level = entered_by(level_of([cloister], 1, []), 0)
+  expect floor_of(level, each(0..3)).front_door == door_at(4, 0, :north)
+}
+
+// The front door of one closet that's pinned among blocked tiles.
+fn front_door_among(width: Int, height: Int, middle: (Int, Int), blocked: [Point]) -> Door? {
+  level = pinned(closets(1, []), width, height, [middle])
+  floor_of(entered_by(on_site(level, width, height, blocked), 0), each(0..3)).front_door
+}
+
+test "blocked tiles can close a door in, and a diagonal step is no way out" {
+  rocks = [Point { x: 1, y: 5 }, Point { x: 3, y: 5 }, Point { x: 2, y: 6 }]
+  (count, expected) = each((3, door_at(0, 2, :west)), (2, door_at(2, 4, :south)))
+  expect front_door_among(5, 7, (2, 2), rocks[..count]) == expected
+}
+
+test "a site that's blocked all along its edge has no front door, and one gap is enough" {
+  edge = rectangle(0, 0, 9, 9).filter(at => at.x % 8 == 0 or at.y % 8 == 0)
+  expect edge.size == 32 and front_door_among(9, 9, (4, 4), edge) is none
+  expect front_door_among(9, 9, (4, 4), edge.filter(at => at != Point { x: 4, y: 0 }))
+    == door_at(4, 6, :south)
 }
 
 test "an entrance has to be one of the level's rooms" {
