@@ -1,13 +1,7 @@
 # Notes
 
 ## Open questions about the spec
-- **May the front door have another room's floor, or a doorway, straight ahead of it?** Here it may
-  not. The ticket passes over only a door with a wall or a blocked tile ahead. But rooms share
-  walls, so a spare door can face a neighbor's floor, and opening it would break rule 2.
-- **Does the player have to be able to walk to the front door from the edge of the map?** Here they
-  don't. Only the tile straight ahead is looked at, as the ticket says, so the door can open on a
-  courtyard that rooms or blocked tiles close in. With the castle's great hall as the entrance,
-  about a third of the seeds do that.
+None.
 
 ## Rules that must always hold
 1. Every connection that I asked for is a pair of aligned doors.
@@ -17,7 +11,7 @@
 5. The same seed and inputs always give the same floor.
 6. The search ends during a loading screen, with a floor, the loop that it couldn't close or the
    room that had no space. With the default effort that's within a second, including the time to
-   explain a failure.
+   explain a failure or to choose the front door.
 7. A blank margin never changes how the rooms fit together, or which failure I get, and doesn't slow
    `arrange`.
 8. On a site, nothing of any room is off the site or on a blocked tile, and every pinned point is
@@ -29,6 +23,10 @@
     the map differs.
 12. A level with no entrance gets the floor or failure that it did before there were entrances, and
     has no front door.
+13. A player can always walk from off the map to the front door, and a floor has one whenever a
+    spare door of the entrance allows that. The player steps north, south, east or west, over tiles
+    that have nothing of any room and aren't blocked.
+14. A door that faces another room's floor or doorway is never the front door.
 
 ## Other rules
 - A wall is one tile thick, and neighbors may share it. Two doors are aligned when they're the same
@@ -64,9 +62,9 @@
 - A pin needs a point for each shape that its room lists, even one that's passed over. It may give
   points for other shapes, and those are never looked at.
 - An entrance that isn't one of the level's rooms is refused, after any other mistake.
-- The front door is the entrance's door that's furthest south, and then furthest west, of those that
-  have nothing of any room and no blocked tile straight ahead. The edge of the map is no obstacle.
-  If there's no such door, the floor has no front door.
+- The front door is the furthest south, and then the furthest west, of the entrance's doors that a
+  player can walk to. One with the map's edge straight ahead counts. If there's no such door, the
+  floor has no front door.
 - With no site, a blank margin can change the front door, since it can put space between the
   entrance and a part that isn't connected to it.
 - On a site, a loop is named only if it also fails alone, without the site or the pins. Otherwise

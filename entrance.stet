@@ -9,8 +9,8 @@ import ./shape { Door }
 
 // Of the entrance's doors that have nothing straight ahead, returns the one that's furthest south,
 // and then furthest west. A door that a connection uses has the other room's floor ahead.
-pub fn front_door_of(level: Level, rooms: [Placement]) -> Door? {
-  claim rules.is_right_front_door(level, rooms, result)
+pub fn front_door_of(level: Level, rooms: [Placement], width: Int, height: Int) -> Door? {
+  claim rules.is_right_front_door(rules.Ground { level, rooms, width, height }, result)
 
   room = rooms[try level.entrance]
   shape = level.shapes[room.shape]

@@ -6,7 +6,8 @@ import ./level { Room }
 import ./model
 import ./planner { Planner }
 import ./samples {
-  demo_shapes, level_of, on_site, pin_of, random_level, rectangle, redrawn, ring, settle,
+  blocky_shape, demo_shapes, level_of, on_site, pin_of, random_level, rectangle, redrawn, ring,
+  settle,
 }
 import ./shape { Shape }
 
@@ -212,4 +213,38 @@ test "an entrance changes no room, doorway, failure or mistake of any level" (se
   }
 
   expect_only_front_door(level, sealed, entered, planner.arrange(seed, 100_000))
+}
+
+// With about two tiles in five blocked, open ground breaks up into pockets and long, winding paths.
+test "among any rocks, the front door is the one that a player finds by walking" (seed: u32) {
+  set_time_limit(120s)
+  var rng = random.new(seed)
+  shapes = List.filled_by(3, _ => blocky_shape(edit rng, 12))
+  (width, height) = (rng.between(24, 70), rng.between(24, 40))
+  level = on_site(level_of(shapes, 4, []), width, height)
+  sealed = floor_of(level, seed)
+  (tiles, percent) = (sealed.tiles(level), rng.between(10, 50))
+  var blocked = rectangle(0, 0, width, height).filter(at => {
+    tiles[at.y * width + at.x] == :outside and rng.below(100) < percent
+  })
+
+  // They can be listed in any order, and more than once.
+  blocked.append(rng.sample(blocked, 20))
+  rng.shuffle(edit blocked)
+  for room in 0..4 {
+    entered = entered_by(on_site(level, width, height, blocked), room)
+    expect front_door_of(entered, sealed.rooms, width, height) == model.front_door(entered, sealed)
+  }
+}
+
+test "and so it is with no site, where loops and the rooms themselves close ground in" (seed: u32) {
+  set_time_limit(120s)
+  var rng = random.new(seed)
+  level = level_of(demo_shapes(), 24, ring(0, 11) + ring(12, 19) + [(3, 12), (20, 21)])
+  sealed = floor_of(level, seed)
+  for _ in 0..4 {
+    entered = entered_by(level, rng.below(24))
+    expect front_door_of(entered, sealed.rooms, sealed.width, sealed.height)
+      == model.front_door(entered, sealed)
+  }
 }

@@ -89,6 +89,18 @@ pub fn loops_from(connections: [(Int, Int)], path: [Int]) -> List<List<Int>> {
   loops
 }
 
+// Whether a player can walk from a tile off the map, without stepping on any of these.
+fn can_walk_off(floor: Floor, obstacles: Set<(Int, Int)>, from: Point) -> Bool {
+  var seen = Set<(Int, Int)>(), next: List<(Int, Int)> = [(from.x, from.y)]
+  while next.pop() is some((x, y)) {
+    if obstacles.has((x, y)) or not seen.add((x, y)) { continue }
+    if not (0 <= x < floor.width and 0 <= y < floor.height) { return true }
+    next.extend([(x, y - 1), (x, y + 1), (x + 1, y), (x - 1, y)])
+  }
+
+  false
+}
+
 // The front door that a floor's rooms and doorways call for.
 pub fn front_door(level: Level, floor: Floor) -> Door? {
   entrance = try level.entrance
@@ -96,17 +108,16 @@ pub fn front_door(level: Level, floor: Floor) -> Door? {
     stamp(level.shapes[room.shape], room.orientation, room.area.left, room.area.top)
   })
 
+  var obstacles = Set.of(stamps.flat_map(tiles => tiles.keys()))
+  if level.site is some(site) { obstacles.extend(site.blocked.map(at => (at.x, at.y))) }
+
   var spare = List<Door>()
   for (x, y) in doors(stamps[entrance]) {
     if floor.doorways.any(doorway => doorway.at == Point { x, y }) { continue }
     facing = Side.all.first_where(side => stamps[entrance].get((x - side.dx, y - side.dy)) == '.')
       else panic("a door has floor behind it")
     ahead = Point { x: x + facing.dx, y: y + facing.dy }
-    if level.site is some(site) and site.blocked.has(ahead) { continue }
-
-    // This is a wall, or else a floor or a doorway, to which there mustn't be another way.
-    if stamps.any(tiles => tiles.has((ahead.x, ahead.y))) { continue }
-    spare.push(Door { at: Point { x, y }, facing })
+    if can_walk_off(floor, obstacles, ahead) { spare.push(Door { at: Point { x, y }, facing }) }
   }
 
   spare.min_by(door => (-door.at.y, door.at.x))

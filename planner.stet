@@ -50,7 +50,8 @@ pub fn Planner.arrange(self, seed: i128, max_effort: Int = default_effort) -> Fl
     uses nothing {
   claim if succeeds { rules.are_kept(@level, result) }
   claim if succeeds {
-    rules.is_right_front_door(@level, result.rooms, result.front_door)
+    Floor { width, height, rooms, front_door, .. } = result
+    rules.is_right_front_door(rules.Ground { level: @level, rooms, width, height }, front_door)
   }
 
   var spots = List<Spot?>.filled(@level.rooms.size, none), effort = 0
@@ -75,7 +76,7 @@ pub fn Planner.arrange(self, seed: i128, max_effort: Int = default_effort) -> Fl
   }
 
   doorways = @level.connections.map(((from, to)) => @doorway(placed[from], placed[to], edit rng))
-  front_door = front_door_of(@level, rooms)
+  front_door = front_door_of(@level, rooms, width, height)
   floor = Floor { width, height, rooms, doorways, front_door }
   if not check.keeps_rules(@level, floor) {
     panic("the search returned a floor that breaks a rule")

@@ -1,5 +1,5 @@
-// Rules 1 to 4, 8 and 10 of NOTES.md, as the proofs state them. Nothing here runs, or calls the
-// code that it judges.
+// Rules 1 to 4, 8, 10, 13 and 14 of NOTES.md, as the proofs state them. Nothing here runs, or calls
+// the code that it judges.
 
 import ./floor { Floor, Placement }
 import ./geometry { Side }
@@ -108,21 +108,45 @@ pub spec fn can_be_front_door(
     and not is_obstacle(level, rooms, x + facing.dx, y + facing.dy)
 }
 
-// Of the doors that can be the front door, this is the furthest south, and then the furthest west.
-// It's none only if there's no such door.
-pub spec fn is_right_front_door(level: Level, rooms: [Placement], chosen: Door?) -> Bool {
-  (if chosen is some(door) {
-    can_be_front_door(level, rooms, door.at.x, door.at.y, door.facing)
-  })
+// Of the doors that can be the front door and that a player can get to, this is the furthest south,
+// and then the furthest west. It's none only if there's no such door.
+pub spec fn is_right_front_door(ground: Ground, chosen: Door?) -> Bool {
+  (if chosen is some(door) { ground.is_way_in(door.at.x, door.at.y, door.facing) })
     and every y: Int {
       every x: Int {
         every facing: Side {
-          if can_be_front_door(level, rooms, x, y, facing) {
+          if ground.is_way_in(x, y, facing) {
             chosen is some(door) and (y < door.at.y or (y == door.at.y and door.at.x <= x))
           }
         }
       }
     }
+}
+
+// A level's rooms as they lie on a map of some size.
+pub spec data Ground { level: Level, rooms: List<Placement>, width: Int, height: Int }
+
+pub spec fn Ground.is_way_in(self, x: Int, y: Int, facing: Side) -> Bool {
+  can_be_front_door(@level, @rooms, x, y, facing) and @can_walk_off(x + facing.dx, y + facing.dy)
+}
+
+// A number of steps, with no limit.
+pub spec data Steps { count: Int }
+
+// Whether a player can walk from a tile off the map, by steps to the north, south, east or west
+// that never meet an obstacle.
+pub spec fn Ground.can_walk_off(self, x: Int, y: Int) -> Bool {
+  any steps: Steps { @can_walk_off_in(x, y, steps.count) }
+}
+
+pub spec fn Ground.can_walk_off_in(self, x: Int, y: Int, steps: Int) -> Bool {
+  if is_obstacle(@level, @rooms, x, y) { return false }
+  if not (0 <= x < @width and 0 <= y < @height) { return true }
+  if steps <= 0 { return false }
+  @can_walk_off_in(x, y - 1, steps - 1)
+    or @can_walk_off_in(x, y + 1, steps - 1)
+    or @can_walk_off_in(x + 1, y, steps - 1)
+    or @can_walk_off_in(x - 1, y, steps - 1)
 }
 
 // Whether a room has anything on a tile, or it's blocked. A tile that's off the map is neither.
