@@ -105,15 +105,15 @@ Here `floor.front_door` is at (4, 8), and faces south, away from the room. It is
 `floor.doorways`. Naming an entrance changes nothing else about a floor or a failure.
 `Planner.new` refuses one that isn't a room, with `:unknown_entrance(room)`.
 
-A door is passed over if a connection uses it, or if a wall or a blocked tile is straight ahead. So
-is one that faces another room's floor or doorway, since it would be a way between rooms. The edge
-of the map is no obstacle. Of the rest, the front door is the furthest south, and then the furthest
-west.
-- **If the room has no door to spare, you still get the floor,** and `floor.front_door` is none. The
-  search doesn't try to keep a door free.
-- **The front door can open on a closed courtyard,** such as the inside of a loop, since only the
-  tile straight ahead is looked at. In the castle of bench/castle.stet, it does for about a third
-  of the seeds if the entrance is the great hall, which is on two loops.
+A door is passed over unless a player can walk off the map from the tile straight ahead of it, by
+steps to the north, south, east or west, over tiles that have nothing of any room and aren't
+blocked. So the front door never opens on a closed courtyard, or on another room's wall, floor or
+doorway. A door with the map's edge straight ahead counts. Of those that are left, the front door is
+the furthest south, and then the furthest west.
+- **If no door is left, you still get the floor,** and `floor.front_door` is none. The search
+  doesn't try to keep a door free. In the castle of bench/castle.stet, that happens for 7 seeds in
+  200 if the entrance is the great hall, which is on two loops.
+- **On a site, leave a way in.** One that's blocked all along its edge never has a front door.
 
 ## Fitting your map
 A level may have a site of up to 2,048 tiles each way, with any tiles blocked. On a site, a room may
@@ -198,7 +198,9 @@ On a site, each spot is also tested against a bitmap of the blocked tiles (terra
 its room's pin (plot.stet). Pinned rooms are placed first, and a path between two of them is treated
 as a loop (graph.stet). A part with no pin starts from a random place where its first room fits.
 
-The front door is chosen last, from the rooms as they lie (entrance.stet).
+The front door is chosen last, from the rooms as they lie (entrance.stet). The way out from each
+door is looked for a whole gap of a row at a time, and only in the rows that it leads to
+(outdoors.stet).
 
 Only the shapes that some room can have are prepared. Those that are at most 64 tiles across and
 have at most 32 doors take a faster route, with the same answers, up to 2,048 of them. A pair that
@@ -235,7 +237,8 @@ site or not, including the loops that they tried alone. They had long rows of do
 with 32 doors each and one large room. The check of a finished floor isn't counted as effort. It
 takes a few nanoseconds for each tile of the rectangle around each room's walls, and 10 to 15 ns for
 each blocked tile of a site. A blank margin takes no time. Nor is choosing a front door counted,
-which added at most 25 ms to the largest levels that we tried.
+which adds a few microseconds for the castle. It added 0.1 s for a closed courtyard 100,000 tiles
+across, and 0.1 to 0.2 s for a maze that fills the largest site.
 
 The default effort suits a few hundred rooms of an ordinary size. Rooms that are hundreds of tiles
 across can use it up in 10 ms, so give those more. `floor.tiles` covers the floor's whole rectangle,
@@ -269,8 +272,7 @@ The proofs say that any floor you get keeps the rules below. They don't say:
 - That you'll get a floor, that a failure names the right loop or room, or that a call ends without
   a panic. Those are only tested.
 - That a shape is what you drew. The proofs start from the `Shape`, and reading it is only tested.
-- That a player can walk everywhere. A room's floor may be in pieces, and the front door may open on
-  a closed courtyard.
+- That a player can walk everywhere indoors. A room's floor may be in pieces.
 
 **Proved of every floor that `arrange` returns** (rules.stet)
 - Each connection has one doorway, and there are no other doorways. It's on a door of both rooms,
@@ -288,9 +290,9 @@ These hold because they're **checked on every call** (check.stet), and the check
 exactly the floors that keep them. The search isn't proved, but a bug in it can't give you a floor
 that breaks one. It would panic instead.
 
-The choice of the front door is proved directly (entrance.stet). Of the entrance's doors that have
-no room and no blocked tile just ahead, it's the furthest south, and then the furthest west. If
-there's any such door, the floor has a front door.
+The choice of the front door is proved directly (entrance.stet, outdoors.stet). A player can walk
+off the map from the tile ahead of it, and of the entrance's doors for which that's so, it's the
+furthest south, and then the furthest west. If there's any such door, the floor has a front door.
 
 **Proved of the map that `floor.tiles` gives** for such a floor (map_rules.stet)
 - It has just the rooms' floors and walls, the doorways and any front door. Every other door is

@@ -13,7 +13,7 @@ pub data Floor {
   height: Size,
   rooms: List<Placement>,
   doorways: List<Doorway>,
-  // This is none if the level has no entrance, or that room has no door to spare.
+  // This is none if the level has no entrance, or a player can't walk to any spare door of it.
   front_door: Door? = none,
 }
 

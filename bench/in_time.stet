@@ -2,7 +2,7 @@
 // each takes. Every floor passes the package's own check, and each part has to end in time.
 
 import random
-import rooms { Floor, Level, Pin, Planner, Point, Room, Shape, Site, default_effort }
+import rooms { Floor, Level, Pin, Planner, Point, Room, Shape, Side, Site, default_effort }
 import ./castle
 import ./digest { mix_floor }
 import ./levels { Connections, dungeon, grid, level_of, path, ring }
@@ -23,6 +23,7 @@ data Trial {
   entrance: Int? = none,
   seed: Int = 1,
   is_possible: Bool = true,
+  has_front_door: Bool? = none,
   // That of the floor which this seed has always had.
   digest: u64? = none,
   preparing_limit: Duration = 200ms,
@@ -393,6 +394,60 @@ fn entrance_trials() -> List<Trial> {
   })
 }
 
+// A square with a door in each of some walls, at the same place as in every other such square.
+fn square(size: Size, sides: [Side]) -> Shape {
+  points = List.filled_by(size * size, i => Point { x: i % size, y: i / size })
+  is_floor = points.map(at => 0 < at.x < size - 1 and 0 < at.y < size - 1)
+  middle = size / 2
+  doors = sides.map(side => Point { x: middle * (1 + side.dx), y: middle * (1 + side.dy) })
+  Shape.from_mask(size, is_floor, doors)
+}
+
+// A loop that can only lie around a square, with `count` rooms on each side. The entrance's one
+// spare door faces the courtyard.
+fn cloister(size: Size, count: Size) -> Trial {
+  corners: List<List<Side>> = [[:south, :east], [:west, :south], [:north, :west], [:east, :north]]
+  others: List<List<Side>> = [[:west, :east], [:north, :south], [:west, :east, :south]]
+  var first_rooms = List.filled_by(4 * count, room => {
+    Room { shapes: [if room % count == 0 { room / count } else { 4 + room / count % 2 }] }
+  })
+
+  first_rooms[1] = Room { shapes: [6] }
+  Trial {
+    name: "a closed courtyard that's {count * (size - 1)} tiles across",
+    shapes: (corners + others).map(sides => square(size, sides)),
+    connections: ring(4 * count),
+    first_rooms,
+    entrance: 1,
+    has_front_door: false,
+    preparing_limit: 1.5s,
+  }
+}
+
+// The way from a door to the edge of the map is as long as can be, or there's a vast space to
+// search and no way at all.
+fn walking_trials() -> List<Trial> {
+  closet = copy castle.shapes()[..1]
+  mazes = [true, false].map(is_open => Trial {
+    name: "a maze that fills the largest site, and is {if is_open { "open" } else { "closed" }}",
+    shapes: closet,
+    connections: [],
+    first_rooms: [Room { shapes: [0] }],
+    site: site_where(2048, (x, y) => is_maze_wall(x, y) and not (is_open and (x, y) == (2045, 0))),
+    pins: [pin(closet, 0, 3, 3)],
+    entrance: 0,
+    has_front_door: is_open,
+  })
+
+  mazes + [cloister(5, 2500), cloister(201, 250)]
+}
+
+// A clearing in the top left corner leads to one path, which winds up and down the whole site.
+fn is_maze_wall(x: Int, y: Int) -> Bool {
+  if min(x, y) == 0 or max(x, y) >= 2046 { return true }
+  x >= 10 and x % 2 == 0 and y != if x % 4 == 0 { 1 } else { 2045 }
+}
+
 // The sheets have 300 million tiles in all, and hardly any are drawn on.
 fn sheet_trials() -> List<Trial> {
   shapes = castle.shapes().map(shape => on_sheet(shape, 1024))
@@ -441,6 +496,10 @@ fn is_in_time(trial: Trial) -> Bool {
   floor: Floor? = planner.arrange(trial.seed, max_effort) catch _ { none }
   (preparing, searching) = (prepared - start, Clock.monotonic() - prepared)
   if (floor is not none) != trial.is_possible { panic("{trial.name}: the wrong outcome") }
+  if trial.has_front_door is some(has_one) and (floor?.front_door is not none) != has_one {
+    panic("{trial.name}: the wrong front door")
+  }
+
   if trial.digest is some(digest) and floor.map(found => mix_floor(0, found)) != digest {
     panic("{trial.name}: the floor has changed")
   }
@@ -464,6 +523,7 @@ fn main() -> u8 {
       + tree_trials()
       + easy_trials()
       + entrance_trials()
+      + walking_trials()
       + sheet_trials() {
     // A busy machine can spoil one run, but slow code is slow every time.
     if not (is_in_time(trial) or is_in_time(trial) or is_in_time(trial)) {
