@@ -1,3 +1,5 @@
+import ./bench/castle
+import ./bench/digest { mix_floor }
 import ./bench/extremes { extreme_level }
 import ./model
 import ./samples { cell, gallery, level_of, random_connections, random_shape, ring }
@@ -38,6 +40,33 @@ test "a seed always gives the same floor, and other seeds give others" {
   }
 
   expect Set.of(floors.map(floor => floor.draw(level))).size >= 18
+}
+
+test "seeds that differ only in their top halves give different floors" {
+  set_time_limit(120s)
+  planner = Planner.new(castle.level())
+  tops: List<i128> = [
+    0,
+    0x1_0000_0000_0000_0000,
+    0x2_0000_0000_0000_0000,
+    0x4000_0000_0000_0000_0000_0000_0000_0000,
+  ]
+
+  for k in 0..100 {
+    expect Set.of(tops.map(top => mix_floor(0, planner.arrange(top + k)))).size == 4
+  }
+}
+
+test "the seeds from -2^63 to 2^64 - 1 keep the floors that they've always had" {
+  set_time_limit(120s)
+  planner = Planner.new(castle.level())
+  var digest: u64 = 0
+  for k in 0..100 { digest = mix_floor(digest, planner.arrange(k)) }
+  expect digest == 0x466e_ec85_884f_0dcb
+
+  ends: List<i128> = [-1, u64.max_value(), Int.min_value(), u64(1) << 63]
+  expect ends.map(seed => mix_floor(0, planner.arrange(seed)).hex(16))
+    == ["8d42e901a239f6d8", "8d42e901a239f6d8", "093a635ffaeef857", "093a635ffaeef857"]
 }
 
 test "a long loop finds its way back" {
