@@ -1,8 +1,9 @@
+import u128 { U128 }
 import ./bench/castle
 import ./bench/digest { mix_floor }
 import ./bench/extremes { extreme_level }
 import ./model
-import ./samples { cell, gallery, level_of, random_connections, random_shape, ring }
+import ./samples { cell, demo_shapes, gallery, level_of, random_connections, random_shape, ring }
 import ./shape { Shape }
 
 test "a loop of square rooms is closed" (seed: u32) {
@@ -54,6 +55,23 @@ test "seeds that differ only in their top halves give different floors" {
 
   for k in 0..100 {
     expect Set.of(tops.map(top => mix_floor(0, planner.arrange(top + k)))).size == 4
+  }
+}
+
+// Changing the same bit in both halves would show a seed's halves canceling out.
+test "changing any bit of any seed, or a bit of each half, changes the floor" (
+  high: u64,
+  low: u64,
+) {
+  set_time_limit(120s)
+  planner = Planner.new(level_of(demo_shapes()[..4], 12, ring(0, 11)[..11]))
+  var rng = random.new(high ^ low), floors = Set<u64>()
+  bits = rng.sample(List.filled_by(64, k => u64(1) << k), 3) + [0]
+  for top in bits {
+    for bottom in bits {
+      seed = U128 { high: high ^ top, low: low ^ bottom }.wrap_to_i128()
+      expect floors.add(mix_floor(0, planner.arrange(seed)))
+    }
   }
 }
 
