@@ -17,16 +17,17 @@ None.
 8. On a site, nothing of any room is off the site or on a blocked tile, and every pinned point is
    on its tile.
 9. A level with no site gets the floor or failure that it did before there were sites, from each
-   seed and effort, and as fast, apart from any front door.
+   effort and each seed from -2^63 to 2^64 - 1, and as fast, apart from any front door.
 10. The front door is one of the entrance's own drawn doors, and is never a connection's doorway.
 11. Naming an entrance never moves a room or a doorway, or changes a failure. At most one tile of
     the map differs.
-12. A level with no entrance gets the floor or failure that it did before there were entrances, and
-    has no front door.
+12. A level with no entrance gets the floor or failure that it did before there were entrances, from
+    each of those seeds, and has no front door.
 13. A player can always walk from off the map to the front door, and a floor has one whenever a
     spare door of the entrance allows that. The player steps north, south, east or west, over tiles
     that have nothing of any room and aren't blocked.
 14. A door that faces another room's floor or doorway is never the front door.
+15. Both halves of a seed count.
 
 ## Other rules
 - A wall is one tile thick, and neighbors may share it. Two doors are aligned when they're the same

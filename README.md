@@ -60,6 +60,10 @@ demo/main.stet is a larger example. Build it with `stet build demo/main.stet -o 
 | `floor.front_door` | The front door's tile and direction, or none. |
 | `floor.tiles(level)`, `floor.draw(level)` | The whole map, as tiles or as text. Doors that weren't used are wall. |
 
+A seed is an i128, and both halves count, so a game can put its world's number in the top one. It's
+hashed to 64 bits unless it's from -2^63 to 2^64 - 1. In that range, a negative seed gives the same
+floor as the one that's 2^64 higher.
+
 A failure means that the effort ran out, and not that there's no floor. Another seed or more effort
 may find one, and more doors or shapes help most. If the effort runs out before the search has
 reached an impossible loop, it names the obstacle that it had got to instead.
@@ -333,6 +337,7 @@ That it gives the same answers as the slower route is only tested.
   but the front door's.
 - A level with blank margins gets the floor or the failure that its cropped drawings do, and as
   quickly (test/margins.sh).
+- Changing any bit of a seed changes the floor of a level that has many.
 - The same seed and level give the same floor, with or without AVX-512. The compiler also makes sure
   that the planner reads no clock or outside randomness.
 - The planner gives the same floor or failure as the plain one in plain.tests, for the same level,

@@ -11,6 +11,7 @@ import ./model
 import ./order { Step, steps_for, steps_on_site }
 import ./pose { Pose, poses_of }
 import ./samples { without_margin }
+import ./seeds { stream_of }
 import ./site { Pin }
 import ./stuck { Stuck, explain, second_opinion }
 import ./terrain { Places, Terrain }
@@ -32,8 +33,7 @@ pub fn Planner.new(take level: Level) -> Planner fails LevelError {
 pub fn Planner.arrange(self, seed: i128, max_effort: Int) -> (Floor, Int) fails Stuck {
   var spots = List<Spot?>.filled(@level.rooms.size, none), effort = 0
   for index, steps in @wings {
-    var search =
-      Search.new(@catalog, @plot, steps, random.stream(seed, index + 1), max_effort - effort)
+    var search = Search.new(@catalog, @plot, steps, stream_of(seed, index + 1), max_effort - effort)
     found = search.run() catch stuck {
       room = steps[search.furthest_failure.1].room
       fail second_opinion(
@@ -43,7 +43,7 @@ pub fn Planner.arrange(self, seed: i128, max_effort: Int) -> (Floor, Int) fails 
         @plot is not none,
         max_effort,
         (alone, limit) => {
-          var trial = Search.new(@catalog, none, alone, random.stream(seed, 1), limit)
+          var trial = Search.new(@catalog, none, alone, stream_of(seed, 1), limit)
           _ = trial.run() catch _ { return none }
           trial.effort
         },
@@ -54,7 +54,7 @@ pub fn Planner.arrange(self, seed: i128, max_effort: Int) -> (Floor, Int) fails 
     effort += search.effort
   }
 
-  var rng = random.stream(seed, 0), width = 0, height = 0
+  var rng = stream_of(seed, 0), width = 0, height = 0
   var placed = spots.map(spot => spot else panic("every room is in a wing"))
   var rooms = List.filled_by(placed.size, room => @placement(room, placed[room], edit rng))
   for steps in @wings {

@@ -13,6 +13,7 @@ import ./plot { Plot }
 import ./pose { Spot }
 import ./rules
 import ./search { Search }
+import ./seeds { stream_of }
 import ./stuck { Stuck, second_opinion }
 
 // A search that uses all of this takes under a second, and often a tenth of that.
@@ -56,8 +57,7 @@ pub fn Planner.arrange(self, seed: i128, max_effort: Int = default_effort) -> Fl
 
   var spots = List<Spot?>.filled(@level.rooms.size, none), effort = 0
   for index, steps in @wings {
-    var search =
-      Search.new(@catalog, @plot, steps, random.stream(seed, index + 1), max_effort - effort)
+    var search = Search.new(@catalog, @plot, steps, stream_of(seed, index + 1), max_effort - effort)
     found = search.run() catch stuck {
       fail @reconsider(stuck, search.stuck_room(), seed, max_effort)
     }
@@ -66,7 +66,7 @@ pub fn Planner.arrange(self, seed: i128, max_effort: Int = default_effort) -> Fl
     if index + 1 < @wings.size { effort += search.total_effort() }
   }
 
-  var rng = random.stream(seed, 0)
+  var rng = stream_of(seed, 0)
   var placed = spots.map(spot => spot else panic("every room is in a wing"))
   var rooms = List.filled_by(placed.size, room => @placement(room, placed[room], edit rng))
   (width, height) = if @level.site is some(site) {
@@ -113,7 +113,7 @@ fn Planner.reconsider(self, stuck: Stuck, room: Int, seed: i128, max_effort: Int
     @plot is not none,
     max_effort,
     (steps, effort) => {
-      var search = Search.new(@catalog, none, steps, random.stream(seed, 1), effort)
+      var search = Search.new(@catalog, none, steps, stream_of(seed, 1), effort)
       _ = search.run() catch _ { return none }
       search.total_effort()
     },

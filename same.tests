@@ -12,7 +12,7 @@ import ./planner { Planner }
 import ./samples { blocky_shape, cell, gallery, level_of, random_level, ring, settle }
 import ./shape { Shape }
 
-fn expect_same(level: Level, seed: Int, max_effort: Int) {
+fn expect_same(level: Level, seed: i128, max_effort: Int) {
   model = plain.Planner.new(level) catch mistake {
     _ = Planner.new(level) catch found {
       expect found == mistake
@@ -33,7 +33,7 @@ fn expect_same(level: Level, seed: Int, max_effort: Int) {
 }
 
 // Returns the effort that it took to find a floor, if one was found.
-fn expect_same_answer(model: plain.Planner, planner: Planner, seed: Int, max_effort: Int) -> Int? {
+fn expect_same_answer(model: plain.Planner, planner: Planner, seed: i128, max_effort: Int) -> Int? {
   (floor, effort) = model.arrange(seed, max_effort) catch stuck {
     _ = planner.arrange(seed, max_effort) catch found {
       expect found == stuck
@@ -55,6 +55,12 @@ test "a generated level gets the plain planner's answer" (seed: u32) {
   set_time_limit(120s)
   var rng = random.new(seed)
   expect_same(random_level(edit rng), seed, 100_000)
+}
+
+test "so it does from a seed of 128 bits" (seed: i128) {
+  set_time_limit(120s)
+  var rng = random.new(seed)
+  expect_same(random_level(edit rng), seed, 30_000)
 }
 
 test "so does a mesh, in which a room can have to meet three others" (seed: u32) {
