@@ -469,6 +469,26 @@ fn sheet_trials() -> List<Trial> {
   })
 }
 
+// 200 ragged shapes and the closet, on the largest site with one tile in `rarity` blocked. A site
+// may add 2 s to preparing, and here that has to cover the shapes' own bitmaps too.
+fn among_rocks(size: Int, bars: Size, rarity: Int) -> Trial {
+  var rng = random.new(rarity)
+  Trial {
+    name: "200 shapes of {bars} bars in {size} tiles, with one tile in {rarity} blocked",
+    shapes: ragged_shapes(200, size, bars, 16, is_free: true) + [Shape.parse(drawings.closet)],
+    connections: path(4),
+    site: site_where(2048, (_, _) => rng.below(rarity) == 0),
+    preparing_limit: 2s,
+  }
+}
+
+fn rocky_trials() -> List<Trial> {
+  [
+    Trial { ..among_rocks(64, 20, 200), digest: 0x66f3_35b0_8ef8_c35c },
+    Trial { ..among_rocks(27, 20, 33), digest: 0xaceb_108f_44d7_65b7 },
+  ]
+}
+
 // How long a fixed job takes on the machine that the limits were chosen on.
 const usual_sorting_time = 20ms
 
@@ -524,7 +544,8 @@ fn main() -> u8 {
       + easy_trials()
       + entrance_trials()
       + walking_trials()
-      + sheet_trials() {
+      + sheet_trials()
+      + rocky_trials() {
     // A busy machine can spoil one run, but slow code is slow every time.
     if not (is_in_time(trial) or is_in_time(trial) or is_in_time(trial)) {
       Log.line("{trial.name}: too slow")
