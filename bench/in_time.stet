@@ -482,11 +482,26 @@ fn among_rocks(size: Int, bars: Size, rarity: Int) -> Trial {
   }
 }
 
+// It's slowest to tell where a shape fits if it nearly does everywhere. So these have from 4 to 16
+// rocks in the space that a shape takes, and one room, which can have any shape.
+fn drawn_rocky_trial(seed: Int) -> Trial {
+  var rng = random.new(seed)
+  (size, bars) = (rng.between(16, 64), rng.between(8, 80))
+  tile_count = ragged_shapes(10, size, bars, 0, is_free: false)
+    .sum(shape => { shape.points_where(tile => tile != :outside).size })
+
+  Trial {
+    ..among_rocks(size, bars, tile_count / (10 * rng.between(4, 16))),
+    connections: [],
+    first_rooms: [Room { shapes: List.filled_by(201, i => i) }],
+  }
+}
+
 fn rocky_trials() -> List<Trial> {
   [
     Trial { ..among_rocks(64, 20, 200), digest: 0x66f3_35b0_8ef8_c35c },
     Trial { ..among_rocks(27, 20, 33), digest: 0xaceb_108f_44d7_65b7 },
-  ]
+  ] + List.filled_by(6, seed => drawn_rocky_trial(seed))
 }
 
 // How long a fixed job takes on the machine that the limits were chosen on.
