@@ -201,6 +201,7 @@ cheapest to move, and reaches further back if that keeps failing (blame.stet).
 On a site, each spot is also tested against a bitmap of the blocked tiles (terrain.stet) and against
 its room's pin (plot.stet). Pinned rooms are placed first, and a path between two of them is treated
 as a loop (graph.stet). A part with no pin starts from a random place where its first room fits.
+Those are found a thousand at a time (shadows.stet).
 
 The front door is chosen last, from the rooms as they lie (entrance.stet). The way out from each
 door is looked for a whole gap of a row at a time, and only in the rows that it leads to
@@ -265,8 +266,9 @@ by 20 or a room with 40 doors adds under a tenth to the time and the memory. A h
 at 300 by 200, the memory is a little over double. A shape that no room has adds nothing.
 
 A site adds the time to find where each shape fits. That's under a millisecond for the castle's. At
-2,048 by 2,048 it's up to 0.1 s for nine shapes, and for 200 it's from 0.1 s if the site is mostly
-open to 2 s if they fit nowhere on it.
+2,048 by 2,048 it's up to 0.1 s for nine shapes, and at most 2 s for 200 like those in the table,
+wherever the blocked tiles are. It's slowest among scattered rocks that they nearly fit between,
+which add about 0.4 s.
 
 On one core, preparing takes over three times as long as that. It also grows with the square of the
 rooms in one cluster of loops, and takes half a second for a loop of 10,000.
@@ -345,7 +347,7 @@ That it gives the same answers as the slower route is only tested.
   compares longer searches, and the benchmark's game still has the floors that it had before it was
   tuned, and before there were sites. Both planners use terrain.stet, which is compared with a plain
   model.
-- A search ends within a second, and 200 ragged shapes are prepared within one. test/in_time.sh
-  times the slowest kinds of level that we know of, and allows for a slower machine.
+- A search ends within a second, and 200 ragged shapes are prepared within one, or two among rocks.
+  test/in_time.sh times the slowest kinds of level that we know of, and allows for a slower machine.
 - One shape that's off the faster route at most doubles the time and the memory of preparing 200
   ragged ones. test/large_room.sh tries shapes of up to 110 tiles across.

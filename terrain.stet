@@ -4,11 +4,14 @@ import random
 import ./bitmap { Bitmap }
 import ./geometry { Area, Point, origin }
 import ./pose { Pose }
+import ./shadows { Look, Shadows, band_height, is_blank, looks_along }
 
-pub type Terrain { area: Area, blocked: Bitmap }
+pub type Terrain { area: Area, blocked: Bitmap, shadows: Shadows }
 
-pub fn Terrain.new(width: Int, height: Int, blocked: [Point]) -> Terrain {
-  Terrain { area: Area.sized(origin, width, height), blocked: Bitmap.of(blocked) }
+pub fn Terrain.new(width: Int, height: Int, points: [Point]) -> Terrain {
+  blocked = Bitmap.of(points)
+  shadows = Shadows.new(width, height, blocked)
+  Terrain { area: Area.sized(origin, width, height), blocked, shadows }
 }
 
 // Whether all of a pose is on open tiles. It adds the cost of finding out to `effort`.
@@ -39,16 +42,30 @@ pub fn Places.new(terrain: Terrain, pose: Pose) -> Places {
 
   var places = Places { runs: runs_of(pose.body), corners }
   if corners.is_empty() { return places }
+
+  looks = places.looks()
   for number in 0..corners.width().ceil_div(64) * corners.height().ceil_div(64) {
     patch = places.patch(number)
-    for y in patch.top..patch.bottom {
-      if places.row(terrain, patch, y) == 0 { continue }
-      places.patches.push(u16(number))
-      break
-    }
+    is_far = pose.body.area.moved(patch.corner()).intersection(terrain.blocked.area).is_empty()
+    if is_far or terrain.has_clear_corner(looks, patch) { places.patches.push(u16(number)) }
   }
 
   places
+}
+
+// The longest come first, since they rule out the most.
+fn Places.looks(self) -> List<Look> {
+  var looks = @runs.flat_map(run => looks_along(run.start, run.length))
+  looks.sort_by_int(look => -Int(look.shadow))
+  looks
+}
+
+fn Terrain.has_clear_corner(self, looks: [Look], patch: Area) -> Bool {
+  for top in patch.top..patch.bottom by band_height {
+    if not is_blank(@shadows.clear_corners(looks, Area { ..patch, top })) { return true }
+  }
+
+  false
 }
 
 pub fn Places.is_empty(self) -> Bool { @patches.is_empty() }

@@ -49,3 +49,32 @@ test "a pose has a place just where each of its tiles is open" (seed: u32) {
   places = Places.new(terrain, pose)
   expect places.all(terrain) == expected and places.is_empty() == expected.is_empty()
 }
+
+test "among dense rocks, a band has just the places that its rows do, and no patch is lost" (
+  seed: u32,
+) {
+  set_time_limit(120s)
+  var rng = random.new(seed)
+  shape = without_margin(blocky_shape(edit rng, [4, 9, 20, 70, 140][rng.below(5)]))
+  pose = rng.choice(poses_of(shape, 0)) else panic("a shape has a pose")
+  (width, height) =
+    (pose.body.area.width() + rng.below(140), pose.body.area.height() + rng.below(80))
+
+  // There are from 1 to 8 rocks in the space that the pose takes.
+  tile_count = shape.points_where(tile => tile != :outside).size
+  blocked = List.filled_by(rng.between(1, 8) * width * height / tile_count, _ => {
+    Point { x: rng.below(width), y: rng.below(height) }
+  })
+
+  terrain = Terrain.new(width, height, blocked)
+  places = Places.new(terrain, pose)
+  for number in 0..places.corners.width().ceil_div(64) * places.corners.height().ceil_div(64) {
+    patch = places.patch(number)
+    rows = List.filled_by(patch.height(), k => places.row(terrain, patch, patch.top + k))
+    expect places.patches.has(u16(number)) == rows.any(row => row != 0)
+
+    skipped = rng.below(rows.size)
+    band = terrain.shadows.clear_corners(places.looks(), Area { ..patch, top: patch.top + skipped })
+    for k, row in band { expect row == (rows.get(skipped + k) else 0) }
+  }
+}
