@@ -2,11 +2,11 @@
 // each takes. Every floor passes the package's own check, and each part has to end in time.
 
 import random
-import rooms { Floor, Level, Pin, Planner, Point, Room, Shape, Side, Site, default_effort }
+import rooms { Floor, Level, Pin, Planner, Point, Room, Shape, Side, Site, Stuck, default_effort }
 import ./castle
 import ./digest { mix_floor }
 import ./levels { Connections, dungeon, grid, level_of, path, ring }
-import ./shapes { corridor, on_sheet, ragged, rectangle }
+import ./shapes { corridor, hall, on_sheet, ragged, rectangle }
 import ../demo/drawings
 
 // The limit that NOTES.md gives. A search that gives up should take about half of it.
@@ -24,9 +24,11 @@ data Trial {
   seed: Int = 1,
   is_possible: Bool = true,
   has_front_door: Bool? = none,
-  // That of the floor which this seed has always had.
+  // The floor or the failure that this seed has always had.
   digest: u64? = none,
+  stuck: Stuck? = none,
   preparing_limit: Duration = 200ms,
+  searching_limit: Duration = search_limit,
 }
 
 fn Trial.level(self) -> Level {
@@ -504,6 +506,26 @@ fn rocky_trials() -> List<Trial> {
   ] + List.filled_by(6, seed => drawn_rocky_trial(seed))
 }
 
+// Large shapes mustn't make giving up any slower than the tangle of corridors, which takes this.
+const giving_up_limit = 550ms
+
+// Four rooms that all lead to each other, and 30 rectangles of 65 to 94 tiles each way.
+fn large_shape_trials() -> List<Trial> {
+  shapes = List.filled_by(30, i => {
+    (width, height) = (65 + i, 94 - i)
+    doors = [(3, 0), (3, height - 1), (0, 3), (width - 1, 3)].map(((x, y)) => Point { x, y })
+    hall(width, height, doors)
+  })
+
+  List.filled_by(5, seed => Trial {
+    ..impossible("30 large rectangles, with seed {seed}", shapes, ring(4) + [(0, 2), (1, 3)]),
+    seed,
+    stuck: :open_loop([0, 1, 2]),
+    preparing_limit: 1s,
+    searching_limit: giving_up_limit,
+  })
+}
+
 // How long a fixed job takes on the machine that the limits were chosen on.
 const usual_sorting_time = 20ms
 
@@ -528,7 +550,11 @@ fn is_in_time(trial: Trial) -> Bool {
   start = Clock.monotonic()
   planner = Planner.new(level)
   prepared = Clock.monotonic()
-  floor: Floor? = planner.arrange(trial.seed, max_effort) catch _ { none }
+  floor: Floor? = planner.arrange(trial.seed, max_effort) catch stuck {
+    if trial.stuck is some(expected) and stuck != expected { panic("{trial.name}: {stuck}") }
+    none
+  }
+
   (preparing, searching) = (prepared - start, Clock.monotonic() - prepared)
   if (floor is not none) != trial.is_possible { panic("{trial.name}: the wrong outcome") }
   if trial.has_front_door is some(has_one) and (floor?.front_door is not none) != has_one {
@@ -545,7 +571,7 @@ fn is_in_time(trial: Trial) -> Bool {
   )
 
   preparing.float_seconds() <= scale * trial.preparing_limit.float_seconds()
-    and searching.float_seconds() <= scale * search_limit.float_seconds()
+    and searching.float_seconds() <= scale * trial.searching_limit.float_seconds()
 }
 
 fn main() -> u8 {
@@ -560,7 +586,8 @@ fn main() -> u8 {
       + entrance_trials()
       + walking_trials()
       + sheet_trials()
-      + rocky_trials() {
+      + rocky_trials()
+      + large_shape_trials() {
     // A busy machine can spoil one run, but slow code is slow every time.
     if not (is_in_time(trial) or is_in_time(trial) or is_in_time(trial)) {
       Log.line("{trial.name}: too slow")

@@ -28,6 +28,13 @@ pub fn rectangle(width: Size, height: Size, spacing: Int) -> Shape {
   Shape.from_mask(width, is_floor, doors, may_turn: true, may_mirror: true)
 }
 
+// A rectangle with just these doors.
+pub fn hall(width: Size, height: Size, doors: [Point]) -> Shape {
+  points = List.filled_by(width * height, i => Point { x: i % width, y: i / width })
+  is_floor = points.map(at => 0 < at.x < width - 1 and 0 < at.y < height - 1)
+  Shape.from_mask(width, is_floor, doors, may_turn: true, may_mirror: true)
+}
+
 // A floor of overlapping bars, at most `size` tiles across. It has fewer doors than were asked for
 // only if there's no place for more.
 pub fn ragged(
