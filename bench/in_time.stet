@@ -6,7 +6,7 @@ import rooms { Floor, Level, Pin, Planner, Point, Room, Shape, Side, Site, Stuck
 import ./castle
 import ./digest { mix_floor }
 import ./levels { Connections, dungeon, grid, level_of, path, ring }
-import ./shapes { corridor, hall, on_sheet, ragged, rectangle }
+import ./shapes { corridor, door_places, hall, on_sheet, ragged, rectangle }
 import ../demo/drawings
 
 // The limit that NOTES.md gives. A search that gives up should take about half of it.
@@ -526,6 +526,23 @@ fn large_shape_trials() -> List<Trial> {
   })
 }
 
+// A library of halls or caves that are over 64 tiles across, in a tangle that has no floor.
+fn drawn_large_shape_trial(seed: Int) -> Trial {
+  var rng = random.new(seed)
+  (count, size, door_count) = (rng.between(20, 50), rng.between(80, 150), rng.between(6, 20))
+  shapes = List.filled_by(count, _ => {
+    if seed % 3 == 2 { return ragged(edit rng, size, 30, door_count) }
+    (width, height) = (rng.between(65, size), rng.between([65, 7][seed % 3], size))
+    hall(width, height, rng.sample(door_places(hall(width, height, [])), door_count))
+  })
+
+  Trial {
+    ..impossible("{count} shapes of up to {size} tiles, with {door_count} doors", shapes, tangle()),
+    preparing_limit: 2s,
+    searching_limit: giving_up_limit,
+  }
+}
+
 // How long a fixed job takes on the machine that the limits were chosen on.
 const usual_sorting_time = 20ms
 
@@ -587,7 +604,8 @@ fn main() -> u8 {
       + walking_trials()
       + sheet_trials()
       + rocky_trials()
-      + large_shape_trials() {
+      + large_shape_trials()
+      + List.filled_by(6, seed => drawn_large_shape_trial(seed)) {
     // A busy machine can spoil one run, but slow code is slow every time.
     if not (is_in_time(trial) or is_in_time(trial) or is_in_time(trial)) {
       Log.line("{trial.name}: too slow")
