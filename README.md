@@ -209,8 +209,8 @@ door is looked for a whole gap of a row at a time, and only in the rows that it 
 
 Only the shapes that some room can have are prepared. Those that are at most 64 tiles across and
 have at most 32 doors take a faster route, with the same answers, up to 2,048 of them. A pair that
-has any other shape uses join_table.stet, and the search does without the shortcuts below where it
-meets one.
+has any other shape uses join_table.stet, whose bitmaps keep only the rows that aren't empty
+(offsets.stet), and the search does without the shortcuts below where it meets one.
 - Poses that differ only by turning both rooms share a bitmap, and its set bits are also listed as
   bytes (page.stet, draft.stet, atlas.stet).
 - With no site, the spots beside one room are tested 64 at a time (survey.stet, lineup.stet).
@@ -239,7 +239,8 @@ and 20 seeds. `Planner.new` takes under a millisecond for each.
 
 With the default effort, the slowest searches that we could find gave up after 0.6 to 0.95 s, on a
 site or not, including the loops that they tried alone. They had long rows of doors, or 200 shapes
-with 32 doors each and one large room. The check of a finished floor isn't counted as effort. It
+with 32 doors each and one large room. Up to 100 shapes that are over 64 tiles across give up in
+0.2 to 0.5 s. The check of a finished floor isn't counted as effort. It
 takes a few nanoseconds for each tile of the rectangle around each room's walls, and 10 to 15 ns for
 each blocked tile of a site. A blank margin takes no time. Nor is choosing a front door counted,
 which adds a few microseconds for the castle. It added 0.1 s for a closed courtyard 100,000 tiles
@@ -263,7 +264,7 @@ their doors. These shapes may be turned and mirrored, and any can be next to any
 
 A shape that's off the faster route costs only its own pairs. Beside 200 ragged shapes, a hall of 70
 by 20 or a room with 40 doors adds under a tenth to the time and the memory. A huge one adds more:
-at 300 by 200, the memory is a little over double. A shape that no room has adds nothing.
+at 300 by 200, the memory is about half as much again. A shape that no room has adds nothing.
 
 A site adds the time to find where each shape fits. That's under a millisecond for the castle's. At
 2,048 by 2,048 it's up to 0.1 s for nine shapes, and at most 2 s for 200 like those in the table,

@@ -3,11 +3,11 @@
 
 import masks
 import cpu/simd512
-import ./bitmap { Bitmap, Layer, common_area_of, each_common_point, intersect_effort }
 import ./bridges { Bridges, DoorLanes }
 import ./draft { pages_of }
 import ./figure { Figure, Outline }
 import ./geometry { Area, Point, Stride, origin }
+import ./offsets { Layer, Offsets, common_area_of, each_common_point, intersect_effort }
 import ./page { Family, Page, Row, ends_word, lane_count }
 import ./pose { Pose, Spot }
 import ./survey { first_lanes }
@@ -105,7 +105,7 @@ pub fn Atlas.spot(self, anchor: Anchor, shape: Int, index: Int) -> Spot {
 }
 
 // Adds the corners at which a pose joins every anchor to `found`. Their order and the effort that's
-// returned are those of `bitmap.intersect`.
+// returned are those of `offsets.intersect`.
 pub simd fn Atlas.intersect(self, anchors: [Anchor], pose: Int, edit found: List<Point>) -> Int {
   simd512.enable()
 
@@ -139,7 +139,7 @@ pub simd fn Atlas.intersect(self, anchors: [Anchor], pose: Int, edit found: List
 pub simd fn Atlas.intersect_with(
   self,
   anchors: [Anchor],
-  bitmaps: [Bitmap],
+  bitmaps: [Offsets],
   layers: [Layer],
   is_layer_first: Bool,
   pose: Int,

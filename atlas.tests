@@ -1,6 +1,6 @@
 import random
 import ./bench/extremes { extreme_shapes }
-import ./bitmap { intersect }
+import ./offsets { intersect }
 import ./catalog { Catalog }
 import ./join_table { JoinTable }
 import ./samples { cell, level_of }

@@ -1,14 +1,11 @@
-// Sets of points with one bit for each, which are intersected 64 points at a time. They hold both
-// the tiles of a room and the offsets at which two rooms join.
+// Sets of points with one bit for each, which are compared 64 points at a time. They hold the tiles
+// of a room, or those that are blocked.
 
 import ./geometry { Area, Point }
 
 // Each row starts a new word, and its leftmost point is that word's lowest bit. The bits past the
 // end of a row are 0.
 pub type Bitmap { pub readonly area: Area, words_per_row: Size, words: List<u64> }
-
-// A bitmap, by its position in a list, and how far it's moved.
-pub data Layer { bitmap: Size, shift: Point }
 
 // Makes the smallest bitmap that holds these points.
 pub fn Bitmap.of(points: [Point]) -> Bitmap {
@@ -47,64 +44,6 @@ pub fn Bitmap.meets(self, other: Bitmap, shift: Point) -> Bool {
   }
 
   false
-}
-
-// Adds the points that are in every layer to `found`, and returns the effort that it took.
-pub fn intersect(bitmaps: [Bitmap], layers: [Layer], edit found: List<Point>) -> Int {
-  require not layers.is_empty()
-
-  common = common_area_of(bitmaps, layers)
-  if common.is_empty() { return 0 }
-
-  word_count = each_common_point(bitmaps, layers, common, point => found.push(point))
-  intersect_effort(common, layers.size, word_count)
-}
-
-// The area that every layer covers.
-pub inline fn common_area_of(bitmaps: [Bitmap], layers: [Layer]) -> Area {
-  var common = bitmaps[layers[0].bitmap].area.moved(layers[0].shift)
-  for layer in layers[1..] {
-    common = common.intersection(bitmaps[layer.bitmap].area.moved(layer.shift))
-  }
-
-  common
-}
-
-// Visits the points that are in every layer, and in an area that they all cover. Returns how many
-// of the first layer's words had a bit set.
-pub inline fn each_common_point(
-  bitmaps: [Bitmap],
-  layers: [Layer],
-  common: Area,
-  visit: fn(Point),
-) -> Int {
-  first = bitmaps[layers[0].bitmap]
-  shift = layers[0].shift
-  var word_count = 0
-  for x in common.left..common.right by 64 {
-    inside = u64.max_value() >> max(0, x + 64 - common.right)
-    for y in common.top..common.bottom {
-      var bits = first.window(x - shift.x, y - shift.y)
-      if bits == 0 { continue }
-      word_count += 1
-      bits &= inside
-      for layer in layers[1..] {
-        bits &= bitmaps[layer.bitmap].window(x - layer.shift.x, y - layer.shift.y)
-      }
-
-      while bits != 0 {
-        visit(Point { x: x + bits.trailing_zeros(), y })
-        bits &= bits - 1
-      }
-    }
-  }
-
-  word_count
-}
-
-// Most words are empty, and passing over one of those is cheap.
-pub inline fn intersect_effort(common: Area, layer_count: Int, word_count: Int) -> Int {
-  common.width().ceil_div(64) * common.height() / 4 + layer_count * word_count
 }
 
 // Returns the 64 points that start at (x, y), which has to be in the area, and run east.

@@ -11,19 +11,6 @@ fn some_shift(edit rng: random.Rng) -> Point {
   Point { x: rng.between(-reach, reach), y: rng.between(-1, 1) }
 }
 
-test "an intersection has just the points that are in every layer" (seed: u32) {
-  var rng = random.new(seed)
-  sets = List.filled_by(1 + rng.below(3), _ => scatter(edit rng))
-  layers = List.filled_by(sets.size, bitmap => Layer { bitmap, shift: some_shift(edit rng) })
-  expected = Set.of(sets[0].map(point => point.plus(layers[0].shift)).filter(point => {
-    layers.all(layer => sets[layer.bitmap].has(point.minus(layer.shift)))
-  }))
-
-  var found = List<Point>()
-  _ = intersect(sets.map(points => Bitmap.of(points)), layers, edit found)
-  expect Set.of(found) == expected and found.size == expected.size
-}
-
 test "bitmaps meet only if they share a point" (seed: u32) {
   var rng = random.new(seed)
   many = scatter(edit rng)

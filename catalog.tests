@@ -1,5 +1,5 @@
 import random
-import ./bitmap { Layer, intersect }
+import ./offsets { Layer, intersect }
 import ./geometry { Point, origin }
 import ./level { Room }
 import ./model

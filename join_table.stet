@@ -2,8 +2,8 @@
 // the atlas.
 
 import parallel
-import ./bitmap { Bitmap }
 import ./geometry { Point }
+import ./offsets { Offsets }
 import ./pose { Pose }
 
 // With fewer partners than this, waking other threads would take longer than they save.
@@ -12,7 +12,7 @@ const partners_worth_sharing = 16
 // A pair of shapes has a block of bitmaps, with a row for each pose of the first shape and a column
 // for each pose of the second.
 pub type JoinTable {
-  pub readonly bitmaps: List<Bitmap> = [],
+  pub readonly bitmaps: List<Offsets> = [],
   blocks: Map<(Int, Int), Block> = Map(),
 }
 
@@ -54,7 +54,7 @@ pub fn JoinTable.add(edit self, poses: [Pose], first_pose: [Int], shape: Int, pa
 }
 
 // The bitmaps from a shape to a partner, and back.
-data Pair { partner: Int, there: List<Bitmap>, back: List<Bitmap>, has_join: Bool }
+data Pair { partner: Int, there: List<Offsets>, back: List<Offsets>, has_join: Bool }
 
 fn Pair.new(poses: [Pose], first_pose: [Int], shape: Int, partner: Int) -> Pair {
   rows = poses[first_pose[shape]..first_pose[shape + 1]]
@@ -62,15 +62,15 @@ fn Pair.new(poses: [Pose], first_pose: [Int], shape: Int, partner: Int) -> Pair 
   offsets = rows.flat_map(row => columns.map(column => row.joining_offsets(column)))
 
   // Seen from the partner, the same offsets point the other way.
-  var back = List<Bitmap>()
+  var back = List<Offsets>()
   for column in 0..columns.size {
     for row in 0..rows.size {
       reversed =
         offsets[row * columns.size + column].map(offset => Point { x: -offset.x, y: -offset.y })
-      back.push(Bitmap.of(reversed))
+      back.push(Offsets.of(reversed))
     }
   }
 
-  there = offsets.map(points => Bitmap.of(points))
+  there = offsets.map(points => Offsets.of(points))
   Pair { partner, there, back, has_join: there.any(bitmap => not bitmap.is_empty()) }
 }

@@ -2,12 +2,13 @@
 // the answer for each level, seed and effort, and the real one has to give the same.
 
 import random
-import ./bitmap { Bitmap, Layer, intersect }
+import ./bitmap { Bitmap }
 import ./floor { Doorway, Floor, Placement }
 import ./geometry { Area, Orientation, Point, origin }
 import ./graph { Graph }
 import ./level { Level, LevelError }
 import ./model
+import ./offsets { Layer }
 import ./order { Step, steps_for, steps_on_site }
 import ./pose { Pose, poses_of }
 import ./samples { without_margin }
@@ -235,6 +236,35 @@ fn Catalog.add_blocks(edit self, first: Int, second: Int) -> Bool {
   }
 
   has_join
+}
+
+// Adds the points that are in every layer to `found`, and returns the effort that it took.
+pub fn intersect(bitmaps: [Bitmap], layers: [Layer], edit found: List<Point>) -> Int {
+  var common = bitmaps[layers[0].bitmap].area.moved(layers[0].shift)
+  for layer in layers[1..] {
+    common = common.intersection(bitmaps[layer.bitmap].area.moved(layer.shift))
+  }
+
+  if common.is_empty() { return 0 }
+
+  var effort = common.width().ceil_div(64) * common.height() / 4
+  for x in common.left..common.right by 64 {
+    for y in common.top..common.bottom {
+      var bits = bitmaps[layers[0].bitmap].word_at(x - layers[0].shift.x, y - layers[0].shift.y)
+      if bits == 0 { continue }
+      effort += layers.size
+      for layer in layers[1..] {
+        bits &= bitmaps[layer.bitmap].word_at(x - layer.shift.x, y - layer.shift.y)
+      }
+
+      while bits != 0 {
+        found.push(Point { x: x + bits.trailing_zeros(), y })
+        bits &= bits - 1
+      }
+    }
+  }
+
+  effort
 }
 
 const max_refusals = 32

@@ -5,7 +5,6 @@
 
 import random
 import ./atlas { Anchor, Atlas }
-import ./bitmap { Layer, intersect }
 import ./blame { Blame }
 import ./board { Board }
 import ./bridges { set_of }
@@ -14,6 +13,7 @@ import ./debts { Debts }
 import ./geometry { Point, origin }
 import ./guide { Guide, Strains }
 import ./lineup { Lineup }
+import ./offsets { Layer, intersect }
 import ./order { Step }
 import ./plot { Plot }
 import ./pose { Spot }

@@ -1,6 +1,6 @@
 import random
 import ./bench/extremes { extreme_shapes }
-import ./bitmap { Layer, intersect }
+import ./offsets { Layer, intersect }
 import ./catalog { Catalog }
 import ./join_table { JoinTable }
 import ./samples { blocky_shape, cell, level_of }
