@@ -11,7 +11,7 @@ import ./shape { Tile }
 // those that a room's walls span are kept, by their number in the row and their y.
 pub type Canvas { strips: Map<(Int, Int), Strip> }
 
-const strip_size = 32
+const strip_size = 64
 
 type Strip = [Tile; strip_size]
 
