@@ -54,8 +54,6 @@ pub fn Canvas.draw(edit self, level: Level, room: Placement) -> Bool {
 
   walls = room.walls(level.shapes[room.shape])
   for y in walls.top..walls.bottom {
-    invariant @has_room_up_to(old self, level, room, room.area.left, y)
-
     var x = walls.left
     while x < walls.right {
       // The row has been drawn as far as x.

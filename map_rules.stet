@@ -163,8 +163,6 @@ pub proof fn the_front_door_leads_outside(level: Level, floor: Floor, door: Door
 
   // A doorway has floor on two sides, and one of those would have its wall on the tile ahead.
   prove every i in 0..floor.doorways.size { not is_doorway_of(floor, i, x, y) } by {
-    prove rules.is_joined(level, floor, i)
-
     (from, to) = level.connections[i]
     (east, south) = (floor.doorways[i].facing.dx, floor.doorways[i].facing.dy)
     if is_doorway_of(floor, i, x, y) {
@@ -205,8 +203,10 @@ proof fn floors_never_touch(
   require is_floor_of(level, floor, room, x, y), is_floor_of(level, floor, other, near_x, near_y)
   claim other == room
 
-  // The first room has something on the other's floor, which rule 3 allows only if it's that room.
+  // The first room has something on the other's floor.
   wall_surrounds(level, floor.rooms[room], x, y, near_x, near_y)
+
+  // Rule 3 allows that only if it's the same room.
   if other != room {
     rules.floor_is_its_own(level, floor, other, room, near_x, near_y)
   }

@@ -46,14 +46,7 @@ pub fn Obstacles.new(level: Level, rooms: [Placement], height: Size) -> Obstacle
     invariant lists_rooms(rooms_by_row, level, rooms, index)
 
     walls = room.walls(level.shapes[room.shape])
-    for y in walls.top..walls.bottom {
-      invariant lists_rooms(rooms_by_row, level, rooms, index)
-      invariant every row in 0..rooms_by_row.size {
-        if walls.top <= row - 1 < y { rooms_by_row[row].has(index) }
-      }
-
-      rooms_by_row[y + 1].push(index)
-    }
+    for y in walls.top..walls.bottom { rooms_by_row[y + 1].push(index) }
   }
 
   var blocked_by_row = List.filled(height + 2, List<Stretch>())
@@ -114,7 +107,6 @@ fn add_room(edit stretches: List<Stretch>, level: Level, room: Placement, y: Int
 
   var left = walls.left
   while left < walls.right {
-    invariant walls.left <= left
     invariant every x: Int {
       covers(stretches, x)
         == (covers(old stretches, x) or (x < left and tile_in_area(level, room, x, y) != :outside))
@@ -122,7 +114,6 @@ fn add_room(edit stretches: List<Stretch>, level: Level, room: Placement, y: Int
 
     var right = left
     while right < walls.right and room.tile(shape, Point { x: right, y }) != :outside {
-      invariant left <= right <= walls.right
       invariant every x in left..right { tile_in_area(level, room, x, y) != :outside }
 
       right += 1

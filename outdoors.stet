@@ -79,7 +79,7 @@ fn Outdoors.advance(edit self, edit waiting: List<Visit>) -> Bool {
 
   Visit { y, stretch } = waiting.pop() else panic("there's a visit")
   gap = @take_gap(y, stretch) else return false
-  proof a_gap_is_all_one_way(@ground(), y, gap, max(gap.left, stretch.left))
+  proof gap_is_shut_in(@ground(), y, gap, max(gap.left, stretch.left))
   if not (0 <= y < @height and 0 <= gap.left and gap.right <= @width) { return true }
   waiting.push(Visit { y: y - 1, stretch: gap })
   waiting.push(Visit { y: y + 1, stretch: gap })

@@ -83,7 +83,7 @@ proof fn no_walk_is_long_enough(outdoors: Outdoors, x: Int, y: Int, steps: Int) 
 
 // If a player is shut in on one tile of a gap, then it's all on the map, and they're shut in on
 // each tile above and below it.
-proof fn a_gap_is_all_one_way(ground: Ground, y: Int, gap: Stretch, start: Int) {
+proof fn gap_is_shut_in(ground: Ground, y: Int, gap: Stretch, start: Int) {
   require gap.left <= start < gap.right, every x in gap.left..gap.right { is_open(ground, x, y) }
   claim if not ground.can_walk_off(start, y) {
     0 <= y < ground.height
@@ -98,8 +98,6 @@ proof fn a_gap_is_all_one_way(ground: Ground, y: Int, gap: Stretch, start: Int) 
     prove every x in gap.left..gap.right { is_hemmed_in(ground, x, y) } by {
       shut_in_along(ground, y, gap, start, x)
     }
-
-    prove is_hemmed_in(ground, gap.left, y) and is_hemmed_in(ground, gap.right - 1, y)
   }
 }
 
