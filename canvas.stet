@@ -121,6 +121,7 @@ fn Canvas.draw_strip(
   }
 
   shape = level.shapes[room.shape]
+  line = room.line(shape, y)
   number = start.floor_div(strip_size)
   edit strip = @strips.get_or_insert((number, y), [Tile.outside; strip_size])
   spec before = strip
@@ -134,7 +135,7 @@ fn Canvas.draw_strip(
       }
     }
 
-    tile = room.tile(shape, Point { x, y })
+    tile = line.tile(shape, x)
     if tile == :outside { continue }
     under = replace(edit strip[x - left], tile)
     if under == :floor or (under != :outside and tile == :floor) { return false }

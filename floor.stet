@@ -41,6 +41,29 @@ pub fn Placement.tile(self, shape: Shape, at: Point) -> Tile {
   shape.tile(@orientation.undo(at.minus(@area.corner()), shape.width, shape.height))
 }
 
+// Where a row of the floor lies in a room's drawing. Its tile in column x is x steps from the
+// start.
+internal data Line { start: Point, step: Point }
+
+// It's quicker to turn a row once than to turn each of its tiles.
+internal inline fn Placement.line(self, shape: Shape, y: Int) -> Line {
+  claim every x: Int { result.point(x) == rules.drawn_point(shape, self, x, y) }
+
+  from = Point { x: 0, y }.minus(@area.corner())
+  start = @orientation.undo(from, shape.width, shape.height)
+  Line { start, step: @orientation.undo(from.step(:east), shape.width, shape.height).minus(start) }
+}
+
+internal spec fn Line.point(self, x: Int) -> (Int, Int) {
+  (@start.x + x * @step.x, @start.y + x * @step.y)
+}
+
+internal inline fn Line.tile(self, shape: Shape, x: Int) -> Tile {
+  claim result == shape.drawn_at(@point(x).0, @point(x).1)
+
+  shape.tile(Point { x: @start.x + x * @step.x, y: @start.y + x * @step.y })
+}
+
 // Returns the part of the room's area that's within its blank margin. A margin can be thousands of
 // times the size of the room, so a loop over a room's tiles should cover only this.
 internal fn Placement.walls(self, shape: Shape) -> Area {

@@ -105,6 +105,7 @@ fn add_room(edit stretches: List<Stretch>, level: Level, room: Placement, y: Int
   walls = room.walls(shape)
   if not (walls.top <= y < walls.bottom) { return }
 
+  line = room.line(shape, y)
   var left = walls.left
   while left < walls.right {
     invariant every x: Int {
@@ -113,7 +114,7 @@ fn add_room(edit stretches: List<Stretch>, level: Level, room: Placement, y: Int
     }
 
     var right = left
-    while right < walls.right and room.tile(shape, Point { x: right, y }) != :outside {
+    while right < walls.right and line.tile(shape, right) != :outside {
       invariant every x in left..right { tile_in_area(level, room, x, y) != :outside }
 
       right += 1
