@@ -1,7 +1,11 @@
 # Notes
 
 ## Open questions about the spec
-None.
+- **Is a second a hard limit for a level that already took nearly all of it?** The walk to the front
+  door has to be finished, whatever it takes, since rule 13 comes first here. In the worst levels
+  that we tried, which are a maze that fills the largest site and 60,000 large rooms side by side,
+  arranging takes up to 0.2 s longer than it did without the walk. Rooms with hundreds of separate
+  stretches of wall in each row could cost more.
 
 ## Rules that must always hold
 1. Every connection that I asked for is a pair of aligned doors.

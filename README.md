@@ -240,11 +240,14 @@ and 20 seeds. `Planner.new` takes under a millisecond for each.
 With the default effort, the slowest searches that we could find gave up after 0.6 to 0.95 s, on a
 site or not, including the loops that they tried alone. They had long rows of doors, or 200 shapes
 with 32 doors each and one large room. Up to 100 shapes that are over 64 tiles across give up in
-0.2 to 0.5 s. The check of a finished floor isn't counted as effort. It
-takes a few nanoseconds for each tile of the rectangle around each room's walls, and 10 to 15 ns for
-each blocked tile of a site. A blank margin takes no time. Nor is choosing a front door counted,
-which adds a few microseconds for the castle. It added 0.1 s for a closed courtyard 100,000 tiles
-across, and 0.1 to 0.2 s for a maze that fills the largest site.
+0.1 to 0.5 s.
+
+The check of a finished floor isn't counted as effort. It takes two or three nanoseconds for each
+tile of the rectangle around each room's walls, and 10 to 15 ns for each blocked tile of a site. A
+blank margin takes no time. Nor is choosing a front door counted, which adds a few microseconds for
+the castle. It takes longer the more walls and rocks there are in the rows that a walk from a door
+leads to. It added 0.1 s for a closed courtyard 100,000 tiles across, and 0.1 to 0.2 s for a maze
+that fills the largest site.
 
 The default effort suits a few hundred rooms of an ordinary size. Rooms that are hundreds of tiles
 across can use it up in 10 ms, so give those more. `floor.tiles` covers the floor's whole rectangle,
@@ -340,7 +343,8 @@ That it gives the same answers as the slower route is only tested.
   but the front door's.
 - A level with blank margins gets the floor or the failure that its cropped drawings do, and as
   quickly (test/margins.sh).
-- Changing any bit of a seed changes the floor of a level that has many.
+- Changing any bit of a seed changes the floor of a level that has many. The seeds from -2^63 to
+  2^64 - 1 give the castle the floors that they did before the top half counted.
 - The same seed and level give the same floor, with or without AVX-512. The compiler also makes sure
   that the planner reads no clock or outside randomness.
 - The planner gives the same floor or failure as the plain one in plain.tests, for the same level,

@@ -46,6 +46,8 @@ pub fn Places.new(terrain: Terrain, pose: Pose) -> Places {
   looks = places.looks()
   for number in 0..corners.width().ceil_div(64) * corners.height().ceil_div(64) {
     patch = places.patch(number)
+
+    // The shadows needn't be looked at if the patch's first corner is far from any blocked tile.
     is_far = pose.body.area.moved(patch.corner()).intersection(terrain.blocked.area).is_empty()
     if is_far or terrain.has_clear_corner(looks, patch) { places.patches.push(u16(number)) }
   }
