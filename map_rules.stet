@@ -171,6 +171,8 @@ pub proof fn the_front_door_leads_outside(level: Level, floor: Floor, door: Door
         rules.stays_in_area(level, floor, from, x + dx, y + dy)
       } else {
         wall_surrounds(level, floor.rooms[to], x + east, y + south, x + dx, y + dy)
+
+        // That wall is in the room's area, so it's an obstacle.
         rules.stays_in_area(level, floor, to, x + dx, y + dy)
       }
     }

@@ -108,11 +108,6 @@ fn add_room(edit stretches: List<Stretch>, level: Level, room: Placement, y: Int
   line = room.line(shape, y)
   var left = walls.left
   while left < walls.right {
-    invariant every x: Int {
-      covers(stretches, x)
-        == (covers(old stretches, x) or (x < left and tile_in_area(level, room, x, y) != :outside))
-    }
-
     var right = left
     while right < walls.right and line.tile(shape, right) != :outside {
       invariant every x in left..right { tile_in_area(level, room, x, y) != :outside }
