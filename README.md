@@ -237,10 +237,10 @@ and 20 seeds. `Planner.new` takes under a millisecond for each.
 | One loop of 200 rooms | 20 | 0.5 ms | 8 ms |
 | A grid of 7 by 7 rooms, with 36 loops | 20 | 1.3 ms | 7 ms |
 
-With the default effort, the slowest searches that we could find gave up after 0.6 to 0.95 s, on a
-site or not, including the loops that they tried alone. They had long rows of doors, or 200 shapes
-with 32 doors each and one large room. Up to 100 shapes that are over 64 tiles across give up in
-0.1 to 0.5 s.
+With the default effort, a search gives up within about a second, including the loops that it tries
+alone. That's a measured figure that depends on the machine. The slowest level that we know of, five
+corridors with one pin, gives up in 0.85 to 1.3 s. The walk to the front door is always finished,
+even if that takes a level past the second.
 
 The check of a finished floor isn't counted as effort. It takes two or three nanoseconds for each
 tile of the rectangle around each room's walls, and 10 to 15 ns for each blocked tile of a site. A
@@ -352,7 +352,10 @@ That it gives the same answers as the slower route is only tested.
   compares longer searches, and the benchmark's game still has the floors that it had before it was
   tuned, and before there were sites. Both planners use terrain.stet, which is compared with a plain
   model.
-- A search ends within a second, and 200 ragged shapes are prepared within one, or two among rocks.
+- A search ends in about a second, and 200 ragged shapes are prepared within one, or two among rocks.
   test/in_time.sh times the slowest kinds of level that we know of, and allows for a slower machine.
-- One shape that's off the faster route at most doubles the time and the memory of preparing 200
-  ragged ones. test/large_room.sh tries shapes of up to 110 tiles across.
+- Each of these at most doubles the time and the memory of preparing 200 ragged shapes
+  (test/large_room.sh): a hall of 70 by 20 with 4 or 172 doors, a room of 12 by 12 with 40, a tower
+  of 9 by 65, a cavern up to 110 tiles across with 24 doors, and a cave up to 40 across with 60.
+  Not every shape does. An L-shaped hall of 100 by 80 with 350 doors makes it 2.5 to 3 times as
+  long.

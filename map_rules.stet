@@ -148,7 +148,7 @@ pub proof fn a_doorway_leads_only_to_its_rooms(
   }
 }
 
-// Rule 10: the front door is on the map, where the entrance has a drawn door and no connection has
+// Rule 9: the front door is on the map, where the entrance has a drawn door and no connection has
 // its doorway. It leads from the entrance's floor to the outside.
 pub proof fn the_front_door_leads_outside(level: Level, floor: Floor, door: Door) {
   require are_kept(level, floor), floor.front_door == door

@@ -16,7 +16,7 @@ import ./search { Search }
 import ./seeds { stream_of }
 import ./stuck { Stuck, second_opinion }
 
-// A search that uses all of this takes under a second, and often a tenth of that.
+// A search that uses all of this takes up to about a second, and often a tenth of that.
 pub const default_effort = 100_000_000
 
 // A level, with all that can be worked out before the seed is known.

@@ -1,5 +1,5 @@
-// Rules 1 to 4, 8, 10, 13 and 14 of NOTES.md, as the proofs state them. Nothing here runs, or calls
-// the code that it judges.
+// Rules 1 to 4, 8 and 9 of NOTES.md, as the proofs state them. Nothing here runs, or calls the code
+// that it judges.
 
 import ./floor { Floor, Placement }
 import ./geometry { Side }

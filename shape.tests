@@ -61,7 +61,7 @@ test "no drawing makes the reader panic" (rows: List<List<Tile>>, noise: Text) {
   _ = Shape.parse(drawing + noise) catch _ { return }
 }
 
-// The rules for a drawing, from the notes. Returns its doors, or none if it should be refused.
+// The rules for a drawing, written out again. Returns its doors, or none if it should be refused.
 fn doors_of(rows: [List<Char>]) -> List<Door>? {
   var doors = List<Door>()
   for y, row in rows {
