@@ -4,10 +4,11 @@
 import masks
 import cpu/simd512
 import ./bridges { Bridges, DoorLanes }
+import ./charges
 import ./draft { pages_of }
 import ./figure { Figure, Outline }
 import ./geometry { Area, Point, Stride, origin }
-import ./offsets { Layer, Offsets, common_area_of, each_common_point, intersect_effort }
+import ./offsets { Layer, Offsets, common_area_of, each_common_point }
 import ./page { Family, Page, Row, ends_word, lane_count }
 import ./pose { Pose, Spot }
 import ./survey { first_lanes }
@@ -131,7 +132,7 @@ pub simd fn Atlas.intersect(self, anchors: [Anchor], pose: Int, edit found: List
     found[start..].sort_by(corner => ((corner.x - left) >> 6, corner.y, corner.x))
   }
 
-  intersect_effort(common, anchors.size, word_count)
+  charges.intersection(common, anchors.size, word_count)
 }
 
 // The same, for a pose that also has to join some rooms that aren't in the atlas, whose bitmaps are
@@ -171,7 +172,7 @@ pub simd fn Atlas.intersect_with(
     word_count = @scan(anchors, pose, common, (_, _) => {})
   }
 
-  intersect_effort(common, anchors.size + layers.size, word_count)
+  charges.intersection(common, anchors.size + layers.size, word_count)
 }
 
 // Returns just the effort that `intersect` would.
@@ -182,7 +183,7 @@ pub simd fn Atlas.intersection_effort(self, anchors: [Anchor], pose: Int) -> Int
   if common.is_empty() {
     0
   } else {
-    intersect_effort(common, anchors.size, @scan(anchors, pose, common, (_, _) => {}))
+    charges.intersection(common, anchors.size, @scan(anchors, pose, common, (_, _) => {}))
   }
 }
 

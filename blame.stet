@@ -7,6 +7,7 @@
 
 import random
 import ./board { Board }
+import ./charges
 import ./order { Step }
 
 pub type Blame {
@@ -96,7 +97,7 @@ pub fn Blame.choose(
     if (load + failure_load) * points < least_cost {
       too_heavy = least_cost.ceil_div(points) - failure_load
       load = @load(steps, board, step, too_heavy)
-      effort += 4 * load
+      effort += charges.counted_step * load
       if load < too_heavy {
         (chosen, least_cost) = (step, (load + failure_load) * points)
       }
@@ -116,7 +117,7 @@ inline fn Blame.enqueue(edit self, step: Int, least_load: Int, edit effort: Int)
   @queued[step >> 6] |= u64(1) << (step & 63)
   @least_loads[step] = max(@least_loads[step], least_load)
   @first_word = min(@first_word, step >> 6)
-  effort += 16
+  effort += charges.queued_step
 }
 
 // Counts a step and the placed steps that hang from it, but stops once there are `limit` or more.

@@ -1,6 +1,7 @@
 // The rooms that have been placed so far, filed by where they are, so that testing a new one for
 // overlap costs the same however large the floor has grown.
 
+import ./charges
 import ./geometry { Area, Point, origin }
 import ./pose { Pose, Spot }
 
@@ -73,13 +74,13 @@ pub inline fn Board.blocker(
   for y in span.top..span.bottom {
     for x in span.left..span.right {
       steps = @steps_in(x, y)
-      effort += 1 + steps.size
+      effort += charges.board_cell(steps.size)
       for step in steps {
         common = area.intersection(@areas[step])
 
         // Floor is never on a room's outer row or column, so sharing only those is harmless.
         if (common.width() <= 1) | (common.height() <= 1) { continue }
-        effort += common.width().ceil_div(64) * common.height()
+        effort += charges.comparison(common)
         if overlaps(@poses[step], @areas[step].corner().minus(area.corner())) { return step }
       }
     }

@@ -1,5 +1,6 @@
 // Makes the pages of an atlas: first each shape's bitmaps, and then the rows that list them.
 
+import ./charges
 import ./figure { Block, Clash, Figure, SmallDoor }
 import ./geometry { Point, Stride, orientation_count }
 import ./page { Family, Page, Row, ends_word, lane_count, scan_effort, seen_from }
@@ -249,12 +250,13 @@ inline fn Draft.add_row(
 
   row.count = u32(count)
   word_count = scratch.write_sorted(edit @page.bytes[start..], count)
-  row.effort = u32(effort + count + word_count)
+  row.effort = u32(effort + charges.found_offset * count + charges.set_word * word_count)
 
-  // A wide row's strips can start elsewhere in an intersection, and put each offset in its own
-  // word.
+  // A second anchor adds a look for each pose, and doubles the charge for a set word. A wide row's
+  // strips can start elsewhere in an intersection, and put each offset in its own word.
+  most_words = if row.is_wide { count } else { word_count }
   shared_effort =
-    effort + 8 * partner.poses.size + 2 * (if row.is_wide { count } else { word_count })
+    effort + charges.bitmap_look * partner.poses.size + 2 * charges.set_word * most_words
   @page.most_shared_effort = max(@page.most_shared_effort, shared_effort)
   @page.has_wide_row |= row.is_wide
   @page.rows.push(row)

@@ -8,6 +8,7 @@ import masks
 import random
 import cpu/simd512
 import ./atlas { Anchor, Atlas }
+import ./charges
 import ./guide { Strains }
 import ./page { lane_count }
 import ./pose { Spot }
@@ -79,7 +80,7 @@ pub simd fn Lineup.add(
 
   row = atlas.row(anchor, shapes[@starts.size])
   first = @size
-  effort += row.effort + 8 * row.count
+  effort += row.effort + charges.shuffled_spot * row.count
   @starts.push(first)
   @size += row.count
   if @candidates.size < @size + lane_count { @candidates.grow_to(2 * (@size + lane_count), 0) }

@@ -5,6 +5,8 @@
 // with one of those turns off somewhere, so taking a loop out puts in the shortest for each
 // turning.
 
+import ./charges
+
 pub type Loops {
   neighbors: [List<Int>],
   found: Heap<Loop> = Heap(),
@@ -21,10 +23,6 @@ data Loop { rooms: List<Int>, path_size: Int }
 
 // A search reached a room from the one at this position in its queue.
 data Visit { room: Int, from: Int }
-
-// The effort of looking at a room or a connection, and of starting a search.
-const visit_effort = 4
-const search_effort = 50
 
 pub fn Loops.through(neighbors: [List<Int>], room: Int, max_effort: Int) -> Loops {
   var loops = Loops { neighbors, max_effort, is_taken: List.filled(neighbors.size, false) }
@@ -48,7 +46,7 @@ fn Loops.add_turnings(edit self, taken: Loop) {
   rooms = taken.rooms
   for index, room in rooms {
     @is_taken[room] = true
-    @effort += visit_effort * @neighbors[room].size
+    @effort += charges.loop_visit * @neighbors[room].size
     if index + 1 < taken.path_size { continue }
     for next in @neighbors[room] {
       if @is_taken[next] or next == rooms.get(index + 1) or @effort >= @max_effort { continue }
@@ -57,7 +55,7 @@ fn Loops.add_turnings(edit self, taken: Loop) {
       // neighbors.
       second = if index == 0 { next } else { rooms[1] }
       rest = @way_back(next, rooms[0], second) else continue
-      @effort += visit_effort * index
+      @effort += charges.loop_visit * index
       @found.push(Loop { rooms: rooms[..=index] + rest, path_size: index + 2 }, is_before)
     }
   }
@@ -70,10 +68,10 @@ fn Loops.add_turnings(edit self, taken: Loop) {
 fn Loops.way_back(edit self, start: Int, home: Int, second: Int) -> List<Int>? {
   var queue: List<Visit> = [Visit { room: start, from: 0 }], at = 0
   @is_taken[start] = true
-  @effort += search_effort
+  @effort += charges.way_back
   while at < queue.size {
     room = queue[at].room
-    @effort += visit_effort * @neighbors[room].size
+    @effort += charges.loop_visit * @neighbors[room].size
     if room > second and @neighbors[room].has(home) { break }
     for next in @neighbors[room] {
       if not replace(edit @is_taken[next], true) { queue.push(Visit { room: next, from: at }) }

@@ -4,6 +4,7 @@
 // row of their bitmap is empty, and going through those would take far longer than the effort that
 // it's charged. So only the other rows are kept.
 
+import ./charges
 import ./geometry { Area, Point }
 
 // The words start with two for every 64 rows: one with a bit for each row that's kept, and one that
@@ -52,7 +53,7 @@ pub fn intersect(bitmaps: [Offsets], layers: [Layer], edit found: List<Point>) -
   if common.is_empty() { return 0 }
 
   word_count = each_common_point(bitmaps, layers, common, point => found.push(point))
-  intersect_effort(common, layers.size, word_count)
+  charges.intersection(common, layers.size, word_count)
 }
 
 // The area that every layer covers.
@@ -139,11 +140,6 @@ inline fn each_bit(word: u64, visit: fn(Int)) {
     visit(bits.trailing_zeros())
     bits &= bits - 1
   }
-}
-
-// This is the effort of going through every word, and most are empty, which is cheap.
-pub inline fn intersect_effort(common: Area, layer_count: Int, word_count: Int) -> Int {
-  common.width().ceil_div(64) * common.height() / 4 + layer_count * word_count
 }
 
 // Returns a bit for each row that's kept, of the 64 that start at y.

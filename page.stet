@@ -7,6 +7,7 @@
 // A bitmap has about one bit set in a hundred, and the search mostly wants to go through those. So
 // they're also listed for each pair of poses, as bytes that vector instructions can load.
 
+import ./charges
 import ./figure { Figure }
 import ./geometry { Area, Orientation, Point, orientation_count, origin }
 
@@ -126,14 +127,15 @@ pub inline fn Page.effort_through(self, row: Row, index: Int) -> Int {
   for pose in 0..=last_tag >> 1 { effort += scan_effort(row.area(pose)) }
 
   for tag in tags {
-    effort += if tag <= last_tag { 1 + (tag & ends_word) } else { 0 }
+    charge = charges.found_offset + charges.set_word * (tag & ends_word)
+    effort += if tag <= last_tag { charge } else { 0 }
   }
 
   effort
 }
 
-// The effort of going through one bitmap, apart from its words that have bits set.
-pub inline fn scan_effort(area: Area) -> Int { 8 + ((area.width() + 63) >> 6) * area.height() / 4 }
+// The effort of going through one bitmap, apart from its offsets and the words that have them.
+pub inline fn scan_effort(area: Area) -> Int { charges.bitmap_look + charges.scan(area) }
 
 // Returns the position in `bits` of an offset from this shape to itself or a later one, in these
 // orientations. The size is the bitmap's, once it's turned.

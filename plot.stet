@@ -4,6 +4,7 @@
 import parallel
 import random
 import ./catalog { Catalog, Menu }
+import ./charges
 import ./geometry { Orientation, Point }
 import ./level { LevelError }
 import ./pose { Pose, Spot }
@@ -75,14 +76,11 @@ fn seats_for(pin: Pin, terrain: Terrain, catalog: Catalog) -> Seats {
   seats
 }
 
-// The effort of looking up a pinned room's seats.
-const seat_effort = 8
-
 // Whether a room is on open tiles at a spot, and meets any pin that it has. It adds the cost of
 // finding out to `effort`.
 pub fn Plot.allows(self, poses: [Pose], room: Int, spot: Spot, edit effort: Int) -> Bool {
   seats = @pinned[room] else return @terrain.holds(poses[spot.pose], spot.corner, edit effort)
-  effort += seat_effort
+  effort += charges.seat_lookup
   seats.get(spot.pose) is some(own) and own.any(seat => seat.corner == spot.corner)
 }
 
@@ -97,7 +95,7 @@ pub fn Plot.add_starts(
   edit corners: List<Point>,
 ) {
   if @pinned[room] is some(seats) {
-    effort += seat_effort
+    effort += charges.seat_lookup
     for seat in (seats.get(pose) else return) { corners.push_unique(seat.corner) }
   } else {
     @places[pose].add_sample(@terrain, edit rng, edit effort, edit corners)

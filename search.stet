@@ -9,6 +9,7 @@ import ./blame { Blame }
 import ./board { Board }
 import ./bridges { set_of }
 import ./catalog { Catalog, Menu }
+import ./charges
 import ./debts { Debts }
 import ./geometry { Point, origin }
 import ./guide { Guide, Strains }
@@ -36,9 +37,7 @@ pub type Search {
   board: Board,
   rng: random.Rng,
 
-  // A unit is a few nanoseconds' work for the plain search in plain.tests, such as intersecting a
-  // word, so the limit doesn't depend on the machine. A shortcut is charged just what the plain
-  // search would be, or it could change a seed's answer. The debts are effort too.
+  // The debts are effort too.
   effort: Int = 0,
   debts: Debts = Debts.new(),
   max_effort: Int,
@@ -143,7 +142,7 @@ fn Search.place(edit self, step: Int) -> Bool {
   guide = Guide.new(catalog.poses, @board, @steps[step], menu.widths[room], edit @rng)
   var shapes = copy menu.choices[room]
   @rng.shuffle(edit shapes)
-  @effort += 40 + 2 * shapes.size
+  @effort += charges.placing + charges.shuffled_shape * shapes.size
   @refusals = 0
   atlas = catalog.atlas
   if @anchor_to_survey(atlas, step) is some(anchor)
@@ -175,7 +174,7 @@ fn Search.place_one_by_one(edit self, step: Int, shapes: [Int], guide: Guide) ->
     spots.clear()
     if between is some(span) {
       @meeting.list(atlas, span, shape, edit spots)
-      @effort += span.effort(atlas, [shape]) + spots.size
+      @effort += span.effort(atlas, [shape]) + charges.found_offset * spots.size
     } else {
       _ = @any_candidate(step, shape, (edit _, spot) => {
         spots.push(spot)
@@ -184,7 +183,7 @@ fn Search.place_one_by_one(edit self, step: Int, shapes: [Int], guide: Guide) ->
     }
 
     @rng.shuffle(edit spots)
-    @effort += 8 * spots.size
+    @effort += charges.shuffled_spot * spots.size
     for spot in spots {
       if @should_stop() { return false }
       strain = guide.strain(spot.area(@catalog.poses).middle(), edit @rng)
@@ -300,7 +299,7 @@ fn Search.any_candidate(
         atlas.intersect_with(@anchors, table.bitmaps, @layers, is_layer_first, pose, edit @corners)
       }
 
-      @effort += 8 * anchor_count + @corners.size
+      @effort += charges.bitmap_look * anchor_count + charges.found_offset * @corners.size
     }
 
     for index in 0..@corners.size {
@@ -369,7 +368,7 @@ fn Search.has_spot_between(
 
   // Each pose is still charged for a look at each anchor's bitmap.
   if are_out_of_reach(atlas, first, second, menu.summaries[room].reach) {
-    @effort += 8 * 2 * menu.summaries[room].pose_count
+    @effort += 2 * charges.bitmap_look * menu.summaries[room].pose_count
     return false
   }
 
@@ -386,11 +385,11 @@ fn Search.has_spot_between(
       if not @is_clear(room, spot) { continue }
       @effort += span.effort(atlas, shapes[..index])
         + span.effort(atlas, [shape], last_pose: atlas.poses[spot.pose].number)
-        + @spots.count(other => other.pose <= spot.pose)
+        + charges.found_offset * @spots.count(other => other.pose <= spot.pose)
       return true
     }
 
-    @effort += @spots.size
+    @effort += charges.found_offset * @spots.size
   }
 
   if @debts.is_full() { _ = @total_effort() }
@@ -456,7 +455,7 @@ fn Search.take_back(edit self, first: Int) {
   var steps: List<Int> = [first]
   while steps.pop() is some(step) {
     if not @board.lift(step) { continue }
-    @effort += 20
+    @effort += charges.lifted_room
     @waiting.push(step, is_earlier)
     steps.extend(@steps[step].followers)
   }

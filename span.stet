@@ -7,6 +7,7 @@ import cpu/simd512
 import ./atlas { Anchor, Atlas, Bit }
 import ./bridges { Bridge, ShapeSet, set_of }
 import ./catalog { Summary }
+import ./charges
 import ./geometry { Area, Point }
 import ./page { Row, Sides, ends_word, lane_count }
 import ./pose { Spot }
@@ -127,11 +128,11 @@ pub simd fn Span.effort(self, atlas: Atlas, shapes: [Int], last_pose: u8 = every
   simd512.enable()
 
   (page, other) = (atlas.pages[@first.shape], atlas.pages[@second.shape])
-  var effort = 0, row_count = [u32(0); 16]
+  var effort = 0, scans = [u32(0); 16]
   for shape in shapes {
     row = page.row(@first.number, shape)
     pose_count = min(row.pose_count, last_pose + 1)
-    effort += 16 * pose_count
+    effort += 2 * charges.bitmap_look * pose_count
     if row.is_wide {
       for pose in atlas.first_pose[shape]..atlas.first_pose[shape] + pose_count {
         effort += atlas.intersection_effort([@first, @second], pose)
@@ -140,8 +141,9 @@ pub simd fn Span.effort(self, atlas: Atlas, shapes: [Int], last_pose: u8 = every
       continue
     }
 
+    // No common area is wider than a word, so this is `charges.scan` for each pose.
     common = @common(row, other.row(@second.number, shape), last_pose)
-    for k in 0..16 { row_count[k] +%= u32(common.heights[k] >> 2) }
+    for k in 0..16 { scans[k] +%= u32(common.heights[k] / charges.words_per_unit) }
     if masks.bitmask_x16(k => common.heights[k] > 0) == 0 { continue }
 
     count = Int(row.count)
@@ -150,12 +152,12 @@ pub simd fn Span.effort(self, atlas: Atlas, shapes: [Int], last_pose: u8 = every
       (xs, ys) = (bytes[at..][..lane_count], bytes[count + at..][..lane_count])
       tags = bytes[2 * count + at..][..lane_count]
       words = common.scanned(xs, ys, tags) & masks.bitmask_x64(k => (tags[k] & ends_word) != 0)
-      effort += 2 * (words & first_lanes(count - at)).count_ones()
+      effort += 2 * charges.set_word * (words & first_lanes(count - at)).count_ones()
     }
   }
 
   var sum: u32 = 0
-  for k in 0..16 { sum +%= row_count[k] }
+  for k in 0..16 { sum +%= scans[k] }
 
   effort + sum
 }

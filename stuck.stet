@@ -1,5 +1,6 @@
 // Tells the designer what the search couldn't do.
 
+import ./charges
 import ./graph { Graph }
 import ./loops { Loops }
 import ./order { Step, steps_for }
@@ -90,7 +91,7 @@ pub fn second_opinion(
     if answer != :open_loop(in_named_order(listed)) { trials.push(in_named_order(listed)) }
 
     for rooms in trials {
-      effort += effort_to_start(rooms.size)
+      effort += charges.loop_trial(rooms.size)
       left = allowance - loops.effort - effort
       if left < allowance / 2 { return fallback }
       effort += try_alone(steps_alone(rooms), left) else return :open_loop(rooms)
@@ -101,9 +102,6 @@ pub fn second_opinion(
 
   fallback
 }
-
-// Putting a loop's rooms in order takes a time that grows with the square of their number.
-fn effort_to_start(room_count: Int) -> Int { 1000 + room_count * (200 + room_count) }
 
 // The steps for a level that has only this loop.
 fn steps_alone(rooms: [Int]) -> List<Step> {

@@ -7,6 +7,7 @@ import cpu/simd512
 import ./atlas { Anchor, Atlas }
 import ./board { Board }
 import ./catalog { Summary }
+import ./charges
 import ./figure { Block, Outline, Pair, blocks_meet, max_span, pairs_meet }
 import ./geometry { Area, Point }
 import ./page { bytes_lead, lane_count, row_lead }
@@ -168,7 +169,8 @@ inline fn Survey.list_visits(edit self, board: Board, cells: Area, region: Area)
       fits &= (entry_count <= max_entries) & (room_count + steps.size < nobody)
       if not fits { break }
 
-      var visit = Visit { column: u8(column), row: u8(row), effort: u8(1 + steps.size) }
+      effort = u8(charges.board_cell(steps.size))
+      var visit = Visit { column: u8(column), row: u8(row), effort }
       for step in steps {
         area = board.areas[step]
         is_near = (area.left < region.right)
@@ -330,6 +332,7 @@ inline fn Survey.compare_areas(
     @in_row[i] = masks.bitmask_x64(k => (tops[k] < row.end) & (row.start < bottoms[k]))
   }
 
+  // No common area is wider than a word, so `charges.comparison` is just its height.
   for room in 0..Int(@room_count) {
     area = block_in(@outlines[room], 2)
     @hits[room] = 0

@@ -2,6 +2,7 @@
 
 import random
 import ./bitmap { Bitmap }
+import ./charges
 import ./geometry { Area, Point, origin }
 import ./pose { Pose }
 import ./shadows { Look, Shadows, band_height, is_blank, looks_along }
@@ -17,11 +18,11 @@ pub fn Terrain.new(width: Int, height: Int, points: [Point]) -> Terrain {
 // Whether all of a pose is on open tiles. It adds the cost of finding out to `effort`.
 pub fn Terrain.holds(self, pose: Pose, corner: Point, edit effort: Int) -> Bool {
   area = pose.body.area.moved(corner)
-  effort += 2
+  effort += charges.site_bounds
   if area.intersection(@area) != area { return false }
   common = area.intersection(@blocked.area)
   if common.is_empty() { return true }
-  effort += common.width().ceil_div(64) * common.height()
+  effort += charges.comparison(common)
   not @blocked.meets(pose.body, corner)
 }
 
@@ -86,11 +87,11 @@ pub fn Places.add_sample(
 ) {
   patch = @patch(rng.choice(@patches) else return)
   var rows = List.filled_by(patch.height(), row => patch.top + row), wanted = sample_rows
-  effort += 40
+  effort += charges.sampling
   while wanted > 0 and not rows.is_empty() {
     y = rows.swap_remove(rng.below(rows.size))
     var bits = @row(terrain, patch, y)
-    effort += 8 * @runs.size
+    effort += charges.sampled_run * @runs.size
     wanted -= Int(bits != 0)
     while bits != 0 {
       corners.push(Point { x: patch.left + bits.trailing_zeros(), y })
