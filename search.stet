@@ -8,9 +8,9 @@ import ./atlas { Anchor, Atlas }
 import ./blame { Blame }
 import ./board { Board }
 import ./bridges { set_of }
+import ./budget { Budget }
 import ./catalog { Catalog, Menu }
 import ./charges
-import ./debts { Debts }
 import ./geometry { Point, origin }
 import ./guide { Guide, Strains }
 import ./lineup { Lineup }
@@ -36,11 +36,7 @@ pub type Search {
   steps: [Step],
   board: Board,
   rng: random.Rng,
-
-  // The debts are effort too.
-  effort: Int = 0,
-  debts: Debts = Debts.new(),
-  max_effort: Int,
+  budget: Budget,
 
   // The steps that aren't on the board. If a step is on it, so are its anchors.
   waiting: Heap<Int>,
@@ -82,7 +78,7 @@ pub fn Search.new(
     steps,
     board: Board.new(steps.size, steps.sum(step => menu.widths[step.room]) / steps.size),
     rng,
-    max_effort,
+    budget: Budget.new(catalog.atlas, menu.choices, max_effort),
     blame: Blame.new(steps.size),
     lineup: Lineup.new(steps.size),
     lookahead: Survey.new(steps.size),
@@ -120,12 +116,12 @@ fn Search.insist(edit self, step: Int) -> Bool fails Stuck {
     // past the real obstacle, and be refused for a later follower that's not at fault.
     is_ahead = @waiting.peek() is some(earliest) and earliest < step
     if not is_ahead { @furthest_failure = max(@furthest_failure, (step, @unmet)) }
-    if @is_spent(0) {
+    if @budget.is_spent() {
       fail explain(@steps, @furthest_failure.0, @furthest_failure.1)
     }
 
     @blame_anchors(step)
-    if @blame.choose(@steps, @board, edit @rng, edit @effort) is some(culprit) {
+    if @blame.choose(@steps, @board, edit @rng, edit @budget.effort) is some(culprit) {
       @take_back(culprit)
     }
   }
@@ -142,7 +138,7 @@ fn Search.place(edit self, step: Int) -> Bool {
   guide = Guide.new(catalog.poses, @board, @steps[step], menu.widths[room], edit @rng)
   var shapes = copy menu.choices[room]
   @rng.shuffle(edit shapes)
-  @effort += charges.placing + charges.shuffled_shape * shapes.size
+  @budget.effort += charges.placing + charges.shuffled_shape * shapes.size
   @refusals = 0
   atlas = catalog.atlas
   if @anchor_to_survey(atlas, step) is some(anchor)
@@ -150,7 +146,7 @@ fn Search.place(edit self, step: Int) -> Bool {
       and guide.seen_from(@lineup.survey.origin) is some(strains) {
     is_placed = @place_in_bulk(atlas, anchor, step, shapes, strains, u8(guide.jitter))
     (effort, rooms) = @lineup.tally()
-    @effort += effort
+    @budget.effort += effort
     @lineup.survey.each_step(rooms, blocker => @blame.suspect(blocker))
     return is_placed
   }
@@ -174,7 +170,7 @@ fn Search.place_one_by_one(edit self, step: Int, shapes: [Int], guide: Guide) ->
     spots.clear()
     if between is some(span) {
       @meeting.list(atlas, span, shape, edit spots)
-      @effort += span.effort(atlas, [shape]) + charges.found_offset * spots.size
+      @budget.effort += span.effort(atlas, [shape]) + charges.found_offset * spots.size
     } else {
       _ = @any_candidate(step, shape, (edit _, spot) => {
         spots.push(spot)
@@ -183,7 +179,7 @@ fn Search.place_one_by_one(edit self, step: Int, shapes: [Int], guide: Guide) ->
     }
 
     @rng.shuffle(edit spots)
-    @effort += charges.shuffled_spot * spots.size
+    @budget.effort += charges.shuffled_spot * spots.size
     for spot in spots {
       if @should_stop() { return false }
       strain = guide.strain(spot.area(@catalog.poses).middle(), edit @rng)
@@ -208,7 +204,7 @@ fn Search.place_in_bulk(
 ) -> Bool {
   @lineup.clear()
   for _ in shapes {
-    if @lineup.add(atlas, anchor, shapes, strains, edit @rng, edit @effort) == 0 { continue }
+    if @lineup.add(atlas, anchor, shapes, strains, edit @rng, edit @budget.effort) == 0 { continue }
     if @should_stop() { return false }
     while @lineup.next_easy(jitter, edit @rng) {
       if @is_spent_in_lineup() { return false }
@@ -232,30 +228,20 @@ fn Search.place_in_bulk(
 // Whether the effort ran out before the turn of the lineup's current spot. The spots that came
 // before it are only added up when they could make the difference.
 fn Search.is_spent_in_lineup(edit self) -> Bool {
-  @is_spent(@lineup.most_effort()) and @is_spent(@lineup.effort_before_current())
+  @budget.is_spent(@lineup.most_effort()) and @budget.is_spent(@lineup.effort_before_current())
 }
 
-fn Search.should_stop(edit self) -> Bool { @refusals >= max_refusals or @is_spent(0) }
-
-// Whether the effort, and this much more, has reached the limit.
-inline fn Search.is_spent(edit self, more: Int) -> Bool {
-  if @effort + more + @debts.at_most < @max_effort { return false }
-  @total_effort() + more >= @max_effort
-}
+fn Search.should_stop(edit self) -> Bool { @refusals >= max_refusals or @budget.is_spent() }
 
 // A shortcut does its work up front, but is charged only as far as the plain search would have
 // looked, which may be one spot. So shortcuts are passed over while their work is ahead of the
 // effort. That keeps the limit on effort a limit on time, and never changes an answer.
 inline fn Search.can_afford_shortcut(self) -> Bool {
   work = @meeting.work + @meeting_ahead.work + @lookahead.work + @lineup.survey.work
-  work <= @effort + @debts.at_most
+  work <= @budget.at_most()
 }
 
-pub fn Search.total_effort(edit self) -> Int {
-  (catalog, menu) = (@catalog, @menu)
-  @effort += @debts.settle(catalog.atlas, menu.choices)
-  @effort
-}
+pub fn Search.total_effort(edit self) -> Int { @budget.total() }
 
 // Goes through the spots at which a shape joins all of a step's placed anchors, until one passes a
 // test.
@@ -286,12 +272,12 @@ fn Search.any_candidate(
     @corners.clear()
     if anchor_count == 0 {
       if plot is some(site) {
-        site.add_starts(@steps[step].room, pose, edit @rng, edit @effort, edit @corners)
+        site.add_starts(@steps[step].room, pose, edit @rng, edit @budget.effort, edit @corners)
       } else {
         @corners.push(origin)
       }
     } else {
-      @effort += if @layers.is_empty() {
+      @budget.effort += if @layers.is_empty() {
         atlas.intersect(@anchors, pose, edit @corners)
       } else if @anchors.is_empty() {
         intersect(table.bitmaps, @layers, edit @corners)
@@ -299,7 +285,7 @@ fn Search.any_candidate(
         atlas.intersect_with(@anchors, table.bitmaps, @layers, is_layer_first, pose, edit @corners)
       }
 
-      @effort += charges.bitmap_look * anchor_count + charges.found_offset * @corners.size
+      @budget.effort += charges.bitmap_look * anchor_count + charges.found_offset * @corners.size
     }
 
     for index in 0..@corners.size {
@@ -339,7 +325,7 @@ fn Search.has_a_spot(edit self, step: Int) -> Bool {
       and @lookahead.look_around(atlas, @board, anchor, menu.choices[room], menu.summaries[room]) {
     var rooms: u64 = 0
     is_found =
-      @lookahead.has_clear_spot(atlas, anchor, menu.choices[room], edit @effort, edit rooms)
+      @lookahead.has_clear_spot(atlas, anchor, menu.choices[room], edit @budget.effort, edit rooms)
     @lookahead.each_step(rooms, blocker => @blame.suspect(blocker))
     return is_found
   }
@@ -368,7 +354,7 @@ fn Search.has_spot_between(
 
   // Each pose is still charged for a look at each anchor's bitmap.
   if are_out_of_reach(atlas, first, second, menu.summaries[room].reach) {
-    @effort += 2 * charges.bitmap_look * menu.summaries[room].pose_count
+    @budget.effort += 2 * charges.bitmap_look * menu.summaries[room].pose_count
     return false
   }
 
@@ -383,17 +369,16 @@ fn Search.has_spot_between(
     for at in 0..@spots.size {
       spot = @spots[at]
       if not @is_clear(room, spot) { continue }
-      @effort += span.effort(atlas, shapes[..index])
+      @budget.effort += span.effort(atlas, shapes[..index])
         + span.effort(atlas, [shape], last_pose: atlas.poses[spot.pose].number)
         + charges.found_offset * @spots.count(other => other.pose <= spot.pose)
       return true
     }
 
-    @effort += charges.found_offset * @spots.size
+    @budget.effort += charges.found_offset * @spots.size
   }
 
-  if @debts.is_full() { _ = @total_effort() }
-  @debts.add(atlas, first, second, room, shapes.size)
+  @budget.owe(first, second, room)
   false
 }
 
@@ -434,11 +419,11 @@ fn Search.is_clear(edit self, room: Int, spot: Spot) -> Bool {
   (catalog, plot) = (@catalog, @plot)
 
   // The site comes first, so that no room is blamed for a spot that's no use anyway.
-  if plot is some(site) and not site.allows(catalog.poses, room, spot, edit @effort) {
+  if plot is some(site) and not site.allows(catalog.poses, room, spot, edit @budget.effort) {
     return false
   }
 
-  blocker = @board.blocker(catalog.poses, spot, edit @effort, (other, offset) => {
+  blocker = @board.blocker(catalog.poses, spot, edit @budget.effort, (other, offset) => {
     catalog.overlaps(spot.pose, other, offset)
   })
 
@@ -455,7 +440,7 @@ fn Search.take_back(edit self, first: Int) {
   var steps: List<Int> = [first]
   while steps.pop() is some(step) {
     if not @board.lift(step) { continue }
-    @effort += charges.lifted_room
+    @budget.effort += charges.lifted_room
     @waiting.push(step, is_earlier)
     steps.extend(@steps[step].followers)
   }
