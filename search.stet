@@ -4,6 +4,7 @@
 // alone.
 
 import random
+import ./anchors { Anchors }
 import ./atlas { Anchor, Atlas }
 import ./blame { Blame }
 import ./board { Board }
@@ -14,10 +15,10 @@ import ./charges
 import ./geometry { Point, origin }
 import ./guide { Guide, Strains }
 import ./lineup { Lineup }
-import ./offsets { Layer, intersect }
 import ./order { Step }
 import ./plot { Plot }
 import ./pose { Spot }
+import ./route { Route, route_for }
 import ./span { Meeting, Span, are_out_of_reach }
 import ./stuck { Stuck, explain }
 import ./survey { Survey }
@@ -25,9 +26,6 @@ import ./survey { Survey }
 // Each refusal means trying all of a follower's poses. After this many, the fault is probably in an
 // earlier room, and the candidates that were skipped get their chance on another try.
 const max_refusals = 32
-
-// A survey takes about as long to make as this many spots take to test one at a time.
-const spots_worth_a_survey = 16
 
 pub type Search {
   catalog: read Catalog,
@@ -57,8 +55,7 @@ pub type Search {
   lookahead: Survey,
   meeting: Meeting = Meeting.new(),
   meeting_ahead: Meeting = Meeting.new(),
-  anchors: List<Anchor> = [],
-  layers: List<Layer> = [],
+  anchors: Anchors = Anchors.new(),
   corners: List<Point> = [],
   spots: List<Spot> = [],
 }
@@ -141,7 +138,8 @@ fn Search.place(edit self, step: Int) -> Bool {
   @budget.effort += charges.placing + charges.shuffled_shape * shapes.size
   @refusals = 0
   atlas = catalog.atlas
-  if @anchor_to_survey(atlas, step) is some(anchor)
+  route = @route(step)
+  if route is :survey(anchor)
       and @lineup.survey.look_around(atlas, @board, anchor, shapes, menu.summaries[room])
       and guide.seen_from(@lineup.survey.origin) is some(strains) {
     is_placed = @place_in_bulk(atlas, anchor, step, shapes, strains, u8(guide.jitter))
@@ -151,15 +149,21 @@ fn Search.place(edit self, step: Int) -> Bool {
     return is_placed
   }
 
-  @place_one_by_one(step, shapes, guide)
+  @place_one_by_one(step, route, shapes, guide)
 }
 
-fn Search.place_one_by_one(edit self, step: Int, shapes: [Int], guide: Guide) -> Bool {
+fn Search.place_one_by_one(
+  edit self,
+  step: Int,
+  route: Route,
+  shapes: [Int],
+  guide: Guide,
+) -> Bool {
   (catalog, menu) = (@catalog, @menu)
   room = @steps[step].room
   atlas = catalog.atlas
   var between: Span? = none
-  if @two_anchors(atlas, step) is some((first, second)) {
+  if route is :span(first, second) {
     span = Span.new(first, second)
     @meeting.start(atlas, span, shapes, menu.summaries[room], @can_afford_shortcut())
     between = span
@@ -233,6 +237,13 @@ fn Search.is_spent_in_lineup(edit self) -> Bool {
 
 fn Search.should_stop(edit self) -> Bool { @refusals >= max_refusals or @budget.is_spent() }
 
+// A survey knows only of rooms, so it's no use on a site.
+inline fn Search.route(self, step: Int) -> Route {
+  may_survey = @plot is none and @can_afford_shortcut()
+  summary = @menu.summaries[@steps[step].room]
+  route_for(@catalog.atlas, @board, @steps[step].anchors, summary, may_survey)
+}
+
 // A shortcut does its work up front, but is charged only as far as the plain search would have
 // looked, which may be one spot. So shortcuts are passed over while their work is ahead of the
 // effort. That keeps the limit on effort a limit on time, and never changes an answer.
@@ -251,51 +262,33 @@ fn Search.any_candidate(
   shape: Int,
   passes: fn(edit Search, Spot) -> Bool,
 ) -> Bool {
-  (catalog, plot) = (@catalog, @plot)
-  @anchors.clear()
-  @layers.clear()
-  (atlas, table) = (catalog.atlas, catalog.table)
-  var is_layer_first = false
-  for anchor in @steps[step].anchors {
-    spot = @board.spot(anchor) else continue
-    if atlas.has_pose(spot.pose) and atlas.has_shape(shape) {
-      @anchors.push(atlas.anchor(spot))
-    } else {
-      is_layer_first |= @anchors.is_empty()
-      bitmap = table.row(catalog.poses, catalog.first_pose, spot.pose, shape)
-      @layers.push(Layer { bitmap, shift: spot.corner })
-    }
-  }
-
-  anchor_count = @anchors.size + @layers.size
-  for pose in @catalog.first_pose[shape]..@catalog.first_pose[shape + 1] {
+  catalog = @catalog
+  @anchors.gather(catalog, @board, @steps[step].anchors, shape)
+  for pose in catalog.first_pose[shape]..catalog.first_pose[shape + 1] {
     @corners.clear()
-    if anchor_count == 0 {
-      if plot is some(site) {
-        site.add_starts(@steps[step].room, pose, edit @rng, edit @budget.effort, edit @corners)
-      } else {
-        @corners.push(origin)
-      }
+    if @anchors.count() == 0 {
+      @add_starts(@steps[step].room, pose)
     } else {
-      @budget.effort += if @layers.is_empty() {
-        atlas.intersect(@anchors, pose, edit @corners)
-      } else if @anchors.is_empty() {
-        intersect(table.bitmaps, @layers, edit @corners)
-      } else {
-        atlas.intersect_with(@anchors, table.bitmaps, @layers, is_layer_first, pose, edit @corners)
-      }
-
-      @budget.effort += charges.bitmap_look * anchor_count + charges.found_offset * @corners.size
+      @budget.effort += @anchors.intersect(catalog, pose, edit @corners)
     }
 
     for index in 0..@corners.size {
       if passes(edit self, Spot { pose, corner: @corners[index] }) { return true }
     }
-
-    for edit layer in @layers { layer.bitmap += 1 }
   }
 
   false
+}
+
+// Adds the corners to try for a room that has no neighbor to join. With no site, one is as good as
+// another.
+fn Search.add_starts(edit self, room: Int, pose: Int) {
+  plot = @plot
+  if plot is some(site) {
+    site.add_starts(room, pose, edit @rng, edit @budget.effort, edit @corners)
+  } else {
+    @corners.push(origin)
+  }
 }
 
 // Puts a room at a spot, unless it would overlap another, or leave a neighbor with nowhere to go.
@@ -321,7 +314,8 @@ fn Search.has_a_spot(edit self, step: Int) -> Bool {
   (catalog, menu) = (@catalog, @menu)
   room = @steps[step].room
   atlas = catalog.atlas
-  if @anchor_to_survey(atlas, step) is some(anchor)
+  route = @route(step)
+  if route is :survey(anchor)
       and @lookahead.look_around(atlas, @board, anchor, menu.choices[room], menu.summaries[room]) {
     var rooms: u64 = 0
     is_found =
@@ -330,9 +324,7 @@ fn Search.has_a_spot(edit self, step: Int) -> Bool {
     return is_found
   }
 
-  if @two_anchors(atlas, step) is some((first, second)) {
-    return @has_spot_between(atlas, first, second, room)
-  }
+  if route is :span(first, second) { return @has_spot_between(atlas, first, second, room) }
 
   for shape in menu.choices[room] {
     if @any_candidate(step, shape, (edit search, spot) => search.is_clear(room, spot)) {
@@ -380,39 +372,6 @@ fn Search.has_spot_between(
 
   @budget.owe(first, second, room)
   false
-}
-
-// Returns a step's anchors if just two are placed, and the atlas has them and all of its shapes.
-fn Search.two_anchors(self, atlas: Atlas, step: Int) -> (Anchor, Anchor)? {
-  if not @menu.summaries[@steps[step].room].is_in_atlas { return none }
-
-  var first: Spot? = none, second: Spot? = none
-  for anchor in @steps[step].anchors {
-    spot = @board.spot(anchor) else continue
-    if second is not none or not atlas.has_pose(spot.pose) { return none }
-    if first is none { first = spot } else { second = spot }
-  }
-
-  (atlas.anchor(try first), atlas.anchor(try second))
-}
-
-// The same if just one is placed, and it offers enough spots to test them in bulk. A survey knows
-// only of rooms, so it's no use on a site.
-fn Search.anchor_to_survey(self, atlas: Atlas, step: Int) -> Anchor? {
-  summary = @menu.summaries[@steps[step].room]
-  if not summary.is_in_atlas or @plot is not none { return none }
-
-  var only: Spot? = none
-  for anchor in @steps[step].anchors {
-    spot = @board.spot(anchor) else continue
-    if only is not none or not atlas.has_pose(spot.pose) { return none }
-    only = spot
-  }
-
-  anchor = atlas.anchor(try only)
-  door_count = Int(atlas.poses[anchor.pose].door_count)
-  spot_count = door_count * summary.spots_per_door
-  if spot_count >= spots_worth_a_survey and @can_afford_shortcut() { anchor } else { none }
 }
 
 fn Search.is_clear(edit self, room: Int, spot: Spot) -> Bool {
