@@ -194,7 +194,7 @@ limits above. Any other failure is `:no_space`, for the room that the search was
 ## How it works
 For each pair of shapes, in each permitted orientation, a bitmap holds the offsets at which their
 doors meet with no overlap (catalog.stet). Rooms are placed loops first (order.stet), and a room's
-candidates are the intersection of its placed neighbors' bitmaps (search.stet). Long loops are
+candidates are the intersection of its placed neighbors' bitmaps (placer.stet). Long loops are
 steered back to their start (guide.stet). When nothing fits, the search takes back the room that's
 cheapest to move, and reaches further back if that keeps failing (blame.stet).
 
@@ -217,7 +217,7 @@ has any other shape uses join_table.stet, whose bitmaps keep only the rows that 
 - Two rooms' bitmaps are intersected only at the offsets that a pair of doors proposes
   (bridges.stet, span.stet). The effort of that is counted only when it could matter (debts.stet).
 - These shortcuts can do more work than they're charged effort for, so the search counts that work,
-  and does without them while it's ahead of the effort (search.stet).
+  and does without them while it's ahead of the effort (placer.stet).
 
 ## Speed
 bench/run.stet plays a game of 20 levels, with 60 shapes and 80 to 150 rooms in each, and arranges

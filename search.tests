@@ -1,3 +1,4 @@
+import ./geometry { Point }
 import ./level { Level, Room }
 import ./model
 import ./planner { Planner }
