@@ -3,15 +3,15 @@
 
 import masks
 import cpu/simd512
+import ./bits { each_bit, first_bits, lane_count }
 import ./bridges { Bridges, DoorLanes }
 import ./charges
 import ./draft { pages_of }
 import ./figure { Figure, Outline }
 import ./geometry { Area, Point, Stride, origin }
 import ./offsets { Layer, Offsets, common_area_of, each_common_point }
-import ./page { Family, Page, Row, ends_word, lane_count }
+import ./page { Family, Page, Row, ends_word }
 import ./pose { Pose, Spot }
-import ./survey { first_lanes }
 
 // Each page has a column number for every shape, so any past this many go in the JoinTable.
 pub const max_shapes = 2048
@@ -218,13 +218,10 @@ inline fn Atlas.scan(self, anchors: [Anchor], pose: Int, common: Area, visit: fn
   for at in first..count by lane_count {
     (xs, ys) = (bytes[at..][..lane_count], bytes[count + at..][..lane_count])
     tags = bytes[2 * count + at..][..lane_count]
-    own = masks.bitmask_x64(k => tags[k] >> 1 == number) & first_lanes(count - at)
+    own = masks.bitmask_x64(k => tags[k] >> 1 == number) & first_bits(count - at)
     scanned = own & masks.bitmask_x64(k => (xs[k] -% left < strips_width) & (ys[k] -% top < height))
-    var inside = scanned & masks.bitmask_x64(k => xs[k] -% left < width)
-    while inside != 0 {
-      visit(xs[inside.trailing_zeros()], ys[inside.trailing_zeros()])
-      inside &= inside - 1
-    }
+    inside = scanned & masks.bitmask_x64(k => xs[k] -% left < width)
+    each_bit(inside, k => visit(xs[k], ys[k]))
 
     last_of_word = scanned & masks.bitmask_x64(k => (tags[k] & ends_word) != 0)
     if not row.is_wide {
@@ -233,12 +230,11 @@ inline fn Atlas.scan(self, anchors: [Anchor], pose: Int, common: Area, visit: fn
       // A wide row's words aren't those of the common area, so they have to be told apart again. Of
       // a run of offsets that are in one word of both, it's enough to look at the last.
       west = scanned & masks.bitmask_x64(k => xs[k] -% left < 64)
-      var lanes = last_of_word | (west & ~(west >> 1)) | (scanned & ~(scanned >> 1))
-      while lanes != 0 {
-        (x, y) = (xs[lanes.trailing_zeros()], ys[lanes.trailing_zeros()])
+      lanes = last_of_word | (west & ~(west >> 1)) | (scanned & ~(scanned >> 1))
+      each_bit(lanes, k => {
+        (x, y) = (xs[k], ys[k])
         words[(2 * ((x - left) >> 6) + (y >> 6)) & 3] |= u64(1) << (y & 63)
-        lanes &= lanes - 1
-      }
+      })
     }
 
     if own != u64.max_value() { break }

@@ -4,6 +4,7 @@
 
 import masks
 import cpu/simd512
+import ./bits { each_bit }
 import ./figure { Figure, SmallDoor, max_doors, max_span }
 import ./geometry { Orientation, Point, Side }
 import ./page { Family }
@@ -153,13 +154,11 @@ pub simd fn Bridges.between(
     }
 
     if at + 1 == first.doors.size { near &= 0xffff_ffff }
-    while near != 0 {
-      lane = near.trailing_zeros()
-      near &= near - 1
+    each_bit(near, lane => {
       slot = slots[lane >> 5][lane & 31]
       hits[hit_count] = (slot, u8(at + (lane >> 5)))
       hit_count += Int((@sets[slot] & shapes) != 0)
-    }
+    })
 
     if hit_count > max_bridges { return false }
   }

@@ -2,6 +2,7 @@
 // them that a connection could bring together, a bitmap of the offsets at which they join.
 
 import ./atlas { Atlas, max_shapes }
+import ./bits { each_bit }
 import ./bridges { ShapeSet, set_of }
 import ./figure { has_figure }
 import ./geometry { Point }
@@ -166,13 +167,7 @@ fn partners(level: Level, choices: [List<Int>], shape_count: Size) -> List<List<
 
   List.filled_by(shape_count, shape => {
     var shapes = List<Int>()
-    for i, word in sets[shape * size..][..size] {
-      var bits = word
-      while bits != 0 {
-        shapes.push(64 * i + bits.trailing_zeros())
-        bits &= bits - 1
-      }
-    }
+    for i, word in sets[shape * size..][..size] { each_bit(word, bit => shapes.push(64 * i + bit)) }
 
     shapes
   })

@@ -1,9 +1,10 @@
 // Makes the pages of an atlas: first each shape's bitmaps, and then the rows that list them.
 
+import ./bits { lane_count }
 import ./charges
 import ./figure { Block, Clash, Figure, SmallDoor }
 import ./geometry { Point, Stride, orientation_count }
-import ./page { Family, Page, Row, ends_word, lane_count, scan_effort, seen_from }
+import ./page { Family, Page, Row, ends_word, scan_effort, seen_from }
 
 // With fewer pairs of shapes than this, waking other threads would take longer than they save.
 const pairs_worth_sharing = 200

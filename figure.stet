@@ -2,6 +2,7 @@
 // a word for each row.
 
 import masks
+import ./bits { each_bit, first_bits }
 import ./geometry { Area, Orientation, Point, Side }
 import ./pose { Pose }
 import ./shape { Shape }
@@ -50,12 +51,8 @@ pub fn Figure.of(drawn: Pose) -> Figure {
   var blocks = floor_blocks(floor)
   for y in 0..floor.size {
     near = (floor.get(y - 1) else 0) | floor[y] | (floor.get(y + 1) else 0)
-    var spare = drawn.body.row(0, y) & ~(near | (near >> 1) | (near <<% 1))
-    while spare != 0 {
-      x = spare.trailing_zeros()
-      blocks.push(Block.of(Area.sized(Point { x: x + 1, y: y + 1 }, 0, 0)))
-      spare &= spare - 1
-    }
+    spare = drawn.body.row(0, y) & ~(near | (near >> 1) | (near <<% 1))
+    each_bit(spare, x => blocks.push(Block.of(Area.sized(Point { x: x + 1, y: y + 1 }, 0, 0))))
   }
 
   // Loops over pairs of doors are easier to predict when those that face one way are together.
@@ -85,10 +82,8 @@ fn Figure.new(
   Figure { width, height, orientation, pairs, rows, doors }
 }
 
-// The bits from `left` up to `right`, of which there has to be at least one.
-inline fn columns(left: Int, right: Int) -> u64 {
-  (u64.max_value() >> (64 - (right - left))) << left
-}
+// The bits from `left` up to `right`.
+inline fn columns(left: Int, right: Int) -> u64 { first_bits(right - left) << left }
 
 // Covers a floor with rectangles that are as large as they can be, and so may cross each other.
 fn floor_blocks(floor: [u64]) -> List<Block> {
@@ -96,9 +91,9 @@ fn floor_blocks(floor: [u64]) -> List<Block> {
   for y in 0..floor.size {
     while uncovered[y] != 0 {
       x = uncovered[y].trailing_zeros()
-      left = (~floor[y] & ((u64(1) << x) - 1)).bit_width()
+      left = (~floor[y] & first_bits(x)).bit_width()
       right = x + (~floor[y] >> x).trailing_zeros()
-      run = (u64(1) << right) - (u64(1) << left)
+      run = columns(left, right)
 
       // The first and last rows are wall, so these loops stop there.
       var top = y, bottom = y + 1

@@ -3,12 +3,11 @@
 // out.
 
 import random
+import ./bits { Lanes, lane_count }
 import ./board { Board }
 import ./geometry { Point, origin }
 import ./order { Step }
-import ./page { lane_count }
 import ./pose { Pose }
-import ./survey { Lanes }
 
 pub type Guide {
   tethers: List<Tether> = [],

@@ -8,11 +8,11 @@ import masks
 import random
 import cpu/simd512
 import ./atlas { Anchor, Atlas }
+import ./bits { Lanes, each_bit, first_bits, lane_count }
 import ./charges
 import ./guide { Strains }
-import ./page { lane_count }
 import ./pose { Spot }
-import ./survey { Lanes, Survey, first_lanes, nobody }
+import ./survey { Survey, nobody }
 
 // A tested spot. From the top, it has 16 bits for its strain, 16 for its effort, 24 for its number
 // and 8 for its kind. Spots are numbered as they're tested, and the numbers wrap around, which
@@ -119,13 +119,10 @@ pub simd fn Lineup.next_easy(edit self, jitter: u8, edit rng: random.Rng) -> Boo
     count = min(@size - @passed, lane_count)
     edit next = @candidates[@passed..][..lane_count]
     kinds = kinds_of(next)
-    easy = masks.bitmask_x64(k => kinds[k] == nobody) & first_lanes(count)
-    before_easy = (easy ^ (easy -% 1)) & first_lanes(count)
-    var strained = masks.bitmask_x64(k => kinds[k] >= strained_kind) & before_easy
-    while strained != 0 {
-      next[strained.trailing_zeros()] += u64(rng.below(Int(jitter) + 1)) << 48
-      strained &= strained - 1
-    }
+    easy = masks.bitmask_x64(k => kinds[k] == nobody) & first_bits(count)
+    before_easy = (easy ^ (easy -% 1)) & first_bits(count)
+    strained = masks.bitmask_x64(k => kinds[k] >= strained_kind) & before_easy
+    each_bit(strained, k => { next[k] += u64(rng.below(Int(jitter) + 1)) << 48 })
 
     @passed += min(count, easy.trailing_zeros() + 1)
     if easy != 0 { return true }
@@ -145,13 +142,8 @@ pub simd fn Lineup.sort_strained(edit self) {
   for at in 0..@size by lane_count {
     next = @candidates[at..][..lane_count]
     kinds = kinds_of(next)
-    var lanes =
-      masks.bitmask_x64(k => kinds[k] == (nobody | strained_kind)) & first_lanes(@size - at)
-    while lanes != 0 {
-      lane = lanes.trailing_zeros()
-      @waiting.push((strain_of(next[lane]), at + lane))
-      lanes &= lanes - 1
-    }
+    lanes = masks.bitmask_x64(k => kinds[k] == (nobody | strained_kind)) & first_bits(@size - at)
+    each_bit(lanes, k => @waiting.push((strain_of(next[k]), at + k)))
   }
 
   @waiting.sort_by_int(((strain, _)) => strain)

@@ -4,6 +4,7 @@
 // row of their bitmap is empty, and going through those would take far longer than the effort that
 // it's charged. So only the other rows are kept.
 
+import ./bits { each_bit, first_bits }
 import ./charges
 import ./geometry { Area, Point }
 
@@ -91,22 +92,20 @@ pub inline fn each_common_point(
       other_start = second.count_above(top - other_shift.y)
       word_count += own.count_set(own_start, own_start + own_rows.count_ones())
 
-      var rows = own_rows & other_rows
-      while rows != 0 {
-        above = ~rows & (rows - 1)
-        rows &= rows - 1
+      each_bit(own_rows & other_rows, row => {
+        above = first_bits(row)
         var bits = inside
           & own.word(own_start + (own_rows & above).count_ones())
           & other.word(other_start + (other_rows & above).count_ones())
-        if bits == 0 { continue }
+        if bits == 0 { return }
 
-        y = top + above.count_ones()
+        y = top + row
         for layer in layers[2..] {
           bits &= bitmaps[layer.bitmap].word_at(x - layer.shift.x, y - layer.shift.y)
         }
 
         each_bit(bits, column => visit(Point { x: x + column, y }))
-      }
+      })
     }
   }
 
@@ -132,16 +131,6 @@ inline fn Offsets.each_point(self, shift: Point, area: Area, visit: fn(Point)) -
   word_count
 }
 
-inline fn first_bits(count: Int) -> u64 { u64.max_value() >> max(0, 64 - count) }
-
-inline fn each_bit(word: u64, visit: fn(Int)) {
-  var bits = word
-  while bits != 0 {
-    visit(bits.trailing_zeros())
-    bits &= bits - 1
-  }
-}
-
 // Returns a bit for each row that's kept, of the 64 that start at y.
 inline fn Offsets.kept_from(self, y: Int) -> u64 {
   row = y - @area.top
@@ -154,7 +143,7 @@ inline fn Offsets.kept_from(self, y: Int) -> u64 {
 inline fn Offsets.count_above(self, y: Int) -> Int {
   row = y - @area.top
   at = 2 * (row >> 6)
-  Int(@words[at + 1]) + (@words[at] & ((u64(1) << (row & 63)) - 1)).count_ones()
+  Int(@words[at + 1]) + (@words[at] & first_bits(row & 63)).count_ones()
 }
 
 // Returns the 64 points that start at (x, y), which has to be in the area, and run east.
@@ -175,7 +164,7 @@ inline fn Offsets.strip(self, x: Int) -> Strip {
     west,
     east: @words[start + @row_count..][..@row_count],
     skipped,
-    east_mask: (u64(1) << skipped) - 1,
+    east_mask: first_bits(skipped),
   }
 }
 

@@ -47,9 +47,6 @@ pub fn Family.new(drawn: Figure, take poses: List<Int>) -> Family {
   Family { figures, poses, numbers, widths, heights, pair_sides }
 }
 
-// A vector of bytes can reach past either end of a row, so a page has this many spare on each side.
-pub const lane_count = 64
-
 pub data Page {
   // The position of each shape among this one's partners.
   columns: List<u16> = [],
@@ -57,6 +54,7 @@ pub data Page {
 
   // A row for each pose and partner.
   rows: List<Row> = [],
+  // A vector can reach past either end of a row, so there's one's worth to spare on each side.
   bytes: List<u8> = [],
 
   // The most effort that intersecting any of the rows with another anchor's can take.

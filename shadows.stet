@@ -6,6 +6,7 @@
 
 import cpu/simd512
 import ./bitmap { Bitmap }
+import ./bits { first_bits }
 import ./geometry { Area, Point }
 
 const shadow_count = 7
@@ -56,7 +57,7 @@ pub simd fn Shadows.clear_corners(self, looks: [Look], corners: Area) -> Band {
   simd512.enable()
 
   (left, top) = (Int(u16(corners.left)), Int(u16(corners.top)))
-  (row, height) = (u64.max_value() >> (64 - corners.width()), corners.height())
+  (row, height) = (first_bits(corners.width()), corners.height())
   var band: Band = [0; band_height]
   for k in 0..band_height {
     band[k] = if k < height { row } else { 0 }

@@ -5,13 +5,13 @@
 import masks
 import cpu/simd512
 import ./atlas { Anchor, Atlas, Bit }
+import ./bits { first_bits, lane_count }
 import ./bridges { Bridge, ShapeSet, set_of }
 import ./catalog { Summary }
 import ./charges
 import ./geometry { Area, Point }
-import ./page { Row, Sides, ends_word, lane_count }
+import ./page { Row, Sides, ends_word }
 import ./pose { Spot }
-import ./survey { first_lanes }
 
 // Two anchors. The offset between them is also split into what's added to a side and what's taken
 // from it, to move the second one's areas to where the first one's are counted from.
@@ -152,7 +152,7 @@ pub simd fn Span.effort(self, atlas: Atlas, shapes: [Int], last_pose: u8 = every
       (xs, ys) = (bytes[at..][..lane_count], bytes[count + at..][..lane_count])
       tags = bytes[2 * count + at..][..lane_count]
       words = common.scanned(xs, ys, tags) & masks.bitmask_x64(k => (tags[k] & ends_word) != 0)
-      effort += 2 * charges.set_word * (words & first_lanes(count - at)).count_ones()
+      effort += 2 * charges.set_word * (words & first_bits(count - at)).count_ones()
     }
   }
 

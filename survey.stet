@@ -5,14 +5,13 @@
 import masks
 import cpu/simd512
 import ./atlas { Anchor, Atlas }
+import ./bits { Lanes, each_bit, first_bits, has_lane, lane_count }
 import ./board { Board }
 import ./catalog { Summary }
 import ./charges
 import ./figure { Block, Outline, Pair, blocks_meet, max_span, pairs_meet }
 import ./geometry { Area, Point }
-import ./page { bytes_lead, lane_count, row_lead }
-
-pub type Lanes = [u8; lane_count]
+import ./page { bytes_lead, row_lead }
 
 const zeros: Lanes = [0; lane_count]
 
@@ -252,11 +251,7 @@ inline fn cropped(area: Area) -> Block {
 
 // Calls `visit` with the step of each room in a set.
 pub inline fn Survey.each_step(self, rooms: u64, visit: fn(Int)) {
-  var left = rooms & ~(u64(1) << nobody)
-  while left != 0 {
-    visit(@steps[left.trailing_zeros()])
-    left &= left - 1
-  }
+  each_bit(rooms & ~(u64(1) << nobody), room => visit(@steps[room]))
 }
 
 // Tests the next 64 of the spots at which these shapes join the anchor, or as many as are left, and
@@ -313,7 +308,7 @@ pub simd fn Survey.test_next(edit self, atlas: Atlas, anchor: Anchor, shapes: [I
   for index in 0..pair_count { @compare_blocks(atlas, index, lefts, tops, tags) }
   @work += pair_work * (pair_count * (@room_count + @more_pairs.size) - @room_count)
 
-  @visit_cells(first_lanes(filled))
+  @visit_cells(first_bits(filled))
   filled
 }
 
@@ -460,8 +455,6 @@ inline fn Survey.visit_cells(edit self, wanted: u64) {
   if full != 0 { @add_up_again(full) }
 }
 
-pub inline fn has_lane(lanes: u64, k: masks.Lane64) -> Bool { ((lanes >> k) & 1) != 0 }
-
 fn Survey.add_up_again(edit self, lanes: u64) {
   for k in 0..lane_count {
     if not has_lane(lanes, k) { continue }
@@ -475,13 +468,6 @@ fn Survey.add_up_again(edit self, lanes: u64) {
     @found.efforts[k] = sum
     @most_effort = max(@most_effort, sum)
   }
-}
-
-// The first `count` lanes, or all of them.
-pub inline fn first_lanes(count: Int) -> u64 {
-  claim every k in 0..lane_count { has_bit(result, k) == (k < count) }
-
-  if count >= lane_count { u64.max_value() } else { (u64(1) << count) - 1 }
 }
 
 // Adds the effort of these lanes, and the rooms that block them.

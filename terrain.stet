@@ -2,6 +2,7 @@
 
 import random
 import ./bitmap { Bitmap }
+import ./bits { each_bit, first_bits }
 import ./charges
 import ./geometry { Area, Point, origin }
 import ./pose { Pose }
@@ -90,13 +91,10 @@ pub fn Places.add_sample(
   effort += charges.sampling
   while wanted > 0 and not rows.is_empty() {
     y = rows.swap_remove(rng.below(rows.size))
-    var bits = @row(terrain, patch, y)
+    bits = @row(terrain, patch, y)
     effort += charges.sampled_run * @runs.size
     wanted -= Int(bits != 0)
-    while bits != 0 {
-      corners.push(Point { x: patch.left + bits.trailing_zeros(), y })
-      bits &= bits - 1
-    }
+    each_bit(bits, column => corners.push(Point { x: patch.left + column, y }))
   }
 }
 
@@ -132,7 +130,7 @@ fn Places.patch(self, number: Int) -> Area {
 
 // Returns a bit for each corner in one row of a patch at which the pose is on open tiles.
 fn Places.row(self, terrain: Terrain, patch: Area, y: Int) -> u64 {
-  var bits = u64.max_value() >> (64 - patch.width())
+  var bits = first_bits(patch.width())
   for run in @runs {
     bits &= ~terrain.blocked_starts(Point { x: patch.left, y }.plus(run.start), run.length)
     if bits == 0 { break }
