@@ -1,14 +1,35 @@
-// Says where a run of tiles would meet a blocked one, for a thousand places at a time.
+// Says where a run of tiles would meet a blocked one.
 //
 // A shadow has a bit for each tile of a site, which is set if there's a blocked tile among some
-// number that start there and run east. There's one for each power of two up to 64, so a run of any
-// length up to that is covered by two looks at one shadow.
+// number that start there and run east. `cast_shadow` works out one word of one, and `Shadows`
+// stores whole ones. terrain.stet says when each is used.
 
 import cpu/simd512
 import ./bitmap { Bitmap }
 import ./bits { first_bits }
 import ./geometry { Area, Point }
 
+// Returns the shadow of a run of 1 to 64 tiles, for the 64 tiles from `first` to the east.
+pub fn cast_shadow(blocked: Bitmap, first: Point, length: Int) -> u64 {
+  var near = blocked.word_at(first.x, first.y), far = blocked.word_at(first.x + 64, first.y)
+  var covered = 1
+  while covered < length and (near | far) != 0 {
+    step = min(covered, length - covered)
+    (near, far) = lengthened(near, far, step)
+    covered += step
+  }
+
+  near
+}
+
+// Makes two words of a shadow's row `step` tiles longer. A step can't be longer than the shadow is
+// already, so at most this doubles it.
+inline fn lengthened(near: u64, far: u64, step: Int) -> (u64, u64) {
+  (near | (near >> step) | (far <<% (64 - step)), far | (far >> step))
+}
+
+// A shadow is stored for each power of two up to 64, so a run of any length up to that is covered
+// by two looks at one of them.
 const shadow_count = 7
 
 // A word for each of some rows, with a bit for each of 64 tiles.
@@ -29,9 +50,7 @@ pub fn Shadows.new(width: Size, height: Size, blocked: Bitmap) -> Shadows {
       if (near | far) == 0 { continue }
       words[column * column_size + y] = near
       for shadow in 1..shadow_count {
-        step = 1 << (shadow - 1)
-        near |= (near >> step) | (far <<% (64 - step))
-        far |= far >> step
+        (near, far) = lengthened(near, far, 1 << (shadow - 1))
         words[shadow * shadow_size + column * column_size + y] = near
       }
     }

@@ -1,4 +1,10 @@
-// The open tiles of a site, and where a pose can lie on them.
+// The open tiles of a site, and where a pose can lie on them. That's asked in three ways:
+// - `Terrain.holds` tests one corner, for a room that's placed against a neighbor.
+// - `Places.new` goes over the whole site while a level is prepared, to find which patches have a
+//   place. It reads the stored `Shadows`, since those answer for a thousand corners at a time.
+// - `Places.add_sample` lists a few rows of one patch during a search, for a room with no neighbor.
+//   It casts just the shadows that it needs. Reading a few stored words from all over the site
+//   would be up to a third slower when there's little to cast one.
 
 import random
 import ./bitmap { Bitmap }
@@ -6,7 +12,7 @@ import ./bits { each_bit, first_bits }
 import ./charges
 import ./geometry { Area, Point, origin }
 import ./pose { Pose }
-import ./shadows { Look, Shadows, band_height, is_blank, looks_along }
+import ./shadows { Look, Shadows, band_height, cast_shadow, is_blank, looks_along }
 
 pub type Terrain { area: Area, blocked: Bitmap, shadows: Shadows }
 
@@ -51,7 +57,7 @@ pub fn Places.new(terrain: Terrain, pose: Pose) -> Places {
 
     // The shadows needn't be looked at if the patch's first corner is far from any blocked tile.
     is_far = pose.body.area.moved(patch.corner()).intersection(terrain.blocked.area).is_empty()
-    if is_far or terrain.has_clear_corner(looks, patch) { places.patches.push(u16(number)) }
+    if is_far or terrain.patch_has_place(looks, patch) { places.patches.push(u16(number)) }
   }
 
   places
@@ -64,7 +70,7 @@ fn Places.looks(self) -> List<Look> {
   looks
 }
 
-fn Terrain.has_clear_corner(self, looks: [Look], patch: Area) -> Bool {
+fn Terrain.patch_has_place(self, looks: [Look], patch: Area) -> Bool {
   for top in patch.top..patch.bottom by band_height {
     if not is_blank(@shadows.clear_corners(looks, Area { ..patch, top })) { return true }
   }
@@ -91,7 +97,7 @@ pub fn Places.add_sample(
   effort += charges.sampling
   while wanted > 0 and not rows.is_empty() {
     y = rows.swap_remove(rng.below(rows.size))
-    bits = @row(terrain, patch, y)
+    bits = @corners_in_row(terrain, patch, y)
     effort += charges.sampled_run * @runs.size
     wanted -= Int(bits != 0)
     each_bit(bits, column => corners.push(Point { x: patch.left + column, y }))
@@ -129,29 +135,12 @@ fn Places.patch(self, number: Int) -> Area {
 }
 
 // Returns a bit for each corner in one row of a patch at which the pose is on open tiles.
-fn Places.row(self, terrain: Terrain, patch: Area, y: Int) -> u64 {
+fn Places.corners_in_row(self, terrain: Terrain, patch: Area, y: Int) -> u64 {
   var bits = first_bits(patch.width())
   for run in @runs {
-    bits &= ~terrain.blocked_starts(Point { x: patch.left, y }.plus(run.start), run.length)
+    bits &= ~cast_shadow(terrain.blocked, Point { x: patch.left, y }.plus(run.start), run.length)
     if bits == 0 { break }
   }
 
   bits
-}
-
-// Returns a bit for each of 64 tiles, from `first` to the east, at which a run this long can't
-// start.
-fn Terrain.blocked_starts(self, first: Point, length: Int) -> u64 {
-  var near = @blocked.word_at(first.x, first.y), far = @blocked.word_at(first.x + 64, first.y)
-
-  // Each bit stands for this many tiles, which doubles with each pass.
-  var covered = 1
-  while covered < length and (near | far) != 0 {
-    step = min(covered, length - covered)
-    near |= (near >> step) | (far <<% (64 - step))
-    far |= far >> step
-    covered += step
-  }
-
-  near
 }

@@ -2,6 +2,7 @@ import random
 import ./model
 import ./pose { poses_of }
 import ./samples { blocky_shape, without_margin }
+import ./shape { Shape }
 
 // Every corner in every patch that has a place.
 fn Places.all(self, terrain: Terrain) -> Set<Point> {
@@ -9,7 +10,7 @@ fn Places.all(self, terrain: Terrain) -> Set<Point> {
   for number in @patches {
     (patch, before) = (@patch(number), corners.size)
     for y in patch.top..patch.bottom {
-      bits = @row(terrain, patch, y)
+      bits = @corners_in_row(terrain, patch, y)
       for k in 0..64 {
         if ((bits >> k) & 1) != 0 { corners.add(Point { x: patch.left + k, y }) }
       }
@@ -50,7 +51,18 @@ test "a pose has a place just where each of its tiles is open" (seed: u32) {
   expect places.all(terrain) == expected and places.is_empty() == expected.is_empty()
 }
 
-test "among dense rocks, a band has just the places that its rows do, and no patch is lost" (
+// The corners at which a pose would have a tile on a rock. This goes a tile at a time, and shares
+// nothing with the shadows.
+fn corners_on_rocks(shape: Shape, pose: Pose, rocks: [Point]) -> Set<Point> {
+  var corners = Set<Point>()
+  for (x, y), _ in model.stamp(shape, pose.orientations[0], 0, 0) {
+    for rock in rocks { corners.add(Point { x: rock.x - x, y: rock.y - y }) }
+  }
+
+  corners
+}
+
+test "among dense rocks, rows and bands have just the open places, and no patch is lost" (
   seed: u32,
 ) {
   set_time_limit(120s)
@@ -68,9 +80,17 @@ test "among dense rocks, a band has just the places that its rows do, and no pat
 
   terrain = Terrain.new(width, height, blocked)
   places = Places.new(terrain, pose)
+  on_rocks = corners_on_rocks(shape, pose, blocked)
   for number in 0..places.corners.width().ceil_div(64) * places.corners.height().ceil_div(64) {
     patch = places.patch(number)
-    rows = List.filled_by(patch.height(), k => places.row(terrain, patch, patch.top + k))
+    rows = List.filled_by(patch.height(), k => places.corners_in_row(terrain, patch, patch.top + k))
+    for k, row in rows {
+      for x in patch.left..patch.left + 64 {
+        is_open = x < patch.right and not on_rocks.has(Point { x, y: patch.top + k })
+        expect (((row >> (x - patch.left)) & 1) != 0) == is_open
+      }
+    }
+
     expect places.patches.has(u16(number)) == rows.any(row => row != 0)
 
     skipped = rng.below(rows.size)
