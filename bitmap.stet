@@ -20,8 +20,6 @@ pub fn Bitmap.of(points: [Point]) -> Bitmap {
   Bitmap { area, words_per_row, words }
 }
 
-pub fn Bitmap.is_empty(self) -> Bool { @words.is_empty() }
-
 // Returns the 64 points that start at (x, y) and run east. x can't be east of the area's left side,
 // or a whole word to the west of it.
 pub fn Bitmap.row(self, x: Int, y: Int) -> u64 {

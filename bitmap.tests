@@ -33,5 +33,5 @@ test "a point is found on either side of a word's edge" {
 test "an empty bitmap meets nothing" {
   empty = Bitmap.of([])
   origin = Point { x: 0, y: 0 }
-  expect empty.is_empty() and not Bitmap.of([origin]).meets(empty, origin)
+  expect empty.words.is_empty() and not Bitmap.of([origin]).meets(empty, origin)
 }

@@ -8,7 +8,7 @@ import ./figure { has_figure }
 import ./geometry { Point }
 import ./join_table { JoinTable }
 import ./level { Level, LevelError }
-import ./pose { Pose, poses_of }
+import ./pose { Pose, count_poses, poses_of }
 
 pub type Catalog {
   // The catalog has only the shapes that some room can have, and numbers them for itself, starting
@@ -133,7 +133,7 @@ fn shapes_in_use(level: Level, choices: [List<Int>]) -> (List<Int>, Size) {
 fn summarize(poses: [Pose], first_pose: [Int], atlas: Atlas, shapes: [Int]) -> Summary {
   var reach = 0, pose_count = 0, door_count = 0, most_pairs = 0, shape_set: ShapeSet = 0
   for shape in shapes {
-    (drawn, count) = (poses[first_pose[shape]], first_pose[shape + 1] - first_pose[shape])
+    (drawn, count) = (poses[first_pose[shape]], count_poses(first_pose, shape))
     reach = max(reach, max(drawn.body.area.width(), drawn.body.area.height()))
     pose_count += count
     door_count += count * drawn.doors.size
@@ -172,8 +172,6 @@ fn partners(level: Level, choices: [List<Int>], shape_count: Size) -> List<List<
     shapes
   })
 }
-
-pub fn Catalog.pose_count(self, shape: Int) -> Int { @first_pose[shape + 1] - @first_pose[shape] }
 
 // Whether two poses overlap, when the second's corner is at `offset` from the first's.
 pub inline fn Catalog.overlaps(self, first: Int, second: Int, offset: Point) -> Bool {

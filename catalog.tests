@@ -33,7 +33,7 @@ test "orientations that give the same tiles are one pose" {
     drawing => Shape.parse(drawing, may_turn: true, may_mirror: true)
   )
   catalog = Catalog.new(level_of(shapes, 1, []))
-  expect [0, 1, 2].map(shape => catalog.pose_count(shape)) == [1, 2, 8]
+  expect [0, 1, 2].map(shape => count_poses(catalog.first_pose, shape)) == [1, 2, 8]
 }
 
 test "a bitmap has just the offsets that join doors without overlap" (seed: u32) {

@@ -3,7 +3,7 @@
 
 import ./canvas { Canvas }
 import ./floor { Doorway, Floor, Placement }
-import ./geometry { Point }
+import ./geometry { Point, Side }
 import ./level { Level }
 import ./rules { tile_in_area }
 import ./shape { Door }
@@ -82,22 +82,22 @@ fn is_joined(level: Level, floor: Floor, connection: Int) -> Bool {
   claim result == rules.is_joined(level, floor, connection)
 
   (from, to) = level.connections[connection]
-  doorway = floor.doorways[connection]
-  way_back = Doorway { at: doorway.at, facing: doorway.facing.opposite() }
-  leads_out_of(level, floor.rooms[from], doorway) and leads_out_of(level, floor.rooms[to], way_back)
+  Doorway { at, facing } = floor.doorways[connection]
+  leads_out_of(level, floor.rooms[from], at, facing)
+    and leads_out_of(level, floor.rooms[to], at, facing.opposite())
 }
 
-fn leads_out_of(level: Level, room: Placement, doorway: Doorway) -> Bool {
+// Whether a room has a door on this tile, with its floor just behind.
+fn leads_out_of(level: Level, room: Placement, at: Point, facing: Side) -> Bool {
   shape = level.shapes[room.shape]
-  room.tile(shape, doorway.at) == :door
-    and room.tile(shape, doorway.at.step(doorway.facing.opposite())) == :floor
+  room.tile(shape, at) == :door and room.tile(shape, at.step(facing.opposite())) == :floor
 }
 
 fn can_be_front_door(level: Level, rooms: [Placement], canvas: Canvas, door: Door) -> Bool {
   entrance = level.entrance else return false
   room = rooms.get(entrance) else return false
   ahead = door.at.step(door.facing)
-  leads_out_of(level, room, Doorway { at: door.at, facing: door.facing })
+  leads_out_of(level, room, door.at, door.facing)
     and canvas.is_blank(ahead)
     and not (level.site is some(site) and site.blocked.has(ahead))
 }

@@ -44,14 +44,14 @@ type Draft {
   byte_count: Size = 0,
 
   // For each partner and orientation of it, the offsets from the shape as it was drawn.
-  runs: List<Run> = [],
+  listings: List<Listing> = [],
   xs: List<u8> = [],
   ys: List<u8> = [],
 }
 
 // The offsets of one bitmap, by where they are in a draft's lists, and the smallest area that holds
 // them. The bitmap serves `use_count` pairs of poses.
-data Run {
+data Listing {
   first: u32 = 0,
   count: u16 = 0,
   use_count: u8 = 0,
@@ -73,12 +73,12 @@ fn Draft.new(families: [Family], shape: Int, partners: [Int]) -> Draft {
 
   own = families[shape]
   var page = Page { partner_count: partners.size, columns: List.filled(families.size, 0) }
-  var runs = List.filled(partners.size * orientation_count, Run {}), word_count = 0
+  var listings = List.filled(partners.size * orientation_count, Listing {}), word_count = 0
   var most_offsets = key_lanes
-  page.bitmap_starts.grow_to(runs.size, 0)
+  page.bitmap_starts.grow_to(listings.size, 0)
   for column, partner in partners {
     page.columns[partner] = u16(column)
-    edit turns = runs[column * orientation_count..][..orientation_count]
+    edit turns = listings[column * orientation_count..][..orientation_count]
     for from in own.poses {
       for to in families[partner].poses { turns[seen_from[from][to]].use_count += 1 }
     }
@@ -87,9 +87,9 @@ fn Draft.new(families: [Family], shape: Int, partners: [Int]) -> Draft {
     most_offsets += 2 * own.figures[0].doors.size * families[partner].figures[0].doors.size
 
     if partner < shape { continue }
-    for turn, run in turns {
+    for turn, listing in turns {
       page.bitmap_starts[column * orientation_count + turn] = u32(word_count)
-      if run.use_count > 0 {
+      if listing.use_count > 0 {
         word_count += words_for(own.figures[0], families[partner].figures[turn])
       }
     }
@@ -97,7 +97,7 @@ fn Draft.new(families: [Family], shape: Int, partners: [Int]) -> Draft {
 
   page.bits.reserve(word_count)
   page.rows.reserve(own.poses.size * partners.size)
-  var draft = Draft { page, runs }
+  var draft = Draft { page, listings }
   draft.xs.reserve(most_offsets)
   draft.ys.reserve(most_offsets)
   draft
@@ -115,17 +115,17 @@ simd fn Draft.add_bitmaps(edit self, families: [Family], shape: Int, partners: [
   for door in anchor.doors { doors[Int(door.facing.opposite())].push(door) }
 
   var scratch = Scratch {}, offset_count = 0
-  for slot, edit run in @runs {
-    if run.use_count == 0 { continue }
+  for slot, edit listing in @listings {
+    if listing.use_count == 0 { continue }
     partner = partners[slot / orientation_count]
     count = scratch.find_offsets(anchor, doors, families[partner].figures[slot % orientation_count])
     if partner >= shape { @page.bits.extend(scratch.bits) }
 
     (xs, ys) = (scratch.xs[..count], scratch.ys[..count])
-    (run.first, run.count, run.area) = (u32(@xs.size), u16(count), area_around(xs, ys))
+    (listing.first, listing.count, listing.area) = (u32(@xs.size), u16(count), area_around(xs, ys))
     @xs.extend(xs)
     @ys.extend(ys)
-    offset_count += run.use_count * count
+    offset_count += listing.use_count * count
   }
 
   @xs.grow_by(key_lanes, 0)
@@ -229,24 +229,24 @@ inline fn Draft.add_row(
   drawn = anchor.orientation.size(anchor.width, anchor.height)
   for pose, to in partner.poses {
     turn = seen_from[anchor.orientation.index()][to]
-    run = @runs[column * orientation_count + turn]
-    if run.count == 0 {
+    listing = @listings[column * orientation_count + turn]
+    if listing.count == 0 {
       effort += scan_effort(row.area(pose))
       continue
     }
 
     (width, height) =
       (drawn.0 + partner.figures[turn].width - 1, drawn.1 + partner.figures[turn].height - 1)
-    area = anchor.orientation.apply_to_area(run.area.area(), width, height)
+    area = anchor.orientation.apply_to_area(listing.area.area(), width, height)
     (row.starts[pose], row.starts[8 + pose]) = (u8(area.left), u8(area.top))
     (row.ends[pose], row.ends[8 + pose]) = (~u8(area.right), ~u8(area.bottom))
     row.is_wide |= area.width() > 64
     effort += scan_effort(area)
 
     stride = anchor.orientation.stride(width, height, 1 << 7)
-    scratch.set_keys(@xs[run.first..], @ys[run.first..], run.count, stride, area.left)
-    scratch.sort_keys(run.count, pose, count)
-    count += run.count
+    scratch.set_keys(@xs[listing.first..], @ys[listing.first..], listing.count, stride, area.left)
+    scratch.sort_keys(listing.count, pose, count)
+    count += listing.count
   }
 
   row.count = u32(count)

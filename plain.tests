@@ -161,10 +161,10 @@ type Catalog {
   first_pose: List<Int>,
 
   joins: List<Bitmap>,
-  blocks: Map<(Int, Int), Block>,
+  sections: Map<(Int, Int), Section>,
 }
 
-data Block { start: Int, has_join: Bool }
+data Section { start: Int, has_join: Bool }
 
 fn Catalog.new(level: Level) -> Catalog fails LevelError {
   neighbors = level.neighbors()
@@ -183,7 +183,7 @@ fn Catalog.new(level: Level) -> Catalog fails LevelError {
     poses,
     first_pose,
     joins: [],
-    blocks: Map(),
+    sections: Map(),
   }
 
   var done = Set<(List<Int>, List<Int>)>()
@@ -192,7 +192,7 @@ fn Catalog.new(level: Level) -> Catalog fails LevelError {
     var can_join = false
     for first in choices[a] {
       for second in choices[b] {
-        if catalog.add_blocks(first, second) { can_join = true }
+        if catalog.add_sections(first, second) { can_join = true }
       }
     }
 
@@ -206,12 +206,12 @@ fn Catalog.pose_count(self, shape: Int) -> Int { @first_pose[shape + 1] - @first
 
 fn Catalog.join_row(self, pose: Int, shape: Int) -> Int {
   from = @poses[pose].shape
-  block = @blocks.get((from, shape)) else panic("no connection brings these shapes together")
-  block.start + (pose - @first_pose[from]) * @pose_count(shape)
+  section = @sections.get((from, shape)) else panic("no connection brings these shapes together")
+  section.start + (pose - @first_pose[from]) * @pose_count(shape)
 }
 
-fn Catalog.add_blocks(edit self, first: Int, second: Int) -> Bool {
-  if @blocks.get((first, second)) is some(block) { return block.has_join }
+fn Catalog.add_sections(edit self, first: Int, second: Int) -> Bool {
+  if @sections.get((first, second)) is some(section) { return section.has_join }
 
   (rows, columns) = (@pose_count(first), @pose_count(second))
   var offsets = List<List<Point>>()
@@ -223,11 +223,11 @@ fn Catalog.add_blocks(edit self, first: Int, second: Int) -> Bool {
   }
 
   has_join = offsets.any(points => not points.is_empty())
-  @blocks[(first, second)] = Block { start: @joins.size, has_join }
+  @sections[(first, second)] = Section { start: @joins.size, has_join }
   for points in offsets { @joins.push(Bitmap.of(points)) }
   if first == second { return has_join }
 
-  @blocks[(second, first)] = Block { start: @joins.size, has_join }
+  @sections[(second, first)] = Section { start: @joins.size, has_join }
   for column in 0..columns {
     for row in 0..rows {
       reversed = offsets[row * columns + column].map(offset => Point { x: -offset.x, y: -offset.y })

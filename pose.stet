@@ -51,6 +51,11 @@ pub fn poses_of(shape: Shape, index: Int) -> List<Pose> {
   poses
 }
 
+// `first_pose` has where each shape's poses start in a list of them all, and then where that ends.
+pub inline fn count_poses(first_pose: [Int], shape: Int) -> Int {
+  first_pose[shape + 1] - first_pose[shape]
+}
+
 // Returns where a point of a drawing ends up, once that's been cropped to its walls and turned.
 fn turned(at: Point, walls: Area, orientation: Orientation) -> Point {
   orientation.apply(at.minus(walls.corner()), walls.width(), walls.height())

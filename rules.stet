@@ -130,7 +130,8 @@ pub spec fn Ground.is_way_in(self, x: Int, y: Int, facing: Side) -> Bool {
   can_be_front_door(@level, @rooms, x, y, facing) and @can_walk_off(x + facing.dx, y + facing.dy)
 }
 
-// A number of steps, with no limit.
+// A number of steps. A bare `any steps: Int` would cover only 64 bits, so the proofs couldn't
+// always add one more step to a walk. An Int in a `spec data` has no limit.
 pub spec data Steps { count: Int }
 
 // Whether a player can walk from a tile off the map, by steps to the north, south, east or west

@@ -47,8 +47,8 @@ pub type Survey {
 
   // Where the board's columns and rows of cells start and end, and what's in them, in the order in
   // which the board looks.
-  columns: List<Extent> = [],
-  rows: List<Extent> = [],
+  columns: List<CellBounds> = [],
+  rows: List<CellBounds> = [],
   visits: [Visit; max_entries] = [Visit {}; max_entries],
   visit_count: Size = 0,
 
@@ -79,7 +79,7 @@ pub type Survey {
 type RoomNumber = u8 where it <= nobody
 type CellNumber = u8 where it < max_cells
 data RoomPair { pair: Pair, room: RoomNumber }
-data Extent { start: u8, end: u8 }
+data CellBounds { start: u8, end: u8 }
 
 // A cell's first visit has the effort of opening it.
 data Visit { column: CellNumber = 0, row: CellNumber = 0, room: RoomNumber = 0, effort: u8 = 0 }
@@ -128,8 +128,8 @@ pub simd fn Survey.look_around(
   )
 
   cells = board.cells_under(region)
-  set_extents(edit @columns, cells.left, cells.right, board.cell_bits, @origin.x)
-  set_extents(edit @rows, cells.top, cells.bottom, board.cell_bits, @origin.y)
+  set_bounds(edit @columns, cells.left, cells.right, board.cell_bits, @origin.x)
+  set_bounds(edit @rows, cells.top, cells.bottom, board.cell_bits, @origin.y)
   for position in 0..bytes_lead { page.prefetch_bytes(anchor.number, shapes, position) }
 
   // Sharing only the outer row or column of a spot is harmless.
@@ -197,18 +197,18 @@ inline fn Survey.list_visits(edit self, board: Board, cells: Area, region: Area)
   fits
 }
 
-inline fn set_extents(
-  edit extents: List<Extent>,
+inline fn set_bounds(
+  edit bounds: List<CellBounds>,
   first: Int,
   end: Int,
   cell_bits: Int,
   origin: Int,
 ) {
-  extents.clear()
+  bounds.clear()
   size = 1 << cell_bits
   for cell in first..end {
     start = cell * size - origin
-    extents.push(Extent { start: u8(max(start, 0)), end: u8(min(start + size, 255)) })
+    bounds.push(CellBounds { start: u8(max(start, 0)), end: u8(min(start + size, 255)) })
   }
 }
 
