@@ -1,9 +1,10 @@
 import random
 import ./bench/extremes { extreme_shapes }
+import ./bench/levels { level_of }
 import ./offsets { intersect }
 import ./catalog { Catalog }
 import ./join_table { JoinTable }
-import ./samples { cell, level_of }
+import ./samples { cell }
 import ./shape { Shape }
 
 fn catalog_at_limits(edit rng: random.Rng) -> Catalog {

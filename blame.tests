@@ -1,8 +1,9 @@
+import ./bench/levels { level_of, path }
 import ./geometry { Point }
 import ./graph { Graph }
 import ./order { steps_for }
 import ./pose { Spot, poses_of }
-import ./samples { cell, level_of }
+import ./samples { cell }
 import ./shape { Shape }
 
 const length = 20
@@ -10,7 +11,7 @@ const length = 20
 // Counts how often each step is chosen, when the last of a chain of rooms keeps getting the blame.
 // Step 0 is the chain's second room, and step 1 is its first, so step 1 is a dead end.
 fn choices(rounds: Int, is_progressing: Bool) -> List<Int> {
-  chain = level_of([], length, List.filled_by(length - 1, room => (room, room + 1)))
+  chain = level_of([], length, path(length))
   [steps] = steps_for(Graph.new(chain.neighbors())) else panic("there's one wing")
   poses = poses_of(Shape.parse(cell), 0)
   var board = Board.new(length, 5), blame = Blame.new(length), rng = random.new(1), effort = 0

@@ -1,7 +1,8 @@
 import random
+import ./bench/levels { level_of }
 import ./catalog { Catalog }
 import ./model
-import ./samples { level_of, random_shape, without_margin }
+import ./samples { random_shape, without_margin }
 
 test "the board finds a room in the way just when there is one" (seed: u32) {
   var rng = random.new(seed)

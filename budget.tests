@@ -1,7 +1,8 @@
+import ./bench/levels { level_of }
 import ./catalog { Catalog }
 import ./geometry { Point, origin }
 import ./pose { Spot }
-import ./samples { cell, level_of }
+import ./samples { cell }
 import ./shape { Shape }
 import ./span { Span }
 

@@ -1,10 +1,11 @@
 import random
+import ./bench/levels { level_of }
 import ./offsets { Layer, intersect }
 import ./geometry { Point, origin }
 import ./level { Room }
 import ./model
 import ./pose { Spot }
-import ./samples { cell, level_of, random_shape, without_margin }
+import ./samples { cell, random_shape, without_margin }
 import ./shape { Shape }
 
 fn Catalog.offsets(self, from: Int, to: Int) -> Set<Point> {

@@ -1,6 +1,7 @@
+import ./bench/levels { level_of }
 import ./geometry { Area, Orientation, Point, Side }
 import ./model
-import ./samples { cell, cell_at, level_of, on_site, pin_of, redrawn }
+import ./samples { cell, cell_at, on_site, pin_of, redrawn }
 import ./shape { Shape }
 
 // Two rooms that are joined, and a third that's on its own.

@@ -1,6 +1,7 @@
 import random
+import ./bench/levels { level_of }
 import ./catalog { Catalog }
-import ./samples { blocky_shape, cell, level_of }
+import ./samples { blocky_shape, cell }
 import ./shape { Shape }
 
 test "debts come to what their spans would have cost, and no more than was allowed for" (

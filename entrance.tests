@@ -1,13 +1,13 @@
 import random
 import ./bench/castle
+import ./bench/levels { level_of, ring }
 import ./demo/drawings
 import ./floor { Floor }
 import ./level { Room }
 import ./model
 import ./planner { Planner }
 import ./samples {
-  blocky_shape, demo_shapes, level_of, on_site, pin_of, random_level, rectangle, redrawn, ring,
-  settle,
+  blocky_shape, demo_shapes, on_site, pin_of, random_level, rectangle, redrawn, settle,
 }
 import ./shape { Shape }
 
@@ -142,7 +142,7 @@ test "a site that's blocked all along its edge has no front door, and one gap is
 }
 
 test "an entrance has to be one of the level's rooms" {
-  level = closets(5, ring(0, 4))
+  level = closets(5, ring(5))
   expect Planner.new(entered_by(level, 5)) fails :unknown_entrance(5)
   expect Planner.new(entered_by(level, -1)) fails :unknown_entrance(-1)
   expect Planner.new(entered_by(closets(0, []), 0)) fails :unknown_entrance(0)
@@ -156,7 +156,7 @@ test "a bad entrance doesn't hide another mistake" {
 
 test "an impossible loop is named when one of its rooms is the entrance" {
   set_time_limit(120s)
-  planner = Planner.new(entered_by(closets(5, ring(0, 4)), 0))
+  planner = Planner.new(entered_by(closets(5, ring(5)), 0))
   expect planner.arrange(each(0..10)) fails :open_loop([0, 1, 2, 3, 4])
 }
 
@@ -240,7 +240,7 @@ test "among any rocks, the front door is the one that a player finds by walking"
 test "and so it is with no site, where loops and the rooms themselves close ground in" (seed: u32) {
   set_time_limit(120s)
   var rng = random.new(seed)
-  level = level_of(demo_shapes(), 24, ring(0, 11) + ring(12, 19) + [(3, 12), (20, 21)])
+  level = level_of(demo_shapes(), 24, ring(12) + ring(8, first: 12) + [(3, 12), (20, 21)])
   sealed = floor_of(level, seed)
   for _ in 0..4 {
     entered = entered_by(level, rng.below(24))

@@ -1,4 +1,5 @@
-import ./samples { cell, cell_at, level_of }
+import ./bench/levels { level_of }
+import ./samples { cell, cell_at }
 
 test "doors that meet by chance stay shut" {
   level = level_of([Shape.parse(cell)], 3, [(0, 1)])

@@ -1,7 +1,7 @@
 import random
-import ./bench/levels { grid }
+import ./bench/levels { grid, level_of }
 import ./model
-import ./samples { level_of, random_connections }
+import ./samples { random_connections }
 
 test "each loop through a room is listed once, and none before a shorter one" (seed: u32) {
   var rng = random.new(seed), listed = List<List<Int>>()

@@ -2,14 +2,13 @@
 
 import random
 import ./bench/castle
+import ./bench/levels { level_of, ring, tree }
 import ./floor { Floor }
 import ./geometry { Area, Point, origin }
 import ./graph { Graph }
 import ./level { Level }
 import ./planner { Planner, default_effort }
-import ./samples {
-  demo_shapes, level_of, random_level, redrawn, ring, settle, walls_of, without_margin,
-}
+import ./samples { demo_shapes, random_level, redrawn, settle, walls_of, without_margin }
 import ./shape { Shape, Tile }
 import ./stuck { Stuck }
 
@@ -49,7 +48,7 @@ fn expect_moved(level: Level, floor: Floor, cropped: Level, expected: Floor) {
 
 test "a tree of 90 rooms gets the same floors when they're drawn on large sheets" {
   set_time_limit(120s)
-  connections = List.filled_by(89, i => (i + 1, i / 2))
+  connections = tree(90)
   size = each(32, 64)
   cropped = level_of(demo_shapes(), 90, connections)
   level = level_of(demo_shapes().map(shape => on_sheet(shape, size)), 90, connections)
@@ -59,9 +58,8 @@ test "a tree of 90 rooms gets the same floors when they're drawn on large sheets
 
 test "a room's area and its points are those of the drawing as it was given" {
   closet = demo_shapes()[0]
-  cropped = level_of([closet], 4, ring(0, 3))
-  level =
-    level_of([redrawn(closet, Area { left: -3, top: -1, right: 5, bottom: 5 })], 4, ring(0, 3))
+  cropped = level_of([closet], 4, ring(4))
+  level = level_of([redrawn(closet, Area { left: -3, top: -1, right: 5, bottom: 5 })], 4, ring(4))
   seed = each(0..20)
   floor = Planner.new(level).arrange(seed)
   expect_moved(level, floor, cropped, Planner.new(cropped).arrange(seed))
@@ -78,7 +76,7 @@ test "a room's area and its points are those of the drawing as it was given" {
 
 test "an impossible loop is named when its rooms are drawn on large sheets" {
   set_time_limit(120s)
-  level = level_of([on_sheet(demo_shapes()[0], 128)], 5, ring(0, 4))
+  level = level_of([on_sheet(demo_shapes()[0], 128)], 5, ring(5))
   expect Planner.new(level).arrange(each(0..3)) fails :open_loop([0, 1, 2, 3, 4])
 }
 

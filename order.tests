@@ -1,6 +1,7 @@
 import random
+import ./bench/levels { level_of, path, ring }
 import ./model
-import ./samples { level_of, random_connections, ring }
+import ./samples { random_connections }
 
 fn graph_of(room_count: Size, connections: [(Int, Int)]) -> Graph {
   Graph.new(level_of([], room_count, connections).neighbors())
@@ -11,12 +12,12 @@ fn rooms_in_order(room_count: Size, connections: [(Int, Int)]) -> List<List<Int>
 }
 
 test "loops come first, then the way to the next loop, and dead ends last" {
-  connections = [(0, 1), (1, 2), (2, 6), (6, 7), (8, 10)] + ring(2, 5) + ring(7, 9)
+  connections = [(0, 1), (1, 2), (2, 6), (6, 7), (8, 10)] + ring(4, first: 2) + ring(3, first: 7)
   expect rooms_in_order(11, connections) == [[2, 3, 5, 4, 6, 7, 8, 9, 1, 10, 0]]
 }
 
 test "a short loop on the side of a long one is closed as soon as it's reached" {
-  connections = ring(0, 7) + [(2, 8), (8, 3), (0, 9), (0, 10)]
+  connections = ring(8) + [(2, 8), (8, 3), (0, 9), (0, 10)]
   expect rooms_in_order(11, connections) == [[0, 1, 7, 2, 3, 8, 6, 4, 5, 9, 10]]
 }
 
@@ -36,13 +37,14 @@ test "on a site, the pinned rooms come first, and then the largest wing" {
 }
 
 test "the way from one pin to another is steered like a loop, and comes before a dead end" {
-  (rooms, goals) = order_with_pins(7, [(0, 6)] + ring(0, 5)[..5], [0, 5])
+  (rooms, goals) = order_with_pins(7, [(0, 6)] + path(6), [0, 5])
   expect rooms == [0, 5, 1, 4, 2, 3, 6]
   expect goals == [[], [0], [5], [1], [], [], []]
 }
 
 test "the way from a pin to a loop comes before a dead end" {
-  expect order_with_pins(6, [(0, 1), (0, 2), (2, 3)] + ring(3, 5), [0]).0 == [0, 2, 3, 4, 5, 1]
+  expect order_with_pins(6, [(0, 1), (0, 2), (2, 3)] + ring(3, first: 3), [0]).0
+    == [0, 2, 3, 4, 5, 1]
 }
 
 test "with any pins, each room has one turn, and only a pin or a wing's first has no anchor" (
@@ -93,7 +95,7 @@ test "every room has one turn, after a neighbor, and no dead end comes before a 
 }
 
 test "a room's goal is the room that its loop has to get back to" {
-  [steps] = steps_for(graph_of(7, ring(0, 5) + [(0, 6)])) else panic("there's one wing")
+  [steps] = steps_for(graph_of(7, ring(6) + [(0, 6)])) else panic("there's one wing")
   expect steps.map(step => step.room) == [0, 1, 5, 2, 4, 3, 6]
   expect steps.map(step => step.goals.map(goal => (steps[goal.step].room, goal.hops)))
     == [[], [(0, 5)], [(1, 4)], [(5, 3)], [], [], []]

@@ -1,10 +1,11 @@
 import random
 import ./bench/castle
+import ./bench/levels { level_of, path, ring }
 import ./geometry { Orientation, Point }
 import ./level { Level }
 import ./model
 import ./planner { Planner }
-import ./samples { cell, level_of, on_site, pin_of, random_level, ring, settle }
+import ./samples { cell, on_site, pin_of, random_level, settle }
 import ./shape { Shape }
 
 test "the castle's stairs land on their pins, around a lake" {
@@ -99,9 +100,9 @@ fn closets_with_pins(count: Size, connections: [(Int, Int)], pins: [(Int, Int, I
 
 test "pinned rooms can be neighbors, far apart, or in several parts" {
   level = each(
-    closets_with_pins(4, ring(0, 3), [(0, 9, 9), (1, 13, 9), (2, 13, 13), (3, 9, 13)]),
-    closets_with_pins(14, ring(0, 13)[..13], [(13, 53, 30), (0, 1, 30)]),
-    closets_with_pins(10, ring(0, 3) + ring(4, 7), [(0, 1, 1), (6, 9, 1), (9, 56, 56)]),
+    closets_with_pins(4, ring(4), [(0, 9, 9), (1, 13, 9), (2, 13, 13), (3, 9, 13)]),
+    closets_with_pins(14, path(14), [(13, 53, 30), (0, 1, 30)]),
+    closets_with_pins(10, ring(4) + ring(4, first: 4), [(0, 1, 1), (6, 9, 1), (9, 56, 56)]),
   )
 
   model.expect_sound(level, Planner.new(level).arrange(each(0..10)))
@@ -110,8 +111,8 @@ test "pinned rooms can be neighbors, far apart, or in several parts" {
 test "pins that can't all be met leave a room with no space, and no good loop is named" {
   level = each(
     closets_with_pins(2, [], [(0, 9, 9), (1, 10, 9)]),
-    closets_with_pins(4, ring(0, 3), [(0, 9, 9), (1, 14, 9)]),
-    closets_with_pins(6, ring(0, 5), [(0, 1, 1), (3, 50, 50)]),
+    closets_with_pins(4, ring(4), [(0, 9, 9), (1, 14, 9)]),
+    closets_with_pins(6, ring(6), [(0, 1, 1), (3, 50, 50)]),
   )
 
   expect Planner.new(level).arrange(each(0..5), 1_000_000) fails :no_space(_)
@@ -121,7 +122,7 @@ test "an impossible loop is named, wherever the pins are" {
   pins: List<(Int, Int, Int)> =
     each([(2, 30, 30)], [(0, 30, 30), (2, 34, 34)], [(7, 30, 30)], [(7, 30, 30), (8, 46, 30)])
 
-  level = closets_with_pins(9, ring(0, 4) + [(0, 5), (5, 6), (6, 7), (1, 8)], pins)
+  level = closets_with_pins(9, ring(5) + [(0, 5), (5, 6), (6, 7), (1, 8)], pins)
   expect Planner.new(level).arrange(each(0..5), 1_000_000) fails :open_loop([0, 1, 2, 3, 4])
 }
 

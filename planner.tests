@@ -2,12 +2,13 @@ import u128 { U128 }
 import ./bench/castle
 import ./bench/digest { mix_floor }
 import ./bench/extremes { extreme_level }
+import ./bench/levels { level_of, path, ring }
 import ./model
-import ./samples { cell, demo_shapes, gallery, level_of, random_connections, random_shape, ring }
+import ./samples { cell, demo_shapes, gallery, random_connections, random_shape }
 import ./shape { Shape }
 
 test "a loop of square rooms is closed" (seed: u32) {
-  level = level_of([Shape.parse(cell)], 8, ring(0, 5) + [(0, 6), (6, 7)])
+  level = level_of([Shape.parse(cell)], 8, ring(6) + [(0, 6), (6, 7)])
   model.expect_sound(level, Planner.new(level).arrange(seed))
 }
 
@@ -15,7 +16,7 @@ test "a level can have no rooms, one room, or rooms that don't reach each other"
   level = each(
     level_of([], 0, []),
     level_of([Shape.parse("###\n#.#\n###")], 1, []),
-    level_of([Shape.parse(cell)], 7, ring(0, 3) + [(5, 6)]),
+    level_of([Shape.parse(cell)], 7, ring(4) + [(5, 6)]),
   )
 
   model.expect_sound(level, Planner.new(level).arrange(1))
@@ -32,7 +33,7 @@ test "any floor that's found keeps the rules" (seed: u32) {
 }
 
 test "a seed always gives the same floor, and other seeds give others" {
-  level = level_of([Shape.parse(cell)], 12, ring(0, 7) + [(0, 8), (8, 9), (4, 10), (10, 11)])
+  level = level_of([Shape.parse(cell)], 12, ring(8) + [(0, 8), (8, 9), (4, 10), (10, 11)])
   planner = Planner.new(level)
   floors = List.filled_by(20, seed => planner.arrange(seed))
   for seed, floor in reverse floors {
@@ -64,7 +65,7 @@ test "changing any bit of any seed, or a bit of each half, changes the floor" (
   low: u64,
 ) {
   set_time_limit(120s)
-  planner = Planner.new(level_of(demo_shapes()[..4], 12, ring(0, 11)[..11]))
+  planner = Planner.new(level_of(demo_shapes()[..4], 12, path(12)))
   var rng = random.new(high ^ low), floors = Set<u64>()
   bits = rng.sample(List.filled_by(64, k => u64(1) << k), 3) + [0]
   for top in bits {
@@ -88,19 +89,19 @@ test "the seeds from -2^63 to 2^64 - 1 keep the floors that they've always had" 
 }
 
 test "a long loop finds its way back" {
-  level = level_of([Shape.parse(cell), Shape.parse(gallery, may_turn: true)], 60, ring(0, 59))
+  level = level_of([Shape.parse(cell), Shape.parse(gallery, may_turn: true)], 60, ring(60))
   model.expect_sound(level, Planner.new(level).arrange(each(0..5), max_effort: 5_000_000))
 }
 
 // The room's tiles are the same after some quarter turns, though the drawing's size is not.
 test "a symmetrical room can have a blank margin" {
   shape = Shape.parse("#+# \n+.+ \n#+# ", may_turn: true, may_mirror: true)
-  level = level_of([shape], 4, ring(0, 3))
+  level = level_of([shape], 4, ring(4))
   model.expect_sound(level, Planner.new(level).arrange(each(0..10)))
 }
 
 test "parts that don't reach each other are set side by side, from west to east" {
-  level = level_of([Shape.parse(cell)], 7, ring(0, 3) + [(5, 6)])
+  level = level_of([Shape.parse(cell)], 7, ring(4) + [(5, 6)])
   floor = Planner.new(level).arrange(each(0..5))
   parts = [floor.rooms[..4], floor.rooms[4..5], floor.rooms[5..]]
   [west, middle, east] =
@@ -113,7 +114,7 @@ test "parts that don't reach each other are set side by side, from west to east"
 
 test "a shape that's listed twice, or has too few doors, makes no difference" {
   shapes = [Shape.parse(cell), Shape.parse(gallery, may_turn: true), Shape.parse("###\n+.#\n###")]
-  var level = level_of(shapes, 4, ring(0, 3))
+  var level = level_of(shapes, 4, ring(4))
   for edit room in level.rooms { room.shapes = [0, 1] }
   seed = each(0..5)
   floor = Planner.new(level).arrange(seed)

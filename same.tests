@@ -4,12 +4,13 @@ import random
 import ./bench/castle
 import ./bench/extremes { extreme_level, mixed_level }
 import ./bench/game
+import ./bench/levels { level_of, ring }
 import ./bench/shapes { corridor }
 import ./catalog { Catalog }
 import ./level { Level, Room }
 import ./plain
 import ./planner { Planner }
-import ./samples { blocky_shape, cell, gallery, level_of, random_level, ring, settle }
+import ./samples { blocky_shape, cell, gallery, random_level, settle }
 import ./shape { Shape }
 
 fn expect_same(level: Level, seed: i128, max_effort: Int) {
@@ -70,7 +71,7 @@ test "so does a mesh, in which a room can have to meet three others" (seed: u32)
   shapes = List.filled_by(6, _ => blocky_shape(edit rng, size))
   three_ways = [(0, 1), (0, 2), (0, 3), (1, 4), (2, 4), (3, 4), (1, 5), (4, 5)]
   expect_same(level_of(shapes, 6, three_ways), seed, 100_000)
-  expect_same(level_of(shapes, 4, ring(0, 3) + [(0, 2), (1, 3)]), seed, 100_000)
+  expect_same(level_of(shapes, 4, ring(4) + [(0, 2), (1, 3)]), seed, 100_000)
 }
 
 test "so does a level at the limits of the faster route" (seed: u32) {
@@ -93,7 +94,7 @@ test "so does a level just inside each limit, and one just past it" {
     (Shape.parse("{wall}+{".".repeat(16)}#\n{wall}", may_turn: true), false),
   )
 
-  level = level_of([shape], 7, ring(0, 3) + [(2, 4), (4, 5), (5, 3), (0, 6)])
+  level = level_of([shape], 7, ring(4) + [(2, 4), (4, 5), (5, 3), (0, 6)])
   expect is_all_in_atlas(Catalog.new(level)) == is_inside
   expect_same(level, 1, 200_000)
 }
@@ -139,7 +140,7 @@ test "so does a level with more shapes than a word has bits, whose doors line up
     Shape.parse(wall + rows.join("#{inside}#\n") + wall)
   })
 
-  var level = level_of(shapes, 8, ring(0, 3) + ring(4, 7) + [(0, 4), (1, 5)])
+  var level = level_of(shapes, 8, ring(4) + ring(4, first: 4) + [(0, 4), (1, 5)])
   level.rooms[2].shapes.truncate(each(3, 70))
   level.rooms[6].shapes.truncate(3)
   expect_same(level, each(0..3), 200_000)
@@ -155,7 +156,7 @@ fn with_every_shape_used(take level: Level) -> Level {
 
 test "so does a level with too many shapes for an atlas" {
   set_time_limit(120s)
-  var level = level_of([Shape.parse(cell)], 4, ring(0, 3))
+  var level = level_of([Shape.parse(cell)], 4, ring(4))
   level.shapes.grow_to(2049, Shape.parse(cell))
   expect_same(level, 1, 100_000)
   for edit room in level.rooms { room.shapes = [2048, 0] }
@@ -164,7 +165,7 @@ test "so does a level with too many shapes for an atlas" {
 
 test "so does one with as many as an atlas holds, which uses the last of them" {
   set_time_limit(120s)
-  var level = level_of([Shape.parse(cell)], 6, ring(0, 3) + [(2, 4), (4, 5), (5, 3)])
+  var level = level_of([Shape.parse(cell)], 6, ring(4) + [(2, 4), (4, 5), (5, 3)])
   level.shapes.grow_to(2046, Shape.parse(cell))
   level.shapes.extend([corridor(6, 5), Shape.parse(gallery, may_turn: true)])
   for edit room in level.rooms { room.shapes = [2047, 63, 2046] }
@@ -175,7 +176,7 @@ test "so does one with as many as an atlas holds, which uses the last of them" {
 
 // A set of shapes can't tell shape 64 from shape 0.
 test "so does one with a shape that no room of a loop has, 64 after one that they all do" {
-  var level = level_of([Shape.parse(cell)], 6, ring(0, 3) + [(2, 4), (4, 5), (5, 3)])
+  var level = level_of([Shape.parse(cell)], 6, ring(4) + [(2, 4), (4, 5), (5, 3)])
   level.shapes.grow_to(65, Shape.parse(cell))
   expect_same(level, 1, 100_000)
   expect_same(with_every_shape_used(level), 1, 100_000)
@@ -185,6 +186,6 @@ test "so does a loop of corridors, whose doors match in too many ways to list" {
   set_time_limit(120s)
   (shape_count, max_effort) = each((1, 2_000_000), (70, 300_000))
   shapes = List.filled_by(shape_count, i => corridor(18, 3 + i % 3))
-  expect_same(level_of(shapes, 3, ring(0, 2)), 1, max_effort)
-  expect_same(level_of(shapes, 4, ring(0, 3)), 1, max_effort)
+  expect_same(level_of(shapes, 3, ring(3)), 1, max_effort)
+  expect_same(level_of(shapes, 4, ring(4)), 1, max_effort)
 }

@@ -15,12 +15,6 @@ pub const cell = "##+##\n#...#\n+...+\n#...#\n##+##"
 // A long room with doors that are off center.
 pub const gallery = "##+######\n#.......+\n+.......#\n#####+###"
 
-// A level in which any room can have any shape.
-pub fn level_of(shapes: [Shape], room_count: Size, connections: [(Int, Int)]) -> Level {
-  room = Room { shapes: List.filled_by(shapes.size, index => index) }
-  Level { shapes, rooms: List.filled(room_count, room), connections }
-}
-
 // A small room with a ragged outline, a few doors and any permissions.
 pub fn random_shape(edit rng: random.Rng) -> Shape {
   (width, height) = (3 + rng.below(4), 3 + rng.below(3))
@@ -42,14 +36,6 @@ pub fn random_shape(edit rng: random.Rng) -> Shape {
 // A square room that's been placed by hand.
 pub fn cell_at(x: Int, y: Int) -> Placement {
   Placement { shape: 0, orientation: Orientation {}, area: Area.sized(Point { x, y }, 5, 5) }
-}
-
-// The connections of a loop through the rooms from `first` to `last`.
-pub fn ring(first: Int, last: Int) -> List<(Int, Int)> {
-  List.filled_by(
-    last - first + 1,
-    i => (first + i, if first + i == last { first } else { first + i + 1 }),
-  )
 }
 
 // Up to `count` different connections, between any rooms.

@@ -1,18 +1,19 @@
+import ./bench/levels { level_of, ring }
 import ./geometry { Point }
 import ./level { Level, Room }
 import ./model
 import ./planner { Planner }
-import ./samples { level_of, on_site, pin_of, random_shape, ring }
+import ./samples { on_site, pin_of, random_shape }
 import ./site { Pin }
 
 // A few rooms with one shape each, which often can't be put together.
 fn small_level(seed: Int) -> Level {
   var rng = random.new(seed)
   graphs = [
-    (3, ring(0, 2)),
-    (4, ring(0, 3)),
-    (4, ring(0, 2) + [(1, 3)]),
-    (4, ring(0, 2) + [(0, 3), (2, 3)]),
+    (3, ring(3)),
+    (4, ring(4)),
+    (4, ring(3) + [(1, 3)]),
+    (4, ring(3) + [(0, 3), (2, 3)]),
     (4, [(0, 1), (0, 2), (0, 3)]),
   ]
 
@@ -54,7 +55,7 @@ fn small_site(seed: Int) -> Level {
     (2, [(0, 1)]),
     (3, [(0, 1)]),
     (3, [(0, 1), (1, 2)]),
-    (3, ring(0, 2)),
+    (3, ring(3)),
   ]
   (room_count, connections) = graphs[seed % graphs.size]
   (width, height) = (rng.between(4, 9), rng.between(4, 9))

@@ -1,13 +1,12 @@
 import random
 import ./bench/castle
+import ./bench/levels { level_of, ring, tree }
 import ./demo/drawings
 import ./floor { Floor }
 import ./level { Level, Room }
 import ./model
 import ./planner { Planner }
-import ./samples {
-  cell, demo_shapes, level_of, on_site, random_level, random_site, rectangle, ring,
-}
+import ./samples { cell, demo_shapes, on_site, random_level, random_site, rectangle }
 import ./shape { Shape }
 
 fn closets(count: Size, connections: [(Int, Int)]) -> Level {
@@ -36,7 +35,7 @@ test "the castle fits a tight site, and in another way for each seed" {
 }
 
 test "four closets in a loop fill a site of 9 by 9" {
-  level = on_site(closets(4, ring(0, 3)), 9, 9)
+  level = on_site(closets(4, ring(4)), 9, 9)
   expect Planner.new(level).arrange(each(0..30)).draw(level) == """
     #########
     #...#...#
@@ -64,7 +63,10 @@ test "they have no space on a site that's a row shorter" {
 
 test "parts are moved until they all fit" {
   set_time_limit(120s)
-  level = each(on_site(closets(9, []), 13, 13), on_site(closets(9, ring(1, 4) + ring(5, 8)), 9, 21))
+  level = each(
+    on_site(closets(9, []), 13, 13),
+    on_site(closets(9, ring(4, first: 1) + ring(4, first: 5)), 9, 21),
+  )
   expect floors_of(level, 10).size == 10
 }
 
@@ -100,9 +102,7 @@ test "a shape that fits, but has too few doors, doesn't give a room a place" {
   expect Planner.new(on_site(level_of(shapes, 3, [(0, 1), (1, 2)]), 20, 4)) fails :no_place(1)
 }
 
-fn tree_on_site(size: Int) -> Level {
-  on_site(level_of(demo_shapes(), 90, List.filled_by(89, i => (i + 1, i / 2))), size, size)
-}
+fn tree_on_site(size: Int) -> Level { on_site(level_of(demo_shapes(), 90, tree(90)), size, size) }
 
 test "a tree of 90 rooms fits the largest site" {
   set_time_limit(120s)
@@ -126,7 +126,7 @@ test "it has no space on a site of 20 by 20" {
 test "the one open pocket of a large site is found" {
   set_time_limit(120s)
   blocked = rectangle(0, 0, 200, 150).filter(at => not (125 <= at.x < 134 and 60 <= at.y < 69))
-  expect floors_of(on_site(closets(4, ring(0, 3)), 200, 150, blocked), 5).size == 5
+  expect floors_of(on_site(closets(4, ring(4)), 200, 150, blocked), 5).size == 5
 }
 
 test "a level with no rooms gets a blank floor of the site's size" {

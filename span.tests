@@ -1,9 +1,10 @@
 import random
 import ./bench/extremes { extreme_shapes }
+import ./bench/levels { level_of }
 import ./offsets { Layer, intersect }
 import ./catalog { Catalog }
 import ./join_table { JoinTable }
-import ./samples { blocky_shape, cell, level_of }
+import ./samples { blocky_shape, cell }
 import ./shape { Shape }
 
 test "two anchors have the spots and the effort that whole bitmaps give" (seed: u32) {

@@ -1,13 +1,13 @@
 import random
 import ./bench/game
-import ./bench/levels { dungeon, grid }
+import ./bench/levels { dungeon, grid, level_of, path, ring }
 import ./demo/drawings
 import ./graph { Graph }
 import ./level { Level, Room }
 import ./model
 import ./order { steps_for }
 import ./planner { Planner, default_effort }
-import ./samples { cell, demo_shapes, level_of, on_site, random_connections, ring }
+import ./samples { cell, demo_shapes, on_site, random_connections }
 import ./shape { Shape }
 
 fn failure(
@@ -24,15 +24,15 @@ fn failure(
 // Square rooms stand on a checkerboard, so they can't make a loop of an odd length.
 test "the loop that can't be closed is the one that's named" {
   seed = each(0..10)
-  expect failure(3, ring(0, 2), seed) == :open_loop([0, 1, 2])
+  expect failure(3, ring(3), seed) == :open_loop([0, 1, 2])
 
-  far_apart = ring(0, 5) + [(2, 6), (6, 7), (9, 12), (11, 13), (0, 14)] + ring(7, 11)
+  far_apart = ring(6) + [(2, 6), (6, 7), (9, 12), (11, 13), (0, 14)] + ring(5, first: 7)
   expect failure(15, far_apart, seed) == :open_loop([7, 8, 9, 10, 11])
 
-  sharing_a_wall = ring(0, 3) + [(2, 4), (4, 5), (5, 6), (6, 3)]
+  sharing_a_wall = ring(4) + [(2, 4), (4, 5), (5, 6), (6, 3)]
   expect failure(7, sharing_a_wall, seed) == :open_loop([2, 3, 6, 5, 4])
 
-  in_another_wing = ring(0, 3) + ring(4, 6)
+  in_another_wing = ring(4) + ring(3, first: 4)
   expect failure(7, in_another_wing, seed) == :open_loop([4, 5, 6])
 }
 
@@ -148,7 +148,7 @@ test "the impossible loop is named in a game's level, of 60 shapes and 80 to 150
 test "a dead end that can't fit is named, and not the loop beside it" {
   // Rooms 4 and 5 both need the east door of room 0.
   shapes = [Shape.parse(cell), Shape.parse("###\n+.#\n###")]
-  var level = level_of(shapes, 6, ring(0, 3) + [(0, 4), (0, 5)])
+  var level = level_of(shapes, 6, ring(4) + [(0, 4), (0, 5)])
   level.rooms = [0, 0, 0, 0, 1, 1].map(shape => Room { shapes: [shape] })
   expect Planner.new(level).arrange(each(0..10), max_effort: 100_000) fails :no_space(5)
 }
@@ -159,17 +159,17 @@ test "an impossible loop is named, and not a dead end on it that has space" {
   )
   rooms = [0, 0, 0, 0, 0, 1, 2, 3].map(shape => Room { shapes: [shape] })
   dead_ends = [(1, 5), (3, 6), (4, 7)]
-  level = Level { shapes, rooms, connections: ring(0, 4) + dead_ends }
+  level = Level { shapes, rooms, connections: ring(5) + dead_ends }
   expect Planner.new(level).arrange(each(0..3), 10_000_000) fails :open_loop([0, 1, 2, 3, 4])
 
   // With one more square in the loop, there's a floor.
-  even = ring(0, 4)[..4] + [(4, 8), (8, 0)] + dead_ends
+  even = path(5) + [(4, 8), (8, 0)] + dead_ends
   mended = Level { shapes, rooms: rooms + [rooms[0]], connections: even }
   model.expect_sound(mended, Planner.new(mended).arrange(0))
 }
 
 test "an impossible loop is named, and not a loop beside it that was never tried" {
-  var level = level_of(seven_shapes(), 4, ring(0, 3) + [(0, 2), (1, 3)])
+  var level = level_of(seven_shapes(), 4, ring(4) + [(0, 2), (1, 3)])
   for room in [0, 1, 3] { level.rooms[room].shapes = [0] }
   expect Planner.new(level).arrange(each(0..3), 1_000_000) fails :open_loop([0, 1, 3])
 }
@@ -182,7 +182,7 @@ fn crowded_trap(size: Size, edit rng: random.Rng) -> Level {
   var level = Level {
     shapes: seven_shapes() + dead_ends,
     rooms: List.filled(size, square),
-    connections: ring(0, size - 1),
+    connections: ring(size),
   }
 
   most_exits = if size == 3 { 3 } else { [1, 1, 1, 3][rng.below(4)] }
@@ -236,7 +236,7 @@ test "whatever surrounds an impossible loop, no room that lies beyond it is blam
 
 // The first `size` rooms are an odd loop of squares, and a few paths of other rooms bridge it.
 fn bridged_trap(size: Size, edit rng: random.Rng) -> Level {
-  var level = level_of(seven_shapes(), size, ring(0, size - 1))
+  var level = level_of(seven_shapes(), size, ring(size))
   for edit room in level.rooms { room.shapes = [0] }
   for _ in 0..rng.between(1, 3) {
     var from = rng.below(size)
@@ -258,7 +258,7 @@ fn closes_alone(level: Level, rooms: [Int], seed: Int, max_effort: Int) -> Bool 
   alone = Level {
     shapes: level.shapes,
     rooms: rooms.map(room => level.rooms[room]),
-    connections: ring(0, rooms.size - 1),
+    connections: ring(rooms.size),
   }
 
   _ = Planner.new(alone).arrange(seed, max_effort) catch _ { return false }
@@ -300,11 +300,11 @@ fn bridged_closets(connections: [(Int, Int)]) -> Level {
 test "an impossible loop is named, and not a shorter one that closes by itself" {
   set_time_limit(120s)
   seed = each(0..10)
-  expect Planner.new(bridged_closets(ring(0, 8))).arrange(seed) fails :open_loop([
+  expect Planner.new(bridged_closets(ring(9))).arrange(seed) fails :open_loop([
     0, 1, 2, 3, 4, 5, 6, 7, 8,
   ])
 
-  mended = bridged_closets(ring(0, 8).filter(pair => pair != (5, 6)) + [(5, 10), (10, 6)])
+  mended = bridged_closets(ring(9).filter(pair => pair != (5, 6)) + [(5, 10), (10, 6)])
   model.expect_sound(mended, Planner.new(mended).arrange(seed))
 }
 
@@ -336,18 +336,18 @@ fn opinion(
 
 test "of two loops of one size that fail alone, the one that the search was closing is named" {
   answer = Stuck.open_loop([0, each(1, 3), 2].sorted())
-  expect opinion(ring(0, 3) + [(0, 2)], answer, [[0, 1, 2], [0, 2, 3]]) == answer
+  expect opinion(ring(4) + [(0, 2)], answer, [[0, 1, 2], [0, 2, 3]]) == answer
 }
 
 test "a room that had no space has its loops tried too, if it's on several" {
-  (one, two) = (ring(0, 2) + [(0, 3)], ring(0, 2) + [(0, 3), (1, 4), (4, 5), (5, 0)])
+  (one, two) = (ring(3) + [(0, 3)], ring(3) + [(0, 3), (1, 4), (4, 5), (5, 0)])
   expect opinion(one, :no_space(0), [[0, 1, 2]]) == :no_space(0)
   expect opinion(two, :no_space(0), [[0, 1, 4, 5]]) == :open_loop([0, 1, 4, 5])
   expect opinion(two, :no_space(0), []) == :no_space(0)
 }
 
 test "on a site, even a room's only loop is tried, and is named only if it fails" {
-  connections = each(ring(0, 2), ring(0, 2) + [(0, 3), (3, 4), (4, 0)])
+  connections = each(ring(3), ring(3) + [(0, 3), (3, 4), (4, 0)])
   answer = each(Stuck.open_loop([0, 1, 2]), Stuck.no_space(0))
   expect opinion(connections, answer, [], is_on_site: true) == :no_space(0)
   expect opinion(connections, answer, [[0, 1, 2]], is_on_site: true) == :open_loop([0, 1, 2])
@@ -355,20 +355,20 @@ test "on a site, even a room's only loop is tried, and is named only if it fails
 
 test "a good loop isn't named when the site is too small for it" {
   set_time_limit(120s)
-  level = on_site(level_of(demo_shapes()[..1], 4, ring(0, 3)), 8, 14)
+  level = on_site(level_of(demo_shapes()[..1], 4, ring(4)), 8, 14)
   expect Planner.new(level).arrange(each(0..3)) fails :no_space(_)
 }
 
 test "an impossible loop is named on a site too" {
   set_time_limit(120s)
-  level = on_site(level_of(demo_shapes()[..1], 5, ring(0, 4)), 60, 60)
+  level = on_site(level_of(demo_shapes()[..1], 5, ring(5)), 60, 60)
   expect Planner.new(level).arrange(each(0..3)) fails :open_loop([0, 1, 2, 3, 4])
 }
 
 test "a loop isn't named if it closes with a shape that's too large for the site" {
   // Two closets that are side by side can both join this.
   long = Shape.parse("##+###+{"#".repeat(23)}\n#{".".repeat(28)}#\n{"#".repeat(30)}")
-  var level = level_of([Shape.parse(cell), long], 3, ring(0, 2))
+  var level = level_of([Shape.parse(cell), long], 3, ring(3))
   for edit room in level.rooms[..2] { room.shapes = [0] }
   seed = each(0..5)
   model.expect_sound(level, Planner.new(level).arrange(seed))
@@ -378,7 +378,7 @@ test "a loop isn't named if it closes with a shape that's too large for the site
 test "a loop that's tried alone doesn't get back a shape that has too few doors" {
   // This would close the loop, but has no door for the dead end.
   two_doors = Shape.parse("##+###+##\n#.......#\n#########")
-  var level = level_of([Shape.parse(cell), two_doors], 4, ring(0, 2) + [(2, 3)])
+  var level = level_of([Shape.parse(cell), two_doors], 4, ring(3) + [(2, 3)])
   for room in [0, 1, 3] { level.rooms[room].shapes = [0] }
   seed = each(0..5)
   expect closes_alone(level, [0, 1, 2], seed, 100_000)
@@ -386,7 +386,7 @@ test "a loop that's tried alone doesn't get back a shape that has too few doors"
 }
 
 test "on a site, no loop is named when there's no effort to try it with" {
-  level = on_site(level_of([Shape.parse(cell)], 3, ring(0, 2)), 30, 30)
+  level = on_site(level_of([Shape.parse(cell)], 3, ring(3)), 30, 30)
   expect Planner.new(level).arrange(1, each(5000, 0, -1, Int.min_value())) fails :no_space(_)
 }
 
@@ -407,7 +407,7 @@ test "the trials get at most a quarter of the effort, and each gets at least an 
 }
 
 test "with no effort to spend, the search gives up" {
-  expect failure(4, ring(0, 3), 1, max_effort: each(0, -1, Int.min_value()))
+  expect failure(4, ring(4), 1, max_effort: each(0, -1, Int.min_value()))
     == :open_loop([0, 1, 2, 3])
   expect failure(1, [], 1, max_effort: 0) == :no_space(0)
 }

@@ -1,8 +1,9 @@
 import random
 import ./bench/extremes { extreme_shape }
+import ./bench/levels { level_of }
 import ./catalog { Catalog }
 import ./pose { Spot }
-import ./samples { blocky_shape, cell, level_of }
+import ./samples { blocky_shape, cell }
 import ./shape { Shape }
 
 // Surveys the spots around step 0, and expects each to have the blocker and the effort that the

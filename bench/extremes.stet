@@ -2,7 +2,7 @@
 
 import random
 import rooms { Level, Point, Room, Shape }
-import ./levels { Connections, bush, dungeon, grid, level_of, necklace, ring }
+import ./levels { Connections, bush, dungeon, grid, level_of, necklace, ring, rooms_in }
 import ./shapes { corridor, door_places, ragged, rectangle }
 
 // Half of these have all 32 doors, if there's a place for so many.
@@ -48,7 +48,7 @@ pub fn extreme_level(edit rng: random.Rng, max_shapes: Int, max_rooms: Int) -> L
     else => dungeon(size, seed)
   }
 
-  var level = level_of(extreme_shapes(edit rng, max_shapes), connections)
+  var level = level_of(extreme_shapes(edit rng, max_shapes), rooms_in(connections), connections)
   if rng.below(2) == 0 {
     for edit room in level.rooms { room = Room { shapes: rng.sample(room.shapes, 2) } }
   }

@@ -5,7 +5,7 @@ import random
 import rooms { Floor, Level, Pin, Planner, Point, Room, Shape, Side, Site, Stuck, default_effort }
 import ./castle
 import ./digest { mix_floor }
-import ./levels { Connections, dungeon, grid, level_of, path, ring }
+import ./levels { Connections, dungeon, grid, level_of, path, ring, rooms_in, tree }
 import ./shapes { corridor, door_places, hall, on_sheet, ragged, rectangle }
 import ../demo/drawings
 
@@ -32,7 +32,7 @@ data Trial {
 }
 
 fn Trial.level(self) -> Level {
-  var level = level_of(@shapes, @connections, min_rooms: @first_rooms.size)
+  var level = level_of(@shapes, max(rooms_in(@connections), @first_rooms.size), @connections)
   for index, room in @first_rooms { level.rooms[index] = room }
   (level.site, level.pins, level.entrance) = (@site, @pins, @entrance)
   level
@@ -170,7 +170,7 @@ fn with_one_large_room(
   connections: Connections,
 ) -> Trial {
   small = Room { shapes: List.filled_by(shapes.size, i => i) }
-  var first_rooms = List.filled(level_of(shapes, connections).rooms.size, small)
+  var first_rooms = List.filled(rooms_in(connections), small)
   first_rooms[1] = Room { shapes: [shapes.size] }
   Trial { ..impossible(name, shapes + [large], connections), first_rooms, preparing_limit: 1s }
 }
@@ -333,14 +333,10 @@ fn site_trials() -> List<Trial> {
 
 // A tree of 90 rooms, on the largest site and on one that's far too small.
 fn tree_trials() -> List<Trial> {
-  tree = Trial {
-    name: "",
-    shapes: castle.shapes(),
-    connections: List.filled_by(89, i => (i + 1, i / 2)),
-  }
+  trial = Trial { name: "", shapes: castle.shapes(), connections: tree(90) }
 
   [2048, 20].flat_map(size => List.filled_by(5, seed => Trial {
-    ..tree,
+    ..trial,
     name: "90 rooms on a site of {size} by {size}, with seed {seed}",
     site: Site { width: size, height: size },
     seed,

@@ -23,7 +23,8 @@ table Use.limit(self) -> F64 {
 
 fn library() -> Level {
   var rng = random.new(1)
-  level_of(List.filled_by(200, _ => ragged(edit rng, 27, 10, rng.between(8, 24))), path(room_count))
+  shapes = List.filled_by(200, _ => ragged(edit rng, 27, 10, rng.between(8, 24)))
+  level_of(shapes, room_count, path(room_count))
 }
 
 // 70 by 20, with a door in each wall.

@@ -1,4 +1,4 @@
-// Graphs of connections for the benchmark. A graph's rooms are numbered from 0, with none skipped.
+// Graphs of connections, for the tests and the benchmarks.
 
 import random
 import rooms { Level, Room, Shape }
@@ -6,19 +6,27 @@ import rooms { Level, Room, Shape }
 pub type Connections = List<(Int, Int)>
 
 // A level in which any room can have any shape.
-pub fn level_of(shapes: [Shape], connections: Connections, min_rooms: Size = 0) -> Level {
-  joined = connections.map(((a, b)) => max(a, b) + 1).max() else 0
+pub fn level_of(shapes: [Shape], room_count: Size, connections: [(Int, Int)]) -> Level {
   room = Room { shapes: List.filled_by(shapes.size, index => index) }
-  Level { shapes, rooms: List.filled(max(joined, min_rooms), room), connections }
+  Level { shapes, rooms: List.filled(room_count, room), connections }
+}
+
+// The fewest rooms that a level with these connections can have.
+pub fn rooms_in(connections: [(Int, Int)]) -> Size {
+  connections.map(((a, b)) => max(a, b) + 1).max() else 0
 }
 
 pub fn path(room_count: Size) -> Connections {
   List.filled_by(room_count - 1, room => (room, room + 1))
 }
 
-pub fn ring(room_count: Size) -> Connections {
-  List.filled_by(room_count, room => (room, (room + 1) % room_count))
+// A loop of rooms that are numbered in order, starting with `first`.
+pub fn ring(room_count: Size, first: Int = 0) -> Connections {
+  List.filled_by(room_count, i => (first + i, first + (i + 1) % room_count))
 }
+
+// Each room leads on to two more.
+pub fn tree(room_count: Size) -> Connections { List.filled_by(room_count - 1, i => (i + 1, i / 2)) }
 
 // Every room is joined to those beside it, above it and below it.
 pub fn grid(width: Size, height: Size) -> Connections {

@@ -2,7 +2,7 @@
 
 import rooms { Planner, Shape }
 import ../demo/drawings
-import ./levels { Connections, bush, dungeon, grid, level_of, necklace, ring }
+import ./levels { Connections, bush, dungeon, grid, level_of, necklace, ring, rooms_in }
 
 const seed_count = 20
 
@@ -69,7 +69,8 @@ fn milliseconds(time: Duration) -> Text {
 fn run(case: Case) {
   var found = 0, preparing = List<Duration>(), arranging = List<Duration>()
   for seed in 0..seed_count {
-    level = level_of(case.shapes, case.graphs[seed % case.graphs.size])
+    connections = case.graphs[seed % case.graphs.size]
+    level = level_of(case.shapes, rooms_in(connections), connections)
     start = Clock.monotonic()
     planner = Planner.new(level)
     prepared = Clock.monotonic()

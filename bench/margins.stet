@@ -20,7 +20,7 @@ fn drawn_level(seed: Int, edit rng: random.Rng) -> Level {
   size = rng.between(10, 60)
   graphs: List<Connections> = [[], path(size), bush(size, seed), dungeon(size, seed)]
   Level {
-    ..level_of(castle.shapes(), graphs[seed % 4], min_rooms: size),
+    ..level_of(castle.shapes(), size, graphs[seed % 4]),
     site: if seed / 4 % 2 == 0 { none } else { Site { width: 200, height: 200 } },
     entrance: if seed / 8 % 2 == 0 { none } else { rng.below(size) },
   }

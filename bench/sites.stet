@@ -39,6 +39,6 @@ fn main() {
   run("The castle, with a lake and two pins", castle.by_the_lake())
   for size in [120, 90, 80, 75, 70] {
     site = Site { width: size, height: size }
-    run("100 rooms", Level { ..level_of(castle.shapes(), dungeon(100, 1)), site })
+    run("100 rooms", Level { ..level_of(castle.shapes(), 100, dungeon(100, 1)), site })
   }
 }
