@@ -1,7 +1,8 @@
 import ./bench/levels { level_of }
+import ./bench/shapes { redrawn }
 import ./geometry { Area, Orientation, Point, Side }
 import ./model
-import ./samples { cell, cell_at, on_site, pin_of, redrawn }
+import ./samples { cell, cell_at, on_site, pin_of }
 import ./shape { Shape }
 
 // Two rooms that are joined, and a third that's on its own.

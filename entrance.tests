@@ -1,19 +1,14 @@
 import random
 import ./bench/castle
 import ./bench/levels { level_of, ring }
+import ./bench/shapes { demo_shapes, redrawn, tiles_in }
 import ./demo/drawings
 import ./floor { Floor }
 import ./level { Room }
 import ./model
 import ./planner { Planner }
-import ./samples {
-  blocky_shape, demo_shapes, on_site, pin_of, random_level, rectangle, redrawn, settle,
-}
+import ./samples { blocky_shape, closets, on_site, pin_of, random_level, settle }
 import ./shape { Shape }
-
-fn closets(count: Size, connections: [(Int, Int)]) -> Level {
-  level_of(demo_shapes()[..1], count, connections)
-}
 
 fn entered_by(level: Level, room: Int) -> Level { Level { ..level, entrance: room } }
 
@@ -135,7 +130,7 @@ test "blocked tiles can close a door in, and a diagonal step is no way out" {
 }
 
 test "a site that's blocked all along its edge has no front door, and one gap is enough" {
-  edge = rectangle(0, 0, 9, 9).filter(at => at.x % 8 == 0 or at.y % 8 == 0)
+  edge = tiles_in(9, 9).filter(at => at.x % 8 == 0 or at.y % 8 == 0)
   expect edge.size == 32 and front_door_among(9, 9, (4, 4), edge) is none
   expect front_door_among(9, 9, (4, 4), edge.filter(at => at != Point { x: 4, y: 0 }))
     == door_at(4, 6, :south)
@@ -224,7 +219,7 @@ test "among any rocks, the front door is the one that a player finds by walking"
   level = on_site(level_of(shapes, 4, []), width, height)
   sealed = floor_of(level, seed)
   (tiles, percent) = (sealed.tiles(level), rng.between(10, 50))
-  var blocked = rectangle(0, 0, width, height).filter(at => {
+  var blocked = tiles_in(width, height).filter(at => {
     tiles[at.y * width + at.x] == :outside and rng.below(100) < percent
   })
 

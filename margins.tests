@@ -3,20 +3,15 @@
 import random
 import ./bench/castle
 import ./bench/levels { level_of, ring, tree }
+import ./bench/shapes { demo_shapes, on_sheet, redrawn }
 import ./floor { Floor }
 import ./geometry { Area, Point, origin }
 import ./graph { Graph }
 import ./level { Level }
 import ./planner { Planner, default_effort }
-import ./samples { demo_shapes, random_level, redrawn, settle, walls_of, without_margin }
+import ./samples { random_level, settle, walls_of, without_margin }
 import ./shape { Shape, Tile }
 import ./stuck { Stuck }
-
-// The same room, in the middle of a square sheet.
-fn on_sheet(shape: Shape, size: Size) -> Shape {
-  corner = Point { x: (shape.width - size) / 2, y: (shape.height - size) / 2 }
-  redrawn(shape, Area.sized(corner, size, size))
-}
 
 // Where each room's tiles are on the map.
 fn tiles_of(level: Level, floor: Floor) -> List<List<Point>> {

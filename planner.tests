@@ -3,8 +3,9 @@ import ./bench/castle
 import ./bench/digest { mix_floor }
 import ./bench/extremes { extreme_level }
 import ./bench/levels { level_of, path, ring }
+import ./bench/shapes { demo_shapes }
 import ./model
-import ./samples { cell, demo_shapes, gallery, random_connections, random_shape }
+import ./samples { cell, gallery, random_connections, random_shape }
 import ./shape { Shape }
 
 test "a loop of square rooms is closed" (seed: u32) {

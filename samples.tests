@@ -1,9 +1,10 @@
 // Shapes and levels that the tests of several modules share.
 
 import random
-import ./demo/drawings
+import ./bench/levels { level_of }
+import ./bench/shapes { demo_shapes, door_places, redrawn, tiles_in }
 import ./floor { Floor, Placement }
-import ./geometry { Area, Orientation, Point, Side }
+import ./geometry { Area, Orientation, Point }
 import ./level { Level, Room }
 import ./planner { Planner }
 import ./shape { Shape }
@@ -60,7 +61,7 @@ pub fn blocky_shape(edit rng: random.Rng, size: Int) -> Shape {
     Area { left, top, right, bottom: rng.between(top + 1, height - 1) }
   })
 
-  points = List.filled_by(width * height, i => Point { x: i % width, y: i / width })
+  points = tiles_in(width, height)
   bare = Shape.from_mask(width, points.map(at => bars.any(bar => bar.has(at))), [])
   var symbols = points.map(at => bare.tile(at).symbol)
   for _ in 0..rng.below(2) * 3 {
@@ -68,22 +69,20 @@ pub fn blocky_shape(edit rng: random.Rng, size: Int) -> Shape {
     if symbols[at] == ' ' { symbols[at] = '#' }
   }
 
-  places = bare.points_where(tile => tile == :wall).filter(at => {
-    [inward] = Side.all.filter(side => bare.tile(at.step(side)) == :floor) else return false
-    ahead = at.step(inward.opposite())
-    not (0 <= ahead.x < width and 0 <= ahead.y < height)
-      or symbols[ahead.y * width + ahead.x] == ' '
-  })
-
+  places = door_places(Shape.parse(drawing_of(symbols, width)))
   for at in rng.sample(places, rng.between(2, 12)) { symbols[at.y * width + at.x] = '+' }
 
+  Shape.parse(drawing_of(symbols, width), may_turn: rng.below(4) > 0, may_mirror: rng.below(4) > 0)
+}
+
+fn drawing_of(symbols: [Char], width: Int) -> Text {
   var drawing = ""
   for index, symbol in symbols {
     drawing.push_char(symbol)
     if (index + 1) % width == 0 { drawing.push('\n') }
   }
 
-  Shape.parse(drawing, may_turn: rng.below(4) > 0, may_mirror: rng.below(4) > 0)
+  drawing
 }
 
 // A tree of rooms with a few loops added, and now and then a second wing. Its shapes may be tiny,
@@ -107,20 +106,9 @@ pub fn random_level(edit rng: random.Rng) -> Level {
   Level { shapes, rooms, connections }
 }
 
-// The demo's nine shapes, which may be turned and mirrored. The first is the closet, which is the
-// same as `cell`.
-pub fn demo_shapes() -> List<Shape> {
-  [
-    drawings.closet,
-    drawings.chamber,
-    drawings.gallery,
-    drawings.elbow,
-    drawings.chapel,
-    drawings.rotunda,
-    drawings.great_hall,
-    drawings.passage,
-    drawings.vault,
-  ].map(drawing => Shape.parse(drawing, may_turn: true, may_mirror: true))
+// A level of the demo's closets.
+pub fn closets(room_count: Size, connections: [(Int, Int)]) -> Level {
+  level_of(demo_shapes()[..1], room_count, connections)
 }
 
 // The smallest area of a drawing that holds its walls.
@@ -130,25 +118,8 @@ pub fn walls_of(shape: Shape) -> Area {
 
 pub fn without_margin(shape: Shape) -> Shape { redrawn(shape, walls_of(shape)) }
 
-// Draws the part of a shape that's in an area, which may reach past its drawing.
-pub fn redrawn(shape: Shape, area: Area) -> Shape {
-  var drawing = ""
-  for y in area.top..area.bottom {
-    for x in area.left..area.right { drawing.push_char(shape.tile(Point { x, y }).symbol) }
-    drawing.push('\n')
-  }
-
-  Shape.parse(drawing, shape.may_turn, shape.may_mirror) catch _ {
-    panic("the area holds the walls")
-  }
-}
-
 pub fn on_site(level: Level, width: Int, height: Int, blocked: [Point] = []) -> Level {
   Level { ..level, site: Site { width, height, blocked } }
-}
-
-pub fn rectangle(left: Int, top: Int, width: Size, height: Size) -> List<Point> {
-  List.filled_by(width * height, i => Point { x: left + i % width, y: top + i / width })
 }
 
 // A site that's anything from too small for a level to roomy, with a few rocks and ponds.
@@ -158,9 +129,8 @@ pub fn random_site(edit rng: random.Rng, level: Level) -> Site {
   (width, height) = (rng.between(size, most), rng.between(size, most))
   var blocked = List<Point>()
   for _ in 0..rng.below(6) {
-    blocked.append(
-      rectangle(rng.below(width), rng.below(height), 1 + rng.below(size), 1 + rng.below(2))
-    )
+    corner = Point { x: rng.below(width), y: rng.below(height) }
+    blocked.append(tiles_in(1 + rng.below(size), 1 + rng.below(2), corner))
   }
 
   Site { width, height, blocked: blocked.filter(at => at.x < width and at.y < height) }

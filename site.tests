@@ -1,17 +1,14 @@
 import random
 import ./bench/castle
 import ./bench/levels { level_of, ring, tree }
+import ./bench/shapes { demo_shapes, tiles_in }
 import ./demo/drawings
 import ./floor { Floor }
 import ./level { Level, Room }
 import ./model
 import ./planner { Planner }
-import ./samples { cell, demo_shapes, on_site, random_level, random_site, rectangle }
+import ./samples { cell, closets, on_site, random_level, random_site }
 import ./shape { Shape }
-
-fn closets(count: Size, connections: [(Int, Int)]) -> Level {
-  level_of(demo_shapes()[..1], count, connections)
-}
 
 // Returns the floors that some seeds give, and expects each to keep the rules.
 fn floors_of(level: Level, seed_count: Size) -> List<Floor> {
@@ -125,7 +122,7 @@ test "it has no space on a site of 20 by 20" {
 
 test "the one open pocket of a large site is found" {
   set_time_limit(120s)
-  blocked = rectangle(0, 0, 200, 150).filter(at => not (125 <= at.x < 134 and 60 <= at.y < 69))
+  blocked = tiles_in(200, 150).filter(at => not (125 <= at.x < 134 and 60 <= at.y < 69))
   expect floors_of(on_site(closets(4, ring(4)), 200, 150, blocked), 5).size == 5
 }
 

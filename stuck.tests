@@ -1,13 +1,14 @@
 import random
 import ./bench/game
 import ./bench/levels { dungeon, grid, level_of, path, ring }
+import ./bench/shapes { demo_shapes }
 import ./demo/drawings
 import ./graph { Graph }
 import ./level { Level, Room }
 import ./model
 import ./order { steps_for }
 import ./planner { Planner, default_effort }
-import ./samples { cell, demo_shapes, on_site, random_connections }
+import ./samples { cell, closets, on_site, random_connections }
 import ./shape { Shape }
 
 fn failure(
@@ -73,26 +74,13 @@ fn exits(connections: [(Int, Int)], room: Int) -> Int {
   connections.count(((a, b)) => a == room or b == room)
 }
 
-// The first is a square with a door in the middle of each wall.
-fn seven_shapes() -> List<Shape> {
-  [
-    drawings.closet,
-    drawings.chamber,
-    drawings.gallery,
-    drawings.elbow,
-    drawings.chapel,
-    drawings.rotunda,
-    drawings.great_hall,
-  ].map(drawing => Shape.parse(drawing, may_turn: true, may_mirror: true))
-}
-
 test "an odd loop of squares is named, in a dungeon of up to 90 rooms of seven shapes" {
   set_time_limit(120s)
 
   // The last of these is slow to reach its loop.
   seed = (List.filled_by(24, i => Int(i)) + [3_585_548_261])[each(0..25)]
   var rng = random.new(seed)
-  shapes = seven_shapes()
+  shapes = demo_shapes()[..7]
   room_count = rng.between(20, 75)
   var connections = dungeon(room_count, seed)
   (a, b) = rng.choice(
@@ -169,7 +157,7 @@ test "an impossible loop is named, and not a dead end on it that has space" {
 }
 
 test "an impossible loop is named, and not a loop beside it that was never tried" {
-  var level = level_of(seven_shapes(), 4, ring(4) + [(0, 2), (1, 3)])
+  var level = level_of(demo_shapes()[..7], 4, ring(4) + [(0, 2), (1, 3)])
   for room in [0, 1, 3] { level.rooms[room].shapes = [0] }
   expect Planner.new(level).arrange(each(0..3), 1_000_000) fails :open_loop([0, 1, 3])
 }
@@ -180,7 +168,7 @@ fn crowded_trap(size: Size, edit rng: random.Rng) -> Level {
   dead_ends = [drawings.vault, drawings.passage].map(drawing => Shape.parse(drawing))
   square = Room { shapes: [0] }
   var level = Level {
-    shapes: seven_shapes() + dead_ends,
+    shapes: demo_shapes()[..7] + dead_ends,
     rooms: List.filled(size, square),
     connections: ring(size),
   }
@@ -236,7 +224,7 @@ test "whatever surrounds an impossible loop, no room that lies beyond it is blam
 
 // The first `size` rooms are an odd loop of squares, and a few paths of other rooms bridge it.
 fn bridged_trap(size: Size, edit rng: random.Rng) -> Level {
-  var level = level_of(seven_shapes(), size, ring(size))
+  var level = level_of(demo_shapes()[..7], size, ring(size))
   for edit room in level.rooms { room.shapes = [0] }
   for _ in 0..rng.between(1, 3) {
     var from = rng.below(size)
@@ -310,7 +298,7 @@ test "an impossible loop is named, and not a shorter one that closes by itself" 
 
 test "if each loop closes by itself, the one that the search was closing is named" {
   set_time_limit(120s)
-  level = level_of(demo_shapes()[..1], 5, [(0, 2), (0, 3), (0, 4), (1, 2), (1, 3), (1, 4)])
+  level = closets(5, [(0, 2), (0, 3), (0, 4), (1, 2), (1, 3), (1, 4)])
   expect Planner.new(level).arrange(each(0..10)) fails :open_loop([0, 2, 1, 4])
 }
 
@@ -355,13 +343,13 @@ test "on a site, even a room's only loop is tried, and is named only if it fails
 
 test "a good loop isn't named when the site is too small for it" {
   set_time_limit(120s)
-  level = on_site(level_of(demo_shapes()[..1], 4, ring(4)), 8, 14)
+  level = on_site(closets(4, ring(4)), 8, 14)
   expect Planner.new(level).arrange(each(0..3)) fails :no_space(_)
 }
 
 test "an impossible loop is named on a site too" {
   set_time_limit(120s)
-  level = on_site(level_of(demo_shapes()[..1], 5, ring(5)), 60, 60)
+  level = on_site(closets(5, ring(5)), 60, 60)
   expect Planner.new(level).arrange(each(0..3)) fails :open_loop([0, 1, 2, 3, 4])
 }
 

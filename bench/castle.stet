@@ -1,24 +1,18 @@
 // A castle of 18 rooms with three loops, which is tried on sites of many sizes.
 
 import rooms { Level, Pin, Point, Room, Shape, Site }
-import ../demo/drawings
+import ./shapes { demo_shapes, tiles_in }
 
 pub const great_hall = 7
 pub const vault = 8
 
-// The demo's nine shapes, which may be turned and mirrored. The first is the closet.
+// The demo's shapes, but with the passage fifth instead of eighth. The castle's saved floors depend
+// on that order.
 pub fn shapes() -> List<Shape> {
-  [
-    drawings.closet,
-    drawings.chamber,
-    drawings.gallery,
-    drawings.elbow,
-    drawings.passage,
-    drawings.chapel,
-    drawings.rotunda,
-    drawings.great_hall,
-    drawings.vault,
-  ].map(drawing => Shape.parse(drawing, may_turn: true, may_mirror: true))
+  var reordered = demo_shapes()
+  passage = reordered.remove(7)
+  reordered.insert(4, passage)
+  reordered
 }
 
 pub fn level() -> Level {
@@ -39,7 +33,7 @@ pub fn level() -> Level {
 
 // The castle beside a lake, with stairs in the great hall and in one vault.
 pub fn by_the_lake() -> Level {
-  lake = List.filled_by(100, i => Point { x: 25 + i % 10, y: 15 + i / 10 })
+  lake = tiles_in(10, 10, Point { x: 25, y: 15 })
   hall_stairs = Map.of_pairs([(great_hall, Point { x: 7, y: 4 })])
   vault_stairs = Map.of_pairs([(vault, Point { x: 3, y: 2 })])
   Level {

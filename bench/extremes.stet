@@ -1,9 +1,9 @@
 // Levels at the limits of the faster route: 64 tiles across, 32 doors, and any number of blocks.
 
 import random
-import rooms { Level, Point, Room, Shape }
+import rooms { Level, Room, Shape }
 import ./levels { Connections, bush, dungeon, grid, level_of, necklace, ring, rooms_in }
-import ./shapes { corridor, door_places, ragged, rectangle }
+import ./shapes { corridor, door_places, ragged, rectangle, tiles_in }
 
 // Half of these have all 32 doors, if there's a place for so many.
 pub fn extreme_shape(edit rng: random.Rng, size: Int) -> Shape {
@@ -18,7 +18,7 @@ pub fn extreme_shape(edit rng: random.Rng, size: Int) -> Shape {
 
 // A square that's exactly `size` across, with bites taken out of its floor.
 fn pillared(edit rng: random.Rng, size: Int, door_count: Size, is_free: Bool) -> Shape {
-  points = List.filled_by(size * size, i => Point { x: i % size, y: i / size })
+  points = tiles_in(size, size)
   var is_floor = points.map(at => 0 < at.x < size - 1 and 0 < at.y < size - 1)
   for _ in 0..rng.below(size) {
     // The first tile of floor stays, so that there's always some.

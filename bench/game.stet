@@ -3,6 +3,7 @@
 import random
 import rooms { Area, Level, Point, Room, Shape }
 import ./levels { Connections }
+import ./shapes { tiles_in }
 
 pub const level_count = 20
 
@@ -33,7 +34,7 @@ fn shape(outline: Outline, is_free: Bool, edit rng: random.Rng) -> Shape {
   }
 
   bars = bars_of(outline, width, height, edit rng)
-  tiles = List.filled_by(width * height, i => Point { x: i % width, y: i / width })
+  tiles = tiles_in(width, height)
   is_floor = tiles.map(at => bars.any(bar => bar.has(at)))
   places = tiles.filter(at => match outline {
     :rectangle => is_on_checkerboard(at, width, height)

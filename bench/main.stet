@@ -3,28 +3,15 @@
 import rooms { Planner, Shape }
 import ../demo/drawings
 import ./levels { Connections, bush, dungeon, grid, level_of, necklace, ring, rooms_in }
+import ./shapes { demo_shapes }
 
 const seed_count = 20
 
 data Case { name: Text, shapes: List<Shape>, graphs: List<Connections> }
 
-fn drawn_shapes(may_turn: Bool) -> List<Shape> {
-  [
-    drawings.closet,
-    drawings.chamber,
-    drawings.gallery,
-    drawings.elbow,
-    drawings.chapel,
-    drawings.rotunda,
-    drawings.great_hall,
-    drawings.passage,
-    drawings.vault,
-  ].map(drawing => Shape.parse(drawing, may_turn, may_mirror: may_turn))
-}
-
 fn cases() -> List<Case> {
   var cases = List<Case>()
-  for (set, shapes) in [("turning", drawn_shapes(true)), ("fixed", drawn_shapes(false))] {
+  for (set, shapes) in [("turning", demo_shapes()), ("fixed", demo_shapes(is_free: false))] {
     for size in [30, 100, 300, 1000] {
       graphs = List.filled_by(seed_count, seed => dungeon(size, seed))
       cases.push(Case { name: "{set} dungeon {size}", shapes, graphs })

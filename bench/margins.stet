@@ -2,17 +2,17 @@
 // kind, and times them with and without wide margins.
 
 import random
-import rooms { Level, Planner, Point, Shape, Site }
+import rooms { Area, Level, Planner, Point, Shape, Site }
 import ./castle
 import ./levels { Connections, bush, dungeon, level_of, path }
-import ./shapes { on_sheet_at }
+import ./shapes { redrawn }
 
 const level_count = 16
 
 fn on_any_sheet(shape: Shape, edit rng: random.Rng) -> Shape {
   (width, height) = (rng.between(200, 1024), rng.between(200, 1024))
   corner = Point { x: rng.below(width - shape.width), y: rng.below(height - shape.height) }
-  on_sheet_at(shape, width, height, corner)
+  redrawn(shape, Area.sized(Point { x: -corner.x, y: -corner.y }, width, height))
 }
 
 // The seeds go through each kind of graph, with and without a site and an entrance.

@@ -1,7 +1,29 @@
-// Shapes that make the planner work hard, for the tests that time it and that try its limits.
+// Shapes for the tests and the benchmarks. One that `is_free` may be turned and mirrored.
 
 import random
 import rooms { Area, Point, Shape, Side }
+import ../demo/drawings
+
+// The demo's nine shapes. Tests name them by position, and saved floors depend on the order. The
+// first is the closet. The last two are the passage and the vault, which have the fewest doors.
+pub fn demo_shapes(is_free: Bool = true) -> List<Shape> {
+  [
+    drawings.closet,
+    drawings.chamber,
+    drawings.gallery,
+    drawings.elbow,
+    drawings.chapel,
+    drawings.rotunda,
+    drawings.great_hall,
+    drawings.passage,
+    drawings.vault,
+  ].map(drawing => Shape.parse(drawing, may_turn: is_free, may_mirror: is_free))
+}
+
+// The tiles of a rectangle, row by row.
+pub fn tiles_in(width: Size, height: Size, corner: Point = Point { x: 0, y: 0 }) -> List<Point> {
+  List.filled_by(width * height, i => Point { x: corner.x + i % width, y: corner.y + i / width })
+}
 
 // A corridor that runs from west to east, with up to 16 doors on each long wall.
 pub fn corridor(width: Size, height: Size, door_spacing: Int = 1, is_free: Bool = false) -> Shape {
@@ -30,7 +52,7 @@ pub fn rectangle(width: Size, height: Size, spacing: Int) -> Shape {
 
 // A rectangle with just these doors.
 pub fn hall(width: Size, height: Size, doors: [Point]) -> Shape {
-  points = List.filled_by(width * height, i => Point { x: i % width, y: i / width })
+  points = tiles_in(width, height)
   is_floor = points.map(at => 0 < at.x < width - 1 and 0 < at.y < height - 1)
   Shape.from_mask(width, is_floor, doors, may_turn: true, may_mirror: true)
 }
@@ -52,7 +74,7 @@ pub fn ragged(
     Area { left, top, right, bottom: min(height - 1, top + 1 + rng.below(size / 2)) }
   })
 
-  points = List.filled_by(width * height, i => Point { x: i % width, y: i / width })
+  points = tiles_in(width, height)
   is_floor = points.map(at => bars.any(bar => bar.has(at)))
   doors = rng.sample(door_places(Shape.from_mask(width, is_floor, [])), door_count)
   Shape.from_mask(width, is_floor, doors, may_turn: is_free, may_mirror: is_free)
@@ -68,14 +90,19 @@ pub fn door_places(shape: Shape) -> List<Point> {
 
 // The same room, in the middle of a square sheet that's otherwise blank.
 pub fn on_sheet(shape: Shape, size: Size) -> Shape {
-  corner = Point { x: (size - shape.width) / 2, y: (size - shape.height) / 2 }
-  on_sheet_at(shape, size, size, corner)
+  corner = Point { x: (shape.width - size) / 2, y: (shape.height - size) / 2 }
+  redrawn(shape, Area.sized(corner, size, size))
 }
 
-// The same, anywhere on any sheet.
-pub fn on_sheet_at(shape: Shape, width: Size, height: Size, corner: Point) -> Shape {
-  points = List.filled_by(width * height, i => Point { x: i % width, y: i / width })
-  is_floor = points.map(at => shape.tile(at.minus(corner)) == :floor)
-  doors = shape.doors.map(door => door.at.plus(corner))
-  Shape.from_mask(width, is_floor, doors, shape.may_turn, shape.may_mirror)
+// Draws the part of a shape that's in an area, which may reach past its drawing.
+pub fn redrawn(shape: Shape, area: Area) -> Shape {
+  var drawing = ""
+  for y in area.top..area.bottom {
+    for x in area.left..area.right { drawing.push_char(shape.tile(Point { x, y }).symbol) }
+    drawing.push('\n')
+  }
+
+  Shape.parse(drawing, shape.may_turn, shape.may_mirror) catch _ {
+    panic("the area holds the walls")
+  }
 }
