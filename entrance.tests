@@ -1,4 +1,5 @@
 import random
+import ./bench/answers { answers_for }
 import ./bench/castle
 import ./bench/levels { level_of, ring }
 import ./bench/shapes { demo_shapes, redrawn, tiles_in }
@@ -7,7 +8,7 @@ import ./floor { Floor }
 import ./level { Room }
 import ./model
 import ./planner { Planner }
-import ./samples { blocky_shape, closets, on_site, pin_of, random_level, settle }
+import ./samples { blocky_shape, closets, expect_alike, on_site, pin_of, random_level, settle }
 import ./shape { Shape }
 
 fn entered_by(level: Level, room: Int) -> Level { Level { ..level, entrance: room } }
@@ -188,26 +189,12 @@ test "an entrance changes no room, doorway, failure or mistake of any level" (se
   if rng.below(2) == 0 { level = settle(level, edit rng) }
 
   entered = entered_by(level, rng.below(level.rooms.size))
-  sealed_planner = Planner.new(level) catch mistake {
-    _ = Planner.new(entered) catch found {
-      expect found == mistake
-      return
-    }
-
-    panic("a level with a mistake was accepted: {mistake}")
-  }
-
-  planner = Planner.new(entered)
-  sealed = sealed_planner.arrange(seed, 100_000) catch stuck {
-    _ = planner.arrange(seed, 100_000) catch found {
-      expect found == stuck
-      return
-    }
-
-    panic("a floor was found where the search with no entrance {stuck}")
-  }
-
-  expect_only_front_door(level, sealed, entered, planner.arrange(seed, 100_000))
+  efforts = [100_000]
+  expect_alike(
+    answers_for(entered, seed, efforts),
+    answers_for(level, seed, efforts),
+    (floor, sealed) => expect_only_front_door(level, sealed, entered, floor),
+  )
 }
 
 // With about two tiles in five blocked, open ground breaks up into pockets and long, winding paths.

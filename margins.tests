@@ -1,6 +1,7 @@
 // Blank rows and columns around a drawing make no difference to how the rooms fit together.
 
 import random
+import ./bench/answers { answer_of, answers_for }
 import ./bench/castle
 import ./bench/levels { level_of, ring, tree }
 import ./bench/shapes { demo_shapes, on_sheet, redrawn }
@@ -8,10 +9,9 @@ import ./floor { Floor }
 import ./geometry { Area, Point, origin }
 import ./graph { Graph }
 import ./level { Level }
-import ./planner { Planner, default_effort }
-import ./samples { random_level, settle, walls_of, without_margin }
-import ./shape { Shape, Tile }
-import ./stuck { Stuck }
+import ./planner { Planner }
+import ./samples { expect_alike, random_level, settle, walls_of, without_margin }
+import ./shape { Shape }
 
 // Where each room's tiles are on the map.
 fn tiles_of(level: Level, floor: Floor) -> List<List<Point>> {
@@ -100,28 +100,12 @@ test "with any margins, seed and effort, a level gets what its cropped drawings 
 
   cropped.shapes = cropped.shapes.map(without_margin)
   level = Level { ..cropped, shapes: cropped.shapes.map(shape => with_any_margin(shape, edit rng)) }
-  cropped_planner = Planner.new(cropped) catch mistake {
-    _ = Planner.new(level) catch found {
-      expect found == mistake
-      return
-    }
-
-    panic("a level with a mistake was accepted: {mistake}")
-  }
-
-  planner = Planner.new(level)
-  for max_effort in [rng.below(3000), rng.below(30_000), 300_000] {
-    expected = cropped_planner.arrange(seed, max_effort) catch stuck {
-      _ = planner.arrange(seed, max_effort) catch found {
-        expect found == stuck
-        continue
-      }
-
-      panic("a floor was found where the search with cropped drawings {stuck}")
-    }
-
-    expect_moved(level, planner.arrange(seed, max_effort), cropped, expected)
-  }
+  efforts = [rng.below(3000), rng.below(30_000), 300_000]
+  expect_alike(
+    answers_for(level, seed, efforts),
+    answers_for(cropped, seed, efforts),
+    (floor, expected) => expect_moved(level, floor, cropped, expected),
+  )
 }
 
 // The level with other margins, and with its pins' points moved to match.
@@ -137,22 +121,22 @@ fn with_shapes(level: Level, shapes: [Shape]) -> Level {
   other
 }
 
-type Answer = map(List<Tile>) | stuck(Stuck)
-
-fn answer(planner: Planner, seed: Int, max_effort: Int = default_effort) -> Answer {
-  floor = planner.arrange(seed, max_effort) catch stuck { return :stuck(stuck) }
-  :map(floor.tiles(planner.level))
+fn expect_same_map(level: Level, floor: Floor, cropped: Level, expected: Floor) {
+  expect floor.tiles(level) == expected.tiles(cropped)
 }
 
 test "the castle by the lake gets the same maps when it's drawn on large sheets" {
   set_time_limit(120s)
   level = castle.by_the_lake()
   on_sheets = with_shapes(level, level.shapes.map(shape => on_sheet(shape, 32)))
-  (planner, expected) = (Planner.new(on_sheets), Planner.new(level))
+  (planner, cropped_planner) = (Planner.new(on_sheets), Planner.new(level))
   batch = each(0..4)
-  for seed in 25 * batch..25 * (batch + 1) {
-    expect answer(planner, seed) == answer(expected, seed)
-  }
+  seeds = List.filled_by(25, i => 25 * batch + i)
+  expect_alike(
+    seeds.map(seed => answer_of(planner, seed)),
+    seeds.map(seed => answer_of(cropped_planner, seed)),
+    (floor, expected) => expect_same_map(on_sheets, floor, level, expected),
+  )
 }
 
 test "on a site, no margin changes the map, the failure or the mistake" (seed: u32) {
@@ -163,17 +147,10 @@ test "on a site, no margin changes the map, the failure or the mistake" (seed: u
 
   cropped = settle(Level { ..drawn, shapes: drawn.shapes.map(without_margin) }, edit rng)
   level = with_shapes(cropped, cropped.shapes.map(shape => with_any_margin(shape, edit rng)))
-  expected = Planner.new(cropped) catch mistake {
-    _ = Planner.new(level) catch found {
-      expect found == mistake
-      return
-    }
-
-    panic("a level with a mistake was accepted: {mistake}")
-  }
-
-  planner = Planner.new(level)
-  for max_effort in [rng.below(30_000), 300_000] {
-    expect answer(planner, seed, max_effort) == answer(expected, seed, max_effort)
-  }
+  efforts = [rng.below(30_000), 300_000]
+  expect_alike(
+    answers_for(level, seed, efforts),
+    answers_for(cropped, seed, efforts),
+    (floor, expected) => expect_same_map(level, floor, cropped, expected),
+  )
 }

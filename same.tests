@@ -1,6 +1,7 @@
 // Tuning mustn't change an answer, so these compare the planner with the plain one.
 
 import random
+import ./bench/answers { Answer, answers_for }
 import ./bench/castle
 import ./bench/extremes { extreme_level, mixed_level }
 import ./bench/game
@@ -9,43 +10,30 @@ import ./bench/shapes { corridor }
 import ./catalog { Catalog }
 import ./level { Level, Room }
 import ./plain
-import ./planner { Planner }
 import ./samples { blocky_shape, cell, gallery, random_level, settle }
 import ./shape { Shape }
 
 fn expect_same(level: Level, seed: i128, max_effort: Int) {
   model = plain.Planner.new(level) catch mistake {
-    _ = Planner.new(level) catch found {
-      expect found == mistake
-      return
-    }
-
-    panic("a level with a mistake was accepted: {mistake}")
+    expect answers_for(level, seed, [max_effort]) == [Answer.refused(mistake)]
+    return
   }
-
-  planner = Planner.new(level)
 
   // A search ends within its last step's effort of the limit, so the limits just below what a
   // floor took show whether the effort is counted in the same way.
-  effort = expect_same_answer(model, planner, seed, max_effort) else max_effort
-  for limit in [effort, effort - 20, effort - 100, effort - 500, effort / 2] {
-    _ = expect_same_answer(model, planner, seed, limit)
-  }
+  (first, effort) = plain_answer(model, seed, max_effort)
+  limits = [effort, effort - 20, effort - 100, effort - 500, effort / 2]
+  others = limits.map(limit => plain_answer(model, seed, limit).0)
+  expect answers_for(level, seed, [max_effort] + limits) == [first] + others
 }
 
-// Returns the effort that it took to find a floor, if one was found.
-fn expect_same_answer(model: plain.Planner, planner: Planner, seed: i128, max_effort: Int) -> Int? {
+// Also returns the effort that it took to find a floor, or all of it if none was found.
+fn plain_answer(model: plain.Planner, seed: i128, max_effort: Int) -> (Answer, Int) {
   (floor, effort) = model.arrange(seed, max_effort) catch stuck {
-    _ = planner.arrange(seed, max_effort) catch found {
-      expect found == stuck
-      return none
-    }
-
-    panic("a floor was found where the plain search {stuck}")
+    return (:stuck(stuck), max_effort)
   }
 
-  expect planner.arrange(seed, max_effort) == floor
-  effort
+  (:found(floor), effort)
 }
 
 fn is_all_in_atlas(catalog: Catalog) -> Bool {

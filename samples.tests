@@ -1,6 +1,7 @@
-// Shapes and levels that the tests of several modules share.
+// Shapes, levels and checks that the tests of several modules share.
 
 import random
+import ./bench/answers { Answer }
 import ./bench/levels { level_of }
 import ./bench/shapes { demo_shapes, door_places, redrawn, tiles_in }
 import ./floor { Floor, Placement }
@@ -161,4 +162,17 @@ pub fn settle(level: Level, edit rng: random.Rng) -> Level {
   }
 
   settled
+}
+
+// Expects each answer to be the same mistake or failure as the one that's expected, or else for
+// both to be floors, which `expect_floors` is given in that order.
+pub fn expect_alike(answers: [Answer], expected: [Answer], expect_floors: fn(Floor, Floor)) {
+  expect answers.size == expected.size
+  for index, answer in answers {
+    if answer is :found(floor) and expected[index] is :found(other) {
+      expect_floors(floor, other)
+    } else {
+      expect answer == expected[index]
+    }
+  }
 }

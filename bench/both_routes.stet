@@ -3,14 +3,13 @@
 // number picks other levels.
 
 import random
-import rooms { Floor, Level, LevelError, Planner, Room, Stuck }
+import rooms { Level, LevelError, Planner, Room }
+import ./answers { Answer, answer_of }
 import ./extremes { extreme_level, mixed_level }
 import ./shapes { corridor }
 
 const level_count = 450
 const max_effort = 3_000_000
-
-type Answer = found(Floor) | stuck(Stuck)
 
 // The faster route has room for this many shapes, and takes them in the level's order.
 const atlas_size = 2048
@@ -31,12 +30,15 @@ fn Route.new(level: Level, skipped: Size) -> Route {
   Route { planner: Planner.new(Level { shapes, rooms, connections: level.connections }), skipped }
 }
 
+// Leaves out the room that was added, and gives the shapes their own numbers again.
 fn answer(route: Route, seed: Int, effort: Int) -> Answer {
-  var floor = route.planner.arrange(seed, effort) catch stuck { return :stuck(stuck) }
-  _ = floor.rooms.pop()
-  for edit room in floor.rooms { room.shape -= route.skipped }
+  var given = answer_of(route.planner, seed, effort)
+  if edit given is :found(floor) {
+    _ = floor.rooms.pop()
+    for edit room in floor.rooms { room.shape -= route.skipped }
+  }
 
-  :found(floor)
+  given
 }
 
 // Returns the least effort that finds a floor, given that `max_effort` does.
