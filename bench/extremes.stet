@@ -3,7 +3,7 @@
 import random
 import rooms { Level, Room, Shape }
 import ./levels { Connections, bush, dungeon, grid, level_of, necklace, ring, rooms_in }
-import ./shapes { corridor, door_places, ragged, rectangle, tiles_in }
+import ./shapes { corridor, door_places, ragged, spaced_hall, tiles_in }
 
 // Half of these have all 32 doors, if there's a place for so many.
 pub fn extreme_shape(edit rng: random.Rng, size: Int) -> Shape {
@@ -59,8 +59,8 @@ pub fn extreme_level(edit rng: random.Rng, max_shapes: Int, max_rooms: Int) -> L
 // A shape that's too large for the faster route, or has too many doors.
 pub fn oversized_shape(edit rng: random.Rng) -> Shape {
   match rng.below(4) {
-    0 => rectangle(rng.between(11, 16), rng.between(11, 16), 1)
-    1 => rectangle(rng.between(65, 140), rng.between(3, 20), [1, 4, 16][rng.below(3)])
+    0 => spaced_hall(rng.between(11, 16), rng.between(11, 16), 1)
+    1 => spaced_hall(rng.between(65, 140), rng.between(3, 20), [1, 4, 16][rng.below(3)])
     2 => pillared(edit rng, rng.between(65, 70), rng.between(4, 32), is_free: true)
     else => pillared(edit rng, rng.between(14, 40), 40, is_free: rng.below(2) == 0)
   }

@@ -6,7 +6,7 @@ import rooms { Floor, Level, Pin, Planner, Point, Room, Shape, Side, Site, Stuck
 import ./castle
 import ./digest { mix_floor }
 import ./levels { Connections, dungeon, grid, level_of, path, ring, rooms_in, tree }
-import ./shapes { corridor, door_places, hall, on_sheet, ragged, rectangle }
+import ./shapes { corridor, door_places, hall, on_sheet, ragged, spaced_hall }
 import ../demo/drawings
 
 // The limit that NOTES.md gives. A search that gives up should take about half of it.
@@ -56,9 +56,9 @@ fn tangle() -> Connections {
 fn large_trials() -> List<Trial> {
   closet: List<Shape> = [Shape.parse(drawings.closet)]
   pair = [drawings.chamber, drawings.elbow].map(drawing => Shape.parse(drawing, may_turn: true))
-  many = List.filled_by(100, i => rectangle(6 + i % 10, 6 + i / 10, 4))
-  huge: List<Shape> = [rectangle(300, 200, 16), rectangle(150, 150, 16), rectangle(6, 6, 2)]
-  porous: List<Shape> = [rectangle(40, 30, 1), rectangle(20, 20, 1)]
+  many = List.filled_by(100, i => spaced_hall(6 + i % 10, 6 + i / 10, 4))
+  huge: List<Shape> = [spaced_hall(300, 200, 16), spaced_hall(150, 150, 16), spaced_hall(6, 6, 2)]
+  porous: List<Shape> = [spaced_hall(40, 30, 1), spaced_hall(20, 20, 1)]
   var rng = random.new(1)
   caves = List.filled_by(200, i => ragged(edit rng, 27, 10 + i / 4, rng.between(8, 24)))
 
@@ -182,14 +182,14 @@ fn mixed_trials() -> List<Trial> {
     with_one_large_room(
       "a tangle of corridors, and 56 doors",
       corridors,
-      rectangle(16, 16, 1),
+      spaced_hall(16, 16, 1),
       tangle(),
     ),
-    with_one_large_room("a tangle of caves, and a hall", caves, rectangle(69, 69, 32), tangle()),
+    with_one_large_room("a tangle of caves, and a hall", caves, spaced_hall(69, 69, 32), tangle()),
     with_one_large_room(
       "a crossing of caves, and 244 doors",
       caves,
-      rectangle(118, 8, 1),
+      spaced_hall(118, 8, 1),
       crossing(),
     ),
   ]
@@ -251,7 +251,7 @@ fn site_trials() -> List<Trial> {
     },
     Trial {
       name: "rooms 300 tiles wide, on a site",
-      shapes: [rectangle(300, 200, 16)],
+      shapes: [spaced_hall(300, 200, 16)],
       connections: grid(4, 4),
       site: open,
     },
@@ -286,7 +286,7 @@ fn site_trials() -> List<Trial> {
     Trial {
       ..impossible(
         "huge rooms among rocks",
-        [corridor(80, 80, 4, true), rectangle(300, 80, 16)],
+        [corridor(80, 80, 4, true), spaced_hall(300, 80, 16)],
         scattered(600),
       ),
       site: rocky,
@@ -323,7 +323,7 @@ fn site_trials() -> List<Trial> {
       ..with_one_large_room(
         "corridors and 56 doors among rocks",
         corridors,
-        rectangle(16, 16, 1),
+        spaced_hall(16, 16, 1),
         tangle(),
       ),
       site: rocky,
@@ -379,7 +379,7 @@ fn entrance_trials() -> List<Trial> {
   closet = Room { shapes: [1] }
   walled_in = Trial {
     name: "an entrance whose doors are all blocked",
-    shapes: [rectangle(2000, 3, 1), Shape.parse(drawings.closet)],
+    shapes: [spaced_hall(2000, 3, 1), Shape.parse(drawings.closet)],
     connections: [(1, 2)],
     first_rooms: [Room { shapes: [0] }, closet, closet],
     site: site_where(2048, (x, y) => not ((1 <= x <= 2000 and 1 <= y <= 3) or min(x, y) > 2000)),
@@ -392,13 +392,9 @@ fn entrance_trials() -> List<Trial> {
   })
 }
 
-// A square with a door in each of some walls, at the same place as in every other such square.
-fn square(size: Size, sides: [Side]) -> Shape {
-  points = List.filled_by(size * size, i => Point { x: i % size, y: i / size })
-  is_floor = points.map(at => 0 < at.x < size - 1 and 0 < at.y < size - 1)
-  middle = size / 2
-  doors = sides.map(side => Point { x: middle * (1 + side.dx), y: middle * (1 + side.dy) })
-  Shape.from_mask(size, is_floor, doors)
+// The middles of some of a square's walls.
+fn middles(size: Size, sides: [Side]) -> List<Point> {
+  sides.map(side => Point { x: size / 2 * (1 + side.dx), y: size / 2 * (1 + side.dy) })
 }
 
 // A loop that can only lie around a square, with `count` rooms on each side. The entrance's one
@@ -413,7 +409,7 @@ fn cloister(size: Size, count: Size) -> Trial {
   first_rooms[1] = Room { shapes: [6] }
   Trial {
     name: "a closed courtyard that's {count * (size - 1)} tiles across",
-    shapes: (corners + others).map(sides => square(size, sides)),
+    shapes: (corners + others).map(sides => hall(size, size, middles(size, sides), is_free: false)),
     connections: ring(4 * count),
     first_rooms,
     entrance: 1,

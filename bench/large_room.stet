@@ -6,7 +6,7 @@ import rooms { Level, Planner, Point, Room, Shape }
 import unix { Process }
 import ./digest { mix_floor }
 import ./levels { level_of, path }
-import ./shapes { ragged, rectangle }
+import ./shapes { hall, ragged, spaced_hall }
 
 const room_count = 60
 
@@ -27,27 +27,21 @@ fn library() -> Level {
   level_of(shapes, room_count, path(room_count))
 }
 
-// 70 by 20, with a door in each wall.
-fn hall() -> Shape {
-  is_floor = List.filled_by(70 * 20, i => 0 < i % 70 < 69 and 0 < i / 70 < 19)
-  doors = [(30, 0), (0, 7), (69, 10), (35, 19)].map(((x, y)) => Point { x, y })
-  Shape.from_mask(70, is_floor, doors, may_turn: true, may_mirror: true)
-}
-
 // Those that no room has come first, since their limit is the lowest.
 fn trials() -> List<Trial> {
   var rng = random.new(2)
   var trials: List<Trial> = [
-    Trial { name: "a field", shapes: [rectangle(1000, 999, 16)], use: :no_room },
-    Trial { name: "3,000 more", shapes: List.filled(3000, rectangle(9, 8, 4)), use: :no_room },
+    Trial { name: "a field", shapes: [spaced_hall(1000, 999, 16)], use: :no_room },
+    Trial { name: "3,000 more", shapes: List.filled(3000, spaced_hall(9, 8, 4)), use: :no_room },
   ]
 
   // Each is too wide, too tall or too full of doors, and the ragged ones have all eight poses.
+  one_in_each_wall = [(30, 0), (0, 7), (69, 10), (35, 19)].map(((x, y)) => Point { x, y })
   extras = [
-    ("a hall", hall()),
-    ("40 doors", rectangle(12, 12, 1)),
-    ("a tower", rectangle(9, 65, 8)),
-    ("a hall with 172 doors", rectangle(70, 20, 1)),
+    ("a hall", hall(70, 20, one_in_each_wall)),
+    ("40 doors", spaced_hall(12, 12, 1)),
+    ("a tower", spaced_hall(9, 65, 8)),
+    ("a hall with 172 doors", spaced_hall(70, 20, 1)),
     ("a cavern", ragged(edit rng, 110, 40, 24)),
     ("a cave with 60 doors", ragged(edit rng, 40, 20, 60)),
   ]

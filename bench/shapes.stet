@@ -33,28 +33,22 @@ pub fn corridor(width: Size, height: Size, door_spacing: Int = 1, is_free: Bool 
   Shape.parse(wall + inside + wall, may_turn: is_free, may_mirror: is_free)
 }
 
-// A rectangle with a door on every `spacing`th tile of each wall.
-pub fn rectangle(width: Size, height: Size, spacing: Int) -> Shape {
-  var is_floor = List<Bool>(), doors = List<Point>()
-  for y in 0..height {
-    for x in 0..width {
-      (is_between_sides, is_between_ends) = (0 < x < width - 1, 0 < y < height - 1)
-      is_floor.push(is_between_sides and is_between_ends)
-      along = if is_between_sides { x } else { y }
-      if is_between_sides != is_between_ends and along % spacing == 1 % spacing {
-        doors.push(Point { x, y })
-      }
-    }
-  }
-
-  Shape.from_mask(width, is_floor, doors, may_turn: true, may_mirror: true)
+// A plain rectangle with just these doors.
+pub fn hall(width: Size, height: Size, doors: [Point], is_free: Bool = true) -> Shape {
+  is_floor =
+    List.filled_by(width * height, i => 0 < i % width < width - 1 and 0 < i / width < height - 1)
+  Shape.from_mask(width, is_floor, doors, may_turn: is_free, may_mirror: is_free)
 }
 
-// A rectangle with just these doors.
-pub fn hall(width: Size, height: Size, doors: [Point]) -> Shape {
-  points = tiles_in(width, height)
-  is_floor = points.map(at => 0 < at.x < width - 1 and 0 < at.y < height - 1)
-  Shape.from_mask(width, is_floor, doors, may_turn: true, may_mirror: true)
+// A hall whose doors are evenly spaced along each wall.
+pub fn spaced_hall(width: Size, height: Size, door_spacing: Int) -> Shape {
+  doors = tiles_in(width, height).filter(at => {
+    (is_between_sides, is_between_ends) = (0 < at.x < width - 1, 0 < at.y < height - 1)
+    along = if is_between_sides { at.x } else { at.y }
+    is_between_sides != is_between_ends and along % door_spacing == 1 % door_spacing
+  })
+
+  hall(width, height, doors)
 }
 
 // A floor of overlapping bars, at most `size` tiles across. It has fewer doors than were asked for
