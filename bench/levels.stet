@@ -28,6 +28,17 @@ pub fn ring(room_count: Size, first: Int = 0) -> Connections {
 // Each room leads on to two more.
 pub fn tree(room_count: Size) -> Connections { List.filled_by(room_count - 1, i => (i + 1, i / 2)) }
 
+// Only the first and last rooms are joined, so nearly all have to find a place by themselves.
+pub fn scattered(room_count: Size) -> Connections { [(0, room_count - 1)] }
+
+// Three rooms that each lead to the same three others can't be drawn without a crossing.
+pub fn crossing() -> Connections { List.filled_by(9, i => (i / 3, 3 + i % 3)) }
+
+// Five rooms that all lead to each other can't either, and they have loops of three.
+pub fn tangle() -> Connections {
+  [(0, 1), (0, 2), (0, 3), (0, 4), (1, 2), (1, 3), (1, 4), (2, 3), (2, 4), (3, 4)]
+}
+
 // Every room is joined to those beside it, above it and below it.
 pub fn grid(width: Size, height: Size) -> Connections {
   var connections = Connections()

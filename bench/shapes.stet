@@ -20,6 +20,9 @@ pub fn demo_shapes(is_free: Bool = true) -> List<Shape> {
   ].map(drawing => Shape.parse(drawing, may_turn: is_free, may_mirror: is_free))
 }
 
+// The demo's closet, which is neither turned nor mirrored.
+pub fn closet() -> Shape { Shape.parse(drawings.closet) }
+
 // The tiles of a rectangle, row by row.
 pub fn tiles_in(width: Size, height: Size, corner: Point = Point { x: 0, y: 0 }) -> List<Point> {
   List.filled_by(width * height, i => Point { x: corner.x + i % width, y: corner.y + i / width })
@@ -32,6 +35,9 @@ pub fn corridor(width: Size, height: Size, door_spacing: Int = 1, is_free: Bool 
   inside = "#{".".repeat(width - 2)}#\n".repeat(height - 2)
   Shape.parse(wall + inside + wall, may_turn: is_free, may_mirror: is_free)
 }
+
+// 60 corridors, of 6 to 18 tiles by 3 to 5.
+pub fn corridors() -> List<Shape> { List.filled_by(60, i => corridor(6 + i % 13, 3 + i % 3)) }
 
 // A plain rectangle with just these doors.
 pub fn hall(width: Size, height: Size, doors: [Point], is_free: Bool = true) -> Shape {
@@ -50,6 +56,19 @@ pub fn spaced_hall(width: Size, height: Size, door_spacing: Int) -> Shape {
 
   hall(width, height, doors)
 }
+
+// 100 halls, of 6 to 15 tiles each way.
+pub fn many_halls() -> List<Shape> {
+  List.filled_by(100, i => spaced_hall(6 + i % 10, 6 + i / 10, 4))
+}
+
+// Halls of up to 300 tiles across, and a small one.
+pub fn huge_halls() -> List<Shape> {
+  [spaced_hall(300, 200, 16), spaced_hall(150, 150, 16), spaced_hall(6, 6, 2)]
+}
+
+// Halls with a door on every tile.
+pub fn porous_halls() -> List<Shape> { [spaced_hall(40, 30, 1), spaced_hall(20, 20, 1)] }
 
 // A floor of overlapping bars, at most `size` tiles across. It has fewer doors than were asked for
 // only if there's no place for more.
@@ -72,6 +91,18 @@ pub fn ragged(
   is_floor = points.map(at => bars.any(bar => bar.has(at)))
   doors = rng.sample(door_places(Shape.from_mask(width, is_floor, [])), door_count)
   Shape.from_mask(width, is_floor, doors, may_turn: is_free, may_mirror: is_free)
+}
+
+// A library of those, which is always the same for the same arguments.
+pub fn ragged_shapes(
+  count: Size,
+  size: Int,
+  bars: Size,
+  doors: Size,
+  is_free: Bool,
+) -> List<Shape> {
+  var rng = random.new(size + doors)
+  List.filled_by(count, _ => ragged(edit rng, size, bars, doors, is_free))
 }
 
 // Returns the tiles of a shape's wall that could be doors.
@@ -99,4 +130,18 @@ pub fn redrawn(shape: Shape, area: Area) -> Shape {
   Shape.parse(drawing, shape.may_turn, shape.may_mirror) catch _ {
     panic("the area holds the walls")
   }
+}
+
+// A hall of 27 by 27 with a pillar on every other tile, which takes over 300 rectangles to cover.
+pub fn forest() -> Shape {
+  points = tiles_in(27, 27)
+  is_floor = points.map(at => 0 < at.x < 26 and 0 < at.y < 26 and (at.x + at.y) % 2 == 0)
+  Shape.from_mask(27, is_floor, [Point { x: 0, y: 1 }, Point { x: 26, y: 1 }], may_turn: true)
+}
+
+// A corridor that runs along two sides of a square. Its doors make a row of them nest.
+pub fn bend(size: Size) -> Shape {
+  points = tiles_in(size, size)
+  is_floor = points.map(at => min(at.x, at.y) == 1 and max(at.x, at.y) < size - 1)
+  Shape.from_mask(size, is_floor, [Point { x: 0, y: 4 }, Point { x: 2, y: 6 }])
 }
