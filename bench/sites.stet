@@ -6,7 +6,7 @@ import ./levels { dungeon, level_of }
 
 const seed_count = 100
 
-// Prints a row of README.md's table.
+// Prints a row of a table. README.md quotes some of them.
 fn run(name: Str, level: Level) {
   planner = Planner.new(level)
   site = level.site else panic("each level has a site")
