@@ -213,9 +213,10 @@ fn Placer.any_candidate(
 ) -> Bool {
   catalog = @catalog
   @anchors.gather(catalog, @board, @steps[step].anchors, shape)
+  is_alone = @anchors.count() == 0
   for pose in catalog.first_pose[shape]..catalog.first_pose[shape + 1] {
     @corners.clear()
-    if @anchors.count() == 0 {
+    if is_alone {
       @add_starts(@steps[step].room, pose)
     } else {
       @budget.effort += @anchors.intersect(catalog, pose, edit @corners)
@@ -231,7 +232,7 @@ fn Placer.any_candidate(
 
 // Adds the corners to try for a room that has no neighbor to join. With no site, one is as good as
 // another.
-fn Placer.add_starts(edit self, room: Int, pose: Int) {
+inline fn Placer.add_starts(edit self, room: Int, pose: Int) {
   plot = @plot
   if plot is some(site) {
     site.add_starts(room, pose, edit @rng, edit @budget.effort, edit @corners)
